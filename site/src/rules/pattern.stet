@@ -1,0 +1,69 @@
+// One batch's use of the equipment, and the gaps between starts that it forbids.
+
+// The most steps that a batch can take, with its pauses. Each one more can double the number of
+// states that have to be searched.
+pub const max_span = 15
+
+// There's a row for each unit of equipment, and in it a cell for each step. Both count from 0.
+pub data Pattern { rows: List<Row> }
+pub type Row = List<Bool> where it.size <= max_span
+
+// Whether a batch needs this unit, this many steps after its start.
+pub fn Pattern.uses(self, unit: Int, step: Int) -> Bool {
+  0 <= unit < @rows.size and 0 <= step < @rows[unit].size and @rows[unit][step]
+}
+
+// Whether two batches that start this far apart would ever need one unit in the same step.
+pub spec fn collides(pattern: Pattern, gap: Int) -> Bool {
+  any unit in 0..pattern.rows.size {
+    any step in 0..max_span { pattern.uses(unit, step) and pattern.uses(unit, step + gap) }
+  }
+}
+
+// Two painted cells in one row. The first batch is at the `late` one just as the second reaches the
+// `early` one.
+pub data Clash { unit: Size, early: Size, late: Size }
+
+// Every pair of cells that rules this gap out, from the top left.
+pub fn Pattern.clashes(self, gap: Size) -> List<Clash> {
+  claim result.is_empty() == not collides(self, gap)
+  claim every clash in result {
+    @uses(clash.unit, clash.early)
+      and @uses(clash.unit, clash.late)
+      and clash.late - clash.early == gap
+  }
+
+  var found = List<Clash>()
+  for unit in 0..@rows.size {
+    for early in 0..max_span {
+      if @uses(unit, early) and @uses(unit, early + gap) {
+        found.push(Clash { unit, early, late: early + gap })
+      }
+    }
+  }
+
+  found
+}
+
+pub fn Pattern.forbids(self, gap: Size) -> Bool {
+  claim result == collides(self, gap)
+
+  not @clashes(gap).is_empty()
+}
+
+// For how many steps one batch keeps this unit busy.
+pub fn Pattern.load(self, unit: Size) -> Int { @rows[unit].count(is_used => is_used) }
+
+// The first of the units that have the greatest load, or none if nothing is painted.
+pub fn Pattern.busiest(self) -> Size? {
+  loads = List.filled_by(@rows.size, unit => @load(unit))
+  most = try loads.max()
+  if most > 0 { loads.find(most) } else { none }
+}
+
+// The steps from the first painted cell to the last, counting both.
+pub fn Pattern.span(self) -> Int {
+  first = @rows.filter_map(row => row.find(true)).min() else return 0
+  last = @rows.filter_map(row => row.find_last_where(is_used => is_used)).max() else return 0
+  last - first + 1
+}
