@@ -9,14 +9,22 @@ pub data Pattern { rows: List<Row> }
 pub type Row = List<Bool> where it.size <= max_span
 
 // Whether a batch needs this unit, this many steps after its start.
-pub fn Pattern.uses(self, unit: Int, step: Int) -> Bool {
-  0 <= unit < @rows.size and 0 <= step < @rows[unit].size and @rows[unit][step]
+pub spec fn needs(pattern: Pattern, unit: Int, step: Int) -> Bool {
+  0 <= unit < pattern.rows.size and 0 <= step < pattern.rows[unit].size and pattern.rows[unit][step]
+}
+
+pub fn Pattern.uses(self, unit: Size, step: Int) -> Bool {
+  claim result == needs(self, unit, step)
+
+  @rows.get(unit) is some(row) and row.get(step) == true
 }
 
 // Whether two batches that start this far apart would ever need one unit in the same step.
 pub spec fn collides(pattern: Pattern, gap: Int) -> Bool {
   any unit in 0..pattern.rows.size {
-    any step in 0..max_span { pattern.uses(unit, step) and pattern.uses(unit, step + gap) }
+    any step in 0..max_span {
+      needs(pattern, unit, step) and needs(pattern, unit, step + gap)
+    }
   }
 }
 
@@ -28,8 +36,8 @@ pub data Clash { unit: Size, early: Size, late: Size }
 pub fn Pattern.clashes(self, gap: Size) -> List<Clash> {
   claim result.is_empty() == not collides(self, gap)
   claim every clash in result {
-    @uses(clash.unit, clash.early)
-      and @uses(clash.unit, clash.late)
+    needs(self, clash.unit, clash.early)
+      and needs(self, clash.unit, clash.late)
       and clash.late - clash.early == gap
   }
 

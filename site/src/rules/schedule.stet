@@ -1,0 +1,108 @@
+// Repeating rhythms, and what it means for one to be safe.
+import ./pattern { Pattern, collides, max_span, needs }
+
+pub const max_gap = 48
+
+// The steps from one batch's start to the next one's.
+pub type Gap = Int where 1 <= it <= max_gap
+
+// Gaps that are used in turn, and then again from the first, for ever.
+pub type Rhythm = List<Gap> where it.size > 0
+
+// The step at which a batch starts. Batches and steps count from 0.
+pub spec fn start(rhythm: Rhythm, batch: Int) -> Int {
+  claim if batch >= 0 { result >= batch }
+
+  if batch <= 0 { 0 } else { start(rhythm, batch - 1) + rhythm[(batch - 1) % rhythm.size] }
+}
+
+// This batch collides with none of those that could start while it's in the plant.
+spec fn stays_clear(pattern: Pattern, rhythm: Rhythm, first: Int) -> Bool {
+  every second in first + 1..first + max_span {
+    not collides(pattern, start(rhythm, second) - start(rhythm, first))
+  }
+}
+
+// Later rounds only repeat the first, so it's enough to follow each batch of that one, into the
+// rounds after it. `never_shares` proves that it is.
+pub spec fn is_safe(pattern: Pattern, rhythm: Rhythm) -> Bool {
+  every first in 0..rhythm.size { stays_clear(pattern, rhythm, first) }
+}
+
+// A rhythm that's safe for a pattern. The page runs nothing else.
+pub type Schedule { pub readonly pattern: Pattern, pub readonly rhythm: Rhythm }
+  claim is_safe(@pattern, @rhythm)
+
+// Two batches that a rhythm starts a forbidden gap apart.
+pub data Conflict { first: Size, second: Size, gap: Size }
+
+pub fn Schedule.new(pattern: Pattern, rhythm: Rhythm) -> Schedule fails Conflict {
+  claim succeeds == is_safe(pattern, rhythm)
+  claim if succeeds { result.pattern == pattern and result.rhythm == rhythm }
+
+  if find_conflict(pattern, rhythm) is some(conflict) { fail conflict }
+  Schedule { pattern, rhythm }
+}
+
+fn find_conflict(pattern: Pattern, rhythm: Rhythm) -> Conflict? {
+  claim (result is none) == is_safe(pattern, rhythm)
+  claim if result is some(found) {
+    found.first < found.second
+      and collides(pattern, found.gap)
+      and found.gap == start(rhythm, found.second) - start(rhythm, found.first)
+  }
+
+  for first in 0..rhythm.size {
+    invariant every done in 0..first { stays_clear(pattern, rhythm, done) }
+
+    var gap = 0
+    for second in first + 1..first + max_span {
+      invariant gap == start(rhythm, second - 1) - start(rhythm, first) and gap >= 0
+      invariant every other in first + 1..second {
+        not collides(pattern, start(rhythm, other) - start(rhythm, first))
+      }
+
+      gap += rhythm[(second - 1) % rhythm.size]
+      if pattern.forbids(gap) { return Conflict { first, second, gap } }
+    }
+  }
+
+  none
+}
+
+pub proof fn never_collides(pattern: Pattern, rhythm: Rhythm, first: Int, second: Int) {
+  require is_safe(pattern, rhythm) and 0 <= first < second
+  claim not collides(pattern, start(rhythm, second) - start(rhythm, first))
+
+  same_as_first_round(rhythm, first, second - first)
+  prove stays_clear(pattern, rhythm, first % rhythm.size)
+}
+
+// Two batches are as far apart as their counterparts in the first round are.
+proof fn same_as_first_round(rhythm: Rhythm, batch: Int, later: Int) {
+  require batch >= 0 and later >= 0
+  claim start(rhythm, batch + later) - start(rhythm, batch)
+    == start(rhythm, batch % rhythm.size + later) - start(rhythm, batch % rhythm.size)
+  claim start(rhythm, batch + later) - start(rhythm, batch) >= later
+
+  if later > 0 {
+    same_as_first_round(rhythm, batch, later - 1)
+    prove (batch + later - 1) % rhythm.size == (batch % rhythm.size + later - 1) % rhythm.size
+  }
+}
+
+// The harm that all this is for, in the plant's own terms: at no time do two batches have one unit.
+pub proof fn never_shares(schedule: Schedule, unit: Int, time: Int, one: Int, other: Int) {
+  require 0 <= one < other
+  claim not (needs(schedule.pattern, unit, time - start(schedule.rhythm, one))
+    and needs(schedule.pattern, unit, time - start(schedule.rhythm, other)))
+
+  never_collides(schedule.pattern, schedule.rhythm, one, other)
+}
+
+// Whether one rhythm's average gap is shorter than another's. Nothing is rounded.
+pub fn is_faster(one: Rhythm, other: Rhythm) -> Bool {
+  one.sum() * other.size < other.sum() * one.size
+}
+
+pub fn average_gap(rhythm: Rhythm) -> F64 { F64(rhythm.sum()) / F64(rhythm.size) }
