@@ -1,0 +1,37 @@
+import ./helpers { drawn, shares_equipment }
+
+fn described(graph: Graph) -> List<Text> {
+  List.filled_by(graph.states.size, at => {
+    blocked = blocked_gaps(graph.states[at]).map(gap => "{gap}").join(",")
+    moves = graph.moves[at].map(move => "{move.gap}>{move.to}").join(" ")
+    "[{blocked}] {moves}"
+  })
+}
+
+// This is the worked example in Hwang's Advanced Computer Architecture.
+fn textbook() -> Graph {
+  Graph(first_state(drawn(["#....#.#", ".#.#....", "..#.#.#."])))
+}
+
+test "the textbook's batch has the textbook's graph" {
+  expect described(textbook())
+    == ["[2,4,5,7] 1>1 3>2 6>2 8>0", "[1,2,3,4,5,6,7] 8>0", "[1,2,4,5,7] 3>2 6>2 8>0"]
+}
+
+test "with no forbidden gap there's one state, which every gap leads back to" {
+  graph = Graph(first_state(drawn(["#.", ".#"])))
+  expect described(graph) == ["[] 1>0"]
+  expect graph.move(0, 30) == Move { from: 0, gap: 1, to: 0 }
+}
+
+test "a route may take some starts to reach its cycle" {
+  (enter, stay) = (Move { from: 0, gap: 3, to: 2 }, Move { from: 2, gap: 3, to: 2 })
+  route = textbook().route([3]) else panic("3 is safe")
+  expect route == Route { lead_in: [enter], cycle: [stay] }
+  expect [0, 1, 9].map(batch => route.move_after(batch)) == [enter, stay, stay]
+}
+
+test "the graph has the safe rhythms, and no others" (pattern: Pattern, rhythm: Rhythm) {
+  route = Graph(first_state(pattern)).route(rhythm)
+  expect (route is none) == shares_equipment(pattern, rhythm)
+}
