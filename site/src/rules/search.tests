@@ -1,0 +1,48 @@
+import ./graph { State, first_state }
+import ./helpers { drawn }
+
+fn best(rows: [Str]) -> Rhythm { search(Graph(first_state(drawn(rows)))).rhythm }
+
+test "the textbook's batch is best started every 3 steps" {
+  expect best(["#....#.#", ".#.#....", "..#.#.#."]) == [3]
+}
+
+test "the best rhythm may pass up an early start" {
+  // Gaps 1, 5 and 6 are forbidden. Starting as soon as possible gives 2, 2, 7.
+  expect best(["##.....", "#....#.", "#.....#"]) == [3, 4]
+}
+
+test "of equally fast rhythms, the one with the fewest batches wins" {
+  // Fourteen batches in a row and then a long wait would average 2 as well.
+  expect best(["#.............#"]) == [1, 3]
+  expect best(["#..#"]) == [2]
+}
+
+// Karp's formula for the least average of a cycle, which shares nothing with the search.
+fn least_average(graph: Graph) -> F64 {
+  size = graph.states.size
+  var times: List<List<Int>> = [List.filled(size, 0)]
+  for count in 0..size {
+    times.push(
+      graph.moves.map(moves => moves.map(move => move.gap + times[count][move.to]).min() else 0)
+    )
+  }
+
+  averages = List.filled_by(size, state => {
+    List
+        .filled_by(size, count => F64(times[size][state] - times[count][state]) / F64(size - count))
+        .max()
+      else 0.0
+  })
+
+  averages.min() else 0.0
+}
+
+test "every set of forbidden gaps up to 7 gets the average that Karp's formula gives" {
+  for set in 0..128 {
+    graph = Graph(State(set * 2))
+    rhythm = search(graph).rhythm
+    expect graph.route(rhythm) is not none
+    expect F64(rhythm.sum()) / F64(rhythm.size) == least_average(graph)
+  }
+}
