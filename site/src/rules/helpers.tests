@@ -1,4 +1,4 @@
-import ./pattern { Pattern, Row }
+import ./pattern { Pattern, Row, max_span }
 import ./schedule { Rhythm }
 
 // Makes a pattern from rows such as "#..#".
@@ -23,4 +23,10 @@ pub fn shares_equipment(pattern: Pattern, rhythm: Rhythm) -> Bool {
   }
 
   false
+}
+
+// A pattern that forbids gap g just if bit g - 1 of `set` is on.
+pub fn forbidding(set: Int) -> Pattern {
+  gaps = List.filled_by(max_span - 1, bit => bit + 1).filter(gap => (set >> (gap - 1)) & 1 == 1)
+  Pattern { rows: gaps.map(gap => Row(List.filled_by(gap + 1, step => step == 0 or step == gap))) }
 }

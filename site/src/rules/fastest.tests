@@ -1,0 +1,26 @@
+import ./helpers { drawn, forbidding, shares_equipment }
+import ./schedule { is_faster }
+
+// The proof says that an answer is right. That there always is one rests on this test, which is
+// complete: the search sees only the forbidden gaps, and these are all the sets of them.
+test "the search passes the check for every set of forbidden gaps" {
+  set_time_limit(2m)
+  for set in 0..(1 << (max_span - 1)) { expect fastest(forbidding(set)).rhythm.size > 0 }
+}
+
+test "the fastest rhythm runs, and no rival that runs is faster" (pattern: Pattern, rival: Rhythm) {
+  best = fastest(pattern).rhythm
+  expect not shares_equipment(pattern, best)
+  expect shares_equipment(pattern, rival) or not is_faster(rival, best)
+}
+
+test "the check refuses a rhythm that isn't the fastest" {
+  first = first_state(drawn(["#.#"]))
+  states = Graph(first)
+  answer = search(states)
+  var leads = Leads()
+  for at, state in states.states { leads[state] = answer.leads[at] }
+  expect check_leads(first, [1, 3], leads)
+  expect not check_leads(first, [2, 3], leads)
+  expect not check_leads(first, [1, 3], Leads())
+}
