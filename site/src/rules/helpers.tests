@@ -1,4 +1,5 @@
 import ./pattern { Pattern, Row, max_span }
+import ./recipe { Recipe, Step, Unit, Wait }
 import ./schedule { Rhythm }
 
 // Makes a pattern from rows such as "#..#".
@@ -29,4 +30,14 @@ pub fn shares_equipment(pattern: Pattern, rhythm: Rhythm) -> Bool {
 pub fn forbidding(set: Int) -> Pattern {
   gaps = List.filled_by(max_span - 1, bit => bit + 1).filter(gap => (set >> (gap - 1)) & 1 == 1)
   Pattern { rows: gaps.map(gap => Row(List.filled_by(gap + 1, step => step == 0 or step == gap))) }
+}
+
+// Makes a recipe from rows such as "#..#", whose units are "Unit 1", "Unit 2" and so on.
+pub fn recipe_of(rows: [Str], waits: [Wait]) -> Recipe {
+  units = List.filled_by(rows.size, at => Unit {
+    name: "Unit {at + 1}",
+    steps: List.filled_by(rows[at].size, step => Step(step)).filter(step => rows[at][step] == '#'),
+  })
+
+  Recipe(units, waits)
 }

@@ -1,0 +1,138 @@
+// What the engineer has painted: the equipment, where the material can wait, and the pauses in use.
+import json { Json }
+import ./pattern { max_span }
+
+pub const max_units = 8
+pub const min_steps = 2
+pub const max_steps = 12
+pub const max_name_size = 24
+
+// The most steps that a batch can pause for, over all the places together.
+pub const max_pause = max_span - max_steps
+
+pub type Step = Int where 0 <= it < max_steps
+pub type Wait = Int where 0 <= it <= max_pause
+pub type Minutes = Int where 1 <= it <= 1440, "A step takes from 1 to 1,440 minutes."
+pub type Name = Text where not it.is_blank() and it.char_count() <= max_name_size
+
+// A unit of equipment, and the steps in which a batch needs it.
+pub data Unit is Json { name: Name, steps: List<Step> = [] }
+
+// Each item is one step of waiting, and names the step that it comes after.
+pub type Pauses = List<Step> where it.size <= max_pause
+
+pub type Recipe {
+  pub readonly units: List<Unit>,
+  // How long the material can wait after each step. The last step has no entry.
+  pub readonly waits: List<Wait>,
+  pub readonly pauses: Pauses = [],
+  pub readonly step_minutes: Minutes = 30,
+} where 1 <= units.size <= max_units and min_steps <= waits.size + 1 <= max_steps
+  claim are_permitted(@pauses, @waits)
+
+pub Recipe is Json
+
+pub fn pause_after(pauses: [Step], step: Step) -> Int { pauses.count(other => other == step) }
+
+// The batch pauses only where the material can wait, and for no longer than it can.
+pub fn are_permitted(pauses: [Step], waits: [Wait]) -> Bool {
+  pauses.all(step => step < waits.size and pause_after(pauses, step) <= waits[step])
+}
+
+pub fn Recipe.new(units: [Unit], waits: [Wait], step_minutes: Minutes = 30) -> Recipe {
+  Recipe { units, waits, step_minutes }
+}
+
+pub fn Recipe.step_count(self) -> Int { @waits.size + 1 }
+
+pub data Cell { unit: Size, step: Step }
+
+pub fn Recipe.is_painted(self, cell: Cell) -> Bool {
+  @units.get(cell.unit) is some(unit) and unit.steps.has(cell.step)
+}
+
+// Paints or clears the block of cells that has these two corners.
+pub fn Recipe.paint(edit self, from: Cell, to: Cell, is_painted: Bool) {
+  claim @waits == old @waits and @pauses == old @pauses
+
+  steps = List.filled_by(@step_count(), step => Step(step))
+  for at, edit unit in @units {
+    if not is_between(at, from.unit, to.unit) { continue }
+    unit.steps = steps.filter(step => if is_between(step, from.step, to.step) {
+      is_painted
+    } else {
+      unit.steps.has(step)
+    })
+  }
+}
+
+fn is_between(value: Int, one: Int, other: Int) -> Bool {
+  min(one, other) <= value <= max(one, other)
+}
+
+pub fn Recipe.add_unit(edit self) {
+  if @units.size == max_units { return }
+  var number = @units.size + 1
+  while @units.any(unit => unit.name == "Unit {number}") { number += 1 }
+  @units.push(Unit { name: "Unit {number}" })
+}
+
+pub fn Recipe.remove_unit(edit self, unit: Size) {
+  if @units.size > 1 and unit < @units.size { @units.remove(unit) }
+}
+
+pub fn Recipe.rename_unit(edit self, unit: Size, name: Name) {
+  if unit < @units.size { @units[unit].name = name }
+}
+
+pub fn Recipe.add_step(edit self) {
+  if @step_count() == max_steps { return }
+
+  // Saved text that was edited by hand may have paint beyond the last step, which mustn't surface.
+  clear_from(edit @units, @step_count())
+  @waits.push(0)
+}
+
+pub fn Recipe.remove_step(edit self) {
+  if @step_count() == min_steps { return }
+  @set_wait(@waits.size - 1, 0)
+  @waits.pop()
+  clear_from(edit @units, @waits.size + 1)
+}
+
+fn clear_from(edit units: [Unit], first: Int) {
+  for edit unit in units { unit.steps.retain(step => step < first) }
+}
+
+// A pause that's in use there is cut down to fit.
+pub fn Recipe.set_wait(edit self, after: Step, wait: Wait) {
+  claim @waits
+    == if after < @waits.size { (old @waits).with_item_at(after, wait) } else { old @waits }
+
+  if after >= @waits.size { return }
+  @waits[after] = wait
+  @pauses = permitted_part(@pauses, @waits)
+}
+
+fn permitted_part(pauses: Pauses, waits: [Wait]) -> Pauses {
+  claim are_permitted(result, waits)
+
+  var kept = List<Step>()
+  for at, step in pauses {
+    invariant kept.size <= at and are_permitted(kept, waits)
+
+    if step < waits.size and pause_after(kept, step) < waits[step] { kept.push(step) }
+  }
+
+  Pauses(kept)
+}
+
+// Pauses that aren't permitted are refused, and the old ones stay.
+pub fn Recipe.use_pauses(edit self, pauses: Pauses) {
+  claim @pauses == if are_permitted(pauses, @waits) { pauses } else { old @pauses }
+  claim @waits == old @waits
+
+  if are_permitted(pauses, @waits) { @pauses = pauses }
+}
+
+pub fn Recipe.set_step_minutes(edit self, minutes: Minutes) { @step_minutes = minutes }

@@ -1,0 +1,50 @@
+import ./helpers { recipe_of }
+
+test "a block is painted from any corner, and the rest is left alone" {
+  var recipe = recipe_of(["#...", "....", "...#"], [0, 0, 0])
+  recipe.paint(Cell { unit: 1, step: 2 }, Cell { unit: 0, step: 1 }, true)
+  expect recipe == recipe_of(["###.", ".##.", "...#"], [0, 0, 0])
+  recipe.paint(Cell { unit: 0, step: 2 }, Cell { unit: 2, step: 3 }, false)
+  expect recipe == recipe_of(["##..", ".#..", "...."], [0, 0, 0])
+}
+
+test "removing the last step takes its paint and the pause before it" {
+  var recipe = recipe_of(["#.#"], [1, 2])
+  recipe.use_pauses([0, 1])
+  recipe.remove_step()
+  expect recipe.pauses == [0]
+  recipe.add_step()
+  expect recipe.units[0].steps == [0] and recipe.waits == [1, 0]
+}
+
+test "a shorter wait cuts down the pause that's in use" {
+  var recipe = recipe_of(["#.#"], [2, 1])
+  recipe.use_pauses([0, 0, 1])
+  recipe.set_wait(0, 1)
+  expect recipe.pauses == [0, 1]
+  recipe.use_pauses([0, 0])
+  expect recipe.pauses == [0, 1]
+}
+
+test "the grid stays within its limits, and a new unit gets a name of its own" {
+  var recipe = recipe_of(["#.", ".#"], [0])
+  recipe.remove_step()
+  recipe.remove_unit(0)
+  recipe.remove_unit(0)
+  recipe.add_unit()
+  expect recipe.units.map(unit => unit.name) == ["Unit 2", "Unit 3"] and recipe.step_count() == 2
+  for _ in 0..20 {
+    recipe.add_unit()
+    recipe.add_step()
+  }
+
+  expect recipe.units.size == 8 and recipe.step_count() == 12
+}
+
+test "saved text that pauses where the material can't wait isn't read" {
+  permitted = `{"units":[{"name":"Pump"}],"waits":[0,1],"pauses":[1]}`
+  expect json.try_decode<Recipe>(permitted) is not none
+  expect json.try_decode<Recipe>(permitted.replace("[1]", "[0]")) is none
+  expect json.try_decode<Recipe>(permitted.replace("[1]", "[1,1]")) is none
+  expect json.try_decode<Recipe>(permitted.replace("[1]", "[2]")) is none
+}
