@@ -1,0 +1,68 @@
+.sheet { display: grid; gap: 3px; user-select: none; }
+
+.line {
+  display: grid;
+  grid-template-columns: 8.5rem minmax(0, 1fr) 1.75rem;
+  align-items: center;
+  gap: 0.4rem;
+}
+
+.line > input {
+  min-height: 0;
+  width: 100%;
+  padding: 0.25rem 0.4rem;
+  border-color: transparent;
+  background: none;
+  box-shadow: none;
+  font-size: 0.9rem;
+  text-overflow: ellipsis;
+}
+
+.line > input:hover { border-color: var(--border); }
+.line > span { padding-inline-start: 0.45rem; }
+
+.cells {
+  position: relative;
+  display: grid;
+  grid-auto-flow: column;
+  grid-auto-columns: minmax(0, 1fr);
+}
+
+.heads { color: var(--muted-foreground); font-size: 0.78rem; }
+.heads .cells { justify-items: center; align-items: center; }
+.paused { display: flex; color: var(--wait-text); }
+
+.cell {
+  height: 2rem;
+  min-height: 0;
+  min-width: 0;
+  width: auto;
+  margin-inline: 1.5px;
+  padding: 0;
+  border-radius: 5px;
+  background: var(--empty-cell);
+  transition: background-color 0.1s;
+}
+
+button.cell { cursor: crosshair; }
+button.cell:hover { background: color-mix(in oklab, var(--batch-0) 25%, var(--empty-cell)); }
+button.cell[aria-pressed="true"] { background: var(--batch-0); }
+.cell.pause { background: var(--hatching), var(--wait-wash); }
+.cell.held { background: var(--hatching), var(--batch-0); }
+
+.remove { color: var(--muted-foreground); }
+
+@media (hover: hover) {
+  .line:not(:hover, :focus-within) .remove { opacity: 0; }
+}
+
+.tools { --gap: 0.5rem 1.25rem; margin-top: 0.75rem; font-size: 0.85rem; }
+.stepper { --gap: 0.5rem; }
+.minutes { display: flex; align-items: center; gap: 0.5rem; font-size: inherit; font-weight: normal; }
+.minutes input { width: 4rem; min-height: 0; padding-block: 0.25rem; }
+
+@media (max-width: 640px) {
+  .line { grid-template-columns: minmax(0, 1fr) 1.75rem; gap: 0; }
+  .line > .cells { grid-area: 2 / 1 / 3 / 3; }
+  .line > input { padding-block: 0.1rem; }
+}

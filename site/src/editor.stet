@@ -1,0 +1,139 @@
+// The grid on which one batch is painted.
+import icons { Icon }
+import ./plant
+import ./rules/columns { Column, columns, is_busy }
+import ./rules/recipe { Cell, Name, Step, Unit, max_name_size, max_steps, max_units, min_steps }
+
+live laid_out = columns(plant.recipe, plant.recipe.pauses)
+
+// The one cell that Tab stops at. The arrow keys move it.
+var cursor = Cell { unit: 0, step: 0 }
+live tab_stop = nearest_cell(@cursor.unit, @cursor.step)
+
+fn nearest_cell(unit: Int, step: Int) -> Cell {
+  Cell {
+    unit: unit.clamp(0, plant.recipe.units.size - 1),
+    step: step.clamp(0, plant.recipe.step_count() - 1),
+  }
+}
+
+fn move_cursor(from: Cell, down: Int, across: Int) {
+  @cursor = nearest_cell(from.unit + down, from.step + across)
+  Window.focus("cell-{@cursor.unit}-{@cursor.step}")
+}
+
+pub view Editor() {
+  <section class="editor" aria-labelledby="paint-title">
+    <hgroup>
+      <h2 id="paint-title">"Paint one batch"</h2>
+      <p>"Click or drag over the steps in which the batch needs each unit."</p>
+    </hgroup>
+    <div class="sheet">
+      <div class="line heads">
+        <span>"Step"</span>
+        <div class="cells">
+          for at, column in @laid_out key at {
+            match column {
+              :work(step) => <span>"{step + 1}"</span>
+              :pause(_) => <span class="paused"><Icon name={icons.pause}/></span>
+            }
+          }
+        </div>
+      </div>
+      for index, unit in plant.recipe.units key index { <UnitRow index={index} unit={unit}/> }
+    </div>
+    <SizeButtons/>
+  </section>
+}
+
+view UnitRow(index: Size, unit: Unit) {
+  <div class="line">
+    <input
+      aria-label="Name of unit {index + 1}"
+      maxlength={max_name_size}
+      value={unit.name}
+      on.change={
+        if Name.of(value.trim()) is some(name) { plant.change(it => it.rename_unit(index, name)) }
+      }
+    />
+    <div class="cells">
+      for at, column in @laid_out key at {
+        match column {
+          :work(step) => <PaintCell cell={Cell { unit: index, step }} unit={unit}/>
+          :pause(_) => <span class="cell pause" class.held={is_busy(unit, column)}></span>
+        }
+      }
+    </div>
+    <button
+      class="ghost icon small remove"
+      aria-label="Remove {unit.name}"
+      disabled={plant.recipe.units.size == 1}
+      on.click={plant.change(it => it.remove_unit(index))}
+    >
+      <Icon name={icons.x}/>
+    </button>
+  </div>
+}
+
+view PaintCell(cell: Cell, unit: Unit) {
+  <button
+    id="cell-{cell.unit}-{cell.step}"
+    class="plain cell"
+    aria-label="{unit.name}, step {cell.step + 1}"
+    aria-pressed={unit.steps.has(cell.step)}
+    tabindex={if cell == @tab_stop { 0 } else { -1 }}
+    on.focus={@cursor = cell}
+    on.pointerdown={if event.button == 0 { plant.begin_stroke(cell) }}
+    on.pointerenter={plant.extend_stroke(cell)}
+    on.pointerup={plant.end_stroke()}
+    on.pointercancel={plant.cancel_stroke()}
+    // A pointer's click has already been painted as a stroke. A key's has no count.
+    on.click={if event.click_count == 0 { plant.toggle(cell) }}
+    on.keydown.left.prevent={move_cursor(cell, 0, -1)}
+    on.keydown.right.prevent={move_cursor(cell, 0, 1)}
+    on.keydown.up.prevent={move_cursor(cell, -1, 0)}
+    on.keydown.down.prevent={move_cursor(cell, 1, 0)}
+    on.keydown.escape={plant.cancel_stroke()}
+  ></button>
+}
+
+view SizeButtons() {
+  live steps = plant.recipe.step_count()
+
+  <div class="row tools">
+    <button
+      class="small"
+      disabled={plant.recipe.units.size == max_units}
+      on.click={plant.change(it => it.add_unit())}
+    >
+      <Icon name={icons.plus}/>"Add a unit"
+    </button>
+    <div class="row stepper">
+      <button
+        class="icon small"
+        aria-label="Remove the last step"
+        disabled={@steps == min_steps}
+        on.click={plant.change(it => it.remove_step())}
+      >
+        <Icon name={icons.minus}/>
+      </button>
+      <span>"{@steps} steps"</span>
+      <button
+        class="icon small"
+        aria-label="Add a step"
+        disabled={@steps == max_steps}
+        on.click={plant.change(it => it.add_step())}
+      >
+        <Icon name={icons.plus}/>
+      </button>
+    </div>
+    <label class="minutes">
+      "Minutes per step"
+      <input
+        inputmode="numeric"
+        value={plant.recipe.step_minutes}
+        on.change={plant.change(it => it.set_step_minutes(value))}
+      />
+    </label>
+  </div>
+}

@@ -1,0 +1,83 @@
+import test_tabs { css, open_blank_tab, open_tab }
+import ./steps { row_of }
+
+with test_tabs
+
+test "a click paints a cell, another clears it, and the paint outlasts a reload" {
+  tab = open_tab("/")
+  expect row_of(tab, 0) == "##........."
+  tab.click("Paste mixer, step 5")
+  tab.click("Paste mixer, step 1")
+  tab.reload()
+  expect row_of(tab, 0) == ".#..#......"
+}
+
+test "a drag paints a block, and shrinks again if it's drawn back" {
+  tab = open_tab("/")
+  tab.hover("Paste mixer, step 4")
+  tab.pointer_down()
+  tab.hover("Glycol pump, step 10")
+  expect row_of(tab, 1) == "#..#######."
+  tab.hover("Paste mixer, step 6")
+  tab.pointer_up()
+  expect [row_of(tab, 0), row_of(tab, 1)] == ["##.###.....", "#......#..."]
+}
+
+test "a drag that's let go outside the grid ends there" {
+  tab = open_tab("/")
+  tab.hover("Paste mixer, step 4")
+  tab.pointer_down()
+  tab.hover(css("h1"))
+  tab.pointer_up()
+  tab.hover("Paste mixer, step 9")
+  expect row_of(tab, 0) == "##.#......."
+}
+
+test "Escape abandons a drag" {
+  tab = open_tab("/")
+  tab.hover("Paste mixer, step 4")
+  tab.pointer_down()
+  tab.hover("Paste mixer, step 6")
+  tab.press("escape")
+  tab.pointer_up()
+  expect row_of(tab, 0) == "##........."
+}
+
+test "the keys move round the grid, stop at its edge, and paint" {
+  tab = open_tab("/")
+  tab.focus("Paste mixer, step 1")
+  for key in ["left", "up", "down", "right", "right", "space"] { tab.press(key) }
+  expect tab.is_focused("Glycol pump, step 3") and row_of(tab, 1) == "#.#....#..."
+}
+
+test "units can be added, renamed and removed, but not left without a name" {
+  tab = open_tab("/")
+  tab.click("Add a unit")
+  expect tab.is_disabled("Add a unit")
+  tab.type("Name of unit 8", " Dryer ")
+  tab.press("enter")
+  tab.click("Dryer, step 11")
+  tab.type("Name of unit 8", "  ")
+  tab.press("enter")
+  tab.click("Remove Paste mixer")
+  expect tab.value("Name of unit 7") == "Dryer" and row_of(tab, 6) == "..........#"
+}
+
+test "steps can be added and removed" {
+  tab = open_tab("/")
+  tab.click("Remove the last step")
+  expect row_of(tab, 6) == ".........#"
+  tab.click("Add a step")
+  tab.click("Add a step")
+  expect row_of(tab, 6) == ".........#.." and tab.is_disabled("Add a step")
+}
+
+test "a tap paints once, and a touch that turns into a scroll paints nothing" {
+  tab = open_blank_tab()
+  tab.add_touch_screen()
+  tab.visit("/")
+  tab.tap("Paste mixer, step 4")
+  tab.finger_down("Paste mixer, step 6", 5.0, 5.0)
+  tab.cancel_touch()
+  expect row_of(tab, 0) == "##.#......."
+}

@@ -1,0 +1,72 @@
+// The recipe that's on the page. It's saved in the browser, and each change can be undone.
+import storage
+import extra/undo
+import ./examples { Example }
+import ./rules/recipe { Cell, Recipe }
+
+// A drag across the grid, which paints or clears the block between two cells.
+data Stroke { from: Cell, to: Cell, paints: Bool }
+
+var history = undo.History<Recipe>.new()
+var stroke: Stroke? = none
+
+live store = storage.slot("recipe", Example.polyester.recipe(), on.outside_change: @history.clear())
+
+// A stroke shows as it's drawn, but isn't saved until it ends.
+pub live recipe = with_stroke(@store.value, @stroke)
+pub live can_undo = @history.can_undo()
+pub live can_redo = @history.can_redo()
+
+fn with_stroke(take painted: Recipe, under_way: Stroke?) -> Recipe {
+  if under_way is some(drag) { painted.paint(drag.from, drag.to, drag.paints) }
+  painted
+}
+
+// Makes a change as one step of Undo.
+pub fn change(make_change: fn(edit Recipe)) {
+  var next = copy @store.value
+  make_change(edit next)
+  if next == @store.value { return }
+  @history.record(@store.value)
+  @store.set(next)
+}
+
+pub fn open(opened: Recipe) { change(it => it = opened) }
+
+pub fn undo() {
+  @stroke = none
+  var earlier = copy @store.value
+  if @history.undo(edit earlier) { @store.set(earlier) }
+}
+
+pub fn redo() {
+  @stroke = none
+  var later = copy @store.value
+  if @history.redo(edit later) { @store.set(later) }
+}
+
+pub fn toggle(cell: Cell) { change(it => it.paint(cell, cell, not it.is_painted(cell))) }
+
+// The first cell decides whether the stroke paints or clears.
+pub fn begin_stroke(cell: Cell) {
+  @stroke = Stroke { from: cell, to: cell, paints: not @store.value.is_painted(cell) }
+}
+
+pub fn extend_stroke(cell: Cell) {
+  if edit @stroke is some(drag) { drag.to = cell }
+}
+
+pub fn end_stroke() {
+  drag = @stroke.take() else return
+  change(it => it.paint(drag.from, drag.to, drag.paints))
+}
+
+pub fn cancel_stroke() { @stroke = none }
+
+// The button may be let go anywhere, or in another window.
+task end_stroke_anywhere {
+  run while @stroke is not none
+
+  await Window.wait_for(["pointerup", "blur"])
+  end_stroke()
+}
