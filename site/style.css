@@ -26,7 +26,14 @@
   --safe-wash: light-dark(#e0f1ec, #15332f);
 }
 
-body { background: var(--paper); }
+.batch-0 { --batch: var(--batch-0); }
+.batch-1 { --batch: var(--batch-1); }
+.batch-2 { --batch: var(--batch-2); }
+.batch-3 { --batch: var(--batch-3); }
+.batch-4 { --batch: var(--batch-4); }
+.batch-5 { --batch: var(--batch-5); }
+
+html, body { background: var(--paper); }
 
 .page {
   display: grid;
@@ -48,6 +55,6 @@ body { background: var(--paper); }
   background: var(--panel);
 }
 
-.panel h2 { font-size: 1.3rem; }
+.panel h2 { font-family: var(--font-heading); font-size: 1.3rem; }
 .panel hgroup { margin-bottom: 0.75rem; }
 .panel hgroup p { font-size: 0.875rem; }

@@ -1,4 +1,5 @@
 import ./editor { Editor }
+import ./gaps { Gaps }
 
 view Page() {
   <main class="page">
@@ -10,6 +11,6 @@ view Page() {
         </p>
       </hgroup>
     </header>
-    <div class="panel"><Editor/></div>
+    <div class="panel"><Editor/><Gaps/></div>
   </main>
 }

@@ -50,6 +50,37 @@ button.cell[aria-pressed="true"] { background: var(--batch-0); }
 .cell.pause { background: var(--hatching), var(--wait-wash); }
 .cell.held { background: var(--hatching), var(--batch-0); }
 
+.clash-link {
+  position: absolute;
+  top: calc(50% - 1px);
+  display: flex;
+  align-items: center;
+  justify-content: space-between;
+  height: 2px;
+  background: var(--clash);
+  pointer-events: none;
+}
+
+.clash-link::before, .clash-link::after {
+  content: "";
+  flex: none;
+  width: 14px;
+  height: 14px;
+  margin-inline: -7px;
+  border: 2px solid var(--panel);
+  border-radius: 50%;
+  background: var(--clash);
+}
+
+.clash-link b {
+  padding: 0 0.35rem;
+  border-radius: 0.6rem;
+  background: var(--clash);
+  color: var(--on-batch);
+  font-size: 0.72rem;
+  line-height: 1.1rem;
+}
+
 .remove { color: var(--muted-foreground); }
 
 @media (hover: hover) {

@@ -1,10 +1,9 @@
 // The grid on which one batch is painted.
 import icons { Icon }
 import ./plant
-import ./rules/columns { Column, columns, is_busy }
+import ./rules/pattern { Clash }
 import ./rules/recipe { Cell, Name, Step, Unit, max_name_size, max_steps, max_units, min_steps }
-
-live laid_out = columns(plant.recipe, plant.recipe.pauses)
+import ./study
 
 // The one cell that Tab stops at. The arrow keys move it.
 var cursor = Cell { unit: 0, step: 0 }
@@ -32,7 +31,7 @@ pub view Editor() {
       <div class="line heads">
         <span>"Step"</span>
         <div class="cells">
-          for at, column in @laid_out key at {
+          for at, column in study.laid_out key at {
             match column {
               :work(step) => <span>"{step + 1}"</span>
               :pause(_) => <span class="paused"><Icon name={icons.pause}/></span>
@@ -57,11 +56,14 @@ view UnitRow(index: Size, unit: Unit) {
       }
     />
     <div class="cells">
-      for at, column in @laid_out key at {
+      for at, column in study.laid_out key at {
         match column {
           :work(step) => <PaintCell cell={Cell { unit: index, step }} unit={unit}/>
-          :pause(_) => <span class="cell pause" class.held={is_busy(unit, column)}></span>
+          :pause(_) => <span class="cell pause" class.held={study.pattern.uses(index, at)}></span>
         }
+      }
+      for clash in study.clashes.filter(clash => clash.unit == index) key clash.early {
+        <ClashLink clash={clash}/>
       }
     </div>
     <button
@@ -95,6 +97,20 @@ view PaintCell(cell: Cell, unit: Unit) {
     on.keydown.down.prevent={move_cursor(cell, 1, 0)}
     on.keydown.escape={plant.cancel_stroke()}
   ></button>
+}
+
+// Joins the middles of two cells that would collide.
+view ClashLink(clash: Clash) {
+  live cell_width = 100.0 / F64(study.laid_out.size)
+
+  <span
+    class="clash-link"
+    aria-hidden="true"
+    style.left="{(F64(clash.early) + 0.5) * @cell_width}%"
+    style.width="{F64(clash.late - clash.early) * @cell_width}%"
+  >
+    <b>"{clash.late - clash.early}"</b>
+  </span>
 }
 
 view SizeButtons() {

@@ -1,0 +1,47 @@
+.gaps { margin-top: 1rem; padding-top: 0.9rem; border-top: 1px solid var(--border); }
+.gaps > header { display: flex; flex-wrap: wrap; align-items: center; gap: 0.5rem 1.25rem; }
+.strip { display: flex; flex-wrap: wrap; gap: 0.35rem; }
+
+.gap {
+  display: grid;
+  place-items: center;
+  width: auto;
+  min-width: 2.1rem;
+  height: 2.1rem;
+  min-height: 0;
+  padding: 0 0.3rem;
+  border-radius: 1.05rem;
+  background: var(--safe-wash);
+  color: var(--batch-0);
+  font-weight: 600;
+}
+
+.gap[aria-pressed="true"] { background: var(--batch-0); color: var(--on-batch); }
+.gap.forbidden { color: var(--clash); box-shadow: inset 0 0 0 2px var(--clash); }
+
+.gap.forbidden {
+  background:
+    linear-gradient(135deg, transparent 47%, #c62f2f55 47% 53%, transparent 53%),
+    var(--clash-wash);
+}
+
+.gap.forbidden[aria-pressed="true"] { background: var(--clash); color: var(--on-batch); }
+
+.reason { display: grid; align-content: start; gap: 0.5rem; min-height: 5.5rem; margin-top: 0.7rem; font-size: 0.9rem; }
+.reason strong { color: var(--clash); }
+
+.picture {
+  display: grid;
+  grid-template-columns: auto minmax(0, 1fr);
+  align-items: center;
+  gap: 2px 0.75rem;
+  max-width: 40rem;
+  color: var(--muted-foreground);
+  font-size: 0.78rem;
+}
+
+.track { display: grid; grid-auto-flow: column; grid-auto-columns: minmax(0, 1.9rem); gap: 2px; }
+.track i { height: 1.05rem; border-radius: 3px; }
+.track .running { background: var(--empty-cell); }
+.track .used { background: var(--batch); }
+.track .hit { outline: 2px solid var(--clash); outline-offset: 1px; background: var(--clash); }

@@ -1,0 +1,53 @@
+import test_tabs { css, open_tab }
+
+with test_tabs
+
+test "the forbidden gaps are listed, and follow the paint" {
+  tab = open_tab("/")
+  expect tab.texts(css(".gap")) == ["1", "2", "3", "4", "5", "6", "7", "8+"]
+  expect tab.texts(css(".gap.forbidden")) == ["1", "6", "7"]
+  tab.click("Ester filter, step 10")
+  tab.click("Glycol pump, step 8")
+  expect tab.texts(css(".gap.forbidden")) == ["1", "4", "6"]
+}
+
+test "a forbidden gap names its two cells, and joins them on the grid" {
+  tab = open_tab("/")
+  tab.click("Gap 6, forbidden")
+  expect tab.texts(css("#gap-reason")) == [
+    "A gap of 6 is forbidden. Transfer pump would be needed for step 9 of one batch and step 3 of the next at once.",
+  ]
+  link = tab.bounding_box(css(".clash-link"))
+  early = tab.bounding_box("Transfer pump, step 3")
+  late = tab.bounding_box("Transfer pump, step 9")
+  expect (link.x - (early.x + early.width / 2.0)).abs() < 1.0
+  expect (link.x + link.width - (late.x + late.width / 2.0)).abs() < 1.0
+  expect early.y < link.y < early.y + early.height
+}
+
+test "the picture shows both batches in the unit at the same step" {
+  tab = open_tab("/")
+  tab.click("Gap 6, forbidden")
+  expect tab.count(css(".gaps .used")) == 4
+  expect tab.count(css(".gaps .used.hit:nth-child(9)")) == 2
+  expect tab.count(css(".gaps .batch-0 .used:nth-child(3), .gaps .batch-1 .used:nth-child(15)"))
+    == 2
+}
+
+test "every pair behind a gap is joined, and none for a gap that's allowed" {
+  tab = open_tab("/")
+  tab.click("Gap 1, forbidden")
+  expect tab.count(css(".clash-link")) == 4
+  expect tab.has_text(css("#gap-reason"), "3 more pairs of cells clash too.")
+  tab.click("Gap 3, allowed")
+  expect tab.count(css(".clash-link")) == 0
+  expect tab.has_text(css("#gap-reason"), "Two batches can start 3 steps apart.")
+}
+
+test "a gap stops being explained as forbidden once its cell is cleared" {
+  tab = open_tab("/")
+  tab.click("Gap 7, forbidden")
+  tab.click("Glycol pump, step 8")
+  expect tab.is_visible("A gap of 7 or more is always safe, whatever came before it.")
+  expect tab.count(css(".clash-link")) == 0
+}

@@ -1,0 +1,22 @@
+// What follows from the recipe, and which part of it is being looked at.
+import ./plant
+import ./rules/columns { columns, pattern_of }
+import ./rules/graph { blocked_gaps, clearing_gap, first_state }
+import ./rules/schedule { Gap }
+
+pub live laid_out = columns(plant.recipe, plant.recipe.pauses)
+pub live pattern = pattern_of(plant.recipe, plant.recipe.pauses)
+pub live is_blank = @pattern.busiest() is none
+
+live first = first_state(@pattern)
+pub live forbidden = blocked_gaps(@first)
+pub live clearing = clearing_gap(@first)
+
+// Until a gap is picked, the longest forbidden one is explained.
+var picked_gap: Gap? = none
+pub live shown_gap: Gap = min(@picked_gap else (@forbidden.last() else 1), @clearing)
+pub live clashes = @pattern.clashes(@shown_gap)
+
+pub fn pick_gap(gap: Gap) { @picked_gap = gap }
+
+pub fn unit_name(unit: Size) -> Text { plant.recipe.units.get(unit)?.name else "" }
