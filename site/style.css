@@ -58,3 +58,9 @@ html, body { background: var(--paper); }
 .panel h2 { font-family: var(--font-heading); font-size: 1.3rem; }
 .panel hgroup { margin-bottom: 0.75rem; }
 .panel hgroup p { font-size: 0.875rem; }
+
+.pair { display: grid; grid-template-columns: minmax(0, 1fr); gap: 1rem; }
+
+@media (min-width: 1000px) {
+  .pair { grid-template-columns: minmax(0, 3fr) minmax(0, 2fr); }
+}

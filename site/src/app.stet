@@ -1,3 +1,4 @@
+import ./answer { Answer }
 import ./editor { Editor }
 import ./gaps { Gaps }
 
@@ -11,6 +12,9 @@ view Page() {
         </p>
       </hgroup>
     </header>
-    <div class="panel"><Editor/><Gaps/></div>
+    <div class="pair">
+      <div class="panel"><Editor/><Gaps/></div>
+      <Answer/>
+    </div>
   </main>
 }

@@ -1,8 +1,10 @@
 // What follows from the recipe, and which part of it is being looked at.
 import ./plant
 import ./rules/columns { columns, pattern_of }
-import ./rules/graph { blocked_gaps, clearing_gap, first_state }
-import ./rules/schedule { Gap }
+import ./rules/fastest { fastest }
+import ./rules/habits
+import ./rules/graph { Graph, blocked_gaps, clearing_gap, first_state }
+import ./rules/schedule { Gap, Rhythm }
 
 pub live laid_out = columns(plant.recipe, plant.recipe.pauses)
 pub live pattern = pattern_of(plant.recipe, plant.recipe.pauses)
@@ -11,6 +13,26 @@ pub live is_blank = @pattern.busiest() is none
 live first = first_state(@pattern)
 pub live forbidden = blocked_gaps(@first)
 pub live clearing = clearing_gap(@first)
+
+pub live graph = Graph(@first)
+pub live best = fastest(@pattern)
+
+// The ways of choosing when to start that the page compares.
+pub table Method | label: Str {
+  best           | "Best rhythm"
+  soonest        | "As soon as safe"
+  steady         | "One steady gap"
+  single         | "One at a time"
+}
+
+pub fn rhythm_for(method: Method) -> Rhythm {
+  match method {
+    :best => @best.rhythm
+    :soonest => habits.soonest(@graph)
+    :steady => habits.steady(@graph)
+    :single => habits.one_at_a_time(@pattern)
+  }
+}
 
 // Until a gap is picked, the longest forbidden one is explained.
 var picked_gap: Gap? = none

@@ -1,5 +1,6 @@
 // How the page words its numbers and lists.
 import ./rules/columns { Column }
+import ./rules/schedule { Rhythm, average_gap }
 
 pub fn steps(count: Int) -> Text { count.with_noun("step", "steps") }
 
@@ -7,6 +8,27 @@ pub fn steps(count: Int) -> Text { count.with_noun("step", "steps") }
 pub fn listed(items: [Text]) -> Text {
   last = items.last() else return ""
   if items.size == 1 { last } else { "{items[..items.size - 1].join(", ")} and {last}" }
+}
+
+pub fn gaps(rhythm: Rhythm) -> Text { rhythm.map(gap => "{gap}").join(", ") }
+
+// Rounds to two places, and leaves out zeros at the end.
+pub fn average(rhythm: Rhythm) -> Text {
+  fixed = average_gap(rhythm).to_fixed(2)
+  fixed.strip_suffix(".00") else (fixed.strip_suffix("0") else fixed)
+}
+
+pub fn batches_a_day(gap: F64, step_minutes: Int) -> Text {
+  batches = 24.0 * 60.0 / (gap * F64(step_minutes))
+  batches.to_fixed(if batches < 1.0 { 2 } else { 1 })
+}
+
+// How much more, or less, one rhythm makes than another, as in "+23%".
+pub fn change_in_output(rhythm: Rhythm, before: Rhythm) -> Text {
+  percent = (average_gap(before) / average_gap(rhythm) - 1.0) * 100.0
+  if percent == 0.0 { return "no change" }
+  size = percent.abs().to_fixed(if percent.abs() < 1.0 { 1 } else { 0 })
+  if percent > 0.0 { "+{size}%" } else { "−{size}%" }
 }
 
 pub fn column_name(column: Column) -> Text {
@@ -17,3 +39,6 @@ pub fn column_name(column: Column) -> Text {
 }
 
 expect listed([]) == "" and listed(["1"]) == "1" and listed(["1", "6", "7"]) == "1, 6 and 7"
+expect average([10]) == "10" and average([3, 4]) == "3.5" and average([2, 2, 7]) == "3.67"
+expect change_in_output([4], [5]) == "+25%" and change_in_output([5], [4]) == "−20%"
+expect change_in_output([2, 4], [3]) == "no change"

@@ -1,0 +1,55 @@
+// The best rhythm, and what it yields beside the plainer ways of starting batches.
+import ./plant
+import ./rules/schedule { average_gap }
+import ./study { Method }
+import ./words
+
+pub view Answer() {
+  <section class="panel answer" aria-labelledby="answer-title">
+    <h2 id="answer-title">"The best rhythm"</h2>
+    if study.pattern.busiest() is some(busiest) {
+      <div class="verdict"><Figures/></div>
+      <Comparison busiest={busiest}/>
+    } else {
+      <p class="empty">"Paint a cell to begin. A unit that's painted twice forbids a gap."</p>
+    }
+  </section>
+}
+
+fn daily(gap: F64) -> Text { words.batches_a_day(gap, plant.recipe.step_minutes) }
+
+view Figures() {
+  live rhythm = study.best.rhythm
+
+  <dl class="figures">
+    <div>
+      <dt>"Gaps between starts, repeating"</dt>
+      <dd id="best-gaps">{words.gaps(@rhythm)}</dd>
+      <dd class="muted">
+        "{@rhythm.size.with_noun("batch", "batches")} every {words.steps(@rhythm.sum())}"
+      </dd>
+    </div>
+    <div><dt>"Average gap, in steps"</dt><dd id="best-average">{words.average(@rhythm)}</dd></div>
+    <div><dt>"Batches a day"</dt><dd id="best-daily">{daily(average_gap(@rhythm))}</dd></div>
+  </dl>
+}
+
+// A full bar is the busiest unit working without a break, which no rhythm can beat.
+view Comparison(busiest: Size) {
+  live load = F64(study.pattern.load(busiest))
+
+  <h3>"Batches a day, by when each one starts"</h3>
+  <ul class="bars">
+    for method in Method.all {
+      rhythm = study.rhythm_for(method)
+      <li class.best={method == :best}>
+        <span>{method.label}</span>
+        <span class="bar"><i style.width="{100.0 * @load / average_gap(rhythm)}%"></i></span>
+        <b>{daily(average_gap(rhythm))}</b>
+      </li>
+    }
+  </ul>
+  <p id="ceiling" class="muted">
+    "A full bar is {daily(@load)} a day, at which {study.unit_name(busiest)} would never be idle."
+  </p>
+}
