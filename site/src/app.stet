@@ -1,6 +1,8 @@
 import ./answer { Answer }
 import ./editor { Editor }
 import ./gaps { Gaps }
+import ./study
+import ./timeline { Timeline }
 
 view Page() {
   <main class="page">
@@ -16,5 +18,6 @@ view Page() {
       <div class="panel"><Editor/><Gaps/></div>
       <Answer/>
     </div>
+    if not study.is_blank { <Timeline/> }
   </main>
 }

@@ -10,3 +10,13 @@ pub fn row_of(tab: BrowserTab, unit: Int) -> Text {
     })
     .join("")
 }
+
+// Where the overlay draws a unit's cells, as "step:batch", with both counted from 1.
+pub fn lane_of(tab: BrowserTab, unit: Int) -> List<Text> {
+  batches = tab.texts(css("#lane-{unit} .booked"))
+  List.filled_by(batches.size, at => {
+    style = tab.attribute(css("#lane-{unit} .booked:nth-child({at + 1})"), "style") else ""
+    time = style.replace("--at: ", "").replace(";", "").to_int() else panic("no time in {style}")
+    "{time + 1}:{batches[at]}"
+  })
+}

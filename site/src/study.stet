@@ -4,7 +4,7 @@ import ./rules/columns { columns, pattern_of }
 import ./rules/fastest { fastest }
 import ./rules/habits
 import ./rules/graph { Graph, blocked_gaps, clearing_gap, first_state }
-import ./rules/schedule { Gap, Rhythm }
+import ./rules/schedule { Gap, Rhythm, Schedule }
 
 pub live laid_out = columns(plant.recipe, plant.recipe.pauses)
 pub live pattern = pattern_of(plant.recipe, plant.recipe.pauses)
@@ -32,6 +32,15 @@ pub fn rhythm_for(method: Method) -> Rhythm {
     :steady => habits.steady(@graph)
     :single => habits.one_at_a_time(@pattern)
   }
+}
+
+pub var method = Method.best
+
+pub fn pick_method(picked: Method) { @method = picked }
+
+// The rhythm that the overlay and the graph show.
+pub live schedule = Schedule(@pattern, rhythm_for(@method)) catch _ {
+  panic("a method's rhythm clashes")
 }
 
 // Until a gap is picked, the longest forbidden one is explained.

@@ -1,0 +1,49 @@
+section > header { display: flex; flex-wrap: wrap; align-items: start; justify-content: space-between; gap: 0 2rem; }
+section > header > hgroup { flex: 1 1 20rem; }
+
+.chart {
+  --lane: 1.7rem;
+  display: grid;
+  grid-template-columns: fit-content(min(9rem, 27vw)) minmax(0, 1fr) auto;
+  gap: 0.6rem;
+  font-size: 0.85rem;
+}
+
+.side, .lanes { display: grid; grid-auto-rows: var(--lane); align-content: start; gap: 2px; }
+.side span { overflow: hidden; line-height: var(--lane); text-overflow: ellipsis; white-space: nowrap; }
+.busy { text-align: end; font-variant-numeric: tabular-nums; }
+.scroller { overflow-x: auto; }
+.lanes, .lanes > div { position: relative; }
+
+.lane {
+  background: linear-gradient(90deg, var(--empty-cell) calc(100% - 2px), transparent 0) 0 0 / var(--step) 100%;
+}
+
+/* Everything on the chart is placed by --at, its time in steps. */
+.booked, .starts span, .axis span, .repeat {
+  position: absolute;
+  inset-block: 0;
+  left: calc(var(--at) * var(--step));
+}
+
+.booked {
+  width: calc(var(--step) - 2px);
+  border-radius: 3px;
+  background: var(--batch);
+  color: var(--on-batch);
+  font-size: 0.72rem;
+  line-height: var(--lane);
+  text-align: center;
+}
+
+.starts span {
+  inset-block: 0.2rem;
+  border-bottom: 2px solid color-mix(in oklab, var(--batch) 45%, transparent);
+  border-left: 3px solid var(--batch);
+  color: var(--batch);
+  font-weight: 700;
+  text-align: center;
+}
+
+.axis span { width: var(--step); color: var(--muted-foreground); font-size: 0.72rem; line-height: var(--lane); text-align: center; }
+.repeat { bottom: 1.2rem; margin-left: -2px; border-left: 2px dashed var(--muted-foreground); }

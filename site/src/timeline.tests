@@ -1,0 +1,31 @@
+import test_tabs { css, open_tab }
+import ./steps { lane_of }
+
+with test_tabs
+
+test "the overlay puts each batch's cells after its start" {
+  tab = open_tab("/")
+
+  // Batches start at steps 1, 3, 6, 11 and 14, and need the glycol pump again 7 steps later.
+  expect lane_of(tab, 1)[..10]
+    == ["1:1", "8:1", "3:2", "10:2", "6:3", "13:3", "11:4", "18:4", "14:5", "21:5"]
+  expect tab.texts(css(".starts span"))
+    == ["2", "3", "5", "3", "2", "3", "5", "3", "2", "3", "5", "3", "2"]
+  expect tab.count(css(".repeat")) == 3
+  expect tab.texts(css(".busy span")) == ["Busy", "62%", "62%", "62%", "62%", "31%", "62%", "62%"]
+}
+
+test "another way of starting can be overlaid" {
+  tab = open_tab("/")
+  tab.click("As soon as safe")
+  expect tab.has_text(css("#shown-rhythm"), "Gaps of 2, 2, 8, repeating, which average 4.")
+  expect lane_of(tab, 4)[..4] == ["6:1", "8:2", "10:3", "18:4"]
+  tab.click("One at a time")
+  expect lane_of(tab, 4) == ["6:1", "17:2", "28:3", "39:4"]
+}
+
+test "the chart's cells line up with its steps" {
+  tab = open_tab("/")
+  cell = tab.bounding_box(css("#lane-3 .booked:nth-child(2)"))
+  expect (cell.x - tab.bounding_box(css(".axis span", text: "5")).x).abs() < 1.0
+}
