@@ -2,13 +2,14 @@
 import ./plant
 import ./rules/schedule { average_gap }
 import ./study { Method }
+import ./wheel { Wheel }
 import ./words
 
 pub view Answer() {
   <section class="panel answer" aria-labelledby="answer-title">
     <h2 id="answer-title">"The best rhythm"</h2>
     if study.pattern.busiest() is some(busiest) {
-      <div class="verdict"><Figures/></div>
+      <div class="verdict"><Wheel schedule={study.best}/><Figures/></div>
       <Comparison busiest={busiest}/>
     } else {
       <p class="empty">"Paint a cell to begin. A unit that's painted twice forbids a gap."</p>

@@ -1,0 +1,50 @@
+// One round of a rhythm, bent into a circle so that its end meets its beginning.
+import ./geometry { on_circle, sector }
+import ./rules/overlay { bookings, starts }
+import ./rules/schedule { Schedule }
+
+const outer_radius = 100.0
+const hub_radius = 30.0
+
+pub view Wheel(schedule: Schedule) {
+  live period = schedule.rhythm.sum()
+  live units = schedule.pattern.rows.size
+  live ring = (outer_radius - hub_radius) / F64(@units)
+  live booked = bookings(schedule, schedule.rhythm.size)
+
+  // The first unit is the outermost ring.
+  fn cell(unit: Int, time: Int) -> Text {
+    sector(outer_radius - (F64(unit) + 0.5) * @ring, time % @period, @period, 0.6)
+  }
+
+  <figure class="wheel">
+    <svg
+      viewBox="-124 -124 248 248"
+      role="img"
+      aria-label="One round of the best rhythm, as a wheel"
+    >
+      <g stroke-width={@ring - 1.2}>
+        for unit in 0..@units {
+          for time in 0..@period { <path d={cell(unit, time)}/> }
+        }
+        for at, booking in @booked key at {
+          <path class="taken batch-{booking.batch % 6}" d={cell(booking.unit, booking.time)}/>
+        }
+      </g>
+      for batch, time in starts(schedule.rhythm, schedule.rhythm.size) key batch {
+        at = on_circle(outer_radius + 12.0, (F64(time) + 0.5) / F64(@period))
+        <g class="start batch-{batch % 6}">
+          <circle cx={at.x} cy={at.y} r="8"/>
+          <text x={at.x} y={at.y}>"{batch + 1}"</text>
+        </g>
+      }
+      <text class="period" y="-5">"{@period}"</text>
+      <text class="noun" y="12">
+        if @period == 1 { "step" } else { "steps" }
+      </text>
+    </svg>
+    <figcaption>
+      "One round, with a ring for each unit and a dot where each batch starts."
+    </figcaption>
+  </figure>
+}

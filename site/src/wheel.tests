@@ -1,0 +1,12 @@
+import test_tabs { css, open_tab }
+
+test "the wheel has a whole round, with the cells that run past its end wrapped round"
+    with test_tabs {
+  tab = open_tab("/")
+  expect tab.texts(css(".wheel text")) == ["1", "2", "3", "4", "13", "steps"]
+  expect tab.count(css(".wheel .taken")) == 4 * 13
+
+  // The fourth batch starts at time 10, so its last cell is at time 20, which is 7 in the next
+  // round.
+  expect tab.attribute(css(".wheel .taken:last-child"), "d") == sector(35.0, 7, 13, 0.6)
+}
