@@ -9,6 +9,28 @@ pub fn on_circle(radius: F64, turns: F64) -> Point {
   Point { x: radius * (turns * full_turn).sin(), y: -radius * (turns * full_turn).cos() }
 }
 
+pub fn Point.plus(self, other: Point) -> Point { Point { x: @x + other.x, y: @y + other.y } }
+
+pub fn Point.distance_to(self, other: Point) -> F64 {
+  ((other.x - @x) * (other.x - @x) + (other.y - @y) * (other.y - @y)).sqrt()
+}
+
+// The point that's this share of the way to another.
+pub fn Point.mix(self, other: Point, share: F64) -> Point {
+  Point { x: @x + (other.x - @x) * share, y: @y + (other.y - @y) * share }
+}
+
+pub fn Point.toward(self, other: Point, distance: F64) -> Point {
+  @mix(other, distance / @distance_to(other))
+}
+
+// Looks from here toward another point, and goes so far ahead and so far to the left.
+pub fn Point.beside(self, other: Point, ahead: F64, left: F64) -> Point {
+  step = @toward(other, 1.0)
+  (x, y) = (step.x - @x, step.y - @y)
+  @plus(Point { x: x * ahead + y * left, y: y * ahead - x * left })
+}
+
 // As it's written in an SVG path.
 pub fn Point.written(self) -> Text { "{@x.to_fixed(1)} {@y.to_fixed(1)}" }
 

@@ -1,0 +1,28 @@
+import ./rules/graph { State }
+
+test "every move between two drawn states is on the arrow that joins them" (gaps: u8) {
+  graph = Graph(State(gaps) * 2)
+  diagram = Diagram(graph, [])
+  drawn = diagram.nodes.map(node => node.state)
+  expect drawn.sorted() == List.filled_by(min(graph.states.size, 12), state => state)
+  expect diagram.arrows.flat_map(arrow => arrow.moves).sorted_by(move => (move.from, move.gap))
+    == graph.moves.flat_map(
+      moves => moves.filter(move => drawn.has(move.from) and drawn.has(move.to))
+    )
+  for arrow in diagram.arrows {
+    expect arrow.moves.all(move => move.from == arrow.from and move.to == arrow.to)
+    expect not arrow.line.contains("NaN") and not arrow.head.contains("NaN")
+  }
+}
+
+test "states that are asked for are drawn, and none overlaps another" {
+  count = each(1..=32)
+  wanted = List.filled_by(count, at => Size(100 + at))
+  diagram = Diagram(Graph(1 << 10), wanted)
+  expect wanted.all(state => diagram.nodes.any(node => node.state == state))
+  for one in diagram.nodes {
+    for other in diagram.nodes {
+      expect one == other or one.center.distance_to(other.center) > 2.0 * diagram.node_radius
+    }
+  }
+}
