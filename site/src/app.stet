@@ -1,6 +1,7 @@
 import ./answer { Answer }
 import ./editor { Editor }
 import ./gaps { Gaps }
+import ./sequences { Sequences }
 import ./study
 import ./timeline { Timeline }
 
@@ -18,6 +19,9 @@ view Page() {
       <div class="panel"><Editor/><Gaps/></div>
       <Answer/>
     </div>
-    if not study.is_blank { <Timeline/> }
+    if not study.is_blank {
+      <Timeline/>
+      <div class="pair"><Sequences/></div>
+    }
   </main>
 }

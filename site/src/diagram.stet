@@ -8,10 +8,22 @@ const usual_states = 12
 const ring_radius = 172.0
 const ring_stretch = 1.42
 
+// How far along its arrow a label may be, with the best places first.
+const label_shares = [0.45, 0.38, 0.52, 0.31, 0.59, 0.24, 0.66, 0.17, 0.73]
+
 pub data Node { key state: Size, center: Point }
 
-// All the moves from one state to another share an arrow.
-pub data Arrow { from: Size, to: Size, moves: List<Move>, line: Text, head: Text, label_at: Point }
+// All the moves from one state to another share an arrow. `spots` are the points along it where its
+// label could go.
+pub data Arrow {
+  from: Size,
+  to: Size,
+  moves: List<Move>,
+  line: Text,
+  head: Text,
+  spots: List<Point>,
+  label_at: Point,
+}
 
 pub data Diagram { nodes: List<Node>, arrows: List<Arrow>, node_radius: F64 }
 
@@ -30,6 +42,7 @@ pub fn Diagram.new(graph: Graph, wanted: [Size]) -> Diagram {
     }
   }
 
+  for at in 0..diagram.arrows.size { diagram.arrows[at].label_at = diagram.clearest_spot(at) }
   diagram
 }
 
@@ -95,41 +108,57 @@ fn Diagram.link(self, from: Node, to: Node, moves: [Move]) -> Arrow {
   bend = from.center.beside(to.center, length / 2.0, 12.0 + length / 25.0)
   start = from.center.toward(bend, @node_radius + 3.0)
   tip = to.center.toward(bend, @node_radius + 4.0)
-  spots = [0.4, 0.3, 0.5, 0.22, 0.6, 0.7].map(
-    share => start.mix(bend, share).mix(bend.mix(tip, share), share)
-  )
+  spots = label_shares.map(share => start.mix(bend, share).mix(bend.mix(tip, share), share))
   Arrow {
     from: from.state,
     to: to.state,
     moves,
     line: "M{start.written()}Q{bend.written()} {tip.toward(bend, 7.0).written()}",
     head: arrowhead(tip, bend),
-    label_at: spots.first_where(spot => @has_room_at(spot)) else spots[0],
+    spots,
+    label_at: spots[0],
   }
 }
 
-fn Diagram.has_room_at(self, spot: Point) -> Bool {
-  @arrows.all(arrow => arrow.label_at.distance_to(spot) > 24.0)
+// Where an arrow's label is least likely to be taken for another's.
+fn Diagram.clearest_spot(self, at: Size) -> Point {
+  arrow = @arrows[at]
+  arrow.spots.min_by(spot => @crowding(spot, at)) else arrow.label_at
+}
+
+fn Diagram.crowding(self, spot: Point, own: Size) -> Int {
+  var total = 0
+  for at, other in @arrows {
+    if at == own { continue }
+    if at < own and other.label_at.distance_to(spot) < 26.0 { total += 3 }
+    if other.spots.any(point => point.distance_to(spot) < 18.0) { total += 1 }
+  }
+
+  total
 }
 
 // A move that stays in its state loops round on the outside of the ring.
 fn Diagram.loop_at(self, node: Node, moves: [Move]) -> Arrow {
   center = node.center
   out = center.plus(center)
-  (leave, come_back) =
-    (center.beside(out, @node_radius + 42.0, 36.0), center.beside(out, @node_radius + 42.0, -36.0))
+  leave = center.beside(out, @node_radius + 42.0, 36.0)
+  come_back = center.beside(out, @node_radius + 42.0, -36.0)
+  far_end = center.toward(out, @node_radius + 33.0)
   start = center.toward(leave, @node_radius + 3.0)
   tip = center.toward(come_back, @node_radius + 4.0)
+  end = tip.toward(come_back, 7.0)
   Arrow {
     from: node.state,
     to: node.state,
     moves,
-    line: "M{start.written()}C{leave.written()} {come_back.written()} {tip.toward(come_back, 7.0).written()}",
+    line: "M{start.written()}C{leave.written()} {come_back.written()} {end.written()}",
     head: arrowhead(tip, come_back),
-    label_at: center.toward(out, @node_radius + 33.0),
+    spots: [far_end],
+    label_at: far_end,
   }
 }
 
 fn arrowhead(tip: Point, behind: Point) -> Text {
-  "M{tip.written()}L{tip.beside(behind, 10.0, 4.5).written()}L{tip.beside(behind, 10.0, -4.5).written()}Z"
+  (left, right) = (tip.beside(behind, 10.0, 4.5), tip.beside(behind, 10.0, -4.5))
+  "M{tip.written()}L{left.written()}L{right.written()}Z"
 }

@@ -43,6 +43,8 @@ pub live schedule = Schedule(@pattern, rhythm_for(@method)) catch _ {
   panic("a method's rhythm clashes")
 }
 
+pub live route = @graph.route(@schedule.rhythm) else panic("a safe rhythm isn't in the graph")
+
 // Until a gap is picked, the longest forbidden one is explained.
 var picked_gap: Gap? = none
 pub live shown_gap: Gap = min(@picked_gap else (@forbidden.last() else 1), @clearing)

@@ -31,6 +31,12 @@ pub fn change_in_output(rhythm: Rhythm, before: Rhythm) -> Text {
   if percent > 0.0 { "+{size}%" } else { "−{size}%" }
 }
 
+// States are lettered as a spreadsheet's columns are, since a number could be taken for a gap.
+pub fn state_name(state: Size) -> Text {
+  letter = Char(u8('A') + u8(state % 26))
+  if state < 26 { "{letter}" } else { "{state_name(state / 26 - 1)}{letter}" }
+}
+
 pub fn column_name(column: Column) -> Text {
   match column {
     :work(step) => "step {step + 1}"
@@ -42,3 +48,4 @@ expect listed([]) == "" and listed(["1"]) == "1" and listed(["1", "6", "7"]) == 
 expect average([10]) == "10" and average([3, 4]) == "3.5" and average([2, 2, 7]) == "3.67"
 expect change_in_output([4], [5]) == "+25%" and change_in_output([5], [4]) == "−20%"
 expect change_in_output([2, 4], [3]) == "no change"
+expect [0, 25, 26, 701, 702].map(state => state_name(state)) == ["A", "Z", "AA", "ZZ", "AAA"]

@@ -1,0 +1,152 @@
+// The graph of safe starting sequences, with the shown rhythm's way through it.
+import extra/zoomable { Zoomable }
+import ./diagram { Arrow, Diagram, Node }
+import ./geometry { sector }
+import ./rules/graph { State, blocked_gaps, blocks }
+import ./rules/schedule { Gap }
+import ./study
+import ./words
+
+// The state is kept, and not its position, which would mean another once the paint has changed.
+var picked_state: State? = none
+live picked: Size? = study.graph.states.find_where(state => state == @picked_state)
+
+live on_route = (study.route.lead_in + study.route.cycle).map(move => move.to)
+live diagram = Diagram(study.graph, @on_route + if @picked is some(state) { [state] } else { [] })
+
+fn pick(state: Size) { @picked_state = study.graph.states[state] }
+
+fn gap_label(gap: Gap) -> Text {
+  if gap == study.clearing { "{gap}+" } else { "{gap}" }
+}
+
+pub view Sequences() {
+  live total = study.graph.states.size
+
+  <section class="panel sequences" aria-labelledby="graph-title">
+    <hgroup>
+      <h2 id="graph-title">"Every safe sequence"</h2>
+      <p>
+        "A circle is the plant just after a start, with its blocked gaps in red. "
+        "An arrow is a safe gap to the next start. "
+        "The rhythm above is the bold loop, and any dashes are its way in from an empty plant."
+      </p>
+    </hgroup>
+    <Zoomable label="Graph of safe starting sequences" most={4.0}>
+      <svg viewBox="-330 -250 660 500">
+        for arrow in @diagram.arrows.sorted_by(arrow => Int(emphasis(arrow)))
+            key (arrow.from, arrow.to) {
+          <ArrowLine arrow={arrow}/>
+        }
+        for arrow in @diagram.arrows key (arrow.from, arrow.to) { <ArrowLabel arrow={arrow}/> }
+        for node in @diagram.nodes { <Dial node={node} radius={@diagram.node_radius}/> }
+      </svg>
+    </Zoomable>
+    <NextMoves state={@picked else 0}/>
+    <p id="state-count" class="muted">
+      if @diagram.nodes.size < @total {
+        "{@diagram.nodes.size} of {@total.with_commas()} states are drawn, and all were searched. "
+      } else {
+        "{@total.with_noun("state", "states")} in all. "
+      }
+      "From any state, a gap of {study.clearing} or more leads back to A."
+    </p>
+  </section>
+}
+
+type Emphasis = omitted | plain | picked | lead_in | cycle
+
+// Every state has an arrow back to the first, and drawing them all would bury the rest.
+fn emphasis(arrow: Arrow) -> Emphasis {
+  if arrow.moves.any(move => study.route.cycle.has(move)) { return :cycle }
+  if arrow.moves.any(move => study.route.lead_in.has(move)) { return :lead_in }
+  if arrow.from == @picked { return :picked }
+  has_other_ways = study.graph.moves[arrow.from].size > 1
+  if arrow.moves[0].gap == study.clearing and has_other_ways and @diagram.nodes.size > 4 {
+    :omitted
+  } else {
+    :plain
+  }
+}
+
+view ArrowLine(arrow: Arrow) {
+  if emphasis(arrow) != :omitted {
+    <g class="arrow {emphasis(arrow).name}">
+      <path class="line" d={arrow.line}/>
+      <path class="head" d={arrow.head}/>
+    </g>
+  }
+}
+
+view ArrowLabel(arrow: Arrow) {
+  live label = arrow.moves.map(move => gap_label(move.gap)).join(",")
+  live half_width = 6.0 + 4.0 * F64(@label.size)
+
+  if emphasis(arrow) != :omitted {
+    <g
+      class="label {emphasis(arrow).name}"
+      role="img"
+      aria-label="{words.state_name(arrow.from)} to {words.state_name(arrow.to)} after {@label}"
+    >
+      <rect
+        x={arrow.label_at.x - @half_width}
+        y={arrow.label_at.y - 10.0}
+        width={2.0 * @half_width}
+        height="20"
+        rx="10"
+      />
+      <text x={arrow.label_at.x} y={arrow.label_at.y}>
+        for at, move in arrow.moves key move.gap {
+          <tspan class.unused={not study.route.cycle.has(move)}>
+            "{if at > 0 { "," } else { "" }}{gap_label(move.gap)}"
+          </tspan>
+        }
+      </text>
+    </g>
+  }
+}
+
+// The rim has a part for each gap, clockwise from the top.
+view Dial(node: Node, radius: F64) {
+  live name = words.state_name(node.state)
+
+  <g
+    class="dial"
+    class.on-cycle={study.route.cycle.any(move => move.to == node.state)}
+    transform="translate({node.center.x} {node.center.y}) scale({radius / 25.0})"
+    role="button"
+    tabindex="0"
+    aria-label="State {@name}"
+    aria-pressed={node.state == @picked}
+    on.click={pick(node.state)}
+    on.keydown.enter={pick(node.state)}
+    on.keydown.space.prevent={pick(node.state)}
+  >
+    <circle class="halo" r="28"/>
+    <circle class="face" r="17.5"/>
+    for gap in 1..study.clearing {
+      <path
+        class.blocked={blocks(study.graph.states[node.state], gap)}
+        d={sector(22.0, gap - 1, study.clearing - 1, 1.2)}
+      />
+    }
+    <text>{@name}</text>
+  </g>
+}
+
+// Following these reaches every state, including those that aren't drawn.
+view NextMoves(state: Size) {
+  live blocked = blocked_gaps(study.graph.states[state]).map(gap => "{gap}")
+
+  <div class="row next-moves" tabindex="-1">
+    <p id="state-blocks">
+      <strong>"State {words.state_name(state)}"</strong>
+      " blocks {if @blocked.is_empty() { "no gap" } else { words.listed(@blocked) }}. Next start:"
+    </p>
+    for move in study.graph.moves[state] key move.gap {
+      <button class="small" on.click={pick(move.to)}>
+        "{gap_label(move.gap)} → {words.state_name(move.to)}"
+      </button>
+    }
+  </div>
+}

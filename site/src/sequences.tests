@@ -1,0 +1,58 @@
+import test_tabs { BrowserTab, css, open_tab }
+
+with test_tabs
+
+fn has_arrow(tab: BrowserTab, emphasis: Str, name: Str) -> Bool {
+  tab.count(css(".label.{emphasis}[aria-label='{name}']")) == 1
+}
+
+test "the best rhythm is a loop in the graph, which takes two starts to reach" {
+  tab = open_tab("/")
+  expect tab.texts(css(".dial")).sorted() == ["A", "B", "C", "D", "E", "F", "G", "H"]
+  for name in ["A to B after 2", "B to G after 3"] { expect has_arrow(tab, "lead_in", name) }
+  for name in ["G to E after 5", "E to C after 3", "C to H after 2", "H to G after 3"] {
+    expect has_arrow(tab, "cycle", name)
+  }
+
+  expect tab.count(css(".arrow.cycle")) == 4
+}
+
+test "the bold loop follows the rhythm that's chosen" {
+  tab = open_tab("/")
+  tab.click("As soon as safe")
+  expect tab.texts(css(".on-cycle")).sorted() == ["A", "B", "F"]
+  expect has_arrow(tab, "cycle", "F to A after 8+")
+}
+
+test "a state says what it blocks, and its moves can be followed" {
+  tab = open_tab("/")
+  expect tab.is_visible("State A blocks 1, 6 and 7. Next start:")
+
+  // Three steps on, the 6 and the 7 have become 3 and 4.
+  tab.click("3 → C")
+  expect tab.is_visible("State C blocks 1, 3, 4, 6 and 7. Next start:")
+  expect tab.count(css("[aria-label='State C'] .blocked")) == 5
+  expect tab.count(css("[aria-label='State C'] path:nth-of-type(2).blocked")) == 0
+  expect tab.texts(css(".next-moves button")) == ["2 → H", "5 → E", "8+ → A"]
+  tab.click("State F")
+  expect tab.texts(css(".next-moves button")) == ["8+ → A"]
+}
+
+test "a picked state that new paint does away with is dropped" {
+  tab = open_tab("/")
+  tab.click("State H")
+  tab.click("Glycol pump, step 8")
+  expect tab.is_visible("State A blocks 1 and 6. Next start:")
+}
+
+test "a large graph says that only part of it is drawn" {
+  tab = open_tab("/")
+  expect tab.has_text(css("#state-count"), "8 states in all.")
+  for name in ["Paste mixer", "Esterifier", "Polycondenser", "Pelletizer", "Transfer pump"] {
+    tab.click("Remove {name}")
+  }
+
+  // With only gap 7 forbidden, any of the 6 gaps below it may be blocked as well.
+  expect tab.has_text(css("#state-count"), "12 of 64 states are drawn")
+  expect tab.count(css(".dial")) == 12
+}
