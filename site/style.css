@@ -63,4 +63,18 @@ html, body { background: var(--paper); }
 
 @media (min-width: 1000px) {
   .pair { grid-template-columns: minmax(0, 3fr) minmax(0, 2fr); }
+  .pair.even { grid-template-columns: repeat(2, minmax(0, 1fr)); }
 }
+
+.pause-note {
+  display: flex;
+  align-items: center;
+  justify-content: space-between;
+  gap: 0.75rem;
+  padding: 0.55rem 0.8rem;
+  border-radius: 10px;
+  background: var(--wait-wash);
+  font-size: 0.875rem;
+}
+
+.pause-note button { flex: none; background: var(--wait); color: #2b1d00; font-weight: 600; }

@@ -11,6 +11,7 @@ pub view Answer() {
     if study.pattern.busiest() is some(busiest) {
       <div class="verdict"><Wheel schedule={study.best}/><Figures/></div>
       <Comparison busiest={busiest}/>
+      <PauseNote/>
     } else {
       <p class="empty">"Paint a cell to begin. A unit that's painted twice forbids a gap."</p>
     }
@@ -53,4 +54,21 @@ view Comparison(busiest: Size) {
   <p id="ceiling" class="muted">
     "A full bar is {daily(@load)} a day, at which {study.unit_name(busiest)} would never be idle."
   </p>
+}
+
+// Says when the figures above depend on a pause, or when one would improve them.
+view PauseNote() {
+  if not plant.recipe.pauses.is_empty() {
+    <p class="pause-note">
+      <span>"These figures include a pause of {words.pauses(plant.recipe.pauses)}."</span>
+      <button class="small" on.click={plant.use_pauses([])}>"Stop pausing"</button>
+    </p>
+  } else if study.trials.proposal is some(proposal) {
+    <p class="pause-note">
+      <span>
+        "A permitted pause would raise this to {daily(average_gap(proposal.rhythm))} a day."
+      </span>
+      <button class="small" on.click={plant.use_pauses(proposal.pauses)}>"Try it"</button>
+    </p>
+  }
 }

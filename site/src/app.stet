@@ -1,6 +1,8 @@
+import widgets/tooltips
 import ./answer { Answer }
 import ./editor { Editor }
 import ./gaps { Gaps }
+import ./pauses { PauseTests }
 import ./sequences { Sequences }
 import ./study
 import ./timeline { Timeline }
@@ -21,7 +23,8 @@ view Page() {
     </div>
     if not study.is_blank {
       <Timeline/>
-      <div class="pair"><Sequences/></div>
+      <div class="pair even"><Sequences/><PauseTests/></div>
     }
+    <tooltips.Tooltips/>
   </main>
 }

@@ -81,6 +81,27 @@ button.cell[aria-pressed="true"] { background: var(--batch-0); }
   line-height: 1.1rem;
 }
 
+.waits > span { color: var(--wait-text); font-size: 0.85rem; }
+
+.wait {
+  position: relative;
+  left: 50%;
+  display: grid;
+  place-items: center;
+  width: min(100%, 1.6rem);
+  height: 1.6rem;
+  min-height: 0;
+  margin-inline: auto;
+  padding: 0;
+  border-radius: 50%;
+  color: var(--muted-foreground);
+  font-size: 0.8rem;
+  opacity: 0.55;
+}
+
+.wait:hover, .wait:focus-visible { background: var(--wait-wash); opacity: 1; }
+.wait[aria-pressed="true"] { background: var(--wait); color: #2b1d00; opacity: 1; }
+
 .remove { color: var(--muted-foreground); }
 
 @media (hover: hover) {

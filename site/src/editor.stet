@@ -40,6 +40,7 @@ pub view Editor() {
         </div>
       </div>
       for index, unit in plant.recipe.units key index { <UnitRow index={index} unit={unit}/> }
+      <WaitRow/>
     </div>
     <SizeButtons/>
   </section>
@@ -97,6 +98,30 @@ view PaintCell(cell: Cell, unit: Unit) {
     on.keydown.down.prevent={move_cursor(cell, 1, 0)}
     on.keydown.escape={plant.cancel_stroke()}
   ></button>
+}
+
+// Each switch sits on the line between a step and the next.
+view WaitRow() {
+  <div class="line waits">
+    <span>"Can wait here"</span>
+    <div class="cells">
+      for at, column in study.laid_out key at {
+        <span>
+          if column is :work(step) and plant.recipe.waits.get(step) is some(wait) {
+            <button
+              class="plain wait"
+              aria-label="Can wait after step {step + 1}"
+              aria-pressed={wait > 0}
+              data-tip="The material {if wait > 0 { "can" } else { "can't" }} wait after step {step + 1}"
+              on.click={plant.change(it => it.set_wait(step, if wait > 0 { 0 } else { 1 }))}
+            >
+              <Icon name={icons.hourglass}/>
+            </button>
+          }
+        </span>
+      }
+    </div>
+  </div>
 }
 
 // Joins the middles of two cells that would collide.

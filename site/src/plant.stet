@@ -2,7 +2,7 @@
 import storage
 import extra/undo
 import ./examples { Example }
-import ./rules/recipe { Cell, Recipe }
+import ./rules/recipe { Cell, Pauses, Recipe }
 
 // A drag across the grid, which paints or clears the block between two cells.
 data Stroke { from: Cell, to: Cell, paints: Bool }
@@ -32,6 +32,8 @@ pub fn change(make_change: fn(edit Recipe)) {
 }
 
 pub fn open(opened: Recipe) { change(it => it = opened) }
+
+pub fn use_pauses(pauses: Pauses) { change(it => it.use_pauses(pauses)) }
 
 pub fn undo() {
   @stroke = none

@@ -5,6 +5,7 @@ import ./rules/fastest { fastest }
 import ./rules/habits
 import ./rules/graph { Graph, blocked_gaps, clearing_gap, first_state }
 import ./rules/schedule { Gap, Rhythm, Schedule }
+import ./rules/trials { try_pauses }
 
 pub live laid_out = columns(plant.recipe, plant.recipe.pauses)
 pub live pattern = pattern_of(plant.recipe, plant.recipe.pauses)
@@ -16,6 +17,7 @@ pub live clearing = clearing_gap(@first)
 
 pub live graph = Graph(@first)
 pub live best = fastest(@pattern)
+pub live trials = try_pauses(plant.recipe)
 
 // The ways of choosing when to start that the page compares.
 pub table Method | label: Str {

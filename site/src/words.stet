@@ -1,5 +1,6 @@
 // How the page words its numbers and lists.
 import ./rules/columns { Column }
+import ./rules/recipe { Pauses, pause_after }
 import ./rules/schedule { Rhythm, average_gap }
 
 pub fn steps(count: Int) -> Text { count.with_noun("step", "steps") }
@@ -37,6 +38,15 @@ pub fn state_name(state: Size) -> Text {
   if state < 26 { "{letter}" } else { "{state_name(state / 26 - 1)}{letter}" }
 }
 
+pub fn pauses(planned: Pauses) -> Text {
+  var parts = List<Text>()
+  for step in Set.of(planned) {
+    parts.push("{steps(pause_after(planned, step))} after step {step + 1}")
+  }
+
+  listed(parts)
+}
+
 pub fn column_name(column: Column) -> Text {
   match column {
     :work(step) => "step {step + 1}"
@@ -49,3 +59,4 @@ expect average([10]) == "10" and average([3, 4]) == "3.5" and average([2, 2, 7])
 expect change_in_output([4], [5]) == "+25%" and change_in_output([5], [4]) == "−20%"
 expect change_in_output([2, 4], [3]) == "no change"
 expect [0, 25, 26, 701, 702].map(state => state_name(state)) == ["A", "Z", "AA", "ZZ", "AAA"]
+expect pauses([1, 1, 4]) == "2 steps after step 2 and 1 step after step 5"

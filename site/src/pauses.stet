@@ -1,0 +1,117 @@
+// Whether a pause would raise the output, with every permitted one that was tested.
+import fields
+import extra/data_table
+import ./plant
+import ./rules/recipe { Step, Wait, max_pause }
+import ./rules/schedule { average_gap }
+import ./study
+import ./words
+
+pub view PauseTests() {
+  <section class="panel pauses" aria-labelledby="pauses-title">
+    <hgroup>
+      <h2 id="pauses-title">"Would a pause help?"</h2>
+      <p>
+        "Holding a batch back moves its later visits, and so changes the forbidden gaps. "
+        "Every pause that you permit is tested, up to {max_pause} steps in all."
+      </p>
+    </hgroup>
+    <div class="limits">
+      for step, wait in plant.recipe.waits key step {
+        if wait > 0 { <Limit step={step} wait={wait}/> }
+      }
+    </div>
+    <p id="pause-verdict" class="pause-note">{verdict()}</p>
+    if study.trials.all.size > 1 { <TrialTable/> }
+    <p class="muted assumption">
+      "A unit that's painted on both sides of a pause stays taken through it. "
+      "Otherwise the batch is taken to wait in a tank that isn't on the grid."
+    </p>
+  </section>
+}
+
+view Limit(step: Step, wait: Wait) {
+  <label>
+    <span>"After step {step + 1}"</span>
+    <select
+      aria-label="Longest wait after step {step + 1}"
+      value={wait}
+      on.change={plant.change(it => it.set_wait(step, value))}
+    >
+      for most in 1..=max_pause { <option value="{most}">"up to {words.steps(most)}"</option> }
+    </select>
+  </label>
+}
+
+fn verdict() -> Text {
+  unpaused = study.trials.unpaused.rhythm
+  if study.trials.proposal is some(best) {
+    cut = "from {words.average(unpaused)} to {words.average(best.rhythm)}"
+    gain = words.change_in_output(best.rhythm, unpaused)
+    return "Yes. Pausing {words.pauses(best.pauses)} cuts the average gap {cut}. Output: {gain}."
+  }
+
+  if study.trials.all.size == 1 {
+    return "The material can't wait anywhere yet. Press an hourglass under the grid where it can."
+  }
+
+  "No. None of the permitted pauses beats the average gap of {words.average(unpaused)} without one."
+}
+
+// `trial` is a position among the trials.
+data TrialRow is fields.Fields { trial: Size, pause: Text, gap: F64, output: F64 }
+
+view TrialTable() {
+  live rows = List.filled_by(study.trials.all.size, at => row_for(at))
+  live columns = [
+    data_table.column("pause", "Pause", sortable: false),
+    data_table.column("gap", "Average gap", numeric: true),
+    data_table.column("output", "Output", numeric: true),
+    data_table.actions_column("Use", width: 84),
+  ]
+
+  live table = data_table.table(@rows, row => row.pause, @columns, is_paged: false)
+
+  <data_table.Table
+    table={@table}
+    label="Pauses that were tested"
+    cards={false}
+    style.max-height="23rem"
+  >
+    view cell(row, field) { <TrialCell row={row} field={field}/> }
+  </data_table.Table>
+}
+
+fn row_for(at: Size) -> TrialRow {
+  trial = study.trials.all[at]
+  pause = if trial.pauses.is_empty() { "No pause" } else { words.pauses(trial.pauses) }
+  TrialRow {
+    trial: at,
+    pause,
+    gap: average_gap(trial.rhythm),
+    output: 1.0 / average_gap(trial.rhythm),
+  }
+}
+
+view TrialCell(row: TrialRow, field: Str) {
+  trial = study.trials.all.get(row.trial) else return
+
+  match field {
+    "pause" => <span class="pause">{row.pause}</span>
+    "gap" => <span class="average">{words.average(trial.rhythm)}</span>
+    "output" => <span
+      class="output"
+      class.better={row.gap < average_gap(study.trials.unpaused.rhythm)}
+    >
+      {words.change_in_output(trial.rhythm, study.trials.unpaused.rhythm)}
+    </span>
+    else => <button
+      class="small use"
+      aria-label="Use {row.pause}"
+      aria-pressed={trial.pauses == plant.recipe.pauses}
+      on.click={plant.use_pauses(trial.pauses)}
+    >
+      if trial.pauses == plant.recipe.pauses { "In use" } else { "Use" }
+    </button>
+  }
+}

@@ -1,0 +1,61 @@
+import test_tabs { css, open_tab }
+import ./steps { lane_of }
+
+with test_tabs
+
+test "the best permitted pause is proposed, and every other is listed" {
+  tab = open_tab("/")
+
+  // These two pauses make the pumps' gaps 7 and 9, so no even gap is forbidden.
+  expect tab.has_text(
+    css("#pause-verdict"),
+    "Yes. Pausing 1 step after step 2 and 1 step after step 5 cuts the average gap from 3.25 to 2.",
+  )
+  expect tab.texts(css(".pauses .pause")) == [
+    "1 step after step 2 and 1 step after step 5",
+    "1 step after step 2",
+    "2 steps after step 2",
+    "2 steps after step 2 and 1 step after step 5",
+    "1 step after step 5",
+    "No pause",
+  ]
+
+  // A separate program worked these out, by Karp's formula.
+  expect tab.texts(css(".average")) == ["2", "2.33", "2.5", "2.75", "3", "3.25"]
+  expect tab.texts(css(".output")) == ["+63%", "+39%", "+30%", "+18%", "+8%", "no change"]
+}
+
+test "a pause that's put to use changes the grid, the gaps, the rhythm and the overlay" {
+  tab = open_tab("/")
+  expect tab.is_visible("A permitted pause would raise this to 24.0 a day.")
+  tab.click("Try it")
+  expect tab.count(css(".paused")) == 2
+  expect tab.texts(css(".gap.forbidden")) == ["1", "7", "9"]
+  expect tab.texts(css(".figures dd")) == ["2", "1 batch every 2 steps", "2", "24.0"]
+  expect lane_of(tab, 1)[..4] == ["1:1", "10:1", "3:2", "12:2"]
+  expect tab.has_text(css("#gap-reason"), "step 8 of one batch and step 1 of the next")
+  tab.click("Stop pausing")
+  expect tab.count(css(".paused")) == 0 and tab.texts(css("#best-average")) == ["3.25"]
+}
+
+test "taking back a permission takes away its pause, and nothing more is proposed there" {
+  tab = open_tab("/")
+  tab.click("Try it")
+  tab.click("Can wait after step 5")
+  expect tab.is_visible("These figures include a pause of 1 step after step 2.")
+  expect not tab.has_text(css(".pauses"), "after step 5")
+  tab.click("Can wait after step 2")
+  expect tab.count(css(".paused")) == 0 and not tab.is_visible("Try it")
+  expect tab.has_text(css("#pause-verdict"), "The material can't wait anywhere yet.")
+}
+
+test "a pause inside a unit keeps it taken, and is reported as no help" {
+  tab = open_tab("/")
+  for step in [2, 5, 10] { tab.click("Can wait after step {step}") }
+  expect tab.has_text(css("#pause-verdict"), "No. None of the permitted pauses")
+  tab.type("Longest wait after step 10", "up to 2 steps")
+  expect tab.count(css(".use")) == 3
+  tab.click("Use 1 step after step 10")
+  expect tab.count(css(".held")) == 1
+  expect tab.texts(css(".gap.forbidden")) == ["1", "2", "6", "7"]
+}
