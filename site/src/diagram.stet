@@ -102,10 +102,14 @@ fn tangle(graph: Graph, states: [Size]) -> Int {
   total
 }
 
-// An arrow bends to its left, which keeps it clear of one that goes the other way.
+// An arrow bends to its left, which keeps it clear of one that goes the other way. If it passes
+// other states, it also bends in toward the middle, away from them.
 fn Diagram.link(self, from: Node, to: Node, moves: [Move]) -> Arrow {
   length = from.center.distance_to(to.center)
-  bend = from.center.beside(to.center, length / 2.0, 12.0 + length / 25.0)
+  inward = if @are_neighbors(from, to) { 0.0 } else { 0.4 }
+  middle = from.center.mix(to.center, 0.5)
+  bend = from.center.beside(to.center, length / 2.0, 22.0)
+    .plus(Point { x: -middle.x * inward, y: -middle.y * inward })
   start = from.center.toward(bend, @node_radius + 3.0)
   tip = to.center.toward(bend, @node_radius + 4.0)
   spots = label_shares.map(share => start.mix(bend, share).mix(bend.mix(tip, share), share))
@@ -118,6 +122,11 @@ fn Diagram.link(self, from: Node, to: Node, moves: [Move]) -> Arrow {
     spots,
     label_at: spots[0],
   }
+}
+
+fn Diagram.are_neighbors(self, one: Node, other: Node) -> Bool {
+  places_apart = ((@nodes.find(one) else 0) - (@nodes.find(other) else 0)).abs()
+  places_apart == 1 or places_apart == @nodes.size - 1
 }
 
 // Where an arrow's label is least likely to be taken for another's.

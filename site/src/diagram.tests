@@ -26,3 +26,12 @@ test "states that are asked for are drawn, and none overlaps another" {
     }
   }
 }
+
+test "no arrow passes through a state on its way" (gaps: u8) {
+  diagram = Diagram(Graph(State(gaps) * 2), [])
+  for arrow in diagram.arrows {
+    for node in diagram.nodes.filter(node => node.state != arrow.from and node.state != arrow.to) {
+      expect arrow.spots.all(spot => spot.distance_to(node.center) > diagram.node_radius + 5.0)
+    }
+  }
+}
