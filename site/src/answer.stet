@@ -42,7 +42,7 @@ view Comparison(busiest: Size) {
 
   <h3>"Batches a day, by when each one starts"</h3>
   <ul class="bars">
-    for method in Method.all {
+    for method in Method.all.filter(method => method != :own) {
       rhythm = study.rhythm_for(method)
       <li class.best={method == :best}>
         <span>{method.label}</span>

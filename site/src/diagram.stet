@@ -5,8 +5,8 @@ import ./rules/graph { Graph, Move }
 // A graph can have thousands of states. Past this many, only those that are asked for are drawn.
 const usual_states = 12
 
-const ring_radius = 172.0
-const ring_stretch = 1.42
+const ring_radius = 190.0
+const ring_stretch = 1.28
 
 // How far along its arrow a label may be, with the best places first.
 const label_shares = [0.45, 0.38, 0.52, 0.31, 0.59, 0.24, 0.66, 0.17, 0.73]
@@ -31,7 +31,7 @@ pub fn Diagram.new(graph: Graph, wanted: [Size]) -> Diagram {
   states = untangled(graph, states_to_draw(graph, wanted))
   nodes =
     List.filled_by(states.size, at => Node { state: states[at], center: place(at, states.size) })
-  var diagram = Diagram { nodes, arrows: [], node_radius: min(25.0, 400.0 / F64(states.size)) }
+  var diagram = Diagram { nodes, arrows: [], node_radius: min(25.0, 310.0 / F64(states.size)) }
   for from in nodes {
     for to in nodes {
       moves = graph.moves[from.state].filter(move => move.to == to.state)

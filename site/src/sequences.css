@@ -23,6 +23,7 @@ text, tspan { font-size: 14px; text-anchor: middle; dominant-baseline: central; 
 .dial path { fill: none; stroke: light-dark(#ddd7c9, #45413b); stroke-width: 5; }
 .dial path.blocked { stroke: var(--clash); }
 .dial text { fill: var(--foreground); font-size: 15px; font-weight: 700; }
+.dial text.long { font-size: 12px; }
 .halo { fill: var(--panel); stroke-width: 2; }
 .face { fill: var(--empty-cell); }
 .on-cycle .face { fill: var(--batch-0); }

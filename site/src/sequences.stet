@@ -29,11 +29,11 @@ pub view Sequences() {
       <p>
         "A circle is the plant just after a start, with its blocked gaps in red. "
         "An arrow is a safe gap to the next start. "
-        "The rhythm above is the bold loop, and any dashes are its way in from an empty plant."
+        "The rhythm that's overlaid above is the bold loop, and any dashes are its way in from an empty plant."
       </p>
     </hgroup>
     <Zoomable label="Graph of safe starting sequences" most={4.0}>
-      <svg viewBox="-330 -250 660 500">
+      <svg viewBox="-320 -262 640 524">
         for arrow in @diagram.arrows.sorted_by(arrow => Int(emphasis(arrow)))
             key (arrow.from, arrow.to) {
           <ArrowLine arrow={arrow}/>
@@ -130,7 +130,7 @@ view Dial(node: Node, radius: F64) {
         d={sector(22.0, gap - 1, study.clearing - 1, 1.2)}
       />
     }
-    <text>{@name}</text>
+    <text class.long={@name.size > 2}>{@name}</text>
   </g>
 }
 

@@ -1,5 +1,6 @@
 // What follows from the recipe, and which part of it is being looked at.
 import ./plant
+import ./rules/attempt { attempt }
 import ./rules/columns { columns, pattern_of }
 import ./rules/fastest { fastest }
 import ./rules/habits
@@ -25,7 +26,13 @@ pub table Method | label: Str {
   soonest        | "As soon as safe"
   steady         | "One steady gap"
   single         | "One at a time"
+  own            | "My own"
 }
+
+pub var typed_gaps = "3, 5"
+pub live own = attempt(@pattern, @typed_gaps)
+
+pub fn type_gaps(typed: Str) { @typed_gaps = typed }
 
 pub fn rhythm_for(method: Method) -> Rhythm {
   match method {
@@ -33,10 +40,15 @@ pub fn rhythm_for(method: Method) -> Rhythm {
     :soonest => habits.soonest(@graph)
     :steady => habits.steady(@graph)
     :single => habits.one_at_a_time(@pattern)
+
+    // A rhythm that clashes is never run, so the best stands in for it.
+    :own => if @own is :safe(accepted) { accepted.rhythm } else { @best.rhythm }
   }
 }
 
 pub var method = Method.best
+
+pub live is_standing_in = @method == :own and @own is not :safe(_)
 
 pub fn pick_method(picked: Method) { @method = picked }
 

@@ -9,6 +9,7 @@ section > header > hgroup { flex: 1 1 20rem; }
   font-size: 0.85rem;
 }
 
+.standing-in { opacity: 0.4; }
 .side, .lanes { display: grid; grid-auto-rows: var(--lane); align-content: start; gap: 2px; }
 .side span { overflow: hidden; line-height: var(--lane); text-overflow: ellipsis; white-space: nowrap; }
 .busy { text-align: end; font-variant-numeric: tabular-nums; }

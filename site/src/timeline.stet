@@ -1,5 +1,6 @@
 // Successive batches, overlaid on the same equipment.
 import widgets/tabs
+import ./own_rhythm { OwnRhythm }
 import ./plant
 import ./rules/overlay { Booking, batches_before, bookings, starts }
 import ./rules/schedule { average_gap }
@@ -19,8 +20,9 @@ pub view Timeline() {
       <hgroup>
         <h2 id="timeline-title">"Batch over batch"</h2>
         <p id="shown-rhythm">
+          if study.is_standing_in { "The best rhythm stands in until yours is safe. " }
           "Gaps of {words.gaps(@rhythm)}, repeating, which average {words.average(@rhythm)}. "
-          "No cell ever holds two batches."
+          "Each cell has its batch's number."
         </p>
       </hgroup>
       <tabs.Tabs
@@ -33,14 +35,17 @@ pub view Timeline() {
         view label(method) { {method.label} }
       </tabs.Tabs>
     </header>
-    <tabs.Panel id="method"><Chart/></tabs.Panel>
+    <tabs.Panel id="method">
+      if study.method == :own { <OwnRhythm/> }
+      <Chart/>
+    </tabs.Panel>
   </section>
 }
 
 fn share(steps: Int) -> F64 { 100.0 * F64(steps) / F64(@length) }
 
 view Chart() {
-  <div class="chart">
+  <div class="chart" class.standing-in={study.is_standing_in}>
     <div class="side">
       <span class="muted">"Starts"</span>
       for index, unit in plant.recipe.units key index { <span title={unit.name}>{unit.name}</span> }

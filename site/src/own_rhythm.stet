@@ -1,0 +1,46 @@
+// A field for trying a rhythm of one's own, which says why one is refused.
+import ./gaps { ClashPicture }
+import ./rules/attempt { max_typed_gaps }
+import ./rules/schedule { Conflict, Rhythm, is_faster, max_gap }
+import ./study
+import ./words
+
+pub view OwnRhythm() {
+  <div class="own">
+    <label>
+      "Gaps to repeat"
+      <input
+        autocomplete="off"
+        aria-invalid={study.is_standing_in}
+        value={study.typed_gaps}
+        on.input={study.type_gaps(value)}
+      />
+    </label>
+    <div class="outcome">
+      <p id="own-outcome" role="status" class.refused={study.is_standing_in}>
+        match study.own {
+          :safe(schedule) => "{compare(schedule.rhythm)}"
+          :clashing(rhythm, conflict) => "{explain(rhythm, conflict)}"
+          :unreadable => "Type up to {max_typed_gaps} whole numbers from 1 to {max_gap}, such as 3, 5."
+        }
+      </p>
+      if study.own is :clashing(_, conflict)
+          and study.pattern.clashes(conflict.gap).first() is some(clash) {
+        <ClashPicture clash={clash} first={conflict.first} second={conflict.second}/>
+      }
+    </div>
+  </div>
+}
+
+fn compare(rhythm: Rhythm) -> Text {
+  if not is_faster(study.best.rhythm, rhythm) { return "Safe, and as fast as the best." }
+  "Safe. Its output is {words.change_in_output(rhythm, study.best.rhythm)} against the best."
+}
+
+fn explain(rhythm: Rhythm, conflict: Conflict) -> Text {
+  clash = study.pattern.clashes(conflict.gap).first() else panic("a conflict has no cells")
+  batches = "Batches {conflict.first + 1} and {conflict.second + 1}"
+  place = if conflict.second >= rhythm.size { " as the rhythm repeats" } else { "" }
+  need = "and both need {study.unit_name(clash.unit)}"
+  "Not safe. {batches} would start {words.steps(conflict.gap)} apart{place}, {need}."
+}
