@@ -6,9 +6,10 @@ import ./pauses { PauseTests }
 import ./sequences { Sequences }
 import ./study
 import ./timeline { Timeline }
+import ./toolbar { Toolbar, press_key }
 
 view Page() {
-  <main class="page">
+  <main class="page" on.keydown={press_key(event)}>
     <header class="masthead">
       <hgroup>
         <h1>"Batch Starting Rhythm"</h1>
@@ -16,6 +17,7 @@ view Page() {
           "Start a batch too soon and it clashes with the last. Find the rhythm that yields the most."
         </p>
       </hgroup>
+      <Toolbar/>
     </header>
     <div class="pair">
       <div class="panel"><Editor/><Gaps/></div>

@@ -20,3 +20,8 @@ pub fn lane_of(tab: BrowserTab, unit: Int) -> List<Text> {
     "{time + 1}:{batches[at]}"
   })
 }
+
+pub fn open_example(tab: BrowserTab, title: Str) {
+  tab.click("Start from")
+  tab.click(title)
+}

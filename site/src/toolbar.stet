@@ -1,0 +1,53 @@
+// The examples, Undo and Redo, with their keys.
+import icons { Icon }
+import widgets/menus
+import widgets/shortcuts
+import ./examples { Example }
+import ./plant
+
+type Command = undo | redo
+
+const commands = [
+  shortcuts.Command { id: Command.undo, label: "Undo", keys: "mod+z" },
+  shortcuts.Command { id: Command.redo, label: "Redo", keys: "mod+shift+z" },
+  shortcuts.Command { id: Command.redo, label: "Redo", keys: "mod+y" },
+]
+
+var listener = shortcuts.Listener()
+
+pub fn press_key(key: KeyEvent) {
+  command = @listener.press(key, commands) else return
+  match command {
+    :undo => plant.undo()
+    :redo => plant.redo()
+  }
+}
+
+pub view Toolbar() {
+  <div class="row toolbar">
+    <button
+      class="ghost icon"
+      aria-label="Undo"
+      data-tip="Undo"
+      disabled={not plant.can_undo}
+      on.click={plant.undo()}
+    >
+      <Icon name={icons.undo_2}/>
+    </button>
+    <button
+      class="ghost icon"
+      aria-label="Redo"
+      data-tip="Redo"
+      disabled={not plant.can_redo}
+      on.click={plant.redo()}
+    >
+      <Icon name={icons.redo_2}/>
+    </button>
+    <menus.Menu>
+      view label() { "Start from" <Icon name={icons.chevron_down}/> }
+      for example in Example.all {
+        <menus.MenuItem on.click={plant.open(example.recipe())}>{example.title}</menus.MenuItem>
+      }
+    </menus.Menu>
+  </div>
+}
