@@ -1,3 +1,5 @@
+import widgets/dialog
+import widgets/toasts
 import widgets/tooltips
 import ./answer { Answer }
 import ./editor { Editor }
@@ -27,6 +29,8 @@ view Page() {
       <Timeline/>
       <div class="pair even"><Sequences/><PauseTests/></div>
     }
+    <dialog.ConfirmDialog/>
+    <toasts.ToastList/>
     <tooltips.Tooltips/>
   </main>
 }

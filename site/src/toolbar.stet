@@ -4,6 +4,7 @@ import widgets/menus
 import widgets/shortcuts
 import ./examples { Example }
 import ./plant
+import ./sharing { ShareButton }
 
 type Command = undo | redo
 
@@ -49,5 +50,6 @@ pub view Toolbar() {
         <menus.MenuItem on.click={plant.open(example.recipe())}>{example.title}</menus.MenuItem>
       }
     </menus.Menu>
+    <ShareButton/>
   </div>
 }

@@ -1,0 +1,40 @@
+import test_tabs { css, open_tab }
+import ./steps { row_of }
+
+with test_tabs
+
+fn link_to(example: Example) -> Text { "/#{fragment_for(example.recipe())}" }
+
+test "a copied link opens the same batch elsewhere, and only once" {
+  tab = open_tab("/")
+  tab.click("Try it")
+  tab.click("Paste mixer, step 4")
+  tab.type("Name of unit 1", "Rührkessel ??>")
+  tab.click("Copy link")
+  link = tab.copied() else ""
+  friend = open_tab("/#{link.cut('#').1 else ""}", browser: "friend")
+  expect row_of(friend, 0) == "##.#......." and friend.count(css(".paused")) == 2
+  friend.click("Rührkessel ??>, step 1")
+  friend.reload()
+  expect row_of(friend, 0) == ".#.#......." and not friend.is_visible("Open it")
+}
+
+test "a link asks before it replaces someone's own paint" {
+  tab = open_tab("/")
+  tab.click("Paste mixer, step 4")
+  tab.visit(link_to(:three_vessels))
+  tab.click("Cancel")
+  expect row_of(tab, 0) == "##.#......."
+  tab.visit(link_to(:three_vessels))
+  tab.click("Open it")
+  expect row_of(tab, 0) == "#....#.#"
+}
+
+test "a link that's cut short, or that pauses without permission, opens nothing" {
+  forged = codec.base64_url(`{"units":[{"name":"Pump"}],"waits":[0],"pauses":[0]}`)
+  for link in [link_to(:dye_house).first_bytes(60), "/#batch={forged}"] {
+    tab = open_tab(link)
+    expect tab.is_visible("That link is damaged, so nothing was opened.")
+    expect row_of(tab, 0) == "##........."
+  }
+}
