@@ -30,6 +30,7 @@ text, tspan { font-size: 14px; text-anchor: middle; dominant-baseline: central; 
 .on-cycle text { fill: var(--on-batch); }
 .dial:hover .halo { stroke: var(--border); }
 .dial[aria-pressed="true"] .halo { stroke: var(--foreground); }
+.dial.current .halo { stroke: var(--batch-0); stroke-width: 16; stroke-opacity: 0.35; }
 .dial:focus-visible .halo { stroke: var(--ring); stroke-width: 4; }
 
 .next-moves { --gap: 0.4rem; margin-block: 0.6rem 0.4rem; outline: none; font-size: 0.9rem; }

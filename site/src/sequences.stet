@@ -2,6 +2,7 @@
 import extra/zoomable { Zoomable }
 import ./diagram { Arrow, Diagram, Node }
 import ./geometry { sector }
+import ./playback
 import ./rules/graph { State, blocked_gaps, blocks }
 import ./rules/schedule { Gap }
 import ./study
@@ -113,6 +114,7 @@ view Dial(node: Node, radius: F64) {
   <g
     class="dial"
     class.on-cycle={study.route.cycle.any(move => move.to == node.state)}
+    class.current={node.state == playback.current_state}
     transform="translate({node.center.x} {node.center.y}) scale({radius / 25.0})"
     role="button"
     tabindex="0"

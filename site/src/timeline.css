@@ -21,7 +21,7 @@ section > header > hgroup { flex: 1 1 20rem; }
 }
 
 /* Everything on the chart is placed by --at, its time in steps. */
-.booked, .starts span, .axis span, .repeat {
+.booked, .starts span, .axis span, .repeat, .playhead {
   position: absolute;
   inset-block: 0;
   left: calc(var(--at) * var(--step));
@@ -35,7 +35,11 @@ section > header > hgroup { flex: 1 1 20rem; }
   font-size: 0.72rem;
   line-height: var(--lane);
   text-align: center;
+  cursor: default;
+  transition: opacity 0.2s;
 }
+
+.faded { opacity: 0.2; }
 
 .starts span {
   inset-block: 0.2rem;
@@ -48,3 +52,12 @@ section > header > hgroup { flex: 1 1 20rem; }
 
 .axis span { width: var(--step); color: var(--muted-foreground); font-size: 0.72rem; line-height: var(--lane); text-align: center; }
 .repeat { bottom: 1.2rem; margin-left: -2px; border-left: 2px dashed var(--muted-foreground); }
+.repeat, .playhead { pointer-events: none; }
+
+.playhead {
+  width: calc(var(--step) - 2px);
+  border-radius: 4px;
+  outline: 2px solid var(--foreground);
+  outline-offset: -1px;
+  transition: left 0.15s;
+}

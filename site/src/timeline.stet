@@ -1,18 +1,17 @@
 // Successive batches, overlaid on the same equipment.
+import page
 import widgets/tabs
 import ./own_rhythm { OwnRhythm }
 import ./plant
-import ./rules/overlay { Booking, batches_before, bookings, starts }
+import ./playback
+import ./player { Player }
+import ./rules/overlay { Booking }
 import ./rules/schedule { average_gap }
 import ./study { Method }
 import ./words
 
-live rhythm = study.schedule.rhythm
-
-// There's always room for two rounds, so that the place where the rhythm repeats can be seen.
-live length = max(40, 2 * @rhythm.sum() + 1)
-live batch_starts = starts(@rhythm, batches_before(@rhythm, @length))
-live booked = bookings(study.schedule, @batch_starts.size).filter(it => it.time < @length)
+// The batch that's pointed at, which stands out from the others.
+var followed: Size? = none
 
 pub view Timeline() {
   <section class="panel" aria-labelledby="timeline-title">
@@ -21,7 +20,7 @@ pub view Timeline() {
         <h2 id="timeline-title">"Batch over batch"</h2>
         <p id="shown-rhythm">
           if study.is_standing_in { "The best rhythm stands in until yours is safe. " }
-          "Gaps of {words.gaps(@rhythm)}, repeating, which average {words.average(@rhythm)}. "
+          "Gaps of {words.gaps(playback.rhythm)}, repeating, which average {words.average(playback.rhythm)}. "
           "Each cell has its batch's number."
         </p>
       </hgroup>
@@ -38,13 +37,24 @@ pub view Timeline() {
     <tabs.Panel id="method">
       if study.method == :own { <OwnRhythm/> }
       <Chart/>
+      <Player/>
     </tabs.Panel>
   </section>
 }
 
-fn share(steps: Int) -> F64 { 100.0 * F64(steps) / F64(@length) }
+fn share(steps: Int) -> F64 { 100.0 * F64(steps) / F64(playback.length) }
 
 view Chart() {
+  // A chart that's too wide to fit scrolls to keep the playhead in the middle.
+  task follow_playhead {
+    restart on playback.now
+
+    now = playback.now else return
+    (some(frame), some(lanes)) = (page.rect("#overlay"), page.rect("#overlay .lanes")) else return
+    left = lanes.width * share(now) / 100.0 - frame.width / 2.0
+    Window.scroll("overlay", left.to_int_clamped(0, Int.max_value()), 0)
+  }
+
   <div class="chart" class.standing-in={study.is_standing_in}>
     <div class="side">
       <span class="muted">"Starts"</span>
@@ -52,22 +62,28 @@ view Chart() {
       <span class="muted">"Step"</span>
     </div>
     <div
+      id="overlay"
       class="scroller"
       tabindex="0"
       role="img"
       aria-label="Which batch has each unit, step by step"
     >
-      <div class="lanes" style.min-width="{F64(@length) * 1.25}rem" style.--step="{share(1)}%">
+      <div
+        class="lanes"
+        style.min-width="{F64(playback.length) * 1.25}rem"
+        style.--step="{share(1)}%"
+      >
         <Starts/>
         for unit in 0..plant.recipe.units.size {
           <div class="lane" id="lane-{unit}">
-            for booking in @booked.filter(it => it.unit == unit) key booking.time {
+            for booking in playback.booked.filter(it => it.unit == unit) key booking.time {
               <Booked booking={booking}/>
             }
           </div>
         }
         <Axis/>
-        for time in @rhythm.sum()..@length by @rhythm.sum() {
+        if playback.now is some(now) { <i class="playhead" style.--at="{now}"></i> }
+        for time in playback.rhythm.sum()..playback.length by playback.rhythm.sum() {
           <i class="repeat" style.--at="{time}"></i>
         }
       </div>
@@ -75,7 +91,9 @@ view Chart() {
     <div class="side busy">
       <span class="muted">"Busy"</span>
       for unit in 0..plant.recipe.units.size {
-        <span>"{(100.0 * F64(study.pattern.load(unit)) / average_gap(@rhythm)).to_fixed(0)}%"</span>
+        <span>
+          "{(100.0 * F64(study.pattern.load(unit)) / average_gap(playback.rhythm)).to_fixed(0)}%"
+        </span>
       }
     </div>
   </div>
@@ -84,12 +102,12 @@ view Chart() {
 // A ruler of the gaps, each of which runs from one batch's start to the next one's.
 view Starts() {
   <div class="starts">
-    for batch, time in @batch_starts key batch {
-      gap = @rhythm[batch % @rhythm.size]
+    for batch, time in playback.batch_starts key batch {
+      gap = playback.rhythm[batch % playback.rhythm.size]
       <span
         class="batch-{batch % 6}"
         style.--at="{time}"
-        style.width="{share(min(gap, @length - time))}%"
+        style.width="{share(min(gap, playback.length - time))}%"
       >
         "{gap}"
       </span>
@@ -98,12 +116,22 @@ view Starts() {
 }
 
 view Booked(booking: Booking) {
-  <b class="booked batch-{booking.batch % 6}" style.--at="{booking.time}">"{booking.batch + 1}"</b>
+  live is_to_come = playback.now is some(now) and booking.time > now
+
+  <b
+    class="booked batch-{booking.batch % 6}"
+    class.faded={@is_to_come or (@followed is some(batch) and batch != booking.batch)}
+    style.--at="{booking.time}"
+    on.pointerenter={@followed = booking.batch}
+    on.pointerleave={@followed = none}
+  >
+    "{booking.batch + 1}"
+  </b>
 }
 
 view Axis() {
   <div class="axis">
-    for step in 1..=@length {
+    for step in 1..=playback.length {
       if step == 1 or step % 5 == 0 { <span style.--at="{step - 1}">"{step}"</span> }
     }
   </div>

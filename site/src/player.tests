@@ -1,0 +1,54 @@
+import test_tabs { css, open_tab, wait }
+
+with test_tabs
+
+test "playing steps through the overlay and round the graph, and can be held" {
+  tab = open_tab("/")
+  tab.click("Play")
+  expect tab.is_visible("Step 1: batch 1 starts, which puts the plant in state A.")
+  wait(1s)
+  expect tab.is_visible("Step 3: batch 2 starts, which puts the plant in state B.")
+  expect tab.texts(css(".dial.current")) == ["B"]
+  tab.click("Hold")
+  wait(5s)
+  expect tab.value("Step to show") == "3"
+  expect tab.texts(css("#lane-0 .booked:not(.faded)")) == ["1", "1", "2"]
+}
+
+test "playing ends with everything shown again" {
+  tab = open_tab("/")
+  tab.type("Step to show", "38")
+  tab.click("Play")
+  wait(3s)
+  expect tab.is_visible("Play") and tab.count(css(".faded, .playhead, .current")) == 0
+}
+
+test "scrubbing says when the next batch is due, and survives a shorter overlay" {
+  tab = open_tab("/")
+  tab.type("Step to show", "8")
+  expect tab.is_visible("Step 8: batch 4 starts in 3 steps.")
+  tab.click("My own")
+  tab.type("Gaps to repeat", "40")
+  tab.type("Step to show", "81")
+  tab.click("Best rhythm")
+  expect tab.is_visible("Step 40: batch 13 starts, which puts the plant in state C.")
+  tab.click("Stop")
+  expect tab.count(css(".faded")) == 0
+}
+
+test "pointing at a cell picks out its batch" {
+  tab = open_tab("/")
+  tab.hover(css("#lane-4 .booked:nth-child(3)"))
+  expect tab.texts(css(".booked:not(.faded)")) == List<Text>.filled(13, "3")
+  tab.hover(css("h1"))
+  expect tab.count(css(".faded")) == 0
+}
+
+test "on a phone, the overlay scrolls to keep the playhead in sight" {
+  tab = open_tab("/")
+  tab.resize(390, 800)
+  tab.type("Step to show", "30")
+  wait(1s)
+  frame = tab.bounding_box(css("#overlay"))
+  expect frame.x < tab.bounding_box(css("#lane-0 .booked:nth-child(20)")).x < frame.x + frame.width
+}
