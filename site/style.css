@@ -48,6 +48,7 @@ html, body { background: var(--paper); }
 .masthead h1 { font-size: 2rem; }
 
 .panel {
+  --background: var(--panel);
   min-width: 0;
   padding: 1.1rem clamp(0.75rem, 2vw, 1.4rem);
   border: 1px solid var(--border);

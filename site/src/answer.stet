@@ -25,7 +25,7 @@ view Figures() {
 
   <dl class="figures">
     <div>
-      <dt>"Gaps between starts, repeating"</dt>
+      <dt>"Gaps to repeat"</dt>
       <dd id="best-gaps">{words.gaps(@rhythm)}</dd>
       <dd class="muted">
         "{@rhythm.size.with_noun("batch", "batches")} every {words.steps(@rhythm.sum())}"
@@ -66,7 +66,7 @@ view PauseNote() {
   } else if study.trials.proposal is some(proposal) {
     <p class="pause-note">
       <span>
-        "A permitted pause would raise this to {daily(average_gap(proposal.rhythm))} a day."
+        "A permitted pause would raise the best to {daily(average_gap(proposal.rhythm))} a day."
       </span>
       <button class="small" on.click={plant.use_pauses(proposal.pauses)}>"Try it"</button>
     </p>

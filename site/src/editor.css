@@ -33,7 +33,7 @@
 .paused { display: flex; color: var(--wait-text); }
 
 .cell {
-  height: 2rem;
+  height: clamp(2rem, 14rem / var(--units), 3.25rem);
   min-height: 0;
   min-width: 0;
   width: auto;
@@ -110,11 +110,12 @@ button.cell[aria-pressed="true"] { background: var(--batch-0); }
 
 .tools { --gap: 0.5rem 1.25rem; margin-top: 0.75rem; font-size: 0.85rem; }
 .stepper { --gap: 0.5rem; }
-.minutes { display: flex; align-items: center; gap: 0.5rem; font-size: inherit; font-weight: normal; }
+.minutes { margin: 0; display: flex; align-items: center; gap: 0.5rem; font-size: inherit; font-weight: normal; }
 .minutes input { width: 4rem; min-height: 0; padding-block: 0.25rem; }
 
 @media (max-width: 640px) {
   .line { grid-template-columns: minmax(0, 1fr) 1.75rem; gap: 0; }
   .line > .cells { grid-area: 2 / 1 / 3 / 3; }
   .line > input { padding-block: 0.1rem; }
+  .cell { height: 2rem; }
 }

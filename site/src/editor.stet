@@ -27,7 +27,7 @@ pub view Editor() {
       <h2 id="paint-title">"Paint one batch"</h2>
       <p>"Click or drag over the steps in which the batch needs each unit."</p>
     </hgroup>
-    <div class="sheet">
+    <div class="sheet" style.--units="{plant.recipe.units.size}">
       <div class="line heads">
         <span>"Step"</span>
         <div class="cells">

@@ -1,5 +1,6 @@
 .gaps { margin-top: 1rem; padding-top: 0.9rem; border-top: 1px solid var(--border); }
 .gaps > header { display: flex; flex-wrap: wrap; align-items: center; gap: 0.5rem 1.25rem; }
+.gaps h2 { margin: 0; }
 .strip { display: flex; flex-wrap: wrap; gap: 0.35rem; }
 
 .gap {
@@ -17,14 +18,7 @@
 }
 
 .gap[aria-pressed="true"] { background: var(--batch-0); color: var(--on-batch); }
-.gap.forbidden { color: var(--clash); box-shadow: inset 0 0 0 2px var(--clash); }
-
-.gap.forbidden {
-  background:
-    linear-gradient(135deg, transparent 47%, #c62f2f55 47% 53%, transparent 53%),
-    var(--clash-wash);
-}
-
+.gap.forbidden { background: var(--clash-wash); color: var(--clash); box-shadow: inset 0 0 0 2px var(--clash); }
 .gap.forbidden[aria-pressed="true"] { background: var(--clash); color: var(--on-batch); }
 
 .reason { display: grid; align-content: start; gap: 0.5rem; min-height: 5.5rem; margin-top: 0.7rem; font-size: 0.9rem; }
@@ -44,4 +38,4 @@
 .track i { height: 1.05rem; border-radius: 3px; }
 .track .running { background: var(--empty-cell); }
 .track .used { background: var(--batch); }
-.track .hit { outline: 2px solid var(--clash); outline-offset: 1px; background: var(--clash); }
+.track .hit { box-shadow: 0 0 0 1px var(--clash); background: var(--clash); }

@@ -8,7 +8,7 @@ import ./words
 pub view OwnRhythm() {
   <div class="own">
     <label>
-      "Gaps to repeat"
+      "Your gaps"
       <input
         autocomplete="off"
         aria-invalid={study.is_standing_in}

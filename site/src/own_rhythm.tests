@@ -6,7 +6,7 @@ with test_tabs
 fn tab_with(gaps: Str) -> BrowserTab {
   tab = open_tab("/")
   tab.click("My own")
-  tab.type("Gaps to repeat", gaps)
+  tab.type("Your gaps", gaps)
   tab
 }
 
@@ -15,7 +15,7 @@ test "a safe rhythm is overlaid, and compared with the best" {
   expect tab.is_visible("Safe. Its output is −19% against the best.")
   expect lane_of(tab, 4)[..4] == ["6:1", "9:2", "14:3", "17:4"]
   expect tab.count(css(".arrow.cycle")) == 2
-  tab.type("Gaps to repeat", "5, 3, 2, 3")
+  tab.type("Your gaps", "5, 3, 2, 3")
   expect tab.is_visible("Safe, and as fast as the best.")
 }
 
@@ -49,5 +49,5 @@ test "a rhythm that was safe is refused once new paint rules it out" {
 test "text that isn't a rhythm gets a hint, and stays to be mended" {
   tab = tab_with("4, x")
   expect tab.is_visible("Type up to 16 whole numbers from 1 to 48, such as 3, 5.")
-  expect tab.value("Gaps to repeat") == "4, x"
+  expect tab.value("Your gaps") == "4, x"
 }

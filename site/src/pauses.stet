@@ -65,19 +65,14 @@ view TrialTable() {
   live rows = List.filled_by(study.trials.all.size, at => row_for(at))
   live columns = [
     data_table.column("pause", "Pause", sortable: false),
-    data_table.column("gap", "Average gap", numeric: true),
-    data_table.column("output", "Output", numeric: true),
+    data_table.column("gap", "Average gap", width: 124, numeric: true),
+    data_table.column("output", "Output", width: 104, numeric: true),
     data_table.actions_column("Use", width: 84),
   ]
 
   live table = data_table.table(@rows, row => row.pause, @columns, is_paged: false)
 
-  <data_table.Table
-    table={@table}
-    label="Pauses that were tested"
-    cards={false}
-    style.max-height="23rem"
-  >
+  <data_table.Table table={@table} label="Pauses that were tested" style.max-height="23rem">
     view cell(row, field) { <TrialCell row={row} field={field}/> }
   </data_table.Table>
 }

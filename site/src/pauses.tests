@@ -27,7 +27,7 @@ test "the best permitted pause is proposed, and every other is listed" {
 
 test "a pause that's put to use changes the grid, the gaps, the rhythm and the overlay" {
   tab = open_tab("/")
-  expect tab.is_visible("A permitted pause would raise this to 24.0 a day.")
+  expect tab.is_visible("A permitted pause would raise the best to 24.0 a day.")
   tab.click("Try it")
   expect tab.count(css(".paused")) == 2
   expect tab.texts(css(".gap.forbidden")) == ["1", "7", "9"]

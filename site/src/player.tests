@@ -28,7 +28,7 @@ test "scrubbing says when the next batch is due, and survives a shorter overlay"
   tab.type("Step to show", "8")
   expect tab.is_visible("Step 8: batch 4 starts in 3 steps.")
   tab.click("My own")
-  tab.type("Gaps to repeat", "40")
+  tab.type("Your gaps", "40")
   tab.type("Step to show", "81")
   tab.click("Best rhythm")
   expect tab.is_visible("Step 40: batch 13 starts, which puts the plant in state C.")

@@ -6,7 +6,7 @@ import ./plant
 import ./playback
 import ./player { Player }
 import ./rules/overlay { Booking }
-import ./rules/schedule { average_gap }
+import ./rules/schedule { Rhythm, average_gap }
 import ./study { Method }
 import ./words
 
@@ -20,8 +20,7 @@ pub view Timeline() {
         <h2 id="timeline-title">"Batch over batch"</h2>
         <p id="shown-rhythm">
           if study.is_standing_in { "The best rhythm stands in until yours is safe. " }
-          "Gaps of {words.gaps(playback.rhythm)}, repeating, which average {words.average(playback.rhythm)}. "
-          "Each cell has its batch's number."
+          "{describe(playback.rhythm)} Each cell has its batch's number."
         </p>
       </hgroup>
       <tabs.Tabs
@@ -40,6 +39,11 @@ pub view Timeline() {
       <Player/>
     </tabs.Panel>
   </section>
+}
+
+fn describe(rhythm: Rhythm) -> Text {
+  if rhythm.size == 1 { return "Every gap is {words.steps(rhythm[0])}." }
+  "Gaps of {words.gaps(rhythm)}, repeating, which average {words.average(rhythm)}."
 }
 
 fn share(steps: Int) -> F64 { 100.0 * F64(steps) / F64(playback.length) }

@@ -21,6 +21,7 @@ test "another way of starting can be overlaid" {
   expect tab.has_text(css("#shown-rhythm"), "Gaps of 2, 2, 8, repeating, which average 4.")
   expect lane_of(tab, 4)[..4] == ["6:1", "8:2", "10:3", "18:4"]
   tab.click("One at a time")
+  expect tab.has_text(css("#shown-rhythm"), "Every gap is 11 steps.")
   expect lane_of(tab, 4) == ["6:1", "17:2", "28:3", "39:4"]
 }
 

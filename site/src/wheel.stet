@@ -1,4 +1,4 @@
-// One round of a rhythm, bent into a circle so that its end meets its beginning.
+// Whole rounds of a rhythm, bent into a circle so that the end meets the beginning.
 import ./geometry { on_circle, sector }
 import ./rules/overlay { bookings, starts }
 import ./rules/schedule { Schedule }
@@ -6,11 +6,16 @@ import ./rules/schedule { Schedule }
 const outer_radius = 100.0
 const hub_radius = 30.0
 
+// A short round is repeated, or the wheel would be too coarse to show how the batches interlock.
+const fewest_steps = 10
+
 pub view Wheel(schedule: Schedule) {
-  live period = schedule.rhythm.sum()
+  live rounds = fewest_steps.ceil_div(schedule.rhythm.sum())
+  live period = @rounds * schedule.rhythm.sum()
+  live batches = @rounds * schedule.rhythm.size
   live units = schedule.pattern.rows.size
   live ring = (outer_radius - hub_radius) / F64(@units)
-  live booked = bookings(schedule, schedule.rhythm.size)
+  live booked = bookings(schedule, @batches)
 
   // The first unit is the outermost ring.
   fn cell(unit: Int, time: Int) -> Text {
@@ -18,11 +23,7 @@ pub view Wheel(schedule: Schedule) {
   }
 
   <figure class="wheel">
-    <svg
-      viewBox="-124 -124 248 248"
-      role="img"
-      aria-label="One round of the best rhythm, as a wheel"
-    >
+    <svg viewBox="-124 -124 248 248" role="img" aria-label="The best rhythm, as a wheel">
       <g stroke-width={@ring - 1.2}>
         for unit in 0..@units {
           for time in 0..@period { <path d={cell(unit, time)}/> }
@@ -31,7 +32,7 @@ pub view Wheel(schedule: Schedule) {
           <path class="taken batch-{booking.batch % 6}" d={cell(booking.unit, booking.time)}/>
         }
       </g>
-      for batch, time in starts(schedule.rhythm, schedule.rhythm.size) key batch {
+      for batch, time in starts(schedule.rhythm, @batches) key batch {
         at = on_circle(outer_radius + 12.0, (F64(time) + 0.5) / F64(@period))
         <g class="start batch-{batch % 6}">
           <circle cx={at.x} cy={at.y} r="8"/>
@@ -39,12 +40,10 @@ pub view Wheel(schedule: Schedule) {
         </g>
       }
       <text class="period" y="-5">"{@period}"</text>
-      <text class="noun" y="12">
-        if @period == 1 { "step" } else { "steps" }
-      </text>
+      <text class="noun" y="12">"steps"</text>
     </svg>
     <figcaption>
-      "One round, with a ring for each unit and a dot where each batch starts."
+      "{@rounds.with_noun("round", "rounds")}, with a ring for each unit and a dot where each batch starts."
     </figcaption>
   </figure>
 }

@@ -10,3 +10,10 @@ test "the wheel has a whole round, with the cells that run past its end wrapped 
   // round.
   expect tab.attribute(css(".wheel .taken:last-child"), "d") == sector(35.0, 7, 13, 0.6)
 }
+
+test "a short round is repeated to fill the wheel" with test_tabs {
+  tab = open_tab("/")
+  tab.click("Try it")
+  expect tab.texts(css(".wheel text")) == ["1", "2", "3", "4", "5", "10", "steps"]
+  expect tab.has_text(css(".wheel"), "5 rounds")
+}

@@ -1,0 +1,37 @@
+import test_tabs { css, open_tab }
+
+with test_tabs
+
+// The most steps, the longest pause and one forbidden gap, which gives the most states.
+const largest =
+  `{"units":[{"name":"Pump","steps":[0,11]}],"waits":[3,3,3,3,3,3,3,3,3,3,3],"pauses":[2,2,5]}`
+
+test "the largest graph is searched, with every pause tested" {
+  tab = open_tab("/")
+  tab.store(:local, "recipe", largest)
+  expect tab.texts(css("#best-gaps")) == ["1, 3"]
+  expect tab.has_text(css("#state-count"), "of 8,192 states")
+  expect tab.has_text(css("#pause-verdict"), "No. None of the permitted pauses")
+}
+
+test "the page fits a phone, with the widest grid too" {
+  tab = open_tab("/")
+  tab.resize(360, 740)
+  tab.click("My own")
+  tab.type("Your gaps", "7")
+  expect not tab.overflows_horizontally(css("html"))
+  tab.store(:local, "recipe", largest)
+  expect not tab.overflows_horizontally(css("html"))
+}
+
+test "saved text that can't be read leaves the first example" {
+  tab = open_tab("/")
+  tab.store(:local, "recipe", `{"units":[],"waits":[]}`)
+  tab.reload()
+  expect tab.texts(css("#best-average")) == ["3.25"]
+}
+
+test "no run of clicks and keys makes the page panic" {
+  set_time_limit(3m)
+  open_tab("/").run_random_steps(120)
+}
