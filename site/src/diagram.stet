@@ -5,6 +5,9 @@ import ./rules/graph { Graph, Move }
 // A graph can have thousands of states. Past this many, only those that are asked for are drawn.
 const usual_states = 12
 
+// A graph with no more than this is drawn with larger states, closer together.
+const few_states = 4
+
 const ring_radius = 190.0
 const ring_stretch = 1.28
 
@@ -31,7 +34,8 @@ pub fn Diagram.new(graph: Graph, wanted: [Size]) -> Diagram {
   states = untangled(graph, states_to_draw(graph, wanted))
   nodes =
     List.filled_by(states.size, at => Node { state: states[at], center: place(at, states.size) })
-  var diagram = Diagram { nodes, arrows: [], node_radius: min(25.0, 310.0 / F64(states.size)) }
+  node_radius = if states.size <= few_states { 36.0 } else { min(25.0, 310.0 / F64(states.size)) }
+  var diagram = Diagram { nodes, arrows: [], node_radius }
   for from in nodes {
     for to in nodes {
       moves = graph.moves[from.state].filter(move => move.to == to.state)
@@ -45,6 +49,8 @@ pub fn Diagram.new(graph: Graph, wanted: [Size]) -> Diagram {
   for at in 0..diagram.arrows.size { diagram.arrows[at].label_at = diagram.clearest_spot(at) }
   diagram
 }
+
+pub fn Diagram.is_small(self) -> Bool { @nodes.size <= few_states }
 
 fn states_to_draw(graph: Graph, wanted: [Size]) -> List<Size> {
   var states = Set<Size>()
@@ -62,7 +68,14 @@ fn states_to_draw(graph: Graph, wanted: [Size]) -> List<Size> {
 
 // The first state is on the left. One that's alone is a little left of the middle.
 fn place(at: Int, count: Int) -> Point {
-  radius = if count == 1 { 1.0 } else if count == 2 { ring_radius / 2.0 } else { ring_radius }
+  radius = if count == 1 {
+    1.0
+  } else if count <= few_states {
+    ring_radius * 0.75
+  } else {
+    ring_radius
+  }
+
   point = on_circle(radius, F64(at) / F64(count) - 0.25)
   Point { x: point.x * ring_stretch, y: point.y }
 }
@@ -88,8 +101,7 @@ fn untangled(graph: Graph, take states: List<Size>) -> List<Size> {
   states
 }
 
-// How many places round the ring the moves go, in all. Every state has a move back to the first,
-// so those make no difference.
+// How many places round the ring the moves go, in all.
 fn tangle(graph: Graph, states: [Size]) -> Int {
   var total = 0
   for from, state in states {
@@ -150,9 +162,9 @@ fn Diagram.crowding(self, spot: Point, own: Size) -> Int {
 fn Diagram.loop_at(self, node: Node, moves: [Move]) -> Arrow {
   center = node.center
   out = center.plus(center)
-  leave = center.beside(out, @node_radius + 42.0, 36.0)
-  come_back = center.beside(out, @node_radius + 42.0, -36.0)
-  far_end = center.toward(out, @node_radius + 33.0)
+  leave = center.beside(out, @node_radius + 50.0, 42.0)
+  come_back = center.beside(out, @node_radius + 50.0, -42.0)
+  far_end = center.toward(out, @node_radius + 36.0)
   start = center.toward(leave, @node_radius + 3.0)
   tip = center.toward(come_back, @node_radius + 4.0)
   end = tip.toward(come_back, 7.0)

@@ -111,7 +111,7 @@ button.cell[aria-pressed="true"] { background: var(--batch-0); }
 .tools { --gap: 0.5rem 1.25rem; margin-top: 0.75rem; font-size: 0.85rem; }
 .stepper { --gap: 0.5rem; }
 .minutes { margin: 0; display: flex; align-items: center; gap: 0.5rem; font-size: inherit; font-weight: normal; }
-.minutes input { width: 4rem; min-height: 0; padding-block: 0.25rem; }
+.minutes input { margin: 0; width: 4rem; min-height: 0; padding-block: 0.25rem; }
 
 @media (max-width: 640px) {
   .line { grid-template-columns: minmax(0, 1fr) 1.75rem; gap: 0; }

@@ -25,7 +25,9 @@ pub view Editor() {
   <section class="editor" aria-labelledby="paint-title">
     <hgroup>
       <h2 id="paint-title">"Paint one batch"</h2>
-      <p>"Click or drag over the steps in which the batch needs each unit."</p>
+      <p>
+        "Click or drag over the steps in which the batch needs each unit. Click a name to change it."
+      </p>
     </hgroup>
     <div class="sheet" style.--units="{plant.recipe.units.size}">
       <div class="line heads">

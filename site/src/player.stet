@@ -26,16 +26,19 @@ pub view Player() {
 }
 
 fn commentary() -> Text {
-  (some(now), some(batch), some(state)) = (
-    playback.now,
-    playback.latest_batch,
-    playback.current_state,
-  ) else return "Dashes mark where the rhythm repeats. Point at a cell to follow its batch."
-
-  if playback.batch_starts[batch] == now {
-    return "Step {now + 1}: batch {batch + 1} starts, which puts the plant in state {words.state_name(state)}."
+  now = playback.now else return hint()
+  batch = playback.latest_batch else return hint()
+  started = playback.batch_starts[batch]
+  if started == now and playback.current_state is some(state) {
+    name = words.state_name(state)
+    return "Step {now + 1}: batch {batch + 1} starts, which puts the plant in state {name}."
   }
 
-  wait = playback.batch_starts[batch] + playback.rhythm[batch % playback.rhythm.size] - now
+  wait = started + playback.rhythm[batch % playback.rhythm.size] - now
   "Step {now + 1}: batch {batch + 2} starts in {words.steps(wait)}."
+}
+
+fn hint() -> Text {
+  dashes = if playback.rhythm.size > 1 { " Dashes mark where the rhythm repeats." } else { "" }
+  "Point at a cell to follow its batch.{dashes}"
 }

@@ -34,7 +34,7 @@ pub view Sequences() {
       </p>
     </hgroup>
     <Zoomable label="Graph of safe starting sequences" most={4.0}>
-      <svg viewBox="-320 -262 640 524">
+      <svg viewBox="-340 -262 680 524">
         for arrow in @diagram.arrows.sorted_by(arrow => Int(emphasis(arrow)))
             key (arrow.from, arrow.to) {
           <ArrowLine arrow={arrow}/>
@@ -51,6 +51,7 @@ pub view Sequences() {
         "{@total.with_noun("state", "states")} in all. "
       }
       "From any state, a gap of {study.clearing} or more leads back to A."
+      if not @diagram.is_small() { " Pick a state to see its arrow there." }
     </p>
   </section>
 }
@@ -62,12 +63,8 @@ fn emphasis(arrow: Arrow) -> Emphasis {
   if arrow.moves.any(move => study.route.cycle.has(move)) { return :cycle }
   if arrow.moves.any(move => study.route.lead_in.has(move)) { return :lead_in }
   if arrow.from == @picked { return :picked }
-  has_other_ways = study.graph.moves[arrow.from].size > 1
-  if arrow.moves[0].gap == study.clearing and has_other_ways and @diagram.nodes.size > 4 {
-    :omitted
-  } else {
-    :plain
-  }
+  has_other_ways = study.graph.moves[arrow.from].any(move => move.to != 0)
+  if arrow.to == 0 and has_other_ways and not @diagram.is_small() { :omitted } else { :plain }
 }
 
 view ArrowLine(arrow: Arrow) {

@@ -56,3 +56,11 @@ test "a large graph says that only part of it is drawn" {
   expect tab.has_text(css("#state-count"), "12 of 64 states are drawn")
   expect tab.count(css(".dial")) == 12
 }
+
+test "a state's arrow back to the first is drawn once the state is picked" {
+  tab = open_tab("/")
+  expect not has_arrow(tab, "plain", "C to A after 8+")
+    and has_arrow(tab, "plain", "C to E after 5")
+  tab.click("State C")
+  expect has_arrow(tab, "picked", "C to A after 8+")
+}

@@ -87,9 +87,7 @@ view Chart() {
         }
         <Axis/>
         if playback.now is some(now) { <i class="playhead" style.--at="{now}"></i> }
-        for time in playback.rhythm.sum()..playback.length by playback.rhythm.sum() {
-          <i class="repeat" style.--at="{time}"></i>
-        }
+        <Repeats/>
       </div>
     </div>
     <div class="side busy">
@@ -131,6 +129,15 @@ view Booked(booking: Booking) {
   >
     "{booking.batch + 1}"
   </b>
+}
+
+// A single gap repeats at every start, which the ruler already marks.
+view Repeats() {
+  live period = playback.rhythm.sum()
+
+  if playback.rhythm.size > 1 {
+    for time in @period..playback.length by @period { <i class="repeat" style.--at="{time}"></i> }
+  }
 }
 
 view Axis() {
