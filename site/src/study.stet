@@ -4,7 +4,7 @@ import ./rules/attempt { attempt }
 import ./rules/columns { columns, pattern_of }
 import ./rules/fastest { fastest }
 import ./rules/habits
-import ./rules/graph { Graph, blocked_gaps, clearing_gap, first_state }
+import ./rules/graph { Graph, clearing_gap, first_state, forbidden_gaps }
 import ./rules/schedule { Gap, Rhythm, Schedule }
 import ./rules/trials { try_pauses }
 
@@ -13,7 +13,7 @@ pub live pattern = pattern_of(plant.recipe, plant.recipe.pauses)
 pub live is_blank = @pattern.busiest() is none
 
 live first = first_state(@pattern)
-pub live forbidden = blocked_gaps(@first)
+pub live forbidden = forbidden_gaps(@pattern)
 pub live clearing = clearing_gap(@first)
 
 pub live graph = Graph(@first)

@@ -34,7 +34,21 @@ pub fn after(first: State, state: State, gap: Gap) -> State {
 }
 
 pub fn blocked_gaps(state: State) -> List<Gap> {
-  List.filled_by(max_span, i => Gap(i + 1)).filter(gap => blocks(state, gap))
+  claim every gap: Gap { result.has(gap) == is_blocked(state, gap) }
+
+  var found = List<Gap>()
+  for gap in 1..max_span {
+    if blocks(state, gap) { found.push(gap) }
+  }
+
+  found
+}
+
+// The list that the page shows. Each gap in it has cells to point to, and no other gap has any.
+pub fn forbidden_gaps(pattern: Pattern) -> List<Gap> {
+  claim every gap: Gap { result.has(gap) == collides(pattern, gap) }
+
+  blocked_gaps(first_state(pattern))
 }
 
 // From this gap up, every gap is safe in every state, and leads back to the first.
