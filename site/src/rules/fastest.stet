@@ -89,22 +89,7 @@ proof fn is_never_blocked(pattern: Pattern, first: State, rival: Rhythm, batch: 
   claim not is_blocked(state_at(first, rival, batch), start(rival, later) - start(rival, batch))
 
   never_collides(pattern, rival, batch, later)
-  if batch > 0 {
-    is_never_blocked(pattern, first, rival, batch - 1, later)
-    blocked_after(
-      first,
-      state_at(first, rival, batch - 1),
-      rival[(batch - 1) % rival.size],
-      start(rival, later) - start(rival, batch),
-    )
-  }
-}
-
-proof fn blocked_after(first: State, state: State, gap: Gap, wait: Int) {
-  require state >> max_span == 0
-  claim if is_blocked(after(first, state, gap), wait) {
-    is_blocked(first, wait) or is_blocked(state, gap + wait)
-  }
+  if batch > 0 { is_never_blocked(pattern, first, rival, batch - 1, later) }
 }
 
 // However long a safe rhythm runs, it's never further ahead than the first state's lead.
@@ -139,6 +124,8 @@ proof fn none_is_faster(pattern: Pattern, first: State, best: Rhythm, leads: Lea
     rounds = (leads.get(first) else 0) + 1
     stays_behind(pattern, first, best, leads, rival, rounds * rival.size)
     start_of_round(rival, rounds, 0)
+
+    // All those rounds gain less than one each, and a gain is a whole number.
     prove rounds * (best.sum() * rival.size - rival.sum() * best.size) < rounds
   }
 }
@@ -150,7 +137,6 @@ proof fn start_of_round(rhythm: Rhythm, rounds: Int, more: Int) {
 
   if more > 0 {
     start_of_round(rhythm, rounds, more - 1)
-    prove (rounds * rhythm.size + more - 1) % rhythm.size == more - 1
   } else if rounds > 0 {
     start_of_round(rhythm, rounds - 1, rhythm.size)
   }

@@ -11,8 +11,6 @@ pub fn starts(rhythm: Rhythm, count: Size) -> List<Int> {
 
   var found = List<Int>(), time = 0
   for batch in 0..count {
-    invariant time == start(rhythm, batch)
-
     found.push(time)
     time += rhythm[batch % rhythm.size]
   }

@@ -118,9 +118,7 @@ fn permitted_part(pauses: Pauses, waits: [Wait]) -> Pauses {
   claim are_permitted(result, waits)
 
   var kept = List<Step>()
-  for at, step in pauses {
-    invariant kept.size <= at and are_permitted(kept, waits)
-
+  for step in pauses {
     if step < waits.size and pause_after(kept, step) < waits[step] { kept.push(step) }
   }
 

@@ -75,7 +75,6 @@ pub proof fn never_collides(pattern: Pattern, rhythm: Rhythm, first: Int, second
   claim not collides(pattern, start(rhythm, second) - start(rhythm, first))
 
   same_as_first_round(rhythm, first, second - first)
-  prove stays_clear(pattern, rhythm, first % rhythm.size)
 }
 
 // Two batches are as far apart as their counterparts in the first round are.
