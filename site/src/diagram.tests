@@ -35,3 +35,17 @@ test "no arrow passes through a state on its way" (gaps: u8) {
     }
   }
 }
+
+// The point that an SVG path moves to first.
+fn first_point(path: Str) -> Point {
+  numbers = path.replace("M", " ").replace("L", " ").words().list()
+  Point { x: numbers[0].to_float() else panic("no x"), y: numbers[1].to_float() else panic("no y") }
+}
+
+test "an arrow's head touches the state that it leads to" (gaps: u8) {
+  diagram = Diagram(Graph(State(gaps) * 2), [])
+  for arrow in diagram.arrows {
+    to = diagram.nodes.first_where(node => node.state == arrow.to) else panic("it isn't drawn")
+    expect first_point(arrow.head).distance_to(to.center) < diagram.node_radius + 5.0
+  }
+}

@@ -17,6 +17,7 @@ test "a forbidden gap names its two cells, and joins them on the grid" {
   expect tab.texts(css("#gap-reason")) == [
     "A gap of 6 is forbidden. Transfer pump would be needed for step 9 of one batch and step 3 of the next at once.",
   ]
+  expect tab.texts(css(".clash-link")) == ["6"]
   link = tab.bounding_box(css(".clash-link"))
   early = tab.bounding_box("Transfer pump, step 3")
   late = tab.bounding_box("Transfer pump, step 9")

@@ -59,3 +59,11 @@ test "a pause inside a unit keeps it taken, and is reported as no help" {
   expect tab.count(css(".held")) == 1
   expect tab.texts(css(".gap.forbidden")) == ["1", "2", "6", "7"]
 }
+
+test "the table sorts by output, and marks the pause that's in use" {
+  tab = open_tab("/")
+  tab.click("Use 2 steps after step 2")
+  tab.click(css("th button", text: "Output"))
+  expect tab.texts(css(".average")) == ["3.25", "3", "2.75", "2.5", "2.33", "2"]
+  expect tab.texts(css(".use")) == ["Use", "Use", "Use", "In use", "Use", "Use"]
+}

@@ -30,3 +30,13 @@ test "the chart's cells line up with its steps" {
   cell = tab.bounding_box(css("#lane-3 .booked:nth-child(2)"))
   expect (cell.x - tab.bounding_box(css(".axis span", text: "5")).x).abs() < 1.0
 }
+
+test "the ruler marks each start, and the dashes each new round" {
+  tab = open_tab("/")
+  fourth_batch = tab.bounding_box(css("#lane-0 .booked:nth-child(7)"))
+  fifth_batch = tab.bounding_box(css("#lane-0 .booked:nth-child(9)"))
+  mark = tab.bounding_box(css(".starts span:nth-child(4)"))
+  expect (mark.x - fourth_batch.x).abs() < 1.0
+  expect (mark.x + mark.width - fifth_batch.x).abs() < 1.0
+  expect (tab.bounding_box(css(".axis + .repeat")).x - fifth_batch.x).abs() < 3.0
+}

@@ -17,3 +17,12 @@ test "a short round is repeated to fill the wheel" with test_tabs {
   expect tab.texts(css(".wheel text")) == ["1", "2", "3", "4", "5", "10", "steps"]
   expect tab.has_text(css(".wheel"), "5 rounds")
 }
+
+test "a batch's dot is beside the step in which it starts" with test_tabs {
+  tab = open_tab("/")
+
+  // The fourth is 10.5 thirteenths of the way round a circle of radius 112.
+  dot = css(".wheel .start.batch-3 circle")
+  (x, y) = (tab.attribute(dot, "cx") else "", tab.attribute(dot, "cy") else "")
+  expect x.starts_with("-104.7") and y.starts_with("-39.7")
+}
