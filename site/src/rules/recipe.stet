@@ -32,11 +32,36 @@ pub type Recipe {
 
 pub Recipe is Json
 
-pub fn pause_after(pauses: [Step], step: Step) -> Int { pauses.count(other => other == step) }
+// The step of time in which a batch does this step of its recipe. Each earlier pause puts it off.
+pub spec fn time_of(pauses: [Step], step: Int) -> Int { step + pauses.count(after => after < step) }
+
+// How long the material stands between the end of this step and the beginning of the next.
+pub spec fn standing_time(pauses: [Step], step: Int) -> Int {
+  time_of(pauses, step + 1) - (time_of(pauses, step) + 1)
+}
+
+// What the claims mean by permitted. It goes by the batch's timetable, and has nothing in common
+// with the check that runs, so that one slip can't change both.
+pub spec fn keeps_limits(pauses: [Step], waits: [Wait]) -> Bool {
+  every step in 0..max_steps { standing_time(pauses, step) <= (waits.get(step) else 0) }
+}
+
+pub fn pause_after(pauses: [Step], step: Step) -> Int {
+  claim result == standing_time(pauses, step)
+
+  pauses.count(other => other == step)
+}
 
 // The batch pauses only where the material can wait, and for no longer than it can.
 pub fn are_permitted(pauses: [Step], waits: [Wait]) -> Bool {
+  claim result == keeps_limits(pauses, waits)
+
   pauses.all(step => step < waits.size and pause_after(pauses, step) <= waits[step])
+}
+
+// However a recipe was made, edited or read, its material never stands for longer than it may.
+pub proof fn never_stands_too_long(recipe: Recipe) {
+  claim keeps_limits(recipe.pauses, recipe.waits)
 }
 
 pub fn Recipe.new(units: [Unit], waits: [Wait], step_minutes: Minutes = 30) -> Recipe {
@@ -115,7 +140,10 @@ pub fn Recipe.set_wait(edit self, after: Step, wait: Wait) {
 }
 
 fn permitted_part(pauses: Pauses, waits: [Wait]) -> Pauses {
-  claim are_permitted(result, waits)
+  claim keeps_limits(result, waits)
+  claim every step in 0..waits.size {
+    standing_time(result, step) == min(standing_time(pauses, step), waits[step])
+  }
 
   var kept = List<Step>()
   for step in pauses {
@@ -127,7 +155,7 @@ fn permitted_part(pauses: Pauses, waits: [Wait]) -> Pauses {
 
 // Pauses that aren't permitted are refused, and the old ones stay.
 pub fn Recipe.use_pauses(edit self, pauses: Pauses) {
-  claim @pauses == if are_permitted(pauses, @waits) { pauses } else { old @pauses }
+  claim @pauses == if keeps_limits(pauses, @waits) { pauses } else { old @pauses }
   claim @waits == old @waits
 
   if are_permitted(pauses, @waits) { @pauses = pauses }

@@ -48,3 +48,12 @@ test "saved text that pauses where the material can't wait isn't read" {
   expect json.try_decode<Recipe>(permitted.replace("[1]", "[1,1]")) is none
   expect json.try_decode<Recipe>(permitted.replace("[1]", "[2]")) is none
 }
+
+test are_permitted {
+  [], [0]           => true
+  [0, 0], [2, 0]    => true
+  [0, 0, 0], [2, 3] => false
+  [1, 0, 1], [1, 2] => true
+  [1, 0, 1], [2, 1] => false
+  [2], [3, 3]       => false
+}

@@ -2,7 +2,7 @@
 import ./columns { pattern_of }
 import ./fastest { fastest }
 import ./graph { State, first_state }
-import ./recipe { Pauses, Recipe, Step, Wait, are_permitted, max_pause, max_steps }
+import ./recipe { Pauses, Recipe, Step, Wait, are_permitted, keeps_limits, max_pause, max_steps }
 import ./schedule { Rhythm, is_faster }
 
 // A way of pausing, and the fastest rhythm that it allows.
@@ -12,10 +12,10 @@ pub data Trial { pauses: Pauses, rhythm: Rhythm }
 pub data Trials { unpaused: Trial, all: List<Trial>, proposal: Trial? }
 
 pub fn try_pauses(recipe: Recipe) -> Trials {
-  claim every trial in result.all { are_permitted(trial.pauses, recipe.waits) }
+  claim every trial in result.all { keeps_limits(trial.pauses, recipe.waits) }
   claim result.unpaused.pauses.is_empty()
   claim if result.proposal is some(proposal) {
-    are_permitted(proposal.pauses, recipe.waits)
+    keeps_limits(proposal.pauses, recipe.waits)
       and is_faster(proposal.rhythm, result.unpaused.rhythm)
   }
 
@@ -51,7 +51,7 @@ fn best_rhythm(recipe: Recipe, pauses: Pauses, edit known: Map<State, Rhythm>) -
 
 // Every permitted way of pausing, shortest first, beginning with no pause at all.
 fn permitted_pauses(waits: [Wait]) -> List<Pauses> {
-  claim every pauses in result { are_permitted(pauses, waits) }
+  claim every pauses in result { keeps_limits(pauses, waits) }
 
   var found: List<Pauses> = [[]], next = 0
   while found.get(next) is some(shorter) and shorter.size < max_pause {
@@ -65,7 +65,7 @@ fn permitted_pauses(waits: [Wait]) -> List<Pauses> {
 // Pauses are only added at or after the last one, so that no way is listed twice.
 fn one_step_longer(pauses: Pauses, waits: [Wait]) -> List<Pauses> {
   require pauses.size < max_pause
-  claim every longer in result { are_permitted(longer, waits) }
+  claim every longer in result { keeps_limits(longer, waits) }
 
   var found = List<Pauses>()
   for step in (pauses.last() else 0)..max_steps {
