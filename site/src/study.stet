@@ -1,7 +1,7 @@
 // What follows from the recipe, and which part of it is being looked at.
 import ./plant
 import ./rules/attempt { attempt }
-import ./rules/columns { columns, pattern_of }
+import ./rules/columns { columns, pattern_in_use }
 import ./rules/fastest { fastest }
 import ./rules/habits
 import ./rules/graph { Graph, clearing_gap, first_state, forbidden_gaps }
@@ -9,7 +9,7 @@ import ./rules/schedule { Gap, Rhythm, Schedule }
 import ./rules/trials { try_pauses }
 
 pub live laid_out = columns(plant.recipe, plant.recipe.pauses)
-pub live pattern = pattern_of(plant.recipe, plant.recipe.pauses)
+pub live pattern = pattern_in_use(plant.recipe)
 pub live is_blank = @pattern.busiest() is none
 
 live first = first_state(@pattern)

@@ -1,19 +1,39 @@
 // Lays a recipe out in time, with its pauses between its steps.
-import ./pattern { Pattern, Row }
-import ./recipe { Pauses, Recipe, Step, Unit }
+import ./pattern { Pattern, Row, needs }
+import ./recipe { Pauses, Recipe, Step, Unit, has_paint, keeps_limits, time_of }
+import ./schedule { Schedule, never_shares, start }
 
 // One step of time, in which the batch either does a step of its recipe or waits after one.
 pub type Column = work(step: Step) | pause(after: Step)
 
+// Whether this is what the batch's timetable has it doing at this time.
+spec fn is_due(pauses: Pauses, column: Column, time: Int) -> Bool {
+  match column {
+    :work(step) => time == time_of(pauses, step)
+    :pause(after) => time_of(pauses, after) < time < time_of(pauses, after + 1)
+  }
+}
+
 pub fn columns(recipe: Recipe, pauses: Pauses) -> List<Column> {
+  claim result.size == time_of(pauses, recipe.waits.size + 1)
+  claim every time, column in result { is_due(pauses, column, time) }
+  claim every step in 0..=recipe.waits.size { result.get(time_of(pauses, step)) == :work(step) }
   claim every column in result {
     if column is :pause(after) { pauses.has(after) }
   }
 
   var found = List<Column>()
   for step in 0..recipe.step_count() {
+    invariant found.size == time_of(pauses, step)
+    invariant every done in 0..step { found.get(time_of(pauses, done)) == :work(done) }
+    invariant every time, column in found { is_due(pauses, column, time) }
+
     found.push(:work(step))
-    for after in pauses {
+    for at, after in pauses {
+      invariant found.size == time_of(pauses, step) + 1 + pauses[..at].count(it => it == step)
+      invariant every done in 0..=step { found.get(time_of(pauses, done)) == :work(done) }
+      invariant every time, column in found { is_due(pauses, column, time) }
+
       if after == step { found.push(:pause(step)) }
     }
   }
@@ -30,7 +50,96 @@ pub fn is_busy(unit: Unit, column: Column) -> Bool {
   }
 }
 
+// Whether a batch has this unit, this many steps after its start. Either it's doing a step that's
+// painted there, or it's waiting between two that are.
+pub spec fn occupies(recipe: Recipe, pauses: Pauses, unit: Int, time: Int) -> Bool {
+  claim if result {
+    0 <= unit < recipe.units.size and 0 <= time < time_of(pauses, recipe.waits.size + 1)
+  }
+
+  any step in 0..=recipe.waits.size {
+    is_held =
+      has_paint(recipe, unit, step + 1) and time_of(pauses, step) < time < time_of(pauses, step + 1)
+    has_paint(recipe, unit, step) and (time == time_of(pauses, step) or is_held)
+  }
+}
+
 pub fn pattern_of(recipe: Recipe, pauses: Pauses) -> Pattern {
+  proved require keeps_limits(pauses, recipe.waits)
+  claim never panics
+  claim terminates
+  claim result.rows.size == recipe.units.size
+  claim every unit: Int {
+    every time: Int {
+      needs(result, unit, time) == occupies(recipe, pauses, unit, time)
+    }
+  }
+
   laid_out = columns(recipe, pauses)
-  Pattern { rows: recipe.units.map(unit => Row(laid_out.map(column => is_busy(unit, column)))) }
+  var rows = List<Row>()
+  for at, unit in recipe.units {
+    invariant rows.size == at
+    invariant every done, row in rows { is_row_of(recipe, pauses, done, row) }
+
+    row = Row(laid_out.map(column => is_busy(unit, column)))
+    prove every time, column in laid_out {
+      is_busy(unit, column) == occupies(recipe, pauses, at, time)
+    } by {
+      busy_when_occupied(recipe, pauses, at, column, time)
+    }
+
+    rows.push(row)
+  }
+
+  Pattern { rows }
+}
+
+spec fn is_row_of(recipe: Recipe, pauses: Pauses, unit: Int, row: Row) -> Bool {
+  row.size == time_of(pauses, recipe.waits.size + 1)
+    and every time, is_used in row { is_used == occupies(recipe, pauses, unit, time) }
+}
+
+proof fn busy_when_occupied(recipe: Recipe, pauses: Pauses, unit: Int, column: Column, time: Int) {
+  require keeps_limits(pauses, recipe.waits) and 0 <= unit < recipe.units.size
+  require is_due(pauses, column, time) and time < time_of(pauses, recipe.waits.size + 1)
+  claim is_busy(recipe.units[unit], column) == occupies(recipe, pauses, unit, time)
+}
+
+// The pattern with the pauses that are in use.
+pub fn pattern_in_use(recipe: Recipe) -> Pattern {
+  claim every unit: Int {
+    every time: Int {
+      needs(result, unit, time) == occupies(recipe, recipe.pauses, unit, time)
+    }
+  }
+
+  pattern_of(recipe, recipe.pauses)
+}
+
+// The harm, in terms of the grid alone: two batches never do steps that are painted in one row at
+// the same time.
+pub proof fn paint_is_never_shared(
+  recipe: Recipe,
+  schedule: Schedule,
+  unit: Int,
+  one: Int,
+  late: Int,
+  other: Int,
+  early: Int,
+) {
+  require schedule.pattern == pattern_in_use(recipe) and 0 <= one < other
+  require has_paint(recipe, unit, late) and has_paint(recipe, unit, early)
+  claim start(schedule.rhythm, one) + time_of(recipe.pauses, late)
+    != start(schedule.rhythm, other) + time_of(recipe.pauses, early)
+
+  prove occupies(recipe, recipe.pauses, unit, time_of(recipe.pauses, late))
+  prove occupies(recipe, recipe.pauses, unit, time_of(recipe.pauses, early))
+
+  never_shares(
+    schedule,
+    unit,
+    start(schedule.rhythm, one) + time_of(recipe.pauses, late),
+    one,
+    other,
+  )
 }

@@ -1,4 +1,5 @@
-import ./helpers { drawn, recipe_of }
+import ./helpers { drawn, recipe_of, stretched, written }
+import ./recipe { max_pause, max_steps }
 
 test "without pauses, the pattern is what was painted" {
   expect pattern_of(recipe_of(["##..", ".#.#"], [1, 1, 1]), []) == drawn(["##..", ".#.#"])
@@ -14,4 +15,23 @@ test "a pause puts off all that follows it" {
 test "a unit that's needed on both sides of a pause stays taken through it" {
   expect pattern_of(recipe_of(["##.", "#..", ".##"], [2, 0]), [0, 0])
     == drawn(["####.", "#....", "...##"])
+}
+
+type Place = Int where 0 <= it < max_steps - 1
+type Places = List<Place> where it.size <= max_pause
+
+test "the widest grid is stretched as a plain model does it, by pauses in any order" (
+  cells: [[Bool; max_steps]; 2],
+  places: Places,
+) {
+  rows = cells.map(row => written(row))
+  recipe = recipe_of([rows[0], rows[1]], List.filled(max_steps - 1, 3))
+  pauses = Pauses(places.map(place => Step(place)))
+  expect pattern_of(recipe, pauses) == stretched(rows, pauses)
+}
+
+test "saved paint that's beyond the last step is left out" {
+  var recipe = recipe_of(["#.#.#"], [0, 1])
+  recipe.use_pauses([1])
+  expect pattern_in_use(recipe) == drawn(["#..#"])
 }

@@ -41,3 +41,19 @@ pub fn recipe_of(rows: [Str], waits: [Wait]) -> Recipe {
 
   Recipe(units, waits)
 }
+
+// Writes cells out as in "#..#".
+pub fn written(cells: [Bool]) -> Text {
+  cells.map(is_used => if is_used { "#" } else { "." }).join("")
+}
+
+// A plain model of pausing, which knows nothing of columns or timetables. It cuts each row open at
+// each pause, from the right, and puts in a cell that's painted if both of its neighbors are.
+pub fn stretched(rows: [Text], pauses: [Step]) -> Pattern {
+  var cut_open = rows.map(row => row.bytes.map(cell => cell == '#'))
+  for after in reverse pauses.sorted() {
+    for edit row in cut_open { row.insert(after + 1, row[after] and row[after + 1]) }
+  }
+
+  Pattern { rows: cut_open.map(row => Row(row)) }
+}

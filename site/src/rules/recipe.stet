@@ -35,6 +35,11 @@ pub Recipe is Json
 // The step of time in which a batch does this step of its recipe. Each earlier pause puts it off.
 pub spec fn time_of(pauses: [Step], step: Int) -> Int { step + pauses.count(after => after < step) }
 
+pub proof fn steps_keep_their_order(pauses: [Step], early: Int, late: Int) {
+  about time_of(pauses, early), time_of(pauses, late)
+  claim if early < late { time_of(pauses, early) < time_of(pauses, late) }
+}
+
 // How long the material stands between the end of this step and the beginning of the next.
 pub spec fn standing_time(pauses: [Step], step: Int) -> Int {
   time_of(pauses, step + 1) - (time_of(pauses, step) + 1)
@@ -71,6 +76,14 @@ pub fn Recipe.new(units: [Unit], waits: [Wait], step_minutes: Minutes = 30) -> R
 pub fn Recipe.step_count(self) -> Int { @waits.size + 1 }
 
 pub data Cell { unit: Size, step: Step }
+
+// Whether the grid has paint in this cell. Saved text may name steps beyond the grid, which don't
+// count.
+pub spec fn has_paint(recipe: Recipe, unit: Int, step: Int) -> Bool {
+  0 <= unit < recipe.units.size
+    and 0 <= step <= recipe.waits.size
+    and any painted in recipe.units[unit].steps { painted == step }
+}
 
 pub fn Recipe.is_painted(self, cell: Cell) -> Bool {
   @units.get(cell.unit) is some(unit) and unit.steps.has(cell.step)

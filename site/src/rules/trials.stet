@@ -41,6 +41,8 @@ pub fn try_pauses(recipe: Recipe) -> Trials {
 
 // Many ways of pausing forbid the same gaps, and those only have to be searched once.
 fn best_rhythm(recipe: Recipe, pauses: Pauses, edit known: Map<State, Rhythm>) -> Rhythm {
+  proved require keeps_limits(pauses, recipe.waits)
+
   pattern = pattern_of(recipe, pauses)
   forbidden = first_state(pattern)
   if known.get(forbidden) is some(rhythm) { return rhythm }

@@ -1,4 +1,4 @@
-import ./helpers { recipe_of }
+import ./helpers { recipe_of, stretched, written }
 
 test "a pause that makes a forbidden gap odd lets a batch start every 2 steps" {
   // Unpaused, gaps 1 and 2 are forbidden. The pause turns the 2 into a 3.
@@ -41,12 +41,12 @@ test "each trial has the rhythm that a search of its own finds" (
   cells: [[Bool; 6]; 3],
   waits: [Wait; 5],
 ) {
-  rows = cells.map(row => row.map(is_used => if is_used { "#" } else { "." }).join(""))
+  rows = cells.map(row => written(row))
   recipe = recipe_of([rows[0], rows[1], rows[2]], waits)
   trials = try_pauses(recipe)
   best = trials.proposal else trials.unpaused
   for trial in trials.all {
-    expect trial.rhythm == fastest(pattern_of(recipe, trial.pauses)).rhythm
+    expect trial.rhythm == fastest(stretched(rows, trial.pauses)).rhythm
     expect not is_faster(trial.rhythm, best.rhythm)
   }
 }
