@@ -1,5 +1,5 @@
 // The stretch of time that's overlaid, and a playhead that steps through it.
-import ./rules/overlay { batches_before, bookings, starts }
+import ./rules/overlay { batches_before, bookings_before, starts }
 import ./study
 
 const step_time = 450ms
@@ -9,7 +9,7 @@ pub live rhythm = study.schedule.rhythm
 // There's always room for two rounds, so that the place where the rhythm repeats can be seen.
 pub live length = max(40, 2 * @rhythm.sum() + 1)
 pub live batch_starts = starts(@rhythm, batches_before(@rhythm, @length))
-pub live booked = bookings(study.schedule, @batch_starts.size).filter(it => it.time < @length)
+pub live booked = bookings_before(study.schedule, @length)
 
 pub var is_playing = false
 var playhead: Int? = none

@@ -21,3 +21,10 @@ test "no cell is left out, even with a round wrapped onto itself" (pattern: Patt
   painted = pattern.rows.sum(row => row.count(is_used => is_used))
   expect Set.of(places).size == painted * schedule.rhythm.size
 }
+
+test "the overlay keeps the first cells of a batch that runs past its end" {
+  schedule = Schedule(drawn(["#.#", ".#."]), [1, 3])
+  expect bookings_before(schedule, 5).map(it => (it.batch, it.unit, it.time))
+    == [(0, 0, 0), (0, 0, 2), (0, 1, 1), (1, 0, 1), (1, 0, 3), (1, 1, 2), (2, 0, 4)]
+  expect bookings_before(schedule, 0).is_empty()
+}
