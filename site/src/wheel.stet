@@ -1,6 +1,6 @@
 // Whole rounds of a rhythm, bent into a circle so that the end meets the beginning.
 import ./geometry { on_circle, sector }
-import ./rules/overlay { bookings, starts }
+import ./rules/overlay { starts, wrapped }
 import ./rules/schedule { Schedule }
 
 const outer_radius = 100.0
@@ -15,11 +15,11 @@ pub view Wheel(schedule: Schedule) {
   live batches = @rounds * schedule.rhythm.size
   live units = schedule.pattern.rows.size
   live ring = (outer_radius - hub_radius) / F64(@units)
-  live booked = bookings(schedule, @batches)
+  live booked = wrapped(schedule, @rounds)
 
   // The first unit is the outermost ring.
   fn cell(unit: Int, time: Int) -> Text {
-    sector(outer_radius - (F64(unit) + 0.5) * @ring, time % @period, @period, 0.6)
+    sector(outer_radius - (F64(unit) + 0.5) * @ring, time, @period, 0.6)
   }
 
   <figure class="wheel">

@@ -1,7 +1,7 @@
 // The fastest safe rhythm. The search proposes one, and a proved check of its evidence decides.
 import ./graph { Graph, State, after, blocks, first_state, is_blocked }
 import ./pattern { Pattern, collides, max_span }
-import ./schedule { Gap, Rhythm, Schedule, is_safe, never_collides, start }
+import ./schedule { Gap, Rhythm, Schedule, is_safe, never_collides, start, start_of_round }
 import ./search { search }
 
 pub fn fastest(pattern: Pattern) -> Schedule {
@@ -127,17 +127,5 @@ proof fn none_is_faster(pattern: Pattern, first: State, best: Rhythm, leads: Lea
 
     // All those rounds gain less than one each, and a gain is a whole number.
     prove rounds * (best.sum() * rival.size - rival.sum() * best.size) < rounds
-  }
-}
-
-proof fn start_of_round(rhythm: Rhythm, rounds: Int, more: Int) {
-  require rounds >= 0 and 0 <= more <= rhythm.size
-  decreases (rounds, more)
-  claim start(rhythm, rounds * rhythm.size + more) == rounds * rhythm.sum() + rhythm[..more].sum()
-
-  if more > 0 {
-    start_of_round(rhythm, rounds, more - 1)
-  } else if rounds > 0 {
-    start_of_round(rhythm, rounds - 1, rhythm.size)
   }
 }

@@ -1,6 +1,6 @@
 // Successive batches laid over each other: which one has each unit, at each step.
 import ./pattern { max_span, needs }
-import ./schedule { Rhythm, Schedule, never_shares, start }
+import ./schedule { Rhythm, Schedule, never_shares, rounds_later, start }
 
 pub data Booking { batch: Size, unit: Size, time: Int }
 
@@ -23,11 +23,20 @@ pub fn bookings(schedule: Schedule, count: Size) -> List<Booking> {
   claim every booking in result { booking.batch < count and is_painted(schedule, booking) }
   claim every batch in 0..count { has_all_cells(result, schedule, batch) }
   claim has_no_clash(result)
+  claim has_no_repeats(result)
 
   var found = List<Booking>()
   for batch, begins in starts(schedule.rhythm, count) {
+    invariant has_no_repeats(found) and every it in found { it.batch < batch }
+
     for unit in 0..schedule.pattern.rows.size {
+      invariant has_no_repeats(found) and every it in found { it.batch < batch or it.unit < unit }
+
       for step in 0..max_span {
+        invariant has_no_repeats(found) and every it in found {
+          it.batch < batch or it.unit < unit or it.time < begins + step
+        }
+
         if schedule.pattern.uses(unit, step) {
           found.push(Booking { batch, unit, time: begins + step })
         }
@@ -48,6 +57,12 @@ spec fn has_no_clash(booked: [Booking]) -> Bool {
     every other in booked {
       if one.unit == other.unit and one.time == other.time { one.batch == other.batch }
     }
+  }
+}
+
+spec fn has_no_repeats(booked: [Booking]) -> Bool {
+  every later in 0..booked.size {
+    every earlier in 0..later { booked[earlier] != booked[later] }
   }
 }
 
@@ -97,6 +112,77 @@ pub fn bookings_before(schedule: Schedule, end: Int) -> List<Booking> {
   claim has_no_clash(result)
 
   bookings(schedule, batches_before(schedule.rhythm, end)).filter(booking => booking.time < end)
+}
+
+// What the wheel draws: whole rounds, with the cells that run past their end brought round to the
+// beginning. Even so, no place is taken twice, by two batches or by one that meets its own tail.
+pub fn wrapped(schedule: Schedule, rounds: Size) -> List<Booking> {
+  require rounds > 0
+  spec period = rounds * schedule.rhythm.sum()
+  claim every booking in result {
+    any step in 0..max_span {
+      needs(schedule.pattern, booking.unit, step)
+        and booking.time == (start(schedule.rhythm, booking.batch) + step) % period
+    }
+  }
+
+  claim every batch in 0..rounds * schedule.rhythm.size {
+    every unit in 0..schedule.pattern.rows.size {
+      every step in 0..max_span {
+        if needs(schedule.pattern, unit, step) {
+          is_booked(result, batch, unit, (start(schedule.rhythm, batch) + step) % period)
+        }
+      }
+    }
+  }
+
+  claim every later in 0..result.size {
+    every earlier in 0..later {
+      result[earlier].unit != result[later].unit or result[earlier].time != result[later].time
+    }
+  }
+
+  length = rounds * schedule.rhythm.sum()
+  straight = bookings(schedule, rounds * schedule.rhythm.size)
+  prove every one in straight {
+    every other in straight {
+      if one.unit == other.unit
+          and one.time <= other.time
+          and one.time % length == other.time % length {
+        one == other
+      }
+    }
+  } by {
+    never_meet_when_wrapped(schedule, rounds, one, other)
+  }
+
+  straight.map(booking => Booking { ..booking, time: booking.time % length })
+}
+
+// If two cells fell in one place, the earlier one's counterpart in a later round would clash with
+// the other.
+proof fn never_meet_when_wrapped(schedule: Schedule, rounds: Int, one: Booking, other: Booking) {
+  require rounds > 0 and max(one.batch, other.batch) < rounds * schedule.rhythm.size
+  require is_painted(schedule, one) and is_painted(schedule, other)
+  require one.unit == other.unit and one.time <= other.time
+  require one.time % (rounds * schedule.rhythm.sum())
+    == other.time % (rounds * schedule.rhythm.sum())
+  claim one == other
+
+  period = rounds * schedule.rhythm.sum()
+  turns = other.time / period - one.time / period
+  prove turns >= 0 and other.time == one.time + turns * period
+  rounds_later(schedule.rhythm, one.batch, turns * rounds)
+  counterpart = one.batch + turns * rounds * schedule.rhythm.size
+  if counterpart != other.batch {
+    never_shares(
+      schedule,
+      one.unit,
+      other.time,
+      min(counterpart, other.batch),
+      max(counterpart, other.batch),
+    )
+  }
 }
 
 // How many batches start before this step.

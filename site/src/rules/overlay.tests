@@ -28,3 +28,9 @@ test "the overlay keeps the first cells of a batch that runs past its end" {
     == [(0, 0, 0), (0, 0, 2), (0, 1, 1), (1, 0, 1), (1, 0, 3), (1, 1, 2), (2, 0, 4)]
   expect bookings_before(schedule, 0).is_empty()
 }
+
+test "a batch that's longer than the wheel wraps round it more than once" {
+  schedule = Schedule(drawn(["#......#"]), [2])
+  expect wrapped(schedule, 1).map(it => (it.batch, it.time)) == [(0, 0), (0, 1)]
+  expect wrapped(schedule, 2).map(it => (it.batch, it.time)) == [(0, 0), (0, 3), (1, 2), (1, 1)]
+}

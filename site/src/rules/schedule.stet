@@ -90,6 +90,27 @@ proof fn same_as_first_round(rhythm: Rhythm, batch: Int, later: Int) {
   }
 }
 
+pub proof fn start_of_round(rhythm: Rhythm, rounds: Int, more: Int) {
+  require rounds >= 0 and 0 <= more <= rhythm.size
+  decreases (rounds, more)
+  claim start(rhythm, rounds * rhythm.size + more) == rounds * rhythm.sum() + rhythm[..more].sum()
+
+  if more > 0 {
+    start_of_round(rhythm, rounds, more - 1)
+  } else if rounds > 0 {
+    start_of_round(rhythm, rounds - 1, rhythm.size)
+  }
+}
+
+// Whole rounds later, a batch's counterpart starts whole periods later.
+pub proof fn rounds_later(rhythm: Rhythm, batch: Int, rounds: Int) {
+  require batch >= 0 and rounds >= 0
+  claim start(rhythm, batch + rounds * rhythm.size) == start(rhythm, batch) + rounds * rhythm.sum()
+
+  start_of_round(rhythm, rounds, 0)
+  same_as_first_round(rhythm, rounds * rhythm.size, batch)
+}
+
 // The harm that all this is for, in the plant's own terms: at no time do two batches have one unit.
 pub proof fn never_shares(schedule: Schedule, unit: Int, time: Int, one: Int, other: Int) {
   require 0 <= one < other
