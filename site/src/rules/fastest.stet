@@ -1,7 +1,10 @@
 // The fastest safe rhythm. The search proposes one, and a proved check of its evidence decides.
 import ./graph { Graph, State, after, blocks, first_state, is_blocked }
 import ./pattern { Pattern, collides, max_span }
-import ./schedule { Gap, Rhythm, Schedule, is_safe, never_collides, start, start_of_round }
+import ./schedule {
+  Gap, Rhythm, Schedule, beats, is_safe, never_collides, same_gaps_are_as_safe, start,
+  start_of_round,
+}
 import ./search { search }
 
 pub fn fastest(pattern: Pattern) -> Schedule {
@@ -28,6 +31,35 @@ pub fn fastest(pattern: Pattern) -> Schedule {
   }
 
   Schedule(pattern, answer.rhythm) catch _ { panic("the search found a rhythm that clashes") }
+}
+
+// The rhythm is safe for this pattern, and no safe one beats it.
+pub spec fn is_fastest(pattern: Pattern, rhythm: Rhythm) -> Bool {
+  is_safe(pattern, rhythm) and every rival: Rhythm {
+    if is_safe(pattern, rival) { not beats(rival, rhythm) }
+  }
+}
+
+// Many patterns forbid the same gaps, and those only have to be searched once.
+pub type Searches { known: Map<State, Schedule> }
+  claim every forbidden, best in @known {
+    is_first_state(best.pattern, forbidden) and is_fastest(best.pattern, best.rhythm)
+  }
+
+pub fn Searches.new() -> Searches { Searches { known: Map() } }
+
+pub fn Searches.best_rhythm(edit self, pattern: Pattern) -> Rhythm {
+  claim is_fastest(pattern, result)
+
+  forbidden = first_state(pattern)
+  if @known.get(forbidden) is some(best) {
+    proof same_gaps_are_as_safe(pattern, best.pattern)
+    return best.rhythm
+  }
+
+  best = fastest(pattern)
+  @known[forbidden] = best
+  best.rhythm
 }
 
 // For each state, the furthest that starts from there can get ahead of the best rhythm's pace.

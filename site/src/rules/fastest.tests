@@ -24,3 +24,10 @@ test "the check refuses a rhythm that isn't the fastest" {
   expect not check_leads(first, [2, 3], leads)
   expect not check_leads(first, [1, 3], Leads())
 }
+
+test "patterns share a search only if they forbid the same gaps" {
+  var searches = Searches()
+  expect searches.best_rhythm(drawn(["#.#."])) == [1, 3]
+  expect searches.best_rhythm(drawn(["#...", ".#.#"])) == [1, 3] and searches.known.size == 1
+  expect searches.best_rhythm(drawn(["#..#"])) == [2] and searches.known.size == 2
+}

@@ -29,6 +29,20 @@ pub spec fn is_safe(pattern: Pattern, rhythm: Rhythm) -> Bool {
   every first in 0..rhythm.size { stays_clear(pattern, rhythm, first) }
 }
 
+// Whether a rhythm is safe depends on the forbidden gaps alone, and not on the cells behind them.
+pub proof fn same_gaps_are_as_safe(one: Pattern, other: Pattern) {
+  require every gap in 1..max_span { collides(one, gap) == collides(other, gap) }
+  claim every rhythm: Rhythm { is_safe(one, rhythm) == is_safe(other, rhythm) }
+
+  prove every rhythm: Rhythm { is_safe(one, rhythm) == is_safe(other, rhythm) } by {
+    prove every first in 0..rhythm.size {
+      every second in first + 1..first + max_span { start(rhythm, first) < start(rhythm, second) }
+    } by {
+      same_as_first_round(rhythm, first, second - first)
+    }
+  }
+}
+
 // A rhythm that's safe for a pattern. The page runs nothing else.
 pub type Schedule { pub readonly pattern: Pattern, pub readonly rhythm: Rhythm }
   claim is_safe(@pattern, @rhythm)
@@ -121,7 +135,19 @@ pub proof fn never_shares(schedule: Schedule, unit: Int, time: Int, one: Int, ot
 }
 
 // Whether one rhythm's average gap is shorter than another's. Nothing is rounded.
+pub spec fn beats(one: Rhythm, other: Rhythm) -> Bool {
+  one.sum() * other.size < other.sum() * one.size
+}
+
 pub fn is_faster(one: Rhythm, other: Rhythm) -> Bool {
+  claim result == beats(one, other)
+
+  // In other words, when both have just finished a round with as many batches, it's ahead.
+  claim result == (start(one, one.size * other.size) < start(other, one.size * other.size)) by {
+    start_of_round(one, other.size, 0)
+    start_of_round(other, one.size, 0)
+  }
+
   one.sum() * other.size < other.sum() * one.size
 }
 

@@ -1,9 +1,8 @@
 // Tries every permitted way of pausing, to see whether one gives a faster rhythm.
 import ./columns { pattern_of }
-import ./fastest { fastest }
-import ./graph { State, first_state }
+import ./fastest { Searches, is_fastest }
 import ./recipe { Pauses, Recipe, Step, Wait, are_permitted, keeps_limits, max_pause, max_steps }
-import ./schedule { Rhythm, is_faster }
+import ./schedule { Rhythm, beats, is_faster }
 
 // A way of pausing, and the fastest rhythm that it allows.
 pub data Trial { pauses: Pauses, rhythm: Rhythm }
@@ -12,11 +11,10 @@ pub data Trial { pauses: Pauses, rhythm: Rhythm }
 pub data Trials { unpaused: Trial, all: List<Trial>, proposal: Trial? }
 
 pub fn try_pauses(recipe: Recipe) -> Trials {
-  claim every trial in result.all { keeps_limits(trial.pauses, recipe.waits) }
-  claim result.unpaused.pauses.is_empty()
+  claim every trial in result.all { is_sound(recipe, trial) }
+  claim result.unpaused.pauses.is_empty() and is_sound(recipe, result.unpaused)
   claim if result.proposal is some(proposal) {
-    keeps_limits(proposal.pauses, recipe.waits)
-      and is_faster(proposal.rhythm, result.unpaused.rhythm)
+    is_sound(recipe, proposal) and beats(proposal.rhythm, result.unpaused.rhythm)
   }
 
   // The harm: material is left standing at a place where the engineer never said that it could be.
@@ -24,11 +22,11 @@ pub fn try_pauses(recipe: Recipe) -> Trials {
     every step in proposal.pauses { step < recipe.waits.size and recipe.waits[step] > 0 }
   }
 
-  var known = Map<State, Rhythm>()
-  unpaused = Trial { pauses: [], rhythm: best_rhythm(recipe, [], edit known) }
+  var searches = Searches()
+  unpaused = run_trial(recipe, [], edit searches)
   var all = List<Trial>()
   for pauses in permitted_pauses(recipe.waits) {
-    all.push(Trial { pauses, rhythm: best_rhythm(recipe, pauses, edit known) })
+    all.push(run_trial(recipe, pauses, edit searches))
   }
 
   all.sort_with((one, other) => is_faster(one.rhythm, other.rhythm))
@@ -39,16 +37,17 @@ pub fn try_pauses(recipe: Recipe) -> Trials {
   }
 }
 
-// Many ways of pausing forbid the same gaps, and those only have to be searched once.
-fn best_rhythm(recipe: Recipe, pauses: Pauses, edit known: Map<State, Rhythm>) -> Rhythm {
-  proved require keeps_limits(pauses, recipe.waits)
+// The pauses are permitted, and the rhythm is the fastest that's safe with just those pauses.
+pub spec fn is_sound(recipe: Recipe, trial: Trial) -> Bool {
+  keeps_limits(trial.pauses, recipe.waits)
+    and is_fastest(pattern_of(recipe, trial.pauses), trial.rhythm)
+}
 
-  pattern = pattern_of(recipe, pauses)
-  forbidden = first_state(pattern)
-  if known.get(forbidden) is some(rhythm) { return rhythm }
-  rhythm = fastest(pattern).rhythm
-  known[forbidden] = rhythm
-  rhythm
+fn run_trial(recipe: Recipe, pauses: Pauses, edit searches: Searches) -> Trial {
+  proved require keeps_limits(pauses, recipe.waits)
+  claim result.pauses == pauses and is_sound(recipe, result)
+
+  Trial { pauses, rhythm: searches.best_rhythm(pattern_of(recipe, pauses)) }
 }
 
 // Every permitted way of pausing, shortest first, beginning with no pause at all.

@@ -1,3 +1,4 @@
+import ./fastest { fastest }
 import ./helpers { recipe_of, stretched, written }
 
 test "a pause that makes a forbidden gap odd lets a batch start every 2 steps" {
