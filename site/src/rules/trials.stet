@@ -1,7 +1,9 @@
 // Tries every permitted way of pausing, to see whether one gives a faster rhythm.
 import ./columns { pattern_of }
 import ./fastest { Searches, is_fastest }
-import ./recipe { Pauses, Recipe, Step, Wait, are_permitted, keeps_limits, max_pause, max_steps }
+import ./recipe {
+  Pauses, Recipe, Step, Wait, are_permitted, keeps_limits, max_pause, max_steps, time_of,
+}
 import ./schedule { Rhythm, beats, is_faster }
 
 // A way of pausing, and the fastest rhythm that it allows.
@@ -12,6 +14,8 @@ pub data Trials { unpaused: Trial, all: List<Trial>, proposal: Trial? }
 
 pub fn try_pauses(recipe: Recipe) -> Trials {
   claim every trial in result.all { is_sound(recipe, trial) }
+  claim tries_every_way(recipe, result.all)
+
   claim result.unpaused.pauses.is_empty() and is_sound(recipe, result.unpaused)
   claim if result.proposal is some(proposal) {
     is_sound(recipe, proposal) and beats(proposal.rhythm, result.unpaused.rhythm)
@@ -24,23 +28,64 @@ pub fn try_pauses(recipe: Recipe) -> Trials {
 
   var searches = Searches()
   unpaused = run_trial(recipe, [], edit searches)
-  var all = List<Trial>()
-  for pauses in permitted_pauses(recipe.waits) {
-    all.push(run_trial(recipe, pauses, edit searches))
+  var all = run_trials(recipe, edit searches)
+  all.sort_with((one, other) => is_faster(one.rhythm, other.rhythm))
+  proposal = copy all.first_where(trial => is_faster(trial.rhythm, unpaused.rhythm))
+  if proposal is some(best) {
+    proof pauses_where_it_can_wait(best.pauses, recipe.waits)
   }
 
-  all.sort_with((one, other) => is_faster(one.rhythm, other.rhythm))
-  Trials {
-    unpaused,
-    all,
-    proposal: all.first_where(trial => is_faster(trial.rhythm, unpaused.rhythm)),
-  }
+  Trials { unpaused, all, proposal }
 }
 
 // The pauses are permitted, and the rhythm is the fastest that's safe with just those pauses.
 pub spec fn is_sound(recipe: Recipe, trial: Trial) -> Bool {
   keeps_limits(trial.pauses, recipe.waits)
     and is_fastest(pattern_of(recipe, trial.pauses), trial.rhythm)
+}
+
+// No permitted way of pausing is missing, though its steps may be written in another order.
+spec fn tries_every_way(recipe: Recipe, trials: [Trial]) -> Bool {
+  every pauses: Pauses {
+    if keeps_limits(pauses, recipe.waits) {
+      any trial in trials { is_permutation(trial.pauses, pauses) }
+    }
+  }
+}
+
+fn run_trials(recipe: Recipe, edit searches: Searches) -> List<Trial> {
+  claim every trial in result { is_sound(recipe, trial) }
+  claim tries_every_way(recipe, result)
+
+  ways = permitted_pauses(recipe.waits)
+  var trials = List<Trial>()
+  for at, pauses in ways {
+    invariant trials.size == at and every done in 0..at { trials[done].pauses == ways[done] }
+
+    trials.push(run_trial(recipe, pauses, edit searches))
+  }
+
+  prove every pauses: Pauses {
+    if keeps_limits(pauses, recipe.waits) {
+      any trial in trials { is_permutation(trial.pauses, pauses) }
+    }
+  } by {
+    in_order = Pauses(pauses.sorted())
+    same_timetable(in_order, pauses)
+    prove is_candidate(in_order, recipe.waits) and ways.has(in_order)
+  }
+
+  trials
+}
+
+proof fn pauses_where_it_can_wait(pauses: Pauses, waits: [Wait]) {
+  require keeps_limits(pauses, waits)
+  claim every step in pauses { step < waits.size and waits[step] > 0 }
+}
+
+proof fn same_timetable(one: Pauses, other: Pauses) {
+  require is_permutation(one, other)
+  claim every step in 0..=max_steps { time_of(one, step) == time_of(other, step) }
 }
 
 fn run_trial(recipe: Recipe, pauses: Pauses, edit searches: Searches) -> Trial {
@@ -53,26 +98,80 @@ fn run_trial(recipe: Recipe, pauses: Pauses, edit searches: Searches) -> Trial {
 // Every permitted way of pausing, shortest first, beginning with no pause at all.
 fn permitted_pauses(waits: [Wait]) -> List<Pauses> {
   claim every pauses in result { keeps_limits(pauses, waits) }
+  claim every pauses: Pauses {
+    if is_candidate(pauses, waits) { result.has(pauses) }
+  }
 
-  var found: List<Pauses> = [[]], next = 0
-  while found.get(next) is some(shorter) and shorter.size < max_pause {
-    found.append(one_step_longer(shorter, waits))
-    next += 1
+  var found: List<Pauses> = [[]], longest: List<Pauses> = [[]]
+  for length in 0..max_pause {
+    invariant every pauses in found { keeps_limits(pauses, waits) }
+    invariant every pauses in longest { pauses.size == length }
+    invariant every pauses: Pauses {
+      if is_candidate(pauses, waits) and pauses.size == length { longest.has(pauses) }
+    }
+
+    invariant every pauses: Pauses {
+      if is_candidate(pauses, waits) and pauses.size <= length { found.has(pauses) }
+    }
+
+    var longer = List<Pauses>()
+    for at, shorter in longest {
+      invariant every pauses in longer { keeps_limits(pauses, waits) and pauses.size == length + 1 }
+      invariant every done in longest[..at] {
+        every pauses: Pauses {
+          if is_candidate(pauses, waits) and extends(pauses, done) { longer.has(pauses) }
+        }
+      }
+
+      longer.append(one_step_longer(shorter, waits))
+    }
+
+    prove every pauses: Pauses {
+      if is_candidate(pauses, waits) and pauses.size == length + 1 { longer.has(pauses) }
+    } by {
+      shorter = Pauses(pauses[..length])
+      prove is_candidate(shorter, waits) and longest.has(shorter)
+      prove extends(pauses, shorter)
+    }
+
+    found.extend(longer)
+    longest = longer
   }
 
   found
 }
 
+// A way of pausing is written with its steps in order.
+spec fn is_candidate(pauses: [Step], waits: [Wait]) -> Bool {
+  keeps_limits(pauses, waits) and every at in 1..pauses.size { pauses[at - 1] <= pauses[at] }
+}
+
 // Pauses are only added at or after the last one, so that no way is listed twice.
 fn one_step_longer(pauses: Pauses, waits: [Wait]) -> List<Pauses> {
   require pauses.size < max_pause
-  claim every longer in result { keeps_limits(longer, waits) }
+  claim every longer in result {
+    keeps_limits(longer, waits) and longer.size == pauses.size + 1
+  }
+
+  claim every longer: Pauses {
+    if is_candidate(longer, waits) and extends(longer, pauses) { result.has(longer) }
+  }
 
   var found = List<Pauses>()
   for step in (pauses.last() else 0)..max_steps {
+    invariant every way: Pauses {
+      if is_candidate(way, waits) and extends(way, pauses) and way[pauses.size] < step {
+        found.has(way)
+      }
+    }
+
     longer = Pauses(pauses + [Step(step)])
     if are_permitted(longer, waits) { found.push(longer) }
   }
 
   found
+}
+
+spec fn extends(longer: Pauses, shorter: Pauses) -> Bool {
+  longer.size == shorter.size + 1 and longer[..shorter.size] == shorter
 }
