@@ -139,7 +139,13 @@ pub spec fn beats(one: Rhythm, other: Rhythm) -> Bool {
   one.sum() * other.size < other.sum() * one.size
 }
 
+// Rhythms can be put in order of pace, with ties.
+pub proof fn pace_is_ordered(fast: Rhythm, any_other: Rhythm, slow: Rhythm) {
+  claim if beats(fast, slow) { beats(fast, any_other) or beats(any_other, slow) }
+}
+
 pub fn is_faster(one: Rhythm, other: Rhythm) -> Bool {
+  claim never panics
   claim result == beats(one, other)
 
   // In other words, when both have just finished a round with as many batches, it's ahead.
@@ -148,7 +154,7 @@ pub fn is_faster(one: Rhythm, other: Rhythm) -> Bool {
     start_of_round(other, one.size, 0)
   }
 
-  one.sum() * other.size < other.sum() * one.size
+  i128(one.sum()) * other.size < i128(other.sum()) * one.size
 }
 
 pub fn average_gap(rhythm: Rhythm) -> F64 { F64(rhythm.sum()) / F64(rhythm.size) }

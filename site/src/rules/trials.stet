@@ -1,10 +1,11 @@
 // Tries every permitted way of pausing, to see whether one gives a faster rhythm.
-import ./columns { pattern_of }
+import ./columns { occupies, pattern_of }
 import ./fastest { Searches, is_fastest }
+import ./pattern { max_span }
 import ./recipe {
   Pauses, Recipe, Step, Wait, are_permitted, keeps_limits, max_pause, max_steps, time_of,
 }
-import ./schedule { Rhythm, beats, is_faster }
+import ./schedule { Rhythm, beats, is_faster, is_safe, pace_is_ordered, same_gaps_are_as_safe }
 
 // A way of pausing, and the fastest rhythm that it allows.
 pub data Trial { pauses: Pauses, rhythm: Rhythm }
@@ -21,6 +22,13 @@ pub fn try_pauses(recipe: Recipe) -> Trials {
     is_sound(recipe, proposal) and beats(proposal.rhythm, result.unpaused.rhythm)
   }
 
+  claim is_ranked(result.all)
+  claim if result.proposal is some(proposal) { result.all.first() == proposal }
+
+  // If nothing is proposed then no pause helps, and otherwise none helps more, with any safe
+  // rhythm.
+  claim is_unbeaten(recipe, (result.proposal else result.unpaused).rhythm)
+
   // The harm: material is left standing at a place where the engineer never said that it could be.
   claim if result.proposal is some(proposal) {
     every step in proposal.pauses { step < recipe.waits.size and recipe.waits[step] > 0 }
@@ -28,9 +36,9 @@ pub fn try_pauses(recipe: Recipe) -> Trials {
 
   var searches = Searches()
   unpaused = run_trial(recipe, [], edit searches)
-  var all = run_trials(recipe, edit searches)
-  all.sort_with((one, other) => is_faster(one.rhythm, other.rhythm))
-  proposal = copy all.first_where(trial => is_faster(trial.rhythm, unpaused.rhythm))
+  all = ranked(run_trials(recipe, edit searches))
+  proposal: Trial? = if is_faster(all[0].rhythm, unpaused.rhythm) { all[0] } else { none }
+  proof none_is_missed(recipe, all, (proposal else unpaused).rhythm)
   if proposal is some(best) {
     proof pauses_where_it_can_wait(best.pauses, recipe.waits)
   }
@@ -51,6 +59,96 @@ spec fn tries_every_way(recipe: Recipe, trials: [Trial]) -> Bool {
       any trial in trials { is_permutation(trial.pauses, pauses) }
     }
   }
+}
+
+spec fn is_unbeaten(recipe: Recipe, rhythm: Rhythm) -> Bool {
+  every pauses: Pauses {
+    every rival: Rhythm {
+      if keeps_limits(pauses, recipe.waits) and is_safe(pattern_of(recipe, pauses), rival) {
+        not beats(rival, rhythm)
+      }
+    }
+  }
+}
+
+spec fn outranks(one: Trial, other: Trial) -> Bool {
+  beats(one.rhythm, other.rhythm)
+    or (not beats(other.rhythm, one.rhythm) and one.pauses.size < other.pauses.size)
+}
+
+spec fn is_ranked(trials: [Trial]) -> Bool {
+  every later in 0..trials.size {
+    every earlier in 0..later { not outranks(trials[later], trials[earlier]) }
+  }
+}
+
+fn ranked(take trials: List<Trial>) -> List<Trial> {
+  claim is_permutation(result, old trials) and is_ranked(result)
+
+  prove every a in trials {
+    every b in trials {
+      every c in trials {
+        if outranks(a, c) { outranks(a, b) or outranks(b, c) }
+      }
+    }
+  } by {
+    pace_is_ordered(a.rhythm, b.rhythm, c.rhythm)
+    pace_is_ordered(b.rhythm, a.rhythm, c.rhythm)
+    pace_is_ordered(a.rhythm, c.rhythm, b.rhythm)
+    pace_is_ordered(c.rhythm, b.rhythm, a.rhythm)
+    pace_is_ordered(b.rhythm, c.rhythm, a.rhythm)
+    pace_is_ordered(c.rhythm, a.rhythm, b.rhythm)
+  }
+
+  trials.sort_with((one, other) => comes_first(one, other))
+  trials
+}
+
+fn comes_first(one: Trial, other: Trial) -> Bool {
+  claim never panics
+  claim result == outranks(one, other)
+
+  if is_faster(other.rhythm, one.rhythm) { return false }
+  is_faster(one.rhythm, other.rhythm) or one.pauses.size < other.pauses.size
+}
+
+proof fn none_is_missed(recipe: Recipe, trials: [Trial], best: Rhythm) {
+  require tries_every_way(recipe, trials) and is_ranked(trials) and trials.size > 0
+  require every trial in trials { is_sound(recipe, trial) }
+  require not beats(trials[0].rhythm, best)
+  claim is_unbeaten(recipe, best)
+
+  prove every pauses: Pauses {
+    every rival: Rhythm {
+      if keeps_limits(pauses, recipe.waits) and is_safe(pattern_of(recipe, pauses), rival) {
+        not beats(rival, best)
+      }
+    }
+  } by {
+    if trials.first_where(trial => is_permutation(trial.pauses, pauses)) is some(trial) {
+      order_is_ignored(recipe, trial.pauses, pauses)
+      pace_is_ordered(rival, trial.rhythm, best)
+      pace_is_ordered(trial.rhythm, trials[0].rhythm, best)
+    }
+  }
+}
+
+proof fn order_is_ignored(recipe: Recipe, one: Pauses, other: Pauses) {
+  require is_permutation(one, other)
+    and keeps_limits(one, recipe.waits)
+    and keeps_limits(other, recipe.waits)
+  claim every rhythm: Rhythm {
+    is_safe(pattern_of(recipe, one), rhythm) == is_safe(pattern_of(recipe, other), rhythm)
+  }
+
+  same_timetable(one, other)
+  prove every unit in 0..recipe.units.size {
+    every time in 0..2 * max_span {
+      occupies(recipe, one, unit, time) == occupies(recipe, other, unit, time)
+    }
+  }
+
+  same_gaps_are_as_safe(pattern_of(recipe, one), pattern_of(recipe, other))
 }
 
 fn run_trials(recipe: Recipe, edit searches: Searches) -> List<Trial> {

@@ -51,3 +51,10 @@ test "each trial has the rhythm that a search of its own finds" (
     expect not is_faster(trial.rhythm, best.rhythm)
   }
 }
+
+test "trials are ranked by their average gap, and then by how little they pause" {
+  long = Trial { pauses: [0, 0], rhythm: [1, 3] }
+  short = Trial { pauses: [1], rhythm: [2] }
+  slow = Trial { pauses: [], rhythm: [1, 4] }
+  expect ranked([slow, long, short]) == [short, long, slow]
+}
