@@ -41,6 +41,14 @@ pub fn Pattern.clashes(self, gap: Size) -> List<Clash> {
       and clash.late - clash.early == gap
   }
 
+  claim every unit in 0..@rows.size {
+    every early in 0..max_span {
+      if needs(self, unit, early) and needs(self, unit, early + gap) {
+        any clash in result { clash.unit == unit and clash.early == early }
+      }
+    }
+  }
+
   var found = List<Clash>()
   for unit in 0..@rows.size {
     for early in 0..max_span {

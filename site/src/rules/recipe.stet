@@ -92,6 +92,15 @@ pub fn Recipe.is_painted(self, cell: Cell) -> Bool {
 // Paints or clears the block of cells that has these two corners.
 pub fn Recipe.paint(edit self, from: Cell, to: Cell, is_painted: Bool) {
   claim @waits == old @waits and @pauses == old @pauses
+  claim @units.size == old @units.size
+  claim every unit in 0..@units.size {
+    every step in 0..=@waits.size {
+      is_inside = (from.unit <= unit <= to.unit or to.unit <= unit <= from.unit)
+        and (from.step <= step <= to.step or to.step <= step <= from.step)
+      has_paint(self, unit, step)
+        == if is_inside { is_painted } else { has_paint(old self, unit, step) }
+    }
+  }
 
   steps = List.filled_by(@step_count(), step => Step(step))
   for at, edit unit in @units {
@@ -109,6 +118,8 @@ fn is_between(value: Int, one: Int, other: Int) -> Bool {
 }
 
 pub fn Recipe.add_unit(edit self) {
+  claim @waits == old @waits and @pauses == old @pauses
+
   if @units.size == max_units { return }
   var number = @units.size + 1
   while @units.any(unit => unit.name == "Unit {number}") { number += 1 }
@@ -116,14 +127,27 @@ pub fn Recipe.add_unit(edit self) {
 }
 
 pub fn Recipe.remove_unit(edit self, unit: Size) {
+  claim @waits == old @waits and @pauses == old @pauses
+
   if @units.size > 1 and unit < @units.size { @units.remove(unit) }
 }
 
 pub fn Recipe.rename_unit(edit self, unit: Size, name: Name) {
+  claim @waits == old @waits and @pauses == old @pauses
+
   if unit < @units.size { @units[unit].name = name }
 }
 
 pub fn Recipe.add_step(edit self) {
+  // The material can't wait before the new step until the engineer says so.
+  claim @waits == if old @waits.size + 1 < max_steps { old @waits + [0] } else { old @waits }
+  claim @pauses == old @pauses
+  claim every unit in 0..max_units {
+    every step in 0..max_steps {
+      has_paint(self, unit, step) == has_paint(old self, unit, step)
+    }
+  }
+
   if @step_count() == max_steps { return }
 
   // Saved text that was edited by hand may have paint beyond the last step, which mustn't surface.
@@ -132,6 +156,13 @@ pub fn Recipe.add_step(edit self) {
 }
 
 pub fn Recipe.remove_step(edit self) {
+  claim @waits == (old @waits)[..max(old @waits.size - 1, min_steps - 1)]
+  claim every unit in 0..max_units {
+    every step in 0..=@waits.size {
+      has_paint(self, unit, step) == has_paint(old self, unit, step)
+    }
+  }
+
   if @step_count() == min_steps { return }
   @set_wait(@waits.size - 1, 0)
   @waits.pop()
@@ -146,6 +177,10 @@ fn clear_from(edit units: [Unit], first: Int) {
 pub fn Recipe.set_wait(edit self, after: Step, wait: Wait) {
   claim @waits
     == if after < @waits.size { (old @waits).with_item_at(after, wait) } else { old @waits }
+  claim @units == old @units
+  claim every step in 0..@waits.size {
+    standing_time(@pauses, step) == min(standing_time(old @pauses, step), @waits[step])
+  }
 
   if after >= @waits.size { return }
   @waits[after] = wait
@@ -169,9 +204,13 @@ fn permitted_part(pauses: Pauses, waits: [Wait]) -> Pauses {
 // Pauses that aren't permitted are refused, and the old ones stay.
 pub fn Recipe.use_pauses(edit self, pauses: Pauses) {
   claim @pauses == if keeps_limits(pauses, @waits) { pauses } else { old @pauses }
-  claim @waits == old @waits
+  claim @waits == old @waits and @units == old @units
 
   if are_permitted(pauses, @waits) { @pauses = pauses }
 }
 
-pub fn Recipe.set_step_minutes(edit self, minutes: Minutes) { @step_minutes = minutes }
+pub fn Recipe.set_step_minutes(edit self, minutes: Minutes) {
+  claim identical(self, Recipe { ..old self, step_minutes: minutes })
+
+  @step_minutes = minutes
+}
