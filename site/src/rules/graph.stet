@@ -30,6 +30,12 @@ pub fn first_state(pattern: Pattern) -> State {
 
 // What was blocked comes `gap` steps nearer, and the new batch adds the forbidden gaps of its own.
 pub fn after(first: State, state: State, gap: Gap) -> State {
+  claim if (first | state) >> max_span == 0 {
+    result >> max_span == 0 and every next in 1..max_span {
+      is_blocked(result, next) == (is_blocked(first, next) or is_blocked(state, gap + next))
+    }
+  }
+
   if gap < max_span { (state >> gap) | first } else { first }
 }
 
@@ -52,7 +58,12 @@ pub fn forbidden_gaps(pattern: Pattern) -> List<Gap> {
 }
 
 // From this gap up, every gap is safe in every state, and leads back to the first.
-pub fn clearing_gap(first: State) -> Gap { (blocked_gaps(first).last() else 0) + 1 }
+pub fn clearing_gap(first: State) -> Gap {
+  claim every gap in result..max_span { not is_blocked(first, gap) }
+  claim result == 1 or is_blocked(first, result - 1)
+
+  (blocked_gaps(first).last() else 0) + 1
+}
 
 // `from` and `to` are positions in a graph's states.
 pub data Move { from: Size, gap: Gap, to: Size }
@@ -62,17 +73,58 @@ pub data Move { from: Size, gap: Gap, to: Size }
 // ones.
 pub data Graph { states: List<State>, moves: List<List<Move>> }
 
+// The move is by a gap that isn't blocked, and leads to the state that the gap leaves.
+spec fn is_right(states: [State], from: Int, move: Move) -> Bool {
+  move.from == from
+    and from < states.size
+    and move.to < states.size
+    and not is_blocked(states[from], move.gap)
+    and states[move.to] == after(states[0], states[from], move.gap)
+}
+
+// A state's moves are all right, and each gap up to `longest` that it doesn't block has one.
+spec fn are_moves_of(states: [State], from: Int, moves: [Move], longest: Int) -> Bool {
+  from < states.size
+    and moves.all(move => is_right(states, from, move))
+    and every gap in 1..=longest {
+      is_blocked(states[from], gap) or any move in moves { move.gap == gap }
+    }
+}
+
+spec fn has_right_moves(graph: Graph, longest: Int) -> Bool {
+  every from, moves in graph.moves { are_moves_of(graph.states, from, moves, longest) }
+}
+
+pub spec fn is_graph_of(graph: Graph, first: State) -> Bool {
+  graph.states.first() == first
+    and graph.moves.size == graph.states.size
+    and has_right_moves(graph, clearing_gap(first))
+}
+
 pub fn Graph.new(first: State) -> Graph {
+  claim is_graph_of(result, first)
+
   var graph = Graph { states: [first], moves: [] }
   var positions = Map<State, Size>()
   positions[first] = 0
   longest = clearing_gap(first)
 
   while graph.moves.size < graph.states.size {
+    invariant graph.states.first() == first and graph.moves.size <= graph.states.size
+    invariant every known, at in positions { graph.states.get(at) == known }
+    invariant has_right_moves(graph, longest)
+
     from = graph.moves.size
     state = graph.states[from]
     var moves = List<Move>()
     for gap in 1..=longest {
+      invariant graph.states.first() == first
+        and graph.states.get(from) == state
+        and graph.moves.size == from
+      invariant every known, at in positions { graph.states.get(at) == known }
+      invariant has_right_moves(graph, longest)
+      invariant are_moves_of(graph.states, from, moves, gap - 1)
+
       if blocks(state, gap) { continue }
       next = after(first, state, gap)
       to = positions.get_or_insert(next, graph.states.size)
@@ -84,6 +136,38 @@ pub fn Graph.new(first: State) -> Graph {
   }
 
   graph
+}
+
+// The harm: someone follows the arrows from an empty plant, and is led into a clash. After any
+// walk, the state blocks just the gaps at which one more batch would collide with one before it.
+pub proof fn blocks_just_what_collides(pattern: Pattern, graph: Graph, walk: [Move], gap: Int) {
+  require is_graph_of(graph, first_state(pattern)) and is_walk(graph, walk) and gap >= 1
+  claim end_of(walk) < graph.states.size and graph.states[end_of(walk)] >> max_span == 0
+  claim is_blocked(graph.states[end_of(walk)], gap) == would_collide(pattern, walk, gap)
+
+  if walk.last() is some(move) {
+    blocks_just_what_collides(pattern, graph, walk[..walk.size - 1], move.gap + gap)
+    prove is_right(graph.states, move.from, move)
+  }
+}
+
+spec fn end_of(walk: [Move]) -> Int {
+  if walk.last() is some(move) { move.to } else { 0 }
+}
+
+// Each move is one of those of the state that the moves before it led to.
+spec fn is_walk(graph: Graph, walk: [Move]) -> Bool {
+  move = walk.last() else return true
+  before = walk[..walk.size - 1]
+  is_walk(graph, before) and graph.moves.get(end_of(before)) is some(moves) and moves.has(move)
+}
+
+// Whether a batch that starts this long after the walk's last would collide with any of its
+// batches.
+spec fn would_collide(pattern: Pattern, walk: [Move], gap: Int) -> Bool {
+  if collides(pattern, gap) { return true }
+  move = walk.last() else return false
+  would_collide(pattern, walk[..walk.size - 1], move.gap + gap)
 }
 
 // The move that a gap makes from a state, or none if it's blocked there.

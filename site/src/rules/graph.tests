@@ -35,3 +35,19 @@ test "the graph has the safe rhythms, and no others" (pattern: Pattern, rhythm: 
   route = Graph(first_state(pattern)).route(rhythm)
   expect (route is none) == shares_equipment(pattern, rhythm)
 }
+
+test "a route follows its rhythm through the graph, long after it has closed" (
+  pattern: Pattern,
+  rhythm: Rhythm,
+) {
+  first = first_state(pattern)
+  graph = Graph(first)
+  route = graph.route(rhythm) else return
+  var state = first
+  for batch in 0..3 * rhythm.size + max_span {
+    move = route.move_after(batch)
+    gap = rhythm[batch % rhythm.size]
+    expect graph.states[move.from] == state and move.gap == min(gap, clearing_gap(first))
+    state = after(first, state, gap)
+  }
+}
