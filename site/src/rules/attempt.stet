@@ -1,6 +1,6 @@
 // A rhythm that someone has typed, and whether it can run.
 import ./pattern { Pattern }
-import ./schedule { Conflict, Gap, Rhythm, Schedule }
+import ./schedule { Conflict, Gap, Rhythm, Schedule, is_real, is_safe }
 
 pub const max_typed_gaps = 16
 
@@ -9,6 +9,14 @@ pub type Attempt = safe(Schedule) | clashing(rhythm: Rhythm, conflict: Conflict)
 // Gaps are separated by commas or spaces.
 pub fn attempt(pattern: Pattern, typed: Str) -> Attempt {
   claim if result is :safe(schedule) { schedule.pattern == pattern }
+  claim if read_rhythm(typed) returns gaps {
+    match result {
+      :safe(schedule) => gaps == schedule.rhythm
+      :clashing(rhythm, conflict) =>
+        gaps == rhythm and not is_safe(pattern, rhythm) and is_real(pattern, rhythm, conflict)
+      :unreadable => gaps is none
+    }
+  }
 
   rhythm = read_rhythm(typed) else return :unreadable
   :safe(Schedule(pattern, rhythm) catch conflict { return :clashing(rhythm, conflict) })

@@ -50,9 +50,16 @@ pub type Schedule { pub readonly pattern: Pattern, pub readonly rhythm: Rhythm }
 // Two batches that a rhythm starts a forbidden gap apart.
 pub data Conflict { first: Size, second: Size, gap: Size }
 
+pub spec fn is_real(pattern: Pattern, rhythm: Rhythm, conflict: Conflict) -> Bool {
+  conflict.first < conflict.second
+    and collides(pattern, conflict.gap)
+    and conflict.gap == start(rhythm, conflict.second) - start(rhythm, conflict.first)
+}
+
 pub fn Schedule.new(pattern: Pattern, rhythm: Rhythm) -> Schedule fails Conflict {
   claim succeeds == is_safe(pattern, rhythm)
   claim if succeeds { result.pattern == pattern and result.rhythm == rhythm }
+  claim if fails conflict { is_real(pattern, rhythm, conflict) }
 
   if find_conflict(pattern, rhythm) is some(conflict) { fail conflict }
   Schedule { pattern, rhythm }
@@ -60,11 +67,7 @@ pub fn Schedule.new(pattern: Pattern, rhythm: Rhythm) -> Schedule fails Conflict
 
 fn find_conflict(pattern: Pattern, rhythm: Rhythm) -> Conflict? {
   claim (result is none) == is_safe(pattern, rhythm)
-  claim if result is some(found) {
-    found.first < found.second
-      and collides(pattern, found.gap)
-      and found.gap == start(rhythm, found.second) - start(rhythm, found.first)
-  }
+  claim if result is some(found) { is_real(pattern, rhythm, found) }
 
   for first in 0..rhythm.size {
     invariant every done in 0..first { stays_clear(pattern, rhythm, done) }
@@ -77,7 +80,14 @@ fn find_conflict(pattern: Pattern, rhythm: Rhythm) -> Conflict? {
       }
 
       gap += rhythm[(second - 1) % rhythm.size]
-      if pattern.forbids(gap) { return Conflict { first, second, gap } }
+      if pattern.forbids(gap) {
+        // A safe rhythm has no such pair. Saying so saves the prover a long search.
+        prove not is_safe(pattern, rhythm) by {
+          if is_safe(pattern, rhythm) { never_collides(pattern, rhythm, first, second) }
+        }
+
+        return Conflict { first, second, gap }
+      }
     }
   }
 
