@@ -1,0 +1,111 @@
+// The proofs stop at the rules' files. These tests follow made-up batches from storage to the
+// screen, and compare what's shown with a plain model that books every cell.
+import json
+import random
+import test_tabs { BrowserTab, css, open_tab }
+import ./rules/helpers { recipe_of, shares_equipment, stretched, written }
+import ./rules/pattern { Pattern }
+import ./rules/recipe { Step, Wait, min_steps }
+import ./steps { lane_of }
+
+with test_tabs
+
+fn numbers(text: Str) -> List<Int> {
+  text.split(',').list().map(part => part.trim().to_int() else panic("{text} isn't numbers"))
+}
+
+// The pairs of cells in one row that are this far apart.
+fn pair_count(model: Pattern, gap: Int) -> Int {
+  var count = 0
+  for row in model.rows {
+    for step, is_used in row {
+      if is_used and row.get(step + gap) == true { count += 1 }
+    }
+  }
+
+  count
+}
+
+fn expect_gaps(tab: BrowserTab, model: Pattern) {
+  gaps = List.filled_by(14, at => at + 1).filter(gap => pair_count(model, gap) > 0)
+  expect tab.texts(css(".gap.forbidden")) == gaps.map(gap => "{gap}")
+  for gap in gaps {
+    tab.click("Gap {gap}, forbidden")
+    expect tab.texts(css(".clash-link")) == List.filled(pair_count(model, gap), "{gap}")
+  }
+}
+
+fn expect_overlay(tab: BrowserTab, model: Pattern, rhythm: Rhythm) {
+  length = max(40, 2 * rhythm.sum() + 1)
+  for unit, row in model.rows {
+    var cells = List<Text>(), start = 0
+    for batch in 0..length {
+      for step, is_used in row {
+        if is_used and start + step < length { cells.push("{start + step + 1}:{batch + 1}") }
+      }
+
+      start += rhythm[batch % rhythm.size]
+    }
+
+    expect lane_of(tab, unit) == cells
+  }
+}
+
+fn expect_wheel(tab: BrowserTab, model: Pattern, rhythm: Rhythm) {
+  batches = tab.count(css(".wheel .start"))
+  cells = model.rows.sum(row => row.count(is_used => is_used))
+  expect batches > 0 and batches % rhythm.size == 0
+  expect tab.texts(css(".wheel .period")) == ["{batches / rhythm.size * rhythm.sum()}"]
+  expect tab.count(css(".wheel .taken")) == batches * cells
+}
+
+// Each row has from one to three cells, since a crowded grid only ever has a steady rhythm.
+fn draw_rows(edit rng: random.Rng, steps: Size) -> List<Text> {
+  var rows = List<Text>()
+  for _ in 0..3 {
+    var cells = List.filled(steps, false)
+    for _ in 0..2 + rng.below(2) { cells[rng.below(steps)] = true }
+    rows.push(written(cells))
+  }
+
+  rows
+}
+
+// A run in Chromium takes a second or two, so the batches come from a few seeds.
+test "the page agrees with the model, once one of its listed pauses is put to use" {
+  set_time_limit(3m)
+  seed = each(0..11)
+  var rng = random.new(seed)
+  steps = min_steps + seed
+  rows = draw_rows(edit rng, steps)
+  var waits = List<Wait>.filled(steps - 1, 0)
+  for _ in 0..3 { waits[rng.below(waits.size)] = 1 + rng.below(3) }
+  tab = open_tab("/")
+  tab.store(:local, "recipe", json.encode(recipe_of(rows, waits)))
+
+  (labels, averages) = (tab.texts(css(".pauses .pause")), tab.texts(css(".pauses .average")))
+  choice = rng.below(labels.size)
+  tab.click("Use {labels[choice]}")
+  expect tab.texts(css("#best-average")) == [averages[choice]]
+  pauses = pauses_in(labels[choice])
+  for step in pauses { expect pauses.count(other => other == step) <= waits[step] }
+
+  model = stretched(rows, pauses)
+  rhythm = Rhythm(numbers(tab.texts(css("#best-gaps"))[0]).map(gap => Gap(gap)))
+  expect not shares_equipment(model, rhythm)
+  expect_gaps(tab, model)
+  expect_overlay(tab, model, rhythm)
+  expect_wheel(tab, model, rhythm)
+}
+
+// Reads a label such as "2 steps after step 2 and 1 step after step 5".
+fn pauses_in(label: Str) -> List<Step> {
+  var pauses = List<Step>()
+  if label == "No pause" { return pauses }
+  for part in label.replace(" and ", ", ").split(',') {
+    words = part.words().list()
+    pauses.grow_by(numbers(words[0])[0], Step(numbers(words[4])[0] - 1))
+  }
+
+  pauses
+}
