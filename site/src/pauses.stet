@@ -91,6 +91,9 @@ fn row_for(at: Size) -> TrialRow {
 view TrialCell(row: TrialRow, field: Str) {
   trial = study.trials.all.get(row.trial) else return
 
+  // A link may have its pauses in any order, and a trial's are sorted.
+  is_in_use = trial.pauses == plant.recipe.pauses.sorted()
+
   match field {
     "pause" => <span class="pause">{row.pause}</span>
     "gap" => <span class="average">{words.average(trial.rhythm)}</span>
@@ -103,10 +106,10 @@ view TrialCell(row: TrialRow, field: Str) {
     else => <button
       class="small use"
       aria-label="Use {row.pause}"
-      aria-pressed={trial.pauses == plant.recipe.pauses}
+      aria-pressed={is_in_use}
       on.click={plant.use_pauses(trial.pauses)}
     >
-      if trial.pauses == plant.recipe.pauses { "In use" } else { "Use" }
+      if is_in_use { "In use" } else { "Use" }
     </button>
   }
 }

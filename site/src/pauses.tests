@@ -67,3 +67,14 @@ test "the table sorts by output, and marks the pause that's in use" {
   expect tab.texts(css(".average")) == ["3.25", "3", "2.75", "2.5", "2.33", "2"]
   expect tab.texts(css(".use")) == ["Use", "Use", "Use", "In use", "Use", "Use"]
 }
+
+test "saved pauses are marked as in use, in whatever order they're written" {
+  tab = open_tab("/")
+  tab.store(
+    :local,
+    "recipe",
+    `{"units":[{"name":"Pump","steps":[0,2]}],"waits":[1,1],"pauses":[1,0]}`,
+  )
+  expect tab.texts(css(".use[aria-pressed=true]")) == ["In use"]
+  expect tab.attribute("Use 1 step after step 1 and 1 step after step 2", "aria-pressed") == "true"
+}
