@@ -31,7 +31,6 @@ pub fn columns(recipe: Recipe, pauses: Pauses) -> List<Column> {
     found.push(:work(step))
     for at, after in pauses {
       invariant found.size == time_of(pauses, step) + 1 + pauses[..at].count(it => it == step)
-      invariant every done in 0..=step { found.get(time_of(pauses, done)) == :work(done) }
       invariant every time, column in found { is_due(pauses, column, time) }
 
       if after == step { found.push(:pause(step)) }
@@ -78,9 +77,6 @@ pub fn pattern_of(recipe: Recipe, pauses: Pauses) -> Pattern {
   laid_out = columns(recipe, pauses)
   var rows = List<Row>()
   for at, unit in recipe.units {
-    invariant rows.size == at
-    invariant every done, row in rows { is_row_of(recipe, pauses, done, row) }
-
     row = Row(laid_out.map(column => is_busy(unit, column)))
     prove every time, column in laid_out {
       is_busy(unit, column) == occupies(recipe, pauses, at, time)
@@ -92,11 +88,6 @@ pub fn pattern_of(recipe: Recipe, pauses: Pauses) -> Pattern {
   }
 
   Pattern { rows }
-}
-
-spec fn is_row_of(recipe: Recipe, pauses: Pauses, unit: Int, row: Row) -> Bool {
-  row.size == time_of(pauses, recipe.waits.size + 1)
-    and every time, is_used in row { is_used == occupies(recipe, pauses, unit, time) }
 }
 
 proof fn busy_when_occupied(recipe: Recipe, pauses: Pauses, unit: Int, column: Column, time: Int) {
@@ -131,9 +122,6 @@ pub proof fn paint_is_never_shared(
   require has_paint(recipe, unit, late) and has_paint(recipe, unit, early)
   claim start(schedule.rhythm, one) + time_of(recipe.pauses, late)
     != start(schedule.rhythm, other) + time_of(recipe.pauses, early)
-
-  prove occupies(recipe, recipe.pauses, unit, time_of(recipe.pauses, late))
-  prove occupies(recipe, recipe.pauses, unit, time_of(recipe.pauses, early))
 
   never_shares(
     schedule,

@@ -147,7 +147,6 @@ pub proof fn blocks_just_what_collides(pattern: Pattern, graph: Graph, walk: [Mo
 
   if walk.last() is some(move) {
     blocks_just_what_collides(pattern, graph, walk[..walk.size - 1], move.gap + gap)
-    prove is_right(graph.states, move.from, move)
   }
 }
 

@@ -27,8 +27,6 @@ pub fn bookings(schedule: Schedule, count: Size) -> List<Booking> {
 
   var found = List<Booking>()
   for batch, begins in starts(schedule.rhythm, count) {
-    invariant has_no_repeats(found) and every it in found { it.batch < batch }
-
     for unit in 0..schedule.pattern.rows.size {
       invariant has_no_repeats(found) and every it in found { it.batch < batch or it.unit < unit }
 
@@ -171,6 +169,8 @@ proof fn never_meet_when_wrapped(schedule: Schedule, rounds: Int, one: Booking, 
 
   period = rounds * schedule.rhythm.sum()
   turns = other.time / period - one.time / period
+
+  // The two are a whole number of turns of the wheel apart.
   prove turns >= 0 and other.time == one.time + turns * period
   rounds_later(schedule.rhythm, one.batch, turns * rounds)
   counterpart = one.batch + turns * rounds * schedule.rhythm.size

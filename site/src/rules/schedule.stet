@@ -37,8 +37,6 @@ pub proof fn same_gaps_are_as_safe(one: Pattern, other: Pattern) {
   prove every rhythm: Rhythm { is_safe(one, rhythm) == is_safe(other, rhythm) } by {
     prove every first in 0..rhythm.size {
       every second in first + 1..first + max_span { start(rhythm, first) < start(rhythm, second) }
-    } by {
-      same_as_first_round(rhythm, first, second - first)
     }
   }
 }
@@ -70,8 +68,6 @@ fn find_conflict(pattern: Pattern, rhythm: Rhythm) -> Conflict? {
   claim if result is some(found) { is_real(pattern, rhythm, found) }
 
   for first in 0..rhythm.size {
-    invariant every done in 0..first { stays_clear(pattern, rhythm, done) }
-
     var gap = 0
     for second in first + 1..first + max_span {
       invariant gap == start(rhythm, second - 1) - start(rhythm, first) and gap >= 0
@@ -132,7 +128,6 @@ pub proof fn rounds_later(rhythm: Rhythm, batch: Int, rounds: Int) {
   claim start(rhythm, batch + rounds * rhythm.size) == start(rhythm, batch) + rounds * rhythm.sum()
 
   start_of_round(rhythm, rounds, 0)
-  same_as_first_round(rhythm, rounds * rhythm.size, batch)
 }
 
 // The harm that all this is for, in the plant's own terms: at no time do two batches have one unit.

@@ -85,21 +85,6 @@ spec fn is_ranked(trials: [Trial]) -> Bool {
 fn ranked(take trials: List<Trial>) -> List<Trial> {
   claim is_permutation(result, old trials) and is_ranked(result)
 
-  prove every a in trials {
-    every b in trials {
-      every c in trials {
-        if outranks(a, c) { outranks(a, b) or outranks(b, c) }
-      }
-    }
-  } by {
-    pace_is_ordered(a.rhythm, b.rhythm, c.rhythm)
-    pace_is_ordered(b.rhythm, a.rhythm, c.rhythm)
-    pace_is_ordered(a.rhythm, c.rhythm, b.rhythm)
-    pace_is_ordered(c.rhythm, b.rhythm, a.rhythm)
-    pace_is_ordered(b.rhythm, c.rhythm, a.rhythm)
-    pace_is_ordered(c.rhythm, a.rhythm, b.rhythm)
-  }
-
   trials.sort_with((one, other) => comes_first(one, other))
   trials
 }
@@ -141,7 +126,6 @@ proof fn order_is_ignored(recipe: Recipe, one: Pauses, other: Pauses) {
     is_safe(pattern_of(recipe, one), rhythm) == is_safe(pattern_of(recipe, other), rhythm)
   }
 
-  same_timetable(one, other)
   prove every unit in 0..recipe.units.size {
     every time in 0..2 * max_span {
       occupies(recipe, one, unit, time) == occupies(recipe, other, unit, time)
@@ -169,7 +153,6 @@ fn run_trials(recipe: Recipe, edit searches: Searches) -> List<Trial> {
     }
   } by {
     in_order = Pauses(pauses.sorted())
-    same_timetable(in_order, pauses)
     prove is_candidate(in_order, recipe.waits) and ways.has(in_order)
   }
 
@@ -179,11 +162,6 @@ fn run_trials(recipe: Recipe, edit searches: Searches) -> List<Trial> {
 proof fn pauses_where_it_can_wait(pauses: Pauses, waits: [Wait]) {
   require keeps_limits(pauses, waits)
   claim every step in pauses { step < waits.size and waits[step] > 0 }
-}
-
-proof fn same_timetable(one: Pauses, other: Pauses) {
-  require is_permutation(one, other)
-  claim every step in 0..=max_steps { time_of(one, step) == time_of(other, step) }
 }
 
 fn run_trial(recipe: Recipe, pauses: Pauses, edit searches: Searches) -> Trial {
