@@ -119,6 +119,11 @@ fn is_between(value: Int, one: Int, other: Int) -> Bool {
 
 pub fn Recipe.add_unit(edit self) {
   claim @waits == old @waits and @pauses == old @pauses
+  claim every unit in 0..max_units {
+    every step in 0..max_steps {
+      has_paint(self, unit, step) == has_paint(old self, unit, step)
+    }
+  }
 
   if @units.size == max_units { return }
   var number = @units.size + 1
@@ -128,12 +133,18 @@ pub fn Recipe.add_unit(edit self) {
 
 pub fn Recipe.remove_unit(edit self, unit: Size) {
   claim @waits == old @waits and @pauses == old @pauses
+  claim if old @units.size > max(unit, 1) {
+    @units == (old @units)[..unit] + (old @units)[unit + 1..]
+  } else {
+    @units == old @units
+  }
 
   if @units.size > 1 and unit < @units.size { @units.remove(unit) }
 }
 
 pub fn Recipe.rename_unit(edit self, unit: Size, name: Name) {
   claim @waits == old @waits and @pauses == old @pauses
+  claim @units.map(it => it.steps) == (old @units).map(it => it.steps)
 
   if unit < @units.size { @units[unit].name = name }
 }
