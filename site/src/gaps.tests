@@ -52,3 +52,20 @@ test "a gap stops being explained as forbidden once its cell is cleared" {
   expect tab.is_visible("A gap of 7 or more is always safe, whatever came before it.")
   expect tab.count(css(".clash-link")) == 0
 }
+
+test "a gap may point to a cell that's held through a pause, and then names the pause" {
+  tab = open_tab("/")
+  tab.store(
+    :local,
+    "recipe",
+    `{"units":[{"name":"Tank","steps":[1,2]}],"waits":[0,1],"pauses":[1]}`,
+  )
+  tab.click("Gap 1, forbidden")
+  expect tab.texts(css("#gap-reason")) == [
+    "A gap of 1 is forbidden. Tank would be needed for the pause after step 2 of one batch and step 2 of the next at once. 1 more pair of cells clashes too.",
+  ]
+
+  // Each batch runs for 4 steps, and the second ends a step after the first.
+  expect tab.count(css(".gaps .track i")) == 2 * 5 and tab.count(css(".gaps .running")) == 2 * 4
+  expect tab.count(css(".gaps .used")) == 2 * 3
+}

@@ -14,25 +14,46 @@ fn numbers(text: Str) -> List<Int> {
   text.split(',').list().map(part => part.trim().to_int() else panic("{text} isn't numbers"))
 }
 
-// The pairs of cells in one row that are this far apart.
-fn pair_count(model: Pattern, gap: Int) -> Int {
-  var count = 0
-  for row in model.rows {
-    for step, is_used in row {
-      if is_used and row.get(step + gap) == true { count += 1 }
-    }
-  }
-
-  count
+// The earlier cell of each pair in this row that's this far apart.
+fn pairs(row: [Bool], gap: Int) -> List<Int> {
+  List.filled_by(row.size, step => step).filter(step => row[step] and row.get(step + gap) == true)
 }
 
+// A unit's line on the grid, which comes after the line of headings.
+fn line(unit: Int) -> Text { ".sheet .line:nth-child({unit + 2})" }
+
+fn expect_grid(tab: BrowserTab, model: Pattern) {
+  for unit, row in model.rows {
+    expect tab.count(css("{line(unit)} .cell")) == row.size
+    for time, is_used in row {
+      cell = "{line(unit)} .cell:nth-child({time + 1})"
+      expect tab.count(css("{cell}.held, {cell}[aria-pressed=true]")) == Int(is_used)
+    }
+  }
+}
+
+// Each of a gap's links has to run from the middle of one of its cells to the middle of the other.
 fn expect_gaps(tab: BrowserTab, model: Pattern) {
-  gaps = List.filled_by(14, at => at + 1).filter(gap => pair_count(model, gap) > 0)
+  gaps = List
+    .filled_by(14, at => at + 1)
+    .filter(gap => model.rows.any(row => not pairs(row, gap).is_empty()))
   expect tab.texts(css(".gap.forbidden")) == gaps.map(gap => "{gap}")
   for gap in gaps {
     tab.click("Gap {gap}, forbidden")
-    expect tab.texts(css(".clash-link")) == List.filled(pair_count(model, gap), "{gap}")
+    for unit, row in model.rows {
+      expect tab.texts(css("{line(unit)} .clash-link")) == pairs(row, gap).map(_ => "{gap}")
+      for at, early in pairs(row, gap) {
+        link = tab.bounding_box(css("{line(unit)} .clash-link:nth-child({row.size + at + 1})"))
+        expect (link.x - middle_of(tab, unit, early)).abs() < 2.0
+        expect (link.x + link.width - middle_of(tab, unit, early + gap)).abs() < 2.0
+      }
+    }
   }
+}
+
+fn middle_of(tab: BrowserTab, unit: Int, time: Int) -> F64 {
+  cell = tab.bounding_box(css("{line(unit)} .cell:nth-child({time + 1})"))
+  cell.x + cell.width / 2.0
 }
 
 fn expect_overlay(tab: BrowserTab, model: Pattern, rhythm: Rhythm) {
@@ -93,6 +114,7 @@ test "the page agrees with the model, once one of its listed pauses is put to us
   model = stretched(rows, pauses)
   rhythm = Rhythm(numbers(tab.texts(css("#best-gaps"))[0]).map(gap => Gap(gap)))
   expect not shares_equipment(model, rhythm)
+  expect_grid(tab, model)
   expect_gaps(tab, model)
   expect_overlay(tab, model, rhythm)
   expect_wheel(tab, model, rhythm)

@@ -26,3 +26,14 @@ test "a batch's dot is beside the step in which it starts" with test_tabs {
   (x, y) = (tab.attribute(dot, "cx") else "", tab.attribute(dot, "cy") else "")
   expect x.starts_with("-104.7") and y.starts_with("-39.7")
 }
+
+test "every cell of the wheel is where its batch's start puts it" with test_tabs {
+  tab = open_tab("/")
+  tab.store(:local, "recipe", `{"units":[{"name":"Pump","steps":[0,2]}],"waits":[0,0]}`)
+
+  // Gaps of 1 and 3 fill the one ring in three rounds. Its 12 empty cells are drawn first.
+  for at, time in [0, 2, 1, 3, 4, 6, 5, 7, 8, 10, 9, 11] {
+    cell = css(".wheel .taken.batch-{at / 2}:nth-child({13 + at})")
+    expect tab.attribute(cell, "d") == sector(65.0, time, 12, 0.6)
+  }
+}
