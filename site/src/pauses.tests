@@ -1,4 +1,4 @@
-import test_tabs { css, open_tab }
+import test_tabs { BrowserTab, css, open_tab }
 import ./steps { lane_of }
 
 with test_tabs
@@ -77,4 +77,43 @@ test "saved pauses are marked as in use, in whatever order they're written" {
   )
   expect tab.texts(css(".use[aria-pressed=true]")) == ["In use"]
   expect tab.attribute("Use 1 step after step 1 and 1 step after step 2", "aria-pressed") == "true"
+}
+
+fn pressed_hourglasses(tab: BrowserTab) -> List<Int> {
+  List
+    .filled_by(10, at => at + 1)
+    .filter(step => tab.attribute("Can wait after step {step}", "aria-pressed") == "true")
+}
+
+test "an hourglass permits one step at its own place, and the page shows just what's permitted" {
+  tab = open_tab("/")
+  expect pressed_hourglasses(tab) == [2, 5]
+  tab.click("Can wait after step 2")
+  tab.click("Can wait after step 5")
+  tab.click("Can wait after step 7")
+  expect pressed_hourglasses(tab) == [7]
+  expect tab.texts(css(".limits label > span")) == ["After step 7"]
+  expect tab.value("Longest wait after step 7") == "1"
+  expect tab.texts(css(".pauses .pause")).sorted() == ["1 step after step 7", "No pause"]
+}
+
+test "the longest wait that's chosen is the longest that's listed" {
+  tab = open_tab("/")
+  tab.click("Can wait after step 2")
+  for most, label in ["1 step", "2 steps", "3 steps"] {
+    tab.type("Longest wait after step 5", "up to {label}")
+    tab.reload()
+    expect tab.value("Longest wait after step 5") == "{most + 1}"
+    expect tab.count(css(".use")) == most + 2 and tab.is_visible("Use {label} after step 5")
+  }
+}
+
+test "pauses are still compared with no pause, while one of them is in use" {
+  tab = open_tab("/")
+  tab.click("Use 1 step after step 2")
+  expect tab.texts(css("#pause-verdict")) == [
+    "Yes. Pausing 1 step after step 2 and 1 step after step 5 cuts the average gap from 3.25 to 2. Output: +63%.",
+  ]
+  expect tab.texts(css(".output")) == ["+63%", "+39%", "+30%", "+18%", "+8%", "no change"]
+  expect tab.texts(css(".output.better")) == ["+63%", "+39%", "+30%", "+18%", "+8%"]
 }
