@@ -2,10 +2,10 @@
 import ./columns { occupies, pattern_of }
 import ./fastest { Searches, is_fastest }
 import ./pattern { max_span }
-import ./recipe {
-  Pauses, Recipe, Step, Wait, are_permitted, keeps_limits, max_pause, max_steps, time_of,
-}
+import ./recipe { Pauses, Recipe, Step, Wait, are_permitted, keeps_limits, max_pause, max_steps }
 import ./schedule { Rhythm, beats, is_faster, is_safe, pace_is_ordered, same_gaps_are_as_safe }
+
+part proofs/trials
 
 // A way of pausing, and the fastest rhythm that it allows.
 pub data Trial { pauses: Pauses, rhythm: Rhythm }
@@ -16,7 +16,6 @@ pub data Trials { unpaused: Trial, all: List<Trial>, proposal: Trial? }
 pub fn try_pauses(recipe: Recipe) -> Trials {
   claim every trial in result.all { is_sound(recipe, trial) }
   claim tries_every_way(recipe, result.all)
-
   claim result.unpaused.pauses.is_empty() and is_sound(recipe, result.unpaused)
   claim if result.proposal is some(proposal) {
     is_sound(recipe, proposal) and beats(proposal.rhythm, result.unpaused.rhythm)
@@ -61,6 +60,7 @@ spec fn tries_every_way(recipe: Recipe, trials: [Trial]) -> Bool {
   }
 }
 
+// No rhythm that's safe with any permitted way of pausing is faster than this one.
 spec fn is_unbeaten(recipe: Recipe, rhythm: Rhythm) -> Bool {
   every pauses: Pauses {
     every rival: Rhythm {
@@ -97,44 +97,6 @@ fn comes_first(one: Trial, other: Trial) -> Bool {
   is_faster(one.rhythm, other.rhythm) or one.pauses.size < other.pauses.size
 }
 
-proof fn none_is_missed(recipe: Recipe, trials: [Trial], best: Rhythm) {
-  require tries_every_way(recipe, trials) and is_ranked(trials) and trials.size > 0
-  require every trial in trials { is_sound(recipe, trial) }
-  require not beats(trials[0].rhythm, best)
-  claim is_unbeaten(recipe, best)
-
-  prove every pauses: Pauses {
-    every rival: Rhythm {
-      if keeps_limits(pauses, recipe.waits) and is_safe(pattern_of(recipe, pauses), rival) {
-        not beats(rival, best)
-      }
-    }
-  } by {
-    if trials.first_where(trial => is_permutation(trial.pauses, pauses)) is some(trial) {
-      order_is_ignored(recipe, trial.pauses, pauses)
-      pace_is_ordered(rival, trial.rhythm, best)
-      pace_is_ordered(trial.rhythm, trials[0].rhythm, best)
-    }
-  }
-}
-
-proof fn order_is_ignored(recipe: Recipe, one: Pauses, other: Pauses) {
-  require is_permutation(one, other)
-    and keeps_limits(one, recipe.waits)
-    and keeps_limits(other, recipe.waits)
-  claim every rhythm: Rhythm {
-    is_safe(pattern_of(recipe, one), rhythm) == is_safe(pattern_of(recipe, other), rhythm)
-  }
-
-  prove every unit in 0..recipe.units.size {
-    every time in 0..2 * max_span {
-      occupies(recipe, one, unit, time) == occupies(recipe, other, unit, time)
-    }
-  }
-
-  same_gaps_are_as_safe(pattern_of(recipe, one), pattern_of(recipe, other))
-}
-
 fn run_trials(recipe: Recipe, edit searches: Searches) -> List<Trial> {
   claim every trial in result { is_sound(recipe, trial) }
   claim tries_every_way(recipe, result)
@@ -157,11 +119,6 @@ fn run_trials(recipe: Recipe, edit searches: Searches) -> List<Trial> {
   }
 
   trials
-}
-
-proof fn pauses_where_it_can_wait(pauses: Pauses, waits: [Wait]) {
-  require keeps_limits(pauses, waits)
-  claim every step in pauses { step < waits.size and waits[step] > 0 }
 }
 
 fn run_trial(recipe: Recipe, pauses: Pauses, edit searches: Searches) -> Trial {
