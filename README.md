@@ -30,17 +30,31 @@ Ctrl+Z undoes a change, and "Copy link" gives a link that holds the whole batch.
 
 ## Its rules, and what's proved
 
-The claims are in site/src/rules, which has no vars or views.
+The claims are in site/src/rules, which has no vars or views. They run from the painted grid to the lists that the views are given, and stop there.
 
-**No unit serves two batches in the same step, including where the rhythm repeats.** It's proved that a rhythm is accepted just when it has no clash, that no two batches of an accepted one ever share a unit however long it runs, and that the cells given to the overlay never do. That no cell is left out of the overlay is only tested, as is wrapping the cells round the wheel.
+**No unit serves two batches in the same step, including where the rhythm repeats.** It's proved that:
 
-**Every forbidden gap points to two painted cells that would collide.** It's proved that a gap is listed just when there's such a pair, and that each pair that's given is painted, in one row, and that far apart. That all of a gap's pairs are given is only tested.
+- A batch takes a unit just when it's doing a step that's painted there, or pausing between two that are. Each step comes later by just the pauses before it.
+- A rhythm is accepted just when it has no clash, and no two batches of an accepted one ever share a unit, however long it runs. A refusal names two batches that really would collide.
+- The overlay is given every cell of every batch up to its last step, and no others. The wheel is given every cell of its rounds, and no two of them fall in one place.
 
-**Pauses are proposed only where you say that the material can wait.** It's proved that every pause that's listed, proposed or in use is at a permitted place, and is no longer than is permitted there. A saved batch or a link that breaks this isn't opened. It's only tested that every permitted pause is tried, that each one's figures are right, and that the best is proposed.
+**Every forbidden gap points to two painted cells that would collide.** It's proved that a gap is listed just when there's such a pair, and that the pairs given for it are all of those that are in one row and that far apart. A cell that's held through a pause counts as painted.
 
-**No safe repeating rhythm has a shorter average gap than the best one.** The search isn't proved. Its answer is checked on every call, and it's proved that one that passes is safe and can't be beaten. The page would stop with an error sooner than show one that didn't pass. A test runs the search on all 16,384 sets of forbidden gaps that can arise, and every one passes.
+**Pauses are proposed only where you say that the material can wait.** It's proved that with any pause that's listed, proposed or in use, the material never stands between two steps for longer than you've permitted there. It's also proved that no edit permits a wait, except the one that sets it. A saved batch or a link is checked as it's read, and isn't opened if it breaks this.
 
-The rest is only tested: turning the grid and its pauses into the rows that those proofs start from, the graph that's drawn, the plainer rhythms, the figures, and all that's on the screen. Rhythms and the graph are compared with a plain model that books every cell, and the search with Karp's formula.
+**No safe repeating rhythm has a shorter average gap than the best one.** The search isn't proved. Its answer is checked on every call, and it's proved that one that passes is safe and can't be beaten. The page would stop with an error sooner than show one that didn't pass. A test runs the search on all 16,384 sets of forbidden gaps that can arise, and every one passes. That the rhythm has the fewest batches among equals is only tested.
+
+**A pause is proposed just when one would help, and it's the best.** Given that the search passes that check, it's proved that:
+
+- Every permitted way of pausing, of up to 3 steps in all, is tried. That none is listed twice is only tested.
+- Each one's rhythm is safe with those pauses, and is the fastest that is, even where it's reused from another that forbids the same gaps.
+- The proposal is faster than not pausing, no permitted pause is faster still, and none that's as fast is shorter. If nothing is proposed, no permitted pause helps.
+
+**The graph's arrows never lead to a clash.** It's proved that after any walk from an empty plant, a state blocks just the gaps that would collide with an earlier batch. No blocked gap has a move, and every other gap has one, up to the one that's marked "+". It's only tested that this one can stand for all longer gaps, and that a rhythm's route is followed correctly.
+
+The rest is only tested: reading typed gaps, the plainer rhythms, the figures, saving, Undo and links, passing the right values to the rules, and all that's on the screen. A plainer rhythm is also checked for clashes each time it's overlaid. Rhythms, pauses and the graph are compared with a plain model that books every cell, and so are the page's grid, gaps and overlay, on a batch of each width. The search is compared with Karp's formula.
+
+The proofs mean what these definitions say, so read them to judge the claims: `time_of`, `keeps_limits` and `has_paint` in recipe.stet, `occupies` in columns.stet, `needs` and `collides` in pattern.stet, and `start`, `is_safe` and `beats` in schedule.stet. None of them runs, so a slip in the code can't change them. They use the limits on a grid's size, and take it that memory doesn't run out.
 
 ## The code
 
