@@ -40,7 +40,7 @@ The claims are in site/src/rules, which has no vars or views. They run from the 
 
 **Every forbidden gap points to two painted cells that would collide.** It's proved that a gap is listed just when there's such a pair, and that the pairs given for it are all of those that are in one row and that far apart. A cell that's held through a pause counts as painted.
 
-**Pauses are proposed only where you say that the material can wait.** It's proved that with any pause that's listed, proposed or in use, the material never stands between two steps for longer than you've permitted there. It's also proved that no edit permits a wait, except the one that sets it. A saved batch or a link is checked as it's read, and isn't opened if it breaks this.
+**Pauses are proposed only where you say that the material can wait.** It's proved that with any pause that's listed, proposed or in use, the material never stands between two steps for longer than you've permitted there. It's also proved that no edit of the grid permits a wait, except the one that sets it. An example or a link brings its own. A saved batch or a link is checked as it's read, and isn't opened if it breaks this.
 
 **No safe repeating rhythm has a shorter average gap than the best one.** The search isn't proved. Its answer is checked on every call, and it's proved that one that passes is safe and can't be beaten. The page would stop with an error sooner than show one that didn't pass. A test runs the search on all 16,384 sets of forbidden gaps that can arise, and every one passes. That the rhythm has the fewest batches among equals is only tested.
 
