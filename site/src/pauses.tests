@@ -117,3 +117,16 @@ test "pauses are still compared with no pause, while one of them is in use" {
   expect tab.texts(css(".output")) == ["+63%", "+39%", "+30%", "+18%", "+8%", "no change"]
   expect tab.texts(css(".output.better")) == ["+63%", "+39%", "+30%", "+18%", "+8%"]
 }
+
+// Pausing 2 steps at each place would cut the average gap from 4 to 3, but that's 4 steps in all.
+test "the page doesn't rule out a permitted pause that's too long for it to test" {
+  tab = open_tab("/")
+  tab.store(
+    :local,
+    "recipe",
+    `{"units":[{"name":"Pump","steps":[0,3,5]},{"name":"Still","steps":[0,3,6]}],"waits":[2,0,0,0,0,2]}`,
+  )
+  expect tab.texts(css("#pause-verdict")) == [
+    "None of the pauses that were tested beats the average gap of 4 without one. You've also permitted more than 3 steps in all, which wasn't tested.",
+  ]
+}
