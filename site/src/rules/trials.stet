@@ -11,7 +11,8 @@ part proofs/trials
 pub data Trial { pauses: Pauses, rhythm: Rhythm }
 
 // `all` has the fastest first, and of equals the one that pauses least. It includes `unpaused`.
-pub data Trials { unpaused: Trial, all: List<Trial>, proposal: Trial? }
+// The waits at several places may add up to more than `max_pause`, and then it isn't complete.
+pub data Trials { unpaused: Trial, all: List<Trial>, proposal: Trial?, is_complete: Bool }
 
 pub fn try_pauses(recipe: Recipe) -> Trials {
   claim every trial in result.all { is_sound(recipe, trial) }
@@ -24,13 +25,19 @@ pub fn try_pauses(recipe: Recipe) -> Trials {
   claim is_ranked(result.all)
   claim if result.proposal is some(proposal) { result.all.first() == proposal }
 
-  // If nothing is proposed then no pause helps, and otherwise none helps more, with any safe
-  // rhythm.
+  // If nothing is proposed then no pause of up to `max_pause` steps helps, and otherwise none helps
+  // more, with any safe rhythm.
   claim is_unbeaten(recipe, (result.proposal else result.unpaused).rhythm)
 
   // The harm: material is left standing at a place where the engineer never said that it could be.
   claim if result.proposal is some(proposal) {
     every step in proposal.pauses { step < recipe.waits.size and recipe.waits[step] > 0 }
+  }
+
+  // The harm: the engineer is told that no pause helps, when one that they permit was never tried.
+  // These lists have no limit on their size.
+  claim every pauses: List<Step> {
+    if result.is_complete and keeps_limits(pauses, recipe.waits) { pauses.size <= max_pause }
   }
 
   var searches = Searches()
@@ -42,7 +49,7 @@ pub fn try_pauses(recipe: Recipe) -> Trials {
     proof pauses_where_it_can_wait(best.pauses, recipe.waits)
   }
 
-  Trials { unpaused, all, proposal }
+  Trials { unpaused, all, proposal, is_complete: true }
 }
 
 // The pauses are permitted, and the rhythm is the fastest that's safe with just those pauses.
