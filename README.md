@@ -25,7 +25,7 @@ Ctrl+Z undoes a change, and "Copy link" gives a link that holds the whole batch.
 - Every batch is alike, and every step takes the same time. The daily figures are for a plant that's already running, round the clock.
 - A unit that's painted on both sides of a pause stays taken through it. Those held cells are drawn as paint, and can collide as any others can. Otherwise the batch waits in a tank that isn't on the grid, and never runs out of room there.
 - A pause puts off all the later steps, and every batch takes the same pauses.
-- A grid has up to 8 units and 12 steps, and a batch pauses for up to 3 steps in all. That keeps the graph to 8,192 states. Of a large graph, 12 states or the rhythm's own are drawn, but all are searched.
+- A grid has up to 8 units and 12 steps, and a batch pauses for up to 3 steps in all. That keeps the graph to 8,192 states. If your waits add up to more, the page says that the longer pauses weren't tested. Of a large graph, 12 states or the rhythm's own are drawn, but all are searched.
 - Of rhythms that are equally fast, one with the fewest batches is shown. Of pauses that are equally good, the shortest is proposed.
 
 ## Its rules, and what's proved
@@ -44,11 +44,12 @@ The claims are in site/src/rules, which has no vars or views. They run from the 
 
 **No safe repeating rhythm has a shorter average gap than the best one.** The search isn't proved. Its answer is checked on every call, and it's proved that one that passes is safe and can't be beaten. The page would stop with an error sooner than show one that didn't pass. A test runs the search on all 16,384 sets of forbidden gaps that can arise, and every one passes. That the rhythm has the fewest batches among equals is only tested.
 
-**A pause is proposed just when one would help, and it's the best.** Given that the search passes that check, it's proved that:
+**A pause is proposed just when one of up to 3 steps in all would help, and it's the best of those.** Given that the search passes that check, it's proved that:
 
 - Every permitted way of pausing, of up to 3 steps in all, is tried. That none is listed twice is only tested.
 - Each one's rhythm is safe with those pauses, and is the fastest that is, even where it's reused from another that forbids the same gaps.
-- The proposal is faster than not pausing, no permitted pause is faster still, and none that's as fast is shorter. If nothing is proposed, no permitted pause helps.
+- The proposal is faster than not pausing, none of those ways is faster still, and none that's as fast is shorter. If nothing is proposed, none of them helps.
+- The trials count as complete only if no longer pause is permitted. That the page gives a plain "No" only then is tested.
 
 **The graph's arrows never lead to a clash.** It's proved that after any walk from an empty plant, a state blocks just the gaps that would collide with an earlier batch. No blocked gap has a move, and every other gap has one, up to the one that's marked "+". It's only tested that this one can stand for all longer gaps, and that a rhythm's route is followed correctly.
 

@@ -6,12 +6,12 @@ with test_tabs
 const largest =
   `{"units":[{"name":"Pump","steps":[0,11]}],"waits":[3,3,3,3,3,3,3,3,3,3,3],"pauses":[2,2,5]}`
 
-test "the largest graph is searched, with every pause tested" {
+test "the largest graph is searched, with every pause of up to 3 steps tested" {
   tab = open_tab("/")
   tab.store(:local, "recipe", largest)
   expect tab.texts(css("#best-gaps")) == ["1, 3"]
   expect tab.has_text(css("#state-count"), "of 8,192 states")
-  expect tab.has_text(css("#pause-verdict"), "No. None of the permitted pauses")
+  expect tab.has_text(css("#pause-verdict"), "None of the pauses that were tested beats")
 }
 
 test "the page fits a phone, with the widest grid too" {

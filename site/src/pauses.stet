@@ -44,6 +44,11 @@ view Limit(step: Step, wait: Wait) {
 }
 
 fn verdict() -> Text {
+  if study.trials.is_complete { return finding() }
+  "{finding()} You've also permitted more than {max_pause} steps in all, which wasn't tested."
+}
+
+fn finding() -> Text {
   unpaused = study.trials.unpaused.rhythm
   if study.trials.proposal is some(best) {
     cut = "from {words.average(unpaused)} to {words.average(best.rhythm)}"
@@ -55,7 +60,13 @@ fn verdict() -> Text {
     return "The material can't wait anywhere yet. Press an hourglass under the grid where it can."
   }
 
-  "No. None of the permitted pauses beats the average gap of {words.average(unpaused)} without one."
+  tested = if study.trials.is_complete {
+    "No. None of the permitted pauses"
+  } else {
+    "None of the pauses that were tested"
+  }
+
+  "{tested} beats the average gap of {words.average(unpaused)} without one."
 }
 
 // `trial` is a position among the trials.

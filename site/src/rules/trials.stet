@@ -2,7 +2,9 @@
 import ./columns { occupies, pattern_of }
 import ./fastest { Searches, is_fastest }
 import ./pattern { max_span }
-import ./recipe { Pauses, Recipe, Step, Wait, are_permitted, keeps_limits, max_pause, max_steps }
+import ./recipe {
+  Pauses, Recipe, Step, Wait, are_permitted, keeps_limits, max_pause, max_steps, time_of,
+}
 import ./schedule { Rhythm, beats, is_faster, is_safe, pace_is_ordered, same_gaps_are_as_safe }
 
 part proofs/trials
@@ -49,7 +51,13 @@ pub fn try_pauses(recipe: Recipe) -> Trials {
     proof pauses_where_it_can_wait(best.pauses, recipe.waits)
   }
 
-  Trials { unpaused, all, proposal, is_complete: true }
+  prove every pauses: List<Step> {
+    if keeps_limits(pauses, recipe.waits) { pauses.size <= recipe.waits.sum() }
+  } by {
+    waits_add_up(pauses, recipe.waits, max_steps)
+  }
+
+  Trials { unpaused, all, proposal, is_complete: recipe.waits.sum() <= max_pause }
 }
 
 // The pauses are permitted, and the rhythm is the fastest that's safe with just those pauses.

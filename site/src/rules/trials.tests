@@ -38,6 +38,12 @@ test "every permitted way of pausing is listed once" (waits: [Wait; 4]) {
   expect listed.sorted() == expected.sorted()
 }
 
+test "the trials are complete just when there's one for each choice of waits" (waits: [Wait; 3]) {
+  trials = try_pauses(recipe_of(["#..#"], waits))
+  choices = (waits[0] + 1) * (waits[1] + 1) * (waits[2] + 1)
+  expect trials.is_complete == (trials.all.size == choices)
+}
+
 test "each trial has the rhythm that a search of its own finds" (
   cells: [[Bool; 6]; 3],
   waits: [Wait; 5],

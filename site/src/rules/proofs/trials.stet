@@ -43,3 +43,13 @@ proof fn pauses_where_it_can_wait(pauses: Pauses, waits: [Wait]) {
   require keeps_limits(pauses, waits)
   claim every step in pauses { step < waits.size and waits[step] > 0 }
 }
+
+// A step is put off by no more than all the waits before it.
+proof fn waits_add_up(pauses: [Step], waits: [Wait], step: Int) {
+  require 0 <= step <= max_steps
+  claim if keeps_limits(pauses, waits) {
+    time_of(pauses, step) <= step + waits[..min(step, waits.size)].sum()
+  }
+
+  if step > 0 { waits_add_up(pauses, waits, step - 1) }
+}
