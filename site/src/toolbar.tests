@@ -54,3 +54,11 @@ test "painting goes on when the browser's storage is full" {
   tab.click("Paste mixer, step 4")
   expect row_of(tab, 0) == "##.#......."
 }
+
+test "an example asks before it replaces someone's own paint" {
+  tab = open_tab("/")
+  tab.click("Paste mixer, step 4")
+  open_example(tab, "Dye house")
+  tab.reload()
+  expect row_of(tab, 0) == "##.#......."
+}
