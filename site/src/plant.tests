@@ -1,0 +1,54 @@
+// Nothing that someone makes in the page should be lost.
+import codec
+import json
+import test_tabs { BrowserTab, open_tab }
+import ./steps { open_example }
+
+with test_tabs
+
+// There's one of these for each kind of change that a button can make to the batch.
+const changes: List<Text> = [
+  "Paste mixer, step 4",
+  "Remove Glycol pump",
+  "Add a unit",
+  "Add a step",
+  "Remove the last step",
+  "Can wait after step 7",
+  "Try it",
+]
+
+type Way = menu | link
+
+fn ask_for(tab: BrowserTab, example: Example, way: Way) {
+  match way {
+    :menu => open_example(tab, example.title)
+    :link => tab.visit("/#batch={codec.base64_url(json.encode(example.recipe()))}")
+  }
+}
+
+fn saved(tab: BrowserTab) -> Recipe? { json.try_decode<Recipe>(try tab.stored(:local, "recipe")) }
+
+test "any work is kept until its maker agrees to replace it, whichever way another batch comes" {
+  tab = open_tab("/")
+  tab.click(each(changes))
+  own = saved(tab)
+  way = each(Way.all)
+  ask_for(tab, :blank, way)
+  expect saved(tab) == own
+  tab.click("Cancel")
+  expect saved(tab) == own
+  ask_for(tab, :blank, way)
+  tab.click("Open it")
+  expect saved(tab) == Example.blank.recipe()
+  tab.click("Undo")
+  expect saved(tab) == own
+}
+
+test "an example that hasn't been changed is replaced without a question" {
+  tab = open_tab("/")
+  way = each(Way.all)
+  for example in Example.all.reversed() {
+    ask_for(tab, example, way)
+    expect saved(tab) == example.recipe()
+  }
+}
