@@ -18,7 +18,7 @@ It's written in Stet, whose pages are experimental, and it has only been tried i
 - **Walk the graph** of safe starting sequences, a state at a time.
 - **Press an hourglass** where the material can wait. The page tests the pauses that you permit, and "Use" puts one into the grid.
 
-Ctrl+Z undoes a change, and "Copy link" gives a link that holds the whole batch.
+Ctrl+Z undoes a change, and "Copy link" gives a link that holds the whole batch. An example or a link asks before it replaces a batch that you've changed.
 
 ## What it takes for granted
 

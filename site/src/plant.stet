@@ -1,6 +1,7 @@
 // The recipe that's on the page. It's saved in the browser, and each change can be undone.
 import storage
 import extra/undo
+import widgets/dialog
 import ./examples { Example }
 import ./rules/recipe { Cell, Pauses, Recipe }
 
@@ -31,7 +32,18 @@ pub fn change(make_change: fn(edit Recipe)) {
   @store.set(next)
 }
 
-pub fn open(opened: Recipe) { change(it => it = opened) }
+// Undo doesn't outlast a reload, so this asks before it replaces anything but an example.
+pub action open(opened: Recipe, question: Text) {
+  queue if running
+
+  has_own_work = not Example.all.any(example => example.recipe() == @store.value)
+  if has_own_work and opened != @store.value {
+    detail = "It will replace the batch that you've painted."
+    if not await dialog.confirm(question, detail: detail, accept: "Open it") { return }
+  }
+
+  change(it => it = copy opened)
+}
 
 pub fn use_pauses(pauses: Pauses) { change(it => it.use_pauses(pauses)) }
 

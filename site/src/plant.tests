@@ -29,19 +29,26 @@ fn ask_for(tab: BrowserTab, example: Example, way: Way) {
 fn saved(tab: BrowserTab) -> Recipe? { json.try_decode<Recipe>(try tab.stored(:local, "recipe")) }
 
 test "any work is kept until its maker agrees to replace it, whichever way another batch comes" {
+  set_time_limit(2m)
   tab = open_tab("/")
-  tab.click(each(changes))
-  own = saved(tab)
-  way = each(Way.all)
-  ask_for(tab, :blank, way)
-  expect saved(tab) == own
-  tab.click("Cancel")
-  expect saved(tab) == own
-  ask_for(tab, :blank, way)
-  tab.click("Open it")
-  expect saved(tab) == Example.blank.recipe()
-  tab.click("Undo")
-  expect saved(tab) == own
+  for change in changes {
+    tab.click(change)
+    own = saved(tab)
+    for way in Way.all {
+      ask_for(tab, :blank, way)
+      expect saved(tab) == own
+      tab.click("Cancel")
+      expect saved(tab) == own
+      ask_for(tab, :blank, way)
+      tab.click("Open it")
+      expect saved(tab) == Example.blank.recipe()
+      tab.click("Undo")
+      expect saved(tab) == own
+    }
+
+    tab.click("Undo")
+    expect saved(tab) == Example.polyester.recipe()
+  }
 }
 
 test "an example that hasn't been changed is replaced without a question" {

@@ -4,9 +4,7 @@ import codec
 import icons { Icon }
 import json
 import router
-import widgets/dialog
 import widgets/toasts
-import ./examples { Example }
 import ./plant
 import ./rules/recipe { Recipe }
 
@@ -24,9 +22,7 @@ task watch_address {
   if router.fragment().strip_prefix(prefix) is some(encoded) { open_link(encoded) }
 }
 
-action open_link(encoded: Text) {
-  queue if running
-
+fn open_link(encoded: Text) {
   // The link leaves the address, or a reload would open it again over later changes.
   router.replace("#")
   shared = read_recipe(encoded) else {
@@ -34,15 +30,7 @@ action open_link(encoded: Text) {
     return
   }
 
-  has_own_work = not Example.all.any(example => example.recipe() == plant.recipe)
-  if has_own_work and shared != plant.recipe {
-    detail = "It will replace the batch that you've painted."
-    if not await dialog.confirm("Open the batch in this link?", detail: detail, accept: "Open it") {
-      return
-    }
-  }
-
-  plant.open(shared)
+  plant.open(shared, "Open the batch in this link?")
 }
 
 action copy_link() {

@@ -47,7 +47,9 @@ pub view Toolbar() {
     <menus.Menu>
       view label() { "Start from" <Icon name={icons.chevron_down}/> }
       for example in Example.all {
-        <menus.MenuItem on.click={plant.open(example.recipe())}>{example.title}</menus.MenuItem>
+        <menus.MenuItem on.click={plant.open(example.recipe(), "Start from this example?")}>
+          {example.title}
+        </menus.MenuItem>
       }
     </menus.Menu>
     <ShareButton/>

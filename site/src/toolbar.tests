@@ -31,6 +31,7 @@ test "Undo takes back a whole drag, or an example, and Redo brings it back" {
   expect tab.is_disabled("Undo")
   tab.drag("Paste mixer, step 4", "Paste mixer, step 6")
   open_example(tab, "Blank grid")
+  tab.click("Open it")
   tab.click("Undo")
   expect row_of(tab, 0) == "##.###....."
   tab.press("ctrl+z")
