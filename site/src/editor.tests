@@ -81,3 +81,10 @@ test "a tap paints once, and a touch that turns into a scroll paints nothing" {
   tab.cancel_touch()
   expect row_of(tab, 0) == "##.#......."
 }
+
+test "a name that's still being typed outlasts a reload" {
+  tab = open_tab("/")
+  tab.type("Name of unit 1", "Slurry tank")
+  tab.reload()
+  expect tab.value("Name of unit 1") == "Slurry tank"
+}
