@@ -1,7 +1,7 @@
 // Nothing that someone makes in the page should be lost.
 import codec
 import json
-import test_tabs { BrowserTab, open_tab }
+import test_tabs { BrowserTab, css, open_tab }
 import ./steps { open_example }
 
 with test_tabs
@@ -57,5 +57,34 @@ test "an example that hasn't been changed is replaced without a question" {
   for example in Example.all.reversed() {
     ask_for(tab, example, way)
     expect saved(tab) == example.recipe()
+  }
+}
+
+const entries: List<(Text, Text)> = [
+  ("Name of unit 1", "Slurry tank"),
+  ("Name of unit 2", "Kiln"),
+  ("Name of unit 3", "Dryer"),
+  ("Minutes per step", "45"),
+  ("Your gaps", "2, 9, 5"),
+]
+
+test "what's typed in any field is there next time, however the page is left" {
+  var tab = open_tab("/")
+  tab.store(:local, "recipe", json.encode(Example.three_vessels.recipe()))
+  tab.click("My own")
+  expect tab.count(css("input:not([type=range]), textarea")) == entries.size
+  leaving = each("reload", "close", "hide")
+  for (field, text) in entries {
+    tab.type(field, text)
+    match leaving {
+      "reload" => tab.reload()
+      "close" => tab.close()
+      // A phone may discard a hidden tab without telling it.
+      else => tab.hide()
+    }
+
+    if leaving != "reload" { tab = open_tab("/") }
+    tab.click("My own")
+    expect tab.value(field) == text
   }
 }
