@@ -2,7 +2,7 @@
 
 A batch visits the same vessels and pumps several times, so starting another too soon causes a clash. Paint one batch, and this page finds the gaps between starts that are forbidden, and the repeating rhythm that yields the most.
 
-It's written in Stet, whose pages are experimental, and it has only been tried in Chromium. There's no server. Your batch is saved in the browser.
+It's written in Stet, whose pages are experimental, and it has only been tried in Chromium. There's no server. Your batch, and the rhythm that you type, are saved in the browser.
 
     stet run --watch    # serves it at http://127.0.0.1:8080 (needs Node 22.15 or later)
     stet prove          # proves the claims

@@ -21,6 +21,14 @@ fn move_cursor(from: Cell, down: Int, across: Int) {
   Window.focus("cell-{@cursor.unit}-{@cursor.step}")
 }
 
+// A field is saved when it's left, and a browser doesn't count leaving the page as that.
+task save_typing {
+  loop {
+    await Window.wait_for(["pagehide", "visibilitychange"])
+    for (id, _) in Window.find(".editor input:focus", "id") { Window.report_change(id) }
+  }
+}
+
 pub view Editor() {
   <section class="editor" aria-labelledby="paint-title">
     <hgroup>
@@ -51,6 +59,7 @@ pub view Editor() {
 view UnitRow(index: Size, unit: Unit) {
   <div class="line">
     <input
+      id="name-{index}"
       aria-label="Name of unit {index + 1}"
       maxlength={max_name_size}
       value={unit.name}
@@ -173,6 +182,7 @@ view SizeButtons() {
     <label class="minutes">
       "Minutes per step"
       <input
+        id="minutes"
         inputmode="numeric"
         value={plant.recipe.step_minutes}
         on.change={plant.change(it => it.set_step_minutes(value))}

@@ -1,4 +1,5 @@
 // What follows from the recipe, and which part of it is being looked at.
+import storage
 import ./plant
 import ./rules/attempt { attempt }
 import ./rules/columns { columns, pattern_in_use }
@@ -29,10 +30,11 @@ pub table Method | label: Str {
   own            | "My own"
 }
 
-pub var typed_gaps = "3, 5"
+live saved_gaps = storage.slot<Text>("gaps", "3, 5")
+pub live typed_gaps = @saved_gaps.value
 pub live own = attempt(@pattern, @typed_gaps)
 
-pub fn type_gaps(typed: Str) { @typed_gaps = typed }
+pub fn type_gaps(typed: Str) { @saved_gaps.set(typed) }
 
 pub fn rhythm_for(method: Method) -> Rhythm {
   match method {
