@@ -88,3 +88,29 @@ test "what's typed in any field is there next time, however the page is left" {
     expect tab.value(field) == text
   }
 }
+
+test "a tab that hasn't yet heard of another's save doesn't erase it" {
+  tab = open_tab("/")
+  tab.click("Paste mixer, step 4")
+  tab.click("Paste mixer, step 5")
+  tab.click("Undo")
+  var theirs = Example.dye_house.recipe()
+  tab.store(:local, "recipe", json.encode(theirs), is_heard: false)
+  button = each("Add a unit", "Undo", "Redo")
+  tab.click(button)
+  if button == "Add a unit" { theirs.add_unit() }
+  expect saved(tab) == theirs
+
+  // Undo can go back as far as their batch, and no further.
+  for _ in 0..3 { tab.press("ctrl+z") }
+  expect saved(tab) == Example.dye_house.recipe()
+}
+
+test "a tab that hasn't yet heard of another's work still asks before replacing it" {
+  tab = open_tab("/")
+  var theirs = Example.dye_house.recipe()
+  theirs.add_unit()
+  tab.store(:local, "recipe", json.encode(theirs), is_heard: false)
+  open_example(tab, "Blank grid")
+  expect saved(tab) == theirs and tab.is_visible("Open it")
+}
