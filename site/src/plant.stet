@@ -23,12 +23,20 @@ fn with_stroke(take painted: Recipe, under_way: Stroke?) -> Recipe {
   painted
 }
 
+// Another tab may have saved without this one hearing of it yet, so whatever saves starts from
+// here.
+fn newest() -> Recipe {
+  @store.read_again()
+  @store.value
+}
+
 // Makes a change as one step of Undo.
 pub fn change(make_change: fn(edit Recipe)) {
-  var next = copy @store.value
+  before = newest()
+  var next = copy before
   make_change(edit next)
-  if next == @store.value { return }
-  @history.record(@store.value)
+  if next == before { return }
+  @history.record(before)
   @store.set(next)
 }
 
@@ -36,8 +44,9 @@ pub fn change(make_change: fn(edit Recipe)) {
 pub action open(opened: Recipe, question: Text) {
   queue if running
 
-  has_own_work = not Example.all.any(example => example.recipe() == @store.value)
-  if has_own_work and opened != @store.value {
+  current = newest()
+  has_own_work = not Example.all.any(example => example.recipe() == current)
+  if has_own_work and opened != current {
     detail = "It will replace the batch that you've painted."
     if not await dialog.confirm(question, detail: detail, accept: "Open it") { return }
   }
@@ -49,13 +58,13 @@ pub fn use_pauses(pauses: Pauses) { change(it => it.use_pauses(pauses)) }
 
 pub fn undo() {
   @stroke = none
-  var earlier = copy @store.value
+  var earlier = newest()
   if @history.undo(edit earlier) { @store.set(earlier) }
 }
 
 pub fn redo() {
   @stroke = none
-  var later = copy @store.value
+  var later = newest()
   if @history.redo(edit later) { @store.set(later) }
 }
 
