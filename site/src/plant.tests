@@ -114,3 +114,15 @@ test "a tab that hasn't yet heard of another's work still asks before replacing 
   open_example(tab, "Blank grid")
   expect saved(tab) == theirs and tab.is_visible("Open it")
 }
+
+test "the page says when a saved batch can't be read, and keeps its text" {
+  notice = "Your saved batch couldn't be read, so this is an example."
+  damaged = `{"units":[{"name":"Pump"}],"waits":[0],"pauses":[0]}`
+  tab = open_tab("/")
+  expect not tab.is_visible(notice)
+  tab.store(:local, "recipe", damaged)
+  tab.reload()
+  expect tab.is_visible(notice)
+  tab.click("Add a unit")
+  expect not tab.is_visible(notice) and tab.stored(:local, "recipe.unread") == damaged
+}
