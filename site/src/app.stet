@@ -5,6 +5,7 @@ import ./answer { Answer }
 import ./editor { Editor }
 import ./gaps { Gaps }
 import ./pauses { PauseTests }
+import ./plant
 import ./sequences { Sequences }
 import ./study
 import ./timeline { Timeline }
@@ -21,6 +22,9 @@ view Page() {
       </hgroup>
       <Toolbar/>
     </header>
+    if plant.is_unreadable {
+      <p class="panel" role="alert">"Your saved batch couldn't be read, so this is an example."</p>
+    }
     <div class="pair">
       <div class="panel"><Editor/><Gaps/></div>
       <Answer/>

@@ -15,6 +15,7 @@ live store = storage.slot("recipe", Example.polyester.recipe(), on.outside_chang
 
 // A stroke shows as it's drawn, but isn't saved until it ends.
 pub live recipe = with_stroke(@store.value, @stroke)
+pub live is_unreadable = @store.is_unreadable
 pub live can_undo = @history.can_undo()
 pub live can_redo = @history.can_redo()
 
