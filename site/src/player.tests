@@ -52,3 +52,12 @@ test "on a phone, the overlay scrolls to keep the playhead in sight" {
   frame = tab.bounding_box(css("#overlay"))
   expect frame.x < tab.bounding_box(css("#lane-0 .booked:nth-child(20)")).x < frame.x + frame.width
 }
+
+test "the overlay isn't left faded when the cell that's pointed at goes away" {
+  tab = open_tab("/")
+  tab.focus("Best rhythm")
+  tab.hover(css("#lane-4 .booked:nth-child(3)"))
+  tab.press("right")
+  tab.hover(css("h1"))
+  expect tab.count(css(".faded")) == 0
+}
