@@ -61,3 +61,24 @@ test "the overlay isn't left faded when the cell that's pointed at goes away" {
   tab.hover(css("h1"))
   expect tab.count(css(".faded")) == 0
 }
+
+test "however the overlay changes under the pointer, nothing is faded once the pointer has left" {
+  set_time_limit(2m)
+  tab = open_tab("/")
+  (control, key) = each(
+    ("Best rhythm", "right"),
+    ("Best rhythm", "end"),
+    ("Ester filter, step 6", "space"),
+    ("Remove Paste mixer", "enter"),
+  )
+
+  for cell in 1..=4 {
+    tab.focus(control)
+    tab.hover(css("#lane-4 .booked:nth-child({cell})"))
+    expect tab.count(css(".faded")) > 0
+    tab.press(key)
+    tab.hover(css("h1"))
+    expect tab.count(css(".faded")) == 0
+    if control == "Best rhythm" { tab.click(control) } else { tab.click("Undo") }
+  }
+}
