@@ -13,6 +13,13 @@ import ./words
 // The batch that's pointed at, which stands out from the others.
 var followed: Size? = none
 
+// A cell that's removed never hears that the pointer has left it.
+task stop_following {
+  restart on playback.booked
+
+  @followed = none
+}
+
 pub view Timeline() {
   <section class="panel" aria-labelledby="timeline-title">
     <header>
