@@ -82,3 +82,12 @@ test "however the overlay changes under the pointer, nothing is faded once the p
     if control == "Best rhythm" { tab.click(control) } else { tab.click("Undo") }
   }
 }
+
+test "the keys can pick out a batch too" {
+  tab = open_tab("/")
+  tab.focus(css("#overlay"))
+  for key in ["down", "down", "down"] { tab.press(key) }
+  expect tab.texts(css(".booked:not(.faded)")) == List<Text>.filled(13, "3")
+  tab.press("tab")
+  expect tab.count(css(".faded")) == 0
+}
