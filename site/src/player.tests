@@ -91,3 +91,25 @@ test "the keys can pick out a batch too" {
   tab.press("tab")
   expect tab.count(css(".faded")) == 0
 }
+
+test "the keys reach each batch that the pointer can, both ways, and stop at the ends" {
+  set_time_limit(2m)
+  tab = open_tab("/")
+  tab.click(each("Best rhythm", "One at a time"))
+
+  // Each batch begins in the paste mixer, for two steps.
+  var pointed_at = List<List<Text>>()
+  for batch in 0..tab.count(css(".starts span")) {
+    tab.hover(css("#lane-0 .booked:nth-child({2 * batch + 1})"))
+    pointed_at.push(tab.texts(css(".booked:not(.faded)")))
+  }
+
+  tab.hover(css("h1"))
+  tab.focus(css("#overlay"))
+  for (key, batches) in [("down", pointed_at), ("up", pointed_at.reversed()[1..].list())] {
+    for cells in batches + [batches[batches.size - 1]] {
+      tab.press(key)
+      expect tab.texts(css(".booked:not(.faded)")) == cells
+    }
+  }
+}
