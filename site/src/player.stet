@@ -40,5 +40,5 @@ fn commentary() -> Text {
 
 fn hint() -> Text {
   dashes = if playback.rhythm.size > 1 { " Dashes mark where the rhythm repeats." } else { "" }
-  "Point at a cell to follow its batch.{dashes}"
+  "Point at a cell to follow its batch, or press ↑ and ↓ in the chart.{dashes}"
 }

@@ -10,8 +10,13 @@ import ./rules/schedule { Rhythm, average_gap }
 import ./study { Method }
 import ./words
 
-// The batch that's pointed at, which stands out from the others.
+// The batch that's pointed at or picked by the keys, which stands out from the others.
 var followed: Size? = none
+
+fn follow_next(step: Int) {
+  last = playback.booked.last() else return
+  @followed = ((@followed else -1) + step).clamp(0, last.batch)
+}
 
 // A cell that's removed never hears that the pointer has left it.
 task stop_following {
@@ -78,6 +83,9 @@ view Chart() {
       tabindex="0"
       role="img"
       aria-label="Which batch has each unit, step by step"
+      on.keydown.down.prevent={follow_next(1)}
+      on.keydown.up.prevent={follow_next(-1)}
+      on.blur={@followed = none}
     >
       <div
         class="lanes"
