@@ -64,3 +64,13 @@ test "a state's arrow back to the first is drawn once the state is picked" {
   tab.click("State C")
   expect has_arrow(tab, "picked", "C to A after 8+")
 }
+
+test "a short gap that leads back to the first state is drawn" {
+  tab = open_tab("/")
+  tab.store(
+    :local,
+    "recipe",
+    `{"units":[{"name":"Pump","steps":[0,2]},{"name":"Still","steps":[0,7]}],"waits":[0,0,0,0,0,0,0]}`,
+  )
+  expect has_arrow(tab, "plain", "A to A after 5,8+")
+}
