@@ -1,4 +1,8 @@
+import json
+import random
 import test_tabs { BrowserTab, css, open_tab }
+import ./rules/graph { Graph, clearing_gap, first_state }
+import ./rules/helpers { forbidding, recipe_of, written }
 
 with test_tabs
 
@@ -73,4 +77,27 @@ test "a short gap that leads back to the first state is drawn" {
     `{"units":[{"name":"Pump","steps":[0,2]},{"name":"Still","steps":[0,7]}],"waits":[0,0,0,0,0,0,0]}`,
   )
   expect has_arrow(tab, "plain", "A to A after 5,8+")
+}
+
+test "every safe gap between drawn states is on an arrow, unless the note accounts for it" {
+  set_time_limit(2m)
+  tab = open_tab("/")
+  var rng = random.new(1)
+  for _ in 0..12 {
+    pattern = forbidding((1 << rng.below(6)) | (1 << rng.below(8)) | (1 << (6 + rng.below(5))))
+    rows = pattern.rows.map(row => written(row).pad_end(12, '.'))
+    tab.store(
+      :local,
+      "recipe",
+      json.encode(recipe_of(rows.map(row => row[..]), List.filled(11, 0))),
+    )
+    (drawn, clearing) = (tab.texts(css(".dial")), clearing_gap(first_state(pattern)))
+    expect tab.has_text(css("#state-count"), "a gap of {clearing} or more leads back to A")
+    for move in Graph(first_state(pattern)).moves.flat_map(moves => moves) {
+      (from, to) = (words.state_name(move.from), words.state_name(move.to))
+      if move.gap == clearing or not drawn.has(from) or not drawn.has(to) { continue }
+      gaps = tab.texts(css(".label[aria-label^='{from} to {to} after'] tspan"))
+      expect gaps.has("{move.gap}") or gaps.has(",{move.gap}")
+    }
+  }
 }
