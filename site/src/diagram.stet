@@ -28,6 +28,12 @@ pub data Arrow {
   label_at: Point,
 }
 
+// A label lists the arrow's gaps, with a "+" on the one that clears the plant.
+pub fn Arrow.label_width(self) -> F64 {
+  letters = @moves.map(move => "{move.gap}").join(",").size + Int(@to == 0)
+  12.0 + 8.0 * F64(letters)
+}
+
 pub data Diagram { nodes: List<Node>, arrows: List<Arrow>, node_radius: F64 }
 
 pub fn Diagram.new(graph: Graph, wanted: [Size]) -> Diagram {
@@ -151,7 +157,9 @@ fn Diagram.crowding(self, spot: Point, own: Size) -> Int {
   var total = 0
   for at, other in @arrows {
     if at == own { continue }
-    if at < own and other.label_at.distance_to(spot) < 26.0 { total += 3 }
+    (across, down) = ((other.label_at.x - spot.x).abs(), (other.label_at.y - spot.y).abs())
+    reach = (other.label_width() + @arrows[own].label_width()) / 2.0
+    if at < own and across < reach + 4.0 and down < 24.0 { total += 3 }
     if other.spots.any(point => point.distance_to(spot) < 18.0) { total += 1 }
   }
 
@@ -164,7 +172,14 @@ fn Diagram.loop_at(self, node: Node, moves: [Move]) -> Arrow {
   out = center.plus(center)
   leave = center.beside(out, @node_radius + 50.0, 42.0)
   come_back = center.beside(out, @node_radius + 50.0, -42.0)
-  far_end = center.toward(out, @node_radius + 36.0)
+
+  // A long label has no room between the state and the edge, so it goes on the loop's side.
+  label_at = if moves.size > 2 {
+    center.beside(out, @node_radius + 10.0, -@node_radius - 14.0)
+  } else {
+    center.toward(out, @node_radius + 36.0)
+  }
+
   start = center.toward(leave, @node_radius + 3.0)
   tip = center.toward(come_back, @node_radius + 4.0)
   end = tip.toward(come_back, 7.0)
@@ -174,8 +189,8 @@ fn Diagram.loop_at(self, node: Node, moves: [Move]) -> Arrow {
     moves,
     line: "M{start.written()}C{leave.written()} {come_back.written()} {end.written()}",
     head: arrowhead(tip, come_back),
-    spots: [far_end],
-    label_at: far_end,
+    spots: [label_at],
+    label_at,
   }
 }
 

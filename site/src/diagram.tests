@@ -49,3 +49,16 @@ test "an arrow's head touches the state that it leads to" (gaps: u8) {
     expect first_point(arrow.head).distance_to(to.center) < diagram.node_radius + 5.0
   }
 }
+
+// Gaps 1, 2, 3 and 11 are forbidden, so each state's arrow back to the first is "8,9,10,12+".
+test "long labels cover no others, and stay in the picture" {
+  diagram = Diagram(Graph(0b1000_0000_1110), [])
+  for one in diagram.arrows {
+    expect one.label_at.x.abs() + one.label_width() / 2.0 < 340.0
+    for other in diagram.arrows.filter(other => other != one) {
+      expect (one.label_at.y - other.label_at.y).abs() >= 20.0
+        or (one.label_at.x - other.label_at.x).abs()
+          >= (one.label_width() + other.label_width()) / 2.0
+    }
+  }
+}

@@ -58,13 +58,15 @@ pub view Sequences() {
 
 type Emphasis = omitted | plain | picked | lead_in | cycle
 
-// Every state has an arrow back to the first, and drawing them all would bury the rest.
+// The clearing gap leads from every state back to the first, and drawing all of those would bury
+// the rest. The note under the graph stands for them, but not for any shorter gap.
 fn emphasis(arrow: Arrow) -> Emphasis {
   if arrow.moves.any(move => study.route.cycle.has(move)) { return :cycle }
   if arrow.moves.any(move => study.route.lead_in.has(move)) { return :lead_in }
   if arrow.from == @picked { return :picked }
   has_other_ways = study.graph.moves[arrow.from].any(move => move.to != 0)
-  if arrow.to == 0 and has_other_ways and not @diagram.is_small() { :omitted } else { :plain }
+  only_clears = arrow.moves.all(move => move.gap == study.clearing)
+  if only_clears and has_other_ways and not @diagram.is_small() { :omitted } else { :plain }
 }
 
 view ArrowLine(arrow: Arrow) {
@@ -78,7 +80,7 @@ view ArrowLine(arrow: Arrow) {
 
 view ArrowLabel(arrow: Arrow) {
   live label = arrow.moves.map(move => gap_label(move.gap)).join(",")
-  live half_width = 6.0 + 4.0 * F64(@label.size)
+  live half_width = arrow.label_width() / 2.0
 
   if emphasis(arrow) != :omitted {
     <g
