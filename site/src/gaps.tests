@@ -69,3 +69,20 @@ test "a gap may point to a cell that's held through a pause, and then names the 
   expect tab.count(css(".gaps .track i")) == 2 * 5 and tab.count(css(".gaps .running")) == 2 * 4
   expect tab.count(css(".gaps .used")) == 2 * 3
 }
+
+test "a gap points to two cells that were painted, and not to a held one, if it has such a pair" {
+  tab = open_tab("/")
+  tab.store(
+    :local,
+    "recipe",
+    `{"units":[{"name":"Tank","steps":[0,1]},{"name":"Pump","steps":[2,3]}],"waits":[1,0,0],"pauses":[0]}`,
+  )
+  tab.click("Gap 1, forbidden")
+  expect tab.texts(css("#gap-reason")) == [
+    "A gap of 1 is forbidden. Pump would be needed for step 4 of one batch and step 3 of the next at once. 2 more pairs of cells clash too.",
+  ]
+  tab.click("My own")
+  tab.type("Your gaps", "1")
+  expect tab.has_text(css("#own-outcome"), "both need Pump")
+  expect tab.count(css(`.picture[aria-label$="use of Pump"]`)) == 2
+}
