@@ -13,7 +13,7 @@ pub view Gaps() {
       </div>
     </header>
     <div class="reason">
-      if study.clashes.first() is some(clash) {
+      if study.reason_for(study.shown_gap) is some(clash) {
         <p id="gap-reason">
           <strong>"A gap of {study.shown_gap} is forbidden. "</strong>
           {explain(clash, study.clashes.size - 1)}

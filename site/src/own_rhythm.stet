@@ -24,8 +24,7 @@ pub view OwnRhythm() {
           :unreadable => "Type up to {max_typed_gaps} whole numbers from 1 to {max_gap}, such as 3, 5."
         }
       </p>
-      if study.own is :clashing(_, conflict)
-          and study.pattern.clashes(conflict.gap).first() is some(clash) {
+      if study.own is :clashing(_, conflict) and study.reason_for(conflict.gap) is some(clash) {
         <ClashPicture clash={clash} first={conflict.first} second={conflict.second}/>
       }
     </div>
@@ -38,7 +37,7 @@ fn compare(rhythm: Rhythm) -> Text {
 }
 
 fn explain(rhythm: Rhythm, conflict: Conflict) -> Text {
-  clash = study.pattern.clashes(conflict.gap).first() else panic("a conflict has no cells")
+  clash = study.reason_for(conflict.gap) else panic("a conflict has no cells")
   batches = "Batches {conflict.first + 1} and {conflict.second + 1}"
   place = if conflict.second >= rhythm.size { " as the rhythm repeats" } else { "" }
   need = "and both need {study.unit_name(clash.unit)}"

@@ -2,10 +2,11 @@
 import storage
 import ./plant
 import ./rules/attempt { attempt }
-import ./rules/columns { columns, pattern_in_use }
+import ./rules/columns { clash_to_show, columns, pattern_in_use }
 import ./rules/fastest { fastest }
 import ./rules/habits
 import ./rules/graph { Graph, clearing_gap, first_state, forbidden_gaps }
+import ./rules/pattern { Clash }
 import ./rules/schedule { Gap, Rhythm, Schedule }
 import ./rules/trials { try_pauses }
 
@@ -65,6 +66,8 @@ pub live route = @graph.route(@schedule.rhythm) else panic("a safe rhythm isn't 
 var picked_gap: Gap? = none
 pub live shown_gap: Gap = min(@picked_gap else (@forbidden.last() else 1), @clearing)
 pub live clashes = @pattern.clashes(@shown_gap)
+
+pub fn reason_for(gap: Size) -> Clash? { clash_to_show(plant.recipe, gap) }
 
 pub fn pick_gap(gap: Gap) { @picked_gap = gap }
 

@@ -1,5 +1,5 @@
 // Lays a recipe out in time, with its pauses between its steps.
-import ./pattern { Pattern, Row, needs }
+import ./pattern { Clash, Pattern, Row, collides, needs }
 import ./recipe { Pauses, Recipe, Step, Unit, has_paint, keeps_limits, time_of }
 import ./schedule { Schedule, never_shares, start }
 
@@ -105,6 +105,37 @@ pub fn pattern_in_use(recipe: Recipe) -> Pattern {
   }
 
   pattern_of(recipe, recipe.pauses)
+}
+
+// Whether a batch is then doing a step that's painted in this row, and not just holding the unit.
+spec fn is_at_paint(recipe: Recipe, unit: Int, time: Int) -> Bool {
+  any step in 0..=recipe.waits.size {
+    has_paint(recipe, unit, step) and time == time_of(recipe.pauses, step)
+  }
+}
+
+spec fn joins_paint(recipe: Recipe, unit: Int, early: Int, gap: Int) -> Bool {
+  is_at_paint(recipe, unit, early) and is_at_paint(recipe, unit, early + gap)
+}
+
+// The pair of cells that a gap is explained by. It has a held cell only if every pair does.
+pub fn clash_to_show(recipe: Recipe, gap: Size) -> Clash? {
+  claim (result is none) == not collides(pattern_in_use(recipe), gap)
+  claim if result is some(clash) {
+    occupies(recipe, recipe.pauses, clash.unit, clash.early)
+      and occupies(recipe, recipe.pauses, clash.unit, clash.late)
+      and clash.late - clash.early == gap
+  }
+
+  claim every unit: Int {
+    every early: Int {
+      if joins_paint(recipe, unit, early, gap) {
+        result is some(clash) and joins_paint(recipe, clash.unit, clash.early, gap)
+      }
+    }
+  }
+
+  pattern_in_use(recipe).clashes(gap).first()
 }
 
 // The harm, in terms of the grid alone: two batches never do steps that are painted in one row at
