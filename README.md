@@ -38,7 +38,7 @@ The claims are in site/src/rules, which has no vars or views. They run from the 
 - A rhythm is accepted just when it has no clash, and no two batches of an accepted one ever share a unit, however long it runs. A refusal names two batches that really would collide.
 - The overlay is given every cell of every batch up to its last step, and no others. The wheel is given every cell of its rounds, and no two of them fall in one place.
 
-**Every forbidden gap points to two painted cells that would collide.** It's proved that a gap is listed just when there's such a pair, and that the pairs given for it are all of those that are in one row and that far apart. A cell that's held through a pause counts as painted.
+**Every forbidden gap points to two painted cells that would collide.** It's proved that a gap is listed just when there's such a pair, and that the pairs given for it are all of those that are in one row and that far apart. A cell that's held through a pause counts as painted, but it's proved that the pair which the page names has such a cell only if every pair does.
 
 **Pauses are proposed only where you say that the material can wait.** It's proved that with any pause that's listed, proposed or in use, the material never stands between two steps for longer than you've permitted there. It's also proved that no edit of the grid permits a wait, except the one that sets it. An example or a link brings its own. A saved batch or a link is checked as it's read, and isn't opened if it breaks this.
 

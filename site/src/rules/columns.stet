@@ -135,7 +135,13 @@ pub fn clash_to_show(recipe: Recipe, gap: Size) -> Clash? {
     }
   }
 
-  pattern_in_use(recipe).clashes(gap).first()
+  laid_out = columns(recipe, recipe.pauses)
+  clashes = pattern_in_use(recipe).clashes(gap)
+  painted = clashes.first_where(
+    clash => laid_out[clash.early] is :work(_) and laid_out[clash.late] is :work(_)
+  )
+
+  if painted is some(clash) { clash } else { clashes.first() }
 }
 
 // The harm, in terms of the grid alone: two batches never do steps that are painted in one row at
