@@ -42,7 +42,7 @@ The claims are in site/src/rules, which has no vars or views. They run from the 
 
 **Pauses are proposed only where you say that the material can wait.** It's proved that with any pause that's listed, proposed or in use, the material never stands between two steps for longer than you've permitted there. It's also proved that no edit of the grid permits a wait, except the one that sets it. An example or a link brings its own. A saved batch or a link is checked as it's read, and isn't opened if it breaks this.
 
-**No safe repeating rhythm has a shorter average gap than the best one.** The search isn't proved. Its answer is checked on every call, and it's proved that one that passes is safe and can't be beaten. The page would stop with an error sooner than show one that didn't pass. A test runs the search on all 16,384 sets of forbidden gaps that can arise, and every one passes. That the rhythm has the fewest batches among equals is only tested.
+**No safe repeating rhythm has a shorter average gap than the best one.** The search isn't proved. Its answer is checked on every call, and it's proved that one that passes is safe and can't be beaten. The page would stop with an error sooner than show one that didn't pass. A test runs the search on all 16,384 sets of forbidden gaps that can arise, and every one passes. That the rhythm has the fewest batches among equals is only tested, on every set of gaps up to 8.
 
 **A pause is proposed just when one of up to 3 steps in all would help, and it's the best of those.** Given that the search passes that check, it's proved that:
 
@@ -51,9 +51,9 @@ The claims are in site/src/rules, which has no vars or views. They run from the 
 - The proposal is faster than not pausing, none of those ways is faster still, and none that's as fast is shorter. If nothing is proposed, none of them helps.
 - The trials count as complete only if no longer pause is permitted. That the page gives a plain "No" only then is tested.
 
-**The graph's arrows never lead to a clash.** It's proved that after any walk from an empty plant, a state blocks just the gaps that would collide with an earlier batch. No blocked gap has a move, and every other gap has one, up to the one that's marked "+". It's only tested that this one can stand for all longer gaps, and that a rhythm's route is followed correctly.
+**The graph's arrows never lead to a clash.** It's proved that after any walk from an empty plant, a state blocks just the gaps that would collide with an earlier batch. No blocked gap has a move, and every other gap has one, up to the one that's marked "+". That gap and all longer ones are safe after any walk, and lead back to the first state. It's only tested that a rhythm's route is followed correctly.
 
-The rest is only tested: reading typed gaps, the plainer rhythms, the figures, saving, Undo and links, passing the right values to the rules, and all that's on the screen. A plainer rhythm is also checked for clashes each time it's overlaid. Rhythms, pauses and the graph are compared with a plain model that books every cell, and so are the page's grid, gaps and overlay, on a batch of each width. The search is compared with Karp's formula.
+The rest is only tested: reading typed gaps, the plainer rhythms, the figures, saving, Undo and links, passing the right values to the rules, and all that's on the screen. A plainer rhythm is also checked for clashes each time it's overlaid. Rhythms, pauses and the graph are compared with a plain model that books every cell, and so are the page's grid, gaps and overlay, on a batch of each width. The search is compared with Karp's formula, on every set of gaps up to 7.
 
 The proofs mean what these definitions say, so read them to judge the claims: `time_of`, `keeps_limits` and `has_paint` in recipe.stet, `occupies` in columns.stet, `needs` and `collides` in pattern.stet, and `start`, `is_safe` and `beats` in schedule.stet. None of them runs, so a slip in the code can't change them. They use the limits on a grid's size, and take it that memory doesn't run out.
 

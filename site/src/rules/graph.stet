@@ -150,6 +150,24 @@ pub proof fn blocks_just_what_collides(pattern: Pattern, graph: Graph, walk: [Mo
   }
 }
 
+// What the page says of the gap that's marked "+". After any walk, it and every longer gap are
+// safe, and leave the plant in the first state.
+pub proof fn long_gaps_clear_the_plant(pattern: Pattern, graph: Graph, walk: [Move], gap: Gap) {
+  spec first = first_state(pattern)
+
+  require is_graph_of(graph, first) and is_walk(graph, walk) and gap >= clearing_gap(first)
+
+  claim not would_collide(pattern, walk, gap)
+  claim end_of(walk) < graph.states.size and graph.states[end_of(walk)] >> clearing_gap(first) == 0
+  claim after(first, graph.states[end_of(walk)], gap) == first
+
+  if walk.size > 0 {
+    long_gaps_clear_the_plant(pattern, graph, walk[..walk.size - 1], gap)
+  }
+
+  blocks_just_what_collides(pattern, graph, walk, gap)
+}
+
 spec fn end_of(walk: [Move]) -> Int {
   if walk.last() is some(move) { move.to } else { 0 }
 }

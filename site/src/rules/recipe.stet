@@ -118,6 +118,8 @@ fn is_between(value: Int, one: Int, other: Int) -> Bool {
 }
 
 pub fn Recipe.add_unit(edit self) {
+  claim @units.size == min(old @units.size + 1, max_units)
+  claim @units[..old @units.size] == old @units
   claim @waits == old @waits and @pauses == old @pauses
   claim every unit in 0..max_units {
     every step in 0..max_steps {
@@ -145,6 +147,9 @@ pub fn Recipe.remove_unit(edit self, unit: Size) {
 pub fn Recipe.rename_unit(edit self, unit: Size, name: Name) {
   claim @waits == old @waits and @pauses == old @pauses
   claim @units.map(it => it.steps) == (old @units).map(it => it.steps)
+  claim every at, renamed in @units {
+    renamed.name == if at == unit { name } else { (old @units)[at].name }
+  }
 
   if unit < @units.size { @units[unit].name = name }
 }

@@ -46,3 +46,33 @@ test "every set of forbidden gaps up to 7 gets the average that Karp's formula g
     expect F64(rhythm.sum()) / F64(rhythm.size) == least_average(graph)
   }
 }
+
+// The fewest steps in which exactly this many moves lead from some state back to itself.
+fn quickest_cycle(graph: Graph, count: Int) -> Int? {
+  var quickest = List<Int>()
+  for origin in 0..graph.states.size {
+    var times = List<Int?>.filled(graph.states.size, none)
+    times[origin] = 0
+    for _ in 0..count {
+      times = graph.moves.map(
+        moves => moves.filter_map(move => times[move.to].map(time => time + move.gap)).min()
+      )
+    }
+
+    if times[origin] is some(time) { quickest.push(time) }
+  }
+
+  quickest.min()
+}
+
+test "for every set of forbidden gaps up to 8, no rhythm with fewer batches is as fast" {
+  for set in 0..256 {
+    graph = Graph(State(set * 2))
+    rhythm = search(graph).rhythm
+    expect quickest_cycle(graph, rhythm.size) == rhythm.sum()
+    for count in 1..rhythm.size {
+      time = quickest_cycle(graph, count) else continue
+      expect time * rhythm.size > rhythm.sum() * count
+    }
+  }
+}
