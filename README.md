@@ -9,6 +9,16 @@ It's written in Stet, whose pages are experimental, and it has only been tried i
     stet test           # runs the tests
     stet release        # writes the site to site/dist
 
+## Open questions for the owner
+
+The spec doesn't settle these, and each can change what the page advises.
+
+1. **Where does a paused batch wait?** Unless a unit is painted on both sides of the pause, it waits in a tank that isn't on the grid and never fills. The other reading is that it stays in the unit that it was in. The polyester example's proposal gives 24.0 batches a day by the first, and 13.1 by the second, which is worse than the 14.8 without it.
+2. **Does an example's or a link's hourglass count as the user saying that the material can wait?** It does now, so a first visit proposes a pause, and the hourglasses stay when an example is painted over. They could instead open switched off, or be confirmed.
+3. **Are two rows with one name the same equipment?** They're taken as two units, so two batches may be shown in "Pump" at once. A name that's taken could instead be refused.
+4. **May a gap be forbidden by a held cell alone?** It is now, since the vessel is still full, and then the page names the pause in place of a painted cell. Keeping to the spec's "two painted cells" would mean never pausing inside a unit.
+5. **Is 3 steps of pausing in all enough?** A longer pause can help where no shorter one does: pauses.tests has a batch that would yield a third more with 4. Each step more can double the states to search, though a grid of under 12 steps has room to spare.
+
 ## Using it
 
 - **Paint** the steps in which a batch needs each unit, by clicking, dragging, or the arrow keys and Space. "Start from" has made-up examples, and a blank grid.
@@ -26,6 +36,7 @@ Ctrl+Z undoes a change, and "Copy link" gives a link that holds the whole batch.
 - A unit that's painted on both sides of a pause stays taken through it. Those held cells are drawn as paint, and can collide as any others can. Otherwise the batch waits in a tank that isn't on the grid, and never runs out of room there.
 - A pause puts off all the later steps, and every batch takes the same pauses.
 - A grid has up to 8 units and 12 steps, and a batch pauses for up to 3 steps in all. That keeps the graph to 8,192 states. If your waits add up to more, the page says that the longer pauses weren't tested. Of a large graph, 12 states or the rhythm's own are drawn, but all are searched.
+- "As soon as safe" is the rhythm that this habit settles into, without any starts that lead up to it.
 - Of rhythms that are equally fast, one with the fewest batches is shown. Of pauses that are equally good, the shortest is proposed.
 
 ## Its rules, and what's proved
@@ -55,7 +66,7 @@ The claims are in site/src/rules, which has no vars or views. They run from the 
 
 The rest is only tested: reading typed gaps, the plainer rhythms, the figures, saving, Undo and links, passing the right values to the rules, and all that's on the screen. A plainer rhythm is also checked for clashes each time it's overlaid. Rhythms, pauses and the graph are compared with a plain model that books every cell, and so are the page's grid, gaps and overlay, on a batch of each width. The search is compared with Karp's formula, on every set of gaps up to 7.
 
-The proofs mean what these definitions say, so read them to judge the claims: `time_of`, `keeps_limits` and `has_paint` in recipe.stet, `occupies` in columns.stet, `needs` and `collides` in pattern.stet, and `start`, `is_safe` and `beats` in schedule.stet. None of them runs, so a slip in the code can't change them. They use the limits on a grid's size, and take it that memory doesn't run out.
+The proofs mean what these definitions say, so read them to judge the claims: `time_of`, `keeps_limits` and `has_paint` in recipe.stet, `occupies` and `is_at_paint` in columns.stet, `needs` and `collides` in pattern.stet, and `start`, `is_safe` and `beats` in schedule.stet. None of them runs, so a slip in the code can't change them. They use the limits on a grid's size, and take it that memory doesn't run out.
 
 ## The code
 
