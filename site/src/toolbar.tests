@@ -51,9 +51,19 @@ test "two tabs keep each other's paint, and Undo can't erase the other's" {
 
 test "painting goes on when the browser's storage is full" {
   tab = open_tab("/")
+  if each(false, true) { tab.click("Add a unit") }
   tab.set_storage_full(true)
   tab.click("Paste mixer, step 4")
   expect row_of(tab, 0) == "##.#......."
+
+  // Each change starts by reading what's saved, which mustn't undo those that couldn't be.
+  tab.click("Paste mixer, step 6")
+  tab.click("Paste mixer, step 8")
+  tab.click("Undo")
+  expect row_of(tab, 0) == "##.#.#....."
+  tab.click("My own")
+  tab.type("Your gaps", "9")
+  expect tab.has_text(css("#shown-rhythm"), "Every gap is 9 steps.")
 }
 
 test "an example asks before it replaces someone's own paint" {
