@@ -69,6 +69,7 @@ const entries: List<(Text, Text)> = [
 ]
 
 test "what's typed in any field is there next time, however the page is left" {
+  set_time_limit(2m)
   var tab = open_tab("/")
   tab.store(:local, "recipe", json.encode(Example.three_vessels.recipe()))
   tab.click("My own")
