@@ -9,15 +9,30 @@ It's written in Stet, whose pages are experimental, and it has only been tried i
     stet test           # runs the tests
     stet release        # writes the site to site/dist
 
-## Open questions for the owner
+## The rules
 
-The spec doesn't settle these, and each can change what the page advises.
+These always hold:
 
-1. **Where does a paused batch wait?** Unless a unit is painted on both sides of the pause, it waits in a tank that isn't on the grid and never fills. The other reading is that it stays in the unit that it was in. The polyester example's proposal gives 24.0 batches a day by the first, and 13.1 by the second, which is worse than the 14.8 without it.
-2. **Does an example's or a link's hourglass count as the user saying that the material can wait?** It does now, so a first visit proposes a pause, and the hourglasses stay when an example is painted over. They could instead open switched off, or be confirmed.
-3. **Are two rows with one name the same equipment?** They're taken as two units, so two batches may be shown in "Pump" at once. A name that's taken could instead be refused.
-4. **May a gap be forbidden by a held cell alone?** It is now, since the vessel is still full, and then the page names the pause in place of a painted cell. Keeping to the spec's "two painted cells" would mean never pausing inside a unit.
-5. **Is 3 steps of pausing in all enough?** A longer pause can help where no shorter one does: pauses.tests has a batch that would yield a third more with 4. Each step more can double the states to search, though a grid of under 12 steps has room to spare.
+- No unit serves two batches in the same step, counting a batch that's waiting in it.
+- The page counts on a spare tank only where the batch is marked as having one.
+- No two rows have the same name.
+
+**You say where a paused batch waits,** at each place where it can.
+
+- *In its unit:* every unit that's painted in the step before the pause stays taken until the pause ends. If that step has no paint, nothing is taken.
+- *In a spare tank:* only a unit that's painted on both sides stays taken. The tank isn't on the grid, and never fills.
+
+An hourglass that you switch on begins as "In its unit". The examples, and batches and links from before there was a choice, have a spare tank at each hourglass that's on. The choice is saved, travels in links, is one step of Undo, and leaves the pauses in use. The row of hourglasses marks each tank, and a proposal says which tanks it counts on.
+
+**An example's or a link's hourglasses count as your permission.** They're in plain view, and can be switched off.
+
+**All of a unit's visits go in one row.** Names are the same if they differ only in capitals, in spaces at their ends, or in whether an accent was typed as a character of its own. Renaming a row to another's name is refused, and "Add a unit" never gives one that's taken. An older batch or link with such rows opens with the same answers. The first row keeps the name, and each later one gets a space and the lowest number from 2 that gives a name no other row has. Its name is cut short if that wouldn't fit in 24 characters.
+
+**A held cell alone may forbid a gap,** since the unit really is taken. Two painted cells are named first whenever there's such a pair.
+
+**A batch pauses for up to 3 steps in all.** If your waits add up to more, the page says that the longer pauses weren't tested.
+
+**A step takes a whole number of minutes from 1 to 1,440.** Anything else is refused with a message that says so.
 
 ## Using it
 
@@ -26,20 +41,19 @@ The spec doesn't settle these, and each can change what the page advises.
 - **Read the best rhythm,** beside what starting as soon as it's safe, at one steady gap, or one at a time would yield.
 - **Watch batches overlaid,** play them step by step, or type a rhythm under "My own" to learn whether it's safe.
 - **Walk the graph** of safe starting sequences, a state at a time.
-- **Press an hourglass** where the material can wait. The page tests the pauses that you permit, and "Use" puts one into the grid.
+- **Press an hourglass** where the material can wait, and choose for how long and where under "Would a pause help?". The page tests the pauses that you permit, and "Use" puts one into the grid, where the units that it holds are drawn as hatched paint.
 
 Ctrl+Z undoes a change, and "Copy link" gives a link that holds the whole batch. An example or a link asks before it replaces a batch that you've changed.
 
 ## What it takes for granted
 
 - Every batch is alike, and every step takes the same time. The daily figures are for a plant that's already running, round the clock.
-- A unit that's painted on both sides of a pause stays taken through it. Those held cells are drawn as paint, and can collide as any others can. Otherwise the batch waits in a tank that isn't on the grid, and never runs out of room there.
 - A pause puts off all the later steps, and every batch takes the same pauses.
-- A grid has up to 8 units and 12 steps, and a batch pauses for up to 3 steps in all. That keeps the graph to 8,192 states. If your waits add up to more, the page says that the longer pauses weren't tested. Of a large graph, 12 states or the rhythm's own are drawn, but all are searched.
+- A grid has up to 8 units and 12 steps. With the limit on pauses, that keeps the graph to 8,192 states. Of a large graph, 12 states or the rhythm's own are drawn, but all are searched.
 - "As soon as safe" is the rhythm that this habit settles into, without any starts that lead up to it.
 - Of rhythms that are equally fast, one with the fewest batches is shown. Of pauses that are equally good, the shortest is proposed.
 
-## Its rules, and what's proved
+## What's proved
 
 The claims are in site/src/rules, which has no vars or views. They run from the painted grid to the lists that the views are given, and stop there.
 
