@@ -1,6 +1,8 @@
 // The grid on which one batch is painted.
 import icons { Icon }
+import widgets/toasts
 import ./plant
+import ./rules/minutes { read_minutes }
 import ./rules/pattern { Clash }
 import ./rules/recipe { Cell, Name, Step, Unit, max_name_size, max_steps, max_units, min_steps }
 import ./study
@@ -27,6 +29,16 @@ task save_typing {
     await Window.wait_for(["pagehide", "visibilitychange"])
     for (id, _) in Window.find(".editor input:focus", "id") { Window.report_change(id) }
   }
+}
+
+// The field holds text, since one that holds a number only ever says "This isn't valid."
+fn set_minutes(typed: Str) {
+  minutes = read_minutes(typed) else {
+    toasts.show("A step takes a whole number of minutes from 1 to 1,440.", kind: :error)
+    return
+  }
+
+  plant.change(it => it.set_step_minutes(minutes))
 }
 
 pub view Editor() {
@@ -184,8 +196,8 @@ view SizeButtons() {
       <input
         id="minutes"
         inputmode="numeric"
-        value={plant.recipe.step_minutes}
-        on.change={plant.change(it => it.set_step_minutes(value))}
+        value="{plant.recipe.step_minutes}"
+        on.change={set_minutes(value)}
       />
     </label>
   </div>

@@ -88,3 +88,23 @@ test "a name that's still being typed outlasts a reload" {
   tab.reload()
   expect tab.value("Name of unit 1") == "Slurry tank"
 }
+
+const minutes_message = "A step takes a whole number of minutes from 1 to 1,440."
+
+test "minutes that aren't a whole number from 1 to 1,440 are refused, with the range" {
+  tab = open_tab("/")
+  tab.type("Minutes per step", each("0", "7.5", "1441", "abc", ""))
+  tab.press(each("enter", "tab"))
+  expect tab.is_visible(minutes_message) and not tab.screen().contains("isn't valid")
+  expect tab.value("Minutes per step") == "30" and tab.is_disabled("Undo")
+  expect tab.texts(css("#best-daily")) == ["14.8"]
+}
+
+test "a step can take 1 minute, or 1,440" {
+  tab = open_tab("/")
+  for (minutes, daily) in [("1440", "0.31"), ("1", "443.1"), ("1,440", "0.31")] {
+    tab.type("Minutes per step", minutes)
+    tab.press("enter")
+    expect tab.texts(css("#best-daily")) == [daily] and not tab.is_visible(minutes_message)
+  }
+}
