@@ -1,5 +1,5 @@
 // Batches to start from. They're made up, and aren't any real plant's timings.
-import ./rules/recipe { Name, Recipe, Step, Unit }
+import ./rules/recipe { Name, Recipe, Step, Unit, with_spare_tanks }
 
 pub table Example | title: Str {
   polyester       | "Polyester line"
@@ -10,7 +10,7 @@ pub table Example | title: Str {
 }
 
 pub fn Example.recipe(self) -> Recipe {
-  match self {
+  recipe = match self {
     :polyester => polyester()
     :dye_house => dye_house()
     :three_vessels => three_vessels()
@@ -23,6 +23,8 @@ pub fn Example.recipe(self) -> Recipe {
       List.filled(7, 0),
     )
   }
+
+  with_spare_tanks(recipe)
 }
 
 // The paste and the ester can stand for a while, but the melt would spoil.

@@ -24,8 +24,8 @@ pub view PauseTests() {
     <p id="pause-verdict" class="pause-note">{verdict()}</p>
     if study.trials.all.size > 1 { <TrialTable/> }
     <p class="muted assumption">
-      "A unit that's painted on both sides of a pause stays taken through it. "
-      "Otherwise the batch is taken to wait in a tank that isn't on the grid."
+      "A batch that waits in its unit keeps every unit of the step before. "
+      "A spare tank never fills, and frees each one that isn't also painted in the step after."
     </p>
   </section>
 }

@@ -1,6 +1,6 @@
 // Lays a recipe out in time, with its pauses between its steps.
 import ./pattern { Clash, Pattern, Row, collides, needs }
-import ./recipe { Pauses, Recipe, Step, Unit, has_paint, keeps_limits, time_of }
+import ./recipe { Pauses, Recipe, Step, Unit, has_paint, has_tank, keeps_limits, time_of }
 import ./schedule { Schedule, never_shares, start }
 
 // One step of time, in which the batch either does a step of its recipe or waits after one.
@@ -40,25 +40,26 @@ pub fn columns(recipe: Recipe, pauses: Pauses) -> List<Column> {
   found
 }
 
-// A unit that the batch needs on both sides of a pause is still full of it, and so can't be lent to
-// another batch meanwhile.
-pub fn is_busy(unit: Unit, column: Column) -> Bool {
+// A paused batch stays in the units that it was in, so they can't be lent to another meanwhile. A
+// spare tank frees them, apart from any that the batch needs again straight after.
+pub fn is_busy(recipe: Recipe, unit: Unit, column: Column) -> Bool {
   match column {
     :work(step) => unit.steps.has(step)
-    :pause(after) => unit.steps.has(after) and unit.steps.any(step => step == after + 1)
+    :pause(after) => unit.steps.has(after)
+      and (recipe.holder(after) == :unit or unit.steps.any(step => step == after + 1))
   }
 }
 
 // Whether a batch has this unit, this many steps after its start. Either it's doing a step that's
-// painted there, or it's waiting between two that are.
+// painted there, or it's waiting after one: with no spare tank, or before another that's painted.
 pub spec fn occupies(recipe: Recipe, pauses: Pauses, unit: Int, time: Int) -> Bool {
   claim if result {
     0 <= unit < recipe.units.size and 0 <= time < time_of(pauses, recipe.waits.size + 1)
   }
 
   any step in 0..=recipe.waits.size {
-    is_held =
-      has_paint(recipe, unit, step + 1) and time_of(pauses, step) < time < time_of(pauses, step + 1)
+    stays = not has_tank(recipe, step) or has_paint(recipe, unit, step + 1)
+    is_held = stays and time_of(pauses, step) < time < time_of(pauses, step + 1)
     has_paint(recipe, unit, step) and (time == time_of(pauses, step) or is_held)
   }
 }
@@ -77,9 +78,9 @@ pub fn pattern_of(recipe: Recipe, pauses: Pauses) -> Pattern {
   laid_out = columns(recipe, pauses)
   var rows = List<Row>()
   for at, unit in recipe.units {
-    row = Row(laid_out.map(column => is_busy(unit, column)))
+    row = Row(laid_out.map(column => is_busy(recipe, unit, column)))
     prove every time, column in laid_out {
-      is_busy(unit, column) == occupies(recipe, pauses, at, time)
+      is_busy(recipe, unit, column) == occupies(recipe, pauses, at, time)
     } by {
       busy_when_occupied(recipe, pauses, at, column, time)
     }
@@ -93,7 +94,7 @@ pub fn pattern_of(recipe: Recipe, pauses: Pauses) -> Pattern {
 proof fn busy_when_occupied(recipe: Recipe, pauses: Pauses, unit: Int, column: Column, time: Int) {
   require keeps_limits(pauses, recipe.waits) and 0 <= unit < recipe.units.size
   require is_due(pauses, column, time) and time < time_of(pauses, recipe.waits.size + 1)
-  claim is_busy(recipe.units[unit], column) == occupies(recipe, pauses, unit, time)
+  claim is_busy(recipe, recipe.units[unit], column) == occupies(recipe, pauses, unit, time)
 }
 
 // The pattern with the pauses that are in use.
@@ -167,4 +168,26 @@ pub proof fn paint_is_never_shared(
     one,
     other,
   )
+}
+
+// The harm: a batch is waiting with no spare tank to go to, and another is let into the unit that
+// it was last in, whether to work or to wait.
+pub proof fn waiting_batch_is_left_alone(
+  recipe: Recipe,
+  schedule: Schedule,
+  unit: Int,
+  step: Int,
+  waiting: Int,
+  other: Int,
+  time: Int,
+) {
+  require schedule.pattern == pattern_in_use(recipe)
+  require waiting >= 0 and other >= 0 and waiting != other
+  require has_paint(recipe, unit, step) and not has_tank(recipe, step)
+  require time_of(recipe.pauses, step)
+    < time - start(schedule.rhythm, waiting)
+    < time_of(recipe.pauses, step + 1)
+  claim not occupies(recipe, recipe.pauses, unit, time - start(schedule.rhythm, other))
+
+  never_shares(schedule, unit, time, min(waiting, other), max(waiting, other))
 }

@@ -1,5 +1,5 @@
 import ./pattern { Pattern, Row, max_span }
-import ./recipe { Recipe, Step, Unit, Wait }
+import ./recipe { Recipe, Step, Unit, Wait, with_spare_tanks }
 import ./schedule { Rhythm }
 
 // Makes a pattern from rows such as "#..#".
@@ -32,14 +32,17 @@ pub fn forbidding(set: Int) -> Pattern {
   Pattern { rows: gaps.map(gap => Row(List.filled_by(gap + 1, step => step == 0 or step == gap))) }
 }
 
-// Makes a recipe from rows such as "#..#", whose units are "Unit 1", "Unit 2" and so on.
-pub fn recipe_of(rows: [Str], waits: [Wait]) -> Recipe {
+// Makes a recipe from rows such as "#..#", whose units are "Unit 1", "Unit 2" and so on. It has a
+// spare tank wherever it can wait, except after the steps in `in_unit`.
+pub fn recipe_of(rows: [Str], waits: [Wait], in_unit: [Step] = []) -> Recipe {
   units = List.filled_by(rows.size, at => Unit {
     name: "Unit {at + 1}",
     steps: List.filled_by(rows[at].size, step => Step(step)).filter(step => rows[at][step] == '#'),
   })
 
-  Recipe(units, waits)
+  var recipe = with_spare_tanks(Recipe(units, waits))
+  for step in in_unit { recipe.set_holder(step, :unit) }
+  recipe
 }
 
 // Writes cells out as in "#..#".
@@ -48,11 +51,15 @@ pub fn written(cells: [Bool]) -> Text {
 }
 
 // A plain model of pausing, which knows nothing of columns or timetables. It cuts each row open at
-// each pause, from the right, and puts in a cell that's painted if both of its neighbors are.
-pub fn stretched(rows: [Text], pauses: [Step]) -> Pattern {
+// each pause, from the right, and puts in a cell. That's a copy of the one before it if the batch
+// waits in its unit, and is otherwise painted if both of its neighbors are.
+pub fn stretched(rows: [Text], pauses: [Step], in_unit: [Step] = []) -> Pattern {
   var cut_open = rows.map(row => row.bytes.map(cell => cell == '#'))
   for after in reverse pauses.sorted() {
-    for edit row in cut_open { row.insert(after + 1, row[after] and row[after + 1]) }
+    for edit row in cut_open {
+      is_held = if in_unit.has(after) { row[after] } else { row[after] and row[after + 1] }
+      row.insert(after + 1, is_held)
+    }
   }
 
   Pattern { rows: cut_open.map(row => Row(row)) }

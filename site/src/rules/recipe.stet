@@ -21,16 +21,63 @@ pub data Unit is Json { name: Name, steps: List<Step> = [] }
 // Each item is one step of waiting, and names the step that it comes after.
 pub type Pauses = List<Step> where it.size <= max_pause
 
+// What holds a batch while it's paused.
+pub table Holder | label: Str {
+  unit           | "In its unit"
+  tank           | "In a spare tank"
+}
+
 pub type Recipe {
   pub readonly units: List<Unit>,
   // How long the material can wait after each step. The last step has no entry.
   pub readonly waits: List<Wait>,
+  // The steps after which it waits in a spare tank. After any other, it waits in its unit.
+  pub readonly tanks: Set<Step> = Set(),
   pub readonly pauses: Pauses = [],
   pub readonly step_minutes: Minutes = 30,
 } where 1 <= units.size <= max_units and min_steps <= waits.size + 1 <= max_steps
   claim are_permitted(@pauses, @waits)
+  // So an hourglass that's switched on has no tank left over from an earlier time.
+  claim @tanks.all(step => step < @waits.size and @waits[step] > 0)
+  // The harm: some other edit leaves the page counting on a tank that nobody said was there.
+  claim every method except [set_holder] {
+    every step in @tanks { (old @tanks).has(step) }
+  }
 
-pub Recipe is Json
+pub Recipe is Json {
+  // A link needs the version too, to tell one that has no tanks from one that couldn't say.
+  is_saved = true
+  version = 2
+  fn upgrade(take old: RecipeV1) -> Recipe { upgraded(old) }
+}
+
+// A recipe as it was saved and shared while every pause was taken to have a spare tank.
+data RecipeV1 {
+  units: List<Unit>,
+  waits: List<Wait>,
+  pauses: Pauses = [],
+  step_minutes: Minutes = 30,
+}
+  where 1 <= units.size <= max_units
+    and min_steps <= waits.size + 1 <= max_steps
+    and are_permitted(pauses, waits)
+
+pub RecipeV1 is Json
+
+fn upgraded(saved: RecipeV1) -> Recipe {
+  claim result.units == saved.units and result.waits == saved.waits
+  claim result.pauses == saved.pauses and result.step_minutes == saved.step_minutes
+  claim every step, wait in saved.waits { has_tank(result, step) == (wait > 0) }
+
+  RecipeV1 { units, waits, pauses, step_minutes } = saved
+  with_spare_tanks(Recipe { units, waits, pauses, step_minutes })
+}
+
+// Puts a spare tank at each place where the material can wait.
+pub fn with_spare_tanks(take recipe: Recipe) -> Recipe {
+  for step in 0..recipe.waits.size { recipe.set_holder(step, :tank) }
+  recipe
+}
 
 // The step of time in which a batch does this step of its recipe. Each earlier pause puts it off.
 pub spec fn time_of(pauses: [Step], step: Int) -> Int { step + pauses.count(after => after < step) }
@@ -70,6 +117,8 @@ pub proof fn never_stands_too_long(recipe: Recipe) {
 }
 
 pub fn Recipe.new(units: [Unit], waits: [Wait], step_minutes: Minutes = 30) -> Recipe {
+  claim result.tanks.is_empty()
+
   Recipe { units, waits, step_minutes }
 }
 
@@ -85,13 +134,24 @@ pub spec fn has_paint(recipe: Recipe, unit: Int, step: Int) -> Bool {
     and any painted in recipe.units[unit].steps { painted == step }
 }
 
+// Whether the batch is marked as having a spare tank after this step.
+pub spec fn has_tank(recipe: Recipe, step: Int) -> Bool {
+  any marked in recipe.tanks { marked == step }
+}
+
+pub fn Recipe.holder(self, after: Step) -> Holder {
+  claim (result == :tank) == has_tank(self, after)
+
+  if @tanks.has(after) { :tank } else { :unit }
+}
+
 pub fn Recipe.is_painted(self, cell: Cell) -> Bool {
   @units.get(cell.unit) is some(unit) and unit.steps.has(cell.step)
 }
 
 // Paints or clears the block of cells that has these two corners.
 pub fn Recipe.paint(edit self, from: Cell, to: Cell, is_painted: Bool) {
-  claim @waits == old @waits and @pauses == old @pauses
+  claim @waits == old @waits and @pauses == old @pauses and @tanks == old @tanks
   claim @units.size == old @units.size
   claim every unit in 0..@units.size {
     every step in 0..=@waits.size {
@@ -120,7 +180,7 @@ fn is_between(value: Int, one: Int, other: Int) -> Bool {
 pub fn Recipe.add_unit(edit self) {
   claim @units.size == min(old @units.size + 1, max_units)
   claim @units[..old @units.size] == old @units
-  claim @waits == old @waits and @pauses == old @pauses
+  claim @waits == old @waits and @pauses == old @pauses and @tanks == old @tanks
   claim every unit in 0..max_units {
     every step in 0..max_steps {
       has_paint(self, unit, step) == has_paint(old self, unit, step)
@@ -134,7 +194,7 @@ pub fn Recipe.add_unit(edit self) {
 }
 
 pub fn Recipe.remove_unit(edit self, unit: Size) {
-  claim @waits == old @waits and @pauses == old @pauses
+  claim @waits == old @waits and @pauses == old @pauses and @tanks == old @tanks
   claim if old @units.size > max(unit, 1) {
     @units == (old @units)[..unit] + (old @units)[unit + 1..]
   } else {
@@ -145,7 +205,7 @@ pub fn Recipe.remove_unit(edit self, unit: Size) {
 }
 
 pub fn Recipe.rename_unit(edit self, unit: Size, name: Name) {
-  claim @waits == old @waits and @pauses == old @pauses
+  claim @waits == old @waits and @pauses == old @pauses and @tanks == old @tanks
   claim @units.map(it => it.steps) == (old @units).map(it => it.steps)
   claim every at, renamed in @units {
     renamed.name == if at == unit { name } else { (old @units)[at].name }
@@ -157,7 +217,7 @@ pub fn Recipe.rename_unit(edit self, unit: Size, name: Name) {
 pub fn Recipe.add_step(edit self) {
   // The material can't wait before the new step until the engineer says so.
   claim @waits == if old @waits.size + 1 < max_steps { old @waits + [0] } else { old @waits }
-  claim @pauses == old @pauses
+  claim @pauses == old @pauses and @tanks == old @tanks
   claim every unit in 0..max_units {
     every step in 0..max_steps {
       has_paint(self, unit, step) == has_paint(old self, unit, step)
@@ -173,6 +233,7 @@ pub fn Recipe.add_step(edit self) {
 
 pub fn Recipe.remove_step(edit self) {
   claim @waits == (old @waits)[..max(old @waits.size - 1, min_steps - 1)]
+  claim every step in 0..@waits.size { has_tank(self, step) == has_tank(old self, step) }
   claim every unit in 0..max_units {
     every step in 0..=@waits.size {
       has_paint(self, unit, step) == has_paint(old self, unit, step)
@@ -189,7 +250,7 @@ fn clear_from(edit units: [Unit], first: Int) {
   for edit unit in units { unit.steps.retain(step => step < first) }
 }
 
-// A pause that's in use there is cut down to fit.
+// A pause that's in use there is cut down to fit, and a tank goes when the wait does.
 pub fn Recipe.set_wait(edit self, after: Step, wait: Wait) {
   claim @waits
     == if after < @waits.size { (old @waits).with_item_at(after, wait) } else { old @waits }
@@ -198,9 +259,31 @@ pub fn Recipe.set_wait(edit self, after: Step, wait: Wait) {
     standing_time(@pauses, step) == min(standing_time(old @pauses, step), @waits[step])
   }
 
+  claim every step in 0..@waits.size {
+    has_tank(self, step) == (has_tank(old self, step) and @waits[step] > 0)
+  }
+
+  claim if after < @waits.size and (old @waits)[after] == 0 { not has_tank(self, after) }
+
   if after >= @waits.size { return }
   @waits[after] = wait
   @pauses = permitted_part(@pauses, @waits)
+  if wait == 0 { @tanks.swap_remove(after) }
+}
+
+// Where the material can't wait, there's nothing to choose.
+pub fn Recipe.set_holder(edit self, after: Step, holder: Holder) {
+  claim identical(self, Recipe { ..old self, tanks: @tanks })
+  claim every step, wait in @waits {
+    has_tank(self, step)
+      == if step == after and wait > 0 { holder == :tank } else { has_tank(old self, step) }
+  }
+
+  if after >= @waits.size or @waits[after] == 0 { return }
+  match holder {
+    :unit => @tanks.swap_remove(after)
+    :tank => @tanks.add(after)
+  }
 }
 
 fn permitted_part(pauses: Pauses, waits: [Wait]) -> Pauses {
@@ -220,7 +303,7 @@ fn permitted_part(pauses: Pauses, waits: [Wait]) -> Pauses {
 // Pauses that aren't permitted are refused, and the old ones stay.
 pub fn Recipe.use_pauses(edit self, pauses: Pauses) {
   claim @pauses == if keeps_limits(pauses, @waits) { pauses } else { old @pauses }
-  claim @waits == old @waits and @units == old @units
+  claim @waits == old @waits and @units == old @units and @tanks == old @tanks
 
   if are_permitted(pauses, @waits) { @pauses = pauses }
 }

@@ -49,6 +49,31 @@ test "saved text that pauses where the material can't wait isn't read" {
   expect json.try_decode<Recipe>(permitted.replace("[1]", "[2]")) is none
 }
 
+test "a tank stays while its wait is changed, and goes with its hourglass or its step" {
+  var recipe = recipe_of(["#..#"], [1, 1, 1])
+  recipe.set_wait(0, 3)
+  recipe.set_wait(1, 0)
+  recipe.set_holder(1, :tank)
+  recipe.set_wait(1, 1)
+  recipe.remove_step()
+  recipe.add_step()
+  recipe.set_wait(2, 1)
+  expect recipe == recipe_of(["#..."], [3, 1, 1], in_unit: [1, 2])
+}
+
+test "older text has a tank wherever it can wait, and newer text only where it says" {
+  older = `{"units":[{"name":"Unit 1","steps":[0]}],"waits":[2,0,1]}`
+  expect json.try_decode<Recipe>(older)?.tanks == Set.of<Step>([0, 2])
+  recipe = recipe_of(["#..."], [2, 0, 1], in_unit: each<List<Step>>([], [0], [0, 2]))
+  expect json.try_decode<Recipe>(json.encode(recipe)) == recipe
+}
+
+test "saved text that has a tank where the material can't wait isn't read" {
+  marked = `{"stet_version":2,"units":[{"name":"Pump"}],"waits":[0,1],"tanks":[1]}`
+  expect json.try_decode<Recipe>(marked) is not none
+  expect json.try_decode<Recipe>(marked.replace("[1]", each("[0]", "[2]"))) is none
+}
+
 test are_permitted {
   [], [0]           => true
   [0, 0], [2, 0]    => true

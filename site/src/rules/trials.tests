@@ -47,13 +47,15 @@ test "the trials are complete just when there's one for each choice of waits" (w
 test "each trial has the rhythm that a search of its own finds" (
   cells: [[Bool; 6]; 3],
   waits: [Wait; 5],
+  has_tanks: [Bool; 5],
 ) {
+  in_unit = List.filled_by(5, step => Step(step)).filter(step => not has_tanks[step])
   rows = cells.map(row => written(row))
-  recipe = recipe_of([rows[0], rows[1], rows[2]], waits)
+  recipe = recipe_of([rows[0], rows[1], rows[2]], waits, in_unit: in_unit)
   trials = try_pauses(recipe)
   best = trials.proposal else trials.unpaused
   for trial in trials.all {
-    expect trial.rhythm == fastest(stretched(rows, trial.pauses)).rhythm
+    expect trial.rhythm == fastest(stretched(rows, trial.pauses, in_unit: in_unit)).rhythm
     expect not is_faster(trial.rhythm, best.rhythm)
   }
 }
