@@ -101,6 +101,9 @@ button.cell[aria-pressed="true"] { background: var(--batch-0); }
 
 .wait:hover, .wait:focus-visible { background: var(--wait-wash); opacity: 1; }
 .wait[aria-pressed="true"] { background: var(--wait); color: #2b1d00; opacity: 1; }
+.waits { align-items: start; }
+.waits > span { line-height: 1.6rem; }
+.tank { position: relative; left: 50%; display: flex; justify-content: center; color: var(--wait-text); font-size: 0.7rem; font-weight: 600; }
 
 .remove { color: var(--muted-foreground); }
 
@@ -118,4 +121,5 @@ button.cell[aria-pressed="true"] { background: var(--batch-0); }
   .line > .cells { grid-area: 2 / 1 / 3 / 3; }
   .line > input { padding-block: 0.1rem; }
   .cell { height: 2rem; }
+  .tank { font-size: 0.55rem; }
 }

@@ -131,20 +131,32 @@ view WaitRow() {
       for at, column in study.laid_out key at {
         <span>
           if column is :work(step) and plant.recipe.waits.get(step) is some(wait) {
-            <button
-              class="plain wait"
-              aria-label="Can wait after step {step + 1}"
-              aria-pressed={wait > 0}
-              data-tip="The material {if wait > 0 { "can" } else { "can't" }} wait after step {step + 1}"
-              on.click={plant.change(it => it.set_wait(step, if wait > 0 { 0 } else { 1 }))}
-            >
-              <Icon name={icons.hourglass}/>
-            </button>
+            <Hourglass step={step} can_wait={wait > 0}/>
           }
         </span>
       }
     </div>
   </div>
+}
+
+view Hourglass(step: Step, can_wait: Bool) {
+  live has_tank = plant.recipe.holder(step) == :tank
+  live tip = if can_wait {
+    "The material can wait after step {step + 1}, {plant.recipe.holder(step).label.lower_ascii()}"
+  } else {
+    "The material can't wait after step {step + 1}"
+  }
+
+  <button
+    class="plain wait"
+    aria-label="Can wait after step {step + 1}"
+    aria-pressed={can_wait}
+    data-tip={@tip}
+    on.click={plant.change(it => it.set_wait(step, if can_wait { 0 } else { 1 }))}
+  >
+    <Icon name={icons.hourglass}/>
+  </button>
+  if @has_tank { <small class="tank">"tank"</small> }
 }
 
 // Joins the middles of two cells that would collide.

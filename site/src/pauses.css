@@ -3,10 +3,15 @@
 
 .limits { display: flex; flex-wrap: wrap; gap: 0.5rem 1.25rem; }
 .limits:empty { display: none; }
-.limits label { display: flex; align-items: center; gap: 0.5rem; font-size: 0.875rem; white-space: nowrap; }
+.limit { display: flex; flex-wrap: wrap; align-items: center; gap: 0.25rem 0.5rem; font-size: 0.875rem; }
+.limits label { display: contents; font-size: inherit; white-space: nowrap; }
 .limits select { width: auto; min-height: 0; padding-block: 0.25rem; }
 
 .pause { white-space: normal; }
 .better { color: var(--batch-0); font-weight: 700; }
 .use[aria-pressed="true"] { background: var(--wait); color: #2b1d00; }
 .assumption { margin-top: auto; font-size: 0.8rem; }
+
+@media (max-width: 640px) {
+  .limit span { flex-basis: 100%; }
+}

@@ -2,7 +2,7 @@
 import fields
 import extra/data_table
 import ./plant
-import ./rules/recipe { Step, Wait, max_pause }
+import ./rules/recipe { Holder, Step, Wait, max_pause }
 import ./rules/schedule { average_gap }
 import ./study
 import ./words
@@ -31,16 +31,25 @@ pub view PauseTests() {
 }
 
 view Limit(step: Step, wait: Wait) {
-  <label>
-    <span>"After step {step + 1}"</span>
+  <div class="limit">
+    <label>
+      <span>"After step {step + 1}"</span>
+      <select
+        aria-label="Longest wait after step {step + 1}"
+        value={wait}
+        on.change={plant.change(it => it.set_wait(step, value))}
+      >
+        for most in 1..=max_pause { <option value="{most}">"up to {words.steps(most)}"</option> }
+      </select>
+    </label>
     <select
-      aria-label="Longest wait after step {step + 1}"
-      value={wait}
-      on.change={plant.change(it => it.set_wait(step, value))}
+      aria-label="Where it waits after step {step + 1}"
+      value={plant.recipe.holder(step)}
+      on.change={plant.change(it => it.set_holder(step, value))}
     >
-      for most in 1..=max_pause { <option value="{most}">"up to {words.steps(most)}"</option> }
+      for holder in Holder.all { <option value={holder.name}>{holder.label}</option> }
     </select>
-  </label>
+  </div>
 }
 
 fn verdict() -> Text {

@@ -1,5 +1,5 @@
 import test_tabs { BrowserTab, css, open_tab }
-import ./steps { lane_of }
+import ./steps { held_rows, lane_of, open_example, tanks_shown, wait_in_unit }
 
 with test_tabs
 
@@ -129,4 +129,66 @@ test "the page doesn't rule out a permitted pause that's too long for it to test
   expect tab.texts(css("#pause-verdict")) == [
     "None of the pauses that were tested beats the average gap of 4 without one. You've also permitted more than 3 steps in all, which wasn't tested.",
   ]
+}
+
+test "with no spare tanks, the pauses are tested again, and the one in use holds its unit" {
+  tab = open_tab("/")
+  expect tanks_shown(tab) == [2, 5] and tab.value("Where it waits after step 5") == "tank"
+  wait_in_unit(tab, [2, 5])
+  expect tanks_shown(tab) == []
+  expect tab.texts(css("#pause-verdict"))
+    == ["Yes. Pausing 1 step after step 5 cuts the average gap from 3.25 to 3. Output: +8%."]
+  expect tab.is_visible("A permitted pause would raise the best to 16.0 a day.")
+  expect tab.texts(css(".pauses .pause")) == [
+    "1 step after step 5",
+    "No pause",
+    "1 step after step 2",
+    "1 step after step 2 and 1 step after step 5",
+    "2 steps after step 2",
+    "2 steps after step 2 and 1 step after step 5",
+  ]
+  expect tab.texts(css(".average")) == ["3", "3.25", "3.5", "3.67", "4", "4"]
+  tab.click("Try it")
+  expect held_rows(tab) == [3] and tab.texts(css(".gap.forbidden")) == ["1", "2", "7", "8"]
+}
+
+test "taking the tanks away leaves the pauses in use, and each is one step of Undo" {
+  tab = open_tab("/")
+  tab.click("Try it")
+  wait_in_unit(tab, [2, 5])
+  expect tab.count(css(".paused")) == 2 and held_rows(tab) == [0, 3]
+  expect tab.texts(css(".gap.forbidden")) == ["1", "2", "7", "9"]
+  expect tab.has_text(css("#state-count"), "6 states in all")
+  tab.click("Gap 2, forbidden")
+  expect tab.has_text(
+    css("#gap-reason"),
+    "Paste mixer would be needed for the pause after step 2 of one batch and step 1 of the next",
+  )
+  expect tab.texts(css("#best-average, #best-daily")) == ["3.67", "13.1"]
+  tab.click("My own")
+  tab.type("Your gaps", "2")
+  expect tab.is_visible(
+    "Not safe. Batches 1 and 2 would start 2 steps apart as the rhythm repeats, and both need Paste mixer."
+  )
+  tab.click("Undo")
+  expect tanks_shown(tab) == [5] and tab.value("Where it waits after step 5") == "tank"
+  tab.click("Undo")
+  expect tanks_shown(tab) == [2, 5] and tab.texts(css("#best-daily")) == ["24.0"]
+}
+
+test "an hourglass begins with the batch in its unit, each time that it's switched on" {
+  tab = open_tab("/")
+  open_example(tab, "Blank grid")
+  for cell in ["Unit 1, step 1", "Unit 2, step 1", "Unit 3, step 2"] { tab.click(cell) }
+  tab.click("Can wait after step 1")
+  expect tab.value("Where it waits after step 1") == "unit" and tanks_shown(tab) == []
+  tab.click("Use 1 step after step 1")
+  expect held_rows(tab) == [0, 1] and tab.texts(css(".gap.forbidden")) == ["1"]
+  tab.type("Where it waits after step 1", "In a spare tank")
+  expect held_rows(tab) == [] and tab.count(css(".gap.forbidden")) == 0
+  tab.type("Longest wait after step 1", "up to 3 steps")
+  expect tanks_shown(tab) == [1] and tab.count(css(".paused")) == 1
+  tab.click("Can wait after step 1")
+  tab.click("Can wait after step 1")
+  expect tab.value("Where it waits after step 1") == "unit" and tanks_shown(tab) == []
 }

@@ -25,3 +25,24 @@ pub fn open_example(tab: BrowserTab, title: Str) {
   tab.click("Start from")
   tab.click(title)
 }
+
+pub fn wait_in_unit(tab: BrowserTab, steps: [Int]) {
+  for step in steps { tab.type("Where it waits after step {step}", "In its unit") }
+}
+
+// The steps whose hourglass is marked as having a tank, counted from 1.
+pub fn tanks_shown(tab: BrowserTab) -> List<Int> {
+  List
+    .filled_by(11, at => at + 1)
+    .filter(step => tab.texts(css("[aria-label='Can wait after step {step}'] + .tank")) == ["tank"])
+}
+
+// The rows that have held cells, counted from 0, once for each such cell.
+pub fn held_rows(tab: BrowserTab) -> List<Int> {
+  var rows = List<Int>()
+  for unit in 0..8 {
+    rows.grow_by(tab.count(css(".sheet .line:nth-child({unit + 2}) .held")), unit)
+  }
+
+  rows
+}

@@ -6,7 +6,7 @@ import test_tabs { BrowserTab, css, open_tab }
 import ./rules/helpers { recipe_of, shares_equipment, stretched, written }
 import ./rules/pattern { Pattern }
 import ./rules/recipe { Step, Wait, min_steps }
-import ./steps { lane_of }
+import ./steps { lane_of, wait_in_unit }
 
 with test_tabs
 
@@ -93,7 +93,7 @@ fn draw_rows(edit rng: random.Rng, steps: Size) -> List<Text> {
 }
 
 // A run in Chromium takes a second or two, so the batches come from a few seeds.
-test "the page agrees with the model, once one of its listed pauses is put to use" {
+test "the page agrees with the model, once one of its listed pauses is put to use, with and without a tank" {
   set_time_limit(3m)
   seed = each(0..11)
   var rng = random.new(seed)
@@ -111,7 +111,15 @@ test "the page agrees with the model, once one of its listed pauses is put to us
   pauses = pauses_in(labels[choice])
   for step in pauses { expect pauses.count(other => other == step) <= waits[step] }
 
-  model = stretched(rows, pauses)
+  expect_page(tab, stretched(rows, pauses))
+
+  // The first pause then loses its tank, and any at other places keep theirs.
+  after = pauses.first() else return
+  wait_in_unit(tab, [after + 1])
+  expect_page(tab, stretched(rows, pauses, in_unit: [after]))
+}
+
+fn expect_page(tab: BrowserTab, model: Pattern) {
   rhythm = Rhythm(numbers(tab.texts(css("#best-gaps"))[0]).map(gap => Gap(gap)))
   expect not shares_equipment(model, rhythm)
   expect_grid(tab, model)

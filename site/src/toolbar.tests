@@ -1,5 +1,5 @@
 import test_tabs { css, open_tab }
-import ./steps { open_example, row_of }
+import ./steps { open_example, row_of, tanks_shown }
 
 with test_tabs
 
@@ -14,6 +14,14 @@ test "each example opens with its own gaps and rhythm" {
     open_example(tab, title)
     expect tab.texts(css(".gap.forbidden")).join(" ") == forbidden
     expect tab.texts(css("#best-average")) == [average]
+  }
+}
+
+test "each example has a spare tank at every hourglass that's on" {
+  tab = open_tab("/")
+  for example in Example.all.reversed() {
+    open_example(tab, example.title)
+    expect tanks_shown(tab).size == tab.count(css(".wait[aria-pressed=true]"))
   }
 }
 
