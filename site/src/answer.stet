@@ -64,10 +64,9 @@ view PauseNote() {
       <button class="small" on.click={plant.use_pauses([])}>"Stop pausing"</button>
     </p>
   } else if study.trials.proposal is some(proposal) {
+    offer = "A permitted pause would raise the best to {daily(average_gap(proposal.rhythm))} a day."
     <p class="pause-note">
-      <span>
-        "A permitted pause would raise the best to {daily(average_gap(proposal.rhythm))} a day."
-      </span>
+      <span>{words.with_tanks(offer, plant.recipe.tanks_for(proposal.pauses))}</span>
       <button class="small" on.click={plant.use_pauses(proposal.pauses)}>"Try it"</button>
     </p>
   }

@@ -62,7 +62,8 @@ fn finding() -> Text {
   if study.trials.proposal is some(best) {
     cut = "from {words.average(unpaused)} to {words.average(best.rhythm)}"
     gain = words.change_in_output(best.rhythm, unpaused)
-    return "Yes. Pausing {words.pauses(best.pauses)} cuts the average gap {cut}. Output: {gain}."
+    yes = "Yes. Pausing {words.pauses(best.pauses)} cuts the average gap {cut}. Output: {gain}."
+    return words.with_tanks(yes, plant.recipe.tanks_for(best.pauses))
   }
 
   if study.trials.all.size == 1 {

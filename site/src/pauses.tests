@@ -27,7 +27,9 @@ test "the best permitted pause is proposed, and every other is listed" {
 
 test "a pause that's put to use changes the grid, the gaps, the rhythm and the overlay" {
   tab = open_tab("/")
-  expect tab.is_visible("A permitted pause would raise the best to 24.0 a day.")
+  expect tab.is_visible(
+    "A permitted pause would raise the best to 24.0 a day. It counts on a spare tank after steps 2 and 5."
+  )
   tab.click("Try it")
   expect tab.count(css(".paused")) == 2
   expect tab.texts(css(".gap.forbidden")) == ["1", "7", "9"]
@@ -112,7 +114,7 @@ test "pauses are still compared with no pause, while one of them is in use" {
   tab = open_tab("/")
   tab.click("Use 1 step after step 2")
   expect tab.texts(css("#pause-verdict")) == [
-    "Yes. Pausing 1 step after step 2 and 1 step after step 5 cuts the average gap from 3.25 to 2. Output: +63%.",
+    "Yes. Pausing 1 step after step 2 and 1 step after step 5 cuts the average gap from 3.25 to 2. Output: +63%. It counts on a spare tank after steps 2 and 5.",
   ]
   expect tab.texts(css(".output")) == ["+63%", "+39%", "+30%", "+18%", "+8%", "no change"]
   expect tab.texts(css(".output.better")) == ["+63%", "+39%", "+30%", "+18%", "+8%"]
@@ -191,4 +193,15 @@ test "an hourglass begins with the batch in its unit, each time that it's switch
   tab.click("Can wait after step 1")
   tab.click("Can wait after step 1")
   expect tab.value("Where it waits after step 1") == "unit" and tanks_shown(tab) == []
+}
+
+test "a proposal names only the tanks that it uses" {
+  tab = open_tab("/")
+  wait_in_unit(tab, [2])
+  tab.click("Can wait after step 10")
+  tab.type("Where it waits after step 10", "In a spare tank")
+  expect tanks_shown(tab) == [5, 10]
+  expect tab.texts(css("#pause-verdict")) == [
+    "Yes. Pausing 1 step after step 5 cuts the average gap from 3.25 to 3. Output: +8%. It counts on a spare tank after step 5. You've also permitted more than 3 steps in all, which wasn't tested.",
+  ]
 }

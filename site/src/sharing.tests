@@ -1,6 +1,6 @@
-import test_tabs { css, open_tab }
+import test_tabs { BrowserTab, css, open_tab }
 import ./examples { Example }
-import ./steps { row_of }
+import ./steps { row_of, tanks_shown, wait_in_unit }
 
 with test_tabs
 
@@ -38,4 +38,34 @@ test "a link that's cut short, or that pauses without permission, opens nothing"
     expect tab.is_visible("That link is damaged, so nothing was opened.")
     expect row_of(tab, 0) == "##........."
   }
+}
+
+test "where the batch waits outlasts a reload, and travels in a link" {
+  tab = open_tab("/")
+  wait_in_unit(tab, [5])
+  tab.click("Copy link")
+  friend = open_tab("/#{(tab.copied() else "").cut('#').1 else ""}", browser: "friend")
+  expect_one_tank(tab)
+  expect_one_tank(friend)
+  tab.reload()
+  expect_one_tank(tab)
+}
+
+fn expect_one_tank(tab: BrowserTab) {
+  expect tanks_shown(tab) == [2]
+  expect tab.is_visible(
+    "A permitted pause would raise the best to 20.6 a day. It counts on a spare tank after step 2."
+  )
+  expect tab.texts(css("#pause-verdict")) == [
+    "Yes. Pausing 1 step after step 2 cuts the average gap from 3.25 to 2.33. Output: +39%. It counts on a spare tank after step 2.",
+  ]
+}
+
+test "a link with no tanks isn't taken for one from before there was a choice" {
+  tab = open_tab("/")
+  wait_in_unit(tab, [2, 5])
+  tab.click("Copy link")
+  friend = open_tab("/#{(tab.copied() else "").cut('#').1 else ""}", browser: "friend")
+  expect tanks_shown(friend) == []
+  expect friend.is_visible("A permitted pause would raise the best to 16.0 a day.")
 }

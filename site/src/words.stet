@@ -1,6 +1,6 @@
 // How the page words its numbers and lists.
 import ./rules/columns { Column }
-import ./rules/recipe { Pauses, pause_after }
+import ./rules/recipe { Pauses, Step, pause_after }
 import ./rules/schedule { Rhythm, average_gap }
 
 pub fn steps(count: Int) -> Text { count.with_noun("step", "steps") }
@@ -45,6 +45,13 @@ pub fn pauses(planned: Pauses) -> Text {
   }
 
   listed(parts)
+}
+
+// Follows a sentence about a pause with the spare tanks that it counts on, if there are any.
+pub fn with_tanks(sentence: Str, tanks: [Step]) -> Text {
+  if tanks.is_empty() { return sentence }
+  noun = if tanks.size == 1 { "step" } else { "steps" }
+  "{sentence} It counts on a spare tank after {noun} {listed(tanks.map(step => "{step + 1}"))}."
 }
 
 pub fn column_name(column: Column) -> Text {

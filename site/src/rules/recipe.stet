@@ -145,6 +145,13 @@ pub fn Recipe.holder(self, after: Step) -> Holder {
   if @tanks.has(after) { :tank } else { :unit }
 }
 
+// The steps after which these pauses count on a spare tank, in order.
+pub fn Recipe.tanks_for(self, pauses: Pauses) -> List<Step> {
+  claim every step: Step { result.has(step) == (pauses.has(step) and has_tank(self, step)) }
+
+  List.filled_by(max_steps, step => Step(step)).filter(step => pauses.has(step) and @tanks.has(step))
+}
+
 pub fn Recipe.is_painted(self, cell: Cell) -> Bool {
   @units.get(cell.unit) is some(unit) and unit.steps.has(cell.step)
 }
