@@ -31,6 +31,15 @@ task save_typing {
   }
 }
 
+fn rename(unit: Size, typed: Str) {
+  name = Name.of(typed.trim()) else return
+  var is_accepted = true
+  plant.change(it => is_accepted = it.rename_unit(unit, name))
+  if not is_accepted {
+    toasts.show("The name “{name}” is taken. All of a unit's visits go in one row.", kind: :error)
+  }
+}
+
 // The field holds text, since one that holds a number only ever says "This isn't valid."
 fn set_minutes(typed: Str) {
   minutes = read_minutes(typed) else {
@@ -75,9 +84,7 @@ view UnitRow(index: Size, unit: Unit) {
       aria-label="Name of unit {index + 1}"
       maxlength={max_name_size}
       value={unit.name}
-      on.change={
-        if Name.of(value.trim()) is some(name) { plant.change(it => it.rename_unit(index, name)) }
-      }
+      on.change={rename(index, value)}
     />
     <div class="cells">
       for at, column in study.laid_out key at {

@@ -1,5 +1,5 @@
 import test_tabs { css, open_blank_tab, open_tab }
-import ./steps { row_of }
+import ./steps { open_example, row_of }
 
 with test_tabs
 
@@ -107,4 +107,24 @@ test "a step can take 1 minute, or 1,440" {
     tab.press("enter")
     expect tab.texts(css("#best-daily")) == [daily] and not tab.is_visible(minutes_message)
   }
+}
+
+test "a row can't take another's name, but can respell its own" {
+  tab = open_tab("/")
+  tab.type("Name of unit 3", " glycol PUMP ")
+  tab.press(each("enter", "tab"))
+  expect tab.is_visible("The name “glycol PUMP” is taken. All of a unit's visits go in one row.")
+  expect tab.value("Name of unit 3") == "Transfer pump"
+  expect tab.is_disabled("Undo") and tab.stored(:local, "recipe") is none
+  tab.type("Name of unit 2", "Glycol Pump")
+  tab.press("enter")
+  expect tab.is_visible("Glycol Pump, step 1") and not tab.screen().contains("“Glycol Pump”")
+}
+
+test "a new unit doesn't get a name that's taken in other capitals" {
+  tab = open_tab("/")
+  open_example(tab, "Blank grid")
+  tab.type("Name of unit 1", "unit 4")
+  tab.click("Add a unit")
+  expect tab.value("Name of unit 4") == "Unit 5"
 }

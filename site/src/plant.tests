@@ -116,6 +116,16 @@ test "a tab that hasn't yet heard of another's work still asks before replacing 
   expect saved(tab) == theirs and tab.is_visible("Open it")
 }
 
+test "a tab that hasn't yet heard of another's name can't give it to a second row" {
+  tab = open_tab("/")
+  var theirs = Example.polyester.recipe()
+  expect theirs.rename_unit(0, "Kiln")
+  tab.type("Name of unit 2", "Kiln")
+  tab.store(:local, "recipe", json.encode(theirs), is_heard: false)
+  tab.press("enter")
+  expect saved(tab) == theirs and tab.value("Name of unit 2") == "Glycol pump"
+}
+
 test "the page says when a saved batch can't be read, and keeps its text" {
   notice = "Your saved batch couldn't be read, so this is an example."
   damaged = `{"units":[{"name":"Pump"}],"waits":[0],"pauses":[0]}`

@@ -1,5 +1,6 @@
 // What the engineer has painted: the equipment, where the material can wait, and the pauses in use.
 import json { Json }
+import ./names { is_same_name, is_taken }
 import ./pattern { max_span }
 
 pub const max_units = 8
@@ -147,9 +148,13 @@ pub fn Recipe.holder(self, after: Step) -> Holder {
 
 // The steps after which these pauses count on a spare tank, in order.
 pub fn Recipe.tanks_for(self, pauses: Pauses) -> List<Step> {
-  claim every step: Step { result.has(step) == (pauses.has(step) and has_tank(self, step)) }
+  claim every step: Step {
+    result.has(step) == (pauses.has(step) and has_tank(self, step))
+  }
 
-  List.filled_by(max_steps, step => Step(step)).filter(step => pauses.has(step) and @tanks.has(step))
+  List
+    .filled_by(max_steps, step => Step(step))
+    .filter(step => pauses.has(step) and @tanks.has(step))
 }
 
 pub fn Recipe.is_painted(self, cell: Cell) -> Bool {
@@ -196,7 +201,7 @@ pub fn Recipe.add_unit(edit self) {
 
   if @units.size == max_units { return }
   var number = @units.size + 1
-  while @units.any(unit => unit.name == "Unit {number}") { number += 1 }
+  while is_taken(@units, "Unit {number}") { number += 1 }
   @units.push(Unit { name: "Unit {number}" })
 }
 
@@ -211,14 +216,21 @@ pub fn Recipe.remove_unit(edit self, unit: Size) {
   if @units.size > 1 and unit < @units.size { @units.remove(unit) }
 }
 
-pub fn Recipe.rename_unit(edit self, unit: Size, name: Name) {
+// Returns false if another row has the name. A row may respell its own.
+pub fn Recipe.rename_unit(edit self, unit: Size, name: Name) -> Bool {
+  claim result == every at, other in old @units { at == unit or not is_same_name(other.name, name) }
   claim @waits == old @waits and @pauses == old @pauses and @tanks == old @tanks
   claim @units.map(it => it.steps) == (old @units).map(it => it.steps)
   claim every at, renamed in @units {
-    renamed.name == if at == unit { name } else { (old @units)[at].name }
+    renamed.name == if result and at == unit { name } else { (old @units)[at].name }
+  }
+
+  for at, other in @units {
+    if at != unit and is_same_name(other.name, name) { return false }
   }
 
   if unit < @units.size { @units[unit].name = name }
+  true
 }
 
 pub fn Recipe.add_step(edit self) {
