@@ -69,3 +69,19 @@ test "a link with no tanks isn't taken for one from before there was a choice" {
   expect tanks_shown(friend) == []
   expect friend.is_visible("A permitted pause would raise the best to 16.0 a day.")
 }
+
+test "an older batch or link opens with its rows told apart, its tanks and its answers" {
+  older = `{"units":[{"name":"Pump","steps":[0]},{"name":"Reactor","steps":[1]},{"name":"Pump","steps":[2]}],"waits":[1,0],"pauses":[],"step_minutes":30}`
+  tab = open_tab("/")
+  if each(false, true) {
+    tab.visit("/#batch={codec.base64_url(older)}")
+  } else {
+    tab.store(:local, "recipe", older)
+  }
+
+  tab.reload()
+  expect [1, 2, 3].map(row => tab.value("Name of unit {row}")) == ["Pump", "Reactor", "Pump 2"]
+  expect tanks_shown(tab) == [1] and tab.count(css(".gap.forbidden")) == 0
+  tab.click("Use 1 step after step 1")
+  expect tab.count(css(".held")) == 0 and tab.texts(css("#best-daily")) == ["48.0"]
+}

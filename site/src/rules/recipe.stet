@@ -1,7 +1,8 @@
 // What the engineer has painted: the equipment, where the material can wait, and the pauses in use.
 import json { Json }
-import ./names { is_same_name, is_taken }
+import ./names { is_same_name, is_taken, told_apart }
 import ./pattern { max_span }
+import ./saved { Saved }
 
 pub const max_units = 8
 pub const min_steps = 2
@@ -38,40 +39,49 @@ pub type Recipe {
   pub readonly step_minutes: Minutes = 30,
 } where 1 <= units.size <= max_units and min_steps <= waits.size + 1 <= max_steps
   claim are_permitted(@pauses, @waits)
+  // No two rows have the same name.
+  claim every one, unit in @units {
+    every other, rival in @units { one == other or not is_same_name(unit.name, rival.name) }
+  }
   // So an hourglass that's switched on has no tank left over from an earlier time.
-  claim @tanks.all(step => step < @waits.size and @waits[step] > 0)
+  claim every step in @tanks { step < @waits.size and @waits[step] > 0 }
   // The harm: some other edit leaves the page counting on a tank that nobody said was there.
   claim every method except [set_holder] {
     every step in @tanks { (old @tanks).has(step) }
   }
 
-pub Recipe is Json {
-  // A link needs the version too, to tell one that has no tanks from one that couldn't say.
-  is_saved = true
-  version = 2
-  fn upgrade(take old: RecipeV1) -> Recipe { upgraded(old) }
+// A link needs the version too, to tell one that has no tanks from one that couldn't say.
+pub Recipe is Json { is_saved = true }
+
+// Rows that share a name are numbered as they're read. Text that breaks any other rule is refused.
+pub Recipe is StandIn {
+  fn stand_in(self) -> Saved {
+    Saved {
+      units: @units,
+      waits: @waits,
+      tanks: @tanks,
+      pauses: @pauses,
+      step_minutes: @step_minutes,
+    }
+  }
+
+  fn from_stand_in(take saved: Saved) -> Recipe? { opened(saved) }
 }
 
-// A recipe as it was saved and shared while every pause was taken to have a spare tank.
-data RecipeV1 {
-  units: List<Unit>,
-  waits: List<Wait>,
-  pauses: Pauses = [],
-  step_minutes: Minutes = 30,
-}
-  where 1 <= units.size <= max_units
-    and min_steps <= waits.size + 1 <= max_steps
-    and are_permitted(pauses, waits)
+fn opened(saved: Saved) -> Recipe? {
+  claim if result is some(recipe) {
+    recipe.units.map(it => it.steps) == saved.units.map(it => it.steps)
+      and recipe.waits == saved.waits
+      and recipe.tanks == saved.tanks
+      and recipe.pauses == saved.pauses
+      and recipe.step_minutes == saved.step_minutes
+  }
 
-pub RecipeV1 is Json
-
-fn upgraded(saved: RecipeV1) -> Recipe {
-  claim result.units == saved.units and result.waits == saved.waits
-  claim result.pauses == saved.pauses and result.step_minutes == saved.step_minutes
-  claim every step, wait in saved.waits { has_tank(result, step) == (wait > 0) }
-
-  RecipeV1 { units, waits, pauses, step_minutes } = saved
-  with_spare_tanks(Recipe { units, waits, pauses, step_minutes })
+  Saved { units, waits, tanks, pauses, step_minutes } = saved
+  if not (1 <= units.size <= max_units and min_steps <= waits.size + 1 <= max_steps) { return none }
+  if not are_permitted(pauses, waits) { return none }
+  if not tanks.all(step => step < waits.size and waits[step] > 0) { return none }
+  Recipe { units: told_apart(units), waits, tanks, pauses, step_minutes }
 }
 
 // Puts a spare tank at each place where the material can wait.
@@ -117,10 +127,11 @@ pub proof fn never_stands_too_long(recipe: Recipe) {
   claim keeps_limits(recipe.pauses, recipe.waits)
 }
 
+// It has no spare tanks, and any rows that share a name are numbered.
 pub fn Recipe.new(units: [Unit], waits: [Wait], step_minutes: Minutes = 30) -> Recipe {
   claim result.tanks.is_empty()
 
-  Recipe { units, waits, step_minutes }
+  Recipe { units: told_apart(units), waits, step_minutes }
 }
 
 pub fn Recipe.step_count(self) -> Int { @waits.size + 1 }

@@ -74,6 +74,19 @@ test "saved text that has a tank where the material can't wait isn't read" {
   expect json.try_decode<Recipe>(marked.replace("[1]", each("[0]", "[2]"))) is none
 }
 
+test "saved text of either version is read with its rows told apart" {
+  version = each("", `"stet_version":2,`)
+  saved = `{` + version + `"units":[{"name":"Pump"},{"name":"pump"}],"waits":[0]}`
+  expect json.decode<Recipe>(saved).units.map(unit => unit.name) == ["Pump", "pump 2"]
+}
+
+test "saved text is read just when its grid is within the limits" {
+  (units, steps) = (each(0, 1, 8, 9), each(1, 2, 12, 13, 20))
+  rows = List.filled(units, `{"name":"Pump"}`).join(",")
+  saved = "\{\"units\":[{rows}],\"waits\":{json.encode(List.filled(steps - 1, 1))}}"
+  expect (json.try_decode<Recipe>(saved) is not none) == (1 <= units <= 8 and 2 <= steps <= 12)
+}
+
 test are_permitted {
   [], [0]           => true
   [0, 0], [2, 0]    => true
