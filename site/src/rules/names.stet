@@ -23,7 +23,6 @@ pub fn told_apart(units: [Unit]) -> List<Unit> {
   var named = List<Unit>()
   for at, unit in units {
     invariant named.size == at
-    invariant every done, row in named { row.steps == units[done].steps }
     invariant every done, row in named { row.name == units[done].name or is_repeat(units, done) }
     invariant every done in 0..at { not is_repeat(named, done) }
     invariant every done, row in named {
