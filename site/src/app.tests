@@ -14,6 +14,20 @@ test "the largest graph is searched, with every pause of up to 3 steps tested" {
   expect tab.has_text(css("#pause-verdict"), "None of the pauses that were tested beats")
 }
 
+test "the largest grid is searched with no tanks, and with one long name in every row" {
+  row = `{"name":"Second polycondenser, A1","steps":[0,11]}`
+  rows = List.filled(8, row).join(",")
+  tab = open_tab("/")
+  tab.store(
+    :local,
+    "recipe",
+    `{"stet_version":2,"units":[` + rows + `],"waits":[3,3,3,3,3,3,3,3,3,3,3],"pauses":[0,0,0]}`,
+  )
+  expect tab.value("Name of unit 8") == "Second polycondenser, 8"
+  expect tab.count(css(".held")) == 8 * 3
+  expect tab.texts(css(".gap.forbidden")) == ["1", "2", "3", "11", "12", "13", "14"]
+}
+
 test "the page fits a phone, with the widest grid too" {
   tab = open_tab("/")
   tab.resize(360, 740)

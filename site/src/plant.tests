@@ -2,7 +2,7 @@
 import codec
 import json
 import test_tabs { BrowserTab, css, open_tab }
-import ./steps { open_example }
+import ./steps { open_example, wait_in_unit }
 
 with test_tabs
 
@@ -58,6 +58,26 @@ test "an example that hasn't been changed is replaced without a question" {
     ask_for(tab, example, way)
     expect saved(tab) == example.recipe()
   }
+}
+
+test "taking a tank away counts as work, until it's put back" {
+  tab = open_tab("/")
+  wait_in_unit(tab, [2])
+  open_example(tab, "Blank grid")
+  tab.click("Cancel")
+  tab.type("Where it waits after step 2", "In a spare tank")
+  open_example(tab, "Blank grid")
+  expect saved(tab) == Example.blank.recipe()
+}
+
+test "a tank can't be given to an hourglass that another tab has switched off" {
+  tab = open_tab("/")
+  wait_in_unit(tab, [2])
+  var theirs = Example.polyester.recipe()
+  theirs.set_wait(1, 0)
+  tab.store(:local, "recipe", json.encode(theirs), is_heard: false)
+  tab.type("Where it waits after step 2", "In a spare tank")
+  expect saved(tab) == theirs
 }
 
 const entries: List<(Text, Text)> = [
