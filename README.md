@@ -26,13 +26,13 @@ An hourglass that you switch on begins as "In its unit". The examples, and batch
 
 **An example's or a link's hourglasses count as your permission.** They're in plain view, and can be switched off.
 
-**All of a unit's visits go in one row.** Names are the same if they differ only in capitals, in spaces at their ends, or in whether an accent was typed as a character of its own. Renaming a row to another's name is refused, and "Add a unit" never gives one that's taken. An older batch or link with such rows opens with the same answers. The first row keeps the name, and each later one gets a space and the lowest number from 2 that gives a name no other row has. Its name is cut short if that wouldn't fit in 24 characters.
+**All of a unit's visits go in one row.** Names are the same if they differ only in capitals, in spaces at their ends, or in whether an accent was typed as a character of its own. Renaming a row to another's name is refused, and "Add a unit" never gives one that's taken. A saved batch or a link with such rows opens with the same answers. The first row keeps the name, and each later one gets a space and the lowest number from 2 that gives a name no other row has. Its name is cut short if that wouldn't fit in 24 characters.
 
 **A held cell alone may forbid a gap,** since the unit really is taken. Two painted cells are named first whenever there's such a pair.
 
 **A batch pauses for up to 3 steps in all.** If your waits add up to more, the page says that the longer pauses weren't tested.
 
-**A step takes a whole number of minutes from 1 to 1,440.** Anything else is refused with a message that says so.
+**A step takes a whole number of minutes from 1 to 1,440.** Anything else, even a blank, is refused with a message that says so.
 
 ## Using it
 
@@ -59,13 +59,17 @@ The claims are in site/src/rules, which has no vars or views. They run from the 
 
 **No unit serves two batches in the same step, including where the rhythm repeats.** It's proved that:
 
-- A batch takes a unit just when it's doing a step that's painted there, or pausing between two that are. Each step comes later by just the pauses before it.
-- A rhythm is accepted just when it has no clash, and no two batches of an accepted one ever share a unit, however long it runs. A refusal names two batches that really would collide.
+- A batch takes a unit just when it's doing a step that's painted there, or pausing after one, either with no spare tank or before another that's painted there. Each step comes later by just the pauses before it.
+- A rhythm is accepted just when it has no clash, and no two batches of an accepted one ever share a unit, however long it runs. That includes a unit that one of them is waiting in. A refusal names two batches that really would collide.
 - The overlay is given every cell of every batch up to its last step, and no others. The wheel is given every cell of its rounds, and no two of them fall in one place.
 
 **Every forbidden gap points to two painted cells that would collide.** It's proved that a gap is listed just when there's such a pair, and that the pairs given for it are all of those that are in one row and that far apart. A cell that's held through a pause counts as painted, but it's proved that the pair which the page names has such a cell only if every pair does.
 
 **Pauses are proposed only where you say that the material can wait.** It's proved that with any pause that's listed, proposed or in use, the material never stands between two steps for longer than you've permitted there. It's also proved that no edit of the grid permits a wait, except the one that sets it. An example or a link brings its own. A saved batch or a link is checked as it's read, and isn't opened if it breaks this.
+
+**A spare tank is counted on only where one is marked.** It's proved that the cells of every pause that's listed, proposed or in use go by the marks, as above. Only the choice itself adds a mark, it changes nothing else, and an hourglass that's switched on has none. An older batch gets one at just the hourglasses that are on. The list of tanks that a proposal counts on is proved to be just the marked places where it pauses, and its wording is tested.
+
+**No two rows have the same name.** That's proved of every batch, however it was made, edited or read. It's also proved that a new name is refused just when another row has it, and that reading a batch keeps its paint, and the name of each row that's the first to have it. Which names count as the same, and which number a later row gets, are only tested.
 
 **No safe repeating rhythm has a shorter average gap than the best one.** The search isn't proved. Its answer is checked on every call, and it's proved that one that passes is safe and can't be beaten. The page would stop with an error sooner than show one that didn't pass. A test runs the search on all 16,384 sets of forbidden gaps that can arise, and every one passes. That the rhythm has the fewest batches among equals is only tested, on every set of gaps up to 8.
 
@@ -78,13 +82,13 @@ The claims are in site/src/rules, which has no vars or views. They run from the 
 
 **The graph's arrows never lead to a clash.** It's proved that after any walk from an empty plant, a state blocks just the gaps that would collide with an earlier batch. No blocked gap has a move, and every other gap has one, up to the one that's marked "+". That gap and all longer ones are safe after any walk, and lead back to the first state. It's only tested that a rhythm's route is followed correctly.
 
-The rest is only tested: reading typed gaps, the plainer rhythms, the figures, saving, Undo and links, passing the right values to the rules, and all that's on the screen. A plainer rhythm is also checked for clashes each time it's overlaid. Rhythms, pauses and the graph are compared with a plain model that books every cell, and so are the page's grid, gaps and overlay, on a batch of each width. The search is compared with Karp's formula, on every set of gaps up to 7.
+The rest is only tested: reading typed gaps and minutes, the plainer rhythms, the figures, saving, Undo and links, passing the right values to the rules, and all that's on the screen. A plainer rhythm is also checked for clashes each time it's overlaid. Rhythms, pauses and the graph are compared with a plain model that books every cell, and so are the page's grid, gaps and overlay, on a batch of each width, with and without a tank. The search is compared with Karp's formula, on every set of gaps up to 7.
 
-The proofs mean what these definitions say, so read them to judge the claims: `time_of`, `keeps_limits` and `has_paint` in recipe.stet, `occupies` and `is_at_paint` in columns.stet, `needs` and `collides` in pattern.stet, and `start`, `is_safe` and `beats` in schedule.stet. None of them runs, so a slip in the code can't change them. They use the limits on a grid's size, and take it that memory doesn't run out.
+The proofs mean what these definitions say, so read them to judge the claims: `time_of`, `keeps_limits`, `has_paint` and `has_tank` in recipe.stet, `occupies` and `is_at_paint` in columns.stet, `needs` and `collides` in pattern.stet, and `start`, `is_safe` and `beats` in schedule.stet. None of them runs, so a slip in the code can't change them. The claims about names are the exception, since they share `is_same_name` in names.stet with the code. They all use the limits on a grid's size, and take it that memory doesn't run out.
 
 ## The code
 
-In site/src, plant.stet holds the batch and its history, study.stet what follows from it, and playback.stet the playhead. app.stet puts the views together, and each view's styles and tests are beside it.
+In site/src, plant.stet holds the batch and its history, study.stet what follows from it, and playback.stet the playhead. app.stet puts the views together, and each view's styles and tests are beside it. rules/saved.stet has a batch as it's saved and shared, and reads the version before. A page from before the choice of tanks refuses the newer version, and so can't drop the choice unnoticed.
 
 It uses Stet's look, data_table, zoomable, undo, icons, menus, tabs, dialog, toasts, tooltips and shortcuts. Two parts that might have fitted were left:
 
