@@ -13,16 +13,32 @@ It's written in Stet, whose pages are experimental, and it has only been tried i
 
 These always hold:
 
-- No unit serves two batches in the same step, counting a batch that's waiting in it.
+- No unit serves two batches in the same step, counting a batch that's waiting in it, and including where the rhythm repeats.
+- A batch never changes unit in the middle of a visit, even while it's paused.
+- No safe repeating rhythm beats the best one, and each figure under "Would another unit help?" is what its "Add" then gives.
 - The page counts on a spare tank only where the batch is marked as having one.
 - No two rows have the same name.
+
+**A row has 1, 2 or 3 identical units.** New rows, the examples, and batches and links from before there was a choice have 1. The number is saved, travels in links, is one step of Undo, and leaves the pauses in use.
+
+**A rhythm is safe when no row is ever needed by more batches than it has units,** counting held cells. Batches start at least a step apart.
+
+**Only a row with one unit forbids a gap.** A row with more can still block a start, because of several earlier batches together. The page names each such row that has more taken cells than units. If "My own" overfills one, the refusal gives the first step at which that happens, and every batch that needs the row then, even if the rhythm also has a forbidden gap. The gap marked "+" is safe whatever came before, and leads back to the graph's first state. With several units, a shorter gap may always be safe too.
+
+**A batch keeps one unit for a whole visit,** which is an unbroken run of painted or held cells in a row. A row's units are lettered A, B and C. From an empty plant, visits are served in order of their first step, the earlier batch first on a tie, and each takes the first letter that's free. The overlay has a lane for each unit. The wheel has a ring for each, and shows a plant that's already running, for as many rounds as it takes the letters to repeat.
+
+**"Busy" is averaged over a row's units.** A full bar is set by the row with the most taken cells for each unit, or by one start in every step if that yields less.
+
+**Another unit is tested in each painted row that has fewer than 3,** with all else as it is, including the pauses in use. The greatest gain comes first, and ties go in the grid's order. The first row is proposed if it gains anything. Otherwise the page names any rows that are never idle in the best rhythm.
+
+**Slow tests of pauses or units arrive later.** Meanwhile the page says that it's working, and shows none of their figures.
 
 **You say where a paused batch waits,** at each place where it can.
 
 - *In its unit:* every unit that's painted in the step before the pause stays taken until the pause ends. If that step has no paint, nothing is taken.
 - *In a spare tank:* only a unit that's painted on both sides stays taken. The tank isn't on the grid, and never fills.
 
-An hourglass that you switch on begins as "In its unit". The examples, and batches and links from before there was a choice, have a spare tank at each hourglass that's on. The choice is saved, travels in links, is one step of Undo, and leaves the pauses in use. The row of hourglasses marks each tank, and a proposal says which tanks it counts on.
+An hourglass that you switch on begins as "In its unit". The examples, and batches and links from before there was a choice, have a spare tank at each hourglass that's on. The choice is saved, travels in links, is one step of Undo, and leaves the pauses in use. The row of hourglasses marks each tank, and a proposal says which tanks it counts on, as does the note on the pauses in use.
 
 **An example's or a link's hourglasses count as your permission.** They're in plain view, and can be switched off.
 
