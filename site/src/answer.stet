@@ -59,8 +59,9 @@ view Comparison(busiest: Size) {
 // Says when the figures above depend on a pause, or when one would improve them.
 view PauseNote() {
   if not plant.recipe.pauses.is_empty() {
+    note = "These figures include a pause of {words.pauses(plant.recipe.pauses)}."
     <p class="pause-note">
-      <span>"These figures include a pause of {words.pauses(plant.recipe.pauses)}."</span>
+      <span>{words.with_tanks(note, plant.recipe.tanks_for(plant.recipe.pauses))}</span>
       <button class="small" on.click={plant.use_pauses([])}>"Stop pausing"</button>
     </p>
   } else if study.trials.proposal is some(proposal) {

@@ -44,7 +44,9 @@ test "taking back a permission takes away its pause, and nothing more is propose
   tab = open_tab("/")
   tab.click("Try it")
   tab.click("Can wait after step 5")
-  expect tab.is_visible("These figures include a pause of 1 step after step 2.")
+  expect tab.is_visible(
+    "These figures include a pause of 1 step after step 2. It counts on a spare tank after step 2."
+  )
   expect not tab.has_text(css(".pauses"), "after step 5")
   tab.click("Can wait after step 2")
   expect tab.count(css(".paused")) == 0 and not tab.is_visible("Try it")
@@ -204,4 +206,15 @@ test "a proposal names only the tanks that it uses" {
   expect tab.texts(css("#pause-verdict")) == [
     "Yes. Pausing 1 step after step 5 cuts the average gap from 3.25 to 3. Output: +8%. It counts on a spare tank after step 5. You've also permitted more than 3 steps in all, which wasn't tested.",
   ]
+}
+
+test "the note on the pauses in use names just the tanks that they count on" {
+  note = "These figures include a pause of 1 step after step 2 and 1 step after step 5."
+  tab = open_tab("/")
+  tab.click("Try it")
+  expect tab.is_visible("{note} It counts on a spare tank after steps 2 and 5.")
+  wait_in_unit(tab, [2])
+  expect tab.is_visible("{note} It counts on a spare tank after step 5.")
+  wait_in_unit(tab, [5])
+  expect tab.is_visible(note)
 }
