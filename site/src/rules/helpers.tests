@@ -1,4 +1,4 @@
-import ./pattern { Pattern, Row, max_span }
+import ./pattern { Count, Pattern, Row, max_span }
 import ./recipe { Recipe, Step, Unit, Wait, with_spare_tanks }
 import ./schedule { Rhythm }
 
@@ -34,10 +34,11 @@ pub fn forbidding(set: Int) -> Pattern {
 
 // Makes a recipe from rows such as "#..#", whose units are "Unit 1", "Unit 2" and so on. It has a
 // spare tank wherever it can wait, except after the steps in `in_unit`.
-pub fn recipe_of(rows: [Str], waits: [Wait], in_unit: [Step] = []) -> Recipe {
+pub fn recipe_of(rows: [Str], waits: [Wait], in_unit: [Step] = [], counts: [Count] = []) -> Recipe {
   units = List.filled_by(rows.size, at => Unit {
     name: "Unit {at + 1}",
     steps: List.filled_by(rows[at].size, step => Step(step)).filter(step => rows[at][step] == '#'),
+    count: counts.get(at) else 1,
   })
 
   var recipe = with_spare_tanks(Recipe(units, waits))

@@ -4,6 +4,11 @@
 // states that have to be searched.
 pub const max_span = 15
 
+pub const max_count = 3
+
+// How many identical units a row has.
+pub type Count = Int where 1 <= it <= max_count
+
 // There's a row for each unit of equipment, and in it a cell for each step. Both count from 0.
 pub data Pattern { rows: List<Row> }
 pub type Row = List<Bool> where it.size <= max_span

@@ -1,7 +1,7 @@
 // What the engineer has painted: the equipment, where the material can wait, and the pauses in use.
 import json { Json }
 import ./names { is_same_name, is_taken, told_apart }
-import ./pattern { max_span }
+import ./pattern { Count, max_span }
 import ./saved { Saved }
 
 pub const max_units = 8
@@ -17,8 +17,9 @@ pub type Wait = Int where 0 <= it <= max_pause
 pub type Minutes = Int where 1 <= it <= 1440, "A step takes from 1 to 1,440 minutes."
 pub type Name = Text where not it.is_blank() and it.char_count() <= max_name_size
 
-// A unit of equipment, and the steps in which a batch needs it.
-pub data Unit is Json { name: Name, steps: List<Step> = [] }
+// A row of the grid: a unit of equipment, the steps in which a batch needs it, and how many of it
+// the plant has.
+pub data Unit is Json { name: Name, steps: List<Step> = [], count: Count = 1 }
 
 // Each item is one step of waiting, and names the step that it comes after.
 pub type Pauses = List<Step> where it.size <= max_pause
@@ -71,6 +72,7 @@ pub Recipe is StandIn {
 fn opened(saved: Saved) -> Recipe? {
   claim if result is some(recipe) {
     recipe.units.map(it => it.steps) == saved.units.map(it => it.steps)
+      and recipe.units.map(it => it.count) == saved.units.map(it => it.count)
       and recipe.waits == saved.waits
       and recipe.tanks == saved.tanks
       and recipe.pauses == saved.pauses
@@ -175,7 +177,7 @@ pub fn Recipe.is_painted(self, cell: Cell) -> Bool {
 // Paints or clears the block of cells that has these two corners.
 pub fn Recipe.paint(edit self, from: Cell, to: Cell, is_painted: Bool) {
   claim @waits == old @waits and @pauses == old @pauses and @tanks == old @tanks
-  claim @units.size == old @units.size
+  claim @units.size == old @units.size and has_same_counts(@units, old @units)
   claim every unit in 0..@units.size {
     every step in 0..=@waits.size {
       is_inside = (from.unit <= unit <= to.unit or to.unit <= unit <= from.unit)
@@ -196,6 +198,10 @@ pub fn Recipe.paint(edit self, from: Cell, to: Cell, is_painted: Bool) {
   }
 }
 
+spec fn has_same_counts(units: [Unit], others: [Unit]) -> Bool {
+  units.size == others.size and every at, unit in units { unit.count == others[at].count }
+}
+
 fn is_between(value: Int, one: Int, other: Int) -> Bool {
   min(one, other) <= value <= max(one, other)
 }
@@ -203,6 +209,7 @@ fn is_between(value: Int, one: Int, other: Int) -> Bool {
 pub fn Recipe.add_unit(edit self) {
   claim @units.size == min(old @units.size + 1, max_units)
   claim @units[..old @units.size] == old @units
+  claim every added in @units[old @units.size..] { added.count == 1 }
   claim @waits == old @waits and @pauses == old @pauses and @tanks == old @tanks
   claim every unit in 0..max_units {
     every step in 0..max_steps {
@@ -232,6 +239,7 @@ pub fn Recipe.rename_unit(edit self, unit: Size, name: Name) -> Bool {
   claim result == every at, other in old @units { at == unit or not is_same_name(other.name, name) }
   claim @waits == old @waits and @pauses == old @pauses and @tanks == old @tanks
   claim @units.map(it => it.steps) == (old @units).map(it => it.steps)
+  claim has_same_counts(@units, old @units)
   claim every at, renamed in @units {
     renamed.name == if result and at == unit { name } else { (old @units)[at].name }
   }
@@ -244,10 +252,19 @@ pub fn Recipe.rename_unit(edit self, unit: Size, name: Name) -> Bool {
   true
 }
 
+pub fn Recipe.set_count(edit self, unit: Size, count: Count) {
+  claim identical(self, Recipe { ..old self, units: @units }) and @units.size == old @units.size
+  claim every at, row in old @units {
+    @units[at] == if at == unit { Unit { ..row, count } } else { row }
+  }
+
+  if unit < @units.size { @units[unit].count = count }
+}
+
 pub fn Recipe.add_step(edit self) {
   // The material can't wait before the new step until the engineer says so.
   claim @waits == if old @waits.size + 1 < max_steps { old @waits + [0] } else { old @waits }
-  claim @pauses == old @pauses and @tanks == old @tanks
+  claim @pauses == old @pauses and @tanks == old @tanks and has_same_counts(@units, old @units)
   claim every unit in 0..max_units {
     every step in 0..max_steps {
       has_paint(self, unit, step) == has_paint(old self, unit, step)
@@ -263,6 +280,7 @@ pub fn Recipe.add_step(edit self) {
 
 pub fn Recipe.remove_step(edit self) {
   claim @waits == (old @waits)[..max(old @waits.size - 1, min_steps - 1)]
+  claim has_same_counts(@units, old @units)
   claim every step in 0..@waits.size { has_tank(self, step) == has_tank(old self, step) }
   claim every unit in 0..max_units {
     every step in 0..=@waits.size {

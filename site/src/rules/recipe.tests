@@ -95,3 +95,26 @@ test are_permitted {
   [1, 0, 1], [2, 1] => false
   [2], [3, 3]       => false
 }
+
+test "a row keeps its number of units through other edits, and a new row has one" {
+  var recipe = recipe_of(["#.#", ".#.", "..#"], [1, 1])
+  recipe.use_pauses([1])
+  recipe.set_count(1, 3)
+  recipe.set_count(2, 2)
+  recipe.set_count(3, 2)
+  expect recipe.pauses == [1]
+  recipe.paint(Cell { unit: 0, step: 0 }, Cell { unit: 2, step: 2 }, false)
+  recipe.remove_unit(0)
+  recipe.add_unit()
+  expect recipe.units.map(unit => unit.count) == [3, 2, 1]
+  expect json.try_decode<Recipe>(json.encode(recipe)) == recipe
+}
+
+test "older text has one unit in each row, and newer text has from 1 to 3" {
+  older = `{` + each("", `"stet_version":2,`) + `"units":[{"name":"Pump"}],"waits":[0]}`
+  expect json.decode<Recipe>(older).units[0].count == 1
+  for count in 0..=4 {
+    newer = `{"stet_version":3,"units":[{"name":"Pump","count":` + "{count}" + `}],"waits":[0]}`
+    expect json.try_decode<Recipe>(newer).map(it => it.units[0].count) == Count.of(count)
+  }
+}

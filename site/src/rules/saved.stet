@@ -11,8 +11,27 @@ pub data Saved {
 }
 
 pub Saved is Json {
+  version = 3
+
+  fn upgrade(take old: SavedV2) -> Saved {
+    SavedV2 { units, waits, tanks, pauses, step_minutes } = take old
+    Saved { units, waits, tanks, pauses, step_minutes }
+  }
+}
+
+// This is from when every row had one unit. A page of that time would drop a row's count without a
+// word, so the newer text has a version that it refuses.
+data SavedV2 {
+  units: List<Unit>,
+  waits: List<Wait>,
+  tanks: Set<Step> = Set(),
+  pauses: Pauses = [],
+  step_minutes: Minutes = 30,
+}
+
+pub SavedV2 is Json {
   version = 2
-  fn upgrade(take old: SavedV1) -> Saved { upgraded(old) }
+  fn upgrade(take old: SavedV1) -> SavedV2 { upgraded(old) }
 }
 
 // This is from when every pause was taken to have a spare tank.
@@ -25,7 +44,7 @@ data SavedV1 {
 
 pub SavedV1 is Json
 
-fn upgraded(older: SavedV1) -> Saved {
+fn upgraded(older: SavedV1) -> SavedV2 {
   claim result.units == older.units and result.waits == older.waits
   claim result.pauses == older.pauses and result.step_minutes == older.step_minutes
   claim every step: Step {
@@ -38,5 +57,5 @@ fn upgraded(older: SavedV1) -> Saved {
     if waits[step] > 0 { tanks.add(step) }
   }
 
-  Saved { units, waits, tanks, pauses, step_minutes }
+  SavedV2 { units, waits, tanks, pauses, step_minutes }
 }
