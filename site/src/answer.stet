@@ -38,7 +38,7 @@ view Figures() {
 
 // A full bar is the busiest unit working without a break, which no rhythm can beat.
 view Comparison(busiest: Size) {
-  live load = F64(study.pattern.load(busiest))
+  live load = study.pattern.rows[busiest].load_per_unit()
 
   <h3>"Batches a day, by when each one starts"</h3>
   <ul class="bars">

@@ -85,7 +85,7 @@ test "every safe gap between drawn states is on an arrow, unless the note accoun
   var rng = random.new(1)
   for _ in 0..12 {
     pattern = forbidding((1 << rng.below(6)) | (1 << rng.below(8)) | (1 << (6 + rng.below(5))))
-    rows = pattern.rows.map(row => written(row).pad_end(12, '.'))
+    rows = pattern.rows.map(row => written(row.cells).pad_end(12, '.'))
     tab.store(
       :local,
       "recipe",

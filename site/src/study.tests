@@ -24,8 +24,8 @@ fn line(unit: Int) -> Text { ".sheet .line:nth-child({unit + 2})" }
 
 fn expect_grid(tab: BrowserTab, model: Pattern) {
   for unit, row in model.rows {
-    expect tab.count(css("{line(unit)} .cell")) == row.size
-    for time, is_used in row {
+    expect tab.count(css("{line(unit)} .cell")) == row.cells.size
+    for time, is_used in row.cells {
       cell = "{line(unit)} .cell:nth-child({time + 1})"
       expect tab.count(css("{cell}.held, {cell}[aria-pressed=true]")) == Int(is_used)
     }
@@ -36,14 +36,15 @@ fn expect_grid(tab: BrowserTab, model: Pattern) {
 fn expect_gaps(tab: BrowserTab, model: Pattern) {
   gaps = List
     .filled_by(14, at => at + 1)
-    .filter(gap => model.rows.any(row => not pairs(row, gap).is_empty()))
+    .filter(gap => model.rows.any(row => not pairs(row.cells, gap).is_empty()))
   expect tab.texts(css(".gap.forbidden")) == gaps.map(gap => "{gap}")
   for gap in gaps {
     tab.click("Gap {gap}, forbidden")
     for unit, row in model.rows {
-      expect tab.texts(css("{line(unit)} .clash-link")) == pairs(row, gap).map(_ => "{gap}")
-      for at, early in pairs(row, gap) {
-        link = tab.bounding_box(css("{line(unit)} .clash-link:nth-child({row.size + at + 1})"))
+      expect tab.texts(css("{line(unit)} .clash-link")) == pairs(row.cells, gap).map(_ => "{gap}")
+      for at, early in pairs(row.cells, gap) {
+        link =
+          tab.bounding_box(css("{line(unit)} .clash-link:nth-child({row.cells.size + at + 1})"))
         expect (link.x - middle_of(tab, unit, early)).abs() < 2.0
         expect (link.x + link.width - middle_of(tab, unit, early + gap)).abs() < 2.0
       }
@@ -61,7 +62,7 @@ fn expect_overlay(tab: BrowserTab, model: Pattern, rhythm: Rhythm) {
   for unit, row in model.rows {
     var cells = List<Text>(), start = 0
     for batch in 0..length {
-      for step, is_used in row {
+      for step, is_used in row.cells {
         if is_used and start + step < length { cells.push("{start + step + 1}:{batch + 1}") }
       }
 
@@ -74,7 +75,7 @@ fn expect_overlay(tab: BrowserTab, model: Pattern, rhythm: Rhythm) {
 
 fn expect_wheel(tab: BrowserTab, model: Pattern, rhythm: Rhythm) {
   batches = tab.count(css(".wheel .start"))
-  cells = model.rows.sum(row => row.count(is_used => is_used))
+  cells = model.rows.sum(row => row.cells.count(is_used => is_used))
   expect batches > 0 and batches % rhythm.size == 0
   expect tab.texts(css(".wheel .period")) == ["{batches / rhythm.size * rhythm.sum()}"]
   expect tab.count(css(".wheel .taken")) == batches * cells

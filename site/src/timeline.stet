@@ -107,10 +107,8 @@ view Chart() {
     </div>
     <div class="side busy">
       <span class="muted">"Busy"</span>
-      for unit in 0..plant.recipe.units.size {
-        <span>
-          "{(100.0 * F64(study.pattern.load(unit)) / average_gap(playback.rhythm)).to_fixed(0)}%"
-        </span>
+      for unit, row in study.pattern.rows key unit {
+        <span>"{(100.0 * row.load_per_unit() / average_gap(playback.rhythm)).to_fixed(0)}%"</span>
       }
     </div>
   </div>

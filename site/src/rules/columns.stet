@@ -1,5 +1,5 @@
 // Lays a recipe out in time, with its pauses between its steps.
-import ./pattern { Clash, Pattern, Row, collides, needs }
+import ./pattern { Cells, Clash, Pattern, Row, collides, needs }
 import ./recipe { Pauses, Recipe, Step, Unit, has_paint, has_tank, keeps_limits, time_of }
 import ./schedule { Schedule, never_shares, start }
 
@@ -69,6 +69,7 @@ pub fn pattern_of(recipe: Recipe, pauses: Pauses) -> Pattern {
   claim never panics
   claim terminates
   claim result.rows.size == recipe.units.size
+  claim every unit, row in result.rows { row.count == recipe.units[unit].count }
   claim every unit: Int {
     every time: Int {
       needs(result, unit, time) == occupies(recipe, pauses, unit, time)
@@ -78,14 +79,14 @@ pub fn pattern_of(recipe: Recipe, pauses: Pauses) -> Pattern {
   laid_out = columns(recipe, pauses)
   var rows = List<Row>()
   for at, unit in recipe.units {
-    row = Row(laid_out.map(column => is_busy(recipe, unit, column)))
+    cells = Cells(laid_out.map(column => is_busy(recipe, unit, column)))
     prove every time, column in laid_out {
       is_busy(recipe, unit, column) == occupies(recipe, pauses, at, time)
     } by {
       busy_when_occupied(recipe, pauses, at, column, time)
     }
 
-    rows.push(row)
+    rows.push(Row { cells, count: unit.count })
   }
 
   Pattern { rows }
@@ -99,6 +100,8 @@ proof fn busy_when_occupied(recipe: Recipe, pauses: Pauses, unit: Int, column: C
 
 // The pattern with the pauses that are in use.
 pub fn pattern_in_use(recipe: Recipe) -> Pattern {
+  claim result.rows.size == recipe.units.size
+  claim every unit, row in result.rows { row.count == recipe.units[unit].count }
   claim every unit: Int {
     every time: Int {
       needs(result, unit, time) == occupies(recipe, recipe.pauses, unit, time)

@@ -1,4 +1,5 @@
 import ./helpers { drawn, recipe_of, stretched, written }
+import ./pattern { Count }
 import ./recipe { max_pause, max_steps }
 
 test "without pauses, the pattern is what was painted" {
@@ -34,12 +35,14 @@ test "the widest grid is stretched as a plain model does it, by pauses in any or
   cells: [[Bool; max_steps]; 2],
   places: Places,
   has_tanks: [Bool; max_steps],
+  counts: [Count; 2],
 ) {
   in_unit = List.filled_by(max_steps, step => Step(step)).filter(step => not has_tanks[step])
   rows = cells.map(row => written(row))
-  recipe = recipe_of([rows[0], rows[1]], List.filled(max_steps - 1, 3), in_unit: in_unit)
+  recipe =
+    recipe_of([rows[0], rows[1]], List.filled(max_steps - 1, 3), in_unit: in_unit, counts: counts)
   pauses = Pauses(places.map(place => Step(place)))
-  expect pattern_of(recipe, pauses) == stretched(rows, pauses, in_unit: in_unit)
+  expect pattern_of(recipe, pauses) == stretched(rows, pauses, in_unit: in_unit, counts: counts)
 }
 
 test "saved paint that's beyond the last step is left out" {

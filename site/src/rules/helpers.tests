@@ -1,10 +1,20 @@
-import ./pattern { Count, Pattern, Row, max_span }
+import ./pattern { Cells, Count, Pattern, Row, max_span }
 import ./recipe { Recipe, Step, Unit, Wait, with_spare_tanks }
 import ./schedule { Rhythm }
 
 // Makes a pattern from rows such as "#..#".
-pub fn drawn(rows: [Str]) -> Pattern {
-  Pattern { rows: rows.map(row => Row(row.bytes.map(cell => cell == '#'))) }
+pub fn drawn(rows: [Str], counts: [Count] = []) -> Pattern {
+  pattern_with(rows.map(row => row.bytes.map(cell => cell == '#')), counts)
+}
+
+// A row that has no count has one unit.
+fn pattern_with(rows: [List<Bool>], counts: [Count]) -> Pattern {
+  Pattern {
+    rows: List.filled_by(rows.size, at => Row {
+      cells: Cells(rows[at]),
+      count: counts.get(at) else 1,
+    }),
+  }
 }
 
 // A plain model of the plant, which knows nothing of gaps. It starts batch after batch, for well
@@ -13,7 +23,7 @@ pub fn shares_equipment(pattern: Pattern, rhythm: Rhythm) -> Bool {
   var booked = Set<(Int, Int)>(), time = 0
   for batch in 0..2 * rhythm.size + 20 {
     for unit, row in pattern.rows {
-      for step, is_used in row {
+      for step, is_used in row.cells {
         if not is_used { continue }
         if booked.has((unit, time + step)) { return true }
         booked.add((unit, time + step))
@@ -29,7 +39,7 @@ pub fn shares_equipment(pattern: Pattern, rhythm: Rhythm) -> Bool {
 // A pattern that forbids gap g just if bit g - 1 of `set` is on.
 pub fn forbidding(set: Int) -> Pattern {
   gaps = List.filled_by(max_span - 1, bit => bit + 1).filter(gap => (set >> (gap - 1)) & 1 == 1)
-  Pattern { rows: gaps.map(gap => Row(List.filled_by(gap + 1, step => step == 0 or step == gap))) }
+  pattern_with(gaps.map(gap => List.filled_by(gap + 1, step => step == 0 or step == gap)), [])
 }
 
 // Makes a recipe from rows such as "#..#", whose units are "Unit 1", "Unit 2" and so on. It has a
@@ -54,7 +64,12 @@ pub fn written(cells: [Bool]) -> Text {
 // A plain model of pausing, which knows nothing of columns or timetables. It cuts each row open at
 // each pause, from the right, and puts in a cell. That's a copy of the one before it if the batch
 // waits in its unit, and is otherwise painted if both of its neighbors are.
-pub fn stretched(rows: [Text], pauses: [Step], in_unit: [Step] = []) -> Pattern {
+pub fn stretched(
+  rows: [Text],
+  pauses: [Step],
+  in_unit: [Step] = [],
+  counts: [Count] = [],
+) -> Pattern {
   var cut_open = rows.map(row => row.bytes.map(cell => cell == '#'))
   for after in reverse pauses.sorted() {
     for edit row in cut_open {
@@ -63,5 +78,5 @@ pub fn stretched(rows: [Text], pauses: [Step], in_unit: [Step] = []) -> Pattern 
     }
   }
 
-  Pattern { rows: cut_open.map(row => Row(row)) }
+  pattern_with(cut_open, counts)
 }

@@ -16,7 +16,10 @@ pub fn is_taken(units: [Unit], name: Str) -> Bool {
 // Of rows that share a name, the first keeps it, and each later one gets a number.
 pub fn told_apart(units: [Unit]) -> List<Unit> {
   claim result.size == units.size
-  claim every at, row in result { row.steps == units[at].steps and row.count == units[at].count }
+  claim every at, row in result {
+    row.steps == units[at].steps and row.count == units[at].count
+  }
+
   claim every at, row in result { row.name == units[at].name or is_repeat(units, at) }
   claim every at in 0..result.size { not is_repeat(result, at) }
 

@@ -18,7 +18,7 @@ test "no cell is left out, even with a round wrapped onto itself" (pattern: Patt
   schedule = fastest(pattern)
   places =
     bookings(schedule, schedule.rhythm.size).map(it => (it.unit, it.time % schedule.rhythm.sum()))
-  painted = pattern.rows.sum(row => row.count(is_used => is_used))
+  painted = pattern.rows.sum(row => row.cells.count(is_used => is_used))
   expect Set.of(places).size == painted * schedule.rhythm.size
 }
 

@@ -9,19 +9,22 @@ pub const max_count = 3
 // How many identical units a row has.
 pub type Count = Int where 1 <= it <= max_count
 
-// There's a row for each unit of equipment, and in it a cell for each step. Both count from 0.
+// There's a row for each kind of unit, and in it a cell for each step. Both count from 0.
 pub data Pattern { rows: List<Row> }
-pub type Row = List<Bool> where it.size <= max_span
+pub data Row { cells: Cells, count: Count = 1 }
+pub type Cells = List<Bool> where it.size <= max_span
 
 // Whether a batch needs this unit, this many steps after its start.
 pub spec fn needs(pattern: Pattern, unit: Int, step: Int) -> Bool {
-  0 <= unit < pattern.rows.size and 0 <= step < pattern.rows[unit].size and pattern.rows[unit][step]
+  0 <= unit < pattern.rows.size
+    and 0 <= step < pattern.rows[unit].cells.size
+    and pattern.rows[unit].cells[step]
 }
 
 pub fn Pattern.uses(self, unit: Size, step: Int) -> Bool {
   claim result == needs(self, unit, step)
 
-  @rows.get(unit) is some(row) and row.get(step) == true
+  @rows.get(unit) is some(row) and row.cells.get(step) == true
 }
 
 // Whether two batches that start this far apart would ever need one unit in the same step.
@@ -72,19 +75,22 @@ pub fn Pattern.forbids(self, gap: Size) -> Bool {
   not @clashes(gap).is_empty()
 }
 
-// For how many steps one batch keeps this unit busy.
-pub fn Pattern.load(self, unit: Size) -> Int { @rows[unit].count(is_used => is_used) }
+// For how many steps one batch keeps a unit of this row busy.
+pub fn Row.load(self) -> Int { @cells.count(is_used => is_used) }
 
-// The first of the units that have the greatest load, or none if nothing is painted.
+// The average gap at which none of this row's units would ever be idle.
+pub fn Row.load_per_unit(self) -> F64 { F64(@load()) / F64(@count) }
+
+// The first of the rows that have the greatest load for each unit, or none if nothing is painted.
 pub fn Pattern.busiest(self) -> Size? {
-  loads = List.filled_by(@rows.size, unit => @load(unit))
+  loads = @rows.map(row => row.load_per_unit())
   most = try loads.max()
-  if most > 0 { loads.find(most) } else { none }
+  if most > 0.0 { loads.find(most) } else { none }
 }
 
 // The steps from the first painted cell to the last, counting both.
 pub fn Pattern.span(self) -> Int {
-  first = @rows.filter_map(row => row.find(true)).min() else return 0
-  last = @rows.filter_map(row => row.find_last_where(is_used => is_used)).max() else return 0
+  first = @rows.filter_map(row => row.cells.find(true)).min() else return 0
+  last = @rows.filter_map(row => row.cells.find_last_where(is_used => is_used)).max() else return 0
   last - first + 1
 }

@@ -25,3 +25,9 @@ test "the busiest unit is the first with the most cells" {
   expect drawn(["#...", ".##.", "#..#"]).busiest() == 1
   expect drawn(["....", "...."]).busiest() is none
 }
+
+test "a row's cells are shared among its units" {
+  expect drawn(["#####", "###.."], counts: [2, 1]).busiest() == 1
+  expect drawn(["##...", "#####"], counts: [1, 2]).busiest() == 1
+  expect drawn(["#....", "###.."], counts: [1, 3]).busiest() == 0
+}
