@@ -1,0 +1,89 @@
+// Which batches need a row at each step, as a rhythm runs from an empty plant.
+import ./pattern { Pattern, max_span, needs }
+import ./schedule { Rhythm, start }
+
+// How many of the first `batches` batches need this row at this time.
+pub spec fn demand(pattern: Pattern, rhythm: Rhythm, unit: Int, batches: Int, time: Int) -> Int {
+  claim result >= 0
+
+  if batches <= 0 { return 0 }
+  is_there = needs(pattern, unit, time - start(rhythm, batches - 1))
+  demand(pattern, rhythm, unit, batches - 1, time) + Int(is_there)
+}
+
+// The list has just those of the first `batches` batches that need the row then, in order.
+pub spec fn are_visitors(
+  pattern: Pattern,
+  rhythm: Rhythm,
+  unit: Int,
+  batches: Int,
+  time: Int,
+  listed: [Size],
+) -> Bool {
+  listed.size == demand(pattern, rhythm, unit, batches, time)
+    and is_in_order(listed)
+    and every batch: Size {
+      listed.has(batch) == (batch < batches and needs(pattern, unit, time - start(rhythm, batch)))
+    }
+}
+
+pub spec fn is_in_order(batches: [Size]) -> Bool {
+  every later in 0..batches.size {
+    every earlier in 0..later { batches[earlier] < batches[later] }
+  }
+}
+
+// The batches that need this row, for each step before `end`.
+pub fn visitors(pattern: Pattern, rhythm: Rhythm, unit: Size, end: Size) -> List<List<Size>> {
+  claim result.size == end
+  claim every time, listed in result { are_visitors(pattern, rhythm, unit, time + 1, time, listed) }
+
+  var found = List.filled(end, List<Size>()), begins = 0
+  for batch in 0..end {
+    for time in begins..min(begins + max_span, end) {
+      if pattern.uses(unit, time - begins) { found[time].push(batch) }
+    }
+
+    begins += rhythm[batch % rhythm.size]
+  }
+
+  found
+}
+
+// A step at which a row of several units is needed by more batches than that.
+pub data Overfill { unit: Size, time: Size, batches: List<Size> }
+
+pub spec fn is_real_overfill(pattern: Pattern, rhythm: Rhythm, overfill: Overfill) -> Bool {
+  Overfill { unit, time, batches } = overfill
+  unit < pattern.rows.size
+    and 1 < pattern.rows[unit].count < batches.size
+    and are_visitors(pattern, rhythm, unit, time + 1, time, batches)
+}
+
+// By this step the plant has filled up and run for a whole round, and the rest only repeats that.
+pub spec fn horizon(rhythm: Rhythm) -> Int { max_span + rhythm.sum() }
+
+pub spec fn has_room(pattern: Pattern, rhythm: Rhythm, unit: Int) -> Bool {
+  0 <= unit < pattern.rows.size and every time in 0..horizon(rhythm) {
+    demand(pattern, rhythm, unit, time + 1, time) <= pattern.rows[unit].count
+  }
+}
+
+// The earliest overfill, in the first row that has one then. A row of one unit is left to its
+// forbidden gaps.
+pub fn find_overfill(pattern: Pattern, rhythm: Rhythm) -> Overfill? {
+  claim (result is none)
+    == every unit, row in pattern.rows { row.count == 1 or has_room(pattern, rhythm, unit) }
+  claim if result is some(found) { is_real_overfill(pattern, rhythm, found) }
+
+  var earliest: Overfill? = none
+  for unit, row in pattern.rows {
+    if row.count == 1 { continue }
+    listed = visitors(pattern, rhythm, unit, max_span + rhythm.sum())
+    time = listed.find_where(batches => batches.size > row.count) else continue
+    if earliest is some(known) and known.time <= time { continue }
+    earliest = Overfill { unit, time, batches: listed[time] }
+  }
+
+  earliest
+}
