@@ -1,7 +1,7 @@
-import ./rules/graph { State }
+import ./rules/helpers { forbidding, graph_of }
 
 test "every move between two drawn states is on the arrow that joins them" (gaps: u8) {
-  graph = Graph(State(gaps) * 2)
+  graph = graph_of(forbidding(gaps))
   diagram = Diagram(graph, [])
   drawn = diagram.nodes.map(node => node.state)
   expect drawn.sorted() == List.filled_by(min(graph.states.size, 12), state => state)
@@ -18,7 +18,7 @@ test "every move between two drawn states is on the arrow that joins them" (gaps
 test "states that are asked for are drawn, and none overlaps another" {
   count = each(1..=32)
   wanted = List.filled_by(count, at => Size(100 + at))
-  diagram = Diagram(Graph(1 << 10), wanted)
+  diagram = Diagram(graph_of(forbidding(1 << 9)), wanted)
   expect wanted.all(state => diagram.nodes.any(node => node.state == state))
   for one in diagram.nodes {
     for other in diagram.nodes {
@@ -28,7 +28,7 @@ test "states that are asked for are drawn, and none overlaps another" {
 }
 
 test "no arrow passes through a state on its way" (gaps: u8) {
-  diagram = Diagram(Graph(State(gaps) * 2), [])
+  diagram = Diagram(graph_of(forbidding(gaps)), [])
   for arrow in diagram.arrows {
     for node in diagram.nodes.filter(node => node.state != arrow.from and node.state != arrow.to) {
       expect arrow.spots.all(spot => spot.distance_to(node.center) > diagram.node_radius + 5.0)
@@ -43,7 +43,7 @@ fn first_point(path: Str) -> Point {
 }
 
 test "an arrow's head touches the state that it leads to" (gaps: u8) {
-  diagram = Diagram(Graph(State(gaps) * 2), [])
+  diagram = Diagram(graph_of(forbidding(gaps)), [])
   for arrow in diagram.arrows {
     to = diagram.nodes.first_where(node => node.state == arrow.to) else panic("it isn't drawn")
     expect first_point(arrow.head).distance_to(to.center) < diagram.node_radius + 5.0
@@ -52,7 +52,7 @@ test "an arrow's head touches the state that it leads to" (gaps: u8) {
 
 // Gaps 1, 2, 3 and 11 are forbidden, so each state's arrow back to the first is "8,9,10,12+".
 test "long labels cover no others, and stay in the picture" {
-  diagram = Diagram(Graph(0b1000_0000_1110), [])
+  diagram = Diagram(graph_of(forbidding(0b100_0000_0111)), [])
   for one in diagram.arrows {
     expect one.label_at.x.abs() + one.label_width() / 2.0 < 340.0
     for other in diagram.arrows.filter(other => other != one) {

@@ -1,6 +1,7 @@
 // A field for trying a rhythm of one's own, which says why one is refused.
 import ./gaps { ClashPicture }
 import ./rules/attempt { max_typed_gaps }
+import ./rules/demand { Overfill }
 import ./rules/schedule { Conflict, Rhythm, is_faster, max_gap }
 import ./study
 import ./words
@@ -20,11 +21,13 @@ pub view OwnRhythm() {
       <p id="own-outcome" role="status" class.refused={study.is_standing_in}>
         match study.own {
           :safe(schedule) => "{compare(schedule.rhythm)}"
-          :clashing(rhythm, conflict) => "{explain(rhythm, conflict)}"
+          :clashing(rhythm, :conflict(conflict)) => "{explain(rhythm, conflict)}"
+          :clashing(_, :overfill(overfill)) => "{explain_overfill(overfill)}"
           :unreadable => "Type up to {max_typed_gaps} whole numbers from 1 to {max_gap}, such as 3, 5."
         }
       </p>
-      if study.own is :clashing(_, conflict) and study.reason_for(conflict.gap) is some(clash) {
+      if study.own is :clashing(_, :conflict(conflict))
+          and study.reason_for(conflict.gap) is some(clash) {
         <ClashPicture clash={clash} first={conflict.first} second={conflict.second}/>
       }
     </div>
@@ -42,4 +45,10 @@ fn explain(rhythm: Rhythm, conflict: Conflict) -> Text {
   place = if conflict.second >= rhythm.size { " as the rhythm repeats" } else { "" }
   need = "and both need {study.unit_name(clash.unit)}"
   "Not safe. {batches} would start {words.steps(conflict.gap)} apart{place}, {need}."
+}
+
+fn explain_overfill(overfill: Overfill) -> Text {
+  batches = words.listed(overfill.batches.map(batch => "{batch + 1}"))
+  need = "would all need {study.unit_name(overfill.unit)} at step {overfill.time + 1}"
+  "Not safe. Batches {batches} {need}, and it has {study.pattern.rows[overfill.unit].count} units."
 }

@@ -3,7 +3,7 @@ import extra/zoomable { Zoomable }
 import ./diagram { Arrow, Diagram, Node }
 import ./geometry { sector }
 import ./playback
-import ./rules/graph { State, blocked_gaps, blocks }
+import ./rules/blocking { State, blocked_gaps, blocks }
 import ./rules/schedule { Gap }
 import ./study
 import ./words

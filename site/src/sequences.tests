@@ -1,8 +1,8 @@
 import json
 import random
 import test_tabs { BrowserTab, css, open_tab }
-import ./rules/graph { Graph, clearing_gap, first_state }
-import ./rules/helpers { forbidding, recipe_of, written }
+import ./rules/blocking { Blocking }
+import ./rules/helpers { forbidding, graph_of, recipe_of, written }
 
 with test_tabs
 
@@ -91,9 +91,9 @@ test "every safe gap between drawn states is on an arrow, unless the note accoun
       "recipe",
       json.encode(recipe_of(rows.map(row => row[..]), List.filled(11, 0))),
     )
-    (drawn, clearing) = (tab.texts(css(".dial")), clearing_gap(first_state(pattern)))
+    (drawn, clearing) = (tab.texts(css(".dial")), Blocking(pattern).clearing)
     expect tab.has_text(css("#state-count"), "a gap of {clearing} or more leads back to A")
-    for move in Graph(first_state(pattern)).moves.flat_map(moves => moves) {
+    for move in graph_of(pattern).moves.flat_map(moves => moves) {
       (from, to) = (words.state_name(move.from), words.state_name(move.to))
       if move.gap == clearing or not drawn.has(from) or not drawn.has(to) { continue }
       gaps = tab.texts(css(".label[aria-label^='{from} to {to} after'] tspan"))

@@ -2,10 +2,11 @@
 import storage
 import ./plant
 import ./rules/attempt { attempt }
+import ./rules/blocking { Blocking, forbidden_gaps }
 import ./rules/columns { clash_to_show, columns, pattern_in_use }
 import ./rules/fastest { fastest }
 import ./rules/habits
-import ./rules/graph { Graph, clearing_gap, first_state, forbidden_gaps }
+import ./rules/graph { Graph }
 import ./rules/pattern { Clash }
 import ./rules/schedule { Gap, Rhythm, Schedule }
 import ./rules/trials { try_pauses }
@@ -14,11 +15,11 @@ pub live laid_out = columns(plant.recipe, plant.recipe.pauses)
 pub live pattern = pattern_in_use(plant.recipe)
 pub live is_blank = @pattern.busiest() is none
 
-live first = first_state(@pattern)
+live blocking = Blocking(@pattern)
 pub live forbidden = forbidden_gaps(@pattern)
-pub live clearing = clearing_gap(@first)
+pub live clearing = @blocking.clearing
 
-pub live graph = Graph(@first)
+pub live graph = Graph(@blocking)
 pub live best = fastest(@pattern)
 pub live trials = try_pauses(plant.recipe)
 

@@ -1,10 +1,10 @@
 // A rhythm that someone has typed, and whether it can run.
 import ./pattern { Pattern }
-import ./schedule { Conflict, Gap, Rhythm, Schedule, is_real, is_safe }
+import ./schedule { Gap, Refusal, Rhythm, Schedule, is_real, is_safe }
 
 pub const max_typed_gaps = 16
 
-pub type Attempt = safe(Schedule) | clashing(rhythm: Rhythm, conflict: Conflict) | unreadable
+pub type Attempt = safe(Schedule) | clashing(rhythm: Rhythm, refusal: Refusal) | unreadable
 
 // Gaps are separated by commas or spaces.
 pub fn attempt(pattern: Pattern, typed: Str) -> Attempt {
@@ -12,14 +12,14 @@ pub fn attempt(pattern: Pattern, typed: Str) -> Attempt {
   claim if read_rhythm(typed) returns gaps {
     match result {
       :safe(schedule) => gaps == schedule.rhythm
-      :clashing(rhythm, conflict) =>
-        gaps == rhythm and not is_safe(pattern, rhythm) and is_real(pattern, rhythm, conflict)
+      :clashing(rhythm, refusal) =>
+        gaps == rhythm and not is_safe(pattern, rhythm) and is_real(pattern, rhythm, refusal)
       :unreadable => gaps is none
     }
   }
 
   rhythm = read_rhythm(typed) else return :unreadable
-  :safe(Schedule(pattern, rhythm) catch conflict { return :clashing(rhythm, conflict) })
+  :safe(Schedule(pattern, rhythm) catch refusal { return :clashing(rhythm, refusal) })
 }
 
 fn read_rhythm(typed: Str) -> Rhythm? {

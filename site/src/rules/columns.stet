@@ -118,8 +118,12 @@ spec fn is_at_paint(recipe: Recipe, unit: Int, time: Int) -> Bool {
   }
 }
 
+spec fn has_one_unit(recipe: Recipe, unit: Int) -> Bool { recipe.units.get(unit)?.count == 1 }
+
 spec fn joins_paint(recipe: Recipe, unit: Int, early: Int, gap: Int) -> Bool {
-  is_at_paint(recipe, unit, early) and is_at_paint(recipe, unit, early + gap)
+  has_one_unit(recipe, unit)
+    and is_at_paint(recipe, unit, early)
+    and is_at_paint(recipe, unit, early + gap)
 }
 
 // The pair of cells that a gap is explained by. It has a held cell only if every pair does.
@@ -129,6 +133,7 @@ pub fn clash_to_show(recipe: Recipe, gap: Size) -> Clash? {
     occupies(recipe, recipe.pauses, clash.unit, clash.early)
       and occupies(recipe, recipe.pauses, clash.unit, clash.late)
       and clash.late - clash.early == gap
+      and has_one_unit(recipe, clash.unit)
   }
 
   claim every unit: Int {
@@ -148,8 +153,8 @@ pub fn clash_to_show(recipe: Recipe, gap: Size) -> Clash? {
   if painted is some(clash) { clash } else { clashes.first() }
 }
 
-// The harm, in terms of the grid alone: two batches never do steps that are painted in one row at
-// the same time.
+// The harm, in terms of the grid alone: two batches never do steps that are painted in a row of one
+// unit at the same time.
 pub proof fn paint_is_never_shared(
   recipe: Recipe,
   schedule: Schedule,
@@ -159,7 +164,9 @@ pub proof fn paint_is_never_shared(
   other: Int,
   early: Int,
 ) {
-  require schedule.pattern == pattern_in_use(recipe) and 0 <= one < other
+  require schedule.pattern == pattern_in_use(recipe)
+    and has_one_unit(recipe, unit)
+    and 0 <= one < other
   require has_paint(recipe, unit, late) and has_paint(recipe, unit, early)
   claim start(schedule.rhythm, one) + time_of(recipe.pauses, late)
     != start(schedule.rhythm, other) + time_of(recipe.pauses, early)
@@ -184,7 +191,7 @@ pub proof fn waiting_batch_is_left_alone(
   other: Int,
   time: Int,
 ) {
-  require schedule.pattern == pattern_in_use(recipe)
+  require schedule.pattern == pattern_in_use(recipe) and has_one_unit(recipe, unit)
   require waiting >= 0 and other >= 0 and waiting != other
   require has_paint(recipe, unit, step) and not has_tank(recipe, step)
   require time_of(recipe.pauses, step)

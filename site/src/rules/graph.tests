@@ -1,4 +1,6 @@
-import ./helpers { drawn, shares_equipment }
+import ./blocking { blocked_gaps }
+import ./pattern { max_span }
+import ./helpers { drawn, graph_of, shares_equipment }
 
 fn described(graph: Graph) -> List<Text> {
   List.filled_by(graph.states.size, at => {
@@ -9,9 +11,7 @@ fn described(graph: Graph) -> List<Text> {
 }
 
 // This is the worked example in Hwang's Advanced Computer Architecture.
-fn textbook() -> Graph {
-  Graph(first_state(drawn(["#....#.#", ".#.#....", "..#.#.#."])))
-}
+fn textbook() -> Graph { graph_of(drawn(["#....#.#", ".#.#....", "..#.#.#."])) }
 
 test "the textbook's batch has the textbook's graph" {
   expect described(textbook())
@@ -19,7 +19,7 @@ test "the textbook's batch has the textbook's graph" {
 }
 
 test "with no forbidden gap there's one state, which every gap leads back to" {
-  graph = Graph(first_state(drawn(["#.", ".#"])))
+  graph = graph_of(drawn(["#.", ".#"]))
   expect described(graph) == ["[] 1>0"]
   expect graph.move(0, 30) == Move { from: 0, gap: 1, to: 0 }
 }
@@ -32,7 +32,7 @@ test "a route may take some starts to reach its cycle" {
 }
 
 test "the graph has the safe rhythms, and no others" (pattern: Pattern, rhythm: Rhythm) {
-  route = Graph(first_state(pattern)).route(rhythm)
+  route = graph_of(pattern).route(rhythm)
   expect (route is none) == shares_equipment(pattern, rhythm)
 }
 
@@ -40,14 +40,14 @@ test "a route follows its rhythm through the graph, long after it has closed" (
   pattern: Pattern,
   rhythm: Rhythm,
 ) {
-  first = first_state(pattern)
-  graph = Graph(first)
+  blocking = Blocking(pattern)
+  graph = Graph(blocking)
   route = graph.route(rhythm) else return
-  var state = first
+  var state = blocking.first()
   for batch in 0..3 * rhythm.size + max_span {
     move = route.move_after(batch)
     gap = rhythm[batch % rhythm.size]
-    expect graph.states[move.from] == state and move.gap == min(gap, clearing_gap(first))
-    state = after(first, state, gap)
+    expect graph.states[move.from] == state and move.gap == min(gap, blocking.clearing)
+    state = blocking.after(state, gap)
   }
 }

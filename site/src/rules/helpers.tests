@@ -1,3 +1,6 @@
+import random
+import ./blocking { Blocking }
+import ./graph { Graph }
 import ./pattern { Cells, Count, Pattern, Row, max_span }
 import ./recipe { Recipe, Step, Unit, Wait, with_spare_tanks }
 import ./schedule { Rhythm }
@@ -18,15 +21,16 @@ fn pattern_with(rows: [List<Bool>], counts: [Count]) -> Pattern {
 }
 
 // A plain model of the plant, which knows nothing of gaps. It starts batch after batch, for well
-// over two rounds, and books every cell of each.
+// over two rounds, and books every cell of each, until a row has more than it has units for.
 pub fn shares_equipment(pattern: Pattern, rhythm: Rhythm) -> Bool {
-  var booked = Set<(Int, Int)>(), time = 0
+  var booked = Map<(Int, Int), Int>(), time = 0
   for batch in 0..2 * rhythm.size + 20 {
     for unit, row in pattern.rows {
       for step, is_used in row.cells {
         if not is_used { continue }
-        if booked.has((unit, time + step)) { return true }
-        booked.add((unit, time + step))
+        edit batches = booked.get_or_insert((unit, time + step), 0)
+        if batches == row.count { return true }
+        batches += 1
       }
     }
 
@@ -35,6 +39,22 @@ pub fn shares_equipment(pattern: Pattern, rhythm: Rhythm) -> Bool {
 
   false
 }
+
+// Each row has only a few cells more than it has units, which gives the most varied rhythms.
+pub fn draw_pattern(edit rng: random.Rng) -> Pattern {
+  width = 4 + rng.below(max_span - 3)
+  var rows = List<Row>()
+  for _ in 0..1 + rng.below(4) {
+    count = Count(1 + rng.below(3))
+    var cells = List.filled(width, false)
+    for _ in 0..count + 1 + rng.below(4) { cells[rng.below(width)] = true }
+    rows.push(Row { cells: Cells(cells), count })
+  }
+
+  Pattern { rows }
+}
+
+pub fn graph_of(pattern: Pattern) -> Graph { Graph(Blocking(pattern)) }
 
 // A pattern that forbids gap g just if bit g - 1 of `set` is on.
 pub fn forbidding(set: Int) -> Pattern {

@@ -19,7 +19,10 @@ test "no cell is left out, even with a round wrapped onto itself" (pattern: Patt
   places =
     bookings(schedule, schedule.rhythm.size).map(it => (it.unit, it.time % schedule.rhythm.sum()))
   painted = pattern.rows.sum(row => row.cells.count(is_used => is_used))
-  expect Set.of(places).size == painted * schedule.rhythm.size
+  expect places.size == painted * schedule.rhythm.size
+  for place in places {
+    expect places.count(other => other == place) <= pattern.rows[place.0].count
+  }
 }
 
 test "the overlay keeps the first cells of a batch that runs past its end" {

@@ -27,17 +27,17 @@ pub fn Pattern.uses(self, unit: Size, step: Int) -> Bool {
   @rows.get(unit) is some(row) and row.cells.get(step) == true
 }
 
-// Whether two batches that start this far apart would ever need one unit in the same step.
+// Whether two batches that start this far apart would ever need a row's only unit in the same step.
 pub spec fn collides(pattern: Pattern, gap: Int) -> Bool {
   any unit in 0..pattern.rows.size {
-    any step in 0..max_span {
+    pattern.rows[unit].count == 1 and any step in 0..max_span {
       needs(pattern, unit, step) and needs(pattern, unit, step + gap)
     }
   }
 }
 
-// Two painted cells in one row. The first batch is at the `late` one just as the second reaches the
-// `early` one.
+// Two painted cells in a row of one unit. The first batch is at the `late` one just as the second
+// reaches the `early` one.
 pub data Clash { unit: Size, early: Size, late: Size }
 
 // Every pair of cells that rules this gap out, from the top left.
@@ -47,11 +47,12 @@ pub fn Pattern.clashes(self, gap: Size) -> List<Clash> {
     needs(self, clash.unit, clash.early)
       and needs(self, clash.unit, clash.late)
       and clash.late - clash.early == gap
+      and @rows[clash.unit].count == 1
   }
 
   claim every unit in 0..@rows.size {
     every early in 0..max_span {
-      if needs(self, unit, early) and needs(self, unit, early + gap) {
+      if @rows[unit].count == 1 and needs(self, unit, early) and needs(self, unit, early + gap) {
         any clash in result { clash.unit == unit and clash.early == early }
       }
     }
@@ -59,6 +60,7 @@ pub fn Pattern.clashes(self, gap: Size) -> List<Clash> {
 
   var found = List<Clash>()
   for unit in 0..@rows.size {
+    if @rows[unit].count > 1 { continue }
     for early in 0..max_span {
       if @uses(unit, early) and @uses(unit, early + gap) {
         found.push(Clash { unit, early, late: early + gap })
@@ -80,6 +82,10 @@ pub fn Row.load(self) -> Int { @cells.count(is_used => is_used) }
 
 // The average gap at which none of this row's units would ever be idle.
 pub fn Row.load_per_unit(self) -> F64 { F64(@load()) / F64(@count) }
+
+// Whether this row can block a start though it forbids no gap. Batches that are in it together are
+// each at a different cell, so it takes more cells than units.
+pub fn Row.can_be_crowded(self) -> Bool { 1 < @count < @load() }
 
 // The first of the rows that have the greatest load for each unit, or none if nothing is painted.
 pub fn Pattern.busiest(self) -> Size? {

@@ -1,4 +1,5 @@
 // Repeating rhythms, and what it means for one to be safe.
+import ./demand { Overfill, demand, find_overfill, has_room, is_real_overfill }
 import ./pattern { Pattern, collides, max_span, needs }
 
 pub const max_gap = 48
@@ -23,22 +24,10 @@ spec fn stays_clear(pattern: Pattern, rhythm: Rhythm, first: Int) -> Bool {
   }
 }
 
-// Later rounds only repeat the first, so it's enough to follow each batch of that one, into the
-// rounds after it. `never_shares` proves that it is.
+// No row is needed by more batches than it has units. It's enough to follow the plant until it
+// repeats itself, and `never_overfills` proves that it is.
 pub spec fn is_safe(pattern: Pattern, rhythm: Rhythm) -> Bool {
-  every first in 0..rhythm.size { stays_clear(pattern, rhythm, first) }
-}
-
-// Whether a rhythm is safe depends on the forbidden gaps alone, and not on the cells behind them.
-pub proof fn same_gaps_are_as_safe(one: Pattern, other: Pattern) {
-  require every gap in 1..max_span { collides(one, gap) == collides(other, gap) }
-  claim every rhythm: Rhythm { is_safe(one, rhythm) == is_safe(other, rhythm) }
-
-  prove every rhythm: Rhythm { is_safe(one, rhythm) == is_safe(other, rhythm) } by {
-    prove every first in 0..rhythm.size {
-      every second in first + 1..first + max_span { start(rhythm, first) < start(rhythm, second) }
-    }
-  }
+  every unit in 0..pattern.rows.size { has_room(pattern, rhythm, unit) }
 }
 
 // A rhythm that's safe for a pattern. The page runs nothing else.
@@ -48,24 +37,38 @@ pub type Schedule { pub readonly pattern: Pattern, pub readonly rhythm: Rhythm }
 // Two batches that a rhythm starts a forbidden gap apart.
 pub data Conflict { first: Size, second: Size, gap: Size }
 
-pub spec fn is_real(pattern: Pattern, rhythm: Rhythm, conflict: Conflict) -> Bool {
+// Why a rhythm isn't safe.
+pub type Refusal = conflict(Conflict) | overfill(Overfill)
+
+pub spec fn is_real(pattern: Pattern, rhythm: Rhythm, refusal: Refusal) -> Bool {
+  match refusal {
+    :conflict(conflict) => is_real_conflict(pattern, rhythm, conflict)
+    :overfill(overfill) => is_real_overfill(pattern, rhythm, overfill)
+  }
+}
+
+spec fn is_real_conflict(pattern: Pattern, rhythm: Rhythm, conflict: Conflict) -> Bool {
   conflict.first < conflict.second
     and collides(pattern, conflict.gap)
     and conflict.gap == start(rhythm, conflict.second) - start(rhythm, conflict.first)
 }
 
-pub fn Schedule.new(pattern: Pattern, rhythm: Rhythm) -> Schedule fails Conflict {
+pub fn Schedule.new(pattern: Pattern, rhythm: Rhythm) -> Schedule fails Refusal {
   claim succeeds == is_safe(pattern, rhythm)
   claim if succeeds { result.pattern == pattern and result.rhythm == rhythm }
-  claim if fails conflict { is_real(pattern, rhythm, conflict) }
+  claim if fails refusal { is_real(pattern, rhythm, refusal) }
 
-  if find_conflict(pattern, rhythm) is some(conflict) { fail conflict }
+  if find_overfill(pattern, rhythm) is some(overfill) { fail Refusal.overfill(overfill) }
+  if find_conflict(pattern, rhythm) is some(conflict) { fail Refusal.conflict(conflict) }
   Schedule { pattern, rhythm }
 }
 
 fn find_conflict(pattern: Pattern, rhythm: Rhythm) -> Conflict? {
-  claim (result is none) == is_safe(pattern, rhythm)
-  claim if result is some(found) { is_real(pattern, rhythm, found) }
+  claim if result is none {
+    every first in 0..rhythm.size { stays_clear(pattern, rhythm, first) }
+  }
+
+  claim if result is some(found) { is_real_conflict(pattern, rhythm, found) }
 
   for first in 0..rhythm.size {
     var gap = 0
@@ -76,14 +79,7 @@ fn find_conflict(pattern: Pattern, rhythm: Rhythm) -> Conflict? {
       }
 
       gap += rhythm[(second - 1) % rhythm.size]
-      if pattern.forbids(gap) {
-        // A safe rhythm has no such pair. Saying so saves the prover a long search.
-        prove not is_safe(pattern, rhythm) by {
-          if is_safe(pattern, rhythm) { never_collides(pattern, rhythm, first, second) }
-        }
-
-        return Conflict { first, second, gap }
-      }
+      if pattern.forbids(gap) { return Conflict { first, second, gap } }
     }
   }
 
@@ -130,9 +126,16 @@ pub proof fn rounds_later(rhythm: Rhythm, batch: Int, rounds: Int) {
   start_of_round(rhythm, rounds, 0)
 }
 
-// The harm that all this is for, in the plant's own terms: at no time do two batches have one unit.
+// However long a safe rhythm runs, no row is needed by more batches than it has units.
+pub proof fn never_overfills(pattern: Pattern, rhythm: Rhythm, unit: Int, batches: Int, time: Int) {
+  require is_safe(pattern, rhythm) and 0 <= unit < pattern.rows.size
+  claim demand(pattern, rhythm, unit, batches, time) <= pattern.rows[unit].count
+}
+
+// The harm that all this is for, in the plant's own terms: at no time do two batches have a row's
+// only unit.
 pub proof fn never_shares(schedule: Schedule, unit: Int, time: Int, one: Int, other: Int) {
-  require 0 <= one < other
+  require 0 <= one < other and schedule.pattern.rows.get(unit)?.count == 1
   claim not (needs(schedule.pattern, unit, time - start(schedule.rhythm, one))
     and needs(schedule.pattern, unit, time - start(schedule.rhythm, other)))
 

@@ -1,7 +1,6 @@
-import ./graph { State, first_state }
-import ./helpers { drawn }
+import ./helpers { drawn, forbidding, graph_of }
 
-fn best(rows: [Str]) -> Rhythm { search(Graph(first_state(drawn(rows)))).rhythm }
+fn best(rows: [Str]) -> Rhythm { search(graph_of(drawn(rows))).rhythm }
 
 test "the textbook's batch is best started every 3 steps" {
   expect best(["#....#.#", ".#.#....", "..#.#.#."]) == [3]
@@ -40,7 +39,7 @@ fn least_average(graph: Graph) -> F64 {
 
 test "every set of forbidden gaps up to 7 gets the average that Karp's formula gives" {
   for set in 0..128 {
-    graph = Graph(State(set * 2))
+    graph = graph_of(forbidding(set))
     rhythm = search(graph).rhythm
     expect graph.route(rhythm) is not none
     expect F64(rhythm.sum()) / F64(rhythm.size) == least_average(graph)
@@ -67,7 +66,7 @@ fn quickest_cycle(graph: Graph, count: Int) -> Int? {
 
 test "for every set of forbidden gaps up to 8, no rhythm with fewer batches is as fast" {
   for set in 0..256 {
-    graph = Graph(State(set * 2))
+    graph = graph_of(forbidding(set))
     rhythm = search(graph).rhythm
     expect quickest_cycle(graph, rhythm.size) == rhythm.sum()
     for count in 1..rhythm.size {

@@ -5,7 +5,7 @@ import ./pattern { max_span }
 import ./recipe {
   Pauses, Recipe, Step, Wait, are_permitted, keeps_limits, max_pause, max_steps, time_of,
 }
-import ./schedule { Rhythm, beats, is_faster, is_safe, pace_is_ordered, same_gaps_are_as_safe }
+import ./schedule { Rhythm, beats, is_faster, is_safe, pace_is_ordered }
 
 part proofs/trials
 

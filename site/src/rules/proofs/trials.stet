@@ -35,8 +35,6 @@ proof fn order_is_ignored(recipe: Recipe, one: Pauses, other: Pauses) {
       occupies(recipe, one, unit, time) == occupies(recipe, other, unit, time)
     }
   }
-
-  same_gaps_are_as_safe(pattern_of(recipe, one), pattern_of(recipe, other))
 }
 
 proof fn pauses_where_it_can_wait(pauses: Pauses, waits: [Wait]) {
