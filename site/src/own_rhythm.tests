@@ -1,5 +1,5 @@
 import test_tabs { BrowserTab, css, open_tab }
-import ./steps { lane_of }
+import ./steps { lane_of, tab_with_reactors, visit }
 
 with test_tabs
 
@@ -50,4 +50,20 @@ test "text that isn't a rhythm gets a hint, and stays to be mended" {
   tab = tab_with("4, x")
   expect tab.is_visible("Type up to 16 whole numbers from 1 to 48, such as 3, 5.")
   expect tab.value("Your gaps") == "4, x"
+}
+
+test "a rhythm that overfills a row is refused with the row, the step and the batches" {
+  tab = tab_with_reactors(2)
+  tab.click("My own")
+  tab.type("Your gaps", "2")
+  expect tab.is_visible(
+    "Not safe. Batches 1, 2 and 3 would all need Reactor at step 6, and it has 2 units."
+  )
+  expect tab.count(css(".standing-in")) == 1
+  tab.type("Your gaps", "2, 3")
+  expect tab.has_text(css("#own-outcome"), "both need Pump")
+  tab.type("Your gaps", "1, 4")
+  expect tab.is_visible("Safe, and as fast as the best.")
+  expect lane_of(tab, 1, letter: 0)[..10] == visit(1, 2, 6) + visit(3, 7, 11)
+  expect lane_of(tab, 1, letter: 1)[..10] == visit(2, 3, 7) + visit(4, 8, 12)
 }

@@ -1,5 +1,19 @@
 // Steps and questions that the page tests share.
-import test_tabs { BrowserTab, css }
+import test_tabs { BrowserTab, css, open_tab }
+
+// A pump that's needed at both ends of a long stay in one of so many reactors.
+pub fn tab_with_reactors(count: Int) -> BrowserTab {
+  units = `{"name":"Pump","steps":[0,7]},{"name":"Reactor","steps":[1,2,3,4,5],"count":N},{"name":"Filter","steps":[6]}`
+  saved = `{"stet_version":3,"units":[` + units + `],"waits":[0,0,0,0,0,0,0]}`
+  tab = open_tab("/")
+  tab.store(:local, "recipe", saved.replace("N", "{count}"))
+  tab
+}
+
+// One batch's cells from the first of these steps to the last, as `lane_of` gives them.
+pub fn visit(batch: Int, first: Int, last: Int) -> List<Text> {
+  List.filled_by(last - first + 1, at => "{first + at}:{batch}")
+}
 
 // Which cells of a unit's row are painted, as in "#..#".
 pub fn row_of(tab: BrowserTab, unit: Int) -> Text {
@@ -12,10 +26,11 @@ pub fn row_of(tab: BrowserTab, unit: Int) -> Text {
 }
 
 // Where the overlay draws a unit's cells, as "step:batch", with both counted from 1.
-pub fn lane_of(tab: BrowserTab, unit: Int) -> List<Text> {
-  batches = tab.texts(css("#lane-{unit} .booked"))
+pub fn lane_of(tab: BrowserTab, unit: Int, letter: Int = 0) -> List<Text> {
+  cells = "#lane-{unit} .lane:nth-child({letter + 1}) .booked"
+  batches = tab.texts(css(cells))
   List.filled_by(batches.size, at => {
-    style = tab.attribute(css("#lane-{unit} .booked:nth-child({at + 1})"), "style") else ""
+    style = tab.attribute(css("{cells}:nth-child({at + 1})"), "style") else ""
     time = style.replace("--at: ", "").replace(";", "").to_int() else panic("no time in {style}")
     "{time + 1}:{batches[at]}"
   })

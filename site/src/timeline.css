@@ -14,7 +14,13 @@ section > header > hgroup { flex: 1 1 20rem; }
 .side span { overflow: hidden; line-height: var(--lane); text-overflow: ellipsis; white-space: nowrap; }
 .busy { text-align: end; font-variant-numeric: tabular-nums; }
 .scroller { overflow-x: auto; }
-.lanes, .lanes > div { position: relative; }
+.lanes, .lanes > div, .lane { position: relative; }
+
+/* A row of the grid has a lane for each of its units, and its name and figure span them all. */
+.group, .row-name, .busy span { grid-row: span var(--count, 1); }
+.group, .letters { display: grid; grid-auto-rows: var(--lane); gap: 2px; }
+.row-name { display: flex; justify-content: space-between; gap: 0.5rem; min-width: 0; }
+.letters { flex: none; padding-inline-start: 0.35rem; border-inline-start: 2px solid var(--border); color: var(--muted-foreground); }
 
 .lane {
   background: linear-gradient(90deg, var(--empty-cell) calc(100% - 2px), transparent 0) 0 0 / var(--step) 100%;

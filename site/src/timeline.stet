@@ -5,7 +5,9 @@ import ./own_rhythm { OwnRhythm }
 import ./plant
 import ./playback
 import ./player { Player }
+import ./rules/letters { Letter }
 import ./rules/overlay { Booking }
+import ./rules/recipe { Unit }
 import ./rules/schedule { Rhythm, average_gap }
 import ./study { Method }
 import ./words
@@ -74,7 +76,7 @@ view Chart() {
   <div class="chart" class.standing-in={study.is_standing_in}>
     <div class="side">
       <span class="muted">"Starts"</span>
-      for index, unit in plant.recipe.units key index { <span title={unit.name}>{unit.name}</span> }
+      for index, unit in plant.recipe.units key index { <RowName unit={unit}/> }
       <span class="muted">"Step"</span>
     </div>
     <div
@@ -93,11 +95,9 @@ view Chart() {
         style.--step="{share(1)}%"
       >
         <Starts/>
-        for unit in 0..plant.recipe.units.size {
-          <div class="lane" id="lane-{unit}">
-            for booking in playback.booked.filter(it => it.unit == unit) key booking.time {
-              <Booked booking={booking}/>
-            }
+        for unit, row in study.pattern.rows key unit {
+          <div id="lane-{unit}" class="group" style.--count="{row.count}">
+            for letter in 0..row.count { <Lane unit={unit} letter={letter}/> }
           </div>
         }
         <Axis/>
@@ -108,9 +108,31 @@ view Chart() {
     <div class="side busy">
       <span class="muted">"Busy"</span>
       for unit, row in study.pattern.rows key unit {
-        <span>"{(100.0 * row.load_per_unit() / average_gap(playback.rhythm)).to_fixed(0)}%"</span>
+        <span style.--count="{row.count}">
+          "{(100.0 * row.load_per_unit() / average_gap(playback.rhythm)).to_fixed(0)}%"
+        </span>
       }
     </div>
+  </div>
+}
+
+view RowName(unit: Unit) {
+  <div class="row-name" style.--count="{unit.count}">
+    <span title={unit.name}>{unit.name}</span>
+    if unit.count > 1 {
+      <div class="letters">
+        for letter in 0..unit.count { <span>{words.letter(letter)}</span> }
+      </div>
+    }
+  </div>
+}
+
+view Lane(unit: Size, letter: Letter) {
+  <div class="lane">
+    for booking in playback.booked.filter(it => it.unit == unit and it.letter == letter)
+        key booking.time {
+      <Booked booking={booking}/>
+    }
   </div>
 }
 

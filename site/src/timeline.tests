@@ -1,5 +1,5 @@
 import test_tabs { css, open_tab }
-import ./steps { lane_of }
+import ./steps { lane_of, tab_with_reactors, visit }
 
 with test_tabs
 
@@ -39,4 +39,23 @@ test "the ruler marks each start, and the dashes each new round" {
   expect (mark.x - fourth_batch.x).abs() < 1.0
   expect (mark.x + mark.width - fifth_batch.x).abs() < 1.0
   expect (tab.bounding_box(css(".axis + .repeat")).x - fifth_batch.x).abs() < 3.0
+}
+
+test "a row of several units has a lettered lane for each, and one figure for how busy it is" {
+  tab = tab_with_reactors(2)
+  expect tab.texts(css(".row-name span")) == ["Pump", "Reactor", "A", "B", "Filter"]
+  expect lane_of(tab, 1, letter: 0)[..10] == visit(1, 2, 6) + visit(3, 7, 11)
+  expect lane_of(tab, 1, letter: 1)[..10] == visit(2, 3, 7) + visit(4, 8, 12)
+  expect tab.texts(css(".busy span")) == ["Busy", "80%", "100%", "40%"]
+}
+
+test "the names, letters and figures line up with their lanes" {
+  tab = tab_with_reactors(3)
+  for (label, lane) in [
+    (css(".letters span", text: "C"), css("#lane-1 .lane:nth-child(3)")),
+    (css(".row-name span", text: "Filter"), css("#lane-2 .lane")),
+    (css(".busy span:last-child"), css("#lane-2 .lane")),
+  ] {
+    expect (tab.bounding_box(label).y - tab.bounding_box(lane).y).abs() < 1.0
+  }
 }

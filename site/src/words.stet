@@ -1,5 +1,6 @@
 // How the page words its numbers and lists.
 import ./rules/columns { Column }
+import ./rules/letters { Letter }
 import ./rules/recipe { Pauses, Step, pause_after }
 import ./rules/schedule { Rhythm, average_gap }
 
@@ -34,9 +35,11 @@ pub fn change_in_output(rhythm: Rhythm, before: Rhythm) -> Text {
 
 // States are lettered as a spreadsheet's columns are, since a number could be taken for a gap.
 pub fn state_name(state: Size) -> Text {
-  letter = Char(u8('A') + u8(state % 26))
-  if state < 26 { "{letter}" } else { "{state_name(state / 26 - 1)}{letter}" }
+  last = Char(u8('A') + u8(state % 26))
+  if state < 26 { "{last}" } else { "{state_name(state / 26 - 1)}{last}" }
 }
+
+pub fn letter(at: Letter) -> Text { "{Char(u8('A') + u8(at))}" }
 
 pub fn pauses(planned: Pauses) -> Text {
   var parts = List<Text>()

@@ -100,3 +100,27 @@ pub fn stretched(
 
   pattern_with(cut_open, counts)
 }
+
+// A plain model of the letters, which gives the batch in each unit at each step before `end`. It
+// lists whole visits, sorts them, and books each one in the first unit that's free.
+pub fn lettered(row: Row, rhythm: Rhythm, end: Size) -> List<List<Size?>> {
+  var visits = List<(Int, Size, Int)>(), start = 0
+  for batch in 0..end {
+    for step, is_used in row.cells {
+      if not is_used or row.cells.get(step - 1) == true { continue }
+      length = row.cells[step..].find(false) else (row.cells.size - step)
+      visits.push((start + step, batch, length))
+    }
+
+    start += rhythm[batch % rhythm.size]
+  }
+
+  var booked = List.filled(end, List<Size?>.filled(row.count, none))
+  for (first, batch, length) in visits.sorted() {
+    if first >= end { break }
+    letter = booked[first].find(none) else panic("no unit is free")
+    for time in first..min(first + length, end) { booked[time][letter] = batch }
+  }
+
+  booked
+}

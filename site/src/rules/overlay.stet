@@ -1,10 +1,12 @@
 // Successive batches laid over each other: which one has each unit, at each step.
+import ./letters { Holders, Letter, is_roster, letter_of, roster }
 import ./pattern { max_span, needs }
 import ./schedule { Rhythm, Schedule, never_shares, rounds_later, start }
 
 part proofs/overlay
 
-pub data Booking { batch: Size, unit: Size, time: Int }
+// `unit` is a row of the grid, and `letter` says which of its units the batch has.
+pub data Booking { batch: Size, unit: Size, letter: Letter, time: Int }
 
 // The steps at which the first `count` batches start.
 pub fn starts(rhythm: Rhythm, count: Size) -> List<Int> {
@@ -24,11 +26,13 @@ pub fn starts(rhythm: Rhythm, count: Size) -> List<Int> {
 pub fn bookings(schedule: Schedule, count: Size) -> List<Booking> {
   claim every booking in result { booking.batch < count and is_painted(schedule, booking) }
   claim every batch in 0..count { has_all_cells(result, schedule, batch) }
-  claim has_no_clash(result)
+  claim has_no_clash(result) and keeps_its_unit(result)
   claim has_no_repeats(result)
 
+  beginnings = starts(schedule.rhythm, count)
+  rows = rosters(schedule, (beginnings.last() else 0) + max_span)
   var found = List<Booking>()
-  for batch, begins in starts(schedule.rhythm, count) {
+  for batch, begins in beginnings {
     for unit in 0..schedule.pattern.rows.size {
       invariant has_no_repeats(found) and every it in found { it.batch < batch or it.unit < unit }
 
@@ -38,24 +42,46 @@ pub fn bookings(schedule: Schedule, count: Size) -> List<Booking> {
         }
 
         if schedule.pattern.uses(unit, step) {
-          found.push(Booking { batch, unit, time: begins + step })
+          time = begins + step
+          found.push(Booking { batch, unit, letter: letter_of(batch, rows[unit][time]), time })
         }
       }
     }
   }
 
-  proof painted_cells_never_clash(schedule, found)
   found
 }
 
+fn rosters(schedule: Schedule, end: Size) -> List<List<Holders>> {
+  claim result.size == schedule.pattern.rows.size
+  claim every unit, steps in result { steps.size == end and is_roster(schedule, unit, steps) }
+
+  List.filled_by(schedule.pattern.rows.size, unit => roster(schedule, unit, end))
+}
+
+// The batch needs the row then, and the letter is one that the row has.
 spec fn is_painted(schedule: Schedule, booking: Booking) -> Bool {
   needs(schedule.pattern, booking.unit, booking.time - start(schedule.rhythm, booking.batch))
+    and booking.letter < schedule.pattern.rows[booking.unit].count
 }
 
 spec fn has_no_clash(booked: [Booking]) -> Bool {
   every one in booked {
     every other in booked {
-      if one.unit == other.unit and one.time == other.time { one.batch == other.batch }
+      if one.unit == other.unit and one.letter == other.letter and one.time == other.time {
+        one.batch == other.batch
+      }
+    }
+  }
+}
+
+// The harm: a batch is moved to another unit in the middle of a visit, or is in two at once.
+spec fn keeps_its_unit(booked: [Booking]) -> Bool {
+  every one in booked {
+    every other in booked {
+      if one.batch == other.batch and one.unit == other.unit and 0 <= other.time - one.time <= 1 {
+        one.letter == other.letter
+      }
     }
   }
 }
@@ -96,7 +122,7 @@ pub fn bookings_before(schedule: Schedule, end: Int) -> List<Booking> {
     }
   }
 
-  claim has_no_clash(result)
+  claim has_no_clash(result) and keeps_its_unit(result)
 
   bookings(schedule, batches_before(schedule.rhythm, end)).filter(booking => booking.time < end)
 }

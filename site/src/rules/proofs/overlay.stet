@@ -1,18 +1,5 @@
 part of overlay
 
-proof fn painted_cells_never_clash(schedule: Schedule, booked: [Booking]) {
-  require every booking in booked { is_painted(schedule, booking) }
-  claim has_no_clash(booked)
-
-  prove every one in booked {
-    every other in booked {
-      if one.batch < other.batch { one.unit != other.unit or one.time != other.time }
-    }
-  } by {
-    never_shares(schedule, one.unit, one.time, one.batch, other.batch)
-  }
-}
-
 // If two cells fell in one place, the earlier one's counterpart in a later round would clash with
 // the other.
 proof fn never_meet_when_wrapped(schedule: Schedule, rounds: Int, one: Booking, other: Booking) {

@@ -1,0 +1,88 @@
+// Which of a row's units each batch gets.
+import ./demand { is_in_order, visitors }
+import ./pattern { max_count, needs }
+import ./schedule { Schedule, never_overfills, start }
+
+// A unit's place in its row. A is 0.
+pub type Letter = Int where 0 <= it < max_count
+
+// The batch that has each of a row's units in one step.
+pub type Holders = List<Size?>
+
+// Who has this row's units in each step before `end`, from an empty plant.
+pub fn roster(schedule: Schedule, unit: Size, end: Size) -> List<Holders> {
+  require unit < schedule.pattern.rows.size
+  claim result.size == end and is_roster(schedule, unit, result)
+
+  var found = List<Holders>()
+  var holders: Holders = List.filled(schedule.pattern.rows[unit].count, none)
+  for batches in visitors(schedule.pattern, schedule.rhythm, unit, end) {
+    holders = served(holders, batches)
+    found.push(holders)
+  }
+
+  found
+}
+
+pub spec fn is_roster(schedule: Schedule, unit: Int, steps: [Holders]) -> Bool {
+  0 <= unit < schedule.pattern.rows.size
+    and (every time, holders in steps { are_holders(schedule, unit, time, holders) })
+    and every time in 0..steps.size {
+      follows(if time == 0 { [] } else { steps[time - 1] }, steps[time])
+    }
+}
+
+// Each batch that needs the row then has one of its units, and no other batch has any.
+spec fn are_holders(schedule: Schedule, unit: Int, time: Int, holders: [Size?]) -> Bool {
+  schedule.pattern.rows.get(unit)?.count == holders.size
+    and has_one_each(holders)
+    and every batch: Size {
+      holders.has(batch) == needs(schedule.pattern, unit, time - start(schedule.rhythm, batch))
+    }
+}
+
+spec fn has_one_each(holders: [Size?]) -> Bool {
+  every later in 0..holders.size {
+    every earlier in 0..later { holders[later] is none or holders[earlier] != holders[later] }
+  }
+}
+
+// A batch that stays in the row keeps its unit. One that arrives passes over a letter only if a
+// batch has stayed there, or an earlier batch has just taken it.
+spec fn follows(before: [Size?], now: [Size?]) -> Bool {
+  every letter, holder in now {
+    if holder is some(batch) {
+      if before.has(batch) {
+        letter < before.size and before[letter] == holder
+      } else {
+        every passed in now[..letter] {
+          passed is some(other) and (before.has(other) or other < batch)
+        }
+      }
+    }
+  }
+}
+
+// The holders in the next step, in which these batches need the row.
+fn served(before: [Size?], batches: [Size]) -> Holders {
+  require batches.size <= before.size
+  proved require is_in_order(batches) and has_one_each(before)
+  claim result.size == before.size and has_one_each(result) and follows(before, result)
+  claim every batch: Size { result.has(batch) == batches.has(batch) }
+
+  var holders =
+    before.map(holder => if holder is some(batch) and batches.has(batch) { holder } else { none })
+  for batch in batches {
+    if holders.has(batch) { continue }
+    letter = holders.find(none) else panic("a row has no unit free")
+    holders[letter] = batch
+  }
+
+  holders
+}
+
+pub fn letter_of(batch: Size, holders: Holders) -> Letter {
+  claim result < holders.size and holders[result] == batch
+
+  Letter(holders.find(batch) else panic("a batch has no unit"))
+}
