@@ -1,49 +1,82 @@
 // Whole rounds of a rhythm, bent into a circle so that the end meets the beginning.
-import ./geometry { on_circle, sector }
-import ./rules/overlay { starts, wrapped }
+import ./geometry { full_turn, on_circle, sector }
+import ./rules/letters { Letter }
+import ./rules/overlay { rounds_of_letters, starts, wrapped }
+import ./rules/pattern { Pattern }
 import ./rules/schedule { Schedule }
+import ./study
+import ./words
 
 const outer_radius = 100.0
 const hub_radius = 30.0
+const dots_radius = outer_radius + 12.0
 
 // A short round is repeated, or the wheel would be too coarse to show how the batches interlock.
 const fewest_steps = 10
 
+data Ring { unit: Size, letter: Letter }
+
+// There's one for each unit, from the outside in.
+fn rings_of(pattern: Pattern) -> List<Ring> {
+  var rings = List<Ring>()
+  for unit, row in pattern.rows {
+    for letter in 0..row.count { rings.push(Ring { unit, letter }) }
+  }
+
+  rings
+}
+
 pub view Wheel(schedule: Schedule) {
-  live rounds = fewest_steps.ceil_div(schedule.rhythm.sum())
+  live cycle = rounds_of_letters(schedule)
+  live rounds = @cycle * fewest_steps.ceil_div(@cycle * schedule.rhythm.sum())
   live period = @rounds * schedule.rhythm.sum()
   live batches = @rounds * schedule.rhythm.size
-  live units = schedule.pattern.rows.size
-  live ring = (outer_radius - hub_radius) / F64(@units)
+  live rings = rings_of(schedule.pattern)
+  live width = (outer_radius - hub_radius) / F64(@rings.size)
   live booked = wrapped(schedule, @rounds)
 
-  // The first unit is the outermost ring.
-  fn cell(unit: Int, time: Int) -> Text {
-    sector(outer_radius - (F64(unit) + 0.5) * @ring, time, @period, 0.6)
+  // The dots of a long round shrink, so that they don't overlap.
+  live dot =
+    min(8.0, dots_radius * full_turn * F64(schedule.rhythm.min() else 1) / F64(2 * @period))
+
+  fn cell(ring: Ring, time: Int) -> Text {
+    place = @rings.find(ring) else panic("a unit has no ring")
+    sector(outer_radius - (F64(place) + 0.5) * @width, time, @period, 0.6)
+  }
+
+  fn name(ring: Ring) -> Text {
+    row = study.unit_name(ring.unit)
+    if schedule.pattern.rows[ring.unit].count == 1 {
+      row
+    } else {
+      "{row} {words.letter(ring.letter)}"
+    }
   }
 
   <figure class="wheel">
     <svg viewBox="-124 -124 248 248" role="img" aria-label="The best rhythm, as a wheel">
-      <g stroke-width={@ring - 1.2}>
-        for unit in 0..@units {
-          for time in 0..@period { <path d={cell(unit, time)}/> }
+      <g stroke-width={@width - 1.2}>
+        for at, ring in @rings key at {
+          for time in 0..@period { <path d={cell(ring, time)}/> }
         }
         for at, booking in @booked key at {
-          <path class="taken batch-{booking.batch % 6}" d={cell(booking.unit, booking.time)}/>
+          ring = Ring { unit: booking.unit, letter: booking.letter }
+          <path class="taken batch-{booking.batch % 6}" d={cell(ring, booking.time)}/>
         }
       </g>
       for batch, time in starts(schedule.rhythm, @batches) key batch {
-        at = on_circle(outer_radius + 12.0, (F64(time) + 0.5) / F64(@period))
+        at = on_circle(dots_radius, (F64(time) + 0.5) / F64(@period))
         <g class="start batch-{batch % 6}">
-          <circle cx={at.x} cy={at.y} r="8"/>
-          <text x={at.x} y={at.y}>"{batch + 1}"</text>
+          <circle cx={at.x} cy={at.y} r={@dot}/>
+          if @dot > 5.5 { <text x={at.x} y={at.y}>"{batch + 1}"</text> }
         </g>
       }
       <text class="period" y="-5">"{@period}"</text>
       <text class="noun" y="12">"steps"</text>
     </svg>
     <figcaption>
-      "{@rounds.with_noun("round", "rounds")}, with a ring for each unit and a dot where each batch starts."
+      "{@rounds.with_noun("round", "rounds")}, with a ring for each unit and a dot where each batch starts. "
+      <span id="rings">"From the outside in: {words.listed(@rings.map(ring => name(ring)))}."</span>
     </figcaption>
   </figure>
 }

@@ -1,4 +1,5 @@
 import test_tabs { css, open_tab }
+import ./steps { tab_with_reactors }
 
 test "the wheel has a whole round, with the cells that run past its end wrapped round"
     with test_tabs {
@@ -35,5 +36,21 @@ test "every cell of the wheel is where its batch's start puts it" with test_tabs
   for at, time in [0, 2, 1, 3, 4, 6, 5, 7, 8, 10, 9, 11] {
     cell = css(".wheel .taken.batch-{at / 2}:nth-child({13 + at})")
     expect tab.attribute(cell, "d") == sector(65.0, time, 12, 0.6)
+  }
+}
+
+test "each unit has a named ring, and a visit stays on it across the top" with test_tabs {
+  tab = tab_with_reactors(3)
+  expect tab.texts(css("#rings"))
+    == ["From the outside in: Pump, Reactor A, Reactor B, Reactor C and Filter."]
+
+  // A batch starts every 2 steps, and the reactors take turns, so the rounds come in threes.
+  expect tab.has_text(css(".wheel"), "6 rounds") and tab.texts(css(".wheel .period")) == ["12"]
+  for batch in 0..6 {
+    for step in 1..=5 {
+      cell = css(".wheel .taken:nth-child({5 * 12 + 8 * batch + 2 + step})")
+      radius = 79.0 - 14.0 * F64(batch % 3)
+      expect tab.attribute(cell, "d") == sector(radius, (2 * batch + step) % 12, 12, 0.6)
+    }
   }
 }

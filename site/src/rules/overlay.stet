@@ -1,9 +1,7 @@
 // Successive batches laid over each other: which one has each unit, at each step.
 import ./letters { Holders, Letter, is_roster, letter_of, roster }
-import ./pattern { max_span, needs }
+import ./pattern { max_count, max_span, needs }
 import ./schedule { Rhythm, Schedule, never_shares, rounds_later, start }
-
-part proofs/overlay
 
 // `unit` is a row of the grid, and `letter` says which of its units the batch has.
 pub data Booking { batch: Size, unit: Size, letter: Letter, time: Int }
@@ -129,12 +127,14 @@ pub fn bookings_before(schedule: Schedule, end: Int) -> List<Booking> {
 
 // What the wheel draws: whole rounds, with the cells that run past their end brought round to the
 // beginning. Even so, no place is taken twice, by two batches or by one that meets its own tail.
+// The letters are those of one turn of the wheel, in a plant that has settled down.
 pub fn wrapped(schedule: Schedule, rounds: Size) -> List<Booking> {
   require rounds > 0
   spec period = rounds * schedule.rhythm.sum()
   claim every booking in result {
     any step in 0..max_span {
       needs(schedule.pattern, booking.unit, step)
+        and booking.letter < schedule.pattern.rows[booking.unit].count
         and booking.time == (start(schedule.rhythm, booking.batch) + step) % period
     }
   }
@@ -151,25 +151,50 @@ pub fn wrapped(schedule: Schedule, rounds: Size) -> List<Booking> {
 
   claim every later in 0..result.size {
     every earlier in 0..later {
-      result[earlier].unit != result[later].unit or result[earlier].time != result[later].time
+      result[earlier].unit != result[later].unit
+        or result[earlier].letter != result[later].letter
+        or result[earlier].time != result[later].time
     }
   }
 
   length = rounds * schedule.rhythm.sum()
-  straight = bookings(schedule, rounds * schedule.rhythm.size)
-  prove every one in straight {
-    every other in straight {
-      if one.unit == other.unit
-          and one.time <= other.time
-          and one.time % length == other.time % length {
-        one == other
-      }
+  batches = rounds * schedule.rhythm.size
+  turn = settling_time(schedule.rhythm).ceil_div(length)
+  rows = rosters(schedule, (turn + 1) * length)
+  bookings(schedule, batches).map(booking => {
+    // In that turn, this cell is taken by the batch's counterpart from as many turns before as it
+    // has wrapped.
+    time = booking.time % length
+    counterpart = booking.batch + (turn - booking.time / length) * batches
+    Booking {
+      ..booking,
+      time,
+      letter: letter_of(counterpart, rows[booking.unit][turn * length + time]),
     }
-  } by {
-    never_meet_when_wrapped(schedule, rounds, one, other)
+  })
+}
+
+// By this step the plant has filled up, and its letters have fallen into their cycle.
+fn settling_time(rhythm: Rhythm) -> Size { max_span + max_count * rhythm.sum() }
+
+// A row's letters come round again within 3 rounds, so all the rows' do within 6.
+const most_rounds = 6
+
+// The fewest rounds after which every unit has the counterpart of the batch that it had. A wheel
+// needs a multiple of these, or a visit that crosses its top would change rings there.
+pub fn rounds_of_letters(schedule: Schedule) -> Size {
+  (period, from) = (schedule.rhythm.sum(), settling_time(schedule.rhythm))
+  rows = rosters(schedule, from + most_rounds * period + 1)
+  for rounds in 1..most_rounds {
+    batches = rounds * schedule.rhythm.size
+    is_repeated = rows.all(
+      steps => steps[from + rounds * period]
+        == steps[from].map(holder => holder.map(batch => Size(batch + batches)))
+    )
+    if is_repeated { return rounds }
   }
 
-  straight.map(booking => Booking { ..booking, time: booking.time % length })
+  most_rounds
 }
 
 // How many batches start before this step.
