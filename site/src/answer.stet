@@ -36,9 +36,16 @@ view Figures() {
   </dl>
 }
 
-// A full bar is the busiest unit working without a break, which no rhythm can beat.
+// A full bar is the busiest row working without a break, or a start in every step if that yields
+// less. No rhythm can beat either.
 view Comparison(busiest: Size) {
   live load = study.pattern.rows[busiest].load_per_unit()
+  live least_gap = max(@load, 1.0)
+  live limit = if @load < 1.0 {
+    "a batch would start in every step"
+  } else {
+    "{study.unit_name(busiest)} would never be idle"
+  }
 
   <h3>"Batches a day, by when each one starts"</h3>
   <ul class="bars">
@@ -46,14 +53,12 @@ view Comparison(busiest: Size) {
       rhythm = study.rhythm_for(method)
       <li class.best={method == :best}>
         <span>{method.label}</span>
-        <span class="bar"><i style.width="{100.0 * @load / average_gap(rhythm)}%"></i></span>
+        <span class="bar"><i style.width="{100.0 * @least_gap / average_gap(rhythm)}%"></i></span>
         <b>{daily(average_gap(rhythm))}</b>
       </li>
     }
   </ul>
-  <p id="ceiling" class="muted">
-    "A full bar is {daily(@load)} a day, at which {study.unit_name(busiest)} would never be idle."
-  </p>
+  <p id="ceiling" class="muted">"A full bar is {daily(@least_gap)} a day, at which {@limit}."</p>
 }
 
 // Says when the figures above depend on a pause, or when one would improve them.

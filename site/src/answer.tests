@@ -1,4 +1,5 @@
 import test_tabs { css, open_tab }
+import ./steps { give_units, open_example, tab_with_reactors }
 
 with test_tabs
 
@@ -29,4 +30,27 @@ test "the length of a step changes the daily figure, unless it makes no sense" {
     tab.press("enter")
     expect tab.texts(css("#best-daily")) == ["7.4"]
   }
+}
+
+test "more reactors raise the best, the plainer rhythms and the full bar" {
+  tab = tab_with_reactors(1)
+  expect tab.texts(css("#best-daily")) == ["9.6"]
+  give_units(tab, 2, ["Reactor"])
+  expect tab.texts(css("#best-gaps, #best-daily")) == ["1, 4", "19.2"]
+  expect tab.texts(css(".bars b")) == ["19.2", "19.2", "16.0", "6.0"]
+  expect tab.attribute(css(".bars .best i"), "style") == "width: 100%;"
+  expect tab.is_visible("A full bar is 19.2 a day, at which Reactor would never be idle.")
+  give_units(tab, 3, ["Reactor"])
+  expect tab.texts(css("#best-daily")) == ["24.0"]
+  expect tab.is_visible("A full bar is 24.0 a day, at which Pump would never be idle.")
+}
+
+test "a full bar is a start in every step, once every row could take more" {
+  tab = open_tab("/")
+  open_example(tab, "One pump, used twice")
+  give_units(tab, 3, ["Pump", "Reactor"])
+  expect tab.is_visible("A full bar is 48.0 a day, at which Cooler would never be idle.")
+  give_units(tab, 2, ["Cooler"])
+  expect tab.is_visible("A full bar is 48.0 a day, at which a batch would start in every step.")
+  expect tab.attribute(css(".bars .best i"), "style") == "width: 100%;"
 }

@@ -3,9 +3,10 @@ import icons { Icon }
 import widgets/toasts
 import ./plant
 import ./rules/minutes { read_minutes }
-import ./rules/pattern { Clash }
+import ./rules/pattern { Clash, max_count }
 import ./rules/recipe { Cell, Name, Step, Unit, max_name_size, max_steps, max_units, min_steps }
 import ./study
+import ./words
 
 // The one cell that Tab stops at. The arrow keys move it.
 var cursor = Cell { unit: 0, step: 0 }
@@ -86,6 +87,14 @@ view UnitRow(index: Size, unit: Unit) {
       value={unit.name}
       on.change={rename(index, value)}
     />
+    <select
+      class.several={unit.count > 1}
+      aria-label="Units of {unit.name}"
+      value={unit.count}
+      on.change={plant.change(it => it.set_count(index, value))}
+    >
+      for count in 1..=max_count { <option value="{count}">{words.units(count)}</option> }
+    </select>
     <div class="cells">
       for at, column in study.laid_out key at {
         match column {

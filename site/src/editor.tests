@@ -1,5 +1,5 @@
 import test_tabs { css, open_blank_tab, open_tab }
-import ./steps { open_example, row_of }
+import ./steps { give_units, open_example, row_of }
 
 with test_tabs
 
@@ -127,4 +127,23 @@ test "a new unit doesn't get a name that's taken in other capitals" {
   tab.type("Name of unit 1", "unit 4")
   tab.click("Add a unit")
   expect tab.value("Name of unit 4") == "Unit 5"
+}
+
+test "a row's number of units is one step of Undo, and leaves the pauses in use" {
+  tab = open_tab("/")
+  tab.click("Try it")
+  give_units(tab, 3, ["Glycol pump"])
+  expect tab.value("Units of Glycol pump") == "3" and tab.value("Units of Paste mixer") == "1"
+  expect tab.count(css(".paused")) == 2 and tab.texts(css(".gap.forbidden")) == ["1", "7"]
+  tab.click("Undo")
+  expect tab.value("Units of Glycol pump") == "1" and tab.count(css(".paused")) == 2
+}
+
+test "a row's number of units goes with it when the row above is removed, and a new row has one" {
+  tab = open_tab("/")
+  give_units(tab, 2, ["Glycol pump", "Pelletizer"])
+  tab.click("Remove Paste mixer")
+  tab.click("Add a unit")
+  expect ["Glycol pump", "Transfer pump", "Unit 7"].map(row => tab.value("Units of {row}"))
+    == ["2", "1", "1"]
 }

@@ -21,6 +21,7 @@
 .gap.forbidden { background: var(--clash-wash); color: var(--clash); box-shadow: inset 0 0 0 2px var(--clash); }
 .gap.forbidden[aria-pressed="true"] { background: var(--clash); color: var(--on-batch); }
 
+#crowding { margin-top: 0.6rem; font-size: 0.875rem; }
 .reason { display: grid; align-content: start; gap: 0.5rem; min-height: 5.5rem; margin-top: 0.7rem; font-size: 0.9rem; }
 .reason strong { color: var(--clash); }
 

@@ -12,6 +12,9 @@ pub view Gaps() {
         for gap in 1..=study.clearing { <GapButton gap={gap}/> }
       </div>
     </header>
+    if study.pattern.rows.any(row => row.count > 1 and row.load() > 0) {
+      <p id="crowding" class="muted">{explain_crowding()}</p>
+    }
     <div class="reason">
       if study.reason_for(study.shown_gap) is some(clash) {
         <p id="gap-reason">
@@ -50,12 +53,23 @@ fn explain(clash: Clash, others: Int) -> Text {
 }
 
 fn explain_safe(gap: Gap) -> Text {
-  if study.forbidden.is_empty() { return "No unit is painted twice, so no gap is forbidden." }
-  if gap == study.clearing {
-    return "A gap of {gap} or more is always safe, whatever came before it."
+  if study.pattern.rows.all(row => row.load() <= 1) {
+    return "No unit is painted twice, so no gap is forbidden."
   }
 
-  "Two batches can start {words.steps(gap)} apart. But gaps add up, so a third has to keep clear of both."
+  opening = if study.forbidden.is_empty() { "No gap is forbidden. " } else { "" }
+  if gap == study.clearing {
+    return "{opening}A gap of {gap} or more is always safe, whatever came before it."
+  }
+
+  "{opening}Two batches can start {words.steps(gap)} apart. But gaps add up, so a third has to keep clear of both."
+}
+
+fn explain_crowding() -> Text {
+  rule = "Only a row with one unit forbids a gap."
+  names = study.names_where(row => row.can_be_crowded())
+  if names.is_empty() { return rule }
+  "{rule} {words.listed(names)} can still block a start, because of several earlier batches together."
 }
 
 // One unit's row for each of two batches, with the second moved along by the gap between them.

@@ -1,4 +1,5 @@
 import test_tabs { css, open_tab }
+import ./steps { give_units, open_example, tab_with_reactors }
 
 with test_tabs
 
@@ -85,4 +86,40 @@ test "a gap points to two cells that were painted, and not to a held one, if it 
   tab.type("Your gaps", "1")
   expect tab.has_text(css("#own-outcome"), "both need Pump")
   expect tab.count(css(`.picture[aria-label$="use of Pump"]`)) == 2
+}
+
+test "a row of several units forbids no gap, and is named if it can still block a start" {
+  rule = "Only a row with one unit forbids a gap."
+  tab = tab_with_reactors(1)
+  expect tab.count(css("#crowding")) == 0
+  give_units(tab, 2, ["Reactor"])
+  expect tab.texts(css(".gap.forbidden")) == ["7"]
+  expect tab.is_visible(
+    "{rule} Reactor can still block a start, because of several earlier batches together."
+  )
+
+  // Two pumps are enough for two cells.
+  give_units(tab, 1, ["Reactor"])
+  give_units(tab, 2, ["Pump"])
+  expect tab.texts(css("#crowding")) == [rule]
+}
+
+test "with two of each of the three vessels no gap is forbidden, but not every rhythm is safe" {
+  tab = open_tab("/")
+  open_example(tab, "Three vessels")
+  give_units(tab, 2, ["Reactor", "Still", "Washer"])
+  expect tab.count(css(".gap.forbidden")) == 0 and not tab.screen().contains("painted twice")
+  expect tab.has_text(css("#gap-reason"), "No gap is forbidden.")
+  expect tab.has_text(css("#crowding"), "gap. Reactor and Washer can still block a start")
+  expect tab.texts(css("#best-gaps, #best-daily")) == ["1, 2", "16.0"]
+  tab.click("My own")
+  tab.type("Your gaps", "1")
+  expect tab.has_text(css("#own-outcome"), "Batches 1, 3 and 5 would all need Washer at step 7")
+}
+
+test "the page says so when no unit is painted twice" {
+  tab = open_tab("/")
+  open_example(tab, "Blank grid")
+  tab.click("Unit 1, step 1")
+  expect tab.is_visible("No unit is painted twice, so no gap is forbidden.")
 }

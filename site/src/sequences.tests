@@ -3,6 +3,7 @@ import random
 import test_tabs { BrowserTab, css, open_tab }
 import ./rules/blocking { Blocking }
 import ./rules/helpers { forbidding, graph_of, recipe_of, written }
+import ./steps { tab_with_reactors }
 
 with test_tabs
 
@@ -100,4 +101,12 @@ test "every safe gap between drawn states is on an arrow, unless the note accoun
       expect gaps.has("{move.gap}") or gaps.has(",{move.gap}")
     }
   }
+}
+
+test "a state blocks the gaps that would overfill a row of several units" {
+  tab = tab_with_reactors(2)
+  expect tab.is_visible("State A blocks 7. Next start:")
+  tab.click("1 → B")
+  expect tab.is_visible("State B blocks 1, 2, 3, 6 and 7. Next start:")
+  expect tab.count(css("[aria-label='State B'] .blocked")) == 5 and tab.is_visible("8+ → A")
 }

@@ -1,6 +1,6 @@
 import test_tabs { BrowserTab, css, open_tab }
 import ./examples { Example }
-import ./steps { row_of, tanks_shown, wait_in_unit }
+import ./steps { give_units, row_of, tanks_shown, wait_in_unit }
 
 with test_tabs
 
@@ -84,4 +84,42 @@ test "an older batch or link opens with its rows told apart, its tanks and its a
   expect tanks_shown(tab) == [1] and tab.count(css(".gap.forbidden")) == 0
   tab.click("Use 1 step after step 1")
   expect tab.count(css(".held")) == 0 and tab.texts(css("#best-daily")) == ["48.0"]
+}
+
+test "a second glycol pump outlasts a reload, and travels in a link with its pause" {
+  tab = open_tab("/")
+  give_units(tab, 2, ["Glycol pump"])
+  expect tab.texts(css(".gap.forbidden")) == ["1", "6"]
+    and tab.texts(css("#best-average")) == ["2.33"]
+  expect tab.has_text(
+    css("#pause-verdict"),
+    "Pausing 1 step after step 5 cuts the average gap from 2.33 to 2.",
+  )
+  tab.click("Try it")
+  tab.click("Copy link")
+  friend = open_tab("/#{(tab.copied() else "").cut('#').1 else ""}", browser: "friend")
+  expect_second_pump(tab)
+  expect_second_pump(friend)
+  tab.reload()
+  expect_second_pump(tab)
+}
+
+fn expect_second_pump(tab: BrowserTab) {
+  expect tab.value("Units of Glycol pump") == "2" and tab.texts(css("#best-average")) == ["2"]
+  expect tab.is_visible(
+    "These figures include a pause of 1 step after step 5. It counts on a spare tank after step 5."
+  )
+}
+
+test "a batch or link from before there were several units has one in each row" {
+  older = `{"stet_version":2,"units":[{"name":"Pump","steps":[0,2]},{"name":"Still","steps":[1]}],"waits":[1,0],"tanks":[],"pauses":[0],"step_minutes":30}`
+  tab = open_tab("/")
+  if each(false, true) {
+    tab.visit("/#batch={codec.base64_url(older)}")
+  } else {
+    tab.store(:local, "recipe", older)
+  }
+
+  expect tab.value("Units of Pump") == "1" and tab.value("Units of Still") == "1"
+  expect tab.texts(css(".gap.forbidden")) == ["1", "2", "3"] and tanks_shown(tab) == []
 }

@@ -61,3 +61,7 @@ pub fn held_rows(tab: BrowserTab) -> List<Int> {
 
   rows
 }
+
+pub fn give_units(tab: BrowserTab, count: Int, rows: [Str]) {
+  for row in rows { tab.type("Units of {row}", count.with_noun("unit", "units")) }
+}

@@ -7,7 +7,7 @@ import ./rules/columns { clash_to_show, columns, pattern_in_use }
 import ./rules/fastest { fastest }
 import ./rules/habits
 import ./rules/graph { Graph }
-import ./rules/pattern { Clash }
+import ./rules/pattern { Clash, Row }
 import ./rules/schedule { Gap, Rhythm, Schedule }
 import ./rules/trials { try_pauses }
 
@@ -73,3 +73,13 @@ pub fn reason_for(gap: Size) -> Clash? { clash_to_show(plant.recipe, gap) }
 pub fn pick_gap(gap: Gap) { @picked_gap = gap }
 
 pub fn unit_name(unit: Size) -> Text { plant.recipe.units.get(unit)?.name else "" }
+
+// The names of the rows that pass a test, in the grid's order.
+pub fn names_where(passes: fn(Row) -> Bool) -> List<Text> {
+  var names = List<Text>()
+  for unit, row in @pattern.rows {
+    if passes(row) { names.push(unit_name(unit)) }
+  }
+
+  names
+}

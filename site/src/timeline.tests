@@ -1,5 +1,5 @@
 import test_tabs { css, open_tab }
-import ./steps { lane_of, tab_with_reactors, visit }
+import ./steps { give_units, lane_of, open_example, tab_with_reactors, visit }
 
 with test_tabs
 
@@ -58,4 +58,25 @@ test "the names, letters and figures line up with their lanes" {
   ] {
     expect (tab.bounding_box(label).y - tab.bounding_box(lane).y).abs() < 1.0
   }
+}
+
+test "a batch may get the other pump on its next visit" {
+  tab = open_tab("/")
+  open_example(tab, "One pump, used twice")
+  give_units(tab, 2, ["Pump", "Reactor"])
+  expect tab.texts(css("#best-gaps, #best-daily")) == ["1", "48.0"]
+  (a, b) = (lane_of(tab, 0, letter: 0), lane_of(tab, 0, letter: 1))
+  expect a.has("5:1") and b.has("5:5") and a.has("9:5") and b.has("9:9")
+}
+
+test "a batch that pauses in its reactor keeps the same one" {
+  tab = tab_with_reactors(2)
+  tab.click("Can wait after step 6")
+  tab.click("Use 1 step after step 6")
+  expect tab.texts(css(".gap.forbidden")) == ["8"]
+  expect tab.texts(css("#best-gaps, #best-daily")) == ["3", "16.0"]
+  expect lane_of(tab, 1, letter: 0)[..6] == visit(1, 2, 7)
+  expect lane_of(tab, 1, letter: 1)[..6] == visit(2, 5, 10)
+  tab.type("Where it waits after step 6", "In a spare tank")
+  expect tab.texts(css("#best-daily")) == ["19.2"]
 }

@@ -6,6 +6,8 @@ import ./rules/schedule { Rhythm, average_gap }
 
 pub fn steps(count: Int) -> Text { count.with_noun("step", "steps") }
 
+pub fn units(count: Int) -> Text { count.with_noun("unit", "units") }
+
 // Joins items as in "1, 6 and 7".
 pub fn listed(items: [Text]) -> Text {
   last = items.last() else return ""
