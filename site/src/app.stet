@@ -10,6 +10,7 @@ import ./sequences { Sequences }
 import ./study
 import ./timeline { Timeline }
 import ./toolbar { Toolbar, press_key }
+import ./units { UnitTests }
 
 view Page() {
   <main class="page" on.keydown={press_key(event)}>
@@ -33,6 +34,7 @@ view Page() {
       <Timeline/>
       <div class="pair even"><Sequences/><PauseTests/></div>
     }
+    <UnitTests/>
     <dialog.ConfirmDialog/>
     <toasts.ToastList/>
     <tooltips.Tooltips/>

@@ -2,7 +2,7 @@
 
 .line {
   display: grid;
-  grid-template-columns: 8.5rem 4.9rem minmax(0, 1fr) 1.75rem;
+  grid-template-columns: 8.5rem 5.5rem minmax(0, 1fr) 1.75rem;
   align-items: center;
   gap: 0.4rem;
 }
@@ -23,8 +23,8 @@
 
 .line > select {
   min-height: 0;
-  padding: 0.2rem 1.3rem 0.2rem 0.4rem;
-  background-position: right 0.25rem center;
+  padding-block: 0.2rem;
+  padding-inline-start: 0.4rem;
   box-shadow: none;
   color: var(--muted-foreground);
   font-size: 0.8rem;
@@ -128,7 +128,7 @@ button.cell[aria-pressed="true"] { background: var(--batch-0); }
 .minutes input { margin: 0; width: 4rem; min-height: 0; padding-block: 0.25rem; }
 
 @media (max-width: 640px) {
-  .line { grid-template-columns: minmax(0, 1fr) 4.9rem 1.75rem; gap: 0; }
+  .line { grid-template-columns: minmax(0, 1fr) 5.5rem 1.75rem; gap: 0; }
   .line > .cells { grid-area: 2 / 1 / 3 / 4; }
   .line > input { padding-block: 0.1rem; }
   .line > select { padding-block: 0; }

@@ -65,3 +65,9 @@ pub fn held_rows(tab: BrowserTab) -> List<Int> {
 pub fn give_units(tab: BrowserTab, count: Int, rows: [Str]) {
   for row in rows { tab.type("Units of {row}", count.with_noun("unit", "units")) }
 }
+
+// The table of units, with a line for each row, as in "Pump 28.8 +20%".
+pub fn additions_shown(tab: BrowserTab) -> List<Text> {
+  cells = tab.texts(css(".units :is(.name, .daily, .change)"))
+  List.filled_by(cells.size / 3, row => cells[3 * row..3 * row + 3].join(" "))
+}

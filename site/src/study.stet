@@ -1,6 +1,7 @@
 // What follows from the recipe, and which part of it is being looked at.
 import storage
 import ./plant
+import ./rules/additions { try_units }
 import ./rules/attempt { attempt }
 import ./rules/blocking { Blocking, forbidden_gaps }
 import ./rules/columns { clash_to_show, columns, pattern_in_use }
@@ -22,6 +23,7 @@ pub live clearing = @blocking.clearing
 pub live graph = Graph(@blocking)
 pub live best = fastest(@pattern)
 pub live trials = try_pauses(plant.recipe)
+pub live additions = try_units(plant.recipe)
 
 // The ways of choosing when to start that the page compares.
 pub table Method | label: Str {

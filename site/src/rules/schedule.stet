@@ -1,6 +1,6 @@
 // Repeating rhythms, and what it means for one to be safe.
 import ./demand { Overfill, demand, find_overfill, has_room, is_real_overfill }
-import ./pattern { Pattern, collides, max_span, needs }
+import ./pattern { Pattern, Row, collides, max_span, needs }
 
 pub const max_gap = 48
 
@@ -163,6 +163,11 @@ pub fn is_faster(one: Rhythm, other: Rhythm) -> Bool {
   }
 
   i128(one.sum()) * other.size < i128(other.sum()) * one.size
+}
+
+// Whether every unit of this row would be taken in every step, once the plant has filled up.
+pub fn is_never_idle(row: Row, rhythm: Rhythm) -> Bool {
+  row.load() * rhythm.size == row.count * rhythm.sum()
 }
 
 pub fn average_gap(rhythm: Rhythm) -> F64 { F64(rhythm.sum()) / F64(rhythm.size) }

@@ -1,0 +1,73 @@
+// Tries one more unit in each row, to see which would raise the output most.
+import ./columns { pattern_in_use }
+import ./fastest { Searches, is_fastest }
+import ./pattern { Count, max_count }
+import ./recipe { Recipe, has_paint, max_steps }
+import ./schedule { Rhythm, beats, is_faster, pace_is_ordered }
+
+// A row, how many units it would then have, and the fastest rhythm that this allows.
+pub data Addition { unit: Size, count: Count, rhythm: Rhythm }
+
+// The greatest gain comes first, and ties are in the grid's order.
+pub fn try_units(recipe: Recipe) -> List<Addition> {
+  claim every addition in result { is_sound(recipe, addition) }
+  claim every unit in 0..recipe.units.size {
+    can_grow(recipe, unit) == any addition in result { addition.unit == unit }
+  }
+
+  claim is_ranked(result)
+
+  var searches = Searches(), found = List<Addition>()
+  for unit, row in recipe.units {
+    if row.count == max_count or not row.steps.any(step => step < recipe.step_count()) { continue }
+    count = Count(row.count + 1)
+    rhythm = searches.best_rhythm(pattern_in_use(with_count(copy recipe, unit, count)))
+    found.push(Addition { unit, count, rhythm })
+  }
+
+  found.sort_with((one, other) => is_faster(one.rhythm, other.rhythm))
+  found
+}
+
+// This is the edit that "Add" makes.
+fn with_count(take recipe: Recipe, unit: Size, count: Count) -> Recipe {
+  recipe.set_count(unit, count)
+  recipe
+}
+
+spec fn can_grow(recipe: Recipe, unit: Int) -> Bool {
+  any step in 0..max_steps {
+    has_paint(recipe, unit, step) and recipe.units[unit].count < max_count
+  }
+}
+
+// It's for just one more unit, and its rhythm is the fastest that's safe once that has been added.
+spec fn is_sound(recipe: Recipe, addition: Addition) -> Bool {
+  Addition { unit, count, rhythm } = addition
+  unit < recipe.units.size
+    and count == recipe.units[unit].count + 1
+    and is_fastest(pattern_in_use(with_count(recipe, unit, count)), rhythm)
+}
+
+spec fn outranks(one: Addition, other: Addition) -> Bool {
+  beats(one.rhythm, other.rhythm) or (not beats(other.rhythm, one.rhythm) and one.unit < other.unit)
+}
+
+spec fn is_ranked(additions: [Addition]) -> Bool {
+  every later in 0..additions.size {
+    every earlier in 0..later { outranks(additions[earlier], additions[later]) }
+  }
+}
+
+// The first of the additions, if it gains anything on the best rhythm that there is now.
+pub fn proposal(additions: [Addition], best: Rhythm) -> Addition? {
+  claim if result is some(first) { additions.first() == first and beats(first.rhythm, best) }
+
+  // The harm: the engineer is told that no single unit helps, when one would.
+  claim if result is none and is_ranked(additions) {
+    every addition in additions { not beats(addition.rhythm, best) }
+  }
+
+  first = try additions.first()
+  if is_faster(first.rhythm, best) { first } else { none }
+}
