@@ -2,6 +2,7 @@
 import ./plant
 import ./rules/schedule { average_gap }
 import ./study { Method }
+import ./what_if
 import ./wheel { Wheel }
 import ./words
 
@@ -69,7 +70,7 @@ view PauseNote() {
       <span>{words.with_tanks(note, plant.recipe.tanks_for(plant.recipe.pauses))}</span>
       <button class="small" on.click={plant.use_pauses([])}>"Stop pausing"</button>
     </p>
-  } else if study.trials.proposal is some(proposal) {
+  } else if what_if.trials?.proposal is some(proposal) {
     offer = "A permitted pause would raise the best to {daily(average_gap(proposal.rhythm))} a day."
     <p class="pause-note">
       <span>{words.with_tanks(offer, plant.recipe.tanks_for(proposal.pauses))}</span>

@@ -1,4 +1,4 @@
-import test_tabs { css, open_tab }
+import test_tabs { css, open_tab, wait }
 
 with test_tabs
 
@@ -11,6 +11,7 @@ test "the largest graph is searched, with every pause of up to 3 steps tested" {
   tab.store(:local, "recipe", largest)
   expect tab.texts(css("#best-gaps")) == ["1, 3"]
   expect tab.has_text(css("#state-count"), "of 8,192 states")
+  wait(1s)
   expect tab.has_text(css("#pause-verdict"), "None of the pauses that were tested beats")
 }
 

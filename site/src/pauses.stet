@@ -4,8 +4,10 @@ import extra/data_table
 import ./plant
 import ./rules/recipe { Holder, Step, Wait, max_pause }
 import ./rules/schedule { average_gap }
-import ./study
+import ./rules/trials { Trials }
+import ./what_if
 import ./words
+import ./working { Working }
 
 pub view PauseTests() {
   <section class="panel pauses" aria-labelledby="pauses-title">
@@ -21,8 +23,10 @@ pub view PauseTests() {
         if wait > 0 { <Limit step={step} wait={wait}/> }
       }
     </div>
-    <p id="pause-verdict" class="pause-note">{verdict()}</p>
-    if study.trials.all.size > 1 { <TrialTable/> }
+    <p id="pause-verdict" class="pause-note" aria-busy={what_if.trials is none}>
+      if what_if.trials is some(trials) { {verdict(trials)} } else { <Working what="pauses"/> }
+    </p>
+    if plant.recipe.waits.sum() > 0 { <TrialTable/> }
     <p class="muted assumption">
       "A batch that waits in its unit keeps every unit of the step before. "
       "A spare tank never fills, and frees each one that isn't also painted in the step after."
@@ -52,25 +56,25 @@ view Limit(step: Step, wait: Wait) {
   </div>
 }
 
-fn verdict() -> Text {
-  if study.trials.is_complete { return finding() }
-  "{finding()} You've also permitted more than {max_pause} steps in all, which wasn't tested."
+fn verdict(trials: Trials) -> Text {
+  if trials.is_complete { return finding(trials) }
+  "{finding(trials)} You've also permitted more than {max_pause} steps in all, which wasn't tested."
 }
 
-fn finding() -> Text {
-  unpaused = study.trials.unpaused.rhythm
-  if study.trials.proposal is some(best) {
+fn finding(trials: Trials) -> Text {
+  unpaused = trials.unpaused.rhythm
+  if trials.proposal is some(best) {
     cut = "from {words.average(unpaused)} to {words.average(best.rhythm)}"
     gain = words.change_in_output(best.rhythm, unpaused)
     yes = "Yes. Pausing {words.pauses(best.pauses)} cuts the average gap {cut}. Output: {gain}."
     return words.with_tanks(yes, plant.recipe.tanks_for(best.pauses))
   }
 
-  if study.trials.all.size == 1 {
+  if trials.all.size == 1 {
     return "The material can't wait anywhere yet. Press an hourglass under the grid where it can."
   }
 
-  tested = if study.trials.is_complete {
+  tested = if trials.is_complete {
     "No. None of the permitted pauses"
   } else {
     "None of the pauses that were tested"
@@ -82,8 +86,10 @@ fn finding() -> Text {
 // `trial` is a position among the trials.
 data TrialRow is fields.Fields { trial: Size, pause: Text, gap: F64, output: F64 }
 
+// It stays, with no rows, while the trials are awaited, so that it keeps its order.
 view TrialTable() {
-  live rows = List.filled_by(study.trials.all.size, at => row_for(at))
+  live rows =
+    what_if.trials.map(trials => List.filled_by(trials.all.size, at => row_for(trials, at)))
   live columns = [
     data_table.column("pause", "Pause", sortable: false),
     data_table.column("gap", "Average gap", width: 124, numeric: true),
@@ -98,8 +104,8 @@ view TrialTable() {
   </data_table.Table>
 }
 
-fn row_for(at: Size) -> TrialRow {
-  trial = study.trials.all[at]
+fn row_for(trials: Trials, at: Size) -> TrialRow {
+  trial = trials.all[at]
   pause = if trial.pauses.is_empty() { "No pause" } else { words.pauses(trial.pauses) }
   TrialRow {
     trial: at,
@@ -110,7 +116,8 @@ fn row_for(at: Size) -> TrialRow {
 }
 
 view TrialCell(row: TrialRow, field: Str) {
-  trial = study.trials.all.get(row.trial) else return
+  trials = what_if.trials else return
+  trial = trials.all.get(row.trial) else return
 
   // A link may have its pauses in any order, and a trial's are sorted.
   is_in_use = trial.pauses == plant.recipe.pauses.sorted()
@@ -118,11 +125,8 @@ view TrialCell(row: TrialRow, field: Str) {
   match field {
     "pause" => <span class="pause">{row.pause}</span>
     "gap" => <span class="average">{words.average(trial.rhythm)}</span>
-    "output" => <span
-      class="output"
-      class.better={row.gap < average_gap(study.trials.unpaused.rhythm)}
-    >
-      {words.change_in_output(trial.rhythm, study.trials.unpaused.rhythm)}
+    "output" => <span class="output" class.better={row.gap < average_gap(trials.unpaused.rhythm)}>
+      {words.change_in_output(trial.rhythm, trials.unpaused.rhythm)}
     </span>
     else => <button
       class="small use"

@@ -1,7 +1,6 @@
 // What follows from the recipe, and which part of it is being looked at.
 import storage
 import ./plant
-import ./rules/additions { try_units }
 import ./rules/attempt { attempt }
 import ./rules/blocking { Blocking, forbidden_gaps }
 import ./rules/columns { clash_to_show, columns, pattern_in_use }
@@ -10,7 +9,6 @@ import ./rules/habits
 import ./rules/graph { Graph }
 import ./rules/pattern { Clash, Row }
 import ./rules/schedule { Gap, Rhythm, Schedule }
-import ./rules/trials { try_pauses }
 
 pub live laid_out = columns(plant.recipe, plant.recipe.pauses)
 pub live pattern = pattern_in_use(plant.recipe)
@@ -22,8 +20,6 @@ pub live clearing = @blocking.clearing
 
 pub live graph = Graph(@blocking)
 pub live best = fastest(@pattern)
-pub live trials = try_pauses(plant.recipe)
-pub live additions = try_units(plant.recipe)
 
 // The ways of choosing when to start that the page compares.
 pub table Method | label: Str {

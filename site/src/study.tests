@@ -2,7 +2,7 @@
 // screen, and compare what's shown with a plain model that books every cell.
 import json
 import random
-import test_tabs { BrowserTab, css, open_tab }
+import test_tabs { BrowserTab, css, open_tab, wait }
 import ./rules/helpers { recipe_of, shares_equipment, stretched, written }
 import ./rules/pattern { Pattern }
 import ./rules/recipe { Step, Wait, min_steps }
@@ -104,6 +104,7 @@ test "the page agrees with the model, once one of its listed pauses is put to us
   for _ in 0..3 { waits[rng.below(waits.size)] = 1 + rng.below(3) }
   tab = open_tab("/")
   tab.store(:local, "recipe", json.encode(recipe_of(rows, waits)))
+  wait(1s)
 
   (labels, averages) = (tab.texts(css(".pauses .pause")), tab.texts(css(".pauses .average")))
   choice = rng.below(labels.size)

@@ -6,7 +6,9 @@ import ./rules/additions { Addition, proposal }
 import ./rules/pattern { max_count }
 import ./rules/schedule { Rhythm, average_gap, is_faster, is_never_idle }
 import ./study
+import ./what_if
 import ./words
+import ./working { Working }
 
 pub view UnitTests() {
   <section class="panel units" aria-labelledby="units-title">
@@ -18,8 +20,16 @@ pub view UnitTests() {
       </p>
     </hgroup>
     <div class="findings">
-      <p id="unit-verdict">{verdict(study.additions)}</p>
-      if not study.additions.is_empty() { <AdditionTable additions={study.additions}/> }
+      <p id="unit-verdict" aria-busy={what_if.additions is none}>
+        if what_if.additions is some(additions) {
+          {verdict(additions)}
+        } else {
+          <Working what="units"/>
+        }
+      </p>
+      if what_if.additions is some(additions) and not additions.is_empty() {
+        <AdditionTable additions={additions}/>
+      }
     </div>
   </section>
 }

@@ -105,10 +105,7 @@ fn memory_for(pattern: Pattern) -> Memory {
 
   var memory: Memory = 0
   for row in pattern.rows {
-    if not row.can_be_crowded() { continue }
-    first = row.cells.find(true) else continue
-    last = row.cells.find_last_where(is_used => is_used) else continue
-    memory = max(memory, last - first - 1)
+    if row.can_be_crowded() { memory = max(memory, row.reach() - 1) }
   }
 
   memory

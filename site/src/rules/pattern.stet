@@ -83,6 +83,16 @@ pub fn Row.load(self) -> Int { @cells.count(is_used => is_used) }
 // The average gap at which none of this row's units would ever be idle.
 pub fn Row.load_per_unit(self) -> F64 { F64(@load()) / F64(@count) }
 
+// The steps from the row's first cell to its last.
+pub fn Row.reach(self) -> Int {
+  claim every late, is_used in @cells {
+    every early in 0..late { if @cells[early] and is_used { late - early <= result } }
+  }
+
+  first = @cells.find(true) else return 0
+  (@cells.find_last_where(is_used => is_used) else first) - first
+}
+
 // Whether this row can block a start though it forbids no gap. Batches that are in it together are
 // each at a different cell, so it takes more cells than units.
 pub fn Row.can_be_crowded(self) -> Bool { 1 < @count < @load() }

@@ -144,7 +144,7 @@ fn run_trial(recipe: Recipe, pauses: Pauses, edit searches: Searches) -> Trial {
 }
 
 // Every permitted way of pausing, shortest first, beginning with no pause at all.
-fn permitted_pauses(waits: [Wait]) -> List<Pauses> {
+pub fn permitted_pauses(waits: [Wait]) -> List<Pauses> {
   claim every pauses in result { keeps_limits(pauses, waits) }
   claim every pauses: Pauses {
     if is_candidate(pauses, waits) { result.has(pauses) }
