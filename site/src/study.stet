@@ -2,11 +2,10 @@
 import storage
 import ./plant
 import ./rules/attempt { attempt }
-import ./rules/blocking { Blocking, forbidden_gaps }
+import ./rules/blocking { forbidden_gaps }
 import ./rules/columns { clash_to_show, columns, pattern_in_use }
-import ./rules/fastest { fastest }
+import ./rules/fastest { solve }
 import ./rules/habits
-import ./rules/graph { Graph }
 import ./rules/pattern { Clash, Row }
 import ./rules/schedule { Gap, Rhythm, Schedule }
 
@@ -14,12 +13,12 @@ pub live laid_out = columns(plant.recipe, plant.recipe.pauses)
 pub live pattern = pattern_in_use(plant.recipe)
 pub live is_blank = @pattern.busiest() is none
 
-live blocking = Blocking(@pattern)
+live solution = solve(@pattern)
 pub live forbidden = forbidden_gaps(@pattern)
-pub live clearing = @blocking.clearing
+pub live clearing = @solution.clearing
 
-pub live graph = Graph(@blocking)
-pub live best = fastest(@pattern)
+pub live graph = @solution.graph
+pub live best = @solution.best
 
 // The ways of choosing when to start that the page compares.
 pub table Method | label: Str {

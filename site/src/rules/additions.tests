@@ -1,5 +1,4 @@
-import ./fastest { fastest }
-import ./helpers { recipe_of, stretched, written }
+import ./helpers { fastest, recipe_of, stretched, written }
 import ./recipe { Step }
 
 test "the greatest gain comes first, and a row that's blank or has 3 units is left out" {

@@ -3,12 +3,28 @@ import ./blocking {
   Blocking, State, blocks, blocks_just_what_overfills, is_blocked, is_blocking_of,
   same_blocking_is_as_safe, state_at,
 }
-import ./graph { Graph }
+import ./graph { Graph, is_graph_of }
 import ./pattern { Pattern, max_span }
 import ./schedule { Gap, Rhythm, Schedule, beats, is_safe, start, start_of_round }
 import ./search { search }
 
-pub fn fastest(pattern: Pattern) -> Schedule {
+// A pattern's graph, and its fastest rhythm. The page shows both, and a graph is slow to build.
+pub data Solution { graph: Graph, clearing: Gap, best: Schedule }
+
+pub fn solve(pattern: Pattern) -> Solution {
+  claim result.best.pattern == pattern and is_fastest(pattern, result.best.rhythm)
+  claim if Blocking(pattern) returns blocking {
+    is_graph_of(result.graph, blocking) and result.clearing == blocking.clearing
+  }
+
+  blocking = Blocking(pattern)
+  graph = Graph(blocking)
+  best = checked_search(pattern, blocking, graph)
+  Solution { graph, clearing: blocking.clearing, best }
+}
+
+fn checked_search(pattern: Pattern, blocking: Blocking, states: Graph) -> Schedule {
+  proved require is_blocking_of(blocking, pattern)
   claim result.pattern == pattern
   claim every rival: Rhythm {
     if is_safe(pattern, rival) {
@@ -16,8 +32,6 @@ pub fn fastest(pattern: Pattern) -> Schedule {
     }
   }
 
-  blocking = Blocking(pattern)
-  states = Graph(blocking)
   answer = search(states)
   var leads = Leads()
   for at, state in states.states { leads[state] = answer.leads[at] }
@@ -58,7 +72,7 @@ pub fn Searches.best_rhythm(edit self, pattern: Pattern) -> Rhythm {
     return best.rhythm
   }
 
-  best = fastest(pattern)
+  best = checked_search(pattern, blocking, Graph(blocking))
   @known[blocking] = best
   best.rhythm
 }

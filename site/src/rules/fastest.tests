@@ -1,5 +1,5 @@
 import random
-import ./helpers { draw_pattern, drawn, forbidding, shares_equipment }
+import ./helpers { draw_pattern, drawn, fastest, forbidding, shares_equipment }
 import ./schedule { is_faster }
 
 // The proof says that an answer is right. That there always is one rests on this test, which is
@@ -44,4 +44,10 @@ test "with several units, the search passes the check, and its rhythm runs" (see
   var rng = random.new(seed)
   pattern = draw_pattern(edit rng)
   expect not shares_equipment(pattern, fastest(pattern).rhythm)
+}
+
+test "one row of 3 units can have a best rhythm of 89 batches" {
+  pattern = drawn(["##..........#.#"], counts: [3])
+  best = fastest(pattern).rhythm
+  expect best.size == 89 and best.sum() == 129 and not shares_equipment(pattern, best)
 }

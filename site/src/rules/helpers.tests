@@ -1,9 +1,10 @@
 import random
 import ./blocking { Blocking }
+import ./fastest { solve }
 import ./graph { Graph }
 import ./pattern { Cells, Count, Pattern, Row, max_span }
 import ./recipe { Recipe, Step, Unit, Wait, with_spare_tanks }
-import ./schedule { Rhythm }
+import ./schedule { Rhythm, Schedule }
 
 // Makes a pattern from rows such as "#..#".
 pub fn drawn(rows: [Str], counts: [Count] = []) -> Pattern {
@@ -53,6 +54,8 @@ pub fn draw_pattern(edit rng: random.Rng) -> Pattern {
 
   Pattern { rows }
 }
+
+pub fn fastest(pattern: Pattern) -> Schedule { solve(pattern).best }
 
 pub fn graph_of(pattern: Pattern) -> Graph { Graph(Blocking(pattern)) }
 

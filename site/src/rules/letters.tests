@@ -1,7 +1,6 @@
 import random
-import ./fastest { fastest }
 import ./habits { soonest }
-import ./helpers { draw_pattern, drawn, graph_of, lettered }
+import ./helpers { draw_pattern, drawn, fastest, graph_of, lettered }
 
 test "a batch keeps its unit while an earlier letter falls free" {
   schedule = Schedule(drawn(["###"], counts: [2]), [2])

@@ -1,7 +1,6 @@
 import random
-import ./fastest { fastest }
 import ./habits { soonest, steady }
-import ./helpers { draw_pattern, drawn, graph_of, written }
+import ./helpers { draw_pattern, drawn, fastest, graph_of, written }
 import ./pattern { Pattern }
 
 test "each batch's cells are moved along to its start" {

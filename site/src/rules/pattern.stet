@@ -86,7 +86,9 @@ pub fn Row.load_per_unit(self) -> F64 { F64(@load()) / F64(@count) }
 // The steps from the row's first cell to its last.
 pub fn Row.reach(self) -> Int {
   claim every late, is_used in @cells {
-    every early in 0..late { if @cells[early] and is_used { late - early <= result } }
+    every early in 0..late {
+      if @cells[early] and is_used { late - early <= result }
+    }
   }
 
   first = @cells.find(true) else return 0

@@ -1,4 +1,4 @@
-import ./helpers { drawn, forbidding, graph_of }
+import ./helpers { drawn, forbidding, graph_of, written }
 
 fn best(rows: [Str]) -> Rhythm { search(graph_of(drawn(rows))).rhythm }
 
@@ -64,14 +64,25 @@ fn quickest_cycle(graph: Graph, count: Int) -> Int? {
   quickest.min()
 }
 
-test "for every set of forbidden gaps up to 8, no rhythm with fewer batches is as fast" {
-  for set in 0..256 {
-    graph = graph_of(forbidding(set))
+test "with several units too, the average is Karp's, and no rhythm with fewer batches has it" {
+  for set in 0..128 {
+    row = "#" + written(List.filled_by(6, bit => (set >> bit) & 1 == 1))
+    graph = graph_of(drawn([row], counts: [2 + set / 64]))
     rhythm = search(graph).rhythm
-    expect quickest_cycle(graph, rhythm.size) == rhythm.sum()
-    for count in 1..rhythm.size {
-      time = quickest_cycle(graph, count) else continue
-      expect time * rhythm.size > rhythm.sum() * count
-    }
+    expect F64(rhythm.sum()) / F64(rhythm.size) == least_average(graph)
+    expect_fewest_batches(graph)
+  }
+}
+
+test "for every set of forbidden gaps up to 8, no rhythm with fewer batches is as fast" {
+  for set in 0..256 { expect_fewest_batches(graph_of(forbidding(set))) }
+}
+
+fn expect_fewest_batches(graph: Graph) {
+  rhythm = search(graph).rhythm
+  expect quickest_cycle(graph, rhythm.size) == rhythm.sum()
+  for count in 1..rhythm.size {
+    time = quickest_cycle(graph, count) else continue
+    expect time * rhythm.size > rhythm.sum() * count
   }
 }

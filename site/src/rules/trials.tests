@@ -1,5 +1,4 @@
-import ./fastest { fastest }
-import ./helpers { recipe_of, stretched, written }
+import ./helpers { fastest, recipe_of, stretched, written }
 
 test "a pause that makes a forbidden gap odd lets a batch start every 2 steps" {
   // Unpaused, gaps 1 and 2 are forbidden. The pause turns the 2 into a 3.
