@@ -9,6 +9,7 @@
 .figures dd { margin: 0; font-size: 1.6rem; font-weight: 700; line-height: 1.2; }
 .figures dd.muted { font-size: 0.85rem; font-weight: normal; line-height: 1.5; }
 #best-gaps { color: var(--batch-0); font-size: 2rem; }
+#best-gaps.long { font-size: 0.9rem; }
 
 .bars { display: grid; gap: 0.35rem; margin: 0; padding: 0; font-size: 0.875rem; list-style: none; }
 .bars li { display: grid; grid-template-columns: 8rem 1fr 2.8rem; align-items: center; gap: 0.5rem; margin: 0; }

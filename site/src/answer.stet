@@ -27,7 +27,7 @@ view Figures() {
   <dl class="figures">
     <div>
       <dt>"Gaps to repeat"</dt>
-      <dd id="best-gaps">{words.gaps(@rhythm)}</dd>
+      <dd id="best-gaps" class.long={@rhythm.size > 16}>{words.gaps(@rhythm)}</dd>
       <dd class="muted">
         "{@rhythm.size.with_noun("batch", "batches")} every {words.steps(@rhythm.sum())}"
       </dd>

@@ -52,7 +52,11 @@ pub fn Diagram.new(graph: Graph, wanted: [Size]) -> Diagram {
     }
   }
 
-  for at in 0..diagram.arrows.size { diagram.arrows[at].label_at = diagram.clearest_spot(at) }
+  widths = diagram.arrows.map(arrow => arrow.label_width())
+  for at in 0..diagram.arrows.size {
+    diagram.arrows[at].label_at = diagram.clearest_spot(at, widths)
+  }
+
   diagram
 }
 
@@ -148,17 +152,17 @@ fn Diagram.are_neighbors(self, one: Node, other: Node) -> Bool {
 }
 
 // Where an arrow's label is least likely to be taken for another's.
-fn Diagram.clearest_spot(self, at: Size) -> Point {
+fn Diagram.clearest_spot(self, at: Size, widths: [F64]) -> Point {
   arrow = @arrows[at]
-  arrow.spots.min_by(spot => @crowding(spot, at)) else arrow.label_at
+  arrow.spots.min_by(spot => @crowding(spot, at, widths)) else arrow.label_at
 }
 
-fn Diagram.crowding(self, spot: Point, own: Size) -> Int {
+fn Diagram.crowding(self, spot: Point, own: Size, widths: [F64]) -> Int {
   var total = 0
   for at, other in @arrows {
     if at == own { continue }
     (across, down) = ((other.label_at.x - spot.x).abs(), (other.label_at.y - spot.y).abs())
-    reach = (other.label_width() + @arrows[own].label_width()) / 2.0
+    reach = (widths[at] + widths[own]) / 2.0
     if at < own and across < reach + 4.0 and down < 24.0 { total += 3 }
     if other.spots.any(point => point.distance_to(spot) < 18.0) { total += 1 }
   }

@@ -12,7 +12,12 @@ import ./words
 var picked_state: State? = none
 live picked: Size? = study.graph.states.find_where(state => state == @picked_state)
 
-live on_route = (study.route.lead_in + study.route.cycle).map(move => move.to)
+// A route can have over a hundred states, which would be too small to read and slow to draw.
+const most_on_route = 48
+
+live route_moves = study.route.lead_in + study.route.cycle
+live on_route = @route_moves[..min(@route_moves.size, most_on_route)].map(move => move.to)
+live is_route_cut = @route_moves.any(move => not @diagram.nodes.any(node => node.state == move.to))
 live diagram = Diagram(study.graph, @on_route + if @picked is some(state) { [state] } else { [] })
 
 fn pick(state: Size) { @picked_state = study.graph.states[state] }
@@ -50,6 +55,7 @@ pub view Sequences() {
       } else {
         "{@total.with_noun("state", "states")} in all. "
       }
+      if @is_route_cut { "The rhythm's loop is too long to draw whole. " }
       "From any state, a gap of {study.clearing} or more leads back to A."
       if not @diagram.is_small() { " Pick a state to see its arrow there." }
     </p>

@@ -3,7 +3,7 @@ import random
 import test_tabs { BrowserTab, css, open_tab }
 import ./rules/blocking { Blocking }
 import ./rules/helpers { forbidding, graph_of, recipe_of, written }
-import ./steps { tab_with_reactors }
+import ./steps { tab_with_long_rhythm, tab_with_reactors }
 
 with test_tabs
 
@@ -109,4 +109,12 @@ test "a state blocks the gaps that would overfill a row of several units" {
   tab.click("1 → B")
   expect tab.is_visible("State B blocks 1, 2, 3, 6 and 7. Next start:")
   expect tab.count(css("[aria-label='State B'] .blocked")) == 5 and tab.is_visible("8+ → A")
+}
+
+test "a loop that's too long is drawn in part, and the page says so" {
+  note = "The rhythm's loop is too long to draw whole."
+  tab = tab_with_long_rhythm()
+  expect tab.has_text(css("#state-count"), note) and tab.count(css(".dial")) == 49
+  tab.click("One steady gap")
+  expect not tab.has_text(css("#state-count"), note)
 }

@@ -71,3 +71,14 @@ pub fn additions_shown(tab: BrowserTab) -> List<Text> {
   cells = tab.texts(css(".units :is(.name, .daily, .change)"))
   List.filled_by(cells.size / 3, row => cells[3 * row..3 * row + 3].join(" "))
 }
+
+// With its pause, this has a best rhythm of 101 batches in 302 steps.
+pub fn tab_with_long_rhythm() -> BrowserTab {
+  tab = open_tab("/")
+  tab.store(
+    :local,
+    "recipe",
+    `{"stet_version":3,"units":[{"name":"Pump","steps":[0,1,3,6,8],"count":3},{"name":"Still","steps":[4,5,8,11],"count":3},{"name":"Kettle","steps":[0,1,6,10,11],"count":2}],"waits":[0,3,0,0,0,0,0,0,0,0,0],"tanks":[1],"pauses":[1,1,1]}`,
+  )
+  tab
+}

@@ -5,7 +5,6 @@ import ./own_rhythm { OwnRhythm }
 import ./plant
 import ./playback
 import ./player { Player }
-import ./rules/letters { Letter }
 import ./rules/overlay { Booking }
 import ./rules/recipe { Unit }
 import ./rules/schedule { Rhythm, average_gap }
@@ -62,7 +61,23 @@ fn describe(rhythm: Rhythm) -> Text {
 
 fn share(steps: Int) -> F64 { 100.0 * F64(steps) / F64(playback.length) }
 
+// Two rounds can have thousands of cells, so only those of this many steps are drawn, from a little
+// before the part that's in view. The widest page shows about 60.
+const drawn_steps = 100
+const margin_steps = 12
+
 view Chart() {
+  var scrolled_to = 0
+
+  live first_drawn = max(min(@scrolled_to - margin_steps, playback.length - drawn_steps), 0)
+  live drawn = playback.booked.filter(it => @first_drawn <= it.time < @first_drawn + drawn_steps)
+
+  fn note_scroll() {
+    (some(frame), some(lanes)) = (page.rect("#overlay"), page.rect("#overlay .lanes")) else return
+    step = (frame.x - lanes.x) / lanes.width * F64(playback.length)
+    @scrolled_to = step.to_int_clamped(0, playback.length)
+  }
+
   // A chart that's too wide to fit scrolls to keep the playhead in the middle.
   task follow_playhead {
     restart on playback.now
@@ -88,6 +103,7 @@ view Chart() {
       on.keydown.down.prevent={follow_next(1)}
       on.keydown.up.prevent={follow_next(-1)}
       on.blur={@followed = none}
+      on.scroll={note_scroll()}
     >
       <div
         class="lanes"
@@ -97,7 +113,9 @@ view Chart() {
         <Starts/>
         for unit, row in study.pattern.rows key unit {
           <div id="lane-{unit}" class="group" style.--count="{row.count}">
-            for letter in 0..row.count { <Lane unit={unit} letter={letter}/> }
+            for letter in 0..row.count {
+              <Lane booked={@drawn.filter(it => it.unit == unit and it.letter == letter)}/>
+            }
           </div>
         }
         <Axis/>
@@ -127,12 +145,9 @@ view RowName(unit: Unit) {
   </div>
 }
 
-view Lane(unit: Size, letter: Letter) {
+view Lane(booked: [Booking]) {
   <div class="lane">
-    for booking in playback.booked.filter(it => it.unit == unit and it.letter == letter)
-        key booking.time {
-      <Booked booking={booking}/>
-    }
+    for booking in booked key booking.time { <Booked booking={booking}/> }
   </div>
 }
 

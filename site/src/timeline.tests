@@ -1,5 +1,5 @@
-import test_tabs { css, open_tab }
-import ./steps { give_units, lane_of, open_example, tab_with_reactors, visit }
+import test_tabs { BrowserTab, css, open_tab, wait }
+import ./steps { give_units, lane_of, open_example, tab_with_long_rhythm, tab_with_reactors, visit }
 
 with test_tabs
 
@@ -79,4 +79,31 @@ test "a batch that pauses in its reactor keeps the same one" {
   expect lane_of(tab, 1, letter: 1)[..6] == visit(2, 5, 10)
   tab.type("Where it waits after step 6", "In a spare tank")
   expect tab.texts(css("#best-daily")) == ["19.2"]
+}
+
+test "a long chart has the cells of whichever steps are scrolled to" {
+  tab = tab_with_long_rhythm()
+  expect tab.texts(css(".figures dd"))[1] == "101 batches every 302 steps"
+  expect tab.count(css(".booked[style='--at: 0;']")) == 2 and tab.count(css(".booked")) < 600
+  for step in [300, 605, 40] {
+    tab.type("Step to show", "{step}")
+    wait(100ms)
+    for time in [step - 20, step - 1] {
+      cells = units_taken(tab, time)
+      expect tab.count(css(".booked[style='--at: {time};']")) == cells and cells > 0
+    }
+  }
+}
+
+// How many units are taken at this time, by the gaps that the page shows.
+fn units_taken(tab: BrowserTab, time: Int) -> Int {
+  gaps = tab.texts(css("#best-gaps"))[0].split(',').list().filter_map(gap => gap.trim().to_int())
+  cells = [0, 1, 6, 9, 11, 7, 8, 11, 14, 0, 1, 9, 13, 14]
+  var start = 0, taken = 0
+  for batch in 0..=time {
+    taken += cells.count(step => start + step == time)
+    start += gaps[batch % gaps.size]
+  }
+
+  taken
 }

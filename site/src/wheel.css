@@ -1,6 +1,6 @@
 .wheel { flex: 1.7 1 14rem; max-width: 20rem; margin: 0; }
 svg { display: block; width: 100%; }
-path { fill: none; stroke: var(--empty-cell); }
+path, .ring { fill: none; stroke: var(--empty-cell); }
 path.taken { stroke: var(--batch); }
 text { fill: currentColor; text-anchor: middle; dominant-baseline: central; }
 .start circle { fill: var(--batch); }

@@ -1,7 +1,7 @@
 // Whole rounds of a rhythm, bent into a circle so that the end meets the beginning.
 import ./geometry { full_turn, on_circle, sector }
 import ./rules/letters { Letter }
-import ./rules/overlay { rounds_of_letters, starts, wrapped }
+import ./rules/overlay { Booking, rounds_of_letters, starts, wrapped }
 import ./rules/pattern { Pattern }
 import ./rules/schedule { Schedule }
 import ./study
@@ -13,6 +13,10 @@ const dots_radius = outer_radius + 12.0
 
 // A short round is repeated, or the wheel would be too coarse to show how the batches interlock.
 const fewest_steps = 10
+
+// A wheel with more cells than this is drawn with one shape for each ring and each color, which is
+// far quicker than one for each cell.
+const most_shapes = 800
 
 data Ring { unit: Size, letter: Letter }
 
@@ -39,9 +43,13 @@ pub view Wheel(schedule: Schedule) {
   live dot =
     min(8.0, dots_radius * full_turn * F64(schedule.rhythm.min() else 1) / F64(2 * @period))
 
-  fn cell(ring: Ring, time: Int) -> Text {
+  fn radius(ring: Ring) -> F64 {
     place = @rings.find(ring) else panic("a unit has no ring")
-    sector(outer_radius - (F64(place) + 0.5) * @width, time, @period, 0.6)
+    outer_radius - (F64(place) + 0.5) * @width
+  }
+
+  fn cell(booking: Booking) -> Text {
+    sector(radius(Ring { unit: booking.unit, letter: booking.letter }), booking.time, @period, 0.6)
   }
 
   fn name(ring: Ring) -> Text {
@@ -56,12 +64,19 @@ pub view Wheel(schedule: Schedule) {
   <figure class="wheel">
     <svg viewBox="-124 -124 248 248" role="img" aria-label="The best rhythm, as a wheel">
       <g stroke-width={@width - 1.2}>
-        for at, ring in @rings key at {
-          for time in 0..@period { <path d={cell(ring, time)}/> }
-        }
-        for at, booking in @booked key at {
-          ring = Ring { unit: booking.unit, letter: booking.letter }
-          <path class="taken batch-{booking.batch % 6}" d={cell(ring, booking.time)}/>
+        if @rings.size * @period <= most_shapes {
+          for at, ring in @rings key at {
+            for time in 0..@period { <path d={sector(radius(ring), time, @period, 0.6)}/> }
+          }
+          for at, booking in @booked key at {
+            <path class="taken batch-{booking.batch % 6}" d={cell(booking)}/>
+          }
+        } else {
+          for at, ring in @rings key at { <circle class="ring" r={radius(ring)}/> }
+          for color in 0..6 {
+            cells = @booked.filter(it => it.batch % 6 == color).map(it => cell(it))
+            <path class="taken batch-{color}" d={cells.join("")}/>
+          }
         }
       </g>
       for batch, time in starts(schedule.rhythm, @batches) key batch {

@@ -1,5 +1,5 @@
 import test_tabs { css, open_tab }
-import ./steps { tab_with_reactors }
+import ./steps { tab_with_long_rhythm, tab_with_reactors }
 
 test "the wheel has a whole round, with the cells that run past its end wrapped round"
     with test_tabs {
@@ -53,4 +53,14 @@ test "each unit has a named ring, and a visit stays on it across the top" with t
       expect tab.attribute(cell, "d") == sector(radius, (2 * batch + step) % 12, 12, 0.6)
     }
   }
+}
+
+test "a long round has every cell once, in a few shapes" with test_tabs {
+  tab = tab_with_long_rhythm()
+  expect tab.count(css(".wheel .ring")) == 8 and tab.count(css(".wheel path")) == 6
+  shapes =
+    List.filled_by(6, color => tab.attribute(css(".taken.batch-{color}"), "d") else "").join("")
+  cells = shapes.split('M').list()[1..]
+  expect tab.count(css(".wheel .start")) == 101
+  expect cells.size == 101 * 14 and Set.of(cells).size == cells.size
 }
