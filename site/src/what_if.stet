@@ -7,6 +7,10 @@ import ./rules/effort { are_pauses_quick, are_units_quick }
 import ./rules/recipe { Recipe }
 import ./rules/trials { Trials, try_pauses }
 
+// A worker that's stopped can keep its core for a while, so none is started in the middle of a
+// drag.
+const settle_time = 200ms
+
 // An answer is kept with the recipe that it's for, and so can't be shown for another.
 data Late<T> { recipe: Recipe, answer: T }
 
@@ -42,6 +46,7 @@ task test_pauses {
   restart on @unpaused
 
   if @trials is not none { return }
+  await sleep(settle_time)
   recipe = @unpaused
   answer = (await worker.run(() => try_pauses(recipe))) else try_pauses(recipe)
   @late_trials = Late { recipe, answer }
@@ -51,6 +56,7 @@ task test_units {
   restart on plant.recipe
 
   if @additions is not none { return }
+  await sleep(settle_time)
   recipe = plant.recipe
   answer = (await worker.run(() => try_units(recipe))) else try_units(recipe)
   @late_additions = Late { recipe, answer }

@@ -71,7 +71,6 @@ test "using a pause keeps the trials, and tests the units again" {
 }
 
 test "with every hourglass on, a cell is painted without waiting for the tests" {
-  set_time_limit(2m)
   tab = tab_with_pairs(List.filled(11, 3))
   tab.click("Unit 1, step 6")
   expect tab.attribute("Unit 1, step 6", "aria-pressed") == "true"
