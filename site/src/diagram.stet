@@ -73,7 +73,9 @@ fn states_to_draw(graph: Graph, wanted: [Size]) -> List<Size> {
 
   var ordered = List<Size>()
   for state in states { ordered.push(state) }
-  ordered.sorted()
+
+  // So many are too slow to untangle, but a route runs round the ring if it's left in its order.
+  if ordered.size > usual_states { ordered } else { ordered.sorted() }
 }
 
 // The first state is on the left. One that's alone is a little left of the middle.

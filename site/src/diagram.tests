@@ -62,3 +62,8 @@ test "long labels cover no others, and stay in the picture" {
     }
   }
 }
+
+test "a long route's states go round the ring in its order" {
+  wanted = List.filled_by(20, at => Size(100 - at))
+  expect Diagram(graph_of(forbidding(1 << 9)), wanted).nodes[1..].map(node => node.state) == wanted
+}

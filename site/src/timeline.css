@@ -20,7 +20,8 @@ section > header > hgroup { flex: 1 1 20rem; }
 .group, .row-name, .busy span { grid-row: span var(--count, 1); }
 .group, .letters { display: grid; grid-auto-rows: var(--lane); gap: 2px; }
 .row-name { display: flex; justify-content: space-between; gap: 0.5rem; min-width: 0; }
-.letters { flex: none; padding-inline-start: 0.35rem; border-inline-start: 2px solid var(--border); color: var(--muted-foreground); }
+.letters { flex: none; padding-inline-start: 0.5rem; color: var(--muted-foreground); }
+.letters { background: linear-gradient(var(--border) 0 0) 0 50% / 2px calc(100% - 0.7rem) no-repeat; }
 
 .lane {
   background: linear-gradient(90deg, var(--empty-cell) calc(100% - 2px), transparent 0) 0 0 / var(--step) 100%;
