@@ -1,7 +1,12 @@
 // Which gaps are blocked just after a start, and how that changes with the next one.
-import ./demand { demand }
+import ./demand {
+  cells_are_the_load, cells_from, demand, demand_is_within_cells, fewer_cells_later, has_room,
+  horizon,
+}
 import ./pattern { Pattern, Row, collides, max_span, needs }
-import ./schedule { Gap, Rhythm, is_safe, start }
+import ./schedule { Gap, Rhythm, is_safe, never_overfills, start }
+
+part proofs/blocking
 
 // Bit g is set for gap g, or for step g of a row.
 pub type Bits = u16
@@ -72,28 +77,55 @@ pub fn Blocking.new(pattern: Pattern) -> Blocking {
   }
 
   memory = memory_for(pattern)
-  var blocked = List.filled(1 << memory, Bits(0))
-  for row in pattern.rows {
-    cells = bits_of(row)
-    for earlier, edit gaps in blocked {
-      gaps |= gaps_that_meet(cells, full_steps(cells, row.count, Earlier(earlier)))
+  rows = pattern.rows.map(row => bits_of(row))
+  blocked = List.filled_by(1 << memory, earlier => blocked_by(pattern, rows, Earlier(earlier)))
+
+  var clearing = memory + 1
+  for at, gaps in blocked {
+    invariant memory < clearing <= max_span
+      and every done in blocked[..at] { done >> clearing == 0 }
+    invariant clearing == memory + 1 or any other in blocked { has_bit(other, clearing - 1) }
+
+    while gaps >> clearing != 0 {
+      invariant memory < clearing <= max_span
+        and every done in blocked[..at] { done >> clearing == 0 }
+      invariant clearing == memory + 1
+        or gaps >> (clearing - 1) != 0
+        or any other in blocked { has_bit(other, clearing - 1) }
+
+      clearing += 1
     }
   }
 
-  var clearing = memory + 1
-  for gaps in blocked {
-    while gaps >> clearing != 0 { clearing += 1 }
+  prove if (every row in pattern.rows { row.count == 1 }) and clearing > 1 {
+    collides(pattern, clearing - 1)
+  } by {
+    prove memory == 0 and has_bit(blocked[0], clearing - 1)
+    prove every unit in 0..pattern.rows.size {
+      every step in 0..max_span {
+        present(pattern, unit, 0, max_span, clearing - 1 + step)
+          == Int(needs(pattern, unit, clearing - 1 + step))
+      }
+    } by {
+      none_is_older(pattern, unit, 0, 0, max_span, clearing - 1 + step)
+    }
   }
 
   Blocking { memory, blocked, clearing }
 }
 
 // The state with just one batch in the plant, which blocks the forbidden gaps and no others.
-pub fn Blocking.first(self) -> State { @blocked[0] }
+pub fn Blocking.first(self) -> State {
+  claim never panics
+
+  @blocked[0]
+}
 
 // What was blocked comes `gap` steps nearer, and the new batch adds what it blocks, alone or with
 // those before it.
 pub fn Blocking.after(self, state: State, gap: Gap) -> State {
+  claim never panics
+
   if gap >= max_span { return @first() }
   earlier = (((state >> 16 << 1) | 1) << (gap - 1)) & ((1 << @memory) - 1)
   (earlier << 16) | @blocked[earlier] | ((state & low_half) >> gap)
@@ -102,6 +134,7 @@ pub fn Blocking.after(self, state: State, gap: Gap) -> State {
 // A batch has to be remembered until it leaves the last cell of a row that the next could crowd.
 fn memory_for(pattern: Pattern) -> Memory {
   claim every unit in 0..pattern.rows.size { is_remembered(pattern, unit, result) }
+  claim result == 0 or any row in pattern.rows { row.count > 1 }
 
   var memory: Memory = 0
   for row in pattern.rows {
@@ -112,7 +145,7 @@ fn memory_for(pattern: Pattern) -> Memory {
 }
 
 fn bits_of(row: Row) -> Bits {
-  claim every step in 0..16 { has_bit(result, step) == (row.cells.get(step) == true) }
+  claim are_bits_of(row, result)
 
   var bits: Bits = 0
   for step, is_used in row.cells {
@@ -122,32 +155,88 @@ fn bits_of(row: Row) -> Bits {
   bits
 }
 
-// The steps, from the latest start, in which all of a row's units are taken. The batches are
-// counted for every step at once.
-fn full_steps(cells: Bits, count: Int, earlier: Earlier) -> Bits {
-  var once = cells, twice: Bits = 0, thrice: Bits = 0
-  for age in 1..max_span {
-    if (earlier >> (age - 1)) & 1 == 0 { continue }
-    thrice |= twice & (cells >> age)
-    twice |= once & (cells >> age)
-    once |= cells >> age
+// The gaps that the latest batch and these earlier ones block. `rows` has each row's cells as bits.
+fn blocked_by(pattern: Pattern, rows: [Bits], earlier: Earlier) -> Bits {
+  proved require rows.size == pattern.rows.size
+  proved require every unit, cells in rows { are_bits_of(pattern.rows[unit], cells) }
+  claim result >> max_span == 0 and are_blocked_by(pattern, earlier, result)
+
+  var gaps: Bits = 0
+  for unit, cells in rows {
+    invariant gaps >> max_span == 0 and every gap in 1..max_span {
+      has_bit(gaps, gap) == any done in 0..unit { crowds(pattern, done, earlier, gap) }
+    }
+
+    full = full_steps(pattern, unit, cells, earlier)
+    own = gaps_that_meet(cells, full)
+    prove every gap in 1..max_span { has_bit(own, gap) == crowds(pattern, unit, earlier, gap) }
+    gaps |= own
   }
 
-  match count {
+  gaps
+}
+
+// The steps, from the latest start, in which all of a row's units are taken. The batches are
+// counted for every step at once.
+fn full_steps(pattern: Pattern, unit: Size, cells: Bits, earlier: Earlier) -> Bits {
+  proved require unit < pattern.rows.size and are_bits_of(pattern.rows[unit], cells)
+  claim every step in 0..2 * max_span {
+    has_bit(result, step)
+      == (present(pattern, unit, earlier, max_span, step) >= pattern.rows[unit].count)
+  }
+
+  var once = cells, twice: Bits = 0, thrice: Bits = 0
+  for age in 1..max_span {
+    invariant every step in 0..2 * max_span {
+      has_bit(once, step) == (present(pattern, unit, earlier, age, step) >= 1)
+        and has_bit(twice, step) == (present(pattern, unit, earlier, age, step) >= 2)
+        and has_bit(thrice, step) == (present(pattern, unit, earlier, age, step) >= 3)
+    }
+
+    taken: Bits = if (earlier >> (age - 1)) & 1 == 1 { cells >> age } else { 0 }
+    prove every step in 0..2 * max_span {
+      has_bit(taken, step) == (has_age(earlier, age) and needs(pattern, unit, step + age))
+    }
+
+    thrice |= twice & taken
+    twice |= once & taken
+    once |= taken
+  }
+
+  match pattern.rows[unit].count {
     1 => once
     2 => twice
-    else => thrice
+    3 => thrice
   }
 }
 
 // The gaps after which one of a new batch's cells would fall on a step that's full.
 fn gaps_that_meet(cells: Bits, full: Bits) -> Bits {
+  claim result >> max_span == 0
+  claim every gap in 1..max_span {
+    has_bit(result, gap) == any step in 0..16 { has_bit(cells, step) and has_bit(full, gap + step) }
+  }
+
   var gaps: Bits = 0
   for gap in 1..max_span {
+    invariant gaps >> gap == 0
+      and every done in 1..gap { has_bit(gaps, done) == ((full >> done) & cells != 0) }
+
     if (full >> gap) & cells != 0 { gaps |= 1 << gap }
   }
 
+  prove every gap in 1..max_span {
+    ((full >> gap) & cells != 0)
+      == any step in 0..16 { has_bit(cells, step) and has_bit(full, gap + step) }
+  } by {
+    bits_meet(cells, full, gap)
+  }
+
   gaps
+}
+
+spec fn are_bits_of(row: Row, cells: Bits) -> Bool {
+  every step in 0..16 { has_bit(cells, step) == (row.cells.get(step) == true) }
 }
 
 spec fn has_bit(bits: u16, at: Int) -> Bool { 0 <= at < 16 and (bits >> at) & 1 == 1 }
@@ -181,14 +270,15 @@ spec fn is_remembered(pattern: Pattern, unit: Int, memory: Int) -> Bool {
   }
 }
 
+spec fn are_blocked_by(pattern: Pattern, earlier: Earlier, gaps: Bits) -> Bool {
+  every gap in 1..max_span {
+    has_bit(gaps, gap) == any unit in 0..pattern.rows.size { crowds(pattern, unit, earlier, gap) }
+  }
+}
+
 pub spec fn is_blocking_of(blocking: Blocking, pattern: Pattern) -> Bool {
   (every unit in 0..pattern.rows.size { is_remembered(pattern, unit, blocking.memory) })
-    and every earlier, gaps in blocking.blocked {
-      every gap in 1..max_span {
-        has_bit(gaps, gap)
-          == any unit in 0..pattern.rows.size { crowds(pattern, unit, Earlier(earlier), gap) }
-      }
-    }
+    and every earlier, gaps in blocking.blocked { are_blocked_by(pattern, Earlier(earlier), gaps) }
 }
 
 // The state just after this batch has started.
@@ -208,6 +298,8 @@ pub spec fn would_overfill(pattern: Pattern, rhythm: Rhythm, batch: Int, gap: In
   }
 }
 
+// What the states are for. As any rhythm runs, safe or not, each one blocks just the gaps that
+// would overfill a row.
 pub proof fn blocks_just_what_overfills(
   pattern: Pattern,
   blocking: Blocking,
@@ -216,12 +308,56 @@ pub proof fn blocks_just_what_overfills(
   gap: Int,
 ) {
   require is_blocking_of(blocking, pattern) and batch >= 0 and gap >= 1
+  decreases batch
   claim is_blocked(state_at(blocking, rhythm, batch), gap)
     == would_overfill(pattern, rhythm, batch, gap)
+
+  state = state_at(blocking, rhythm, batch)
+  own_gaps_or_older(pattern, blocking, rhythm, batch, gap)
+  if batch > 0 {
+    last = rhythm[(batch - 1) % rhythm.size]
+    blocks_just_what_overfills(pattern, blocking, rhythm, batch - 1, last + gap)
+    what_is_blocked_after(blocking, state_at(blocking, rhythm, batch - 1), last, gap)
+  } else {
+    what_is_blocked_first(blocking, gap)
+  }
+}
+
+// A safe rhythm never starts a batch at a gap that its state has blocked.
+pub proof fn is_never_blocked(pattern: Pattern, blocking: Blocking, rhythm: Rhythm, batch: Int) {
+  require is_blocking_of(blocking, pattern) and is_safe(pattern, rhythm) and batch >= 0
+  claim not is_blocked(state_at(blocking, rhythm, batch), rhythm[batch % rhythm.size])
+
+  gap = rhythm[batch % rhythm.size]
+  blocks_just_what_overfills(pattern, blocking, rhythm, batch, gap)
+  prove every unit, row in pattern.rows {
+    every step in 0..max_span {
+      if needs(pattern, unit, step) {
+        demand(pattern, rhythm, unit, batch + 1, start(rhythm, batch) + gap + step) < row.count
+      }
+    }
+  } by {
+    never_overfills(pattern, rhythm, unit, batch + 2, start(rhythm, batch) + gap + step)
+  }
+}
+
+// No state blocks the clearing gap or a longer one, and each of those leads back to the first.
+pub proof fn long_gaps_clear(blocking: Blocking, rhythm: Rhythm, batch: Int, gap: Gap) {
+  require batch >= 0 and gap >= blocking.clearing
+  claim not is_blocked(state_at(blocking, rhythm, batch), gap)
+  claim blocking.after(state_at(blocking, rhythm, batch), gap) == blocking.first()
+
+  stays_below_clearing(blocking, rhythm, batch)
+  clears(blocking, state_at(blocking, rhythm, batch), gap)
 }
 
 // Whether a rhythm is safe depends on what's blocked alone, and not on the cells behind it.
 pub proof fn same_blocking_is_as_safe(blocking: Blocking, one: Pattern, other: Pattern) {
   require is_blocking_of(blocking, one) and is_blocking_of(blocking, other)
   claim every rhythm: Rhythm { is_safe(one, rhythm) == is_safe(other, rhythm) }
+
+  prove every rhythm: Rhythm { is_safe(one, rhythm) == is_safe(other, rhythm) } by {
+    if is_safe(one, rhythm) { is_safe_too(blocking, one, other, rhythm) }
+    if is_safe(other, rhythm) { is_safe_too(blocking, other, one, rhythm) }
+  }
 }

@@ -1,6 +1,8 @@
 // Which batches need a row at each step, as a rhythm runs from an empty plant.
 import ./pattern { Pattern, max_span, needs }
-import ./schedule { Rhythm, start }
+import ./schedule { Rhythm, rounds_later, start }
+
+part proofs/demand
 
 // How many of the first `batches` batches need this row at this time.
 pub spec fn demand(pattern: Pattern, rhythm: Rhythm, unit: Int, batches: Int, time: Int) -> Int {
@@ -40,11 +42,36 @@ pub fn visitors(pattern: Pattern, rhythm: Rhythm, unit: Size, end: Size) -> List
 
   var found = List.filled(end, List<Size>()), begins = 0
   for batch in 0..end {
+    invariant found.size == end and begins == start(rhythm, batch)
+    invariant every at, listed in found { are_visitors(pattern, rhythm, unit, batch, at, listed) }
+
+    spec before = found
     for time in begins..min(begins + max_span, end) {
+      invariant found.size == end and every at, listed in found {
+        listed
+          == if at < time and needs(pattern, unit, at - begins) {
+            before[at] + [Size(batch)]
+          } else {
+            before[at]
+          }
+      }
+
       if pattern.uses(unit, time - begins) { found[time].push(batch) }
     }
 
+    prove every at, listed in found {
+      are_visitors(pattern, rhythm, unit, batch + 1, at, listed)
+    } by {
+      one_more_visitor(pattern, rhythm, unit, batch, at, before[at], listed)
+    }
+
     begins += rhythm[batch % rhythm.size]
+  }
+
+  prove every time, listed in found {
+    are_visitors(pattern, rhythm, unit, time + 1, time, listed)
+  } by {
+    demand_grows(pattern, rhythm, unit, time + 1, end, time)
   }
 
   found

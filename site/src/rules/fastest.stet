@@ -1,7 +1,7 @@
 // The fastest safe rhythm. The search proposes one, and a proved check of its evidence decides.
 import ./blocking {
-  Blocking, State, blocks, blocks_just_what_overfills, is_blocked, is_blocking_of,
-  same_blocking_is_as_safe, state_at,
+  Blocking, State, blocks, is_never_blocked, is_blocked, is_blocking_of, same_blocking_is_as_safe,
+  state_at,
 }
 import ./graph { Graph, is_graph_of }
 import ./pattern { Pattern, max_span }
@@ -116,12 +116,6 @@ fn check_leads(blocking: Blocking, best: Rhythm, leads: Leads) -> Bool {
   }
 
   leads.has(blocking.first())
-}
-
-// A safe rhythm never starts a batch at a gap that its state has blocked.
-proof fn is_never_blocked(pattern: Pattern, blocking: Blocking, rival: Rhythm, batch: Int) {
-  require is_blocking_of(blocking, pattern) and is_safe(pattern, rival) and batch >= 0
-  claim not is_blocked(state_at(blocking, rival, batch), rival[batch % rival.size])
 }
 
 // However long a safe rhythm runs, it's never further ahead than the first state's lead.

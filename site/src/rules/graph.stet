@@ -1,7 +1,7 @@
 // The graph of safe starting sequences. Its states say which gaps are blocked just after a start.
 import ./blocking {
-  Blocking, State, blocks, blocks_just_what_overfills, is_blocked, is_blocking_of, state_at,
-  would_overfill,
+  Blocking, State, blocks, blocks_just_what_overfills, is_blocked, is_blocking_of, long_gaps_clear,
+  state_at, would_overfill,
 }
 import ./pattern { Pattern }
 import ./schedule { Gap, Rhythm }
@@ -102,6 +102,9 @@ pub proof fn walk_blocks_just_what_overfills(
   claim end_of(walk) < graph.states.size
   claim is_blocked(graph.states[end_of(walk)], gap)
     == would_overfill(pattern, rhythm, walk.size, gap)
+
+  walk_ends_in_its_state(blocking, graph, walk, rhythm)
+  blocks_just_what_overfills(pattern, blocking, rhythm, walk.size, gap)
 }
 
 // What the page says of the gap that's marked "+". After any walk, it and every longer gap are
@@ -119,6 +122,19 @@ pub proof fn long_gaps_clear_the_plant(
   claim not would_overfill(pattern, rhythm, walk.size, gap)
   claim end_of(walk) < graph.states.size
   claim blocking.after(graph.states[end_of(walk)], gap) == graph.states[0]
+
+  walk_ends_in_its_state(blocking, graph, walk, rhythm)
+  blocks_just_what_overfills(pattern, blocking, rhythm, walk.size, gap)
+  long_gaps_clear(blocking, rhythm, walk.size, gap)
+}
+
+proof fn walk_ends_in_its_state(blocking: Blocking, graph: Graph, walk: [Move], rhythm: Rhythm) {
+  require is_graph_of(graph, blocking) and is_walk(graph, walk) and begins_with(rhythm, walk)
+  claim graph.states.get(end_of(walk)) == state_at(blocking, rhythm, walk.size)
+
+  if walk.size > 0 {
+    walk_ends_in_its_state(blocking, graph, walk[..walk.size - 1], rhythm)
+  }
 }
 
 // The rhythm only serves to say when the walk's batches start. Every walk has one, in its own gaps.

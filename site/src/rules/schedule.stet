@@ -1,6 +1,11 @@
 // Repeating rhythms, and what it means for one to be safe.
-import ./demand { Overfill, demand, find_overfill, has_room, is_real_overfill }
+import ./demand {
+  Overfill, demand, demand_grows, demand_repeats, find_overfill, has_room, horizon,
+  is_real_overfill,
+}
 import ./pattern { Pattern, Row, collides, max_span, needs }
+
+part proofs/schedule
 
 pub const max_gap = 48
 
@@ -59,7 +64,26 @@ pub fn Schedule.new(pattern: Pattern, rhythm: Rhythm) -> Schedule fails Refusal 
   claim if fails refusal { is_real(pattern, rhythm, refusal) }
 
   if find_overfill(pattern, rhythm) is some(overfill) { fail Refusal.overfill(overfill) }
-  if find_conflict(pattern, rhythm) is some(conflict) { fail Refusal.conflict(conflict) }
+  if find_conflict(pattern, rhythm) is some(conflict) {
+    prove not is_safe(pattern, rhythm) by {
+      if is_safe(pattern, rhythm) {
+        never_collides(pattern, rhythm, conflict.first, conflict.second)
+      }
+    }
+
+    fail Refusal.conflict(conflict)
+  }
+
+  prove every unit, row in pattern.rows {
+    if row.count == 1 { has_room(pattern, rhythm, unit) }
+  } by {
+    prove every time in 0..horizon(rhythm) {
+      demand(pattern, rhythm, unit, time + 1, time) <= 1
+    } by {
+      one_at_most(pattern, rhythm, unit, time + 1, time)
+    }
+  }
+
   Schedule { pattern, rhythm }
 }
 
@@ -90,19 +114,14 @@ pub proof fn never_collides(pattern: Pattern, rhythm: Rhythm, first: Int, second
   require is_safe(pattern, rhythm) and 0 <= first < second
   claim not collides(pattern, start(rhythm, second) - start(rhythm, first))
 
-  same_as_first_round(rhythm, first, second - first)
-}
-
-// Two batches are as far apart as their counterparts in the first round are.
-proof fn same_as_first_round(rhythm: Rhythm, batch: Int, later: Int) {
-  require batch >= 0 and later >= 0
-  claim start(rhythm, batch + later) - start(rhythm, batch)
-    == start(rhythm, batch % rhythm.size + later) - start(rhythm, batch % rhythm.size)
-  claim start(rhythm, batch + later) - start(rhythm, batch) >= later
-
-  if later > 0 {
-    same_as_first_round(rhythm, batch, later - 1)
-    prove (batch + later - 1) % rhythm.size == (batch % rhythm.size + later - 1) % rhythm.size
+  gap = start(rhythm, second) - start(rhythm, first)
+  prove every unit, row in pattern.rows {
+    every step in 0..max_span {
+      if needs(pattern, unit, step) and needs(pattern, unit, step + gap) { row.count > 1 }
+    }
+  } by {
+    never_overfills(pattern, rhythm, unit, second + 1, start(rhythm, second) + step)
+    demand_grows(pattern, rhythm, unit, first + 1, second, start(rhythm, second) + step)
   }
 }
 
@@ -129,7 +148,17 @@ pub proof fn rounds_later(rhythm: Rhythm, batch: Int, rounds: Int) {
 // However long a safe rhythm runs, no row is needed by more batches than it has units.
 pub proof fn never_overfills(pattern: Pattern, rhythm: Rhythm, unit: Int, batches: Int, time: Int) {
   require is_safe(pattern, rhythm) and 0 <= unit < pattern.rows.size
+  decreases max(time, 0)
   claim demand(pattern, rhythm, unit, batches, time) <= pattern.rows[unit].count
+
+  enough = max(batches, max(time + 1, 0))
+  demand_grows(pattern, rhythm, unit, batches, enough + rhythm.size, time)
+  if time < horizon(rhythm) {
+    demand_grows(pattern, rhythm, unit, time + 1, enough + rhythm.size, time)
+  } else {
+    demand_repeats(pattern, rhythm, unit, enough, time - rhythm.sum())
+    never_overfills(pattern, rhythm, unit, enough, time - rhythm.sum())
+  }
 }
 
 // The harm that all this is for, in the plant's own terms: at no time do two batches have a row's

@@ -1,0 +1,258 @@
+part of blocking
+
+spec fn earlier_of(state: State) -> Earlier { Earlier(state >> 16) }
+
+proof fn bits_meet(cells: Bits, full: Bits, gap: Int) {
+  require 1 <= gap < max_span
+  claim ((full >> gap) & cells != 0)
+    == any step in 0..16 { has_bit(cells, step) and has_bit(full, gap + step) } by bits
+}
+
+proof fn what_is_blocked_first(blocking: Blocking, next: Int) {
+  require next >= 1
+  claim earlier_of(blocking.first()) == 0
+  claim is_blocked(blocking.first(), next) == has_bit(blocking.blocked[0], next)
+}
+
+// Each remembered batch gets older by the gap, and the one that has just started joins them.
+proof fn ages_after(blocking: Blocking, state: State, gap: Gap, age: Int) {
+  require 0 <= age <= blocking.memory
+  claim earlier_of(blocking.after(state, gap)) < blocking.blocked.size
+  claim has_age(earlier_of(blocking.after(state, gap)), age)
+    == (age == 0 or has_age(earlier_of(state), age - gap))
+}
+
+proof fn what_is_blocked_after(blocking: Blocking, state: State, gap: Gap, next: Int) {
+  require next >= 1
+  claim earlier_of(blocking.after(state, gap)) < blocking.blocked.size
+  claim is_blocked(blocking.after(state, gap), next)
+    == (has_bit(blocking.blocked[earlier_of(blocking.after(state, gap))], next)
+      or is_blocked(state, gap + next))
+}
+
+proof fn stays_below_clearing(blocking: Blocking, rhythm: Rhythm, batch: Int) {
+  claim (state_at(blocking, rhythm, batch) & low_half) >> blocking.clearing == 0
+  claim earlier_of(state_at(blocking, rhythm, batch)) < blocking.blocked.size
+
+  if batch > 0 {
+    stays_below_clearing(blocking, rhythm, batch - 1)
+    clears(blocking, state_at(blocking, rhythm, batch - 1), rhythm[(batch - 1) % rhythm.size])
+  }
+}
+
+proof fn clears(blocking: Blocking, state: State, gap: Gap) {
+  require (state & low_half) >> blocking.clearing == 0
+  claim (blocking.after(state, gap) & low_half) >> blocking.clearing == 0
+  claim earlier_of(blocking.after(state, gap)) < blocking.blocked.size
+  claim if gap >= blocking.clearing {
+    not is_blocked(state, gap) and blocking.after(state, gap) == blocking.first()
+  }
+}
+
+// Counting ages beyond those that are remembered adds nothing.
+proof fn none_is_older(
+  pattern: Pattern,
+  unit: Int,
+  earlier: Earlier,
+  memory: Memory,
+  ages: Int,
+  step: Int,
+) {
+  require earlier < 1 << memory and memory < ages
+  decreases ages
+  claim present(pattern, unit, earlier, ages, step)
+    == present(pattern, unit, earlier, memory + 1, step)
+
+  if ages > memory + 1 {
+    none_is_older(pattern, unit, earlier, memory, ages - 1, step)
+    prove not has_age(earlier, ages - 1)
+  }
+}
+
+proof fn present_after(
+  pattern: Pattern,
+  unit: Int,
+  blocking: Blocking,
+  state: State,
+  gap: Gap,
+  ages: Int,
+  step: Int,
+) {
+  require 1 <= ages <= blocking.memory + 1
+  decreases ages
+  claim present(pattern, unit, earlier_of(blocking.after(state, gap)), ages, step)
+    == Int(needs(pattern, unit, step))
+      + present(pattern, unit, earlier_of(state), ages - gap, step + gap)
+
+  ages_after(blocking, state, gap, ages - 1)
+  if ages > 1 {
+    present_after(pattern, unit, blocking, state, gap, ages - 1, step)
+  }
+}
+
+// The batches that a state remembers are really there, and any others are at later cells.
+proof fn present_is_demand(
+  pattern: Pattern,
+  unit: Int,
+  blocking: Blocking,
+  rhythm: Rhythm,
+  batch: Int,
+  ages: Int,
+  step: Int,
+) {
+  spec remembered =
+    present(pattern, unit, earlier_of(state_at(blocking, rhythm, batch)), ages, step)
+  spec all = demand(pattern, rhythm, unit, batch + 1, start(rhythm, batch) + step)
+
+  require 0 <= unit < pattern.rows.size and batch >= 0 and ages <= blocking.memory + 1 and step >= 0
+  decreases batch
+
+  claim remembered <= all <= remembered + cells_from(pattern, unit, step + ages)
+  claim if ages >= 1 { remembered >= Int(needs(pattern, unit, step)) }
+
+  if ages <= 0 {
+    demand_is_within_cells(pattern, rhythm, unit, batch, step)
+    fewer_cells_later(pattern, unit, step + ages, step)
+  } else if batch == 0 {
+    what_is_blocked_first(blocking, 1)
+    none_is_older(pattern, unit, 0, 0, ages, step)
+  } else {
+    gap = rhythm[(batch - 1) % rhythm.size]
+    present_after(pattern, unit, blocking, state_at(blocking, rhythm, batch - 1), gap, ages, step)
+    present_is_demand(pattern, unit, blocking, rhythm, batch - 1, ages - gap, step + gap)
+  }
+}
+
+proof fn no_cells_from(pattern: Pattern, unit: Int, step: Int) {
+  require every late in step..max_span { not needs(pattern, unit, late) }
+  decreases max_span - step
+  claim cells_from(pattern, unit, step) == 0
+
+  if step < max_span { no_cells_from(pattern, unit, step + 1) }
+}
+
+// A new batch finds a row full just when the batches that are remembered fill it, or those before
+// the latest do.
+proof fn full_by_own_or_older(
+  pattern: Pattern,
+  blocking: Blocking,
+  rhythm: Rhythm,
+  batch: Int,
+  gap: Int,
+  unit: Int,
+  step: Int,
+) {
+  spec time = start(rhythm, batch) + gap + step
+  spec earlier = earlier_of(state_at(blocking, rhythm, batch))
+
+  require batch >= 0
+    and gap >= 1
+    and needs(pattern, unit, step)
+    and is_remembered(pattern, unit, blocking.memory)
+
+  claim (demand(pattern, rhythm, unit, batch + 1, time) >= pattern.rows[unit].count)
+    == (present(pattern, unit, earlier, max_span, gap + step) >= pattern.rows[unit].count
+      or demand(pattern, rhythm, unit, batch, time) >= pattern.rows[unit].count)
+
+  row = pattern.rows[unit]
+  stays_below_clearing(blocking, rhythm, batch)
+  none_is_older(pattern, unit, earlier, blocking.memory, max_span, gap + step)
+  present_is_demand(pattern, unit, blocking, rhythm, batch, blocking.memory + 1, gap + step)
+  if row.can_be_crowded() {
+    no_cells_from(pattern, unit, gap + step + blocking.memory + 1)
+  } else if row.count > 1 {
+    // It has a unit for each cell, and no earlier batch is at the new one's.
+    demand_is_within_cells(pattern, rhythm, unit, batch, gap + step)
+    fewer_cells_later(pattern, unit, step + 1, gap + step)
+    fewer_cells_later(pattern, unit, 0, step)
+    cells_are_the_load(pattern, unit, 0)
+  }
+}
+
+proof fn own_gaps_or_older(
+  pattern: Pattern,
+  blocking: Blocking,
+  rhythm: Rhythm,
+  batch: Int,
+  gap: Int,
+) {
+  spec earlier = earlier_of(state_at(blocking, rhythm, batch))
+
+  require is_blocking_of(blocking, pattern) and batch >= 0 and gap >= 1
+
+  claim earlier < blocking.blocked.size
+  claim would_overfill(pattern, rhythm, batch, gap)
+    == (has_bit(blocking.blocked[earlier], gap)
+      or (batch > 0
+        and would_overfill(pattern, rhythm, batch - 1, rhythm[(batch - 1) % rhythm.size] + gap)))
+
+  stays_below_clearing(blocking, rhythm, batch)
+  prove every unit, row in pattern.rows {
+    every step in 0..max_span {
+      if needs(pattern, unit, step) {
+        (demand(pattern, rhythm, unit, batch + 1, start(rhythm, batch) + gap + step) >= row.count)
+          == (present(pattern, unit, earlier, max_span, gap + step) >= row.count
+            or demand(pattern, rhythm, unit, batch, start(rhythm, batch) + gap + step) >= row.count)
+      }
+    }
+  } by {
+    full_by_own_or_older(pattern, blocking, rhythm, batch, gap, unit, step)
+  }
+
+  prove has_bit(blocking.blocked[earlier], gap)
+      == any unit in 0..pattern.rows.size { crowds(pattern, unit, earlier, gap) } by {
+    if gap >= max_span {
+      prove every unit in 0..pattern.rows.size {
+        every step in 0..max_span { present(pattern, unit, earlier, max_span, gap + step) == 0 }
+      } by {
+        all_have_left(pattern, unit, earlier, max_span, gap + step)
+      }
+    }
+  }
+}
+
+proof fn all_have_left(pattern: Pattern, unit: Int, earlier: Earlier, ages: Int, step: Int) {
+  require step >= max_span
+  claim present(pattern, unit, earlier, ages, step) == 0
+
+  if ages > 0 { all_have_left(pattern, unit, earlier, ages - 1, step) }
+}
+
+proof fn is_safe_too(blocking: Blocking, one: Pattern, other: Pattern, rhythm: Rhythm) {
+  require is_blocking_of(blocking, one) and is_blocking_of(blocking, other) and is_safe(one, rhythm)
+  claim is_safe(other, rhythm)
+
+  prove every unit, row in other.rows {
+    every time in 0..horizon(rhythm) { demand(other, rhythm, unit, time + 1, time) <= row.count }
+  } by {
+    has_room_too(blocking, one, other, rhythm, unit, time + 1, time)
+  }
+}
+
+// Each batch starts at a gap that isn't blocked, and so finds a unit free.
+proof fn has_room_too(
+  blocking: Blocking,
+  one: Pattern,
+  other: Pattern,
+  rhythm: Rhythm,
+  unit: Int,
+  batches: Int,
+  time: Int,
+) {
+  require is_blocking_of(blocking, one) and is_blocking_of(blocking, other) and is_safe(one, rhythm)
+  require 0 <= unit < other.rows.size and batches >= 0
+  decreases batches
+  claim demand(other, rhythm, unit, batches, time) <= other.rows[unit].count
+
+  if batches > 1 {
+    has_room_too(blocking, one, other, rhythm, unit, batches - 1, time)
+    is_never_blocked(one, blocking, rhythm, batches - 2)
+    blocks_just_what_overfills(
+      other,
+      blocking,
+      rhythm,
+      batches - 2,
+      rhythm[(batches - 2) % rhythm.size],
+    )
+  }
+}

@@ -1,0 +1,120 @@
+part of demand
+
+// More batches need a row no less, and those that haven't yet started add nothing.
+pub proof fn demand_grows(
+  pattern: Pattern,
+  rhythm: Rhythm,
+  unit: Int,
+  fewer: Int,
+  more: Int,
+  time: Int,
+) {
+  require fewer <= more
+  decreases more - fewer
+  claim demand(pattern, rhythm, unit, fewer, time) <= demand(pattern, rhythm, unit, more, time)
+  claim if time < fewer {
+    demand(pattern, rhythm, unit, fewer, time) == demand(pattern, rhythm, unit, more, time)
+  }
+
+  if fewer < more { demand_grows(pattern, rhythm, unit, fewer, more - 1, time) }
+}
+
+// Batches that are in a row together are each at a different one of its cells.
+pub proof fn demand_is_within_cells(
+  pattern: Pattern,
+  rhythm: Rhythm,
+  unit: Int,
+  batch: Int,
+  step: Int,
+) {
+  require 0 <= unit < pattern.rows.size and batch >= 0 and step >= 0
+  claim demand(pattern, rhythm, unit, batch + 1, start(rhythm, batch) + step)
+    <= cells_from(pattern, unit, step)
+
+  if batch > 0 {
+    gap = rhythm[(batch - 1) % rhythm.size]
+    demand_is_within_cells(pattern, rhythm, unit, batch - 1, step + gap)
+    fewer_cells_later(pattern, unit, step + 1, step + gap)
+  }
+}
+
+// How many cells a row has from this step on.
+pub spec fn cells_from(pattern: Pattern, unit: Int, step: Int) -> Int {
+  decreases max_span - step
+  claim result >= 0
+
+  if step >= max_span {
+    0
+  } else {
+    Int(needs(pattern, unit, step)) + cells_from(pattern, unit, step + 1)
+  }
+}
+
+pub proof fn fewer_cells_later(pattern: Pattern, unit: Int, early: Int, late: Int) {
+  require early <= late
+  decreases late - early
+  claim cells_from(pattern, unit, late) <= cells_from(pattern, unit, early)
+
+  if early < late { fewer_cells_later(pattern, unit, early + 1, late) }
+}
+
+pub proof fn cells_are_the_load(pattern: Pattern, unit: Int, step: Int) {
+  require 0 <= unit < pattern.rows.size and 0 <= step <= max_span
+  decreases max_span - step
+  claim cells_from(pattern, unit, step)
+    == pattern.rows[unit].cells[min(step, pattern.rows[unit].cells.size)..].count(
+      is_used => is_used
+    )
+
+  if step < max_span { cells_are_the_load(pattern, unit, step + 1) }
+}
+
+// Once the plant has filled up, each round needs what the one before it did.
+pub proof fn demand_repeats(pattern: Pattern, rhythm: Rhythm, unit: Int, batches: Int, time: Int) {
+  require 0 <= unit < pattern.rows.size and batches >= 0 and time >= max_span
+  claim demand(pattern, rhythm, unit, batches + rhythm.size, time + rhythm.sum())
+    == demand(pattern, rhythm, unit, batches, time)
+
+  if batches > 0 {
+    demand_repeats(pattern, rhythm, unit, batches - 1, time)
+    rounds_later(rhythm, batches - 1, 1)
+  } else {
+    rounds_later(rhythm, 0, 1)
+    last = rhythm.size - 1
+    demand_is_within_cells(pattern, rhythm, unit, last, time + rhythm.sum() - start(rhythm, last))
+  }
+}
+
+// Patterns with the same cells in a row have the same demand for it.
+pub proof fn same_cells_same_demand(
+  one: Pattern,
+  other: Pattern,
+  rhythm: Rhythm,
+  unit: Int,
+  batches: Int,
+  time: Int,
+) {
+  require every step in 0..max_span { needs(one, unit, step) == needs(other, unit, step) }
+  claim demand(one, rhythm, unit, batches, time) == demand(other, rhythm, unit, batches, time)
+
+  if batches > 0 {
+    same_cells_same_demand(one, other, rhythm, unit, batches - 1, time)
+  }
+}
+
+proof fn one_more_visitor(
+  pattern: Pattern,
+  rhythm: Rhythm,
+  unit: Int,
+  batch: Size,
+  time: Int,
+  before: [Size],
+  now: [Size],
+) {
+  require are_visitors(pattern, rhythm, unit, batch, time, before)
+  require now
+    == if needs(pattern, unit, time - start(rhythm, batch)) { before + [batch] } else { before }
+  claim are_visitors(pattern, rhythm, unit, batch + 1, time, now)
+
+  prove every earlier in before { earlier < batch }
+}
