@@ -3,7 +3,7 @@ import ./columns { pattern_in_use }
 import ./fastest { Searches, is_fastest }
 import ./pattern { Count, max_count }
 import ./recipe { Recipe, has_paint, max_steps }
-import ./schedule { Rhythm, beats, is_faster, pace_is_ordered }
+import ./schedule { Rhythm, beats, is_faster }
 
 // A row, how many units it would then have, and the fastest rhythm that this allows.
 pub data Addition { unit: Size, count: Count, rhythm: Rhythm }
@@ -19,14 +19,33 @@ pub fn try_units(recipe: Recipe) -> List<Addition> {
 
   var searches = Searches(), found = List<Addition>()
   for unit, row in recipe.units {
+    invariant is_in_grid_order(found)
+      and every it in found { it.unit < unit and is_sound(recipe, it) }
+    invariant every done in 0..unit {
+      can_grow(recipe, done) == any it in found { it.unit == done }
+    }
+
     if row.count == max_count or not row.steps.any(step => step < recipe.step_count()) { continue }
     count = Count(row.count + 1)
     rhythm = searches.best_rhythm(pattern_in_use(with_count(copy recipe, unit, count)))
     found.push(Addition { unit, count, rhythm })
   }
 
-  found.sort_with((one, other) => is_faster(one.rhythm, other.rhythm))
-  found
+  ranked(found)
+}
+
+fn ranked(take additions: List<Addition>) -> List<Addition> {
+  proved require is_in_grid_order(additions)
+  claim is_permutation(result, old additions) and is_ranked(result)
+
+  additions.sort_with((one, other) => is_faster(one.rhythm, other.rhythm))
+  additions
+}
+
+spec fn is_in_grid_order(additions: [Addition]) -> Bool {
+  every later in 0..additions.size {
+    every earlier in 0..later { additions[earlier].unit < additions[later].unit }
+  }
 }
 
 // This is the edit that "Add" makes.

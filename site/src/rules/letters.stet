@@ -16,8 +16,20 @@ pub fn roster(schedule: Schedule, unit: Size, end: Size) -> List<Holders> {
 
   var found = List<Holders>()
   var holders: Holders = List.filled(schedule.pattern.rows[unit].count, none)
-  for batches in visitors(schedule.pattern, schedule.rhythm, unit, end) {
+  for time, batches in visitors(schedule.pattern, schedule.rhythm, unit, end) {
+    invariant found.size == time and is_roster(schedule, unit, found)
+    invariant holders.size == schedule.pattern.rows[unit].count and has_one_each(holders)
+    invariant if time == 0 {
+      holders.all(holder => holder is none)
+    } else {
+      holders == found[time - 1]
+    }
+
+    proof never_overfills(schedule.pattern, schedule.rhythm, unit, time + 1, time)
+    spec before = holders
     holders = served(holders, batches)
+    prove are_holders(schedule, unit, time, holders)
+    prove follows(if time == 0 { [] } else { before }, holders)
     found.push(holders)
   }
 
@@ -65,15 +77,22 @@ spec fn follows(before: [Size?], now: [Size?]) -> Bool {
 
 // The holders in the next step, in which these batches need the row.
 fn served(before: [Size?], batches: [Size]) -> Holders {
-  require batches.size <= before.size
+  proved require batches.size <= before.size <= max_count
   proved require is_in_order(batches) and has_one_each(before)
   claim result.size == before.size and has_one_each(result) and follows(before, result)
   claim every batch: Size { result.has(batch) == batches.has(batch) }
+  claim never panics
 
   var holders =
     before.map(holder => if holder is some(batch) and batches.has(batch) { holder } else { none })
-  for batch in batches {
+  for at, batch in batches {
+    invariant holders.size == before.size and has_one_each(holders) and follows(before, holders)
+    invariant every other: Size {
+      holders.has(other) == (batches.has(other) and (before.has(other) or batches[..at].has(other)))
+    }
+
     if holders.has(batch) { continue }
+    proof one_is_free(holders, batches, batch)
     letter = holders.find(none) else panic("a row has no unit free")
     holders[letter] = batch
   }
@@ -81,7 +100,46 @@ fn served(before: [Size?], batches: [Size]) -> Holders {
   holders
 }
 
+// If every unit had one of the batches, there would be a batch more than there are units.
+proof fn one_is_free(holders: [Size?], batches: [Size], batch: Size) {
+  require batches.size <= holders.size <= max_count and has_one_each(holders)
+  require batches.has(batch) and not holders.has(batch)
+  require every holder in holders {
+    if holder is some(other) { batches.has(other) }
+  }
+
+  claim holders.has(none) by { cases holders.size }
+
+  prove every at in 0..holders.size {
+    holders[at] is none or any place in 0..batches.size { holders[at] == batches[place] }
+  }
+}
+
+// A batch that needs a row in two steps running has the same unit in both.
+pub proof fn stays_in_its_unit(
+  schedule: Schedule,
+  unit: Int,
+  steps: [Holders],
+  time: Int,
+  batch: Size,
+  one: Int,
+  other: Int,
+) {
+  require is_roster(schedule, unit, steps) and 0 <= time < steps.size
+  require 0 <= one < steps[time].size and steps[time][one] == batch
+  claim if 0 <= other < steps[time].size and steps[time][other] == batch { one == other }
+  claim if steps.get(time + 1) is some(next) and 0 <= other < next.size and next[other] == batch {
+    one == other
+  }
+
+  prove are_holders(schedule, unit, time, steps[time])
+
+  if time + 1 < steps.size { prove follows(steps[time], steps[time + 1]) }
+}
+
 pub fn letter_of(batch: Size, holders: Holders) -> Letter {
+  proved require holders.has(batch) and holders.size <= max_count
+  claim never panics
   claim result < holders.size and holders[result] == batch
 
   Letter(holders.find(batch) else panic("a batch has no unit"))

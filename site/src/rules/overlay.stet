@@ -1,7 +1,9 @@
 // Successive batches laid over each other: which one has each unit, at each step.
-import ./letters { Holders, Letter, is_roster, letter_of, roster }
+import ./letters { Holders, Letter, is_roster, letter_of, roster, stays_in_its_unit }
 import ./pattern { max_count, max_span, needs }
-import ./schedule { Rhythm, Schedule, never_shares, rounds_later, start }
+import ./schedule { Rhythm, Schedule, rounds_later, start }
+
+part proofs/overlay
 
 // `unit` is a row of the grid, and `letter` says which of its units the batch has.
 pub data Booking { batch: Size, unit: Size, letter: Letter, time: Int }
@@ -31,18 +33,51 @@ pub fn bookings(schedule: Schedule, count: Size) -> List<Booking> {
   rows = rosters(schedule, (beginnings.last() else 0) + max_span)
   var found = List<Booking>()
   for batch, begins in beginnings {
-    for unit in 0..schedule.pattern.rows.size {
-      invariant has_no_repeats(found) and every it in found { it.batch < batch or it.unit < unit }
+    invariant every it in found {
+      it.batch < batch and is_painted(schedule, it) and is_in(rows, it)
+    }
 
-      for step in 0..max_span {
-        invariant has_no_repeats(found) and every it in found {
-          it.batch < batch or it.unit < unit or it.time < begins + step
-        }
+    invariant has_no_repeats(found)
+      and every done in 0..batch { has_all_cells(found, schedule, done) }
 
-        if schedule.pattern.uses(unit, step) {
-          time = begins + step
-          found.push(Booking { batch, unit, letter: letter_of(batch, rows[unit][time]), time })
-        }
+    spec before = found
+    found.append(cells_of(schedule, rows, batch, begins))
+    prove every done in 0..=batch { has_all_cells(found, schedule, done) }
+  }
+
+  proof rosters_keep_batches_apart(schedule, rows, found)
+  found
+}
+
+// One batch's cells, each in the unit that the rosters give it.
+fn cells_of(schedule: Schedule, rows: [List<Holders>], batch: Size, begins: Int) -> List<Booking> {
+  proved require begins == start(schedule.rhythm, batch)
+    and are_rosters(schedule, rows, begins + max_span)
+  claim every it in result {
+    it.batch == batch and is_painted(schedule, it) and is_in(rows, it)
+  }
+
+  claim has_all_cells(result, schedule, batch) and has_no_repeats(result)
+
+  var found = List<Booking>()
+  for unit in 0..schedule.pattern.rows.size {
+    invariant has_no_repeats(found) and every it in found { it.unit < unit }
+    invariant every it in found {
+      it.batch == batch and is_painted(schedule, it) and is_in(rows, it)
+    }
+
+    for step in 0..max_span {
+      invariant has_no_repeats(found) and every it in found {
+        it.unit < unit or (it.unit == unit and it.time < begins + step)
+      }
+
+      invariant every it in found {
+        it.batch == batch and is_painted(schedule, it) and is_in(rows, it)
+      }
+
+      if schedule.pattern.uses(unit, step) {
+        time = begins + step
+        found.push(Booking { batch, unit, letter: letter_of(batch, rows[unit][time]), time })
       }
     }
   }
@@ -51,10 +86,23 @@ pub fn bookings(schedule: Schedule, count: Size) -> List<Booking> {
 }
 
 fn rosters(schedule: Schedule, end: Size) -> List<List<Holders>> {
-  claim result.size == schedule.pattern.rows.size
-  claim every unit, steps in result { steps.size == end and is_roster(schedule, unit, steps) }
+  claim are_rosters(schedule, result, end)
 
   List.filled_by(schedule.pattern.rows.size, unit => roster(schedule, unit, end))
+}
+
+// There's one for each row, up to this step at least.
+spec fn are_rosters(schedule: Schedule, rows: [List<Holders>], end: Int) -> Bool {
+  rows.size == schedule.pattern.rows.size
+    and every unit, steps in rows { steps.size >= end and is_roster(schedule, unit, steps) }
+}
+
+spec fn is_in(rows: [List<Holders>], booking: Booking) -> Bool {
+  Booking { batch, unit, letter, time } = booking
+  unit < rows.size
+    and 0 <= time < rows[unit].size
+    and letter < rows[unit][time].size
+    and rows[unit][time][letter] == batch
 }
 
 // The batch needs the row then, and the letter is one that the row has.
@@ -158,20 +206,63 @@ pub fn wrapped(schedule: Schedule, rounds: Size) -> List<Booking> {
   }
 
   length = rounds * schedule.rhythm.sum()
-  batches = rounds * schedule.rhythm.size
   turn = settling_time(schedule.rhythm).ceil_div(length)
   rows = rosters(schedule, (turn + 1) * length)
-  bookings(schedule, batches).map(booking => {
-    // In that turn, this cell is taken by the batch's counterpart from as many turns before as it
-    // has wrapped.
-    time = booking.time % length
-    counterpart = booking.batch + (turn - booking.time / length) * batches
-    Booking {
-      ..booking,
-      time,
-      letter: letter_of(counterpart, rows[booking.unit][turn * length + time]),
+  straight = bookings(schedule, rounds * schedule.rhythm.size)
+  var found = List<Booking>()
+  for at, booking in straight {
+    invariant found.size == at
+    invariant every done, it in found {
+      is_wrapped(schedule, rows, rounds, turn, straight[done], it)
     }
-  })
+
+    found.push(wrap(schedule, rows, rounds, turn, booking))
+  }
+
+  prove every later in 0..found.size {
+    every earlier in 0..later { not is_same_place(found[earlier], found[later]) }
+  } by {
+    never_meet_when_wrapped(
+      schedule,
+      rows,
+      rounds,
+      turn,
+      straight[earlier],
+      straight[later],
+      found[earlier],
+      found[later],
+    )
+  }
+
+  found
+}
+
+// In the given turn, a cell is taken by its batch's counterpart from as many turns before as the
+// cell has wrapped.
+fn wrap(
+  schedule: Schedule,
+  rows: [List<Holders>],
+  rounds: Size,
+  turn: Size,
+  booking: Booking,
+) -> Booking {
+  proved require rounds > 0 and is_painted(schedule, booking)
+  proved require are_rosters(schedule, rows, (turn + 1) * (rounds * schedule.rhythm.sum()))
+  claim is_wrapped(schedule, rows, rounds, turn, booking, result)
+
+  length = rounds * schedule.rhythm.sum()
+  time = booking.time % length
+  later_rounds = Size(turn - booking.time / length) * rounds
+  counterpart = booking.batch + later_rounds * schedule.rhythm.size
+  proof rounds_later(schedule.rhythm, booking.batch, later_rounds)
+  prove turn * length + time == booking.time + later_rounds * schedule.rhythm.sum()
+  prove needs(
+    schedule.pattern,
+    booking.unit,
+    turn * length + time - start(schedule.rhythm, counterpart),
+  )
+  letter = letter_of(counterpart, rows[booking.unit][turn * length + time])
+  Booking { ..booking, time, letter }
 }
 
 // By this step the plant has filled up, and its letters have fallen into their cycle.

@@ -85,23 +85,6 @@ pub proof fn demand_repeats(pattern: Pattern, rhythm: Rhythm, unit: Int, batches
   }
 }
 
-// Patterns with the same cells in a row have the same demand for it.
-pub proof fn same_cells_same_demand(
-  one: Pattern,
-  other: Pattern,
-  rhythm: Rhythm,
-  unit: Int,
-  batches: Int,
-  time: Int,
-) {
-  require every step in 0..max_span { needs(one, unit, step) == needs(other, unit, step) }
-  claim demand(one, rhythm, unit, batches, time) == demand(other, rhythm, unit, batches, time)
-
-  if batches > 0 {
-    same_cells_same_demand(one, other, rhythm, unit, batches - 1, time)
-  }
-}
-
 proof fn one_more_visitor(
   pattern: Pattern,
   rhythm: Rhythm,
