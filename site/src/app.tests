@@ -37,6 +37,8 @@ test "the page fits a phone, with the widest grid too" {
   expect not tab.overflows_horizontally(css("html"))
   tab.store(:local, "recipe", largest)
   expect not tab.overflows_horizontally(css("html"))
+  tab.type("Units of Pump", "3 units")
+  expect not tab.overflows_horizontally(css("html"))
 }
 
 test "saved text that can't be read leaves the first example" {

@@ -15,6 +15,7 @@ const changes: List<Text> = [
   "Remove the last step",
   "Can wait after step 7",
   "Try it",
+  "Add a second Transfer pump",
 ]
 
 type Way = menu | link

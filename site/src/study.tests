@@ -3,8 +3,8 @@
 import json
 import random
 import test_tabs { BrowserTab, css, open_tab, wait }
-import ./rules/helpers { recipe_of, shares_equipment, stretched, written }
-import ./rules/pattern { Pattern }
+import ./rules/helpers { lettered, recipe_of, shares_equipment, stretched, written }
+import ./rules/pattern { Count, Pattern, Row }
 import ./rules/recipe { Step, Wait, min_steps }
 import ./steps { lane_of, wait_in_unit }
 
@@ -14,9 +14,12 @@ fn numbers(text: Str) -> List<Int> {
   text.split(',').list().map(part => part.trim().to_int() else panic("{text} isn't numbers"))
 }
 
-// The earlier cell of each pair in this row that's this far apart.
-fn pairs(row: [Bool], gap: Int) -> List<Int> {
-  List.filled_by(row.size, step => step).filter(step => row[step] and row.get(step + gap) == true)
+// The earlier cell of each pair in this row that's this far apart, if the row has just one unit.
+fn pairs(row: Row, gap: Int) -> List<Int> {
+  if row.count > 1 { return [] }
+  List
+    .filled_by(row.cells.size, step => step)
+    .filter(step => row.cells[step] and row.cells.get(step + gap) == true)
 }
 
 // A unit's line on the grid, which comes after the line of headings.
@@ -36,13 +39,13 @@ fn expect_grid(tab: BrowserTab, model: Pattern) {
 fn expect_gaps(tab: BrowserTab, model: Pattern) {
   gaps = List
     .filled_by(14, at => at + 1)
-    .filter(gap => model.rows.any(row => not pairs(row.cells, gap).is_empty()))
+    .filter(gap => model.rows.any(row => not pairs(row, gap).is_empty()))
   expect tab.texts(css(".gap.forbidden")) == gaps.map(gap => "{gap}")
   for gap in gaps {
     tab.click("Gap {gap}, forbidden")
     for unit, row in model.rows {
-      expect tab.texts(css("{line(unit)} .clash-link")) == pairs(row.cells, gap).map(_ => "{gap}")
-      for at, early in pairs(row.cells, gap) {
+      expect tab.texts(css("{line(unit)} .clash-link")) == pairs(row, gap).map(_ => "{gap}")
+      for at, early in pairs(row, gap) {
         link =
           tab.bounding_box(css("{line(unit)} .clash-link:nth-child({row.cells.size + at + 1})"))
         expect (link.x - middle_of(tab, unit, early)).abs() < 2.0
@@ -60,16 +63,16 @@ fn middle_of(tab: BrowserTab, unit: Int, time: Int) -> F64 {
 fn expect_overlay(tab: BrowserTab, model: Pattern, rhythm: Rhythm) {
   length = max(40, 2 * rhythm.sum() + 1)
   for unit, row in model.rows {
-    var cells = List<Text>(), start = 0
-    for batch in 0..length {
-      for step, is_used in row.cells {
-        if is_used and start + step < length { cells.push("{start + step + 1}:{batch + 1}") }
+    expect tab.count(css("#lane-{unit} .lane")) == row.count
+    for letter in 0..row.count {
+      var cells = List<(Size, Int)>()
+      for time, holders in lettered(row, rhythm, length) {
+        if holders[letter] is some(batch) { cells.push((batch, time)) }
       }
 
-      start += rhythm[batch % rhythm.size]
+      expect lane_of(tab, unit, letter: letter)
+        == cells.sorted().map(((batch, time)) => "{time + 1}:{batch + 1}")
     }
-
-    expect lane_of(tab, unit) == cells
   }
 }
 
@@ -81,12 +84,13 @@ fn expect_wheel(tab: BrowserTab, model: Pattern, rhythm: Rhythm) {
   expect tab.count(css(".wheel .taken")) == batches * cells
 }
 
-// Each row has from one to three cells, since a crowded grid only ever has a steady rhythm.
-fn draw_rows(edit rng: random.Rng, steps: Size) -> List<Text> {
+// Each row has from one to three cells, and up to `more` besides, since a crowded grid only ever
+// has a steady rhythm.
+fn draw_rows(edit rng: random.Rng, steps: Size, more: Size = 0) -> List<Text> {
   var rows = List<Text>()
   for _ in 0..3 {
     var cells = List.filled(steps, false)
-    for _ in 0..2 + rng.below(2) { cells[rng.below(steps)] = true }
+    for _ in 0..2 + more + rng.below(2) { cells[rng.below(steps)] = true }
     rows.push(written(cells))
   }
 
@@ -119,6 +123,22 @@ test "the page agrees with the model, once one of its listed pauses is put to us
   after = pauses.first() else return
   wait_in_unit(tab, [after + 1])
   expect_page(tab, stretched(rows, pauses, in_unit: [after]))
+}
+
+test "the page agrees with the model when its rows have 1, 2 and 3 units, and a batch waits in them" {
+  set_time_limit(3m)
+  seed = each(0..6)
+  var rng = random.new(seed)
+  steps = 5 + seed
+  rows = draw_rows(edit rng, steps, more: 2)
+  counts = List.filled_by(3, row => Count(1 + (row + seed) % 3))
+  after = Step(rng.below(steps - 1))
+  waits = List.filled_by(steps - 1, step => Wait(if step == after { 2 } else { 0 }))
+  var recipe = recipe_of(rows, waits, in_unit: [after], counts: counts)
+  recipe.use_pauses([after, after])
+  tab = open_tab("/")
+  tab.store(:local, "recipe", json.encode(recipe))
+  expect_page(tab, stretched(rows, [after, after], in_unit: [after], counts: counts))
 }
 
 fn expect_page(tab: BrowserTab, model: Pattern) {
