@@ -27,9 +27,7 @@ pub view UnitTests() {
           <Working what="units"/>
         }
       </p>
-      if what_if.additions is some(additions) and not additions.is_empty() {
-        <AdditionTable additions={additions}/>
-      }
+      if what_if.additions?.size != 0 { <AdditionTable/> }
     </div>
   </section>
 }
@@ -73,8 +71,10 @@ fn row_for(additions: [Addition], at: Size) -> AdditionRow {
   }
 }
 
-view AdditionTable(additions: [Addition]) {
-  live rows = List.filled_by(additions.size, at => row_for(additions, at))
+// It keeps its place while the tests are awaited, or the page would jump after "Add".
+view AdditionTable() {
+  live rows =
+    what_if.additions.map(additions => List.filled_by(additions.size, at => row_for(additions, at)))
   live columns = [
     data_table.column("name", "One more", sortable: false),
     data_table.column("daily", "Batches a day", sortable: false, width: 124, numeric: true),
@@ -86,7 +86,7 @@ view AdditionTable(additions: [Addition]) {
 
   <data_table.Table table={@table} label="Units that were tested">
     view cell(row, field) {
-      if additions.get(row.addition) is some(addition) {
+      if what_if.additions?.get(row.addition) is some(addition) {
         <AdditionCell addition={addition} row={row} field={field}/>
       }
     }

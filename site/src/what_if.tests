@@ -1,8 +1,9 @@
 import json
 import test_tabs { BrowserTab, css, open_tab, wait }
+import ./examples { Example }
 import ./rules/helpers { recipe_of }
 import ./rules/recipe { Wait }
-import ./steps { additions_shown, open_example }
+import ./steps { additions_shown, give_units, open_example }
 
 with test_tabs
 
@@ -80,10 +81,19 @@ test "with every hourglass on, a cell is painted without waiting for the tests" 
 test "a pause isn't offered beside the best rhythm while the trials are awaited" {
   tab = open_tab("/")
   open_example(tab, "Dye house")
+  give_units(tab, 2, ["Dye jet"])
   wait(1s)
   expect tab.is_visible("Try it")
   tab.type("Longest wait after step 3", "up to 2 steps")
   expect tab.is_visible(on_pauses) and not tab.is_visible("Try it")
   wait(1s)
   expect tab.is_visible("Try it")
+}
+
+test "the examples' tests are quick, so they're never awaited" {
+  tab = open_tab("/")
+  for example in Example.all {
+    open_example(tab, example.title)
+    expect not tab.is_visible(on_pauses) and not tab.is_visible(on_units)
+  }
 }

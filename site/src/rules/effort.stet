@@ -11,18 +11,44 @@ const quick_states = 6144
 const states_to_begin = 32
 
 pub fn are_pauses_quick(recipe: Recipe) -> Bool {
-  longest_pause = min(recipe.waits.sum(), max_pause)
-  is_quick(permitted_pauses(recipe.waits).size, reach(pattern_of(recipe, [])) + longest_pause)
+  pattern = pattern_of(recipe, [])
+  steps = reach(pattern) + min(recipe.waits.sum(), max_pause)
+  is_quick(permitted_pauses(recipe.waits).size, most_states(steps, least_gap(pattern)))
 }
 
 pub fn are_units_quick(recipe: Recipe) -> Bool {
-  is_quick(recipe.units.size, reach(pattern_in_use(recipe)))
+  is_quick(recipe.units.size, most_states(reach(pattern_in_use(recipe)), 1))
+}
+
+fn is_quick(searches: Int, states: Int) -> Bool {
+  searches * max(states, states_to_begin) <= quick_states
 }
 
 // The most steps from a row's first cell to its last.
 fn reach(pattern: Pattern) -> Int { pattern.rows.map(row => row.reach()).max() else 0 }
 
-// Each step between those cells may or may not have seen a start, and so can double the states.
-fn is_quick(searches: Int, steps: Int) -> Bool {
-  searches * max(1 << max(steps - 1, 0), states_to_begin) <= quick_states
+// No gap is shorter than the longest visit to a row's only unit, and no pause shortens a visit.
+// That saves little once a row has several units, since every set of earlier starts is then worked
+// out.
+fn least_gap(pattern: Pattern) -> Int {
+  var longest = 1
+  for row in pattern.rows {
+    if row.count > 1 { return 1 }
+    var visit = 0
+    for is_used in row.cells {
+      visit = if is_used { visit + 1 } else { 0 }
+      longest = max(longest, visit)
+    }
+  }
+
+  longest
 }
+
+// There's at most a state for each way in which batches can have started within so many steps.
+fn most_states(steps: Int, gap: Int) -> Int {
+  var ways = List.filled(gap, 1)
+  for age in gap..steps { ways.push(ways[age - 1] + ways[age - gap]) }
+  ways[ways.size - 1]
+}
+
+expect most_states(0, 1) == 1 and most_states(14, 1) == 8192 and most_states(7, 3) == 6
