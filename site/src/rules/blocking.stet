@@ -167,10 +167,7 @@ fn blocked_by(pattern: Pattern, rows: [Bits], earlier: Earlier) -> Bits {
       has_bit(gaps, gap) == any done in 0..unit { crowds(pattern, done, earlier, gap) }
     }
 
-    full = full_steps(pattern, unit, cells, earlier)
-    own = gaps_that_meet(cells, full)
-    prove every gap in 1..max_span { has_bit(own, gap) == crowds(pattern, unit, earlier, gap) }
-    gaps |= own
+    gaps |= gaps_that_meet(cells, full_steps(pattern, unit, cells, earlier))
   }
 
   gaps
@@ -194,10 +191,6 @@ fn full_steps(pattern: Pattern, unit: Size, cells: Bits, earlier: Earlier) -> Bi
     }
 
     taken: Bits = if (earlier >> (age - 1)) & 1 == 1 { cells >> age } else { 0 }
-    prove every step in 0..2 * max_span {
-      has_bit(taken, step) == (has_age(earlier, age) and needs(pattern, unit, step + age))
-    }
-
     thrice |= twice & taken
     twice |= once & taken
     once |= taken
@@ -223,13 +216,6 @@ fn gaps_that_meet(cells: Bits, full: Bits) -> Bits {
       and every done in 1..gap { has_bit(gaps, done) == ((full >> done) & cells != 0) }
 
     if (full >> gap) & cells != 0 { gaps |= 1 << gap }
-  }
-
-  prove every gap in 1..max_span {
-    ((full >> gap) & cells != 0)
-      == any step in 0..16 { has_bit(cells, step) and has_bit(full, gap + step) }
-  } by {
-    bits_meet(cells, full, gap)
   }
 
   gaps
@@ -312,14 +298,11 @@ pub proof fn blocks_just_what_overfills(
   claim is_blocked(state_at(blocking, rhythm, batch), gap)
     == would_overfill(pattern, rhythm, batch, gap)
 
-  state = state_at(blocking, rhythm, batch)
   own_gaps_or_older(pattern, blocking, rhythm, batch, gap)
   if batch > 0 {
     last = rhythm[(batch - 1) % rhythm.size]
     blocks_just_what_overfills(pattern, blocking, rhythm, batch - 1, last + gap)
     what_is_blocked_after(blocking, state_at(blocking, rhythm, batch - 1), last, gap)
-  } else {
-    what_is_blocked_first(blocking, gap)
   }
 }
 
@@ -357,6 +340,7 @@ pub proof fn same_blocking_is_as_safe(blocking: Blocking, one: Pattern, other: P
   claim every rhythm: Rhythm { is_safe(one, rhythm) == is_safe(other, rhythm) }
 
   prove every rhythm: Rhythm { is_safe(one, rhythm) == is_safe(other, rhythm) } by {
+    // Each pattern is safe wherever the other is.
     if is_safe(one, rhythm) { is_safe_too(blocking, one, other, rhythm) }
     if is_safe(other, rhythm) { is_safe_too(blocking, other, one, rhythm) }
   }

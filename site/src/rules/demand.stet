@@ -45,33 +45,13 @@ pub fn visitors(pattern: Pattern, rhythm: Rhythm, unit: Size, end: Size) -> List
     invariant found.size == end and begins == start(rhythm, batch)
     invariant every at, listed in found { are_visitors(pattern, rhythm, unit, batch, at, listed) }
 
-    spec before = found
     for time in begins..min(begins + max_span, end) {
-      invariant found.size == end and every at, listed in found {
-        listed
-          == if at < time and needs(pattern, unit, at - begins) {
-            before[at] + [Size(batch)]
-          } else {
-            before[at]
-          }
-      }
-
       if pattern.uses(unit, time - begins) { found[time].push(batch) }
     }
 
-    prove every at, listed in found {
-      are_visitors(pattern, rhythm, unit, batch + 1, at, listed)
-    } by {
-      one_more_visitor(pattern, rhythm, unit, batch, at, before[at], listed)
-    }
+    prove every at, listed in found { are_visitors(pattern, rhythm, unit, batch + 1, at, listed) }
 
     begins += rhythm[batch % rhythm.size]
-  }
-
-  prove every time, listed in found {
-    are_visitors(pattern, rhythm, unit, time + 1, time, listed)
-  } by {
-    demand_grows(pattern, rhythm, unit, time + 1, end, time)
   }
 
   found

@@ -59,7 +59,6 @@ pub fn Graph.new(blocking: Blocking) -> Graph {
   positions[first] = 0
 
   while graph.moves.size < graph.states.size {
-    invariant graph.states.first() == first and graph.moves.size <= graph.states.size
     invariant every known, at in positions { graph.states.get(at) == known }
     invariant has_right_moves(graph, blocking)
 

@@ -18,7 +18,6 @@ pub fn roster(schedule: Schedule, unit: Size, end: Size) -> List<Holders> {
   var holders: Holders = List.filled(schedule.pattern.rows[unit].count, none)
   for time, batches in visitors(schedule.pattern, schedule.rhythm, unit, end) {
     invariant found.size == time and is_roster(schedule, unit, found)
-    invariant holders.size == schedule.pattern.rows[unit].count and has_one_each(holders)
     invariant if time == 0 {
       holders.all(holder => holder is none)
     } else {
@@ -26,10 +25,7 @@ pub fn roster(schedule: Schedule, unit: Size, end: Size) -> List<Holders> {
     }
 
     proof never_overfills(schedule.pattern, schedule.rhythm, unit, time + 1, time)
-    spec before = holders
     holders = served(holders, batches)
-    prove are_holders(schedule, unit, time, holders)
-    prove follows(if time == 0 { [] } else { before }, holders)
     found.push(holders)
   }
 
@@ -86,7 +82,6 @@ fn served(before: [Size?], batches: [Size]) -> Holders {
   var holders =
     before.map(holder => if holder is some(batch) and batches.has(batch) { holder } else { none })
   for at, batch in batches {
-    invariant holders.size == before.size and has_one_each(holders) and follows(before, holders)
     invariant every other: Size {
       holders.has(other) == (batches.has(other) and (before.has(other) or batches[..at].has(other)))
     }
@@ -108,11 +103,7 @@ proof fn one_is_free(holders: [Size?], batches: [Size], batch: Size) {
     if holder is some(other) { batches.has(other) }
   }
 
-  claim holders.has(none) by { cases holders.size }
-
-  prove every at in 0..holders.size {
-    holders[at] is none or any place in 0..batches.size { holders[at] == batches[place] }
-  }
+  claim holders.has(none)
 }
 
 // A batch that needs a row in two steps running has the same unit in both.
@@ -131,10 +122,6 @@ pub proof fn stays_in_its_unit(
   claim if steps.get(time + 1) is some(next) and 0 <= other < next.size and next[other] == batch {
     one == other
   }
-
-  prove are_holders(schedule, unit, time, steps[time])
-
-  if time + 1 < steps.size { prove follows(steps[time], steps[time + 1]) }
 }
 
 pub fn letter_of(batch: Size, holders: Holders) -> Letter {

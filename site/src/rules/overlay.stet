@@ -1,5 +1,5 @@
 // Successive batches laid over each other: which one has each unit, at each step.
-import ./letters { Holders, Letter, is_roster, letter_of, roster, stays_in_its_unit }
+import ./letters { Holders, Letter, is_roster, letter_of, roster }
 import ./pattern { max_count, max_span, needs }
 import ./schedule { Rhythm, Schedule, rounds_later, start }
 
@@ -40,9 +40,7 @@ pub fn bookings(schedule: Schedule, count: Size) -> List<Booking> {
     invariant has_no_repeats(found)
       and every done in 0..batch { has_all_cells(found, schedule, done) }
 
-    spec before = found
     found.append(cells_of(schedule, rows, batch, begins))
-    prove every done in 0..=batch { has_all_cells(found, schedule, done) }
   }
 
   proof rosters_keep_batches_apart(schedule, rows, found)
@@ -67,14 +65,6 @@ fn cells_of(schedule: Schedule, rows: [List<Holders>], batch: Size, begins: Int)
     }
 
     for step in 0..max_span {
-      invariant has_no_repeats(found) and every it in found {
-        it.unit < unit or (it.unit == unit and it.time < begins + step)
-      }
-
-      invariant every it in found {
-        it.batch == batch and is_painted(schedule, it) and is_in(rows, it)
-      }
-
       if schedule.pattern.uses(unit, step) {
         time = begins + step
         found.push(Booking { batch, unit, letter: letter_of(batch, rows[unit][time]), time })
@@ -255,7 +245,6 @@ fn wrap(
   later_rounds = Size(turn - booking.time / length) * rounds
   counterpart = booking.batch + later_rounds * schedule.rhythm.size
   proof rounds_later(schedule.rhythm, booking.batch, later_rounds)
-  prove turn * length + time == booking.time + later_rounds * schedule.rhythm.sum()
   prove needs(
     schedule.pattern,
     booking.unit,

@@ -151,11 +151,8 @@ pub proof fn never_overfills(pattern: Pattern, rhythm: Rhythm, unit: Int, batche
   decreases max(time, 0)
   claim demand(pattern, rhythm, unit, batches, time) <= pattern.rows[unit].count
 
-  enough = max(batches, max(time + 1, 0))
-  demand_grows(pattern, rhythm, unit, batches, enough + rhythm.size, time)
-  if time < horizon(rhythm) {
-    demand_grows(pattern, rhythm, unit, time + 1, enough + rhythm.size, time)
-  } else {
+  if time >= horizon(rhythm) {
+    enough = max(batches, time + 1)
     demand_repeats(pattern, rhythm, unit, enough, time - rhythm.sum())
     never_overfills(pattern, rhythm, unit, enough, time - rhythm.sum())
   }

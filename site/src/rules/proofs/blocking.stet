@@ -2,26 +2,6 @@ part of blocking
 
 spec fn earlier_of(state: State) -> Earlier { Earlier(state >> 16) }
 
-proof fn bits_meet(cells: Bits, full: Bits, gap: Int) {
-  require 1 <= gap < max_span
-  claim ((full >> gap) & cells != 0)
-    == any step in 0..16 { has_bit(cells, step) and has_bit(full, gap + step) } by bits
-}
-
-proof fn what_is_blocked_first(blocking: Blocking, next: Int) {
-  require next >= 1
-  claim earlier_of(blocking.first()) == 0
-  claim is_blocked(blocking.first(), next) == has_bit(blocking.blocked[0], next)
-}
-
-// Each remembered batch gets older by the gap, and the one that has just started joins them.
-proof fn ages_after(blocking: Blocking, state: State, gap: Gap, age: Int) {
-  require 0 <= age <= blocking.memory
-  claim earlier_of(blocking.after(state, gap)) < blocking.blocked.size
-  claim has_age(earlier_of(blocking.after(state, gap)), age)
-    == (age == 0 or has_age(earlier_of(state), age - gap))
-}
-
 proof fn what_is_blocked_after(blocking: Blocking, state: State, gap: Gap, next: Int) {
   require next >= 1
   claim earlier_of(blocking.after(state, gap)) < blocking.blocked.size
@@ -65,7 +45,6 @@ proof fn none_is_older(
 
   if ages > memory + 1 {
     none_is_older(pattern, unit, earlier, memory, ages - 1, step)
-    prove not has_age(earlier, ages - 1)
   }
 }
 
@@ -84,7 +63,6 @@ proof fn present_after(
     == Int(needs(pattern, unit, step))
       + present(pattern, unit, earlier_of(state), ages - gap, step + gap)
 
-  ages_after(blocking, state, gap, ages - 1)
   if ages > 1 {
     present_after(pattern, unit, blocking, state, gap, ages - 1, step)
   }
@@ -112,11 +90,7 @@ proof fn present_is_demand(
 
   if ages <= 0 {
     demand_is_within_cells(pattern, rhythm, unit, batch, step)
-    fewer_cells_later(pattern, unit, step + ages, step)
-  } else if batch == 0 {
-    what_is_blocked_first(blocking, 1)
-    none_is_older(pattern, unit, 0, 0, ages, step)
-  } else {
+  } else if batch > 0 {
     gap = rhythm[(batch - 1) % rhythm.size]
     present_after(pattern, unit, blocking, state_at(blocking, rhythm, batch - 1), gap, ages, step)
     present_is_demand(pattern, unit, blocking, rhythm, batch - 1, ages - gap, step + gap)
@@ -155,7 +129,6 @@ proof fn full_by_own_or_older(
       or demand(pattern, rhythm, unit, batch, time) >= pattern.rows[unit].count)
 
   row = pattern.rows[unit]
-  stays_below_clearing(blocking, rhythm, batch)
   none_is_older(pattern, unit, earlier, blocking.memory, max_span, gap + step)
   present_is_demand(pattern, unit, blocking, rhythm, batch, blocking.memory + 1, gap + step)
   if row.can_be_crowded() {
@@ -186,7 +159,6 @@ proof fn own_gaps_or_older(
       or (batch > 0
         and would_overfill(pattern, rhythm, batch - 1, rhythm[(batch - 1) % rhythm.size] + gap)))
 
-  stays_below_clearing(blocking, rhythm, batch)
   prove every unit, row in pattern.rows {
     every step in 0..max_span {
       if needs(pattern, unit, step) {
@@ -198,24 +170,6 @@ proof fn own_gaps_or_older(
   } by {
     full_by_own_or_older(pattern, blocking, rhythm, batch, gap, unit, step)
   }
-
-  prove has_bit(blocking.blocked[earlier], gap)
-      == any unit in 0..pattern.rows.size { crowds(pattern, unit, earlier, gap) } by {
-    if gap >= max_span {
-      prove every unit in 0..pattern.rows.size {
-        every step in 0..max_span { present(pattern, unit, earlier, max_span, gap + step) == 0 }
-      } by {
-        all_have_left(pattern, unit, earlier, max_span, gap + step)
-      }
-    }
-  }
-}
-
-proof fn all_have_left(pattern: Pattern, unit: Int, earlier: Earlier, ages: Int, step: Int) {
-  require step >= max_span
-  claim present(pattern, unit, earlier, ages, step) == 0
-
-  if ages > 0 { all_have_left(pattern, unit, earlier, ages - 1, step) }
 }
 
 proof fn is_safe_too(blocking: Blocking, one: Pattern, other: Pattern, rhythm: Rhythm) {

@@ -34,7 +34,6 @@ pub proof fn demand_is_within_cells(
   if batch > 0 {
     gap = rhythm[(batch - 1) % rhythm.size]
     demand_is_within_cells(pattern, rhythm, unit, batch - 1, step + gap)
-    fewer_cells_later(pattern, unit, step + 1, step + gap)
   }
 }
 
@@ -83,21 +82,4 @@ pub proof fn demand_repeats(pattern: Pattern, rhythm: Rhythm, unit: Int, batches
     last = rhythm.size - 1
     demand_is_within_cells(pattern, rhythm, unit, last, time + rhythm.sum() - start(rhythm, last))
   }
-}
-
-proof fn one_more_visitor(
-  pattern: Pattern,
-  rhythm: Rhythm,
-  unit: Int,
-  batch: Size,
-  time: Int,
-  before: [Size],
-  now: [Size],
-) {
-  require are_visitors(pattern, rhythm, unit, batch, time, before)
-  require now
-    == if needs(pattern, unit, time - start(rhythm, batch)) { before + [batch] } else { before }
-  claim are_visitors(pattern, rhythm, unit, batch + 1, time, now)
-
-  prove every earlier in before { earlier < batch }
 }

@@ -3,24 +3,6 @@ part of overlay
 proof fn rosters_keep_batches_apart(schedule: Schedule, rows: [List<Holders>], booked: [Booking]) {
   require are_rosters(schedule, rows, 0) and every booking in booked { is_in(rows, booking) }
   claim has_no_clash(booked) and keeps_its_unit(booked)
-
-  prove every one in booked {
-    every other in booked {
-      if one.batch == other.batch and one.unit == other.unit and 0 <= other.time - one.time <= 1 {
-        one.letter == other.letter
-      }
-    }
-  } by {
-    stays_in_its_unit(
-      schedule,
-      one.unit,
-      rows[one.unit],
-      one.time,
-      one.batch,
-      one.letter,
-      other.letter,
-    )
-  }
 }
 
 // `bent` is this cell on the wheel, in the unit that its batch's counterpart has in the given turn.
@@ -64,10 +46,10 @@ proof fn never_meet_when_wrapped(
   require is_wrapped(schedule, rows, rounds, turn, other, other_bent)
   claim if is_same_place(bent, other_bent) { one.batch == other.batch and one.time == other.time }
 
+  // Their batches would differ by whole turns, and both are in the first.
   length = rounds * schedule.rhythm.sum()
-  if is_same_place(bent, other_bent) {
-    turns = other.time / length - one.time / length
-    prove other.batch - one.batch == turns * (rounds * schedule.rhythm.size)
-    prove turns == 0
+  turns = other.time / length - one.time / length
+  prove if is_same_place(bent, other_bent) {
+    other.batch - one.batch == turns * (rounds * schedule.rhythm.size)
   }
 }

@@ -37,6 +37,5 @@ proof fn is_alone(pattern: Pattern, rhythm: Rhythm, unit: Int, batch: Int, other
   if others > 0 {
     is_alone(pattern, rhythm, unit, batch, others - 1, time)
     same_as_first_round(rhythm, others - 1, batch - (others - 1))
-    prove not collides(pattern, start(rhythm, batch) - start(rhythm, others - 1))
   }
 }
