@@ -306,6 +306,14 @@ pub proof fn blocks_just_what_overfills(
   }
 }
 
+// With one batch in the plant, a row of several units blocks nothing.
+pub proof fn first_blocks_what_is_forbidden(pattern: Pattern, blocking: Blocking, gap: Int) {
+  require is_blocking_of(blocking, pattern) and gap >= 1
+  claim is_blocked(blocking.first(), gap) == collides(pattern, gap)
+
+  blocks_just_what_overfills(pattern, blocking, [1], 0, gap)
+}
+
 // A safe rhythm never starts a batch at a gap that its state has blocked.
 pub proof fn is_never_blocked(pattern: Pattern, blocking: Blocking, rhythm: Rhythm, batch: Int) {
   require is_blocking_of(blocking, pattern) and is_safe(pattern, rhythm) and batch >= 0

@@ -1,7 +1,8 @@
 // Lays a recipe out in time, with its pauses between its steps.
+import ./demand { all_are_counted, is_in_order }
 import ./pattern { Cells, Clash, Pattern, Row, collides, needs }
 import ./recipe { Pauses, Recipe, Step, Unit, has_paint, has_tank, keeps_limits, time_of }
-import ./schedule { Schedule, never_shares, start }
+import ./schedule { Schedule, never_overfills, never_shares, start }
 
 // One step of time, in which the batch either does a step of its recipe or waits after one.
 pub type Column = work(step: Step) | pause(after: Step)
@@ -200,4 +201,27 @@ pub proof fn waiting_batch_is_left_alone(
   claim not occupies(recipe, recipe.pauses, unit, time - start(schedule.rhythm, other))
 
   never_shares(schedule, unit, time, min(waiting, other), max(waiting, other))
+}
+
+// The harm, for a row of any size: more batches are in it at once than it has units, whether
+// they're working or waiting.
+pub proof fn row_has_a_unit_for_each(
+  recipe: Recipe,
+  schedule: Schedule,
+  unit: Int,
+  time: Int,
+  batches: [Size],
+) {
+  require schedule.pattern == pattern_in_use(recipe) and 0 <= unit < recipe.units.size
+  require is_in_order(batches)
+  require every batch in batches {
+    occupies(recipe, recipe.pauses, unit, time - start(schedule.rhythm, batch))
+  }
+
+  claim batches.size <= recipe.units[unit].count
+
+  if batches.last() is some(last) {
+    all_are_counted(schedule.pattern, schedule.rhythm, unit, time, batches, last + 1)
+    never_overfills(schedule.pattern, schedule.rhythm, unit, last + 1, time)
+  }
 }

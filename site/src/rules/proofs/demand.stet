@@ -83,3 +83,26 @@ pub proof fn demand_repeats(pattern: Pattern, rhythm: Rhythm, unit: Int, batches
     demand_is_within_cells(pattern, rhythm, unit, last, time + rhythm.sum() - start(rhythm, last))
   }
 }
+
+// Each of these batches needs the row then, and so adds one to its demand.
+pub proof fn all_are_counted(
+  pattern: Pattern,
+  rhythm: Rhythm,
+  unit: Int,
+  time: Int,
+  listed: [Size],
+  batches: Int,
+) {
+  require is_in_order(listed)
+  require every batch in listed {
+    batch < batches and needs(pattern, unit, time - start(rhythm, batch))
+  }
+
+  decreases listed.size
+  claim listed.size <= demand(pattern, rhythm, unit, batches, time)
+
+  if listed.last() is some(last) {
+    all_are_counted(pattern, rhythm, unit, time, listed[..listed.size - 1], last)
+    demand_grows(pattern, rhythm, unit, last + 1, batches, time)
+  }
+}
