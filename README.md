@@ -1,6 +1,6 @@
 # Batch Starting Rhythm
 
-A batch visits the same vessels and pumps several times, so starting another too soon causes a clash. Paint one batch, and this page finds the gaps between starts that are forbidden, and the repeating rhythm that yields the most.
+A batch visits the same vessels and pumps several times, so starting another too soon causes a clash. Paint one batch, and this page finds the gaps between starts that are forbidden, the repeating rhythm that yields the most, and which unit to buy next.
 
 It's written in Stet, whose pages are experimental, and it has only been tried in Chromium. There's no server. Your batch, and the rhythm that you type, are saved in the browser.
 
@@ -31,7 +31,7 @@ These always hold:
 
 **Another unit is tested in each painted row that has fewer than 3,** with all else as it is, including the pauses in use. The greatest gain comes first, and ties go in the grid's order. The first row is proposed if it gains anything. Otherwise the page names any rows that are never idle in the best rhythm.
 
-**Slow tests of pauses or units arrive later.** Meanwhile the page says that it's working, and shows none of their figures.
+**Slow tests of pauses or units arrive later.** Meanwhile the page says that it's working, and shows none of their figures. The best rhythm never waits for them.
 
 **You say where a paused batch waits,** at each place where it can.
 
@@ -53,11 +53,13 @@ An hourglass that you switch on begins as "In its unit". The examples, and batch
 ## Using it
 
 - **Paint** the steps in which a batch needs each unit, by clicking, dragging, or the arrow keys and Space. "Start from" has made-up examples, and a blank grid.
+- **Choose how many units** a row has, beside its name. "Add a unit" adds a new row.
 - **Pick a forbidden gap** to see the two cells that would collide.
 - **Read the best rhythm,** beside what starting as soon as it's safe, at one steady gap, or one at a time would yield.
 - **Watch batches overlaid,** play them step by step, or type a rhythm under "My own" to learn whether it's safe.
 - **Walk the graph** of safe starting sequences, a state at a time.
 - **Press an hourglass** where the material can wait, and choose for how long and where under "Would a pause help?". The page tests the pauses that you permit, and "Use" puts one into the grid, where the units that it holds are drawn as hatched paint.
+- **See which unit to buy** under "Would another unit help?", where "Add" puts it into the grid.
 
 Ctrl+Z undoes a change, and "Copy link" gives a link that holds the whole batch. An example or a link asks before it replaces a batch that you've changed.
 
@@ -65,7 +67,8 @@ Ctrl+Z undoes a change, and "Copy link" gives a link that holds the whole batch.
 
 - Every batch is alike, and every step takes the same time. The daily figures are for a plant that's already running, round the clock.
 - A pause puts off all the later steps, and every batch takes the same pauses.
-- A grid has up to 8 units and 12 steps. With the limit on pauses, that keeps the graph to 8,192 states. Of a large graph, 12 states or the rhythm's own are drawn, but all are searched.
+- A grid has up to 8 rows and 12 steps. With the limit on pauses, that keeps the graph to 8,192 states. Of a large graph, 12 states or the first 48 on the rhythm's way are drawn, but all are searched. With several units, two states may block the same gaps, and differ in what they'll block later.
+- With several units, the best rhythm can have over a hundred batches. It's still shown, though one that's far shorter may be nearly as fast.
 - "As soon as safe" is the rhythm that this habit settles into, without any starts that lead up to it.
 - Of rhythms that are equally fast, one with the fewest batches is shown. Of pauses that are equally good, the shortest is proposed.
 
@@ -76,35 +79,42 @@ The claims are in site/src/rules, which has no vars or views. They run from the 
 **No unit serves two batches in the same step, including where the rhythm repeats.** It's proved that:
 
 - A batch takes a unit just when it's doing a step that's painted there, or pausing after one, either with no spare tank or before another that's painted there. Each step comes later by just the pauses before it.
-- A rhythm is accepted just when it has no clash, and no two batches of an accepted one ever share a unit, however long it runs. That includes a unit that one of them is waiting in. A refusal names two batches that really would collide.
-- The overlay is given every cell of every batch up to its last step, and no others. The wheel is given every cell of its rounds, and no two of them fall in one place.
+- A rhythm is accepted just when it never has more batches in a row than the row has units, however long it runs. That includes a batch that's waiting there. A refusal names two batches that really would collide, or a row, a step and just the batches that would overfill it. That the step is the first such one is only tested.
+- Every batch that needs a row finds a unit free, and each arrival takes the first free letter, the earlier batch first.
+- The overlay is given every cell of every batch up to its last step, and no others, each in a unit that its row has and that no other batch has then. The wheel is given every cell of its rounds, and no two of them fall in one place.
 
-**Every forbidden gap points to two painted cells that would collide.** It's proved that a gap is listed just when there's such a pair, and that the pairs given for it are all of those that are in one row and that far apart. A cell that's held through a pause counts as painted, but it's proved that the pair which the page names has such a cell only if every pair does.
+**A batch never changes unit in the middle of a visit, even while it's paused.** That's proved of the letters, and of the cells that the overlay is given. On the wheel it's only tested, as is the number of rounds that the letters take to repeat.
+
+**Every forbidden gap points to two painted cells that would collide.** It's proved that a gap is listed just when there's such a pair, and that the pairs given for it are all of those that are in a row of one unit and that far apart. A cell that's held through a pause counts as painted, but it's proved that the pair which the page names has such a cell only if every pair does.
 
 **Pauses are proposed only where you say that the material can wait.** It's proved that with any pause that's listed, proposed or in use, the material never stands between two steps for longer than you've permitted there. It's also proved that no edit of the grid permits a wait, except the one that sets it. An example or a link brings its own. A saved batch or a link is checked as it's read, and isn't opened if it breaks this.
 
 **A spare tank is counted on only where one is marked.** It's proved that the cells of every pause that's listed, proposed or in use go by the marks, as above. Only the choice itself adds a mark, it changes nothing else, and an hourglass that's switched on has none. An older batch gets one at just the hourglasses that are on. The list of tanks that a proposal counts on is proved to be just the marked places where it pauses, and its wording is tested.
 
+**A row's number of units changes only when you change it.** It's proved that choosing it changes nothing else, that a new row has 1, and that painting, renaming, the edits of steps and pauses, and the check of a saved batch keep it. That older text reads as 1 is only tested.
+
 **No two rows have the same name.** That's proved of every batch, however it was made, edited or read. It's also proved that a new name is refused just when another row has it, and that reading a batch keeps its paint, and the name of each row that's the first to have it. Which names count as the same, and which number a later row gets, are only tested.
 
-**No safe repeating rhythm has a shorter average gap than the best one.** The search isn't proved. Its answer is checked on every call, and it's proved that one that passes is safe and can't be beaten. The page would stop with an error sooner than show one that didn't pass. A test runs the search on all 16,384 sets of forbidden gaps that can arise, and every one passes. That the rhythm has the fewest batches among equals is only tested, on every set of gaps up to 8.
+**No safe repeating rhythm has a shorter average gap than the best one.** The search isn't proved. Its answer is checked on every call, and it's proved that one that passes is safe and can't be beaten. The page would stop with an error sooner than show one that didn't pass. A test runs the search on all 16,384 sets of forbidden gaps that can arise, and every one passes. That covers every grid with one unit in each row. Grids with more are too many, and are only sampled. That the rhythm has the fewest batches among equals is only tested, on every set of gaps up to 8, and on lone rows of 2 or 3 units and up to 7 steps.
+
+**Each figure for another unit is what "Add" then gives.** Given that the search passes that check, it's proved that just the painted rows with fewer than 3 units are listed, once each and in the order above. Each one's rhythm is the fastest that's safe after the edit that "Add" makes. The first is proposed only if it gains, and if nothing is proposed then none of them does. Which rows are never idle is only tested.
 
 **A pause is proposed just when one of up to 3 steps in all would help, and it's the best of those.** Given that the search passes that check, it's proved that:
 
 - Every permitted way of pausing, of up to 3 steps in all, is tried. That none is listed twice is only tested.
-- Each one's rhythm is safe with those pauses, and is the fastest that is, even where it's reused from another that forbids the same gaps.
+- Each one's rhythm is safe with those pauses, and is the fastest that is, even where it's reused from another that blocks the same gaps.
 - The proposal is faster than not pausing, none of those ways is faster still, and none that's as fast is shorter. If nothing is proposed, none of them helps.
 - The trials count as complete only if no longer pause is permitted. That the page gives a plain "No" only then is tested.
 
-**The graph's arrows never lead to a clash.** It's proved that after any walk from an empty plant, a state blocks just the gaps that would collide with an earlier batch. No blocked gap has a move, and every other gap has one, up to the one that's marked "+". That gap and all longer ones are safe after any walk, and lead back to the first state. It's only tested that a rhythm's route is followed correctly.
+**The graph's arrows never lead to a clash.** It's proved that after any walk from an empty plant, a state blocks just the gaps at which one more batch would overfill a row. No blocked gap has a move, and every other gap has one, up to the one that's marked "+". That gap and all longer ones are safe after any walk, and lead back to the first state. It's only tested that a rhythm's route is followed correctly.
 
-The rest is only tested: reading typed gaps and minutes, the plainer rhythms, the figures, saving, Undo and links, passing the right values to the rules, and all that's on the screen. A plainer rhythm is also checked for clashes each time it's overlaid. Rhythms, pauses and the graph are compared with a plain model that books every cell, and so are the page's grid, gaps and overlay, on a batch of each width, with and without a tank. The search is compared with Karp's formula, on every set of gaps up to 7.
+The rest is only tested: reading typed gaps and minutes, the plainer rhythms, the figures, the rows that are named as still able to block a start, that no late figure is stale, saving, Undo and links, passing the right values to the rules, and all that's on the screen. A plainer rhythm is also checked for clashes each time it's overlaid. Rhythms, pauses, letters and the graph are compared with a plain model that books every cell, and so are the page's grid, gaps and overlay, on a batch of each width, with and without a tank, and on some with several units. The search is compared with Karp's formula, on every set of gaps up to 7, and on those lone rows.
 
-The proofs mean what these definitions say, so read them to judge the claims: `time_of`, `keeps_limits`, `has_paint` and `has_tank` in recipe.stet, `occupies` and `is_at_paint` in columns.stet, `needs` and `collides` in pattern.stet, and `start`, `is_safe` and `beats` in schedule.stet. None of them runs, so a slip in the code can't change them. The claims about names are the exception, since they share `is_same_name` in names.stet with the code. They all use the limits on a grid's size, and take it that memory doesn't run out.
+The proofs mean what these definitions say, so read them to judge the claims: `time_of`, `keeps_limits`, `has_paint` and `has_tank` in recipe.stet, `occupies` and `is_at_paint` in columns.stet, `needs` and `collides` in pattern.stet, `demand` and `has_room` in demand.stet, `would_overfill` in blocking.stet, `is_roster` in letters.stet, and `start`, `is_safe` and `beats` in schedule.stet. None of them runs, so a slip in the code can't change them. The claims about names are the exception, since they share `is_same_name` in names.stet with the code. They all use the limits on a grid's size, and take it that memory doesn't run out.
 
 ## The code
 
-In site/src, plant.stet holds the batch and its history, study.stet what follows from it, and playback.stet the playhead. app.stet puts the views together, and each view's styles and tests are beside it. rules/saved.stet has a batch as it's saved and shared, and reads the version before. A page from before the choice of tanks refuses the newer version, and so can't drop the choice unnoticed.
+In site/src, plant.stet holds the batch and its history, study.stet what follows from it, what_if.stet the tests of pauses and units, which go to a worker unless rules/effort.stet finds them small, and playback.stet the playhead. app.stet puts the views together, and each view's styles and tests are beside it. rules/saved.stet has a batch as it's saved and shared, and reads both versions before. An older page refuses a newer version, and so can't drop a tank or a row's units unnoticed.
 
 It uses Stet's look, data_table, zoomable, undo, icons, menus, tabs, dialog, toasts, tooltips and shortcuts. Two parts that might have fitted were left:
 
