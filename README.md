@@ -18,6 +18,15 @@ These always hold:
 - No safe repeating rhythm beats the best one, and each figure under "Would another unit help?" is what its "Add" then gives.
 - The page counts on a spare tank only where the batch is marked as having one.
 - No two rows have the same name.
+- When a step is repeated or removed, every other step keeps its paint, and the steps keep their order. Every figure is then for the batch as it now stands, and one Undo brings back exactly the batch from before.
+
+**Any step can be repeated or removed,** so long as that leaves from 2 to 12. A pause's column isn't a step. Each later step moves with its paint and with what follows it: its hourglass, longest wait, tank and pause in use. The rows' names and units, the minutes per step and the gaps under "My own" don't change. The edit is saved, and travels in links.
+
+Neither edit lets the material wait anywhere new, which settles three cases that were left open:
+
+- *A repeated step's hourglass* moves to after the copy, with its tank and its pause. The two steps are one piece of work, and the material can't wait between them until you say so.
+- *A removed step's hourglass* goes with it, and so do its tank and its pause, even one that's in use. The step before keeps its own, and doesn't inherit them.
+- *When the last step is removed,* the hourglass before it goes too, since nothing is left to wait for. "Remove the last step" does the same.
 
 **A row has 1, 2 or 3 identical units.** New rows, the examples, and batches and links from before there was a choice have 1. The number is saved, travels in links, is one step of Undo, and leaves the pauses in use.
 
