@@ -51,7 +51,7 @@ An hourglass that you switch on begins as "In its unit". The examples, and batch
 
 **An example's or a link's hourglasses count as your permission.** They're in plain view, and can be switched off.
 
-**All of a unit's visits go in one row.** Names are the same if they differ only in capitals, in spaces at their ends, or in whether an accent was typed as a character of its own. Renaming a row to another's name is refused, and "Add a unit" never gives one that's taken. A saved batch or a link with such rows opens with the same answers. The first row keeps the name, and each later one gets a space and the lowest number from 2 that gives a name no other row has. Its name is cut short if that wouldn't fit in 24 characters.
+**All of a unit's visits go in one row.** Names are the same if they differ only in capitals, in spaces at their ends, or in whether an accent was typed as a character of its own. Renaming a row to another's name is refused, and "Add a row" never gives one that's taken. A saved batch or a link with such rows opens with the same answers. The first row keeps the name, and each later one gets a space and the lowest number from 2 that gives a name no other row has. Its name is cut short if that wouldn't fit in 24 characters.
 
 **A held cell alone may forbid a gap,** since the unit really is taken. Two painted cells are named first whenever there's such a pair.
 
@@ -62,7 +62,7 @@ An hourglass that you switch on begins as "In its unit". The examples, and batch
 ## Using it
 
 - **Paint** the steps in which a batch needs each unit, by clicking, dragging, or the arrow keys and Space. "Start from" has made-up examples, and a blank grid.
-- **Choose how many units** a row has, beside its name. "Add a unit" adds a new row.
+- **Choose how many units** a row has, beside its name. "Add a row" adds a new row.
 - **Pick a forbidden gap** to see the two cells that would collide.
 - **Read the best rhythm,** beside what starting as soon as it's safe, at one steady gap, or one at a time would yield.
 - **Watch batches overlaid,** play them step by step, or type a rhythm under "My own" to learn whether it's safe.

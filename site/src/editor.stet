@@ -198,7 +198,7 @@ view SizeButtons() {
       disabled={plant.recipe.units.size == max_units}
       on.click={plant.change(it => it.add_unit())}
     >
-      <Icon name={icons.plus}/>"Add a unit"
+      <Icon name={icons.plus}/>"Add a row"
     </button>
     <div class="row stepper">
       <button

@@ -52,8 +52,8 @@ test "the keys move round the grid, stop at its edge, and paint" {
 
 test "units can be added, renamed and removed, but not left without a name" {
   tab = open_tab("/")
-  tab.click("Add a unit")
-  expect tab.is_disabled("Add a unit")
+  tab.click("Add a row")
+  expect tab.is_disabled("Add a row")
   tab.type("Name of unit 8", " Dryer ")
   tab.press("enter")
   tab.click("Dryer, step 11")
@@ -125,7 +125,7 @@ test "a new unit doesn't get a name that's taken in other capitals" {
   tab = open_tab("/")
   open_example(tab, "Blank grid")
   tab.type("Name of unit 1", "unit 4")
-  tab.click("Add a unit")
+  tab.click("Add a row")
   expect tab.value("Name of unit 4") == "Unit 5"
 }
 
@@ -143,7 +143,7 @@ test "a row's number of units goes with it when the row above is removed, and a 
   tab = open_tab("/")
   give_units(tab, 2, ["Glycol pump", "Pelletizer"])
   tab.click("Remove Paste mixer")
-  tab.click("Add a unit")
+  tab.click("Add a row")
   expect ["Glycol pump", "Transfer pump", "Unit 7"].map(row => tab.value("Units of {row}"))
     == ["2", "1", "1"]
 }

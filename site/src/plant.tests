@@ -10,7 +10,7 @@ with test_tabs
 const changes: List<Text> = [
   "Paste mixer, step 4",
   "Remove Glycol pump",
-  "Add a unit",
+  "Add a row",
   "Add a step",
   "Remove the last step",
   "Can wait after step 7",
@@ -118,9 +118,9 @@ test "a tab that hasn't yet heard of another's save doesn't erase it" {
   tab.click("Undo")
   var theirs = Example.dye_house.recipe()
   tab.store(:local, "recipe", json.encode(theirs), is_heard: false)
-  button = each("Add a unit", "Undo", "Redo")
+  button = each("Add a row", "Undo", "Redo")
   tab.click(button)
-  if button == "Add a unit" { theirs.add_unit() }
+  if button == "Add a row" { theirs.add_unit() }
   expect saved(tab) == theirs
 
   // Undo can go back as far as their batch, and no further.
@@ -155,6 +155,6 @@ test "the page says when a saved batch can't be read, and keeps its text" {
   tab.store(:local, "recipe", damaged)
   tab.reload()
   expect tab.is_visible(notice)
-  tab.click("Add a unit")
+  tab.click("Add a row")
   expect not tab.is_visible(notice) and tab.stored(:local, "recipe.unread") == damaged
 }

@@ -59,7 +59,7 @@ test "two tabs keep each other's paint, and Undo can't erase the other's" {
 
 test "painting goes on when the browser's storage is full" {
   tab = open_tab("/")
-  if each(false, true) { tab.click("Add a unit") }
+  if each(false, true) { tab.click("Add a row") }
   tab.set_storage_full(true)
   tab.click("Paste mixer, step 4")
   expect row_of(tab, 0) == "##.#......."

@@ -65,7 +65,7 @@ test "the verdict names the rows that are never idle, or says why none is listed
   expect verdict_shown(tab)
     == "No single unit helps. Reactor and Washer are never idle in the best rhythm."
   give_units(tab, 3, ["Reactor", "Still", "Washer"])
-  tab.click("Add a unit")
+  tab.click("Add a row")
   expect tab.texts(css("#best-daily")) == ["24.0"] and additions_shown(tab) == []
   expect verdict_shown(tab)
     == "Every painted row already has 3 units, which is the most that a row can have."
