@@ -41,6 +41,17 @@
 
 .heads { color: var(--muted-foreground); font-size: 0.78rem; }
 .heads .cells { justify-items: center; align-items: center; }
+
+.heads .step {
+  gap: 1px;
+  width: calc(100% - 3px);
+  min-width: 0;
+  min-height: 1.75rem;
+  padding: 0;
+  border-radius: 5px;
+  font-size: inherit;
+}
+
 .paused { display: flex; color: var(--wait-text); }
 
 .cell {

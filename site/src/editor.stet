@@ -1,5 +1,6 @@
 // The grid on which one batch is painted.
 import icons { Icon }
+import widgets/menus
 import widgets/toasts
 import ./plant
 import ./rules/minutes { read_minutes }
@@ -56,7 +57,8 @@ pub view Editor() {
     <hgroup>
       <h2 id="paint-title">"Paint one batch"</h2>
       <p>
-        "Click or drag over the steps in which the batch needs each unit. Click a name to change it."
+        "Click or drag over the steps in which the batch needs each unit. Click a name to change it, "
+        "or a step's number to repeat that step."
       </p>
     </hgroup>
     <div class="sheet" style.--units="{plant.recipe.units.size}">
@@ -65,7 +67,7 @@ pub view Editor() {
         <div class="cells">
           for at, column in study.laid_out key at {
             match column {
-              :work(step) => <span>"{step + 1}"</span>
+              :work(step) => <StepMenu step={step}/>
               :pause(_) => <span class="paused"><Icon name={icons.pause}/></span>
             }
           }
@@ -76,6 +78,20 @@ pub view Editor() {
     </div>
     <SizeButtons/>
   </section>
+}
+
+view StepMenu(step: Step) {
+  live steps = plant.recipe.step_count()
+
+  <menus.Menu id="step-{step}" class="step" aria-label="Step {step + 1}">
+    view label() { "{step + 1}" <Icon name={icons.chevron_down}/> }
+    <menus.MenuItem
+      disabled={@steps == max_steps}
+      on.click={plant.change(it => it.repeat_step(step))}
+    >
+      <Icon name={icons.copy_plus}/>"Repeat step"
+    </menus.MenuItem>
+  </menus.Menu>
 }
 
 view UnitRow(index: Size, unit: Unit) {

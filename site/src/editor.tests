@@ -1,5 +1,5 @@
-import test_tabs { css, open_blank_tab, open_tab }
-import ./steps { give_units, open_example, row_of }
+import test_tabs { BrowserTab, css, open_blank_tab, open_tab }
+import ./steps { give_units, open_example, row_of, tanks_shown }
 
 with test_tabs
 
@@ -146,4 +146,94 @@ test "a row's number of units goes with it when the row above is removed, and a 
   tab.click("Add a row")
   expect ["Glycol pump", "Transfer pump", "Unit 7"].map(row => tab.value("Units of {row}"))
     == ["2", "1", "1"]
+}
+
+fn edit_step(tab: BrowserTab, number: Int, choice: Str) {
+  tab.click("Step {number}")
+  tab.click(choice)
+}
+
+// The steps at which a row is painted, counted from 1.
+fn painted(tab: BrowserTab, unit: Int) -> List<Int> {
+  row = row_of(tab, unit)
+  List.filled_by(row.size, at => at + 1).filter(step => row[step - 1] == '#')
+}
+
+fn forbidden(tab: BrowserTab) -> Text { tab.texts(css(".gap.forbidden")).join(" ") }
+
+fn best(tab: BrowserTab) -> List<Text> { tab.texts(css("#best-gaps, #best-daily")) }
+
+// The numbers of the steps whose menu has this choice available.
+fn steps_offering(tab: BrowserTab, choice: Str) -> List<Text> {
+  var numbers = List<Text>()
+  for number in tab.texts(css(".heads button")) {
+    tab.click("Step {number}")
+    if not tab.is_disabled(choice) { numbers.push(number) }
+    tab.press("escape")
+  }
+
+  numbers
+}
+
+test "repeating a step puts off the rest, up to 12 steps, and is one step of Undo" {
+  tab = open_tab("/")
+  expect steps_offering(tab, "Repeat step").size == 11
+  edit_step(tab, 7, "Repeat step")
+  expect [5, 1, 2, 6].map(unit => painted(tab, unit)) == [[7, 8, 9], [1, 9], [3, 10], [11, 12]]
+  expect forbidden(tab) == "1 2 7 8" and best(tab) == ["3", "16.0"]
+  expect tab.is_visible("12 steps") and steps_offering(tab, "Repeat step") == []
+  tab.click("Undo")
+  expect tab.is_visible("11 steps") and best(tab)[1] == "14.8" and tab.is_disabled("Undo")
+}
+
+test "the pauses in use move with their steps, and outlast a reload and travel in a link" {
+  tab = open_tab("/")
+  tab.click("Try it")
+  edit_step(tab, 4, "Repeat step")
+  expect_longer_esterifier(tab)
+  tab.click("Copy link")
+  expect_longer_esterifier(
+    open_tab("/#{(tab.copied() else "").cut('#').1 else ""}", browser: "friend")
+  )
+  tab.reload()
+  expect_longer_esterifier(tab)
+}
+
+fn expect_longer_esterifier(tab: BrowserTab) {
+  expect painted(tab, 3) == [4, 5, 6] and tanks_shown(tab) == [2, 6]
+  expect tab.is_visible(
+    "These figures include a pause of 1 step after step 2 and 1 step after step 6. It counts on a spare tank after steps 2 and 6."
+  )
+  expect forbidden(tab) == "1 2 8 10" and best(tab)[1] == "16.0"
+
+  // The two pauses have columns, but no menus.
+  expect tab.count(css(".heads .paused")) == 2 and tab.count(css(".heads button")) == 12
+}
+
+test "repeating a step keeps a row's units and the typed gaps, which are judged again" {
+  tab = open_tab("/")
+  open_example(tab, "Blank grid")
+  for at, name in ["Pump", "Reactor", "Filter"] {
+    tab.type("Name of unit {at + 1}", name)
+    tab.press("enter")
+  }
+
+  for cell in ["Pump, step 1", "Pump, step 8", "Filter, step 7"] { tab.click(cell) }
+  tab.drag("Reactor, step 2", "Reactor, step 6")
+  give_units(tab, 2, ["Reactor"])
+  tab.click("My own")
+  tab.type("Your gaps", "1, 4")
+  expect tab.texts(css("#own-outcome")) == ["Safe, and as fast as the best."]
+  edit_step(tab, 3, "Repeat step")
+  expect tab.value("Units of Reactor") == "2" and forbidden(tab) == "8" and best(tab)[1] == "16.0"
+  expect tab.value("Your gaps") == "1, 4"
+  expect tab.texts(css("#own-outcome"))
+    == ["Not safe. Batches 1, 2 and 3 would all need Reactor at step 7, and it has 2 units."]
+}
+
+test "the last step can be repeated" {
+  tab = open_tab("/")
+  open_example(tab, "One pump, used twice")
+  edit_step(tab, 5, "Repeat step")
+  expect painted(tab, 0) == [1, 5, 6] and forbidden(tab) == "1 2 4 5" and best(tab)[0] == "3"
 }

@@ -47,9 +47,11 @@ pub type Recipe {
   // So an hourglass that's switched on has no tank left over from an earlier time.
   claim every step in @tanks { step < @waits.size and @waits[step] > 0 }
   // The harm: some other edit leaves the page counting on a tank that nobody said was there.
-  claim every method except [set_holder] {
+  claim every method except [set_holder, repeat_step] {
     every step in @tanks { (old @tanks).has(step) }
   }
+  // An edit that renumbers the steps moves their tanks, but it adds none either.
+  claim every method except [set_holder] { @tanks.size <= old @tanks.size }
 
 // A link needs the version too, to tell one that has no tanks from one that couldn't say.
 pub Recipe is Json { is_saved = true }
@@ -276,6 +278,36 @@ pub fn Recipe.add_step(edit self) {
   // Saved text that was edited by hand may have paint beyond the last step, which mustn't surface.
   clear_from(edit @units, @step_count())
   @waits.push(0)
+}
+
+// The step and its copy are one piece of work, so any wait that followed the step follows the copy.
+pub fn Recipe.repeat_step(edit self, step: Step) {
+  if step >= @step_count() or @step_count() == max_steps { return }
+
+  sources = List.filled_by(@step_count() + 1, at => Step(if at > step { at - 1 } else { at }))
+  repaint(edit @units, sources)
+  @waits.insert(step, 0)
+  @pauses = Pauses(@pauses.map(after => moved(after, step, 1)))
+  @tanks = moved_tanks(@tanks, step, 1)
+}
+
+// Gives each step the paint that its source had.
+fn repaint(edit units: [Unit], sources: [Step]) {
+  steps = List.filled_by(sources.size, step => Step(step))
+  for edit unit in units {
+    unit.steps = steps.filter(step => unit.steps.has(sources[step]))
+  }
+}
+
+// Where a step is, once those from `first` on have been moved along.
+fn moved(step: Step, first: Int, distance: Int) -> Step {
+  if step < first { step } else { step + distance }
+}
+
+fn moved_tanks(tanks: Set<Step>, first: Int, distance: Int) -> Set<Step> {
+  var found = Set<Step>()
+  for after in tanks { found.add(moved(after, first, distance)) }
+  found
 }
 
 pub fn Recipe.remove_step(edit self) {

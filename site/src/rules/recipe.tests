@@ -118,3 +118,18 @@ test "older text has one unit in each row, and newer text has from 1 to 3" {
     expect json.try_decode<Recipe>(newer).map(it => it.units[0].count) == Count.of(count)
   }
 }
+
+test "a repeated step's wait, tank and pause come after its copy" {
+  var recipe = recipe_of(["##..", ".#.#"], [1, 2, 3], in_unit: [2], counts: [1, 3])
+  recipe.use_pauses([2, 0, 1])
+  recipe.repeat_step(1)
+  var expected = recipe_of(["###..", ".##.#"], [1, 0, 2, 3], in_unit: [3], counts: [1, 3])
+  expected.use_pauses([3, 0, 2])
+  expect recipe == expected
+}
+
+test "paint that saved text has beyond the last step doesn't surface when a step is repeated" {
+  var recipe = json.decode<Recipe>(`{"units":[{"name":"Unit 1","steps":[11,3,0,2]}],"waits":[0,0]}`)
+  recipe.repeat_step(0)
+  expect recipe == recipe_of(["##.#"], [0, 0, 0])
+}
