@@ -52,13 +52,19 @@ fn set_minutes(typed: Str) {
   plant.change(it => it.set_step_minutes(minutes))
 }
 
+// The last step's number goes when it does, so the focus is given to the nearest that's left.
+fn remove_step(step: Step) {
+  plant.change(it => it.remove_step(step))
+  Window.focus("step-{min(step, plant.recipe.step_count() - 1)}")
+}
+
 pub view Editor() {
   <section class="editor" aria-labelledby="paint-title">
     <hgroup>
       <h2 id="paint-title">"Paint one batch"</h2>
       <p>
         "Click or drag over the steps in which the batch needs each unit. Click a name to change it, "
-        "or a step's number to repeat that step."
+        "or a step's number to repeat or remove that step."
       </p>
     </hgroup>
     <div class="sheet" style.--units="{plant.recipe.units.size}">
@@ -90,6 +96,9 @@ view StepMenu(step: Step) {
       on.click={plant.change(it => it.repeat_step(step))}
     >
       <Icon name={icons.copy_plus}/>"Repeat step"
+    </menus.MenuItem>
+    <menus.MenuItem disabled={@steps == min_steps} on.click={remove_step(step)}>
+      <Icon name={icons.trash_2}/>"Remove step"
     </menus.MenuItem>
   </menus.Menu>
 }
@@ -221,7 +230,7 @@ view SizeButtons() {
         class="icon small"
         aria-label="Remove the last step"
         disabled={@steps == min_steps}
-        on.click={plant.change(it => it.remove_step())}
+        on.click={plant.change(it => it.remove_step(it.step_count() - 1))}
       >
         <Icon name={icons.minus}/>
       </button>

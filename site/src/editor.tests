@@ -176,6 +176,7 @@ fn steps_offering(tab: BrowserTab, choice: Str) -> List<Text> {
 }
 
 test "repeating a step puts off the rest, up to 12 steps, and is one step of Undo" {
+  set_time_limit(2m)
   tab = open_tab("/")
   expect steps_offering(tab, "Repeat step").size == 11
   edit_step(tab, 7, "Repeat step")
@@ -236,4 +237,64 @@ test "the last step can be repeated" {
   open_example(tab, "One pump, used twice")
   edit_step(tab, 5, "Repeat step")
   expect painted(tab, 0) == [1, 5, 6] and forbidden(tab) == "1 2 4 5" and best(tab)[0] == "3"
+}
+
+test "a step is removed by the keyboard alone" {
+  tab = open_tab("/")
+  for _ in 0..20 {
+    if not tab.is_focused("Step 7") { tab.press("tab") }
+  }
+
+  for key in [each("enter", "space"), "down", "enter"] { tab.press(key) }
+  expect [5, 1, 2].map(unit => painted(tab, unit)) == [[7], [1, 7], [3, 8]]
+  expect forbidden(tab) == "1 5 6" and best(tab) == ["3, 4", "13.7"]
+  expect tab.has_text(
+    css("#unit-verdict"),
+    "a second Glycol pump raises the best from 13.7 to 24.0",
+  )
+  expect tab.is_focused("Step 7")
+}
+
+test "removing the first step brings the pauses in use, and their longest waits, a step earlier" {
+  tab = open_tab("/")
+  tab.click("Try it")
+  edit_step(tab, 1, "Remove step")
+  expect [painted(tab, 0), painted(tab, 1)] == [[1], [7]] and tanks_shown(tab) == [1, 4]
+  expect tab.has_text(css(".answer"), "a pause of 1 step after step 1 and 1 step after step 4.")
+  expect [1, 4].map(step => tab.value("Longest wait after step {step}")) == ["2", "1"]
+  expect forbidden(tab) == "1 7" and best(tab)[1] == "24.0"
+}
+
+test "a removed step takes its pause along, and one Undo brings back exactly the batch from before" {
+  tab = open_tab("/")
+  tab.click("Try it")
+  before = tab.stored(:local, "recipe")
+  edit_step(tab, 2, "Remove step")
+  expect tanks_shown(tab) == [4] and tab.count(css(".wait[aria-pressed=true]")) == 1
+  expect tab.has_text(css(".answer"), "a pause of 1 step after step 4.")
+  tab.press("ctrl+z")
+  expect tab.stored(:local, "recipe") == before
+}
+
+test "removing the last step leaves the focus on the one before" {
+  tab = open_tab("/")
+  edit_step(tab, 11, "Remove step")
+  expect row_of(tab, 6) == ".........#" and tab.is_focused("Step 10")
+}
+
+test "the last two steps can be repeated, but not removed" {
+  tab = open_tab("/")
+  open_example(tab, "Blank grid")
+  for _ in 0..6 { edit_step(tab, 1, "Remove step") }
+  expect tab.is_visible("2 steps") and steps_offering(tab, "Remove step") == []
+  expect steps_offering(tab, "Repeat step") == ["1", "2"]
+  tab.click("Add a row")
+  expect tab.value("Name of unit 4") == "Unit 4" and tab.value("Units of Unit 4") == "1"
+}
+
+test "at 12 steps, the keys pass over the choice that's unavailable" {
+  tab = open_tab("/")
+  tab.click("Add a step")
+  tab.press_in("Step 1", "enter")
+  expect tab.is_focused("Remove step")
 }

@@ -47,7 +47,7 @@ pub type Recipe {
   // So an hourglass that's switched on has no tank left over from an earlier time.
   claim every step in @tanks { step < @waits.size and @waits[step] > 0 }
   // The harm: some other edit leaves the page counting on a tank that nobody said was there.
-  claim every method except [set_holder, repeat_step] {
+  claim every method except [set_holder, repeat_step, remove_step] {
     every step in @tanks { (old @tanks).has(step) }
   }
   // An edit that renumbers the steps moves their tanks, but it adds none either.
@@ -291,6 +291,44 @@ pub fn Recipe.repeat_step(edit self, step: Step) {
   @tanks = moved_tanks(@tanks, step, 1)
 }
 
+// The wait after a step goes with it. The last step has none, and the one before it goes instead.
+pub fn Recipe.remove_step(edit self, step: Step) {
+  spec is_done = step <= old @waits.size and old @waits.size + 1 > min_steps
+  claim if not is_done { identical(self, old self) }
+  claim if is_done { @waits.size == old @waits.size - 1 }
+  claim has_same_counts(@units, old @units)
+  claim if is_done {
+    every at in 0..=@waits.size {
+      was = if at < step { at } else { at + 1 }
+      has_same_paint(self, at, old self, was)
+        and (at == @waits.size or has_same_wait(self, at, old self, was))
+    }
+  }
+
+  if step >= @step_count() or @step_count() == min_steps { return }
+
+  place = Step(min(step, @waits.size - 1))
+  @set_wait(place, 0)
+  sources = List.filled_by(@step_count() - 1, at => Step(if at < step { at } else { at + 1 }))
+  repaint(edit @units, sources)
+  @waits.remove(place)
+  @pauses = Pauses(@pauses.map(after => moved(after, place + 1, -1)))
+  @tanks = moved_tanks(@tanks, place + 1, -1)
+}
+
+spec fn has_same_paint(recipe: Recipe, step: Int, before: Recipe, was: Int) -> Bool {
+  every unit in 0..max_units {
+    has_paint(recipe, unit, step) == has_paint(before, unit, was)
+  }
+}
+
+// Whether a step is followed by the same longest wait, tank and pause in use.
+spec fn has_same_wait(recipe: Recipe, step: Int, before: Recipe, was: Int) -> Bool {
+  (recipe.waits.get(step) else 0) == (before.waits.get(was) else 0)
+    and has_tank(recipe, step) == has_tank(before, was)
+    and standing_time(recipe.pauses, step) == standing_time(before.pauses, was)
+}
+
 // Gives each step the paint that its source had.
 fn repaint(edit units: [Unit], sources: [Step]) {
   steps = List.filled_by(sources.size, step => Step(step))
@@ -308,22 +346,6 @@ fn moved_tanks(tanks: Set<Step>, first: Int, distance: Int) -> Set<Step> {
   var found = Set<Step>()
   for after in tanks { found.add(moved(after, first, distance)) }
   found
-}
-
-pub fn Recipe.remove_step(edit self) {
-  claim @waits == (old @waits)[..max(old @waits.size - 1, min_steps - 1)]
-  claim has_same_counts(@units, old @units)
-  claim every step in 0..@waits.size { has_tank(self, step) == has_tank(old self, step) }
-  claim every unit in 0..max_units {
-    every step in 0..=@waits.size {
-      has_paint(self, unit, step) == has_paint(old self, unit, step)
-    }
-  }
-
-  if @step_count() == min_steps { return }
-  @set_wait(@waits.size - 1, 0)
-  @waits.pop()
-  clear_from(edit @units, @waits.size + 1)
 }
 
 fn clear_from(edit units: [Unit], first: Int) {

@@ -1,4 +1,5 @@
-import ./helpers { recipe_of }
+import random
+import ./helpers { recipe_of, written }
 
 test "a block is painted from any corner, and the rest is left alone" {
   var recipe = recipe_of(["#...", "....", "...#"], [0, 0, 0])
@@ -11,7 +12,7 @@ test "a block is painted from any corner, and the rest is left alone" {
 test "removing the last step takes its paint and the pause before it" {
   var recipe = recipe_of(["#.#"], [1, 2])
   recipe.use_pauses([0, 1])
-  recipe.remove_step()
+  recipe.remove_step(2)
   expect recipe.pauses == [0]
   recipe.add_step()
   expect recipe.units[0].steps == [0] and recipe.waits == [1, 0]
@@ -28,7 +29,7 @@ test "a shorter wait cuts down the pause that's in use" {
 
 test "the grid stays within its limits, and a new unit gets a name of its own" {
   var recipe = recipe_of(["#.", ".#"], [0])
-  recipe.remove_step()
+  recipe.remove_step(1)
   recipe.remove_unit(0)
   recipe.remove_unit(0)
   recipe.add_unit()
@@ -55,7 +56,7 @@ test "a tank stays while its wait is changed, and goes with its hourglass or its
   recipe.set_wait(1, 0)
   recipe.set_holder(1, :tank)
   recipe.set_wait(1, 1)
-  recipe.remove_step()
+  recipe.remove_step(3)
   recipe.add_step()
   recipe.set_wait(2, 1)
   expect recipe == recipe_of(["#..."], [3, 1, 1], in_unit: [1, 2])
@@ -132,4 +133,61 @@ test "paint that saved text has beyond the last step doesn't surface when a step
   var recipe = json.decode<Recipe>(`{"units":[{"name":"Unit 1","steps":[11,3,0,2]}],"waits":[0,0]}`)
   recipe.repeat_step(0)
   expect recipe == recipe_of(["##.#"], [0, 0, 0])
+}
+
+test "a removed step's wait, tank and pause go with it, and the step before keeps its own" {
+  var recipe = recipe_of(["##...", ".#.##"], [1, 2, 3, 1], in_unit: [0, 3], counts: [1, 3])
+  recipe.use_pauses([2, 0, 1])
+  recipe.remove_step(1)
+  var expected = recipe_of(["#...", "..##"], [1, 3, 1], in_unit: [0, 2], counts: [1, 3])
+  expected.use_pauses([1, 0])
+  expect recipe == expected
+}
+
+// A plain model of a batch, in which each step holds all that belongs to it, and has no number.
+data Slice { paint: List<Bool>, wait: Wait = 0, has_tank: Bool = false, pause: Int = 0 }
+
+fn slices_of(recipe: Recipe) -> List<Slice> {
+  List.filled_by(recipe.step_count(), step => Slice {
+    paint: recipe.units.map(unit => unit.steps.has(step)),
+    wait: recipe.waits.get(step) else 0,
+    has_tank: recipe.tanks.has(step),
+    pause: recipe.pauses.count(after => after == step),
+  })
+}
+
+type StepEdit = repeat(Step) | remove(Step)
+
+test "any run of repeats and removals agrees with the model, and can be saved" (
+  seed: u32,
+  edits: List<StepEdit>,
+) {
+  var rng = random.new(seed)
+  steps = min_steps + rng.below(max_steps - 1)
+  rows = List.filled_by(3, _ => written(List.filled_by(steps, _ => rng.below(2) == 0)))
+  waits = List.filled_by(steps - 1, _ => Wait(rng.below(4)))
+  var recipe = recipe_of(rows, waits, counts: [2, 1, 3])
+  for _ in 0..4 { recipe.set_holder(rng.below(steps), :unit) }
+  recipe.use_pauses(permitted_part(Pauses(List.filled_by(3, _ => Step(rng.below(steps)))), waits))
+  recipe.set_step_minutes(45)
+
+  var model = slices_of(recipe)
+  for step_edit in edits {
+    match step_edit {
+      :repeat(step) => {
+        recipe.repeat_step(step)
+        if step < model.size < 12 { model.insert(step, Slice { paint: model[step].paint }) }
+      }
+      :remove(step) => {
+        recipe.remove_step(step)
+        if step < model.size and model.size > 2 { model.remove(step) }
+        model[model.size - 1] = Slice { paint: model[model.size - 1].paint }
+      }
+    }
+
+    expect slices_of(recipe) == model and recipe.step_minutes == 45
+    expect recipe.units.map(unit => "{unit.name}: {unit.count}")
+      == ["Unit 1: 2", "Unit 2: 1", "Unit 3: 3"]
+    expect json.try_decode<Recipe>(json.encode(recipe)) == recipe
+  }
 }
