@@ -42,14 +42,26 @@
 .heads { color: var(--muted-foreground); font-size: 0.78rem; }
 .heads .cells { justify-items: center; align-items: center; }
 
+/* The arrow is under the number, since a column can be too narrow for both. */
 .heads .step {
-  gap: 1px;
+  flex-direction: column;
+  gap: 0;
   width: calc(100% - 3px);
   min-width: 0;
-  min-height: 1.75rem;
-  padding: 0;
+  min-height: 2rem;
+  padding: 0.15rem 0 0;
+  border: 1px solid var(--border);
   border-radius: 5px;
-  font-size: inherit;
+  background: none;
+  font-size: 0.72rem;
+  line-height: 1;
+}
+
+.heads .step svg { width: 0.7rem; height: 0.7rem; color: var(--muted-foreground); }
+
+.heads .step:is(:hover, [aria-expanded="true"]) {
+  border-color: var(--batch-0);
+  background: var(--safe-wash);
 }
 
 .paused { display: flex; color: var(--wait-text); }

@@ -298,3 +298,30 @@ test "at 12 steps, the keys pass over the choice that's unavailable" {
   tab.press_in("Step 1", "enter")
   expect tab.is_focused("Remove step")
 }
+
+test "on a phone, the widest grid's numbers fit their buttons, and a tap opens a menu that fits" {
+  tab = open_blank_tab()
+  tab.add_touch_screen()
+  tab.resize(360, 740)
+  tab.visit("/")
+  tab.store(
+    :local,
+    "recipe",
+    `{"units":[{"name":"Pump","steps":[0,11]}],"waits":[3,0,0,0,0,0,0,0,0,0,0],"pauses":[0,0,0]}`,
+  )
+  expect not tab.overflows_horizontally("Step 12")
+  tab.tap("Step 12")
+  menu = tab.bounding_box(css("[role=menu]"))
+  expect menu.x >= 0.0 and menu.x + menu.width <= 360.0
+  tab.tap("Remove step")
+  expect row_of(tab, 0) == "#.........."
+}
+
+test "a step that another tab has removed can't be repeated or removed" {
+  tab = open_tab("/")
+  theirs = `{"units":[{"name":"Pump","steps":[0,2]}],"waits":[0,0]}`
+  tab.click("Step 4")
+  tab.store(:local, "recipe", theirs, is_heard: false)
+  tab.click(each("Repeat step", "Remove step"))
+  expect tab.stored(:local, "recipe") == theirs and row_of(tab, 0) == "#.#"
+}
