@@ -97,3 +97,24 @@ test "the examples' tests are quick, so they're never awaited" {
     expect not tab.is_visible(on_pauses) and not tab.is_visible(on_units)
   }
 }
+
+test "no figure outlasts the steps that it was for" {
+  set_time_limit(1m)
+  tab = tab_with_pairs([3, 0, 0, 0, 0, 0, 0, 0, 0, 0, 0])
+  wait(1s)
+  for choice in ["Remove step", "Repeat step"] {
+    before = additions_shown(tab)
+    tab.click("Step 5")
+    tab.click(choice)
+
+    // A page that never had the old batch has nothing stale to show, either now or later.
+    fresh = open_tab("/")
+    expect tab.is_visible(on_pauses) and figures(tab) == figures(fresh)
+    wait(1s)
+    expect tab.count(css(".average")) == 4 and additions_shown(tab) != before
+    expect figures(tab) == figures(fresh)
+    fresh.close()
+  }
+}
+
+fn figures(tab: BrowserTab) -> List<Text> { tab.texts(css(".panel")) }
