@@ -282,21 +282,35 @@ pub fn Recipe.add_step(edit self) {
 
 // The step and its copy are one piece of work, so any wait that followed the step follows the copy.
 pub fn Recipe.repeat_step(edit self, step: Step) {
+  spec is_done = step <= old @waits.size and old @waits.size + 1 < max_steps
+  claim if is_done { @waits.size == old @waits.size + 1 } else { identical(self, old self) }
+  claim has_same_rows(@units, old @units) and @step_minutes == old @step_minutes
+  claim if is_done {
+    every at in 0..=@waits.size {
+      was = if at <= step { at } else { at - 1 }
+      has_same_paint(self, at, old self, was)
+        and (at == step or has_same_wait(self, at, old self, was))
+    }
+  }
+
+  // The harms: the material may now stand in the middle of its work, or a pause is lost or doubled.
+  claim if is_done { @waits[step] == 0 }
+  claim @pauses.size == old @pauses.size
+
   if step >= @step_count() or @step_count() == max_steps { return }
 
   sources = List.filled_by(@step_count() + 1, at => Step(if at > step { at - 1 } else { at }))
   repaint(edit @units, sources)
   @waits.insert(step, 0)
-  @pauses = Pauses(@pauses.map(after => moved(after, step, 1)))
+  @pauses = moved_pauses(@pauses, step, 1)
   @tanks = moved_tanks(@tanks, step, 1)
 }
 
 // The wait after a step goes with it. The last step has none, and the one before it goes instead.
 pub fn Recipe.remove_step(edit self, step: Step) {
   spec is_done = step <= old @waits.size and old @waits.size + 1 > min_steps
-  claim if not is_done { identical(self, old self) }
-  claim if is_done { @waits.size == old @waits.size - 1 }
-  claim has_same_counts(@units, old @units)
+  claim if is_done { @waits.size == old @waits.size - 1 } else { identical(self, old self) }
+  claim has_same_rows(@units, old @units) and @step_minutes == old @step_minutes
   claim if is_done {
     every at in 0..=@waits.size {
       was = if at < step { at } else { at + 1 }
@@ -312,8 +326,12 @@ pub fn Recipe.remove_step(edit self, step: Step) {
   sources = List.filled_by(@step_count() - 1, at => Step(if at < step { at } else { at + 1 }))
   repaint(edit @units, sources)
   @waits.remove(place)
-  @pauses = Pauses(@pauses.map(after => moved(after, place + 1, -1)))
+  @pauses = moved_pauses(@pauses, place + 1, -1)
   @tanks = moved_tanks(@tanks, place + 1, -1)
+}
+
+spec fn has_same_rows(units: [Unit], others: [Unit]) -> Bool {
+  has_same_counts(units, others) and every at, unit in units { unit.name == others[at].name }
 }
 
 spec fn has_same_paint(recipe: Recipe, step: Int, before: Recipe, was: Int) -> Bool {
@@ -331,6 +349,12 @@ spec fn has_same_wait(recipe: Recipe, step: Int, before: Recipe, was: Int) -> Bo
 
 // Gives each step the paint that its source had.
 fn repaint(edit units: [Unit], sources: [Step]) {
+  require sources.size <= max_steps
+  claim has_same_rows(units, old units)
+  claim every at, unit in units {
+    every step, source in sources { unit.steps.has(step) == (old units)[at].steps.has(source) }
+  }
+
   steps = List.filled_by(sources.size, step => Step(step))
   for edit unit in units {
     unit.steps = steps.filter(step => unit.steps.has(sources[step]))
@@ -342,7 +366,26 @@ fn moved(step: Step, first: Int, distance: Int) -> Step {
   if step < first { step } else { step + distance }
 }
 
+fn moved_pauses(pauses: Pauses, first: Int, distance: Int) -> Pauses {
+  claim result.size == pauses.size
+  claim every step in 0..max_steps {
+    stayed = if step < first { standing_time(pauses, step) } else { 0 }
+    came = if step - distance >= first { standing_time(pauses, step - distance) } else { 0 }
+    standing_time(result, step) == stayed + came
+  }
+
+  var found = List<Step>()
+  for after in pauses { found.push(moved(after, first, distance)) }
+  Pauses(found)
+}
+
 fn moved_tanks(tanks: Set<Step>, first: Int, distance: Int) -> Set<Step> {
+  claim result.size <= tanks.size
+  claim every after in tanks { result.has(moved(after, first, distance)) }
+  claim every step in result {
+    any after in tanks { moved(after, first, distance) == step }
+  }
+
   var found = Set<Step>()
   for after in tanks { found.add(moved(after, first, distance)) }
   found
