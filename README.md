@@ -62,6 +62,7 @@ An hourglass that you switch on begins as "In its unit". The examples, and batch
 ## Using it
 
 - **Paint** the steps in which a batch needs each unit, by clicking, dragging, or the arrow keys and Space. "Start from" has made-up examples, and a blank grid.
+- **Press a step's number** to repeat that step or remove it. The rest of the batch moves along.
 - **Choose how many units** a row has, beside its name. "Add a row" adds a new row.
 - **Pick a forbidden gap** to see the two cells that would collide.
 - **Read the best rhythm,** beside what starting as soon as it's safe, at one steady gap, or one at a time would yield.
@@ -96,9 +97,11 @@ The claims are in site/src/rules, which has no vars or views. They run from the 
 
 **Every forbidden gap points to two painted cells that would collide.** It's proved that a gap is listed just when there's such a pair, and that the pairs given for it are all of those that are in a row of one unit and that far apart. A cell that's held through a pause counts as painted, but it's proved that the pair which the page names has such a cell only if every pair does.
 
-**Pauses are proposed only where you say that the material can wait.** It's proved that with any pause that's listed, proposed or in use, the material never stands between two steps for longer than you've permitted there. It's also proved that no edit of the grid permits a wait, except the one that sets it. An example or a link brings its own. A saved batch or a link is checked as it's read, and isn't opened if it breaks this.
+**Pauses are proposed only where you say that the material can wait.** It's proved that with any pause that's listed, proposed or in use, the material never stands between two steps for longer than you've permitted there. It's also proved that no edit of the grid permits a wait, except the one that sets it. Repeating or removing a step only moves waits along with their steps. An example or a link brings its own. A saved batch or a link is checked as it's read, and isn't opened if it breaks this.
 
 **A spare tank is counted on only where one is marked.** It's proved that the cells of every pause that's listed, proposed or in use go by the marks, as above. Only the choice itself adds a mark, it changes nothing else, and an hourglass that's switched on has none. An older batch gets one at just the hourglasses that are on. The list of tanks that a proposal counts on is proved to be just the marked places where it pauses, and its wording is tested.
+
+**Repeating or removing a step leaves the others as they were.** It's proved that either edit is made just when the step is there and from 2 to 12 would be left, and otherwise changes nothing. Every other step keeps its paint and its order, and the copy has the step's paint. Each longest wait, tank and pause in use stays with its step, but for the three cases under "The rules", which go as is said there. The rows' names and units, and the minutes, don't change. That the menu passes the right step, that the typed gaps stay, that the figures follow and that one Undo brings the batch back are only tested.
 
 **A row's number of units changes only when you change it.** It's proved that choosing it changes nothing else, that a new row has 1, and that painting, renaming, the edits of steps and pauses, and the check of a saved batch keep it. That older text reads as 1 is only tested.
 
@@ -117,9 +120,9 @@ The claims are in site/src/rules, which has no vars or views. They run from the 
 
 **The graph's arrows never lead to a clash.** It's proved that after any walk from an empty plant, a state blocks just the gaps at which one more batch would overfill a row. No blocked gap has a move, and every other gap has one, up to the one that's marked "+". That gap and all longer ones are safe after any walk, and lead back to the first state. It's only tested that a rhythm's route is followed correctly.
 
-The rest is only tested: reading typed gaps and minutes, the plainer rhythms, the figures, the rows that are named as still able to block a start, that no late figure is stale, saving, Undo and links, passing the right values to the rules, and all that's on the screen. A plainer rhythm is also checked for clashes each time it's overlaid. Rhythms, pauses, letters and the graph are compared with a plain model that books every cell, and so are the page's grid, gaps and overlay, on a batch of each width, with and without a tank, and on some with several units. The search is compared with Karp's formula, on every set of gaps up to 7, and on those lone rows.
+The rest is only tested: reading typed gaps and minutes, the plainer rhythms, the figures, the rows that are named as still able to block a start, that no late figure is stale, saving, Undo and links, passing the right values to the rules, and all that's on the screen. A plainer rhythm is also checked for clashes each time it's overlaid. Rhythms, pauses, letters and the graph are compared with a plain model that books every cell, and so are the page's grid, gaps and overlay, on a batch of each width, with and without a tank, and on some with several units. Runs of repeats and removals are compared with a plain list of steps. The search is compared with Karp's formula, on every set of gaps up to 7, and on those lone rows.
 
-The proofs mean what these definitions say, so read them to judge the claims: `time_of`, `keeps_limits`, `has_paint` and `has_tank` in recipe.stet, `occupies` and `is_at_paint` in columns.stet, `needs` and `collides` in pattern.stet, `demand` and `has_room` in demand.stet, `would_overfill` in blocking.stet, `is_roster` in letters.stet, and `start`, `is_safe` and `beats` in schedule.stet. None of them runs, so a slip in the code can't change them. The claims about names are the exception, since they share `is_same_name` in names.stet with the code. They all use the limits on a grid's size, and take it that memory doesn't run out.
+The proofs mean what these definitions say, so read them to judge the claims: `time_of`, `keeps_limits`, `has_paint`, `has_tank`, `has_same_paint` and `has_same_wait` in recipe.stet, `occupies` and `is_at_paint` in columns.stet, `needs` and `collides` in pattern.stet, `demand` and `has_room` in demand.stet, `would_overfill` in blocking.stet, `is_roster` in letters.stet, and `start`, `is_safe` and `beats` in schedule.stet. None of them runs, so a slip in the code can't change them. The claims about names are the exception, since they share `is_same_name` in names.stet with the code. They all use the limits on a grid's size, and take it that memory doesn't run out.
 
 ## The code
 
