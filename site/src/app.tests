@@ -52,3 +52,24 @@ test "no run of clicks and keys makes the page panic" {
   set_time_limit(3m)
   open_tab("/").run_random_steps(120)
 }
+
+test "a step of the largest grid is removed and repeated, with the longest pause in use" {
+  set_time_limit(2m)
+  row = `{"name":"Pump","steps":[0,6,11],"count":2}`
+  rows = List.filled(8, row).join(",")
+  tab = open_tab("/")
+  tab.store(
+    :local,
+    "recipe",
+    `{"stet_version":3,"units":[` + rows + `],"waits":[3,3,3,3,3,3,3,3,3,3,3],"pauses":[10,10,10]}`,
+  )
+  before = tab.texts(css(".answer"))
+  tab.click("Step 2")
+  tab.click("Remove step")
+  expect tab.texts(css(".answer")) != before
+  tab.click("Step 2")
+  tab.click("Repeat step")
+
+  // One blank step has gone and another has been doubled, so the timetable is as it was.
+  expect tab.texts(css(".answer")) == before and tab.count(css(".paused")) == 3
+}
