@@ -84,45 +84,69 @@ Ctrl+Z undoes a change, and "Copy link" gives a link that holds the whole batch.
 
 ## What's proved
 
-The claims are in site/src/rules, which has no vars or views. They run from the painted grid to the lists that the views are given, and stop there.
+The proofs run from the painted grid to the rhythms, gaps and cells that the page is given to show. They don't cover the controls, the drawing, or turning a rhythm into batches a day. The claims are in site/src/rules.
 
-**No unit serves two batches in the same step, including where the rhythm repeats.** It's proved that:
+**No unit serves two batches in the same step, including where the rhythm repeats.** A spare tank isn't counted as a unit, and a rhythm may put several batches in one at once. It's proved that:
 
-- A batch takes a unit just when it's doing a step that's painted there, or pausing after one, either with no spare tank or before another that's painted there. Each step comes later by just the pauses before it.
-- A rhythm is accepted just when it never has more batches in a row than the row has units, however long it runs. That includes a batch that's waiting there. A refusal names two batches that really would collide, or a row, a step and just the batches that would overfill it. That the step is the first such one is only tested.
-- Every batch that needs a row finds a unit free, and each arrival takes the first free letter, the earlier batch first.
-- The overlay is given every cell of every batch up to its last step, and no others, each in a unit that its row has and that no other batch has then. The wheel is given every cell of its rounds, and no two of them fall in one place.
+- A batch takes just the units that are painted for its step. While it's paused, it keeps those of the step before, or with a spare tank just those that are painted on both sides. Each step comes later by just the pauses before it.
+- A rhythm is accepted just when no row ever has more batches, working or waiting, than it has units.
+- A refusal names two batches that really would collide, or else a row, a step and the batches that would overfill it. That it's the first such step is only tested.
+- Every batch that needs a row finds a unit free, and takes the first free letter, the earlier batch first.
+- The overlay and the wheel get every cell of the batches that they cover, and no two cells are in one unit in the same step.
 
-**A batch never changes unit in the middle of a visit, even while it's paused.** That's proved of the letters, and of the cells that the overlay is given. On the wheel it's only tested, as is the number of rounds that the letters take to repeat.
+**A batch never changes unit in the middle of a visit, even while it's paused.** That's proved for the overlay. For the wheel it's only tested, as is how many rounds the letters take to repeat.
 
-**Every forbidden gap points to two painted cells that would collide.** It's proved that a gap is listed just when there's such a pair, and that the pairs given for it are all of those that are in a row of one unit and that far apart. A cell that's held through a pause counts as painted, but it's proved that the pair which the page names has such a cell only if every pair does.
+**Every forbidden gap points to two cells that would collide.** It's proved that a gap is forbidden just when a row of one unit has two cells that far apart, and that every such pair is found. A cell may be painted, or held through a pause. The page names two painted cells whenever there's such a pair.
 
-**Pauses are proposed only where you say that the material can wait.** It's proved that with any pause that's listed, proposed or in use, the material never stands between two steps for longer than you've permitted there. It's also proved that no edit of the grid permits a wait, except the one that sets it. Repeating or removing a step only moves waits along with their steps. An example or a link brings its own. A saved batch or a link is checked as it's read, and isn't opened if it breaks this.
+**Pauses are proposed only where you say that the material can wait.** It's proved that no pause that's listed, proposed or in use is longer than you've permitted there. No other edit of the grid permits a wait, though repeating or removing a step moves waits along with their steps. An example or a link brings its own waits. A saved batch or a link that pauses for longer than its waits permit isn't opened.
 
-**A spare tank is counted on only where one is marked.** It's proved that the cells of every pause that's listed, proposed or in use go by the marks, as above. Only the choice itself adds a mark, it changes nothing else, and an hourglass that's switched on has none. An older batch gets one at just the hourglasses that are on. The list of tanks that a proposal counts on is proved to be just the marked places where it pauses, and its wording is tested.
+**A spare tank is counted on only where one is marked.** It's proved that every pause goes by the marks, and that a proposal's list of tanks has just the marked places where it pauses. No edit adds a mark but choosing "In a spare tank", and that changes nothing else.
 
-**Repeating or removing a step leaves the others as they were.** It's proved that either edit is made just when the step is there and from 2 to 12 would be left, and otherwise changes nothing. Every other step keeps its paint and its order, and the copy has the step's paint. Each longest wait, tank and pause in use stays with its step, but for the three cases under "The rules", which go as is said there. The rows' names and units, and the minutes, don't change. That the menu passes the right step, that the typed gaps stay, that the figures follow and that one Undo brings the batch back are only tested.
+**Repeating or removing a step leaves the others as they were.** It's proved that:
 
-**A row's number of units changes only when you change it.** It's proved that choosing it changes nothing else, that a new row has 1, and that painting, renaming, the edits of steps and pauses, and the check of a saved batch keep it. That older text reads as 1 is only tested.
+- The edit is made just when it leaves from 2 to 12 steps, and otherwise nothing changes.
+- Every other step keeps its paint and its order, and a copy has its step's paint.
+- Each longest wait, tank and pause in use stays with its step, but for the three cases under "The rules". Those go as is said there, so removing a step can drop a pause that's in use.
+- The rows' names and units, and the minutes, don't change.
 
-**No two rows have the same name.** That's proved of every batch, however it was made, edited or read. It's also proved that a new name is refused just when another row has it, and that reading a batch keeps its paint, and the name of each row that's the first to have it. Which names count as the same, and which number a later row gets, are only tested.
+That the menu edits the right step, that the gaps under "My own" stay, and that the figures follow are only tested.
 
-**No safe repeating rhythm has a shorter average gap than the best one.** The search isn't proved. Its answer is checked on every call, and it's proved that one that passes is safe and can't be beaten. The page would stop with an error sooner than show one that didn't pass. A test runs the search on all 16,384 sets of forbidden gaps that can arise, and every one passes. That covers every grid with one unit in each row. Grids with more are too many, and are only sampled. That the rhythm has the fewest batches among equals is only tested, on every set of gaps up to 8, and on lone rows of 2 or 3 units and up to 7 steps.
+**A row's number of units changes only when you change it.** It's proved that choosing it changes nothing else, that a new row has 1, and that painting, renaming and the edits of steps and pauses keep it.
 
-**Each figure for another unit is what "Add" then gives.** Given that the search passes that check, it's proved that just the painted rows with fewer than 3 units are listed, once each and in the order above. Each one's rhythm is the fastest that's safe after the edit that "Add" makes. The first is proposed only if it gains, and if nothing is proposed then none of them does. Which rows are never idle is only tested.
+**No two rows have the same name.** That's proved of every batch, however it was made, edited or read. It's also proved that a new name is refused as taken just when another row has it. Which names count as the same is only tested.
 
-**A pause is proposed just when one of up to 3 steps in all would help, and it's the best of those.** Given that the search passes that check, it's proved that:
+**No safe repeating rhythm has a shorter average gap than the best one.** The search isn't proved, so its answer is checked on every call. It's proved that an answer which passes is safe and can't be beaten. If one failed, the page would stop with an error. The same goes for the rhythms of the units and pauses below.
 
-- Every permitted way of pausing, of up to 3 steps in all, is tried. That none is listed twice is only tested.
-- Each one's rhythm is safe with those pauses, and is the fastest that is, even where it's reused from another that blocks the same gaps.
+A test shows that the check passes for every grid with one unit in each row, by trying all 16,384 sets of forbidden gaps. Grids with more units are only sampled. That the rhythm has the fewest batches among equals is only tested, on small grids.
+
+**Each figure for another unit is what "Add" then gives.** Only part of this is proved:
+
+- Just the painted rows with fewer than 3 units are listed, once each, with the greatest gain first and ties in the grid's order.
+- Each one's rhythm is the fastest that's safe for the batch that was tried. That this batch is yours with one more unit and nothing else changed, as "Add" makes it, is only tested.
+- The first is proposed only if it gains, and if nothing is proposed then none of them does.
+
+**A pause is proposed just when one of up to 3 steps in all would help, and it's the best of those.** It's proved that:
+
+- Every permitted way of pausing, of up to 3 steps in all, is tried, and gets the fastest rhythm that's safe with it.
 - The proposal is faster than not pausing, none of those ways is faster still, and none that's as fast is shorter. If nothing is proposed, none of them helps.
-- The trials count as complete only if no longer pause is permitted. That the page gives a plain "No" only then is tested.
+- The search counts as complete only if no longer pause is permitted. That the page gives a plain "No" only then is tested.
 
-**The graph's arrows never lead to a clash.** It's proved that after any walk from an empty plant, a state blocks just the gaps at which one more batch would overfill a row. No blocked gap has a move, and every other gap has one, up to the one that's marked "+". That gap and all longer ones are safe after any walk, and lead back to the first state. It's only tested that a rhythm's route is followed correctly.
+**The graph's arrows never lead to a clash.** It's proved that after any walk from an empty plant, a state blocks just the gaps at which one more batch would overfill a row. A blocked gap has no arrow, and every other gap has one, up to the one that's marked "+". That gap and all longer ones are always safe, and lead back to the first state. Which arrows are drawn, and which are marked as a rhythm's route, are only tested.
 
-The rest is only tested: reading typed gaps and minutes, the plainer rhythms, the figures, the rows that are named as still able to block a start, that no late figure is stale, saving, Undo and links, passing the right values to the rules, and all that's on the screen. A plainer rhythm is also checked for clashes each time it's overlaid. Rhythms, pauses, letters and the graph are compared with a plain model that books every cell, and so are the page's grid, gaps and overlay, on a batch of each width, with and without a tank, and on some with several units. Runs of repeats and removals are compared with a plain list of steps. The search is compared with Karp's formula, on every set of gaps up to 7, and on those lone rows.
+### What's only tested
 
-The proofs mean what these definitions say, so read them to judge the claims: `time_of`, `keeps_limits`, `has_paint`, `has_tank`, `has_same_paint` and `has_same_wait` in recipe.stet, `occupies` and `is_at_paint` in columns.stet, `needs` and `collides` in pattern.stet, `demand` and `has_room` in demand.stet, `would_overfill` in blocking.stet, `is_roster` in letters.stet, and `start`, `is_safe` and `beats` in schedule.stet. None of them runs, so a slip in the code can't change them. The claims about names are the exception, since they share `is_same_name` in names.stet with the code. They all use the limits on a grid's size, and take it that memory doesn't run out.
+- **Saving, links and Undo.** Whatever is opened is proved to keep the rules above. That it's the batch that was saved, with its paint, names, units and tanks, is only tested. So is reading an older batch, and numbering rows that share a name.
+- **What you type:** reading gaps and minutes.
+- **The other answers:** the plainer rhythms, the daily figures and percentages, and which rows are named as never idle or as still able to block a start. A plainer rhythm is also checked for clashes each time it's overlaid.
+- **All that's on the screen,** including that it's for the batch as it now stands, and that no pause is listed twice.
+
+The tests compare rhythms, pauses, letters, the graph and the page itself with a plain model that books every cell. They compare runs of repeats and removals with a plain list of steps, and the search on small grids with Karp's formula for a graph's fastest cycle.
+
+### Reading the claims
+
+The proofs mean what these definitions say: `time_of`, `keeps_limits`, `has_paint`, `has_tank`, `has_same_paint` and `has_same_wait` in recipe.stet, `occupies` and `is_at_paint` in columns.stet, `needs` and `collides` in pattern.stet, `demand` and `has_room` in demand.stet, `would_overfill` in blocking.stet, `is_roster` in letters.stet, and `start`, `is_safe` and `beats` in schedule.stet. None of them runs, so a slip in the code can't change them.
+
+The claims also share two unproved helpers with the code, and wouldn't catch a slip in either: `is_same_name` in names.stet, and `with_count` in additions.stet. All the proofs use the limits on a grid's size, and assume that memory doesn't run out.
 
 ## The code
 
