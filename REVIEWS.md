@@ -31,3 +31,42 @@ README.md allows each of these, but they could hurt someone.
 4. **Two names can look the same.** "Paste  mixer", with two spaces, is accepted beside "Paste mixer". The overlay shows both as "Paste mixer", and books them as separate units.
 5. **A pause of more than 3 steps in all may be the only one that helps.** On 6 steps, paint one row at steps 1, 4 and 6, and another at 3 and 6. Permit 2 steps in a spare tank after each of steps 1 and 2. Taking all 4 would cut the average gap from 3.5 to 3.2. The page proposes nothing, though it does say that longer pauses weren't tested.
 6. **Dragging a finger along a row paints nothing,** though the page says "Click or drag" on a phone too. Taps work.
+
+## 2027-01-09, of 8e54701
+
+This looks where the review above didn't. I found two small bugs, both in editing the grid, and no wrong answer for the batch that's on it. The code hasn't changed since that review, so its bug and its questions still stand.
+
+### What I tried
+
+All of it was on the built site, in Chromium.
+
+- 386 random batches, with up to 3 units a row and with pauses, each under all five ways of starting. I compared these with a separate model, and all agreed:
+  - the plainer rhythms, their daily figures, the full bar and "Busy"
+  - the reason for each forbidden gap
+  - the wheel as it's drawn, where none of about 11,000 visits changed ring
+  - the graph's arrows, red gaps and bold loop, and walks by "Next start"
+  - the player's line, and the cells in view as a long overlay is scrolled or scrubbed
+- The longest table of pauses, with 364 rows: scrolling it, sorting it, and "Use" on its last row.
+- Batches and links that were made by three earlier builds (64f2069, 0da51c8 and c1e136a). Each opened with the same rhythm and proposal, and an old tab that was left open didn't overwrite the newer batch.
+- Storage that's denied, a worker that won't load, "Copy link" over plain HTTP, Ctrl+Z in fields and after a button has gone, Escape in a drag, picking a state while zoomed in, scrolling and pinching over the grid, and double clicks on most of the other buttons.
+
+### The bugs
+
+**1. A double click on a row's × removes the next row too.**
+
+- *Input:* in the polyester example, double-click the × beside Glycol pump.
+- *Right answer:* Glycol pump goes, and the best is 20.6 a day. Nobody asked to remove another row.
+- *What it did:* Transfer pump goes too, with no message, and that's saved. The best is 24.0 a day, which the plant can't reach with its one Transfer pump. It takes two Undos to get both back.
+- A double tap at 390 px does the same. It's like the bug above, but on another control.
+
+**2. A single click on a blank grid can paint two cells.**
+
+- *Input:* use a window of 1,400 by 900 px or 1,920 by 950 px, with scroll bars that take up room, as on Windows. Start from "Blank grid". Click Unit 1 at step 3, within 5 px of the cell's right edge, holding the button for a tenth of a second and keeping the mouse still.
+- *Right answer:* step 3 alone is painted, no gap is forbidden, and the best is 48.0 a day, as after a click in the middle of the cell.
+- *What it did:* steps 3 and 4 are painted and saved. It says "A gap of 1 is forbidden", and the best is 24.0 a day.
+- It happens only to the first paint, as the page grows and gets its scroll bar. Steps 1 and 7 did it too. In a window of 960 by 1,300 px, the last 10 px of step 7 did.
+
+### For the owner to decide
+
+1. **In high-contrast mode, forbidden gaps look like allowed ones.** With forced colors on (emulated in Chromium), the polyester example shows only the picked gap, 7, in red. Gaps 1 and 6 look just like 2 to 5, so someone could take them for safe. The picture of the clash and the bars are blank too. Should the page support that mode?
+2. **A saved batch that can't be read has no way back on the page.** With one from a later version, as after a rollback, the page says that it couldn't be read. The first edit then replaces it without asking, and the notice goes. The browser's storage keeps a copy, but nothing says so or opens it.
