@@ -1,5 +1,7 @@
 // A click changes only what was pressed, however the page moves under the pointer.
-import test_tabs { BrowserTab, css, open_blank_tab, wait }
+import json
+import test_tabs { BoundingBox, BrowserTab, css, open_blank_tab, wait }
+import ./examples { Example }
 import ./steps { row_of }
 
 with test_tabs
@@ -26,15 +28,16 @@ fn middle_of(tab: BrowserTab, target: Str) -> Spot {
 
 // Presses whatever is there by now.
 fn press_at(tab: BrowserTab, pointer: Pointer, spot: Spot) {
-  page = tab.bounding_box(css("html"))
+  frame = css(if tab.count(css("dialog")) > 0 { "dialog" } else { "html" })
+  corner = tab.bounding_box(frame)
   match pointer {
     :mouse => {
-      tab.point_at(css("html"), spot.x - page.x, spot.y - page.y)
+      tab.point_at(frame, spot.x - corner.x, spot.y - corner.y)
       tab.pointer_down()
       tab.pointer_up()
     }
     :finger => {
-      tab.finger_down(css("html"), spot.x - page.x, spot.y - page.y)
+      tab.finger_down(frame, spot.x - corner.x, spot.y - corner.y)
       tab.finger_up()
     }
   }
@@ -79,4 +82,101 @@ test "a double click or tap in a step's menu paints and clears nothing" {
   press_twice(tab, pointer, "Repeat step")
   expect [row_of(tab, 0), row_of(tab, 1)] == ["###.........", "##......#..."]
   expect daily(tab) == "10.7"
+}
+
+// Each kind of button that edits the batch or covers the grid, after the clicks that bring it up.
+const buttons: List<(List<Text>, Text)> = [
+  ([], "Remove Paste mixer"),
+  ([], "Remove Pelletizer"),
+  ([], "Transfer pump, step 5"),
+  ([], "Can wait after step 2"),
+  ([], "Add a row"),
+  ([], "Add a step"),
+  ([], "Remove the last step"),
+  ([], "Stop pausing"),
+  (["Stop pausing"], "Try it"),
+  ([], "Use 1 step after step 5"),
+  ([], "Add a second Glycol pump"),
+  (["Step 4"], "Repeat step"),
+  (["Step 9"], "Remove step"),
+  (["Start from"], "Dye house"),
+  (["Start from", "Dye house"], "Open it"),
+  (["Start from", "Dye house"], "Cancel"),
+]
+
+// A pause is in use, so that a column can go from under the pointer.
+fn start_over(tab: BrowserTab, clicks: [Text]) {
+  var recipe = Example.polyester.recipe()
+  recipe.use_pauses([1, 1])
+  tab.store(:local, "recipe", json.encode(recipe))
+  tab.reload()
+  for target in clicks { tab.click(target) }
+  wait(1s)
+}
+
+fn outcome(tab: BrowserTab) -> (Text?, Int) {
+  (tab.stored(:local, "recipe"), tab.count(css("dialog, .editor :is(input, select):focus")))
+}
+
+// Keys press a button wherever it is, so they say what's right.
+test "a double click or tap presses nothing but the button that it began on" {
+  set_time_limit(3m)
+  pointer = each(Pointer.all)
+  tab = tab_for(pointer)
+  for (clicks, button) in buttons {
+    start_over(tab, clicks)
+    spot = middle_of(tab, button)
+    tab.press_in(button, "enter")
+    wait(1s)
+    if tab.count(button) == 1 and tab.is_enabled(button) and is_at(tab, button, spot) {
+      tab.press_in(button, "enter")
+    }
+
+    by_keys = outcome(tab)
+    start_over(tab, clicks)
+    press_twice(tab, pointer, button)
+    wait(1s)
+    expect (button, outcome(tab)) == (button, by_keys)
+  }
+}
+
+fn is_at(tab: BrowserTab, target: Str, spot: Spot) -> Bool {
+  tab.bounding_box(target).overlaps(BoundingBox { x: spot.x, y: spot.y, width: 0.1, height: 0.1 })
+}
+
+test "quick presses all count on Undo, Redo and the buttons for the last step" {
+  pointer = each(Pointer.all)
+  tab = tab_for(pointer)
+  for (button, steps) in [
+    ("Remove the last step", 9),
+    ("Undo", 11),
+    ("Redo", 9),
+    ("Add a step", 11),
+  ] {
+    press_twice(tab, pointer, button)
+    expect tab.is_visible("{steps} steps")
+  }
+}
+
+test "quick presses on different cells all count, even side by side" {
+  pointer = each(Pointer.all)
+  tab = tab_for(pointer)
+  cell = tab.bounding_box("Paste mixer, step 4")
+  for x in [cell.x + cell.width - 2.0, cell.x + cell.width + 5.0, cell.x - 5.0] {
+    press_at(tab, pointer, Spot { x, y: cell.y + cell.height / 2.0 })
+    wait(100ms)
+  }
+
+  expect row_of(tab, 0) == "#####......"
+}
+
+test "a quick press somewhere else counts, though the last one moved the grid" {
+  pointer = each(Pointer.all)
+  tab = tab_for(pointer)
+  for button in ["Remove Glycol pump", "Remove Esterifier", "Paste mixer, step 4"] {
+    press_at(tab, pointer, middle_of(tab, button))
+    wait(100ms)
+  }
+
+  expect rows(tab) == 5 and row_of(tab, 0) == "##.#......."
 }
