@@ -19,6 +19,9 @@ These always hold:
 - The page counts on a spare tank only where the batch is marked as having one.
 - No two rows have the same name.
 - When a step is repeated or removed, every other step keeps its paint, and the steps keep their order. Every figure is then for the batch as it now stands, and one Undo brings back exactly the batch from before.
+- A click changes only what was pressed, however the page moves under the pointer.
+
+**A double click or tap never presses a second control.** The rule: once a click has moved, removed or replaced its own button, a press on anything else within half a second and 24 px of it is ignored. So a double click on a row's × or in a menu does what a single one does, as one step of Undo. Every other press counts, however quick, as on different cells, Undo, Redo and the buttons for the last step. So does every key.
 
 **Any step can be repeated or removed,** so long as that leaves from 2 to 12. A pause's column isn't a step. Each later step moves with its paint and with what follows it: its hourglass, longest wait, tank and pause in use. The rows' names and units, the minutes per step and the gaps under "My own" don't change. The edit is saved, and travels in links.
 
@@ -150,7 +153,7 @@ The claims also share two unproved helpers with the code, and wouldn't catch a s
 
 ## The code
 
-In site/src, plant.stet holds the batch and its history, study.stet what follows from it, what_if.stet the tests of pauses and units, which go to a worker unless rules/effort.stet finds them small, and playback.stet the playhead. app.stet puts the views together, and each view's styles and tests are beside it. rules/saved.stet has a batch as it's saved and shared, and reads both versions before. An older page refuses a newer version, and so can't drop a tank or a row's units unnoticed.
+In site/src, plant.stet holds the batch and its history, study.stet what follows from it, what_if.stet the tests of pauses and units, which go to a worker unless rules/effort.stet finds them small, playback.stet the playhead, and presses.stet the rule for double clicks. app.stet puts the views together, and each view's styles and tests are beside it. rules/saved.stet has a batch as it's saved and shared, and reads both versions before. An older page refuses a newer version, and so can't drop a tank or a row's units unnoticed.
 
 It uses Stet's look, data_table, zoomable, undo, icons, menus, tabs, dialog, toasts, tooltips and shortcuts. Two parts that might have fitted were left:
 

@@ -1,3 +1,4 @@
+import browser
 import widgets/dialog
 import widgets/toasts
 import widgets/tooltips
@@ -6,6 +7,7 @@ import ./editor { Editor }
 import ./gaps { Gaps }
 import ./pauses { PauseTests }
 import ./plant
+import ./presses { drop_second_halves }
 import ./sequences { Sequences }
 import ./study
 import ./timeline { Timeline }
@@ -13,7 +15,7 @@ import ./toolbar { Toolbar, press_key }
 import ./units { UnitTests }
 
 view Page() {
-  <main class="page" on.keydown={press_key(event)}>
+  <main class="page" on.mount={drop_second_halves(element)} on.keydown={press_key(event)}>
     <header class="masthead">
       <hgroup>
         <h1>"Batch Starting Rhythm"</h1>

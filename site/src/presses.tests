@@ -16,18 +16,15 @@ fn tab_for(pointer: Pointer) -> BrowserTab {
   tab
 }
 
-// A point, in pixels from the window's top left corner.
-data Spot { x: F64, y: F64 }
-
-// Scrolls to the target first, if it's out of sight.
-fn middle_of(tab: BrowserTab, target: Str) -> Spot {
+// In pixels from the window's top left corner, once the target has been scrolled into sight.
+fn middle_of(tab: BrowserTab, target: Str) -> Point {
   tab.hover(target)
   box = tab.bounding_box(target)
-  Spot { x: box.x + box.width / 2.0, y: box.y + box.height / 2.0 }
+  Point { x: box.x + box.width / 2.0, y: box.y + box.height / 2.0 }
 }
 
 // Presses whatever is there by now.
-fn press_at(tab: BrowserTab, pointer: Pointer, spot: Spot) {
+fn press_at(tab: BrowserTab, pointer: Pointer, spot: Point) {
   frame = css(if tab.count(css("dialog")) > 0 { "dialog" } else { "html" })
   corner = tab.bounding_box(frame)
   match pointer {
@@ -140,7 +137,7 @@ test "a double click or tap presses nothing but the button that it began on" {
   }
 }
 
-fn is_at(tab: BrowserTab, target: Str, spot: Spot) -> Bool {
+fn is_at(tab: BrowserTab, target: Str, spot: Point) -> Bool {
   tab.bounding_box(target).overlaps(BoundingBox { x: spot.x, y: spot.y, width: 0.1, height: 0.1 })
 }
 
@@ -163,7 +160,7 @@ test "quick presses on different cells all count, even side by side" {
   tab = tab_for(pointer)
   cell = tab.bounding_box("Paste mixer, step 4")
   for x in [cell.x + cell.width - 2.0, cell.x + cell.width + 5.0, cell.x - 5.0] {
-    press_at(tab, pointer, Spot { x, y: cell.y + cell.height / 2.0 })
+    press_at(tab, pointer, Point { x, y: cell.y + cell.height / 2.0 })
     wait(100ms)
   }
 

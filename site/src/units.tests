@@ -1,4 +1,4 @@
-import test_tabs { BrowserTab, css, open_tab }
+import test_tabs { BrowserTab, css, open_tab, wait }
 import ./steps { additions_shown, give_units, open_example, tab_with_reactors }
 
 with test_tabs
@@ -43,6 +43,9 @@ test "a unit is tested with the pause that's in use, and with the length of a st
   tab.type("Minutes per step", "60")
   tab.press("enter")
   expect additions_shown(tab)[0] == "Reactor 10.9 +36%"
+
+  // "Add" is scrolled to where "Use" was, and with no time between them that's a double click.
+  wait(1s)
   tab.click("Add a third Reactor")
   expect tab.count(css(".paused")) == 1 and tab.texts(css("#best-daily")) == ["10.9"]
 }
