@@ -82,3 +82,7 @@ pub fn tab_with_long_rhythm() -> BrowserTab {
   )
   tab
 }
+
+pub fn numbers(text: Str) -> List<Int> {
+  text.split(',').list().map(part => part.trim().to_int() else panic("{text} isn't numbers"))
+}

@@ -6,13 +6,9 @@ import test_tabs { BrowserTab, css, open_tab, wait }
 import ./rules/helpers { lettered, recipe_of, shares_equipment, stretched, written }
 import ./rules/pattern { Count, Pattern, Row }
 import ./rules/recipe { Step, Wait, min_steps }
-import ./steps { lane_of, wait_in_unit }
+import ./steps { lane_of, numbers, wait_in_unit }
 
 with test_tabs
-
-fn numbers(text: Str) -> List<Int> {
-  text.split(',').list().map(part => part.trim().to_int() else panic("{text} isn't numbers"))
-}
 
 // The earlier cell of each pair in this row that's this far apart, if the row has just one unit.
 fn pairs(row: Row, gap: Int) -> List<Int> {

@@ -1,5 +1,12 @@
 // The page never counts on more spare tanks than it says.
+import json
+import random
 import test_tabs { BrowserTab, css, open_tab }
+import ./rules/helpers { most_waiting, recipe_of, written }
+import ./rules/recipe { Pauses, Recipe, Step, Wait }
+import ./rules/schedule { Gap, Rhythm }
+import ./steps { numbers }
+import ./study { Method }
 
 with test_tabs
 
@@ -71,4 +78,80 @@ test "each place has its own tanks" {
   tab.click("Use 2 steps after step 3 and 1 step after step 4")
   expect best(tab)[1] == "20.6"
   expect counted_on(tab, note) == "2 spare tanks after step 3 and one after step 4"
+}
+
+// The number of tanks that this part of the page names after each step, counted from 0.
+fn tanks_said(tab: BrowserTab, part: Str) -> Map<Int, Int> {
+  var said = Map<Int, Int>(), count = 0
+  for phrase in counted_on(tab, part).replace(" and ", ",").split(',') {
+    words = phrase.words().list()
+    step = words.last() else continue
+    if words.size > 1 {
+      count = if words[0] is "a" | "one" { 1 } else { numbers(words[0])[0] }
+    }
+
+    said[numbers(step)[0] - 1] = count
+  }
+
+  said
+}
+
+fn tanks_booked(pauses: Pauses, in_unit: [Step], rhythm: Rhythm) -> Map<Int, Int> {
+  places = pauses.filter(step => not in_unit.has(step))
+  Map.of(places, step => (Int(step), most_waiting(pauses, step, rhythm)))
+}
+
+// Reads "Every gap is 2 steps." or "Gaps of 1, 4, repeating".
+fn overlaid_rhythm(tab: BrowserTab) -> Rhythm {
+  gaps =
+    tab.texts(css("#shown-rhythm"))[0].replace("Every gap is ", "Gaps of ").cut_text("Gaps of ").1
+  listed = (gaps else "").replace(" step", ", repeating").cut_text(", repeating").0
+  Rhythm(numbers(listed).map(gap => Gap(gap)))
+}
+
+// Each row is needed near both ends of the batch, which favors bursts of starts.
+fn draw_rows(edit rng: random.Rng, steps: Size) -> List<Text> {
+  var rows = List<Text>()
+  for _ in 0..3 {
+    var cells = List.filled(steps, false)
+    cells[rng.below(3)] = true
+    cells[steps - 1 - rng.below(2)] = true
+    rows.push(written(cells))
+  }
+
+  rows
+}
+
+// A run in Chromium takes a second or two, so the batches come from a few seeds.
+test "wherever the page counts on tanks, it names as many as a plain model fills" {
+  set_time_limit(2m)
+  seed = each(0..8)
+  var rng = random.new(seed)
+  steps = 6 + seed % 3
+  pauses = Pauses(List.filled_by(3, _ => Step(2 + rng.below(2))).sorted())
+  waits = List.filled_by(steps - 1, step => Wait(pauses.count(after => after == step)))
+  in_unit: List<Step> = if seed % 4 == 3 { [3] } else { [] }
+  var recipe = recipe_of(draw_rows(edit rng, steps), waits, in_unit: in_unit)
+  tab = open_tab("/")
+  tab.store(:local, "recipe", json.encode(recipe))
+
+  if tab.is_visible("Try it") {
+    offered = tanks_said(tab, note)
+    expect tanks_said(tab, "#pause-verdict") == offered
+    tab.click("Try it")
+    proposed = json.decode<Recipe>(tab.stored(:local, "recipe") else "").pauses
+    expect offered == tanks_booked(proposed, in_unit, overlaid_rhythm(tab))
+  }
+
+  recipe.use_pauses(pauses)
+  tab.store(:local, "recipe", json.encode(recipe))
+  expect tanks_said(tab, note) == tanks_booked(pauses, in_unit, overlaid_rhythm(tab))
+  for method in Method.all {
+    tab.click(method.label)
+    if method == :own {
+      tab.type("Your gaps", "{1 + rng.below(2)}, 12, {1 + rng.below(2)}")
+    }
+
+    expect tanks_said(tab, "#shown-rhythm") == tanks_booked(pauses, in_unit, overlaid_rhythm(tab))
+  }
 }

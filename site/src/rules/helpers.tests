@@ -127,3 +127,23 @@ pub fn lettered(row: Row, rhythm: Rhythm, end: Size) -> List<List<Size?>> {
 
   booked
 }
+
+// A plain model of the tanks after a step. It starts batch after batch, for well over two rounds,
+// and counts each one in for every step of time that it waits there.
+pub fn most_waiting(pauses: [Step], place: Step, rhythm: Rhythm) -> Int {
+  var waiting = Map<Int, Int>(), start = 0
+  for batch in 0..2 * rhythm.size + 20 {
+    var time = start
+    for step in 0..=place {
+      time += 1
+      for _ in pauses.filter(after => after == step) {
+        if step == place { waiting.get_or_insert(time, 0) += 1 }
+        time += 1
+      }
+    }
+
+    start += rhythm[batch % rhythm.size]
+  }
+
+  waiting.values().max() else 0
+}
