@@ -16,7 +16,7 @@ These always hold:
 - No unit serves two batches in the same step, counting a batch that's waiting in it, and including where the rhythm repeats.
 - A batch never changes unit in the middle of a visit, even while it's paused.
 - No safe repeating rhythm beats the best one, and each figure under "Would another unit help?" is what its "Add" then gives.
-- The page counts on a spare tank only where the batch is marked as having one.
+- The page counts on a spare tank only where the batch is marked as having one, and never on more than it says.
 - No two rows have the same name.
 - When a step is repeated or removed, every other step keeps its paint, and the steps keep their order. Every figure is then for the batch as it now stands, and one Undo brings back exactly the batch from before.
 - A click changes only what was pressed, however the page moves under the pointer.
@@ -48,9 +48,14 @@ Neither edit lets the material wait anywhere new, which settles three cases that
 **You say where a paused batch waits,** at each place where it can.
 
 - *In its unit:* every unit that's painted in the step before the pause stays taken until the pause ends. If that step has no paint, nothing is taken.
-- *In a spare tank:* only a unit that's painted on both sides stays taken. The tank isn't on the grid, and never fills.
+- *In a spare tank:* only a unit that's painted on both sides stays taken. The tank isn't on the grid.
 
-An hourglass that you switch on begins as "In its unit". The examples, and batches and links from before there was a choice, have a spare tank at each hourglass that's on. The choice is saved, travels in links, is one step of Undo, and leaves the pauses in use. The row of hourglasses marks each tank, and a proposal says which tanks it counts on, as does the note on the pauses in use.
+An hourglass that you switch on begins as "In its unit". The examples, and batches and links from before there was a choice, have a spare tank at each hourglass that's on. The choice is saved, travels in links, is one step of Undo, and leaves the pauses in use. The row of hourglasses marks each place that has a tank.
+
+**A spare tank holds one batch, and each place has its own tanks.** A place needs as many as the most batches that wait there in one step, including where the rhythm repeats. One batch may leave a tank as the next arrives. Tanks don't limit the search, so the page says how many it counts on at each place:
+
+- A proposed pause and the note on the pauses in use say so for the best rhythm with those pauses.
+- "Batch over batch" says so for whichever rhythm it shows. That's where to look for a plainer rhythm or your own, which may need more than the best does.
 
 **An example's or a link's hourglasses count as your permission.** They're in plain view, and can be switched off.
 
@@ -89,7 +94,7 @@ Ctrl+Z undoes a change, and "Copy link" gives a link that holds the whole batch.
 
 The proofs run from the painted grid to the rhythms, gaps and cells that the page is given to show. They don't cover the controls, the drawing, or turning a rhythm into batches a day. The claims are in site/src/rules.
 
-**No unit serves two batches in the same step, including where the rhythm repeats.** A spare tank isn't counted as a unit, and a rhythm may put several batches in one at once. It's proved that:
+**No unit serves two batches in the same step, including where the rhythm repeats.** A spare tank isn't a unit, and is counted apart. It's proved that:
 
 - A batch takes just the units that are painted for its step. While it's paused, it keeps those of the step before, or with a spare tank just those that are painted on both sides. Each step comes later by just the pauses before it.
 - A rhythm is accepted just when no row ever has more batches, working or waiting, than it has units.

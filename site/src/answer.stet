@@ -1,6 +1,7 @@
 // The best rhythm, and what it yields beside the plainer ways of starting batches.
 import ./plant
 import ./rules/schedule { average_gap }
+import ./rules/tanks { tanks_needed }
 import ./study { Method }
 import ./what_if
 import ./wheel { Wheel }
@@ -67,13 +68,14 @@ view PauseNote() {
   if not plant.recipe.pauses.is_empty() {
     note = "These figures include a pause of {words.pauses(plant.recipe.pauses)}."
     <p class="pause-note">
-      <span>{words.with_tanks(note, plant.recipe.tanks_for(plant.recipe.pauses))}</span>
+      <span>{words.with_tanks(note, study.tanks_for(study.best.rhythm))}</span>
       <button class="small" on.click={plant.use_pauses([])}>"Stop pausing"</button>
     </p>
   } else if what_if.trials?.proposal is some(proposal) {
     offer = "A permitted pause would raise the best to {daily(average_gap(proposal.rhythm))} a day."
+    tanks = tanks_needed(plant.recipe, proposal.pauses, proposal.rhythm)
     <p class="pause-note">
-      <span>{words.with_tanks(offer, plant.recipe.tanks_for(proposal.pauses))}</span>
+      <span>{words.with_tanks(offer, tanks)}</span>
       <button class="small" on.click={plant.use_pauses(proposal.pauses)}>"Try it"</button>
     </p>
   }

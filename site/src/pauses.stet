@@ -4,6 +4,7 @@ import extra/data_table
 import ./plant
 import ./rules/recipe { Holder, Step, Wait, max_pause }
 import ./rules/schedule { average_gap }
+import ./rules/tanks { tanks_needed }
 import ./rules/trials { Trials }
 import ./what_if
 import ./words
@@ -29,7 +30,8 @@ pub view PauseTests() {
     if plant.recipe.waits.sum() > 0 { <TrialTable/> }
     <p class="muted assumption">
       "A batch that waits in its unit keeps every unit of the step before. "
-      "A spare tank never fills, and frees each one that isn't also painted in the step after."
+      "A spare tank frees each one that isn't also painted in the step after. "
+      "It holds one batch, so a rhythm may need several at one place."
     </p>
   </section>
 }
@@ -67,7 +69,7 @@ fn finding(trials: Trials) -> Text {
     cut = "from {words.average(unpaused)} to {words.average(best.rhythm)}"
     gain = words.change_in_output(best.rhythm, unpaused)
     yes = "Yes. Pausing {words.pauses(best.pauses)} cuts the average gap {cut}. Output: {gain}."
-    return words.with_tanks(yes, plant.recipe.tanks_for(best.pauses))
+    return words.with_tanks(yes, tanks_needed(plant.recipe, best.pauses, best.rhythm))
   }
 
   if trials.all.size == 1 {

@@ -8,6 +8,7 @@ import ./rules/fastest { solve }
 import ./rules/habits
 import ./rules/pattern { Clash, Row }
 import ./rules/schedule { Gap, Rhythm, Schedule }
+import ./rules/tanks { Tanks, tanks_needed }
 
 pub live laid_out = columns(plant.recipe, plant.recipe.pauses)
 pub live pattern = pattern_in_use(plant.recipe)
@@ -19,6 +20,11 @@ pub live clearing = @solution.clearing
 
 pub live graph = @solution.graph
 pub live best = @solution.best
+
+// The spare tanks that a rhythm needs, with the pauses that are in use.
+pub fn tanks_for(rhythm: Rhythm) -> List<Tanks> {
+  tanks_needed(plant.recipe, plant.recipe.pauses, rhythm)
+}
 
 // The ways of choosing when to start that the page compares.
 pub table Method | label: Str {

@@ -1,7 +1,7 @@
 // The page never counts on more spare tanks than it says.
 import json
 import random
-import test_tabs { BrowserTab, css, open_tab }
+import test_tabs { BrowserTab, css, open_tab, wait }
 import ./rules/helpers { most_waiting, recipe_of, written }
 import ./rules/recipe { Pauses, Recipe, Step, Wait }
 import ./rules/schedule { Gap, Rhythm }
@@ -45,6 +45,7 @@ test "a proposal and the pause in use each say how many tanks their best rhythm 
   expect best(tab) == ["1, 1, 1, 1, 8", "20.0"]
   expect counted_on(tab, note) == "2 spare tanks after step 3"
   expect counted_on(tab, "#pause-verdict") == "3 spare tanks after step 3"
+  wait(1s)
   tab.click("Use 1 step after step 3")
   expect best(tab)[1] == "19.2" and counted_on(tab, note) == "a spare tank after step 3"
 }

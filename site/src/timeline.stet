@@ -33,7 +33,8 @@ pub view Timeline() {
         <h2 id="timeline-title">"Batch over batch"</h2>
         <p id="shown-rhythm">
           if study.is_standing_in { "The best rhythm stands in until yours is safe. " }
-          "{describe(playback.rhythm)} Each cell has its batch's number."
+          {words.with_tanks(describe(playback.rhythm), study.tanks_for(playback.rhythm))}
+          " Each cell has its batch's number."
         </p>
       </hgroup>
       <tabs.Tabs

@@ -1,8 +1,9 @@
 // How the page words its numbers and lists.
 import ./rules/columns { Column }
 import ./rules/letters { Letter }
-import ./rules/recipe { Pauses, Step, pause_after }
+import ./rules/recipe { Pauses, pause_after }
 import ./rules/schedule { Rhythm, average_gap }
+import ./rules/tanks { Tanks }
 
 pub fn steps(count: Int) -> Text { count.with_noun("step", "steps") }
 
@@ -53,10 +54,23 @@ pub fn pauses(planned: Pauses) -> Text {
 }
 
 // Follows a sentence about a pause with the spare tanks that it counts on, if there are any.
-pub fn with_tanks(sentence: Str, tanks: [Step]) -> Text {
-  if tanks.is_empty() { return sentence }
-  noun = if tanks.size == 1 { "step" } else { "steps" }
-  "{sentence} It counts on a spare tank after {noun} {listed(tanks.map(step => "{step + 1}"))}."
+pub fn with_tanks(sentence: Str, places: [Tanks]) -> Text {
+  if places.is_empty() { sentence } else { "{sentence} It counts on {spare_tanks(places)}." }
+}
+
+fn spare_tanks(places: [Tanks]) -> Text {
+  if places.size > 1 and places.all(place => place.count == 1) {
+    return "a spare tank after steps {listed(places.map(place => "{place.after + 1}"))}"
+  }
+
+  var parts = List<Text>()
+  for place in places {
+    one = if parts.is_empty() { "a spare tank" } else { "one" }
+    tanks = if place.count == 1 { one } else { "{place.count} spare tanks" }
+    parts.push("{tanks} after step {place.after + 1}")
+  }
+
+  listed(parts)
 }
 
 pub fn column_name(column: Column) -> Text {
@@ -72,3 +86,6 @@ expect change_in_output([4], [5]) == "+25%" and change_in_output([5], [4]) == "â
 expect change_in_output([2, 4], [3]) == "no change"
 expect [0, 25, 26, 701, 702].map(state => state_name(state)) == ["A", "Z", "AA", "ZZ", "AAA"]
 expect pauses([1, 1, 4]) == "2 steps after step 2 and 1 step after step 5"
+
+expect spare_tanks([Tanks { after: 0, count: 1 }, Tanks { after: 4, count: 2 }])
+  == "a spare tank after step 1 and 2 spare tanks after step 5"
