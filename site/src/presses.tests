@@ -177,3 +177,14 @@ test "a quick press somewhere else counts, though the last one moved the grid" {
 
   expect rows(tab) == 5 and row_of(tab, 0) == "##.#......."
 }
+
+test "a quick press counts on a cell that's been scrolled to where the last one was" {
+  tab = tab_for(:mouse)
+  spot = middle_of(tab, "Paste mixer, step 4")
+  press_at(tab, :mouse, spot)
+  wait(100ms)
+  below = tab.bounding_box("Glycol pump, step 4")
+  tab.scroll_by("Paste mixer, step 4", 0.0, below.y + below.height / 2.0 - spot.y)
+  press_at(tab, :mouse, spot)
+  expect [row_of(tab, 0), row_of(tab, 1)] == ["##.#.......", "#..#...#..."]
+}
