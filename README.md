@@ -56,6 +56,7 @@ An hourglass that you switch on begins as "In its unit". The examples, and batch
 
 - A proposed pause and the note on the pauses in use say so for the best rhythm with those pauses.
 - "Batch over batch" says so for whichever rhythm it shows. That's where to look for a plainer rhythm or your own, which may need more than the best does.
+- A proposed unit says so if its rhythm needs other numbers than the best does now. The tables of pauses and units name no tanks, and the note has them once you press "Use" or "Add".
 
 **An example's or a link's hourglasses count as your permission.** They're in plain view, and can be switched off.
 

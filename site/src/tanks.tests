@@ -156,3 +156,19 @@ test "wherever the page counts on tanks, it names as many as a plain model fills
     expect tanks_said(tab, "#shown-rhythm") == tanks_booked(pauses, in_unit, overlaid_rhythm(tab))
   }
 }
+
+test "a proposed unit says how many tanks it counts on, if that isn't what the best needs now" {
+  tab = open_tab("/")
+  tab.store(
+    :local,
+    "recipe",
+    `{"stet_version":3,"units":[{"name":"Pump","steps":[0,1]},{"name":"Still","steps":[2]}],"waits":[0,2],"tanks":[1],"pauses":[1,1]}`,
+  )
+  expect counted_on(tab, note) == "a spare tank after step 2"
+  expect tab.texts(css("#unit-verdict")) == [
+    "Yes. Adding a second Pump raises the best from 24.0 to 48.0 a day. Output: +100%. It counts on 2 spare tanks after step 2.",
+  ]
+  tab.click("Use 1 step after step 2")
+  expect tab.texts(css("#unit-verdict"))
+    == ["Yes. Adding a second Pump raises the best from 24.0 to 48.0 a day. Output: +100%."]
+}

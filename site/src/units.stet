@@ -50,7 +50,11 @@ fn verdict(additions: [Addition]) -> Text {
   best = study.best.rhythm
   if proposal(additions, best) is some(first) {
     gain = words.change_in_output(first.rhythm, best)
-    return "Yes. Adding {describe(first)} raises the best from {daily(best)} to {daily(first.rhythm)} a day. Output: {gain}."
+    yes = "Yes. Adding {describe(first)} raises the best from {daily(best)} to {daily(first.rhythm)} a day. Output: {gain}."
+
+    // The note on the pauses in use has the tanks for the best as it is, and this may need more.
+    tanks = study.tanks_for(first.rhythm)
+    return if tanks == study.tanks_for(best) { yes } else { words.with_tanks(yes, tanks) }
   }
 
   full = study.names_where(row => is_never_idle(row, best))
