@@ -1,7 +1,7 @@
 part of schedule
 
 // Two batches are as far apart as their counterparts in the first round are.
-proof fn same_as_first_round(rhythm: Rhythm, batch: Int, later: Int) {
+pub proof fn same_as_first_round(rhythm: Rhythm, batch: Int, later: Int) {
   require batch >= 0 and later >= 0
   claim start(rhythm, batch + later) - start(rhythm, batch)
     == start(rhythm, batch % rhythm.size + later) - start(rhythm, batch % rhythm.size)
