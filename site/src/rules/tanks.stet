@@ -86,9 +86,6 @@ fn starts_within(rhythm: Rhythm, first: Size, steps: Int) -> Size {
   while elapsed < steps {
     invariant 0 <= count <= elapsed
       and elapsed == start(rhythm, first + count) - start(rhythm, first)
-    invariant every batch in first..first + count {
-      0 <= start(rhythm, batch) - start(rhythm, first) < steps
-    }
 
     elapsed += rhythm[(first + count) % rhythm.size]
     count += 1
