@@ -188,3 +188,48 @@ test "a quick press counts on a cell that's been scrolled to where the last one 
   press_at(tab, :mouse, spot)
   expect [row_of(tab, 0), row_of(tab, 1)] == ["##.#.......", "#..#...#..."]
 }
+
+// Moves the pointer, whose button is down, to a point of the window.
+fn move_to(tab: BrowserTab, spot: Point) {
+  page = tab.bounding_box(css("html"))
+  tab.point_at(css("html"), spot.x - page.x, spot.y - page.y)
+}
+
+type Upset = scrolled | narrowed | widened
+
+fn upset_page(tab: BrowserTab, upset: Upset) {
+  match upset {
+    :scrolled => tab.scroll_by("Transfer pump, step 6", 0.0, 70.0)
+    :narrowed => tab.resize(1150, 900)
+    :widened => tab.resize(1700, 900)
+  }
+
+  wait(200ms)
+}
+
+fn painted_cells(tab: BrowserTab) -> Int { tab.count(css(".cell[aria-pressed=true]")) }
+
+test "a click paints just the cell that was pressed, however the page moves and the hand shakes" {
+  set_time_limit(2m)
+  tab = tab_for(:mouse)
+  spot = middle_of(tab, "Transfer pump, step 6")
+  before = painted_cells(tab)
+  tab.pointer_down()
+  upset_page(tab, each(Upset.all))
+  expect not is_at(tab, "Transfer pump, step 6", spot)
+  move_to(tab, spot.plus(each(Point {}, Point { x: 2.0, y: -2.0 })))
+  tab.pointer_up()
+  expect row_of(tab, 2) == "..#..#..#.." and painted_cells(tab) == before + 1
+}
+
+test "a drag goes on to a cell that the page has moved under the pointer, once the pointer moves" {
+  tab = tab_for(:mouse)
+  spot = middle_of(tab, "Transfer pump, step 6")
+  tab.pointer_down()
+  upset_page(tab, :scrolled)
+  move_to(tab, spot)
+  expect is_at(tab, "Ester filter, step 6", spot) and row_of(tab, 3) == "...##......"
+  move_to(tab, spot.plus(Point { x: 10.0 }))
+  tab.pointer_up()
+  expect [row_of(tab, 2), row_of(tab, 3)] == ["..#..#..#..", "...###....."]
+}
