@@ -23,6 +23,8 @@ These always hold:
 
 **A double click or tap never presses a second control.** The rule: once a click has taken its own button from under the pointer, a press on anything else within half a second and 24 px of it is ignored. So a double click on a row's × or in a menu does what a single one does, as one step of Undo. Every other press counts, however quick, as on different cells, Undo, Redo and the buttons for the last step. So does every key.
 
+**A press on a cell is a drag only once the pointer is over 4 px from where it went down.** Until then it paints or clears that cell alone, whatever has come under the pointer.
+
 **Any step can be repeated or removed,** so long as that leaves from 2 to 12. A pause's column isn't a step. Each later step moves with its paint and with what follows it: its hourglass, longest wait, tank and pause in use. The rows' names and units, the minutes per step and the gaps under "My own" don't change. The edit is saved, and travels in links.
 
 Neither edit lets the material wait anywhere new, which settles three cases that were left open:

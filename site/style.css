@@ -35,6 +35,9 @@
 
 html, body { background: var(--paper); }
 
+/* A blank grid's first paint brings a scroll bar, which mustn't shift the cells. */
+html { scrollbar-gutter: stable; }
+
 .page {
   display: grid;
   grid-template-columns: minmax(0, 1fr);

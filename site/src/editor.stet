@@ -2,6 +2,7 @@
 import icons { Icon }
 import widgets/menus
 import widgets/toasts
+import ./geometry { Point }
 import ./plant
 import ./rules/minutes { read_minutes }
 import ./rules/pattern { Clash, max_count }
@@ -142,6 +143,8 @@ view UnitRow(index: Size, unit: Unit) {
   </div>
 }
 
+fn pointer_of(event: PointerEvent) -> Point { Point { x: event.client_x, y: event.client_y } }
+
 view PaintCell(cell: Cell, unit: Unit) {
   <button
     id="cell-{cell.unit}-{cell.step}"
@@ -150,8 +153,10 @@ view PaintCell(cell: Cell, unit: Unit) {
     aria-pressed={unit.steps.has(cell.step)}
     tabindex={if cell == @tab_stop { 0 } else { -1 }}
     on.focus={@cursor = cell}
-    on.pointerdown={if event.button == 0 { plant.begin_stroke(cell) }}
-    on.pointerenter={plant.extend_stroke(cell)}
+    on.pointerdown={if event.button == 0 { plant.begin_stroke(cell, pointer_of(event)) }}
+    on.pointerenter={plant.extend_stroke(cell, pointer_of(event))}
+    // An `on.pointermove` here would keep the pointer's events from every other cell.
+    on.mousemove={plant.extend_stroke(cell, pointer_of(event))}
     on.pointerup={plant.end_stroke()}
     on.pointercancel={plant.cancel_stroke()}
     // A pointer's click has already been painted as a stroke. A key's has no count.

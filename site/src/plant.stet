@@ -3,10 +3,15 @@ import storage
 import extra/undo
 import widgets/dialog
 import ./examples { Example }
+import ./geometry { Point }
 import ./rules/recipe { Cell, Pauses, Recipe }
 
-// A drag across the grid, which paints or clears the block between two cells.
-data Stroke { from: Cell, to: Cell, paints: Bool }
+// A drag across the grid, which paints or clears the block between two cells. `pressed_at` is in
+// the window, and so stays put if the page moves.
+data Stroke { from: Cell, to: Cell, paints: Bool, pressed_at: Point }
+
+// In pixels. A hand may shake this much in a click.
+const most_shake = 4.0
 
 var history = undo.History<Recipe>.new()
 var stroke: Stroke? = none
@@ -72,12 +77,15 @@ pub fn redo() {
 pub fn toggle(cell: Cell) { change(it => it.paint(cell, cell, not it.is_painted(cell))) }
 
 // The first cell decides whether the stroke paints or clears.
-pub fn begin_stroke(cell: Cell) {
-  @stroke = Stroke { from: cell, to: cell, paints: not @store.value.is_painted(cell) }
+pub fn begin_stroke(cell: Cell, pressed_at: Point) {
+  @stroke = Stroke { from: cell, to: cell, paints: not @store.value.is_painted(cell), pressed_at }
 }
 
-pub fn extend_stroke(cell: Cell) {
-  if edit @stroke is some(drag) { drag.to = cell }
+// Another cell can come under a pointer that hasn't moved, and that isn't a drag.
+pub fn extend_stroke(cell: Cell, pointer: Point) {
+  drag = @stroke else return
+  to = if pointer.distance_to(drag.pressed_at) > most_shake { cell } else { drag.from }
+  if to != drag.to { @stroke = Stroke { ..drag, to } }
 }
 
 pub fn end_stroke() {
