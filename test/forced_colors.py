@@ -13,7 +13,7 @@ MEASURE = """async (png, boxes) => {
   pen.drawImage(picture, 0, 0)
   const paper = pen.getImageData(1, 1, 1, 1).data
   return boxes.map(({ x, y, width, height }) => {
-    const { data } = pen.getImageData(...[x, y, width, height].map(Math.round))
+    const { data } = pen.getImageData(...[x, y, width || 1, height || 1].map(Math.round))
     const pixels = Array.from({ length: data.length / 4 }, (_, at) => data.subarray(4 * at, 4 * at + 3))
     const mean = of => pixels.reduce((sum, pixel) => sum + of(pixel), 0) / pixels.length
     return {
@@ -64,9 +64,42 @@ def check_polyester(tab):
             assert max(abs(a - b) for a, b in zip(hit["color"], used["color"])) > 80, "a clash isn't marked"
 
 
+def check_every_pick(tab):
+    """Whichever gap is picked, hovered over and focused, no forbidden one is like an allowed one."""
+    forbidden, allowed = [], []
+    for label in tab.each(".gap", "it.ariaLabel"):
+        tab.click(*tab.middle(label))
+        more = measure(tab, ".gap.forbidden", ".gap:not(.forbidden)")
+        forbidden, allowed = forbidden + more[0], allowed + more[1]
+    expect_unlike("forbidden and allowed gaps, as they're picked,", forbidden, allowed)
+
+
+def check_fills(tab, scheme):
+    """Whatever has no words, and is drawn as a strong fill in the usual colors, is still drawn."""
+    fills = "main :is(div, span, i, b, button):not(:has(*))"
+    set_colors(tab, scheme, "none")
+    [usual] = measure(tab, fills)
+    set_colors(tab, scheme, "active")
+    [forced] = measure(tab, fills)
+    names = tab.each(fills, "!it.textContent && (it.className || it.parentElement.className)")
+    blank = {name for name, was, now in zip(names, usual, forced) if name and was["ink"] > 0.5 >= now["ink"]}
+    assert not blank, f"these are blank: {sorted(blank)}"
+
+
+def set_colors(tab, scheme, forced):
+    features = [{"name": "prefers-color-scheme", "value": scheme}, {"name": "forced-colors", "value": forced}]
+    tab.send("Emulation.setEmulatedMedia", features=features)
+    tab.settle()
+
+
+# A pause that holds a unit, so that the grid has every kind of cell.
+HELD = {"units": [{"name": "Pump", "steps": [0, 1, 6]}, {"name": "Still", "steps": [3]}], "waits": [1, 0, 0, 0, 0, 0], "pauses": [0]}
+
 with open_tab() as tab:
     for scheme in ["light", "dark"]:
-        media = {"forced-colors": "active", "prefers-color-scheme": scheme}
-        tab.send("Emulation.setEmulatedMedia", features=[{"name": name, "value": value} for name, value in media.items()])
+        set_colors(tab, scheme, "active")
         tab.load(1400, 900)
         check_polyester(tab)
+        check_every_pick(tab)
+        tab.load(1400, 2400, batch=HELD)
+        check_fills(tab, scheme)

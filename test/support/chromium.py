@@ -1,5 +1,6 @@
 """Drives the built site in Chromium, for what a page test can't set up: forced colors, and scroll
 bars that take up room."""
+import base64
 import contextlib
 import functools
 import http.server
@@ -68,12 +69,13 @@ class Tab:
     def settle(self):
         self.run("new Promise(done => requestAnimationFrame(() => requestAnimationFrame(done)))")
 
-    def load(self, width, height):
-        """Opens the page with nothing saved."""
+    def load(self, width, height, batch=None):
+        """Opens the page with nothing saved, and from a link to this batch if there is one."""
         self.send("Page.navigate", url="about:blank")
         self.send("Storage.clearDataForOrigin", origin=self.origin, storageTypes="local_storage")
         self.send("Emulation.setDeviceMetricsOverride", width=width, height=height, deviceScaleFactor=1, mobile=False)
-        self.send("Page.navigate", url=self.origin)
+        link = "#batch=" + base64.urlsafe_b64encode(json.dumps(batch).encode()).decode() if batch else ""
+        self.send("Page.navigate", url=f"{self.origin}/{link}")
         for _ in range(600):
             if self.texts("#best-daily"):
                 return self.settle()
