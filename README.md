@@ -20,6 +20,7 @@ These always hold:
 - No two rows have the same name.
 - When a step is repeated or removed, every other step keeps its paint, and the steps keep their order. Every figure is then for the batch as it now stands, and one Undo brings back exactly the batch from before.
 - A click changes only what was pressed, however the page moves under the pointer.
+- A forbidden gap never looks like an allowed one. In high-contrast mode it's a square with a thick edge, and an allowed one is round. The picked gap is filled in.
 
 **A double click or tap never presses a second control.** The rule: once a click has taken its own button from under the pointer, a press on anything else within half a second and 24 px of it is ignored. So a double click on a row's × or in a menu does what a single one does, as one step of Undo. Every other press counts, however quick, as on different cells, Undo, Redo and the buttons for the last step. So does every key.
 

@@ -18,3 +18,8 @@
 .bar i { display: block; height: 100%; background: light-dark(#a9a295, #6f6a61); transition: width 0.25s; }
 .best i { background: var(--batch-0); }
 #ceiling { font-size: 0.8rem; }
+
+@media (forced-colors: active) {
+  .bar { forced-color-adjust: none; outline: 1px solid CanvasText; background: Canvas; }
+  .bars li:not(.best) i { background: CanvasText; }
+}

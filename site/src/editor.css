@@ -158,3 +158,7 @@ button.cell[aria-pressed="true"] { background: var(--batch-0); }
   .cell { height: 2rem; }
   .tank { font-size: 0.55rem; }
 }
+
+@media (forced-colors: active) {
+  .cell.pause, .clash-link { forced-color-adjust: none; }
+}

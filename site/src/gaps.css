@@ -40,3 +40,11 @@
 .track .running { background: var(--empty-cell); }
 .track .used { background: var(--batch); }
 .track .hit { box-shadow: 0 0 0 1px var(--clash); background: var(--clash); }
+
+/* Forced colors drop backgrounds and shadows. A forbidden gap is told by its shape as well. */
+@media (forced-colors: active) {
+  .gap.forbidden, .track { forced-color-adjust: none; }
+  .gap.forbidden { border: 4px solid var(--clash); border-radius: 0; background: Canvas; color: CanvasText; box-shadow: none; }
+  .track .running { box-shadow: inset 0 0 0 1px CanvasText; }
+  .track .hit { outline: 2px solid CanvasText; }
+}
