@@ -6,7 +6,7 @@ It's written in Stet, whose pages are experimental, and it has only been tried i
 
     stet run --watch    # serves it at http://127.0.0.1:8080 (needs Node 22.15 or later)
     stet prove          # proves the claims
-    stet test           # runs the tests
+    stet test           # runs the tests (--scripts adds those in test/, which need Python 3)
     stet release        # writes the site to site/dist
 
 ## The rules
@@ -114,6 +114,8 @@ The proofs run from the painted grid to the rhythms, gaps and cells that the pag
 
 **A spare tank is counted on only where one is marked.** It's proved that every pause goes by the marks, and that a proposal's list of tanks has just the marked places where it pauses. No edit adds a mark but choosing "In a spare tank", and that changes nothing else.
 
+**The page never counts on more spare tanks than it says.** It's proved, for any pauses and any rhythm, that each marked place where the batch pauses gets a number of tanks. However long the rhythm runs, no more batches than that wait there in one step, and in some step that many do. That each sentence is given the right rhythm, and words its numbers rightly, is only tested.
+
 **Repeating or removing a step leaves the others as they were.** It's proved that:
 
 - The edit is made just when it leaves from 2 to 12 steps, and otherwise nothing changes.
@@ -148,6 +150,8 @@ A test shows that the check passes for every grid with one unit in each row, by 
 ### What's only tested
 
 - **Saving, links and Undo.** Whatever is opened is proved to keep the rules above. That it's the batch that was saved, with its paint, names, units and tanks, is only tested. So is reading an older batch, and numbering rows that share a name.
+- **Clicks, double clicks, taps and drags.**
+- **High-contrast mode,** by the pixels that Chromium draws when it emulates that mode.
 - **What you type:** reading gaps and minutes.
 - **The other answers:** the plainer rhythms, the daily figures and percentages, and which rows are named as never idle or as still able to block a start. A plainer rhythm is also checked for clashes each time it's overlaid.
 - **All that's on the screen,** including that it's for the batch as it now stands, and that no pause is listed twice.
@@ -156,13 +160,15 @@ The tests compare rhythms, pauses, letters, the graph and the page itself with a
 
 ### Reading the claims
 
-The proofs mean what these definitions say: `time_of`, `keeps_limits`, `has_paint`, `has_tank`, `has_same_paint` and `has_same_wait` in recipe.stet, `occupies` and `is_at_paint` in columns.stet, `needs` and `collides` in pattern.stet, `demand` and `has_room` in demand.stet, `would_overfill` in blocking.stet, `is_roster` in letters.stet, and `start`, `is_safe` and `beats` in schedule.stet. None of them runs, so a slip in the code can't change them.
+The proofs mean what these definitions say: `time_of`, `keeps_limits`, `has_paint`, `has_tank`, `has_same_paint` and `has_same_wait` in recipe.stet, `occupies` and `is_at_paint` in columns.stet, `needs` and `collides` in pattern.stet, `demand` and `has_room` in demand.stet, `would_overfill` in blocking.stet, `is_roster` in letters.stet, `is_waiting`, `are_enough` and `are_all_used` in tanks.stet, and `start`, `is_safe` and `beats` in schedule.stet. None of them runs, so a slip in the code can't change them.
 
 The claims also share two unproved helpers with the code, and wouldn't catch a slip in either: `is_same_name` in names.stet, and `with_count` in additions.stet. All the proofs use the limits on a grid's size, and assume that memory doesn't run out.
 
 ## The code
 
 In site/src, plant.stet holds the batch and its history, study.stet what follows from it, what_if.stet the tests of pauses and units, which go to a worker unless rules/effort.stet finds them small, playback.stet the playhead, and presses.stet the rule for double clicks. app.stet puts the views together, and each view's styles and tests are beside it. rules/saved.stet has a batch as it's saved and shared, and reads both versions before. An older page refuses a newer version, and so can't drop a tank or a row's units unnoticed.
+
+The scripts in test/ drive the built site in Chromium, for forced colors and for scroll bars that take up room.
 
 It uses Stet's look, data_table, zoomable, undo, icons, menus, tabs, dialog, toasts, tooltips and shortcuts. Two parts that might have fitted were left:
 
