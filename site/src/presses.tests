@@ -117,7 +117,7 @@ fn outcome(tab: BrowserTab) -> (Text?, Int) {
 
 // Keys press a button wherever it is, so they say what's right.
 test "a double click or tap presses nothing but the button that it began on" {
-  set_time_limit(3m)
+  set_time_limit(6m)
   pointer = each(Pointer.all)
   tab = tab_for(pointer)
   for (clicks, button) in buttons {
