@@ -41,25 +41,38 @@ def open_tab():
 class Tab:
     def __init__(self, browser, origin):
         self.browser, self.origin = browser, origin
-        self.session, self.sent, self.unread = {}, 0, b""
+        self.session, self.sent, self.unread, self.loaded = {}, 0, b"", set()
         target = self.send("Target.createTarget", url="about:blank")
         self.session = self.send("Target.attachToTarget", **target, flatten=True)
+        self.send("Page.enable")
+        self.send("Page.setLifecycleEventsEnabled", enabled=True)
 
     def send(self, method, **params):
         self.sent += 1
         message = {"id": self.sent, "method": method, "params": params, **self.session}
         self.browser.stdin.write(json.dumps(message).encode() + b"\0")
         self.browser.stdin.flush()
-        while True:
-            while b"\0" not in self.unread:
-                more = self.browser.stdout.read1()
-                assert more, "Chromium has ended"
-                self.unread += more
-            text, self.unread = self.unread.split(b"\0", 1)
-            reply = json.loads(text)
-            if reply.get("id") == self.sent:
-                assert "error" not in reply, reply
-                return reply["result"]
+        while (reply := self.receive()).get("id") != self.sent:
+            pass
+        assert "error" not in reply, reply
+        return reply["result"]
+
+    def receive(self):
+        while b"\0" not in self.unread:
+            more = self.browser.stdout.read1()
+            assert more, "Chromium has ended"
+            self.unread += more
+        text, self.unread = self.unread.split(b"\0", 1)
+        message = json.loads(text)
+        if message.get("method") == "Page.lifecycleEvent" and message["params"]["name"] == "load":
+            self.loaded.add(message["params"]["loaderId"])
+        return message
+
+    def navigate(self, url):
+        """Chromium answers before the old page has gone, and can lose a navigation that's sent then."""
+        loader = self.send("Page.navigate", url=url)["loaderId"]
+        while loader not in self.loaded:
+            self.receive()
 
     def run(self, script):
         reply = self.send("Runtime.evaluate", expression=script, awaitPromise=True, returnByValue=True)
@@ -71,11 +84,11 @@ class Tab:
 
     def load(self, width, height, batch=None):
         """Opens the page with nothing saved, and from a link to this batch if there is one."""
-        self.send("Page.navigate", url="about:blank")
+        self.navigate("about:blank")
         self.send("Storage.clearDataForOrigin", origin=self.origin, storageTypes="local_storage")
         self.send("Emulation.setDeviceMetricsOverride", width=width, height=height, deviceScaleFactor=1, mobile=False)
         link = "#batch=" + base64.urlsafe_b64encode(json.dumps(batch).encode()).decode() if batch else ""
-        self.send("Page.navigate", url=f"{self.origin}/{link}")
+        self.navigate(f"{self.origin}/{link}")
         for _ in range(600):
             if self.texts("#best-daily"):
                 return self.settle()
