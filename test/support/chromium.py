@@ -6,12 +6,16 @@ import functools
 import http.server
 import json
 import os
+import select
 import shutil
 import subprocess
 import sys
 import tempfile
 import threading
 import time
+
+# In seconds. A Chromium that's silent for this long is stuck.
+PATIENCE = 60
 
 
 class Files(http.server.SimpleHTTPRequestHandler):
@@ -35,7 +39,17 @@ def open_tab():
         flags = ["--headless", "--no-sandbox", "--remote-debugging-pipe", f"--user-data-dir={profile}"]
         command = ["sh", "-c", 'exec "$@" 3<&0 4>&1 </dev/null >/dev/null 2>&1', "sh", program, *flags]
         with subprocess.Popen(command, stdin=subprocess.PIPE, stdout=subprocess.PIPE) as browser:
-            yield Tab(browser, f"http://127.0.0.1:{server.server_port}")
+            try:
+                yield Tab(browser, f"http://127.0.0.1:{server.server_port}")
+            finally:
+                end(browser)
+
+
+def end(browser):
+    try:
+        browser.communicate(timeout=PATIENCE)
+    finally:
+        browser.kill()
 
 
 class Tab:
@@ -59,7 +73,8 @@ class Tab:
 
     def receive(self):
         while b"\0" not in self.unread:
-            more = self.browser.stdout.read1()
+            assert select.select([self.browser.stdout], [], [], PATIENCE)[0], "Chromium doesn't answer"
+            more = os.read(self.browser.stdout.fileno(), 65536)
             assert more, "Chromium has ended"
             self.unread += more
         text, self.unread = self.unread.split(b"\0", 1)
