@@ -94,6 +94,14 @@ Ctrl+Z undoes a change, and "Copy link" gives a link that holds the whole batch.
 - "As soon as safe" is the rhythm that this habit settles into, without any starts that lead up to it.
 - Of rhythms that are equally fast, one with the fewest batches is shown. Of pauses that are equally good, the shortest is proposed.
 
+## Limits
+
+- A pause in use goes with its removed step, without a message. Undo brings it back.
+- A link that's opened in a second tab replaces the first tab's batch too, and clears its Undo.
+- A saved batch that can't be read is replaced by the first edit.
+- Dragging a finger paints nothing. Taps do.
+- Names that differ only in doubled spaces count as different.
+
 ## What's proved
 
 The proofs run from the painted grid to the rhythms, gaps and cells that the page is given to show. They don't cover the controls, the drawing, or turning a rhythm into batches a day. The claims are in site/src/rules.
