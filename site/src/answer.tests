@@ -1,5 +1,5 @@
 import test_tabs { css, open_tab }
-import ./steps { give_units, open_example, tab_with_reactors }
+import ./page_helpers { give_units, open_example, tab_with_reactors }
 
 with test_tabs
 

@@ -1,5 +1,5 @@
 import test_tabs { BrowserTab, css, open_blank_tab, open_tab }
-import ./steps { give_units, open_example, row_of, tanks_shown }
+import ./page_helpers { give_units, open_example, row_of, tanks_shown }
 
 with test_tabs
 

@@ -1,5 +1,5 @@
 import test_tabs { BrowserTab, css, open_tab }
-import ./steps { lane_of, tab_with_reactors, visit }
+import ./page_helpers { lane_of, tab_with_reactors, visit }
 
 with test_tabs
 

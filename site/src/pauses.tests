@@ -1,5 +1,5 @@
 import test_tabs { BrowserTab, css, open_tab }
-import ./steps { held_rows, lane_of, open_example, tanks_shown, wait_in_unit }
+import ./page_helpers { held_rows, lane_of, open_example, tanks_shown, wait_in_unit }
 
 with test_tabs
 

@@ -2,7 +2,7 @@
 import codec
 import json
 import test_tabs { BrowserTab, css, open_tab }
-import ./steps { open_example, wait_in_unit }
+import ./page_helpers { open_example, wait_in_unit }
 
 with test_tabs
 

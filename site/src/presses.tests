@@ -2,7 +2,7 @@
 import json
 import test_tabs { BoundingBox, BrowserTab, css, open_blank_tab, wait }
 import ./examples { Example }
-import ./steps { row_of }
+import ./page_helpers { row_of }
 
 with test_tabs
 

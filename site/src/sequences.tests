@@ -3,7 +3,7 @@ import random
 import test_tabs { BrowserTab, css, open_tab }
 import ./rules/blocking { Blocking }
 import ./rules/helpers { forbidding, graph_of, recipe_of, written }
-import ./steps { tab_with_long_rhythm, tab_with_reactors }
+import ./page_helpers { tab_with_long_rhythm, tab_with_reactors }
 
 with test_tabs
 

@@ -1,6 +1,6 @@
 import test_tabs { BrowserTab, css, open_tab }
 import ./examples { Example }
-import ./steps { give_units, row_of, tanks_shown, wait_in_unit }
+import ./page_helpers { give_units, row_of, tanks_shown, wait_in_unit }
 
 with test_tabs
 

@@ -6,7 +6,7 @@ import test_tabs { BrowserTab, css, open_tab, wait }
 import ./rules/helpers { lettered, recipe_of, shares_equipment, stretched, written }
 import ./rules/pattern { Count, Pattern, Row }
 import ./rules/recipe { Step, Wait, min_steps }
-import ./steps { lane_of, numbers, wait_in_unit }
+import ./page_helpers { lane_of, numbers, wait_in_unit }
 
 with test_tabs
 

@@ -5,7 +5,7 @@ import test_tabs { BrowserTab, css, open_tab, wait }
 import ./rules/helpers { most_waiting, recipe_of, written }
 import ./rules/recipe { Pauses, Recipe, Step, Wait }
 import ./rules/schedule { Gap, Rhythm }
-import ./steps { numbers }
+import ./page_helpers { numbers }
 import ./study { Method }
 
 with test_tabs

@@ -1,5 +1,7 @@
 import test_tabs { BrowserTab, css, open_tab, wait }
-import ./steps { give_units, lane_of, open_example, tab_with_long_rhythm, tab_with_reactors, visit }
+import ./page_helpers {
+  give_units, lane_of, open_example, tab_with_long_rhythm, tab_with_reactors, visit,
+}
 
 with test_tabs
 

@@ -1,5 +1,5 @@
 import test_tabs { css, open_tab }
-import ./steps { open_example, row_of, tanks_shown }
+import ./page_helpers { open_example, row_of, tanks_shown }
 
 with test_tabs
 

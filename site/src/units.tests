@@ -1,5 +1,5 @@
 import test_tabs { BrowserTab, css, open_tab, wait }
-import ./steps { additions_shown, give_units, open_example, tab_with_reactors }
+import ./page_helpers { additions_shown, give_units, open_example, tab_with_reactors }
 
 with test_tabs
 

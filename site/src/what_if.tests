@@ -3,7 +3,7 @@ import test_tabs { BrowserTab, css, open_tab, wait }
 import ./examples { Example }
 import ./rules/helpers { recipe_of }
 import ./rules/recipe { Wait }
-import ./steps { additions_shown, give_units, open_example }
+import ./page_helpers { additions_shown, give_units, open_example }
 
 with test_tabs
 

@@ -1,5 +1,5 @@
 import test_tabs { css, open_tab }
-import ./steps { tab_with_long_rhythm, tab_with_reactors }
+import ./page_helpers { tab_with_long_rhythm, tab_with_reactors }
 
 test "the wheel has a whole round, with the cells that run past its end wrapped round"
     with test_tabs {
