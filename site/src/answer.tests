@@ -1,5 +1,5 @@
 import test_tabs { css, open_tab }
-import ./page_helpers { give_units, open_example, tab_with_reactors }
+import ./page_helpers { best, best_daily, give_units, open_example, tab_with_reactors }
 
 with test_tabs
 
@@ -28,20 +28,20 @@ test "the length of a step changes the daily figure, unless it makes no sense" {
   for minutes in ["60", "0", "soon", ""] {
     tab.type("Minutes per step", minutes)
     tab.press("enter")
-    expect tab.texts(css("#best-daily")) == ["7.4"]
+    expect best_daily(tab) == "7.4"
   }
 }
 
 test "more reactors raise the best, the plainer rhythms and the full bar" {
   tab = tab_with_reactors(1)
-  expect tab.texts(css("#best-daily")) == ["9.6"]
+  expect best_daily(tab) == "9.6"
   give_units(tab, 2, ["Reactor"])
-  expect tab.texts(css("#best-gaps, #best-daily")) == ["1, 4", "19.2"]
+  expect best(tab) == ["1, 4", "19.2"]
   expect tab.texts(css(".bars b")) == ["19.2", "19.2", "16.0", "6.0"]
   expect tab.attribute(css(".bars .best i"), "style") == "width: 100%;"
   expect tab.is_visible("A full bar is 19.2 a day, at which Reactor would never be idle.")
   give_units(tab, 3, ["Reactor"])
-  expect tab.texts(css("#best-daily")) == ["24.0"]
+  expect best_daily(tab) == "24.0"
   expect tab.is_visible("A full bar is 24.0 a day, at which Pump would never be idle.")
 }
 

@@ -1,4 +1,5 @@
-import test_tabs { css, open_tab, wait }
+import test_tabs { css, open_tab }
+import ./page_helpers { best_rhythm, edit_step, forbidden, wait_for_worker }
 
 with test_tabs
 
@@ -9,9 +10,9 @@ const largest =
 test "the largest graph is searched, with every pause of up to 3 steps tested" {
   tab = open_tab("/")
   tab.store(:local, "recipe", largest)
-  expect tab.texts(css("#best-gaps")) == ["1, 3"]
+  expect best_rhythm(tab) == [1, 3]
   expect tab.has_text(css("#state-count"), "of 8,192 states")
-  wait(1s)
+  wait_for_worker()
   expect tab.has_text(css("#pause-verdict"), "None of the pauses that were tested beats")
 }
 
@@ -26,7 +27,7 @@ test "the largest grid is searched with no tanks, and with one long name in ever
   )
   expect tab.value("Name of unit 8") == "Second polycondenser, 8"
   expect tab.count(css(".held")) == 8 * 3
-  expect tab.texts(css(".gap.forbidden")) == ["1", "2", "3", "11", "12", "13", "14"]
+  expect forbidden(tab) == "1 2 3 11 12 13 14"
 }
 
 test "the page fits a phone, with the widest grid too" {
@@ -64,11 +65,9 @@ test "a step of the largest grid is removed and repeated, with the longest pause
     `{"stet_version":3,"units":[` + rows + `],"waits":[3,3,3,3,3,3,3,3,3,3,3],"pauses":[10,10,10]}`,
   )
   before = tab.texts(css(".answer"))
-  tab.click("Step 2")
-  tab.click("Remove step")
+  edit_step(tab, 2, "Remove step")
   expect tab.texts(css(".answer")) != before
-  tab.click("Step 2")
-  tab.click("Repeat step")
+  edit_step(tab, 2, "Repeat step")
 
   // One blank step has gone and another has been doubled, so the timetable is as it was.
   expect tab.texts(css(".answer")) == before and tab.count(css(".paused")) == 3

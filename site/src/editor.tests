@@ -1,5 +1,8 @@
 import test_tabs { BrowserTab, css, open_blank_tab, open_tab }
-import ./page_helpers { give_units, open_example, row_of, tanks_shown }
+import ./page_helpers {
+  best, best_daily, edit_step, forbidden, give_units, open_example, row_of, share_with_friend,
+  tanks_shown,
+}
 
 with test_tabs
 
@@ -97,7 +100,7 @@ test "minutes that aren't a whole number from 1 to 1,440 are refused, with the r
   tab.press(each("enter", "tab"))
   expect tab.is_visible(minutes_message) and not tab.screen().contains("isn't valid")
   expect tab.value("Minutes per step") == "30" and tab.is_disabled("Undo")
-  expect tab.texts(css("#best-daily")) == ["14.8"]
+  expect best_daily(tab) == "14.8"
 }
 
 test "a step can take 1 minute, or 1,440" {
@@ -105,7 +108,7 @@ test "a step can take 1 minute, or 1,440" {
   for (minutes, daily) in [("1440", "0.31"), ("1", "443.1"), ("1,440", "0.31")] {
     tab.type("Minutes per step", minutes)
     tab.press("enter")
-    expect tab.texts(css("#best-daily")) == [daily] and not tab.is_visible(minutes_message)
+    expect best_daily(tab) == daily and not tab.is_visible(minutes_message)
   }
 }
 
@@ -134,7 +137,7 @@ test "a row's number of units is one step of Undo, and leaves the pauses in use"
   tab.click("Try it")
   give_units(tab, 3, ["Glycol pump"])
   expect tab.value("Units of Glycol pump") == "3" and tab.value("Units of Paste mixer") == "1"
-  expect tab.count(css(".paused")) == 2 and tab.texts(css(".gap.forbidden")) == ["1", "7"]
+  expect tab.count(css(".paused")) == 2 and forbidden(tab) == "1 7"
   tab.click("Undo")
   expect tab.value("Units of Glycol pump") == "1" and tab.count(css(".paused")) == 2
 }
@@ -148,20 +151,11 @@ test "a row's number of units goes with it when the row above is removed, and a 
     == ["2", "1", "1"]
 }
 
-fn edit_step(tab: BrowserTab, number: Int, choice: Str) {
-  tab.click("Step {number}")
-  tab.click(choice)
-}
-
 // The steps at which a row is painted, counted from 1.
 fn painted(tab: BrowserTab, unit: Int) -> List<Int> {
   row = row_of(tab, unit)
   List.filled_by(row.size, at => at + 1).filter(step => row[step - 1] == '#')
 }
-
-fn forbidden(tab: BrowserTab) -> Text { tab.texts(css(".gap.forbidden")).join(" ") }
-
-fn best(tab: BrowserTab) -> List<Text> { tab.texts(css("#best-gaps, #best-daily")) }
 
 // The numbers of the steps whose menu has this choice available.
 fn steps_offering(tab: BrowserTab, choice: Str) -> List<Text> {
@@ -184,7 +178,7 @@ test "repeating a step puts off the rest, up to 12 steps, and is one step of Und
   expect forbidden(tab) == "1 2 7 8" and best(tab) == ["3", "16.0"]
   expect tab.is_visible("12 steps") and steps_offering(tab, "Repeat step") == []
   tab.click("Undo")
-  expect tab.is_visible("11 steps") and best(tab)[1] == "14.8" and tab.is_disabled("Undo")
+  expect tab.is_visible("11 steps") and best_daily(tab) == "14.8" and tab.is_disabled("Undo")
 }
 
 test "the pauses in use move with their steps, and outlast a reload and travel in a link" {
@@ -192,10 +186,7 @@ test "the pauses in use move with their steps, and outlast a reload and travel i
   tab.click("Try it")
   edit_step(tab, 4, "Repeat step")
   expect_longer_esterifier(tab)
-  tab.click("Copy link")
-  expect_longer_esterifier(
-    open_tab("/#{(tab.copied() else "").cut('#').1 else ""}", browser: "friend")
-  )
+  expect_longer_esterifier(share_with_friend(tab))
   tab.reload()
   expect_longer_esterifier(tab)
 }
@@ -205,7 +196,7 @@ fn expect_longer_esterifier(tab: BrowserTab) {
   expect tab.is_visible(
     "These figures include a pause of 1 step after step 2 and 1 step after step 6. It counts on a spare tank after steps 2 and 6."
   )
-  expect forbidden(tab) == "1 2 8 10" and best(tab)[1] == "16.0"
+  expect forbidden(tab) == "1 2 8 10" and best_daily(tab) == "16.0"
 
   // The two pauses have columns, but no menus.
   expect tab.count(css(".heads .paused")) == 2 and tab.count(css(".heads button")) == 12
@@ -226,7 +217,9 @@ test "repeating a step keeps a row's units and the typed gaps, which are judged 
   tab.type("Your gaps", "1, 4")
   expect tab.texts(css("#own-outcome")) == ["Safe, and as fast as the best."]
   edit_step(tab, 3, "Repeat step")
-  expect tab.value("Units of Reactor") == "2" and forbidden(tab) == "8" and best(tab)[1] == "16.0"
+  expect tab.value("Units of Reactor") == "2"
+    and forbidden(tab) == "8"
+    and best_daily(tab) == "16.0"
   expect tab.value("Your gaps") == "1, 4"
   expect tab.texts(css("#own-outcome"))
     == ["Not safe. Batches 1, 2 and 3 would all need Reactor at step 7, and it has 2 units."]
@@ -262,7 +255,7 @@ test "removing the first step brings the pauses in use, and their longest waits,
   expect [painted(tab, 0), painted(tab, 1)] == [[1], [7]] and tanks_shown(tab) == [1, 4]
   expect tab.has_text(css(".answer"), "a pause of 1 step after step 1 and 1 step after step 4.")
   expect [1, 4].map(step => tab.value("Longest wait after step {step}")) == ["2", "1"]
-  expect forbidden(tab) == "1 7" and best(tab)[1] == "24.0"
+  expect forbidden(tab) == "1 7" and best_daily(tab) == "24.0"
 }
 
 test "a removed step takes its pause along, and one Undo brings back exactly the batch from before" {

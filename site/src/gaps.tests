@@ -1,15 +1,15 @@
 import test_tabs { css, open_tab }
-import ./page_helpers { give_units, open_example, tab_with_reactors }
+import ./page_helpers { best, forbidden, give_units, open_example, tab_with_reactors }
 
 with test_tabs
 
 test "the forbidden gaps are listed, and follow the paint" {
   tab = open_tab("/")
   expect tab.texts(css(".gap")) == ["1", "2", "3", "4", "5", "6", "7", "8+"]
-  expect tab.texts(css(".gap.forbidden")) == ["1", "6", "7"]
+  expect forbidden(tab) == "1 6 7"
   tab.click("Ester filter, step 10")
   tab.click("Glycol pump, step 8")
-  expect tab.texts(css(".gap.forbidden")) == ["1", "4", "6"]
+  expect forbidden(tab) == "1 4 6"
 }
 
 test "a forbidden gap names its two cells, and joins them on the grid" {
@@ -93,7 +93,7 @@ test "a row of several units forbids no gap, and is named if it can still block 
   tab = tab_with_reactors(1)
   expect tab.count(css("#crowding")) == 0
   give_units(tab, 2, ["Reactor"])
-  expect tab.texts(css(".gap.forbidden")) == ["7"]
+  expect forbidden(tab) == "7"
   expect tab.is_visible(
     "{rule} Reactor can still block a start, because of several earlier batches together."
   )
@@ -111,7 +111,7 @@ test "with two of each of the three vessels no gap is forbidden, but not every r
   expect tab.count(css(".gap.forbidden")) == 0 and not tab.screen().contains("painted twice")
   expect tab.has_text(css("#gap-reason"), "No gap is forbidden.")
   expect tab.has_text(css("#crowding"), "gap. Reactor and Washer can still block a start")
-  expect tab.texts(css("#best-gaps, #best-daily")) == ["1, 2", "16.0"]
+  expect best(tab) == ["1, 2", "16.0"]
   tab.click("My own")
   tab.type("Your gaps", "1")
   expect tab.has_text(css("#own-outcome"), "Batches 1, 3 and 5 would all need Washer at step 7")

@@ -1,5 +1,6 @@
-// Steps and questions that the page tests share.
-import test_tabs { BrowserTab, css, open_tab }
+// What the page tests share: batches to open, things to do, and ways to read the page.
+import test_tabs { BrowserTab, css, open_tab, wait }
+import ./rules/schedule { Gap, Rhythm }
 
 // A pump that's needed at both ends of a long stay in one of so many reactors.
 pub fn tab_with_reactors(count: Int) -> BrowserTab {
@@ -8,68 +9,6 @@ pub fn tab_with_reactors(count: Int) -> BrowserTab {
   tab = open_tab("/")
   tab.store(:local, "recipe", saved.replace("N", "{count}"))
   tab
-}
-
-// One batch's cells from the first of these steps to the last, as `lane_of` gives them.
-pub fn visit(batch: Int, first: Int, last: Int) -> List<Text> {
-  List.filled_by(last - first + 1, at => "{first + at}:{batch}")
-}
-
-// Which cells of a unit's row are painted, as in "#..#".
-pub fn row_of(tab: BrowserTab, unit: Int) -> Text {
-  steps = tab.count(css("button[id^=cell-0-]"))
-  List
-    .filled_by(steps, step => {
-      if tab.attribute(css("#cell-{unit}-{step}"), "aria-pressed") == "true" { "#" } else { "." }
-    })
-    .join("")
-}
-
-// Where the overlay draws a unit's cells, as "step:batch", with both counted from 1.
-pub fn lane_of(tab: BrowserTab, unit: Int, letter: Int = 0) -> List<Text> {
-  cells = "#lane-{unit} .lane:nth-child({letter + 1}) .booked"
-  batches = tab.texts(css(cells))
-  List.filled_by(batches.size, at => {
-    style = tab.attribute(css("{cells}:nth-child({at + 1})"), "style") else ""
-    time = style.replace("--at: ", "").replace(";", "").to_int() else panic("no time in {style}")
-    "{time + 1}:{batches[at]}"
-  })
-}
-
-pub fn open_example(tab: BrowserTab, title: Str) {
-  tab.click("Start from")
-  tab.click(title)
-}
-
-pub fn wait_in_unit(tab: BrowserTab, steps: [Int]) {
-  for step in steps { tab.type("Where it waits after step {step}", "In its unit") }
-}
-
-// The steps whose hourglass is marked as having a tank, counted from 1.
-pub fn tanks_shown(tab: BrowserTab) -> List<Int> {
-  List
-    .filled_by(11, at => at + 1)
-    .filter(step => tab.texts(css("[aria-label='Can wait after step {step}'] + .tank")) == ["tank"])
-}
-
-// The rows that have held cells, counted from 0, once for each such cell.
-pub fn held_rows(tab: BrowserTab) -> List<Int> {
-  var rows = List<Int>()
-  for unit in 0..8 {
-    rows.grow_by(tab.count(css(".sheet .line:nth-child({unit + 2}) .held")), unit)
-  }
-
-  rows
-}
-
-pub fn give_units(tab: BrowserTab, count: Int, rows: [Str]) {
-  for row in rows { tab.type("Units of {row}", count.with_noun("unit", "units")) }
-}
-
-// The table of units, with a line for each row, as in "Pump 28.8 +20%".
-pub fn additions_shown(tab: BrowserTab) -> List<Text> {
-  cells = tab.texts(css(".units :is(.name, .daily, .change)"))
-  List.filled_by(cells.size / 3, row => cells[3 * row..3 * row + 3].join(" "))
 }
 
 // With its pause, this has a best rhythm of 101 batches in 302 steps.
@@ -83,6 +22,101 @@ pub fn tab_with_long_rhythm() -> BrowserTab {
   tab
 }
 
+pub fn open_example(tab: BrowserTab, title: Str) {
+  tab.click("Start from")
+  tab.click(title)
+}
+
+pub fn edit_step(tab: BrowserTab, number: Int, choice: Str) {
+  tab.click("Step {number}")
+  tab.click(choice)
+}
+
+pub fn give_units(tab: BrowserTab, count: Int, rows: [Str]) {
+  for row in rows { tab.type("Units of {row}", count.with_noun("unit", "units")) }
+}
+
+pub fn wait_in_unit(tab: BrowserTab, steps: [Int]) {
+  for step in steps { tab.type("Where it waits after step {step}", "In its unit") }
+}
+
+// Copies the link, and opens it in another browser.
+pub fn share_with_friend(tab: BrowserTab) -> BrowserTab {
+  tab.click("Copy link")
+  link = tab.copied() else panic("nothing was copied")
+  open_tab("/#{link.cut('#').1 else ""}", browser: "friend")
+}
+
+// Lets any slow tests of pauses or units arrive.
+pub fn wait_for_worker() { wait(1s) }
+
+// Clicks in a test take no time, so two on one spot are a double click unless this is between them.
+pub fn wait_out_double_click() { wait(1s) }
+
+// The best rhythm's gaps and its batches a day, as in ["1, 4", "19.2"].
+pub fn best(tab: BrowserTab) -> List<Text> { tab.texts(css("#best-gaps, #best-daily")) }
+
+pub fn best_daily(tab: BrowserTab) -> Text {
+  [_, daily] = best(tab) else panic("the best rhythm isn't shown once")
+  daily
+}
+
+pub fn best_rhythm(tab: BrowserTab) -> Rhythm { rhythm_in(best(tab)[0]) }
+
+// The forbidden gaps, as in "1 6 7".
+pub fn forbidden(tab: BrowserTab) -> Text { tab.texts(css(".gap.forbidden")).join(" ") }
+
+// Which cells of a unit's row are painted, as in "#..#".
+pub fn row_of(tab: BrowserTab, unit: Int) -> Text {
+  steps = tab.count(css("button[id^=cell-0-]"))
+  List
+    .filled_by(steps, step => {
+      if tab.attribute(css("#cell-{unit}-{step}"), "aria-pressed") == "true" { "#" } else { "." }
+    })
+    .join("")
+}
+
+// The rows that have held cells, counted from 0, once for each such cell.
+pub fn held_rows(tab: BrowserTab) -> List<Int> {
+  var rows = List<Int>()
+  for unit in 0..8 {
+    rows.grow_by(tab.count(css(".sheet .line:nth-child({unit + 2}) .held")), unit)
+  }
+
+  rows
+}
+
+// The steps whose hourglass is marked as having a tank, counted from 1.
+pub fn tanks_shown(tab: BrowserTab) -> List<Int> {
+  List
+    .filled_by(11, at => at + 1)
+    .filter(step => tab.texts(css("[aria-label='Can wait after step {step}'] + .tank")) == ["tank"])
+}
+
+// Where the overlay draws a unit's cells, as "step:batch", with both counted from 1.
+pub fn lane_of(tab: BrowserTab, unit: Int, letter: Int = 0) -> List<Text> {
+  cells = "#lane-{unit} .lane:nth-child({letter + 1}) .booked"
+  batches = tab.texts(css(cells))
+  List.filled_by(batches.size, at => {
+    style = tab.attribute(css("{cells}:nth-child({at + 1})"), "style") else ""
+    time = style.replace("--at: ", "").replace(";", "").to_int() else panic("no time in {style}")
+    "{time + 1}:{batches[at]}"
+  })
+}
+
+// One batch's cells from the first of these steps to the last, as `lane_of` gives them.
+pub fn visit(batch: Int, first: Int, last: Int) -> List<Text> {
+  List.filled_by(last - first + 1, at => "{first + at}:{batch}")
+}
+
+// The table of units, with a line for each row, as in "Pump 28.8 +20%".
+pub fn additions_shown(tab: BrowserTab) -> List<Text> {
+  cells = tab.texts(css(".units :is(.name, .daily, .change)"))
+  List.filled_by(cells.size / 3, row => cells[3 * row..3 * row + 3].join(" "))
+}
+
 pub fn numbers(text: Str) -> List<Int> {
   text.split(',').list().map(part => part.trim().to_int() else panic("{text} isn't numbers"))
 }
+
+pub fn rhythm_in(text: Str) -> Rhythm { Rhythm(numbers(text).map(gap => Gap(gap))) }

@@ -1,5 +1,7 @@
 import test_tabs { BrowserTab, css, open_tab }
-import ./page_helpers { held_rows, lane_of, open_example, tanks_shown, wait_in_unit }
+import ./page_helpers {
+  best_daily, forbidden, held_rows, lane_of, open_example, tanks_shown, wait_in_unit,
+}
 
 with test_tabs
 
@@ -32,7 +34,7 @@ test "a pause that's put to use changes the grid, the gaps, the rhythm and the o
   )
   tab.click("Try it")
   expect tab.count(css(".paused")) == 2
-  expect tab.texts(css(".gap.forbidden")) == ["1", "7", "9"]
+  expect forbidden(tab) == "1 7 9"
   expect tab.texts(css(".figures dd")) == ["2", "1 batch every 2 steps", "2", "24.0"]
   expect lane_of(tab, 1)[..4] == ["1:1", "10:1", "3:2", "12:2"]
   expect tab.has_text(css("#gap-reason"), "step 8 of one batch and step 1 of the next")
@@ -61,7 +63,7 @@ test "a pause inside a unit keeps it taken, and is reported as no help" {
   expect tab.count(css(".use")) == 3
   tab.click("Use 1 step after step 10")
   expect tab.count(css(".held")) == 1
-  expect tab.texts(css(".gap.forbidden")) == ["1", "2", "6", "7"]
+  expect forbidden(tab) == "1 2 6 7"
 }
 
 test "the table sorts by output, and marks the pause that's in use" {
@@ -153,7 +155,7 @@ test "with no spare tanks, the pauses are tested again, and the one in use holds
   ]
   expect tab.texts(css(".average")) == ["3", "3.25", "3.5", "3.67", "4", "4"]
   tab.click("Try it")
-  expect held_rows(tab) == [3] and tab.texts(css(".gap.forbidden")) == ["1", "2", "7", "8"]
+  expect held_rows(tab) == [3] and forbidden(tab) == "1 2 7 8"
 }
 
 test "taking the tanks away leaves the pauses in use, and each is one step of Undo" {
@@ -161,7 +163,7 @@ test "taking the tanks away leaves the pauses in use, and each is one step of Un
   tab.click("Try it")
   wait_in_unit(tab, [2, 5])
   expect tab.count(css(".paused")) == 2 and held_rows(tab) == [0, 3]
-  expect tab.texts(css(".gap.forbidden")) == ["1", "2", "7", "9"]
+  expect forbidden(tab) == "1 2 7 9"
   expect tab.has_text(css("#state-count"), "6 states in all")
   tab.click("Gap 2, forbidden")
   expect tab.has_text(
@@ -177,7 +179,7 @@ test "taking the tanks away leaves the pauses in use, and each is one step of Un
   tab.click("Undo")
   expect tanks_shown(tab) == [5] and tab.value("Where it waits after step 5") == "tank"
   tab.click("Undo")
-  expect tanks_shown(tab) == [2, 5] and tab.texts(css("#best-daily")) == ["24.0"]
+  expect tanks_shown(tab) == [2, 5] and best_daily(tab) == "24.0"
 }
 
 test "an hourglass begins with the batch in its unit, each time that it's switched on" {
@@ -187,7 +189,7 @@ test "an hourglass begins with the batch in its unit, each time that it's switch
   tab.click("Can wait after step 1")
   expect tab.value("Where it waits after step 1") == "unit" and tanks_shown(tab) == []
   tab.click("Use 1 step after step 1")
-  expect held_rows(tab) == [0, 1] and tab.texts(css(".gap.forbidden")) == ["1"]
+  expect held_rows(tab) == [0, 1] and forbidden(tab) == "1"
   tab.type("Where it waits after step 1", "In a spare tank")
   expect held_rows(tab) == [] and tab.count(css(".gap.forbidden")) == 0
   tab.type("Longest wait after step 1", "up to 3 steps")

@@ -2,7 +2,7 @@
 import json
 import test_tabs { BoundingBox, BrowserTab, css, open_blank_tab, wait }
 import ./examples { Example }
-import ./page_helpers { row_of }
+import ./page_helpers { best_daily, row_of, wait_out_double_click }
 
 with test_tabs
 
@@ -49,22 +49,22 @@ fn press_twice(tab: BrowserTab, pointer: Pointer, target: Str, apart: Duration =
 
 fn rows(tab: BrowserTab) -> Int { tab.count(css(".remove")) }
 
-fn daily(tab: BrowserTab) -> Text { tab.texts(css("#best-daily"))[0] }
-
 test "a double click or tap on a row's × removes that row alone, as one step of Undo" {
   pointer = each(Pointer.all)
   tab = tab_for(pointer)
   press_twice(tab, pointer, "Remove Glycol pump")
-  expect rows(tab) == 6 and tab.value("Name of unit 2") == "Transfer pump" and daily(tab) == "20.6"
+  expect rows(tab) == 6
+    and tab.value("Name of unit 2") == "Transfer pump"
+    and best_daily(tab) == "20.6"
   tab.click("Undo")
-  expect rows(tab) == 7 and daily(tab) == "14.8" and tab.is_disabled("Undo")
+  expect rows(tab) == 7 and best_daily(tab) == "14.8" and tab.is_disabled("Undo")
 }
 
 test "two clicks or taps on a row's ×, a second apart, remove two rows" {
   pointer = each(Pointer.all)
   tab = tab_for(pointer)
   press_twice(tab, pointer, "Remove Glycol pump", apart: 1s)
-  expect rows(tab) == 5 and daily(tab) == "24.0"
+  expect rows(tab) == 5 and best_daily(tab) == "24.0"
 }
 
 test "a double click or tap in a step's menu paints and clears nothing" {
@@ -72,13 +72,14 @@ test "a double click or tap in a step's menu paints and clears nothing" {
   tab = tab_for(pointer)
   tab.click("Step 1")
   press_twice(tab, pointer, "Remove step")
-  expect [row_of(tab, 0), row_of(tab, 1)] == ["#.........", "......#..."] and daily(tab) == "20.6"
+  expect [row_of(tab, 0), row_of(tab, 1)] == ["#.........", "......#..."]
+    and best_daily(tab) == "20.6"
   tab.click("Undo")
-  expect tab.is_visible("11 steps") and daily(tab) == "14.8" and tab.is_disabled("Undo")
+  expect tab.is_visible("11 steps") and best_daily(tab) == "14.8" and tab.is_disabled("Undo")
   tab.click("Step 1")
   press_twice(tab, pointer, "Repeat step")
   expect [row_of(tab, 0), row_of(tab, 1)] == ["###.........", "##......#..."]
-  expect daily(tab) == "10.7"
+  expect best_daily(tab) == "10.7"
 }
 
 // Each kind of button that edits the batch or covers the grid, after the clicks that bring it up.
@@ -108,7 +109,7 @@ fn start_over(tab: BrowserTab, clicks: [Text]) {
   tab.store(:local, "recipe", json.encode(recipe))
   tab.reload()
   for target in clicks { tab.click(target) }
-  wait(1s)
+  wait_out_double_click()
 }
 
 fn outcome(tab: BrowserTab) -> (Text?, Int) {
@@ -124,7 +125,7 @@ test "a double click or tap presses nothing but the button that it began on" {
     start_over(tab, clicks)
     spot = middle_of(tab, button)
     tab.press_in(button, "enter")
-    wait(1s)
+    wait_out_double_click()
     if tab.count(button) == 1 and tab.is_enabled(button) and is_at(tab, button, spot) {
       tab.press_in(button, "enter")
     }
@@ -132,7 +133,7 @@ test "a double click or tap presses nothing but the button that it began on" {
     by_keys = outcome(tab)
     start_over(tab, clicks)
     press_twice(tab, pointer, button)
-    wait(1s)
+    wait_out_double_click()
     expect (button, outcome(tab)) == (button, by_keys)
   }
 }

@@ -1,9 +1,9 @@
 import json
 import random
 import test_tabs { BrowserTab, css, open_tab }
+import ./page_helpers { tab_with_long_rhythm, tab_with_reactors }
 import ./rules/blocking { Blocking }
 import ./rules/helpers { forbidding, graph_of, recipe_of, written }
-import ./page_helpers { tab_with_long_rhythm, tab_with_reactors }
 
 with test_tabs
 

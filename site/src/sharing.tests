@@ -1,6 +1,8 @@
 import test_tabs { BrowserTab, css, open_tab }
 import ./examples { Example }
-import ./page_helpers { give_units, row_of, tanks_shown, wait_in_unit }
+import ./page_helpers {
+  best_daily, forbidden, give_units, row_of, share_with_friend, tanks_shown, wait_in_unit,
+}
 
 with test_tabs
 
@@ -11,9 +13,7 @@ test "a copied link opens the same batch elsewhere, and only once" {
   tab.click("Try it")
   tab.click("Paste mixer, step 4")
   tab.type("Name of unit 1", "Rührkessel ??>")
-  tab.click("Copy link")
-  link = tab.copied() else ""
-  friend = open_tab("/#{link.cut('#').1 else ""}", browser: "friend")
+  friend = share_with_friend(tab)
   expect row_of(friend, 0) == "##.#......." and friend.count(css(".paused")) == 2
   friend.click("Rührkessel ??>, step 1")
   friend.reload()
@@ -43,8 +43,7 @@ test "a link that's cut short, or that pauses without permission, opens nothing"
 test "where the batch waits outlasts a reload, and travels in a link" {
   tab = open_tab("/")
   wait_in_unit(tab, [5])
-  tab.click("Copy link")
-  friend = open_tab("/#{(tab.copied() else "").cut('#').1 else ""}", browser: "friend")
+  friend = share_with_friend(tab)
   expect_one_tank(tab)
   expect_one_tank(friend)
   tab.reload()
@@ -64,8 +63,7 @@ fn expect_one_tank(tab: BrowserTab) {
 test "a link with no tanks isn't taken for one from before there was a choice" {
   tab = open_tab("/")
   wait_in_unit(tab, [2, 5])
-  tab.click("Copy link")
-  friend = open_tab("/#{(tab.copied() else "").cut('#').1 else ""}", browser: "friend")
+  friend = share_with_friend(tab)
   expect tanks_shown(friend) == []
   expect friend.is_visible("A permitted pause would raise the best to 16.0 a day.")
 }
@@ -83,21 +81,19 @@ test "an older batch or link opens with its rows told apart, its tanks and its a
   expect [1, 2, 3].map(row => tab.value("Name of unit {row}")) == ["Pump", "Reactor", "Pump 2"]
   expect tanks_shown(tab) == [1] and tab.count(css(".gap.forbidden")) == 0
   tab.click("Use 1 step after step 1")
-  expect tab.count(css(".held")) == 0 and tab.texts(css("#best-daily")) == ["48.0"]
+  expect tab.count(css(".held")) == 0 and best_daily(tab) == "48.0"
 }
 
 test "a second glycol pump outlasts a reload, and travels in a link with its pause" {
   tab = open_tab("/")
   give_units(tab, 2, ["Glycol pump"])
-  expect tab.texts(css(".gap.forbidden")) == ["1", "6"]
-    and tab.texts(css("#best-average")) == ["2.33"]
+  expect forbidden(tab) == "1 6" and tab.texts(css("#best-average")) == ["2.33"]
   expect tab.has_text(
     css("#pause-verdict"),
     "Pausing 1 step after step 5 cuts the average gap from 2.33 to 2.",
   )
   tab.click("Try it")
-  tab.click("Copy link")
-  friend = open_tab("/#{(tab.copied() else "").cut('#').1 else ""}", browser: "friend")
+  friend = share_with_friend(tab)
   expect_second_pump(tab)
   expect_second_pump(friend)
   tab.reload()
@@ -121,5 +117,5 @@ test "a batch or link from before there were several units has one in each row" 
   }
 
   expect tab.value("Units of Pump") == "1" and tab.value("Units of Still") == "1"
-  expect tab.texts(css(".gap.forbidden")) == ["1", "2", "3"] and tanks_shown(tab) == []
+  expect forbidden(tab) == "1 2 3" and tanks_shown(tab) == []
 }

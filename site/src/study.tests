@@ -2,11 +2,11 @@
 // screen, and compare what's shown with a plain model that books every cell.
 import json
 import random
-import test_tabs { BrowserTab, css, open_tab, wait }
+import test_tabs { BrowserTab, css, open_tab }
+import ./page_helpers { best_rhythm, forbidden, lane_of, numbers, wait_for_worker, wait_in_unit }
 import ./rules/helpers { lettered, recipe_of, shares_equipment, stretched, written }
 import ./rules/pattern { Count, Pattern, Row }
 import ./rules/recipe { Step, Wait, min_steps }
-import ./page_helpers { lane_of, numbers, wait_in_unit }
 
 with test_tabs
 
@@ -36,7 +36,7 @@ fn expect_gaps(tab: BrowserTab, model: Pattern) {
   gaps = List
     .filled_by(14, at => at + 1)
     .filter(gap => model.rows.any(row => not pairs(row, gap).is_empty()))
-  expect tab.texts(css(".gap.forbidden")) == gaps.map(gap => "{gap}")
+  expect forbidden(tab) == gaps.map(gap => "{gap}").join(" ")
   for gap in gaps {
     tab.click("Gap {gap}, forbidden")
     for unit, row in model.rows {
@@ -82,7 +82,7 @@ fn expect_wheel(tab: BrowserTab, model: Pattern, rhythm: Rhythm) {
 
 // Each row has from one to three cells, and up to `more` besides, since a crowded grid only ever
 // has a steady rhythm.
-fn draw_rows(edit rng: random.Rng, steps: Size, more: Size = 0) -> List<Text> {
+fn sparse_rows(edit rng: random.Rng, steps: Size, more: Size = 0) -> List<Text> {
   var rows = List<Text>()
   for _ in 0..3 {
     var cells = List.filled(steps, false)
@@ -99,12 +99,12 @@ test "the page agrees with the model, once one of its listed pauses is put to us
   seed = each(0..11)
   var rng = random.new(seed)
   steps = min_steps + seed
-  rows = draw_rows(edit rng, steps)
+  rows = sparse_rows(edit rng, steps)
   var waits = List<Wait>.filled(steps - 1, 0)
   for _ in 0..3 { waits[rng.below(waits.size)] = 1 + rng.below(3) }
   tab = open_tab("/")
   tab.store(:local, "recipe", json.encode(recipe_of(rows, waits)))
-  wait(1s)
+  wait_for_worker()
 
   (labels, averages) = (tab.texts(css(".pauses .pause")), tab.texts(css(".pauses .average")))
   choice = rng.below(labels.size)
@@ -126,7 +126,7 @@ test "the page agrees with the model when its rows have 1, 2 and 3 units, and a 
   seed = each(0..6)
   var rng = random.new(seed)
   steps = 5 + seed
-  rows = draw_rows(edit rng, steps, more: 2)
+  rows = sparse_rows(edit rng, steps, more: 2)
   counts = List.filled_by(3, row => Count(1 + (row + seed) % 3))
   after = Step(rng.below(steps - 1))
   waits = List.filled_by(steps - 1, step => Wait(if step == after { 2 } else { 0 }))
@@ -138,7 +138,7 @@ test "the page agrees with the model when its rows have 1, 2 and 3 units, and a 
 }
 
 fn expect_page(tab: BrowserTab, model: Pattern) {
-  rhythm = Rhythm(numbers(tab.texts(css("#best-gaps"))[0]).map(gap => Gap(gap)))
+  rhythm = best_rhythm(tab)
   expect not shares_equipment(model, rhythm)
   expect_grid(tab, model)
   expect_gaps(tab, model)

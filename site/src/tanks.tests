@@ -1,11 +1,11 @@
 // The page never counts on more spare tanks than it says.
 import json
 import random
-import test_tabs { BrowserTab, css, open_tab, wait }
+import test_tabs { BrowserTab, css, open_tab }
+import ./page_helpers { best, best_daily, numbers, rhythm_in, wait_out_double_click }
 import ./rules/helpers { most_waiting, recipe_of, written }
 import ./rules/recipe { Pauses, Recipe, Step, Wait }
-import ./rules/schedule { Gap, Rhythm }
-import ./page_helpers { numbers }
+import ./rules/schedule { Rhythm }
 import ./study { Method }
 
 with test_tabs
@@ -29,8 +29,6 @@ fn counted_on(tab: BrowserTab, part: Str) -> Text {
   rest.cut('.').0
 }
 
-fn best(tab: BrowserTab) -> List<Text> { tab.texts(css("#best-gaps, #best-daily")) }
-
 test "a proposal and the pause in use each say how many tanks their best rhythm needs" {
   tab = tab_with_late_clashes()
   expect tab.is_visible(
@@ -45,9 +43,9 @@ test "a proposal and the pause in use each say how many tanks their best rhythm 
   expect best(tab) == ["1, 1, 1, 1, 8", "20.0"]
   expect counted_on(tab, note) == "2 spare tanks after step 3"
   expect counted_on(tab, "#pause-verdict") == "3 spare tanks after step 3"
-  wait(1s)
+  wait_out_double_click()
   tab.click("Use 1 step after step 3")
-  expect best(tab)[1] == "19.2" and counted_on(tab, note) == "a spare tank after step 3"
+  expect best_daily(tab) == "19.2" and counted_on(tab, note) == "a spare tank after step 3"
 }
 
 test "the overlay says how many tanks the rhythm that it shows needs" {
@@ -77,7 +75,7 @@ test "each place has its own tanks" {
   tab.click("Can wait after step 4")
   tab.type("Where it waits after step 4", "In a spare tank")
   tab.click("Use 2 steps after step 3 and 1 step after step 4")
-  expect best(tab)[1] == "20.6"
+  expect best_daily(tab) == "20.6"
   expect counted_on(tab, note) == "2 spare tanks after step 3 and one after step 4"
 }
 
@@ -107,11 +105,11 @@ fn overlaid_rhythm(tab: BrowserTab) -> Rhythm {
   gaps =
     tab.texts(css("#shown-rhythm"))[0].replace("Every gap is ", "Gaps of ").cut_text("Gaps of ").1
   listed = (gaps else "").replace(" step", ", repeating").cut_text(", repeating").0
-  Rhythm(numbers(listed).map(gap => Gap(gap)))
+  rhythm_in(listed)
 }
 
 // Each row is needed near both ends of the batch, which favors bursts of starts.
-fn draw_rows(edit rng: random.Rng, steps: Size) -> List<Text> {
+fn rows_used_at_both_ends(edit rng: random.Rng, steps: Size) -> List<Text> {
   var rows = List<Text>()
   for _ in 0..3 {
     var cells = List.filled(steps, false)
@@ -132,7 +130,7 @@ test "wherever the page counts on tanks, it names as many as a plain model fills
   pauses = Pauses(List.filled_by(3, _ => Step(2 + rng.below(2))).sorted())
   waits = List.filled_by(steps - 1, step => Wait(pauses.count(after => after == step)))
   in_unit: List<Step> = if seed % 4 == 3 { [3] } else { [] }
-  var recipe = recipe_of(draw_rows(edit rng, steps), waits, in_unit: in_unit)
+  var recipe = recipe_of(rows_used_at_both_ends(edit rng, steps), waits, in_unit: in_unit)
   tab = open_tab("/")
   tab.store(:local, "recipe", json.encode(recipe))
 

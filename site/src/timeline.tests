@@ -1,6 +1,7 @@
 import test_tabs { BrowserTab, css, open_tab, wait }
 import ./page_helpers {
-  give_units, lane_of, open_example, tab_with_long_rhythm, tab_with_reactors, visit,
+  best, best_daily, best_rhythm, forbidden, give_units, lane_of, open_example, tab_with_long_rhythm,
+  tab_with_reactors, visit,
 }
 
 with test_tabs
@@ -66,7 +67,7 @@ test "a batch may get the other pump on its next visit" {
   tab = open_tab("/")
   open_example(tab, "One pump, used twice")
   give_units(tab, 2, ["Pump", "Reactor"])
-  expect tab.texts(css("#best-gaps, #best-daily")) == ["1", "48.0"]
+  expect best(tab) == ["1", "48.0"]
   (a, b) = (lane_of(tab, 0, letter: 0), lane_of(tab, 0, letter: 1))
   expect a.has("5:1") and b.has("5:5") and a.has("9:5") and b.has("9:9")
 }
@@ -75,12 +76,12 @@ test "a batch that pauses in its reactor keeps the same one" {
   tab = tab_with_reactors(2)
   tab.click("Can wait after step 6")
   tab.click("Use 1 step after step 6")
-  expect tab.texts(css(".gap.forbidden")) == ["8"]
-  expect tab.texts(css("#best-gaps, #best-daily")) == ["3", "16.0"]
+  expect forbidden(tab) == "8"
+  expect best(tab) == ["3", "16.0"]
   expect lane_of(tab, 1, letter: 0)[..6] == visit(1, 2, 7)
   expect lane_of(tab, 1, letter: 1)[..6] == visit(2, 5, 10)
   tab.type("Where it waits after step 6", "In a spare tank")
-  expect tab.texts(css("#best-daily")) == ["19.2"]
+  expect best_daily(tab) == "19.2"
 }
 
 test "a long chart has the cells of whichever steps are scrolled to" {
@@ -99,7 +100,7 @@ test "a long chart has the cells of whichever steps are scrolled to" {
 
 // How many units are taken at this time, by the gaps that the page shows.
 fn units_taken(tab: BrowserTab, time: Int) -> Int {
-  gaps = tab.texts(css("#best-gaps"))[0].split(',').list().filter_map(gap => gap.trim().to_int())
+  gaps = best_rhythm(tab)
   cells = [0, 1, 6, 9, 11, 7, 8, 11, 14, 0, 1, 9, 13, 14]
   var start = 0, taken = 0
   for batch in 0..=time {

@@ -1,18 +1,18 @@
 import test_tabs { css, open_tab }
-import ./page_helpers { open_example, row_of, tanks_shown }
+import ./page_helpers { forbidden, open_example, row_of, tanks_shown }
 
 with test_tabs
 
 test "each example opens with its own gaps and rhythm" {
   tab = open_tab("/")
-  for (title, forbidden, average) in [
+  for (title, gaps, average) in [
     ("Dye house", "1 2 8 9 10", "4.5"),
     ("Three vessels", "2 4 5 7", "3"),
     ("One pump, used twice", "2 4", "3"),
     ("Polyester line", "1 6 7", "3.25"),
   ] {
     open_example(tab, title)
-    expect tab.texts(css(".gap.forbidden")).join(" ") == forbidden
+    expect forbidden(tab) == gaps
     expect tab.texts(css("#best-average")) == [average]
   }
 }

@@ -1,5 +1,8 @@
-import test_tabs { BrowserTab, css, open_tab, wait }
-import ./page_helpers { additions_shown, give_units, open_example, tab_with_reactors }
+import test_tabs { BrowserTab, css, open_tab }
+import ./page_helpers {
+  additions_shown, best, best_daily, forbidden, give_units, open_example, tab_with_reactors,
+  wait_out_double_click,
+}
 
 with test_tabs
 
@@ -16,14 +19,13 @@ test "a second transfer pump is proposed, and once it's added no single unit hel
     == "Yes. Adding a second Transfer pump raises the best from 14.8 to 24.0 a day. Output: +63%."
 
   tab.click("Add a second Transfer pump")
-  expect tab.value("Units of Transfer pump") == "2"
-    and tab.texts(css(".gap.forbidden")) == ["1", "7"]
-  expect tab.texts(css("#best-gaps, #best-daily")) == ["2", "24.0"]
+  expect tab.value("Units of Transfer pump") == "2" and forbidden(tab) == "1 7"
+  expect best(tab) == ["2", "24.0"]
   expect tab.texts(css(".busy span"))[3] == "50%"
   expect verdict_shown(tab)
     == "No single unit helps. Paste mixer, Glycol pump, Esterifier, Polycondenser and Pelletizer are never idle in the best rhythm."
   tab.click("Undo")
-  expect tab.texts(css("#best-daily")) == ["14.8"] and tab.is_disabled("Undo")
+  expect best_daily(tab) == "14.8" and tab.is_disabled("Undo")
 }
 
 test "a row leaves the table once it has 3 units" {
@@ -44,10 +46,10 @@ test "a unit is tested with the pause that's in use, and with the length of a st
   tab.press("enter")
   expect additions_shown(tab)[0] == "Reactor 10.9 +36%"
 
-  // "Add" is scrolled to where "Use" was, and with no time between them that's a double click.
-  wait(1s)
+  // "Add" is scrolled to where "Use" was.
+  wait_out_double_click()
   tab.click("Add a third Reactor")
-  expect tab.count(css(".paused")) == 1 and tab.texts(css("#best-daily")) == ["10.9"]
+  expect tab.count(css(".paused")) == 1 and best_daily(tab) == "10.9"
 }
 
 test "each figure in the table is what its Add then gives" {
@@ -57,7 +59,7 @@ test "each figure in the table is what its Add then gives" {
   expect names.size >= 5
   for at, name in names {
     tab.click("Add a second {name}")
-    expect tab.texts(css("#best-daily")) == [figures[at]]
+    expect best_daily(tab) == figures[at]
     tab.click("Undo")
   }
 }
@@ -69,7 +71,7 @@ test "the verdict names the rows that are never idle, or says why none is listed
     == "No single unit helps. Reactor and Washer are never idle in the best rhythm."
   give_units(tab, 3, ["Reactor", "Still", "Washer"])
   tab.click("Add a row")
-  expect tab.texts(css("#best-daily")) == ["24.0"] and additions_shown(tab) == []
+  expect best_daily(tab) == "24.0" and additions_shown(tab) == []
   expect verdict_shown(tab)
     == "Every painted row already has 3 units, which is the most that a row can have."
 

@@ -1,9 +1,11 @@
 import json
-import test_tabs { BrowserTab, css, open_tab, wait }
+import test_tabs { BrowserTab, css, open_tab }
 import ./examples { Example }
+import ./page_helpers {
+  additions_shown, best_daily, edit_step, give_units, open_example, wait_for_worker,
+}
 import ./rules/helpers { recipe_of }
 import ./rules/recipe { Wait }
-import ./page_helpers { additions_shown, give_units, open_example }
 
 with test_tabs
 
@@ -24,7 +26,7 @@ test "slow tests of units arrive later, and the best rhythm doesn't wait for the
   expect tab.texts(css(".figures dd"))[1..] == ["11 batches every 21 steps", "1.91", "25.1"]
   expect tab.is_visible(on_units) and additions_shown(tab) == []
   expect tab.has_text(css("#pause-verdict"), "The material can't wait anywhere yet.")
-  wait(1s)
+  wait_for_worker()
   expect not tab.is_visible(on_units)
   expect additions_shown(tab)
     == ["Unit 1 26.4 +5%", "Unit 2 25.3 +0.5%"]
@@ -40,7 +42,7 @@ test "no figure outlasts the paint that it was for, even in the middle of a drag
   set_time_limit(1m)
   tab = tab_with_pairs([3, 0, 0, 0, 0, 0, 0, 0, 0, 0, 0])
   expect_no_figures(tab)
-  wait(1s)
+  wait_for_worker()
   before = additions_shown(tab)
   expect tab.count(css(".average")) == 4 and before.size == 8
 
@@ -50,25 +52,25 @@ test "no figure outlasts the paint that it was for, even in the middle of a drag
   tab.hover("Unit 1, step 6")
   tab.pointer_up()
   expect_no_figures(tab)
-  wait(1s)
+  wait_for_worker()
   expect tab.count(css(".average")) == 4 and additions_shown(tab) != before
 
   tab.click("Undo")
   expect_no_figures(tab)
-  wait(1s)
+  wait_for_worker()
   expect additions_shown(tab) == before
 }
 
 test "using a pause keeps the trials, and tests the units again" {
   set_time_limit(1m)
   tab = tab_with_pairs([1, 0, 0, 0, 0, 0, 0, 0, 0, 0, 3])
-  wait(1s)
+  wait_for_worker()
   tab.click("Use 1 step after step 1")
   expect tab.is_focused("Use 1 step after step 1") and tab.is_visible(on_units)
-  wait(1s)
+  wait_for_worker()
   (name, figure) = (tab.texts(css(".units .name"))[0], tab.texts(css(".units .daily"))[0])
   tab.click("Add a third {name}")
-  expect tab.texts(css("#best-daily")) == [figure]
+  expect best_daily(tab) == figure
 }
 
 test "with every hourglass on, a cell is painted without waiting for the tests" {
@@ -82,11 +84,11 @@ test "a pause isn't offered beside the best rhythm while the trials are awaited"
   tab = open_tab("/")
   open_example(tab, "Dye house")
   give_units(tab, 2, ["Dye jet"])
-  wait(1s)
+  wait_for_worker()
   expect tab.is_visible("Try it")
   tab.type("Longest wait after step 3", "up to 2 steps")
   expect tab.is_visible(on_pauses) and not tab.is_visible("Try it")
-  wait(1s)
+  wait_for_worker()
   expect tab.is_visible("Try it")
 }
 
@@ -101,16 +103,15 @@ test "the examples' tests are quick, so they're never awaited" {
 test "no figure outlasts the steps that it was for" {
   set_time_limit(1m)
   tab = tab_with_pairs([3, 0, 0, 0, 0, 0, 0, 0, 0, 0, 0])
-  wait(1s)
+  wait_for_worker()
   for choice in ["Remove step", "Repeat step"] {
     before = additions_shown(tab)
-    tab.click("Step 5")
-    tab.click(choice)
+    edit_step(tab, 5, choice)
 
     // A page that never had the old batch has nothing stale to show, either now or later.
     fresh = open_tab("/")
     expect tab.is_visible(on_pauses) and figures(tab) == figures(fresh)
-    wait(1s)
+    wait_for_worker()
     expect tab.count(css(".average")) == 4 and additions_shown(tab) != before
     expect figures(tab) == figures(fresh)
     fresh.close()
