@@ -1,21 +1,24 @@
 import test_tabs { css, open_tab }
-import ./page_helpers { best_rhythm, edit_step, forbidden, wait_for_worker }
+import ./page_helpers { best_rhythm, edit_step, forbidden, store, tab_with, wait_for_worker }
+import ./rules/helpers { recipe_of }
+import ./rules/recipe { Recipe, Step }
 
 with test_tabs
 
 // The most steps, the longest pause and one forbidden gap, which gives the most states.
-const largest =
-  `{"units":[{"name":"Pump","steps":[0,11]}],"waits":[3,3,3,3,3,3,3,3,3,3,3],"pauses":[2,2,5]}`
+fn largest() -> Recipe {
+  recipe_of(["#..........#"], List.filled(11, 3), names: ["Pump"], pauses: [2, 2, 5])
+}
 
 test "the largest graph is searched, with every pause of up to 3 steps tested" {
-  tab = open_tab("/")
-  tab.store(:local, "recipe", largest)
+  tab = tab_with(largest())
   expect best_rhythm(tab) == [1, 3]
   expect tab.has_text(css("#state-count"), "of 8,192 states")
   wait_for_worker()
   expect tab.has_text(css("#pause-verdict"), "None of the pauses that were tested beats")
 }
 
+// Only saved text can give its rows the same name.
 test "the largest grid is searched with no tanks, and with one long name in every row" {
   row = `{"name":"Second polycondenser, A1","steps":[0,11]}`
   rows = List.filled(8, row).join(",")
@@ -36,7 +39,7 @@ test "the page fits a phone, with the widest grid too" {
   tab.click("My own")
   tab.type("Your gaps", "7")
   expect not tab.overflows_horizontally(css("html"))
-  tab.store(:local, "recipe", largest)
+  store(tab, largest())
   expect not tab.overflows_horizontally(css("html"))
   tab.type("Units of Pump", "3 units")
   expect not tab.overflows_horizontally(css("html"))
@@ -56,13 +59,14 @@ test "no run of clicks and keys makes the page panic" {
 
 test "a step of the largest grid is removed and repeated, with the longest pause in use" {
   set_time_limit(2m)
-  row = `{"name":"Pump","steps":[0,6,11],"count":2}`
-  rows = List.filled(8, row).join(",")
-  tab = open_tab("/")
-  tab.store(
-    :local,
-    "recipe",
-    `{"stet_version":3,"units":[` + rows + `],"waits":[3,3,3,3,3,3,3,3,3,3,3],"pauses":[10,10,10]}`,
+  tab = tab_with(
+    recipe_of(
+      List.filled(8, "#.....#....#"),
+      List.filled(11, 3),
+      in_unit: List.filled_by(11, step => Step(step)),
+      counts: List.filled(8, 2),
+      pauses: [10, 10, 10],
+    )
   )
   before = tab.texts(css(".answer"))
   edit_step(tab, 2, "Remove step")

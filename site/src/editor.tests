@@ -1,8 +1,9 @@
 import test_tabs { BrowserTab, css, open_blank_tab, open_tab }
 import ./page_helpers {
   best, best_daily, edit_step, forbidden, give_units, open_example, row_of, share_with_friend,
-  tanks_shown,
+  store, tanks_shown,
 }
+import ./rules/helpers { recipe_of }
 
 with test_tabs
 
@@ -297,11 +298,7 @@ test "on a phone, the widest grid's numbers fit their buttons, and a tap opens a
   tab.add_touch_screen()
   tab.resize(360, 740)
   tab.visit("/")
-  tab.store(
-    :local,
-    "recipe",
-    `{"units":[{"name":"Pump","steps":[0,11]}],"waits":[3,0,0,0,0,0,0,0,0,0,0],"pauses":[0,0,0]}`,
-  )
+  store(tab, recipe_of(["#..........#"], [3, 0, 0, 0, 0, 0, 0, 0, 0, 0, 0], pauses: [0, 0, 0]))
   expect not tab.overflows_horizontally("Step 12")
   tab.tap("Step 12")
   menu = tab.bounding_box(css("[role=menu]"))

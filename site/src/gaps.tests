@@ -1,5 +1,6 @@
 import test_tabs { css, open_tab }
-import ./page_helpers { best, forbidden, give_units, open_example, tab_with_reactors }
+import ./page_helpers { best, forbidden, give_units, open_example, tab_with, tab_with_reactors }
+import ./rules/helpers { recipe_of }
 
 with test_tabs
 
@@ -55,12 +56,7 @@ test "a gap stops being explained as forbidden once its cell is cleared" {
 }
 
 test "a gap may point to a cell that's held through a pause, and then names the pause" {
-  tab = open_tab("/")
-  tab.store(
-    :local,
-    "recipe",
-    `{"units":[{"name":"Tank","steps":[1,2]}],"waits":[0,1],"pauses":[1]}`,
-  )
+  tab = tab_with(recipe_of([".##"], [0, 1], names: ["Tank"], pauses: [1]))
   tab.click("Gap 1, forbidden")
   expect tab.texts(css("#gap-reason")) == [
     "A gap of 1 is forbidden. Tank would be needed for the pause after step 2 of one batch and step 2 of the next at once. 1 more pair of cells clashes too.",
@@ -72,12 +68,7 @@ test "a gap may point to a cell that's held through a pause, and then names the 
 }
 
 test "a gap points to two cells that were painted, and not to a held one, if it has such a pair" {
-  tab = open_tab("/")
-  tab.store(
-    :local,
-    "recipe",
-    `{"units":[{"name":"Tank","steps":[0,1]},{"name":"Pump","steps":[2,3]}],"waits":[1,0,0],"pauses":[0]}`,
-  )
+  tab = tab_with(recipe_of(["##..", "..##"], [1, 0, 0], names: ["Tank", "Pump"], pauses: [0]))
   tab.click("Gap 1, forbidden")
   expect tab.texts(css("#gap-reason")) == [
     "A gap of 1 is forbidden. Pump would be needed for step 4 of one batch and step 3 of the next at once. 2 more pairs of cells clash too.",

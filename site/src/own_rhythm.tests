@@ -3,7 +3,7 @@ import ./page_helpers { lane_of, tab_with_reactors, visit }
 
 with test_tabs
 
-fn tab_with(gaps: Str) -> BrowserTab {
+fn tab_trying(gaps: Str) -> BrowserTab {
   tab = open_tab("/")
   tab.click("My own")
   tab.type("Your gaps", gaps)
@@ -11,7 +11,7 @@ fn tab_with(gaps: Str) -> BrowserTab {
 }
 
 test "a safe rhythm is overlaid, and compared with the best" {
-  tab = tab_with("3 5")
+  tab = tab_trying("3 5")
   expect tab.is_visible("Safe. Its output is −19% against the best.")
   expect lane_of(tab, 4)[..4] == ["6:1", "9:2", "14:3", "17:4"]
   expect tab.count(css(".arrow.cycle")) == 2
@@ -20,7 +20,7 @@ test "a safe rhythm is overlaid, and compared with the best" {
 }
 
 test "a rhythm that clashes is explained, and isn't run" {
-  tab = tab_with("2, 4, 9")
+  tab = tab_trying("2, 4, 9")
   expect tab.is_visible(
     "Not safe. Batches 1 and 3 would start 6 steps apart, and both need Transfer pump."
   )
@@ -32,14 +32,14 @@ test "a rhythm that clashes is explained, and isn't run" {
 }
 
 test "a clash that only comes where the rhythm repeats is found" {
-  tab = tab_with("2, 9, 5")
+  tab = tab_trying("2, 9, 5")
   expect tab.is_visible(
     "Not safe. Batches 3 and 5 would start 7 steps apart as the rhythm repeats, and both need Glycol pump."
   )
 }
 
 test "a rhythm that was safe is refused once new paint rules it out" {
-  tab = tab_with("4")
+  tab = tab_trying("4")
   expect tab.count(css(".standing-in")) == 0
   tab.click("Ester filter, step 10")
   expect tab.has_text(css("#own-outcome"), "both need Ester filter")
@@ -47,7 +47,7 @@ test "a rhythm that was safe is refused once new paint rules it out" {
 }
 
 test "text that isn't a rhythm gets a hint, and stays to be mended" {
-  tab = tab_with("4, x")
+  tab = tab_trying("4, x")
   expect tab.is_visible("Type up to 16 whole numbers from 1 to 48, such as 3, 5.")
   expect tab.value("Your gaps") == "4, x"
 }

@@ -1,25 +1,44 @@
 // What the page tests share: batches to open, things to do, and ways to read the page.
+import json
 import test_tabs { BrowserTab, css, open_tab, wait }
+import ./rules/helpers { recipe_of }
+import ./rules/pattern { Count }
+import ./rules/recipe { Recipe }
 import ./rules/schedule { Gap, Rhythm }
 
-// A pump that's needed at both ends of a long stay in one of so many reactors.
-pub fn tab_with_reactors(count: Int) -> BrowserTab {
-  units = `{"name":"Pump","steps":[0,7]},{"name":"Reactor","steps":[1,2,3,4,5],"count":N},{"name":"Filter","steps":[6]}`
-  saved = `{"stet_version":3,"units":[` + units + `],"waits":[0,0,0,0,0,0,0]}`
+// The page hears of it as another tab's save, or else doesn't hear of it yet.
+pub fn store(tab: BrowserTab, recipe: Recipe, is_heard: Bool = true) {
+  tab.store(:local, "recipe", json.encode(recipe), is_heard: is_heard)
+}
+
+pub fn saved(tab: BrowserTab) -> Recipe? {
+  json.try_decode<Recipe>(try tab.stored(:local, "recipe"))
+}
+
+pub fn tab_with(recipe: Recipe) -> BrowserTab {
   tab = open_tab("/")
-  tab.store(:local, "recipe", saved.replace("N", "{count}"))
+  store(tab, recipe)
   tab
+}
+
+// A pump that's needed at both ends of a long stay in one of so many reactors.
+pub fn tab_with_reactors(count: Count) -> BrowserTab {
+  rows = ["#......#", ".#####..", "......#."]
+  names = ["Pump", "Reactor", "Filter"]
+  tab_with(recipe_of(rows, List.filled(7, 0), counts: [1, count], names: names))
 }
 
 // With its pause, this has a best rhythm of 101 batches in 302 steps.
 pub fn tab_with_long_rhythm() -> BrowserTab {
-  tab = open_tab("/")
-  tab.store(
-    :local,
-    "recipe",
-    `{"stet_version":3,"units":[{"name":"Pump","steps":[0,1,3,6,8],"count":3},{"name":"Still","steps":[4,5,8,11],"count":3},{"name":"Kettle","steps":[0,1,6,10,11],"count":2}],"waits":[0,3,0,0,0,0,0,0,0,0,0],"tanks":[1],"pauses":[1,1,1]}`,
+  tab_with(
+    recipe_of(
+      ["##.#..#.#...", "....##..#..#", "##....#...##"],
+      [0, 3, 0, 0, 0, 0, 0, 0, 0, 0, 0],
+      counts: [3, 3, 2],
+      names: ["Pump", "Still", "Kettle"],
+      pauses: [1, 1, 1],
+    )
   )
-  tab
 }
 
 pub fn open_example(tab: BrowserTab, title: Str) {

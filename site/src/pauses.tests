@@ -1,7 +1,8 @@
 import test_tabs { BrowserTab, css, open_tab }
 import ./page_helpers {
-  best_daily, forbidden, held_rows, lane_of, open_example, tanks_shown, wait_in_unit,
+  best_daily, forbidden, held_rows, lane_of, open_example, tab_with, tanks_shown, wait_in_unit,
 }
+import ./rules/helpers { recipe_of }
 
 with test_tabs
 
@@ -126,12 +127,7 @@ test "pauses are still compared with no pause, while one of them is in use" {
 
 // Pausing 2 steps at each place would cut the average gap from 4 to 3, but that's 4 steps in all.
 test "the page doesn't rule out a permitted pause that's too long for it to test" {
-  tab = open_tab("/")
-  tab.store(
-    :local,
-    "recipe",
-    `{"units":[{"name":"Pump","steps":[0,3,5]},{"name":"Still","steps":[0,3,6]}],"waits":[2,0,0,0,0,2]}`,
-  )
+  tab = tab_with(recipe_of(["#..#.#.", "#..#..#"], [2, 0, 0, 0, 0, 2], names: ["Pump", "Still"]))
   expect tab.texts(css("#pause-verdict")) == [
     "None of the pauses that were tested beats the average gap of 4 without one. You've also permitted more than 3 steps in all, which wasn't tested.",
   ]

@@ -2,7 +2,7 @@
 import codec
 import json
 import test_tabs { BrowserTab, css, open_tab }
-import ./page_helpers { open_example, wait_in_unit }
+import ./page_helpers { open_example, saved, store, tab_with, wait_in_unit }
 
 with test_tabs
 
@@ -26,8 +26,6 @@ fn ask_for(tab: BrowserTab, example: Example, way: Way) {
     :link => tab.visit("/#batch={codec.base64_url(json.encode(example.recipe()))}")
   }
 }
-
-fn saved(tab: BrowserTab) -> Recipe? { json.try_decode<Recipe>(try tab.stored(:local, "recipe")) }
 
 test "any work is kept until its maker agrees to replace it, whichever way another batch comes" {
   set_time_limit(2m)
@@ -76,7 +74,7 @@ test "a tank can't be given to an hourglass that another tab has switched off" {
   wait_in_unit(tab, [2])
   var theirs = Example.polyester.recipe()
   theirs.set_wait(1, 0)
-  tab.store(:local, "recipe", json.encode(theirs), is_heard: false)
+  store(tab, theirs, is_heard: false)
   tab.type("Where it waits after step 2", "In a spare tank")
   expect saved(tab) == theirs
 }
@@ -91,8 +89,7 @@ const entries: List<(Text, Text)> = [
 
 test "what's typed in any field is there next time, however the page is left" {
   set_time_limit(2m)
-  var tab = open_tab("/")
-  tab.store(:local, "recipe", json.encode(Example.three_vessels.recipe()))
+  var tab = tab_with(Example.three_vessels.recipe())
   tab.click("My own")
   expect tab.count(css("input:not([type=range]), textarea")) == entries.size
   leaving = each("reload", "close", "hide")
@@ -117,7 +114,7 @@ test "a tab that hasn't yet heard of another's save doesn't erase it" {
   tab.click("Paste mixer, step 5")
   tab.click("Undo")
   var theirs = Example.dye_house.recipe()
-  tab.store(:local, "recipe", json.encode(theirs), is_heard: false)
+  store(tab, theirs, is_heard: false)
   button = each("Add a row", "Undo", "Redo")
   tab.click(button)
   if button == "Add a row" { theirs.add_unit() }
@@ -132,7 +129,7 @@ test "a tab that hasn't yet heard of another's work still asks before replacing 
   tab = open_tab("/")
   var theirs = Example.dye_house.recipe()
   theirs.add_unit()
-  tab.store(:local, "recipe", json.encode(theirs), is_heard: false)
+  store(tab, theirs, is_heard: false)
   open_example(tab, "Blank grid")
   expect saved(tab) == theirs and tab.is_visible("Open it")
 }
@@ -142,7 +139,7 @@ test "a tab that hasn't yet heard of another's name can't give it to a second ro
   var theirs = Example.polyester.recipe()
   expect theirs.rename_unit(0, "Kiln")
   tab.type("Name of unit 2", "Kiln")
-  tab.store(:local, "recipe", json.encode(theirs), is_heard: false)
+  store(tab, theirs, is_heard: false)
   tab.press("enter")
   expect saved(tab) == theirs and tab.value("Name of unit 2") == "Glycol pump"
 }

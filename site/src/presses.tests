@@ -1,8 +1,7 @@
 // A click changes only what was pressed, however the page moves under the pointer.
-import json
 import test_tabs { BoundingBox, BrowserTab, css, open_blank_tab, wait }
 import ./examples { Example }
-import ./page_helpers { best_daily, row_of, wait_out_double_click }
+import ./page_helpers { best_daily, row_of, store, wait_out_double_click }
 
 with test_tabs
 
@@ -106,7 +105,7 @@ const buttons: List<(List<Text>, Text)> = [
 fn start_over(tab: BrowserTab, clicks: [Text]) {
   var recipe = Example.polyester.recipe()
   recipe.use_pauses([1, 1])
-  tab.store(:local, "recipe", json.encode(recipe))
+  store(tab, recipe)
   tab.reload()
   for target in clicks { tab.click(target) }
   wait_out_double_click()

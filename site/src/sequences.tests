@@ -1,7 +1,6 @@
-import json
 import random
 import test_tabs { BrowserTab, css, open_tab }
-import ./page_helpers { tab_with_long_rhythm, tab_with_reactors }
+import ./page_helpers { store, tab_with, tab_with_long_rhythm, tab_with_reactors }
 import ./rules/blocking { Blocking }
 import ./rules/helpers { forbidding, graph_of, recipe_of, written }
 
@@ -71,12 +70,7 @@ test "a state's arrow back to the first is drawn once the state is picked" {
 }
 
 test "a short gap that leads back to the first state is drawn" {
-  tab = open_tab("/")
-  tab.store(
-    :local,
-    "recipe",
-    `{"units":[{"name":"Pump","steps":[0,2]},{"name":"Still","steps":[0,7]}],"waits":[0,0,0,0,0,0,0]}`,
-  )
+  tab = tab_with(recipe_of(["#.#.....", "#......#"], List.filled(7, 0), names: ["Pump", "Still"]))
   expect has_arrow(tab, "plain", "A to A after 5,8+")
 }
 
@@ -87,11 +81,7 @@ test "every safe gap between drawn states is on an arrow, unless the note accoun
   for _ in 0..12 {
     pattern = forbidding((1 << rng.below(6)) | (1 << rng.below(8)) | (1 << (6 + rng.below(5))))
     rows = pattern.rows.map(row => written(row.cells).pad_end(12, '.'))
-    tab.store(
-      :local,
-      "recipe",
-      json.encode(recipe_of(rows.map(row => row[..]), List.filled(11, 0))),
-    )
+    store(tab, recipe_of(rows.map(row => row[..]), List.filled(11, 0)))
     (drawn, clearing) = (tab.texts(css(".dial")), Blocking(pattern).clearing)
     expect tab.has_text(css("#state-count"), "a gap of {clearing} or more leads back to A")
     for move in graph_of(pattern).moves.flat_map(moves => moves) {

@@ -1,9 +1,10 @@
 // The proofs stop at the rules' files. These tests follow made-up batches from storage to the
 // screen, and compare what's shown with a plain model that books every cell.
-import json
 import random
-import test_tabs { BrowserTab, css, open_tab }
-import ./page_helpers { best_rhythm, forbidden, lane_of, numbers, wait_for_worker, wait_in_unit }
+import test_tabs { BrowserTab, css }
+import ./page_helpers {
+  best_rhythm, forbidden, lane_of, numbers, tab_with, wait_for_worker, wait_in_unit,
+}
 import ./rules/helpers { lettered, recipe_of, shares_equipment, stretched, written }
 import ./rules/pattern { Count, Pattern, Row }
 import ./rules/recipe { Step, Wait, min_steps }
@@ -102,8 +103,7 @@ test "the page agrees with the model, once one of its listed pauses is put to us
   rows = sparse_rows(edit rng, steps)
   var waits = List<Wait>.filled(steps - 1, 0)
   for _ in 0..3 { waits[rng.below(waits.size)] = 1 + rng.below(3) }
-  tab = open_tab("/")
-  tab.store(:local, "recipe", json.encode(recipe_of(rows, waits)))
+  tab = tab_with(recipe_of(rows, waits))
   wait_for_worker()
 
   (labels, averages) = (tab.texts(css(".pauses .pause")), tab.texts(css(".pauses .average")))
@@ -130,10 +130,7 @@ test "the page agrees with the model when its rows have 1, 2 and 3 units, and a 
   counts = List.filled_by(3, row => Count(1 + (row + seed) % 3))
   after = Step(rng.below(steps - 1))
   waits = List.filled_by(steps - 1, step => Wait(if step == after { 2 } else { 0 }))
-  var recipe = recipe_of(rows, waits, in_unit: [after], counts: counts)
-  recipe.use_pauses([after, after])
-  tab = open_tab("/")
-  tab.store(:local, "recipe", json.encode(recipe))
+  tab = tab_with(recipe_of(rows, waits, in_unit: [after], counts: counts, pauses: [after, after]))
   expect_page(tab, stretched(rows, [after, after], in_unit: [after], counts: counts))
 }
 

@@ -1,10 +1,11 @@
 // The page never counts on more spare tanks than it says.
-import json
 import random
-import test_tabs { BrowserTab, css, open_tab }
-import ./page_helpers { best, best_daily, numbers, rhythm_in, wait_out_double_click }
+import test_tabs { BrowserTab, css }
+import ./page_helpers {
+  best, best_daily, numbers, rhythm_in, saved, store, tab_with, wait_out_double_click,
+}
 import ./rules/helpers { most_waiting, recipe_of, written }
-import ./rules/recipe { Pauses, Recipe, Step, Wait }
+import ./rules/recipe { Pauses, Step, Wait }
 import ./rules/schedule { Rhythm }
 import ./study { Method }
 
@@ -12,13 +13,7 @@ with test_tabs
 
 // Gaps 3, 4 and 5 are forbidden, and a pause after step 3 puts them off.
 fn tab_with_late_clashes() -> BrowserTab {
-  tab = open_tab("/")
-  tab.store(
-    :local,
-    "recipe",
-    `{"stet_version":3,"units":[{"name":"Pump","steps":[2,5]},{"name":"Still","steps":[1,5]},{"name":"Kettle","steps":[0,5]}],"waits":[0,0,3,0,0],"tanks":[2]}`,
-  )
-  tab
+  tab_with(recipe_of(["..#..#", ".#...#", "#....#"], [0, 0, 3, 0, 0]))
 }
 
 const note = ".answer .pause-note"
@@ -131,19 +126,18 @@ test "wherever the page counts on tanks, it names as many as a plain model fills
   waits = List.filled_by(steps - 1, step => Wait(pauses.count(after => after == step)))
   in_unit: List<Step> = if seed % 4 == 3 { [3] } else { [] }
   var recipe = recipe_of(rows_used_at_both_ends(edit rng, steps), waits, in_unit: in_unit)
-  tab = open_tab("/")
-  tab.store(:local, "recipe", json.encode(recipe))
+  tab = tab_with(recipe)
 
   if tab.is_visible("Try it") {
     offered = tanks_said(tab, note)
     expect tanks_said(tab, "#pause-verdict") == offered
     tab.click("Try it")
-    proposed = json.decode<Recipe>(tab.stored(:local, "recipe") else "").pauses
+    proposed = saved(tab)?.pauses else panic("nothing was saved")
     expect offered == tanks_booked(proposed, in_unit, overlaid_rhythm(tab))
   }
 
   recipe.use_pauses(pauses)
-  tab.store(:local, "recipe", json.encode(recipe))
+  store(tab, recipe)
   expect tanks_said(tab, note) == tanks_booked(pauses, in_unit, overlaid_rhythm(tab))
   for method in Method.all {
     tab.click(method.label)
@@ -156,12 +150,7 @@ test "wherever the page counts on tanks, it names as many as a plain model fills
 }
 
 test "a proposed unit says how many tanks it counts on, if that isn't what the best needs now" {
-  tab = open_tab("/")
-  tab.store(
-    :local,
-    "recipe",
-    `{"stet_version":3,"units":[{"name":"Pump","steps":[0,1]},{"name":"Still","steps":[2]}],"waits":[0,2],"tanks":[1],"pauses":[1,1]}`,
-  )
+  tab = tab_with(recipe_of(["##.", "..#"], [0, 2], names: ["Pump", "Still"], pauses: [1, 1]))
   expect counted_on(tab, note) == "a spare tank after step 2"
   expect tab.texts(css("#unit-verdict")) == [
     "Yes. Adding a second Pump raises the best from 24.0 to 48.0 a day. Output: +100%. It counts on 2 spare tanks after step 2.",

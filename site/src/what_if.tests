@@ -1,8 +1,7 @@
-import json
 import test_tabs { BrowserTab, css, open_tab }
 import ./examples { Example }
 import ./page_helpers {
-  additions_shown, best_daily, edit_step, give_units, open_example, wait_for_worker,
+  additions_shown, best_daily, edit_step, give_units, open_example, tab_with, wait_for_worker,
 }
 import ./rules/helpers { recipe_of }
 import ./rules/recipe { Wait }
@@ -15,10 +14,7 @@ const on_units = "Working on the tests of units…"
 // Eight rows of two units, each painted at both ends and at one step of its own.
 fn tab_with_pairs(waits: [Wait]) -> BrowserTab {
   rows = List.filled_by(8, at => "#{".".repeat(at)}#{".".repeat(9 - at)}#")
-  recipe = recipe_of(rows.map(row => row[..]), waits, counts: List.filled(8, 2))
-  tab = open_tab("/")
-  tab.store(:local, "recipe", json.encode(recipe))
-  tab
+  tab_with(recipe_of(rows.map(row => row[..]), waits, counts: List.filled(8, 2)))
 }
 
 test "slow tests of units arrive later, and the best rhythm doesn't wait for them" {

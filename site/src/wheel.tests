@@ -1,5 +1,6 @@
 import test_tabs { css, open_tab }
-import ./page_helpers { tab_with_long_rhythm, tab_with_reactors }
+import ./page_helpers { tab_with, tab_with_long_rhythm, tab_with_reactors }
+import ./rules/helpers { recipe_of }
 
 test "the wheel has a whole round, with the cells that run past its end wrapped round"
     with test_tabs {
@@ -29,8 +30,7 @@ test "a batch's dot is beside the step in which it starts" with test_tabs {
 }
 
 test "every cell of the wheel is where its batch's start puts it" with test_tabs {
-  tab = open_tab("/")
-  tab.store(:local, "recipe", `{"units":[{"name":"Pump","steps":[0,2]}],"waits":[0,0]}`)
+  tab = tab_with(recipe_of(["#.#"], [0, 0], names: ["Pump"]))
 
   // Gaps of 1 and 3 fill the one ring in three rounds. Its 12 empty cells are drawn first.
   for at, time in [0, 2, 1, 3, 4, 6, 5, 7, 8, 10, 9, 11] {

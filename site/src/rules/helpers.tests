@@ -3,7 +3,7 @@ import ./blocking { Blocking }
 import ./fastest { solve }
 import ./graph { Graph }
 import ./pattern { Cells, Count, Pattern, Row, max_span }
-import ./recipe { Recipe, Step, Unit, Wait, with_spare_tanks }
+import ./recipe { Pauses, Recipe, Step, Unit, Wait, with_spare_tanks }
 import ./schedule { Rhythm, Schedule }
 
 // Makes a pattern from rows such as "#..#".
@@ -65,17 +65,26 @@ pub fn forbidding(set: Int) -> Pattern {
   pattern_with(gaps.map(gap => List.filled_by(gap + 1, step => step == 0 or step == gap)), [])
 }
 
-// Makes a recipe from rows such as "#..#", whose units are "Unit 1", "Unit 2" and so on. It has a
-// spare tank wherever it can wait, except after the steps in `in_unit`.
-pub fn recipe_of(rows: [Str], waits: [Wait], in_unit: [Step] = [], counts: [Count] = []) -> Recipe {
+// Makes a recipe from rows such as "#..#". Those that have no name are "Unit 1", "Unit 2" and so
+// on. It has a spare tank wherever it can wait, except after the steps in `in_unit`.
+pub fn recipe_of(
+  rows: [Str],
+  waits: [Wait],
+  in_unit: [Step] = [],
+  counts: [Count] = [],
+  names: [Str] = [],
+  pauses: Pauses = [],
+) -> Recipe {
   units = List.filled_by(rows.size, at => Unit {
-    name: "Unit {at + 1}",
+    name: names.get(at) else "Unit {at + 1}",
     steps: List.filled_by(rows[at].size, step => Step(step)).filter(step => rows[at][step] == '#'),
     count: counts.get(at) else 1,
   })
 
   var recipe = with_spare_tanks(Recipe(units, waits))
   for step in in_unit { recipe.set_holder(step, :unit) }
+  recipe.use_pauses(pauses)
+  if recipe.pauses != pauses { panic("the pauses aren't permitted") }
   recipe
 }
 
