@@ -76,6 +76,14 @@ test "steps can be added and removed" {
   expect row_of(tab, 6) == ".........#.." and tab.is_disabled("Add a step")
 }
 
+test "paint that saved text has beyond the last step doesn't surface when a step is added" {
+  tab = open_tab("/")
+  tab.store(:local, "recipe", `{"units":[{"name":"Pump","steps":[0,2,3]}],"waits":[0,0]}`)
+  expect row_of(tab, 0) == "#.#" and best_daily(tab) == "24.0"
+  tab.click("Add a step")
+  expect row_of(tab, 0) == "#.#." and forbidden(tab) == "2" and best_daily(tab) == "24.0"
+}
+
 test "a tap paints once, and a touch that turns into a scroll paints nothing" {
   tab = open_blank_tab()
   tab.add_touch_screen()

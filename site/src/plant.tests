@@ -2,7 +2,7 @@
 import codec
 import json
 import test_tabs { BrowserTab, css, open_tab }
-import ./page_helpers { open_example, saved, store, tab_with, wait_in_unit }
+import ./page_helpers { best_daily, open_example, saved, store, tab_with, wait_in_unit }
 
 with test_tabs
 
@@ -154,4 +154,14 @@ test "the page says when a saved batch can't be read, and keeps its text" {
   expect tab.is_visible(notice)
   tab.click("Add a row")
   expect not tab.is_visible(notice) and tab.stored(:local, "recipe.unread") == damaged
+}
+
+test "a batch is saved with the keys that it has always had" {
+  tab = open_tab("/")
+  open_example(tab, "One pump, used twice")
+  tab.click("Try it")
+  tab.click("Add a second Pump")
+  expect best_daily(tab) == "24.0"
+  expect tab.stored(:local, "recipe")
+    == `{"stet_version":3,"units":[{"name":"Pump","steps":[0,4],"count":2},{"name":"Reactor","steps":[1,3],"count":1},{"name":"Cooler","steps":[2],"count":1}],"waits":[0,0,1,0],"tanks":[2],"pauses":[2],"step_minutes":30}`
 }

@@ -65,6 +65,18 @@ test "the overlay says how many tanks the rhythm that it shows needs" {
   expect counted_on(tab, "#shown-rhythm") == "3 spare tanks after step 3"
 }
 
+test "a plainer rhythm may need more tanks than the best, which only the overlay says" {
+  tab = tab_with(recipe_of(["#.#..", ".#..#"], [3, 0, 0, 0], names: ["Pump", "Still"]))
+  tab.click("Use 3 steps after step 1")
+  expect best(tab) == ["2", "24.0"] and counted_on(tab, note) == "2 spare tanks after step 1"
+  expect tab.texts(css(".bars li:nth-child(2) :is(span:first-child, b)"))
+    == ["As soon as safe", "18.0"]
+  tab.click("As soon as safe")
+  expect overlaid_rhythm(tab) == [1, 1, 6]
+  expect counted_on(tab, "#shown-rhythm") == "3 spare tanks after step 1"
+  expect counted_on(tab, note) == "2 spare tanks after step 1"
+}
+
 test "each place has its own tanks" {
   tab = tab_with_late_clashes()
   tab.click("Can wait after step 4")

@@ -1,5 +1,5 @@
 import test_tabs { css, open_tab }
-import ./page_helpers { forbidden, open_example, row_of, tanks_shown }
+import ./page_helpers { best_daily, forbidden, open_example, row_of, tanks_shown }
 
 with test_tabs
 
@@ -48,6 +48,16 @@ test "Undo takes back a whole drag, or an example, and Redo brings it back" {
   expect row_of(tab, 0) == "##.###....."
   tab.click("Paste mixer, step 1")
   expect tab.is_disabled("Redo")
+}
+
+test "Ctrl+Y brings back what Ctrl+Z took back" {
+  tab = open_tab("/")
+  tab.click("Paste mixer, step 4")
+  expect best_daily(tab) == "12.0"
+  tab.press("ctrl+z")
+  expect best_daily(tab) == "14.8"
+  tab.press("ctrl+y")
+  expect best_daily(tab) == "12.0"
 }
 
 test "two tabs keep each other's paint, and Undo can't erase the other's" {

@@ -83,3 +83,19 @@ test "the verdict names the rows that are never idle, or says why none is listed
   give_units(tab, 2, ["Unit 2"])
   expect verdict_shown(tab) == "No single unit helps."
 }
+
+test "the dye house is offered a pause and a unit, and needs no unit once it pauses" {
+  tab = open_tab("/")
+  open_example(tab, "Dye house")
+  expect best(tab) == ["3, 4, 7, 4", "16.0"]
+  expect tab.has_text(
+    css("#pause-verdict"),
+    "Yes. Pausing 1 step after step 11 cuts the average gap from 4.5 to 3. Output: +50%. It counts on a spare tank after step 11.",
+  )
+  expect verdict_shown(tab)
+    == "Yes. Adding a second Rinse tank raises the best from 16.0 to 24.0 a day. Output: +50%."
+  tab.click("Try it")
+  expect best(tab) == ["3", "24.0"]
+  expect verdict_shown(tab)
+    == "No single unit helps. Dye jet and Steamer are never idle in the best rhythm."
+}

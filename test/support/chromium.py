@@ -1,5 +1,4 @@
-"""Drives the built site in Chromium, for what a page test can't set up: forced colors, and scroll
-bars that take up room."""
+"""Drives the built site in Chromium, for what a page test can't set up or see."""
 import base64
 import contextlib
 import functools
@@ -24,14 +23,14 @@ class Files(http.server.SimpleHTTPRequestHandler):
 
 
 @contextlib.contextmanager
-def open_tab():
+def open_tab(handler=Files):
     program = os.environ.get("CHROME") or os.environ.get("CHROME_PATH") or shutil.which("chromium")
     if not program:
         with open(os.environ["SKIP_FILE"], "w") as reason:
             reason.write("Chromium isn't installed")
         sys.exit(0)
 
-    files = functools.partial(Files, directory=os.environ["SITE"])
+    files = functools.partial(handler, directory=os.environ["SITE"])
     server = http.server.ThreadingHTTPServer(("127.0.0.1", 0), files)
     threading.Thread(target=server.serve_forever, daemon=True).start()
     with tempfile.TemporaryDirectory(ignore_cleanup_errors=True) as profile:
@@ -104,11 +103,14 @@ class Tab:
         self.send("Emulation.setDeviceMetricsOverride", width=width, height=height, deviceScaleFactor=1, mobile=False)
         link = "#batch=" + base64.urlsafe_b64encode(json.dumps(batch).encode()).decode() if batch else ""
         self.navigate(f"{self.origin}/{link}")
+        self.wait_until(lambda: self.texts("#best-daily"), "the page didn't load")
+
+    def wait_until(self, is_done, complaint):
         for _ in range(600):
-            if self.texts("#best-daily"):
+            if is_done():
                 return self.settle()
             time.sleep(0.05)
-        raise AssertionError("the page didn't load")
+        raise AssertionError(complaint)
 
     def each(self, selector, expression):
         return self.run(f"[...document.querySelectorAll({json.dumps(selector)})].map(it => {expression})")
@@ -128,9 +130,9 @@ class Tab:
     def mouse(self, kind, x, y, **more):
         self.send("Input.dispatchMouseEvent", type=kind, x=x, y=y, **more)
 
-    def click(self, x, y, hold=0.0):
+    def click(self, x, y, hold=0.0, button="left"):
         self.mouse("mouseMoved", x, y)
-        self.mouse("mousePressed", x, y, button="left", clickCount=1)
+        self.mouse("mousePressed", x, y, button=button, clickCount=1)
         time.sleep(hold)
-        self.mouse("mouseReleased", x, y, button="left", clickCount=1)
+        self.mouse("mouseReleased", x, y, button=button, clickCount=1)
         self.settle()
