@@ -46,7 +46,7 @@ view Comparison(busiest: Size) {
   live limit = if @load < 1.0 {
     "a batch would start in every step"
   } else {
-    "{study.unit_name(busiest)} would never be idle"
+    "{study.row_name(busiest)} would never be idle"
   }
 
   <h3>"Batches a day, by when each one starts"</h3>

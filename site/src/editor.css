@@ -67,7 +67,7 @@
 .paused { display: flex; color: var(--wait-text); }
 
 .cell {
-  height: clamp(2rem, 14rem / var(--units), 3.25rem);
+  height: clamp(2rem, 14rem / var(--rows), 3.25rem);
   min-height: 0;
   min-width: 0;
   width: auto;

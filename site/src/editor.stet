@@ -5,8 +5,8 @@ import widgets/toasts
 import ./geometry { Point }
 import ./plant
 import ./rules/minutes { read_minutes }
-import ./rules/pattern { Clash, max_count }
-import ./rules/recipe { Cell, Name, Step, Unit, max_name_size, max_steps, max_units, min_steps }
+import ./rules/pattern { Clash, max_units }
+import ./rules/recipe { Cell, Name, Row, Step, max_name_size, max_rows, max_steps, min_steps }
 import ./study
 import ./words
 
@@ -16,7 +16,7 @@ live tab_stop = nearest_cell(@cursor.unit, @cursor.step)
 
 fn nearest_cell(unit: Int, step: Int) -> Cell {
   Cell {
-    unit: unit.clamp(0, plant.recipe.units.size - 1),
+    unit: unit.clamp(0, plant.recipe.rows.size - 1),
     step: step.clamp(0, plant.recipe.step_count() - 1),
   }
 }
@@ -37,7 +37,7 @@ task save_typing {
 fn rename(unit: Size, typed: Str) {
   name = Name.of(typed.trim()) else return
   var is_accepted = true
-  plant.change(it => is_accepted = it.rename_unit(unit, name))
+  plant.change(it => is_accepted = it.rename_row(unit, name))
   if not is_accepted {
     toasts.show("The name “{name}” is taken. All of a unit's visits go in one row.", kind: :error)
   }
@@ -68,7 +68,7 @@ pub view Editor() {
         "or a step's number to repeat or remove that step."
       </p>
     </hgroup>
-    <div class="sheet" style.--units="{plant.recipe.units.size}">
+    <div class="sheet" style.--rows="{plant.recipe.rows.size}">
       <div class="line heads">
         <span>"Step"</span>
         <div class="cells">
@@ -80,7 +80,7 @@ pub view Editor() {
           }
         </div>
       </div>
-      for index, unit in plant.recipe.units key index { <UnitRow index={index} unit={unit}/> }
+      for index, row in plant.recipe.rows key index { <GridRow index={index} row={row}/> }
       <WaitRow/>
     </div>
     <SizeButtons/>
@@ -104,27 +104,27 @@ view StepMenu(step: Step) {
   </menus.Menu>
 }
 
-view UnitRow(index: Size, unit: Unit) {
+view GridRow(index: Size, row: Row) {
   <div class="line">
     <input
       id="name-{index}"
       aria-label="Name of unit {index + 1}"
       maxlength={max_name_size}
-      value={unit.name}
+      value={row.name}
       on.change={rename(index, value)}
     />
     <select
-      class.several={unit.count > 1}
-      aria-label="Units of {unit.name}"
-      value={unit.count}
+      class.several={row.count > 1}
+      aria-label="Units of {row.name}"
+      value={row.count}
       on.change={plant.change(it => it.set_count(index, value))}
     >
-      for count in 1..=max_count { <option value="{count}">{words.units(count)}</option> }
+      for count in 1..=max_units { <option value="{count}">{words.units(count)}</option> }
     </select>
     <div class="cells">
       for at, column in study.laid_out key at {
         match column {
-          :work(step) => <PaintCell cell={Cell { unit: index, step }} unit={unit}/>
+          :work(step) => <PaintCell cell={Cell { unit: index, step }} row={row}/>
           :pause(_) => <span class="cell pause" class.held={study.pattern.uses(index, at)}></span>
         }
       }
@@ -134,9 +134,9 @@ view UnitRow(index: Size, unit: Unit) {
     </div>
     <button
       class="ghost icon small remove"
-      aria-label="Remove {unit.name}"
-      disabled={plant.recipe.units.size == 1}
-      on.click={plant.change(it => it.remove_unit(index))}
+      aria-label="Remove {row.name}"
+      disabled={plant.recipe.rows.size == 1}
+      on.click={plant.change(it => it.remove_row(index))}
     >
       <Icon name={icons.x}/>
     </button>
@@ -145,12 +145,12 @@ view UnitRow(index: Size, unit: Unit) {
 
 fn pointer_of(event: PointerEvent) -> Point { Point { x: event.client_x, y: event.client_y } }
 
-view PaintCell(cell: Cell, unit: Unit) {
+view PaintCell(cell: Cell, row: Row) {
   <button
     id="cell-{cell.unit}-{cell.step}"
     class="plain cell"
-    aria-label="{unit.name}, step {cell.step + 1}"
-    aria-pressed={unit.steps.has(cell.step)}
+    aria-label="{row.name}, step {cell.step + 1}"
+    aria-pressed={row.steps.has(cell.step)}
     tabindex={if cell == @tab_stop { 0 } else { -1 }}
     on.focus={@cursor = cell}
     on.pointerdown={if event.button == 0 { plant.begin_stroke(cell, pointer_of(event)) }}
@@ -225,8 +225,8 @@ view SizeButtons() {
   <div class="row tools">
     <button
       class="small"
-      disabled={plant.recipe.units.size == max_units}
-      on.click={plant.change(it => it.add_unit())}
+      disabled={plant.recipe.rows.size == max_rows}
+      on.click={plant.change(it => it.add_row())}
     >
       <Icon name={icons.plus}/>"Add a row"
     </button>

@@ -1,5 +1,5 @@
 // Batches to start from. They're made up, and aren't any real plant's timings.
-import ./rules/recipe { Name, Recipe, Step, Unit, with_spare_tanks }
+import ./rules/recipe { Name, Recipe, Row, Step, with_spare_tanks }
 
 pub table Example | title: Str {
   polyester       | "Polyester line"
@@ -14,12 +14,10 @@ pub fn Example.recipe(self) -> Recipe {
     :polyester => polyester()
     :dye_house => dye_house()
     :three_vessels => three_vessels()
-    :one_pump => Recipe(
-      [unit("Pump", "#...#"), unit("Reactor", ".#.#."), unit("Cooler", "..#..")],
-      [0, 0, 1, 0],
-    )
+    :one_pump =>
+      Recipe([row("Pump", "#...#"), row("Reactor", ".#.#."), row("Cooler", "..#..")], [0, 0, 1, 0])
     :blank => Recipe(
-      [Unit { name: "Unit 1" }, Unit { name: "Unit 2" }, Unit { name: "Unit 3" }],
+      [Row { name: "Unit 1" }, Row { name: "Unit 2" }, Row { name: "Unit 3" }],
       List.filled(7, 0),
     )
   }
@@ -29,42 +27,42 @@ pub fn Example.recipe(self) -> Recipe {
 
 // The paste and the ester can stand for a while, but the melt would spoil.
 fn polyester() -> Recipe {
-  units = [
-    unit("Paste mixer", "##........."),
-    unit("Glycol pump", "#......#..."),
-    unit("Transfer pump", "..#.....#.."),
-    unit("Esterifier", "...##......"),
-    unit("Ester filter", ".....#....."),
-    unit("Polycondenser", "......##..."),
-    unit("Pelletizer", ".........##"),
+  rows = [
+    row("Paste mixer", "##........."),
+    row("Glycol pump", "#......#..."),
+    row("Transfer pump", "..#.....#.."),
+    row("Esterifier", "...##......"),
+    row("Ester filter", ".....#....."),
+    row("Polycondenser", "......##..."),
+    row("Pelletizer", ".........##"),
   ]
 
-  Recipe(units, [0, 2, 0, 0, 1, 0, 0, 0, 0, 0])
+  Recipe(rows, [0, 2, 0, 0, 1, 0, 0, 0, 0, 0])
 }
 
 fn dye_house() -> Recipe {
-  units = [
-    unit("Hoist", "#.........#."),
-    unit("Scouring bath", ".#.......#.."),
-    unit("Rinse tank", "..#........#"),
-    unit("Dye jet", "...###......"),
-    unit("Steamer", "......###..."),
+  rows = [
+    row("Hoist", "#.........#."),
+    row("Scouring bath", ".#.......#.."),
+    row("Rinse tank", "..#........#"),
+    row("Dye jet", "...###......"),
+    row("Steamer", "......###..."),
   ]
 
-  Recipe(units, [0, 0, 1, 0, 0, 1, 0, 0, 1, 0, 2], step_minutes: 20)
+  Recipe(rows, [0, 0, 1, 0, 0, 1, 0, 0, 1, 0, 2], step_minutes: 20)
 }
 
 fn three_vessels() -> Recipe {
-  units = [
-    unit("Reactor", "#....#.#"),
-    unit("Still", ".#.#...."),
-    unit("Washer", "..#.#.#."),
+  rows = [
+    row("Reactor", "#....#.#"),
+    row("Still", ".#.#...."),
+    row("Washer", "..#.#.#."),
   ]
 
-  Recipe(units, [0, 1, 0, 0, 0, 0, 0], step_minutes: 60)
+  Recipe(rows, [0, 1, 0, 0, 0, 0, 0], step_minutes: 60)
 }
 
-fn unit(name: Name, cells: Str) -> Unit {
+fn row(name: Name, cells: Str) -> Row {
   steps = List.filled_by(cells.size, step => Step(step))
-  Unit { name, steps: steps.filter(step => cells[step] == '#') }
+  Row { name, steps: steps.filter(step => cells[step] == '#') }
 }

@@ -47,7 +47,7 @@ view GapButton(gap: Gap) {
 fn explain(clash: Clash, others: Int) -> Text {
   late = words.column_name(study.laid_out[clash.late])
   early = words.column_name(study.laid_out[clash.early])
-  reason = "{study.unit_name(clash.unit)} would be needed for {late} of one batch and {early} of the next at once."
+  reason = "{study.row_name(clash.unit)} would be needed for {late} of one batch and {early} of the next at once."
   if others == 0 { return reason }
   "{reason} {others.with_noun("more pair of cells clashes", "more pairs of cells clash")} too."
 }
@@ -74,11 +74,7 @@ fn explain_crowding() -> Text {
 
 // One unit's row for each of two batches, with the second moved along by the gap between them.
 pub view ClashPicture(clash: Clash, first: Size, second: Size) {
-  <div
-    class="picture"
-    role="img"
-    aria-label="The two batches' use of {study.unit_name(clash.unit)}"
-  >
+  <div class="picture" role="img" aria-label="The two batches' use of {study.row_name(clash.unit)}">
     <BatchRow clash={clash} batch={first} start={0}/>
     <BatchRow clash={clash} batch={second} start={clash.late - clash.early}/>
   </div>

@@ -117,7 +117,7 @@ test "a tab that hasn't yet heard of another's save doesn't erase it" {
   store(tab, theirs, is_heard: false)
   button = each("Add a row", "Undo", "Redo")
   tab.click(button)
-  if button == "Add a row" { theirs.add_unit() }
+  if button == "Add a row" { theirs.add_row() }
   expect saved(tab) == theirs
 
   // Undo can go back as far as their batch, and no further.
@@ -128,7 +128,7 @@ test "a tab that hasn't yet heard of another's save doesn't erase it" {
 test "a tab that hasn't yet heard of another's work still asks before replacing it" {
   tab = open_tab("/")
   var theirs = Example.dye_house.recipe()
-  theirs.add_unit()
+  theirs.add_row()
   store(tab, theirs, is_heard: false)
   open_example(tab, "Blank grid")
   expect saved(tab) == theirs and tab.is_visible("Open it")
@@ -137,7 +137,7 @@ test "a tab that hasn't yet heard of another's work still asks before replacing 
 test "a tab that hasn't yet heard of another's name can't give it to a second row" {
   tab = open_tab("/")
   var theirs = Example.polyester.recipe()
-  expect theirs.rename_unit(0, "Kiln")
+  expect theirs.rename_row(0, "Kiln")
   tab.type("Name of unit 2", "Kiln")
   store(tab, theirs, is_heard: false)
   tab.press("enter")

@@ -6,7 +6,7 @@ import ./rules/blocking { forbidden_gaps }
 import ./rules/columns { clash_to_show, columns, pattern_in_use }
 import ./rules/fastest { solve }
 import ./rules/habits
-import ./rules/pattern { Clash, Row }
+import ./rules/pattern { Clash, TimedRow }
 import ./rules/schedule { Gap, Rhythm, Schedule }
 import ./rules/tanks { Tanks, tanks_needed }
 
@@ -75,13 +75,13 @@ pub fn reason_for(gap: Size) -> Clash? { clash_to_show(plant.recipe, gap) }
 
 pub fn pick_gap(gap: Gap) { @picked_gap = gap }
 
-pub fn unit_name(unit: Size) -> Text { plant.recipe.units.get(unit)?.name else "" }
+pub fn row_name(unit: Size) -> Text { plant.recipe.rows.get(unit)?.name else "" }
 
 // The names of the rows that pass a test, in the grid's order.
-pub fn names_where(passes: fn(Row) -> Bool) -> List<Text> {
+pub fn names_where(passes: fn(TimedRow) -> Bool) -> List<Text> {
   var names = List<Text>()
   for unit, row in @pattern.rows {
-    if passes(row) { names.push(unit_name(unit)) }
+    if passes(row) { names.push(row_name(unit)) }
   }
 
   names

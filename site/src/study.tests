@@ -6,13 +6,13 @@ import ./page_helpers {
   best_rhythm, forbidden, lane_of, numbers, tab_with, wait_for_worker, wait_in_unit,
 }
 import ./rules/helpers { lettered, recipe_of, shares_equipment, stretched, written }
-import ./rules/pattern { Count, Pattern, Row }
+import ./rules/pattern { Count, Pattern, TimedRow }
 import ./rules/recipe { Step, Wait, min_steps }
 
 with test_tabs
 
 // The earlier cell of each pair in this row that's this far apart, if the row has just one unit.
-fn pairs(row: Row, gap: Int) -> List<Int> {
+fn pairs(row: TimedRow, gap: Int) -> List<Int> {
   if row.count > 1 { return [] }
   List
     .filled_by(row.cells.size, step => step)

@@ -6,7 +6,7 @@ import ./plant
 import ./playback
 import ./player { Player }
 import ./rules/overlay { Booking }
-import ./rules/recipe { Unit }
+import ./rules/recipe { Row }
 import ./rules/schedule { Rhythm, average_gap }
 import ./study { Method }
 import ./words
@@ -92,7 +92,7 @@ view Chart() {
   <div class="chart" class.standing-in={study.is_standing_in}>
     <div class="side">
       <span class="muted">"Starts"</span>
-      for index, unit in plant.recipe.units key index { <RowName unit={unit}/> }
+      for index, row in plant.recipe.rows key index { <RowName row={row}/> }
       <span class="muted">"Step"</span>
     </div>
     <div
@@ -135,12 +135,12 @@ view Chart() {
   </div>
 }
 
-view RowName(unit: Unit) {
-  <div class="row-name" style.--count="{unit.count}">
-    <span title={unit.name}>{unit.name}</span>
-    if unit.count > 1 {
+view RowName(row: Row) {
+  <div class="row-name" style.--count="{row.count}">
+    <span title={row.name}>{row.name}</span>
+    if row.count > 1 {
       <div class="letters">
-        for letter in 0..unit.count { <span>{words.letter(letter)}</span> }
+        for letter in 0..row.count { <span>{words.letter(letter)}</span> }
       </div>
     }
   </div>

@@ -3,7 +3,7 @@ import fields
 import extra/data_table
 import ./plant
 import ./rules/additions { Addition, proposal }
-import ./rules/pattern { max_count }
+import ./rules/pattern { max_units }
 import ./rules/schedule { Rhythm, average_gap, is_faster, is_never_idle }
 import ./study
 import ./what_if
@@ -15,7 +15,7 @@ pub view UnitTests() {
     <hgroup>
       <h2 id="units-title">"Would another unit help?"</h2>
       <p>
-        "Each painted row is tested with one more unit, up to {max_count}. "
+        "Each painted row is tested with one more unit, up to {max_units}. "
         "Everything else stays as it is, including the pauses in use."
       </p>
     </hgroup>
@@ -38,13 +38,13 @@ fn daily(rhythm: Rhythm) -> Text {
 
 // As in "a second Pump".
 fn describe(addition: Addition) -> Text {
-  "a {if addition.count == 2 { "second" } else { "third" }} {study.unit_name(addition.unit)}"
+  "a {if addition.count == 2 { "second" } else { "third" }} {study.row_name(addition.unit)}"
 }
 
 fn verdict(additions: [Addition]) -> Text {
   if study.is_blank { return "No row is painted yet, so there's none to test." }
   if additions.is_empty() {
-    return "Every painted row already has {max_count} units, which is the most that a row can have."
+    return "Every painted row already has {max_units} units, which is the most that a row can have."
   }
 
   best = study.best.rhythm
@@ -69,7 +69,7 @@ fn row_for(additions: [Addition], at: Size) -> AdditionRow {
   Addition { unit, rhythm, .. } = additions[at]
   AdditionRow {
     addition: at,
-    name: study.unit_name(unit),
+    name: study.row_name(unit),
     daily: daily(rhythm),
     change: words.change_in_output(rhythm, study.best.rhythm),
   }

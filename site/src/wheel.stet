@@ -53,7 +53,7 @@ pub view Wheel(schedule: Schedule) {
   }
 
   fn name(ring: Ring) -> Text {
-    row = study.unit_name(ring.unit)
+    row = study.row_name(ring.unit)
     if schedule.pattern.rows[ring.unit].count == 1 {
       row
     } else {

@@ -1,7 +1,7 @@
 // Tries one more unit in each row, to see which would raise the output most.
 import ./columns { pattern_in_use }
 import ./fastest { Searches, is_fastest }
-import ./pattern { Count, max_count }
+import ./pattern { Count, max_units }
 import ./recipe { Recipe, has_paint, max_steps }
 import ./schedule { Rhythm, beats, is_faster }
 
@@ -11,21 +11,21 @@ pub data Addition { unit: Size, count: Count, rhythm: Rhythm }
 // The greatest gain comes first, and ties are in the grid's order.
 pub fn try_units(recipe: Recipe) -> List<Addition> {
   claim every addition in result { is_sound(recipe, addition) }
-  claim every unit in 0..recipe.units.size {
+  claim every unit in 0..recipe.rows.size {
     can_grow(recipe, unit) == any addition in result { addition.unit == unit }
   }
 
   claim is_ranked(result)
 
   var searches = Searches(), found = List<Addition>()
-  for unit, row in recipe.units {
+  for unit, row in recipe.rows {
     invariant is_in_grid_order(found)
       and every it in found { it.unit < unit and is_sound(recipe, it) }
     invariant every done in 0..unit {
       can_grow(recipe, done) == any it in found { it.unit == done }
     }
 
-    if row.count == max_count or not row.steps.any(step => step < recipe.step_count()) { continue }
+    if row.count == max_units or not row.steps.any(step => step < recipe.step_count()) { continue }
     count = Count(row.count + 1)
     rhythm = searches.best_rhythm(pattern_in_use(with_count(copy recipe, unit, count)))
     found.push(Addition { unit, count, rhythm })
@@ -56,15 +56,15 @@ fn with_count(take recipe: Recipe, unit: Size, count: Count) -> Recipe {
 
 spec fn can_grow(recipe: Recipe, unit: Int) -> Bool {
   any step in 0..max_steps {
-    has_paint(recipe, unit, step) and recipe.units[unit].count < max_count
+    has_paint(recipe, unit, step) and recipe.rows[unit].count < max_units
   }
 }
 
 // It's for just one more unit, and its rhythm is the fastest that's safe once that has been added.
 spec fn is_sound(recipe: Recipe, addition: Addition) -> Bool {
   Addition { unit, count, rhythm } = addition
-  unit < recipe.units.size
-    and count == recipe.units[unit].count + 1
+  unit < recipe.rows.size
+    and count == recipe.rows[unit].count + 1
     and is_fastest(pattern_in_use(with_count(recipe, unit, count)), rhythm)
 }
 

@@ -3,7 +3,7 @@ import ./demand {
   cells_are_the_load, cells_from, demand, demand_is_within_cells, fewer_cells_later, has_room,
   horizon,
 }
-import ./pattern { Pattern, Row, collides, max_span, needs }
+import ./pattern { Pattern, TimedRow, collides, max_span, needs }
 import ./schedule { Gap, Rhythm, is_safe, never_overfills, start }
 
 part proofs/blocking
@@ -144,7 +144,7 @@ fn memory_for(pattern: Pattern) -> Memory {
   memory
 }
 
-fn bits_of(row: Row) -> Bits {
+fn bits_of(row: TimedRow) -> Bits {
   claim are_bits_of(row, result)
 
   var bits: Bits = 0
@@ -221,7 +221,7 @@ fn gaps_that_meet(cells: Bits, full: Bits) -> Bits {
   gaps
 }
 
-spec fn are_bits_of(row: Row, cells: Bits) -> Bool {
+spec fn are_bits_of(row: TimedRow, cells: Bits) -> Bool {
   every step in 0..16 { has_bit(cells, step) == (row.cells.get(step) == true) }
 }
 

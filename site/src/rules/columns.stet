@@ -1,7 +1,7 @@
 // Lays a recipe out in time, with its pauses between its steps.
 import ./demand { all_are_counted, is_in_order }
-import ./pattern { Cells, Clash, Pattern, Row, collides, needs }
-import ./recipe { Pauses, Recipe, Step, Unit, has_paint, has_tank, keeps_limits, time_of }
+import ./pattern { Cells, Clash, Pattern, TimedRow, collides, needs }
+import ./recipe { Pauses, Recipe, Row, Step, has_paint, has_tank, keeps_limits, time_of }
 import ./schedule { Schedule, never_overfills, never_shares, start }
 
 // One step of time, in which the batch either does a step of its recipe or waits after one.
@@ -43,11 +43,11 @@ pub fn columns(recipe: Recipe, pauses: Pauses) -> List<Column> {
 
 // A paused batch stays in the units that it was in, so they can't be lent to another meanwhile. A
 // spare tank frees them, apart from any that the batch needs again straight after.
-pub fn is_busy(recipe: Recipe, unit: Unit, column: Column) -> Bool {
+pub fn is_busy(recipe: Recipe, row: Row, column: Column) -> Bool {
   match column {
-    :work(step) => unit.steps.has(step)
-    :pause(after) => unit.steps.has(after)
-      and (recipe.holder(after) == :unit or unit.steps.any(step => step == after + 1))
+    :work(step) => row.steps.has(step)
+    :pause(after) => row.steps.has(after)
+      and (recipe.holder(after) == :unit or row.steps.any(step => step == after + 1))
   }
 }
 
@@ -55,7 +55,7 @@ pub fn is_busy(recipe: Recipe, unit: Unit, column: Column) -> Bool {
 // painted there, or it's waiting after one: with no spare tank, or before another that's painted.
 pub spec fn occupies(recipe: Recipe, pauses: Pauses, unit: Int, time: Int) -> Bool {
   claim if result {
-    0 <= unit < recipe.units.size and 0 <= time < time_of(pauses, recipe.waits.size + 1)
+    0 <= unit < recipe.rows.size and 0 <= time < time_of(pauses, recipe.waits.size + 1)
   }
 
   any step in 0..=recipe.waits.size {
@@ -69,8 +69,8 @@ pub fn pattern_of(recipe: Recipe, pauses: Pauses) -> Pattern {
   proved require keeps_limits(pauses, recipe.waits)
   claim never panics
   claim terminates
-  claim result.rows.size == recipe.units.size
-  claim every unit, row in result.rows { row.count == recipe.units[unit].count }
+  claim result.rows.size == recipe.rows.size
+  claim every unit, row in result.rows { row.count == recipe.rows[unit].count }
   claim every unit: Int {
     every time: Int {
       needs(result, unit, time) == occupies(recipe, pauses, unit, time)
@@ -78,31 +78,31 @@ pub fn pattern_of(recipe: Recipe, pauses: Pauses) -> Pattern {
   }
 
   laid_out = columns(recipe, pauses)
-  var rows = List<Row>()
-  for at, unit in recipe.units {
-    cells = Cells(laid_out.map(column => is_busy(recipe, unit, column)))
+  var rows = List<TimedRow>()
+  for at, row in recipe.rows {
+    cells = Cells(laid_out.map(column => is_busy(recipe, row, column)))
     prove every time, column in laid_out {
-      is_busy(recipe, unit, column) == occupies(recipe, pauses, at, time)
+      is_busy(recipe, row, column) == occupies(recipe, pauses, at, time)
     } by {
       busy_when_occupied(recipe, pauses, at, column, time)
     }
 
-    rows.push(Row { cells, count: unit.count })
+    rows.push(TimedRow { cells, count: row.count })
   }
 
   Pattern { rows }
 }
 
 proof fn busy_when_occupied(recipe: Recipe, pauses: Pauses, unit: Int, column: Column, time: Int) {
-  require keeps_limits(pauses, recipe.waits) and 0 <= unit < recipe.units.size
+  require keeps_limits(pauses, recipe.waits) and 0 <= unit < recipe.rows.size
   require is_due(pauses, column, time) and time < time_of(pauses, recipe.waits.size + 1)
-  claim is_busy(recipe, recipe.units[unit], column) == occupies(recipe, pauses, unit, time)
+  claim is_busy(recipe, recipe.rows[unit], column) == occupies(recipe, pauses, unit, time)
 }
 
 // The pattern with the pauses that are in use.
 pub fn pattern_in_use(recipe: Recipe) -> Pattern {
-  claim result.rows.size == recipe.units.size
-  claim every unit, row in result.rows { row.count == recipe.units[unit].count }
+  claim result.rows.size == recipe.rows.size
+  claim every unit, row in result.rows { row.count == recipe.rows[unit].count }
   claim every unit: Int {
     every time: Int {
       needs(result, unit, time) == occupies(recipe, recipe.pauses, unit, time)
@@ -119,7 +119,7 @@ spec fn is_at_paint(recipe: Recipe, unit: Int, time: Int) -> Bool {
   }
 }
 
-spec fn has_one_unit(recipe: Recipe, unit: Int) -> Bool { recipe.units.get(unit)?.count == 1 }
+spec fn has_one_unit(recipe: Recipe, unit: Int) -> Bool { recipe.rows.get(unit)?.count == 1 }
 
 spec fn joins_paint(recipe: Recipe, unit: Int, early: Int, gap: Int) -> Bool {
   has_one_unit(recipe, unit)
@@ -212,13 +212,13 @@ pub proof fn row_has_a_unit_for_each(
   time: Int,
   batches: [Size],
 ) {
-  require schedule.pattern == pattern_in_use(recipe) and 0 <= unit < recipe.units.size
+  require schedule.pattern == pattern_in_use(recipe) and 0 <= unit < recipe.rows.size
   require is_in_order(batches)
   require every batch in batches {
     occupies(recipe, recipe.pauses, unit, time - start(schedule.rhythm, batch))
   }
 
-  claim batches.size <= recipe.units[unit].count
+  claim batches.size <= recipe.rows[unit].count
 
   if batches.last() is some(last) {
     all_are_counted(schedule.pattern, schedule.rhythm, unit, time, batches, last + 1)

@@ -17,7 +17,7 @@ pub fn are_pauses_quick(recipe: Recipe) -> Bool {
 }
 
 pub fn are_units_quick(recipe: Recipe) -> Bool {
-  is_quick(recipe.units.size, most_states(reach(pattern_in_use(recipe)), 1))
+  is_quick(recipe.rows.size, most_states(reach(pattern_in_use(recipe)), 1))
 }
 
 fn is_quick(searches: Int, states: Int) -> Bool {

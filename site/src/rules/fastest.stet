@@ -1,6 +1,6 @@
 // The fastest safe rhythm. The search proposes one, and a proved check of its evidence decides.
 import ./blocking {
-  Blocking, State, blocks, is_never_blocked, is_blocked, is_blocking_of, same_blocking_is_as_safe,
+  Blocking, State, blocks, is_blocked, is_blocking_of, is_never_blocked, same_blocking_is_as_safe,
   state_at,
 }
 import ./graph { Graph, is_graph_of }

@@ -2,8 +2,8 @@ import random
 import ./blocking { Blocking }
 import ./fastest { solve }
 import ./graph { Graph }
-import ./pattern { Cells, Count, Pattern, Row, max_span }
-import ./recipe { Pauses, Recipe, Step, Unit, Wait, with_spare_tanks }
+import ./pattern { Cells, Count, Pattern, TimedRow, max_span }
+import ./recipe { Pauses, Recipe, Row, Step, Wait, with_spare_tanks }
 import ./schedule { Rhythm, Schedule }
 
 // Makes a pattern from rows such as "#..#".
@@ -14,7 +14,7 @@ pub fn drawn(rows: [Str], counts: [Count] = []) -> Pattern {
 // A row that has no count has one unit.
 fn pattern_with(rows: [List<Bool>], counts: [Count]) -> Pattern {
   Pattern {
-    rows: List.filled_by(rows.size, at => Row {
+    rows: List.filled_by(rows.size, at => TimedRow {
       cells: Cells(rows[at]),
       count: counts.get(at) else 1,
     }),
@@ -44,12 +44,12 @@ pub fn shares_equipment(pattern: Pattern, rhythm: Rhythm) -> Bool {
 // Each row has only a few cells more than it has units, which gives the most varied rhythms.
 pub fn draw_pattern(edit rng: random.Rng) -> Pattern {
   width = 4 + rng.below(max_span - 3)
-  var rows = List<Row>()
+  var rows = List<TimedRow>()
   for _ in 0..1 + rng.below(4) {
     count = Count(1 + rng.below(3))
     var cells = List.filled(width, false)
     for _ in 0..count + 1 + rng.below(4) { cells[rng.below(width)] = true }
-    rows.push(Row { cells: Cells(cells), count })
+    rows.push(TimedRow { cells: Cells(cells), count })
   }
 
   Pattern { rows }
@@ -75,13 +75,13 @@ pub fn recipe_of(
   names: [Str] = [],
   pauses: Pauses = [],
 ) -> Recipe {
-  units = List.filled_by(rows.size, at => Unit {
+  named = List.filled_by(rows.size, at => Row {
     name: names.get(at) else "Unit {at + 1}",
     steps: List.filled_by(rows[at].size, step => Step(step)).filter(step => rows[at][step] == '#'),
     count: counts.get(at) else 1,
   })
 
-  var recipe = with_spare_tanks(Recipe(units, waits))
+  var recipe = with_spare_tanks(Recipe(named, waits))
   for step in in_unit { recipe.set_holder(step, :unit) }
   recipe.use_pauses(pauses)
   if recipe.pauses != pauses { panic("the pauses aren't permitted") }
@@ -115,7 +115,7 @@ pub fn stretched(
 
 // A plain model of the letters, which gives the batch in each unit at each step before `end`. It
 // lists whole visits, sorts them, and books each one in the first unit that's free.
-pub fn lettered(row: Row, rhythm: Rhythm, end: Size) -> List<List<Size?>> {
+pub fn lettered(row: TimedRow, rhythm: Rhythm, end: Size) -> List<List<Size?>> {
   var visits = List<(Int, Size, Int)>(), start = 0
   for batch in 0..end {
     for step, is_used in row.cells {

@@ -1,10 +1,10 @@
 // Which of a row's units each batch gets.
 import ./demand { is_in_order, visitors }
-import ./pattern { max_count, needs }
+import ./pattern { max_units, needs }
 import ./schedule { Schedule, never_overfills, start }
 
 // A unit's place in its row. A is 0.
-pub type Letter = Int where 0 <= it < max_count
+pub type Letter = Int where 0 <= it < max_units
 
 // The batch that has each of a row's units in one step.
 pub type Holders = List<Size?>
@@ -73,7 +73,7 @@ spec fn follows(before: [Size?], now: [Size?]) -> Bool {
 
 // The holders in the next step, in which these batches need the row.
 fn served(before: [Size?], batches: [Size]) -> Holders {
-  proved require batches.size <= before.size <= max_count
+  proved require batches.size <= before.size <= max_units
   proved require is_in_order(batches) and has_one_each(before)
   claim result.size == before.size and has_one_each(result) and follows(before, result)
   claim every batch: Size { result.has(batch) == batches.has(batch) }
@@ -97,7 +97,7 @@ fn served(before: [Size?], batches: [Size]) -> Holders {
 
 // If every unit had one of the batches, there would be a batch more than there are units.
 proof fn one_is_free(holders: [Size?], batches: [Size], batch: Size) {
-  require batches.size <= holders.size <= max_count and has_one_each(holders)
+  require batches.size <= holders.size <= max_units and has_one_each(holders)
   require batches.has(batch) and not holders.has(batch)
   require every holder in holders {
     if holder is some(other) { batches.has(other) }
@@ -125,7 +125,7 @@ pub proof fn stays_in_its_unit(
 }
 
 pub fn letter_of(batch: Size, holders: Holders) -> Letter {
-  proved require holders.has(batch) and holders.size <= max_count
+  proved require holders.has(batch) and holders.size <= max_units
   claim never panics
   claim result < holders.size and holders[result] == batch
 

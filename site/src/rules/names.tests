@@ -8,7 +8,7 @@ test is_same_name {
 }
 
 fn opened(names: [Text]) -> List<Text> {
-  told_apart(names.map(name => Unit { name })).map(unit => Text(unit.name))
+  told_apart(names.map(name => Row { name })).map(row => Text(row.name))
 }
 
 test "each later row gets the lowest number that no other row has, above it or below" {

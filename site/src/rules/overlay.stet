@@ -1,6 +1,6 @@
 // Successive batches laid over each other: which one has each unit, at each step.
 import ./letters { Holders, Letter, is_roster, letter_of, roster }
-import ./pattern { max_count, max_span, needs }
+import ./pattern { max_span, max_units, needs }
 import ./schedule { Rhythm, Schedule, rounds_later, start }
 
 part proofs/overlay
@@ -255,7 +255,7 @@ fn wrap(
 }
 
 // By this step the plant has filled up, and its letters have fallen into their cycle.
-fn settling_time(rhythm: Rhythm) -> Size { max_span + max_count * rhythm.sum() }
+fn settling_time(rhythm: Rhythm) -> Size { max_span + max_units * rhythm.sum() }
 
 // A row's letters come round again within 3 rounds, so all the rows' do within 6.
 const most_rounds = 6

@@ -4,14 +4,16 @@
 // states that have to be searched.
 pub const max_span = 15
 
-pub const max_count = 3
+// The most units that one row can have.
+pub const max_units = 3
 
 // How many identical units a row has.
-pub type Count = Int where 1 <= it <= max_count
+pub type Count = Int where 1 <= it <= max_units
 
-// There's a row for each kind of unit, and in it a cell for each step. Both count from 0.
-pub data Pattern { rows: List<Row> }
-pub data Row { cells: Cells, count: Count = 1 }
+// The grid's rows, laid out in time. Each has a cell for every step of time, including those of a
+// pause, which is true if it's painted or held. Rows and cells count from 0.
+pub data Pattern { rows: List<TimedRow> }
+pub data TimedRow { cells: Cells, count: Count = 1 }
 pub type Cells = List<Bool> where it.size <= max_span
 
 // Whether a batch needs this unit, this many steps after its start.
@@ -78,13 +80,13 @@ pub fn Pattern.forbids(self, gap: Size) -> Bool {
 }
 
 // For how many steps one batch keeps a unit of this row busy.
-pub fn Row.load(self) -> Int { @cells.count(is_used => is_used) }
+pub fn TimedRow.load(self) -> Int { @cells.count(is_used => is_used) }
 
 // The average gap at which none of this row's units would ever be idle.
-pub fn Row.load_per_unit(self) -> F64 { F64(@load()) / F64(@count) }
+pub fn TimedRow.load_per_unit(self) -> F64 { F64(@load()) / F64(@count) }
 
 // The steps from the row's first cell to its last.
-pub fn Row.reach(self) -> Int {
+pub fn TimedRow.reach(self) -> Int {
   claim every late, is_used in @cells {
     every early in 0..late {
       if @cells[early] and is_used { late - early <= result }
@@ -97,7 +99,7 @@ pub fn Row.reach(self) -> Int {
 
 // Whether this row can block a start though it forbids no gap. Batches that are in it together are
 // each at a different cell, so it takes more cells than units.
-pub fn Row.can_be_crowded(self) -> Bool { 1 < @count < @load() }
+pub fn TimedRow.can_be_crowded(self) -> Bool { 1 < @count < @load() }
 
 // The first of the rows that have the greatest load for each unit, or none if nothing is painted.
 pub fn Pattern.busiest(self) -> Size? {

@@ -4,7 +4,7 @@ import ./names { is_same_name, is_taken, told_apart }
 import ./pattern { Count, max_span }
 import ./saved { Saved }
 
-pub const max_units = 8
+pub const max_rows = 8
 pub const min_steps = 2
 pub const max_steps = 12
 pub const max_name_size = 24
@@ -17,9 +17,9 @@ pub type Wait = Int where 0 <= it <= max_pause
 pub type Minutes = Int where 1 <= it <= 1440, "A step takes from 1 to 1,440 minutes."
 pub type Name = Text where not it.is_blank() and it.char_count() <= max_name_size
 
-// A row of the grid: a unit of equipment, the steps in which a batch needs it, and how many of it
-// the plant has.
-pub data Unit is Json { name: Name, steps: List<Step> = [], count: Count = 1 }
+// A row of the grid: a kind of equipment, the steps in which a batch needs it, and how many units
+// of it the plant has.
+pub data Row is Json { name: Name, steps: List<Step> = [], count: Count = 1 }
 
 // Each item is one step of waiting, and names the step that it comes after.
 pub type Pauses = List<Step> where it.size <= max_pause
@@ -31,18 +31,18 @@ pub table Holder | label: Str {
 }
 
 pub type Recipe {
-  pub readonly units: List<Unit>,
+  pub readonly rows: List<Row>,
   // How long the material can wait after each step. The last step has no entry.
   pub readonly waits: List<Wait>,
   // The steps after which it waits in a spare tank. After any other, it waits in its unit.
   pub readonly tanks: Set<Step> = Set(),
   pub readonly pauses: Pauses = [],
   pub readonly step_minutes: Minutes = 30,
-} where 1 <= units.size <= max_units and min_steps <= waits.size + 1 <= max_steps
+} where 1 <= rows.size <= max_rows and min_steps <= waits.size + 1 <= max_steps
   claim are_permitted(@pauses, @waits)
   // No two rows have the same name.
-  claim every one, unit in @units {
-    every other, rival in @units { one == other or not is_same_name(unit.name, rival.name) }
+  claim every one, row in @rows {
+    every other, rival in @rows { one == other or not is_same_name(row.name, rival.name) }
   }
   // So an hourglass that's switched on has no tank left over from an earlier time.
   claim every step in @tanks { step < @waits.size and @waits[step] > 0 }
@@ -60,7 +60,7 @@ pub Recipe is Json { is_saved = true }
 pub Recipe is StandIn {
   fn stand_in(self) -> Saved {
     Saved {
-      units: @units,
+      rows: @rows,
       waits: @waits,
       tanks: @tanks,
       pauses: @pauses,
@@ -73,19 +73,19 @@ pub Recipe is StandIn {
 
 fn opened(saved: Saved) -> Recipe? {
   claim if result is some(recipe) {
-    recipe.units.map(it => it.steps) == saved.units.map(it => it.steps)
-      and recipe.units.map(it => it.count) == saved.units.map(it => it.count)
+    recipe.rows.map(it => it.steps) == saved.rows.map(it => it.steps)
+      and recipe.rows.map(it => it.count) == saved.rows.map(it => it.count)
       and recipe.waits == saved.waits
       and recipe.tanks == saved.tanks
       and recipe.pauses == saved.pauses
       and recipe.step_minutes == saved.step_minutes
   }
 
-  Saved { units, waits, tanks, pauses, step_minutes } = saved
-  if not (1 <= units.size <= max_units and min_steps <= waits.size + 1 <= max_steps) { return none }
+  Saved { rows, waits, tanks, pauses, step_minutes } = saved
+  if not (1 <= rows.size <= max_rows and min_steps <= waits.size + 1 <= max_steps) { return none }
   if not are_permitted(pauses, waits) { return none }
   if not tanks.all(step => step < waits.size and waits[step] > 0) { return none }
-  Recipe { units: told_apart(units), waits, tanks, pauses, step_minutes }
+  Recipe { rows: told_apart(rows), waits, tanks, pauses, step_minutes }
 }
 
 // Puts a spare tank at each place where the material can wait.
@@ -132,10 +132,10 @@ pub proof fn never_stands_too_long(recipe: Recipe) {
 }
 
 // It has no spare tanks, and any rows that share a name are numbered.
-pub fn Recipe.new(units: [Unit], waits: [Wait], step_minutes: Minutes = 30) -> Recipe {
+pub fn Recipe.new(rows: [Row], waits: [Wait], step_minutes: Minutes = 30) -> Recipe {
   claim result.tanks.is_empty()
 
-  Recipe { units: told_apart(units), waits, step_minutes }
+  Recipe { rows: told_apart(rows), waits, step_minutes }
 }
 
 pub fn Recipe.step_count(self) -> Int { @waits.size + 1 }
@@ -145,9 +145,9 @@ pub data Cell { unit: Size, step: Step }
 // Whether the grid has paint in this cell. Saved text may name steps beyond the grid, which don't
 // count.
 pub spec fn has_paint(recipe: Recipe, unit: Int, step: Int) -> Bool {
-  0 <= unit < recipe.units.size
+  0 <= unit < recipe.rows.size
     and 0 <= step <= recipe.waits.size
-    and any painted in recipe.units[unit].steps { painted == step }
+    and any painted in recipe.rows[unit].steps { painted == step }
 }
 
 // Whether the batch is marked as having a spare tank after this step.
@@ -173,14 +173,14 @@ pub fn Recipe.tanks_for(self, pauses: Pauses) -> List<Step> {
 }
 
 pub fn Recipe.is_painted(self, cell: Cell) -> Bool {
-  @units.get(cell.unit) is some(unit) and unit.steps.has(cell.step)
+  @rows.get(cell.unit) is some(row) and row.steps.has(cell.step)
 }
 
 // Paints or clears the block of cells that has these two corners.
 pub fn Recipe.paint(edit self, from: Cell, to: Cell, is_painted: Bool) {
   claim @waits == old @waits and @pauses == old @pauses and @tanks == old @tanks
-  claim @units.size == old @units.size and has_same_counts(@units, old @units)
-  claim every unit in 0..@units.size {
+  claim @rows.size == old @rows.size and has_same_counts(@rows, old @rows)
+  claim every unit in 0..@rows.size {
     every step in 0..=@waits.size {
       is_inside = (from.unit <= unit <= to.unit or to.unit <= unit <= from.unit)
         and (from.step <= step <= to.step or to.step <= step <= from.step)
@@ -190,84 +190,84 @@ pub fn Recipe.paint(edit self, from: Cell, to: Cell, is_painted: Bool) {
   }
 
   steps = List.filled_by(@step_count(), step => Step(step))
-  for at, edit unit in @units {
+  for at, edit row in @rows {
     if not is_between(at, from.unit, to.unit) { continue }
-    unit.steps = steps.filter(step => if is_between(step, from.step, to.step) {
+    row.steps = steps.filter(step => if is_between(step, from.step, to.step) {
       is_painted
     } else {
-      unit.steps.has(step)
+      row.steps.has(step)
     })
   }
 }
 
-spec fn has_same_counts(units: [Unit], others: [Unit]) -> Bool {
-  units.size == others.size and every at, unit in units { unit.count == others[at].count }
+spec fn has_same_counts(rows: [Row], others: [Row]) -> Bool {
+  rows.size == others.size and every at, row in rows { row.count == others[at].count }
 }
 
 fn is_between(value: Int, one: Int, other: Int) -> Bool {
   min(one, other) <= value <= max(one, other)
 }
 
-pub fn Recipe.add_unit(edit self) {
-  claim @units.size == min(old @units.size + 1, max_units)
-  claim @units[..old @units.size] == old @units
-  claim every added in @units[old @units.size..] { added.count == 1 }
+pub fn Recipe.add_row(edit self) {
+  claim @rows.size == min(old @rows.size + 1, max_rows)
+  claim @rows[..old @rows.size] == old @rows
+  claim every added in @rows[old @rows.size..] { added.count == 1 }
   claim @waits == old @waits and @pauses == old @pauses and @tanks == old @tanks
-  claim every unit in 0..max_units {
+  claim every unit in 0..max_rows {
     every step in 0..max_steps {
       has_paint(self, unit, step) == has_paint(old self, unit, step)
     }
   }
 
-  if @units.size == max_units { return }
-  var number = @units.size + 1
-  while is_taken(@units, "Unit {number}") { number += 1 }
-  @units.push(Unit { name: "Unit {number}" })
+  if @rows.size == max_rows { return }
+  var number = @rows.size + 1
+  while is_taken(@rows, "Unit {number}") { number += 1 }
+  @rows.push(Row { name: "Unit {number}" })
 }
 
-pub fn Recipe.remove_unit(edit self, unit: Size) {
+pub fn Recipe.remove_row(edit self, unit: Size) {
   claim @waits == old @waits and @pauses == old @pauses and @tanks == old @tanks
-  claim if old @units.size > max(unit, 1) {
-    @units == (old @units)[..unit] + (old @units)[unit + 1..]
+  claim if old @rows.size > max(unit, 1) {
+    @rows == (old @rows)[..unit] + (old @rows)[unit + 1..]
   } else {
-    @units == old @units
+    @rows == old @rows
   }
 
-  if @units.size > 1 and unit < @units.size { @units.remove(unit) }
+  if @rows.size > 1 and unit < @rows.size { @rows.remove(unit) }
 }
 
 // Returns false if another row has the name. A row may respell its own.
-pub fn Recipe.rename_unit(edit self, unit: Size, name: Name) -> Bool {
-  claim result == every at, other in old @units { at == unit or not is_same_name(other.name, name) }
+pub fn Recipe.rename_row(edit self, unit: Size, name: Name) -> Bool {
+  claim result == every at, other in old @rows { at == unit or not is_same_name(other.name, name) }
   claim @waits == old @waits and @pauses == old @pauses and @tanks == old @tanks
-  claim @units.map(it => it.steps) == (old @units).map(it => it.steps)
-  claim has_same_counts(@units, old @units)
-  claim every at, renamed in @units {
-    renamed.name == if result and at == unit { name } else { (old @units)[at].name }
+  claim @rows.map(it => it.steps) == (old @rows).map(it => it.steps)
+  claim has_same_counts(@rows, old @rows)
+  claim every at, renamed in @rows {
+    renamed.name == if result and at == unit { name } else { (old @rows)[at].name }
   }
 
-  for at, other in @units {
+  for at, other in @rows {
     if at != unit and is_same_name(other.name, name) { return false }
   }
 
-  if unit < @units.size { @units[unit].name = name }
+  if unit < @rows.size { @rows[unit].name = name }
   true
 }
 
 pub fn Recipe.set_count(edit self, unit: Size, count: Count) {
-  claim identical(self, Recipe { ..old self, units: @units }) and @units.size == old @units.size
-  claim every at, row in old @units {
-    @units[at] == if at == unit { Unit { ..row, count } } else { row }
+  claim identical(self, Recipe { ..old self, rows: @rows }) and @rows.size == old @rows.size
+  claim every at, row in old @rows {
+    @rows[at] == if at == unit { Row { ..row, count } } else { row }
   }
 
-  if unit < @units.size { @units[unit].count = count }
+  if unit < @rows.size { @rows[unit].count = count }
 }
 
 pub fn Recipe.add_step(edit self) {
   // The material can't wait before the new step until the engineer says so.
   claim @waits == if old @waits.size + 1 < max_steps { old @waits + [0] } else { old @waits }
-  claim @pauses == old @pauses and @tanks == old @tanks and has_same_counts(@units, old @units)
-  claim every unit in 0..max_units {
+  claim @pauses == old @pauses and @tanks == old @tanks and has_same_counts(@rows, old @rows)
+  claim every unit in 0..max_rows {
     every step in 0..max_steps {
       has_paint(self, unit, step) == has_paint(old self, unit, step)
     }
@@ -276,7 +276,7 @@ pub fn Recipe.add_step(edit self) {
   if @step_count() == max_steps { return }
 
   // Saved text that was edited by hand may have paint beyond the last step, which mustn't surface.
-  clear_from(edit @units, @step_count())
+  clear_from(edit @rows, @step_count())
   @waits.push(0)
 }
 
@@ -284,7 +284,7 @@ pub fn Recipe.add_step(edit self) {
 pub fn Recipe.repeat_step(edit self, step: Step) {
   spec is_done = step <= old @waits.size and old @waits.size + 1 < max_steps
   claim if is_done { @waits.size == old @waits.size + 1 } else { identical(self, old self) }
-  claim has_same_rows(@units, old @units) and @step_minutes == old @step_minutes
+  claim has_same_rows(@rows, old @rows) and @step_minutes == old @step_minutes
   claim if is_done {
     every at in 0..=@waits.size {
       was = if at <= step { at } else { at - 1 }
@@ -300,7 +300,7 @@ pub fn Recipe.repeat_step(edit self, step: Step) {
   if step >= @step_count() or @step_count() == max_steps { return }
 
   sources = List.filled_by(@step_count() + 1, at => Step(if at > step { at - 1 } else { at }))
-  repaint(edit @units, sources)
+  repaint(edit @rows, sources)
   @waits.insert(step, 0)
   @pauses = moved_pauses(@pauses, step, 1)
   @tanks = moved_tanks(@tanks, step, 1)
@@ -310,7 +310,7 @@ pub fn Recipe.repeat_step(edit self, step: Step) {
 pub fn Recipe.remove_step(edit self, step: Step) {
   spec is_done = step <= old @waits.size and old @waits.size + 1 > min_steps
   claim if is_done { @waits.size == old @waits.size - 1 } else { identical(self, old self) }
-  claim has_same_rows(@units, old @units) and @step_minutes == old @step_minutes
+  claim has_same_rows(@rows, old @rows) and @step_minutes == old @step_minutes
   claim if is_done {
     every at in 0..=@waits.size {
       was = if at < step { at } else { at + 1 }
@@ -324,18 +324,18 @@ pub fn Recipe.remove_step(edit self, step: Step) {
   place = Step(min(step, @waits.size - 1))
   @set_wait(place, 0)
   sources = List.filled_by(@step_count() - 1, at => Step(if at < step { at } else { at + 1 }))
-  repaint(edit @units, sources)
+  repaint(edit @rows, sources)
   @waits.remove(place)
   @pauses = moved_pauses(@pauses, place + 1, -1)
   @tanks = moved_tanks(@tanks, place + 1, -1)
 }
 
-spec fn has_same_rows(units: [Unit], others: [Unit]) -> Bool {
-  has_same_counts(units, others) and every at, unit in units { unit.name == others[at].name }
+spec fn has_same_rows(rows: [Row], others: [Row]) -> Bool {
+  has_same_counts(rows, others) and every at, row in rows { row.name == others[at].name }
 }
 
 spec fn has_same_paint(recipe: Recipe, step: Int, before: Recipe, was: Int) -> Bool {
-  every unit in 0..max_units {
+  every unit in 0..max_rows {
     has_paint(recipe, unit, step) == has_paint(before, unit, was)
   }
 }
@@ -348,16 +348,16 @@ spec fn has_same_wait(recipe: Recipe, step: Int, before: Recipe, was: Int) -> Bo
 }
 
 // Gives each step the paint that its source had.
-fn repaint(edit units: [Unit], sources: [Step]) {
+fn repaint(edit rows: [Row], sources: [Step]) {
   require sources.size <= max_steps
-  claim has_same_rows(units, old units)
-  claim every at, unit in units {
-    every step, source in sources { unit.steps.has(step) == (old units)[at].steps.has(source) }
+  claim has_same_rows(rows, old rows)
+  claim every at, row in rows {
+    every step, source in sources { row.steps.has(step) == (old rows)[at].steps.has(source) }
   }
 
   steps = List.filled_by(sources.size, step => Step(step))
-  for edit unit in units {
-    unit.steps = steps.filter(step => unit.steps.has(sources[step]))
+  for edit row in rows {
+    row.steps = steps.filter(step => row.steps.has(sources[step]))
   }
 }
 
@@ -391,15 +391,15 @@ fn moved_tanks(tanks: Set<Step>, first: Int, distance: Int) -> Set<Step> {
   found
 }
 
-fn clear_from(edit units: [Unit], first: Int) {
-  for edit unit in units { unit.steps.retain(step => step < first) }
+fn clear_from(edit rows: [Row], first: Int) {
+  for edit row in rows { row.steps.retain(step => step < first) }
 }
 
 // A pause that's in use there is cut down to fit, and a tank goes when the wait does.
 pub fn Recipe.set_wait(edit self, after: Step, wait: Wait) {
   claim @waits
     == if after < @waits.size { (old @waits).with_item_at(after, wait) } else { old @waits }
-  claim @units == old @units
+  claim @rows == old @rows
   claim every step in 0..@waits.size {
     standing_time(@pauses, step) == min(standing_time(old @pauses, step), @waits[step])
   }
@@ -448,7 +448,7 @@ fn permitted_part(pauses: Pauses, waits: [Wait]) -> Pauses {
 // Pauses that aren't permitted are refused, and the old ones stay.
 pub fn Recipe.use_pauses(edit self, pauses: Pauses) {
   claim @pauses == if keeps_limits(pauses, @waits) { pauses } else { old @pauses }
-  claim @waits == old @waits and @units == old @units and @tanks == old @tanks
+  claim @waits == old @waits and @rows == old @rows and @tanks == old @tanks
 
   if are_permitted(pauses, @waits) { @pauses = pauses }
 }

@@ -15,7 +15,7 @@ test "removing the last step takes its paint and the pause before it" {
   recipe.remove_step(2)
   expect recipe.pauses == [0]
   recipe.add_step()
-  expect recipe.units[0].steps == [0] and recipe.waits == [1, 0]
+  expect recipe.rows[0].steps == [0] and recipe.waits == [1, 0]
 }
 
 test "a shorter wait cuts down the pause that's in use" {
@@ -30,16 +30,16 @@ test "a shorter wait cuts down the pause that's in use" {
 test "the grid stays within its limits, and a new unit gets a name of its own" {
   var recipe = recipe_of(["#.", ".#"], [0])
   recipe.remove_step(1)
-  recipe.remove_unit(0)
-  recipe.remove_unit(0)
-  recipe.add_unit()
-  expect recipe.units.map(unit => unit.name) == ["Unit 2", "Unit 3"] and recipe.step_count() == 2
+  recipe.remove_row(0)
+  recipe.remove_row(0)
+  recipe.add_row()
+  expect recipe.rows.map(row => row.name) == ["Unit 2", "Unit 3"] and recipe.step_count() == 2
   for _ in 0..20 {
-    recipe.add_unit()
+    recipe.add_row()
     recipe.add_step()
   }
 
-  expect recipe.units.size == 8 and recipe.step_count() == 12
+  expect recipe.rows.size == 8 and recipe.step_count() == 12
 }
 
 test "saved text that pauses where the material can't wait isn't read" {
@@ -78,14 +78,14 @@ test "saved text that has a tank where the material can't wait isn't read" {
 test "saved text of either version is read with its rows told apart" {
   version = each("", `"stet_version":2,`)
   saved = `{` + version + `"units":[{"name":"Pump"},{"name":"pump"}],"waits":[0]}`
-  expect json.decode<Recipe>(saved).units.map(unit => unit.name) == ["Pump", "pump 2"]
+  expect json.decode<Recipe>(saved).rows.map(row => row.name) == ["Pump", "pump 2"]
 }
 
 test "saved text is read just when its grid is within the limits" {
-  (units, steps) = (each(0, 1, 8, 9), each(1, 2, 12, 13, 20))
-  rows = List.filled(units, `{"name":"Pump"}`).join(",")
+  (count, steps) = (each(0, 1, 8, 9), each(1, 2, 12, 13, 20))
+  rows = List.filled(count, `{"name":"Pump"}`).join(",")
   saved = "\{\"units\":[{rows}],\"waits\":{json.encode(List.filled(steps - 1, 1))}}"
-  expect (json.try_decode<Recipe>(saved) is not none) == (1 <= units <= 8 and 2 <= steps <= 12)
+  expect (json.try_decode<Recipe>(saved) is not none) == (1 <= count <= 8 and 2 <= steps <= 12)
 }
 
 test are_permitted {
@@ -105,18 +105,18 @@ test "a row keeps its number of units through other edits, and a new row has one
   recipe.set_count(3, 2)
   expect recipe.pauses == [1]
   recipe.paint(Cell { unit: 0, step: 0 }, Cell { unit: 2, step: 2 }, false)
-  recipe.remove_unit(0)
-  recipe.add_unit()
-  expect recipe.units.map(unit => unit.count) == [3, 2, 1]
+  recipe.remove_row(0)
+  recipe.add_row()
+  expect recipe.rows.map(row => row.count) == [3, 2, 1]
   expect json.try_decode<Recipe>(json.encode(recipe)) == recipe
 }
 
 test "older text has one unit in each row, and newer text has from 1 to 3" {
   older = `{` + each("", `"stet_version":2,`) + `"units":[{"name":"Pump"}],"waits":[0]}`
-  expect json.decode<Recipe>(older).units[0].count == 1
+  expect json.decode<Recipe>(older).rows[0].count == 1
   for count in 0..=4 {
     newer = `{"stet_version":3,"units":[{"name":"Pump","count":` + "{count}" + `}],"waits":[0]}`
-    expect json.try_decode<Recipe>(newer).map(it => it.units[0].count) == Count.of(count)
+    expect json.try_decode<Recipe>(newer).map(it => it.rows[0].count) == Count.of(count)
   }
 }
 
@@ -149,7 +149,7 @@ data Slice { paint: List<Bool>, wait: Wait = 0, has_tank: Bool = false, pause: I
 
 fn slices_of(recipe: Recipe) -> List<Slice> {
   List.filled_by(recipe.step_count(), step => Slice {
-    paint: recipe.units.map(unit => unit.steps.has(step)),
+    paint: recipe.rows.map(row => row.steps.has(step)),
     wait: recipe.waits.get(step) else 0,
     has_tank: recipe.tanks.has(step),
     pause: recipe.pauses.count(after => after == step),
@@ -186,7 +186,7 @@ test "any run of repeats and removals agrees with the model, and can be saved" (
     }
 
     expect slices_of(recipe) == model and recipe.step_minutes == 45
-    expect recipe.units.map(unit => "{unit.name}: {unit.count}")
+    expect recipe.rows.map(row => "{row.name}: {row.count}")
       == ["Unit 1: 2", "Unit 2: 1", "Unit 3: 3"]
     expect json.try_decode<Recipe>(json.encode(recipe)) == recipe
   }

@@ -3,7 +3,7 @@ import ./demand {
   Overfill, demand, demand_grows, demand_repeats, find_overfill, has_room, horizon,
   is_real_overfill,
 }
-import ./pattern { Pattern, Row, collides, max_span, needs }
+import ./pattern { Pattern, TimedRow, collides, max_span, needs }
 
 part proofs/schedule
 
@@ -192,7 +192,7 @@ pub fn is_faster(one: Rhythm, other: Rhythm) -> Bool {
 }
 
 // Whether every unit of this row would be taken in every step, once the plant has filled up.
-pub fn is_never_idle(row: Row, rhythm: Rhythm) -> Bool {
+pub fn is_never_idle(row: TimedRow, rhythm: Rhythm) -> Bool {
   row.load() * rhythm.size == row.count * rhythm.sum()
 }
 
