@@ -9,7 +9,7 @@ test "the best rhythm is shown with what it yields" {
   expect tab.texts(css(".figures dd")) == ["2, 3, 5, 3", "4 batches every 13 steps", "3.25", "14.8"]
 }
 
-test "the plainer ways are compared with it, and with the busiest unit's limit" {
+test "the plainer ways are compared with it, and with the busiest row's limit" {
   tab = open_tab("/")
   expect tab.texts(css(".bars b")) == ["14.8", "12.0", "12.0", "4.4"]
 

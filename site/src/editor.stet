@@ -11,19 +11,19 @@ import ./study
 import ./words
 
 // The one cell that Tab stops at. The arrow keys move it.
-var cursor = Cell { unit: 0, step: 0 }
-live tab_stop = nearest_cell(@cursor.unit, @cursor.step)
+var cursor = Cell { row: 0, step: 0 }
+live tab_stop = nearest_cell(@cursor.row, @cursor.step)
 
-fn nearest_cell(unit: Int, step: Int) -> Cell {
+fn nearest_cell(row: Int, step: Int) -> Cell {
   Cell {
-    unit: unit.clamp(0, plant.recipe.rows.size - 1),
+    row: row.clamp(0, plant.recipe.rows.size - 1),
     step: step.clamp(0, plant.recipe.step_count() - 1),
   }
 }
 
 fn move_cursor(from: Cell, down: Int, across: Int) {
-  @cursor = nearest_cell(from.unit + down, from.step + across)
-  Window.focus("cell-{@cursor.unit}-{@cursor.step}")
+  @cursor = nearest_cell(from.row + down, from.step + across)
+  Window.focus("cell-{@cursor.row}-{@cursor.step}")
 }
 
 // A field is saved when it's left, and a browser doesn't count leaving the page as that.
@@ -34,10 +34,10 @@ task save_typing {
   }
 }
 
-fn rename(unit: Size, typed: Str) {
+fn rename(row: Size, typed: Str) {
   name = Name.of(typed.trim()) else return
   var is_accepted = true
-  plant.change(it => is_accepted = it.rename_row(unit, name))
+  plant.change(it => is_accepted = it.rename_row(row, name))
   if not is_accepted {
     toasts.show("The name “{name}” is taken. All of a unit's visits go in one row.", kind: :error)
   }
@@ -124,11 +124,11 @@ view GridRow(index: Size, row: Row) {
     <div class="cells">
       for at, column in study.laid_out key at {
         match column {
-          :work(step) => <PaintCell cell={Cell { unit: index, step }} row={row}/>
+          :work(step) => <PaintCell cell={Cell { row: index, step }} row={row}/>
           :pause(_) => <span class="cell pause" class.held={study.pattern.uses(index, at)}></span>
         }
       }
-      for clash in study.clashes.filter(clash => clash.unit == index) key clash.early {
+      for clash in study.clashes.filter(clash => clash.row == index) key clash.early {
         <ClashLink clash={clash}/>
       }
     </div>
@@ -147,7 +147,7 @@ fn pointer_of(event: PointerEvent) -> Point { Point { x: event.client_x, y: even
 
 view PaintCell(cell: Cell, row: Row) {
   <button
-    id="cell-{cell.unit}-{cell.step}"
+    id="cell-{cell.row}-{cell.step}"
     class="plain cell"
     aria-label="{row.name}, step {cell.step + 1}"
     aria-pressed={row.steps.has(cell.step)}

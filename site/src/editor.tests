@@ -54,7 +54,7 @@ test "the keys move round the grid, stop at its edge, and paint" {
   expect tab.is_focused("Glycol pump, step 3") and row_of(tab, 1) == "#.#....#..."
 }
 
-test "units can be added, renamed and removed, but not left without a name" {
+test "rows can be added, renamed and removed, but not left without a name" {
   tab = open_tab("/")
   tab.click("Add a row")
   expect tab.is_disabled("Add a row")
@@ -133,7 +133,7 @@ test "a row can't take another's name, but can respell its own" {
   expect tab.is_visible("Glycol Pump, step 1") and not tab.screen().contains("“Glycol Pump”")
 }
 
-test "a new unit doesn't get a name that's taken in other capitals" {
+test "a new row doesn't get a name that's taken in other capitals" {
   tab = open_tab("/")
   open_example(tab, "Blank grid")
   tab.type("Name of unit 1", "unit 4")
@@ -161,9 +161,9 @@ test "a row's number of units goes with it when the row above is removed, and a 
 }
 
 // The steps at which a row is painted, counted from 1.
-fn painted(tab: BrowserTab, unit: Int) -> List<Int> {
-  row = row_of(tab, unit)
-  List.filled_by(row.size, at => at + 1).filter(step => row[step - 1] == '#')
+fn painted(tab: BrowserTab, row: Int) -> List<Int> {
+  cells = row_of(tab, row)
+  List.filled_by(cells.size, at => at + 1).filter(step => cells[step - 1] == '#')
 }
 
 // The numbers of the steps whose menu has this choice available.
@@ -183,7 +183,7 @@ test "repeating a step puts off the rest, up to 12 steps, and is one step of Und
   tab = open_tab("/")
   expect steps_offering(tab, "Repeat step").size == 11
   edit_step(tab, 7, "Repeat step")
-  expect [5, 1, 2, 6].map(unit => painted(tab, unit)) == [[7, 8, 9], [1, 9], [3, 10], [11, 12]]
+  expect [5, 1, 2, 6].map(row => painted(tab, row)) == [[7, 8, 9], [1, 9], [3, 10], [11, 12]]
   expect forbidden(tab) == "1 2 7 8" and best(tab) == ["3", "16.0"]
   expect tab.is_visible("12 steps") and steps_offering(tab, "Repeat step") == []
   tab.click("Undo")
@@ -248,7 +248,7 @@ test "a step is removed by the keyboard alone" {
   }
 
   for key in [each("enter", "space"), "down", "enter"] { tab.press(key) }
-  expect [5, 1, 2].map(unit => painted(tab, unit)) == [[7], [1, 7], [3, 8]]
+  expect [5, 1, 2].map(row => painted(tab, row)) == [[7], [1, 7], [3, 8]]
   expect forbidden(tab) == "1 5 6" and best(tab) == ["3, 4", "13.7"]
   expect tab.has_text(
     css("#unit-verdict"),

@@ -47,7 +47,7 @@ view GapButton(gap: Gap) {
 fn explain(clash: Clash, others: Int) -> Text {
   late = words.column_name(study.laid_out[clash.late])
   early = words.column_name(study.laid_out[clash.early])
-  reason = "{study.row_name(clash.unit)} would be needed for {late} of one batch and {early} of the next at once."
+  reason = "{study.row_name(clash.row)} would be needed for {late} of one batch and {early} of the next at once."
   if others == 0 { return reason }
   "{reason} {others.with_noun("more pair of cells clashes", "more pairs of cells clash")} too."
 }
@@ -72,9 +72,9 @@ fn explain_crowding() -> Text {
   "{rule} {words.listed(names)} can still block a start, because of several earlier batches together."
 }
 
-// One unit's row for each of two batches, with the second moved along by the gap between them.
+// The clash's row for each of two batches, with the second moved along by the gap between them.
 pub view ClashPicture(clash: Clash, first: Size, second: Size) {
-  <div class="picture" role="img" aria-label="The two batches' use of {study.row_name(clash.unit)}">
+  <div class="picture" role="img" aria-label="The two batches' use of {study.row_name(clash.row)}">
     <BatchRow clash={clash} batch={first} start={0}/>
     <BatchRow clash={clash} batch={second} start={clash.late - clash.early}/>
   </div>
@@ -88,7 +88,7 @@ view BatchRow(clash: Clash, batch: Size, start: Int) {
     for time in 0..@length + clash.late - clash.early {
       <i
         class.running={0 <= time - start < @length}
-        class.used={study.pattern.uses(clash.unit, time - start)}
+        class.used={study.pattern.uses(clash.row, time - start)}
         class.hit={time == clash.late}
       ></i>
     }

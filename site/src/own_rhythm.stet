@@ -43,12 +43,12 @@ fn explain(rhythm: Rhythm, conflict: Conflict) -> Text {
   clash = study.reason_for(conflict.gap) else panic("a conflict has no cells")
   batches = "Batches {conflict.first + 1} and {conflict.second + 1}"
   place = if conflict.second >= rhythm.size { " as the rhythm repeats" } else { "" }
-  need = "and both need {study.row_name(clash.unit)}"
+  need = "and both need {study.row_name(clash.row)}"
   "Not safe. {batches} would start {words.steps(conflict.gap)} apart{place}, {need}."
 }
 
 fn explain_overfill(overfill: Overfill) -> Text {
   batches = words.listed(overfill.batches.map(batch => "{batch + 1}"))
-  need = "would all need {study.row_name(overfill.unit)} at step {overfill.time + 1}"
-  "Not safe. Batches {batches} {need}, and it has {study.pattern.rows[overfill.unit].count} units."
+  need = "would all need {study.row_name(overfill.row)} at step {overfill.time + 1}"
+  "Not safe. Batches {batches} {need}, and it has {study.pattern.rows[overfill.row].count} units."
 }

@@ -85,12 +85,12 @@ pub fn best_rhythm(tab: BrowserTab) -> Rhythm { rhythm_in(best(tab)[0]) }
 // The forbidden gaps, as in "1 6 7".
 pub fn forbidden(tab: BrowserTab) -> Text { tab.texts(css(".gap.forbidden")).join(" ") }
 
-// Which cells of a unit's row are painted, as in "#..#".
-pub fn row_of(tab: BrowserTab, unit: Int) -> Text {
+// Which cells of a row are painted, as in "#..#".
+pub fn row_of(tab: BrowserTab, row: Int) -> Text {
   steps = tab.count(css("button[id^=cell-0-]"))
   List
     .filled_by(steps, step => {
-      if tab.attribute(css("#cell-{unit}-{step}"), "aria-pressed") == "true" { "#" } else { "." }
+      if tab.attribute(css("#cell-{row}-{step}"), "aria-pressed") == "true" { "#" } else { "." }
     })
     .join("")
 }
@@ -98,8 +98,8 @@ pub fn row_of(tab: BrowserTab, unit: Int) -> Text {
 // The rows that have held cells, counted from 0, once for each such cell.
 pub fn held_rows(tab: BrowserTab) -> List<Int> {
   var rows = List<Int>()
-  for unit in 0..8 {
-    rows.grow_by(tab.count(css(".sheet .line:nth-child({unit + 2}) .held")), unit)
+  for row in 0..8 {
+    rows.grow_by(tab.count(css(".sheet .line:nth-child({row + 2}) .held")), row)
   }
 
   rows
@@ -113,8 +113,8 @@ pub fn tanks_shown(tab: BrowserTab) -> List<Int> {
 }
 
 // Where the overlay draws a unit's cells, as "step:batch", with both counted from 1.
-pub fn lane_of(tab: BrowserTab, unit: Int, letter: Int = 0) -> List<Text> {
-  cells = "#lane-{unit} .lane:nth-child({letter + 1}) .booked"
+pub fn lane_of(tab: BrowserTab, row: Int, letter: Int = 0) -> List<Text> {
+  cells = "#lane-{row} .lane:nth-child({letter + 1}) .booked"
   batches = tab.texts(css(cells))
   List.filled_by(batches.size, at => {
     style = tab.attribute(css("{cells}:nth-child({at + 1})"), "style") else ""

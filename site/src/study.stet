@@ -75,13 +75,13 @@ pub fn reason_for(gap: Size) -> Clash? { clash_to_show(plant.recipe, gap) }
 
 pub fn pick_gap(gap: Gap) { @picked_gap = gap }
 
-pub fn row_name(unit: Size) -> Text { plant.recipe.rows.get(unit)?.name else "" }
+pub fn row_name(row: Size) -> Text { plant.recipe.rows.get(row)?.name else "" }
 
 // The names of the rows that pass a test, in the grid's order.
 pub fn names_where(passes: fn(TimedRow) -> Bool) -> List<Text> {
   var names = List<Text>()
-  for unit, row in @pattern.rows {
-    if passes(row) { names.push(row_name(unit)) }
+  for row, timed in @pattern.rows {
+    if passes(timed) { names.push(row_name(row)) }
   }
 
   names

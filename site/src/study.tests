@@ -19,14 +19,14 @@ fn pairs(row: TimedRow, gap: Int) -> List<Int> {
     .filter(step => row.cells[step] and row.cells.get(step + gap) == true)
 }
 
-// A unit's line on the grid, which comes after the line of headings.
-fn line(unit: Int) -> Text { ".sheet .line:nth-child({unit + 2})" }
+// A row's line on the grid, which comes after the line of headings.
+fn line(row: Int) -> Text { ".sheet .line:nth-child({row + 2})" }
 
 fn expect_grid(tab: BrowserTab, model: Pattern) {
-  for unit, row in model.rows {
-    expect tab.count(css("{line(unit)} .cell")) == row.cells.size
-    for time, is_used in row.cells {
-      cell = "{line(unit)} .cell:nth-child({time + 1})"
+  for row, timed in model.rows {
+    expect tab.count(css("{line(row)} .cell")) == timed.cells.size
+    for time, is_used in timed.cells {
+      cell = "{line(row)} .cell:nth-child({time + 1})"
       expect tab.count(css("{cell}.held, {cell}[aria-pressed=true]")) == Int(is_used)
     }
   }
@@ -40,34 +40,34 @@ fn expect_gaps(tab: BrowserTab, model: Pattern) {
   expect forbidden(tab) == gaps.map(gap => "{gap}").join(" ")
   for gap in gaps {
     tab.click("Gap {gap}, forbidden")
-    for unit, row in model.rows {
-      expect tab.texts(css("{line(unit)} .clash-link")) == pairs(row, gap).map(_ => "{gap}")
-      for at, early in pairs(row, gap) {
+    for row, timed in model.rows {
+      expect tab.texts(css("{line(row)} .clash-link")) == pairs(timed, gap).map(_ => "{gap}")
+      for at, early in pairs(timed, gap) {
         link =
-          tab.bounding_box(css("{line(unit)} .clash-link:nth-child({row.cells.size + at + 1})"))
-        expect (link.x - middle_of(tab, unit, early)).abs() < 2.0
-        expect (link.x + link.width - middle_of(tab, unit, early + gap)).abs() < 2.0
+          tab.bounding_box(css("{line(row)} .clash-link:nth-child({timed.cells.size + at + 1})"))
+        expect (link.x - middle_of(tab, row, early)).abs() < 2.0
+        expect (link.x + link.width - middle_of(tab, row, early + gap)).abs() < 2.0
       }
     }
   }
 }
 
-fn middle_of(tab: BrowserTab, unit: Int, time: Int) -> F64 {
-  cell = tab.bounding_box(css("{line(unit)} .cell:nth-child({time + 1})"))
+fn middle_of(tab: BrowserTab, row: Int, time: Int) -> F64 {
+  cell = tab.bounding_box(css("{line(row)} .cell:nth-child({time + 1})"))
   cell.x + cell.width / 2.0
 }
 
 fn expect_overlay(tab: BrowserTab, model: Pattern, rhythm: Rhythm) {
   length = max(40, 2 * rhythm.sum() + 1)
-  for unit, row in model.rows {
-    expect tab.count(css("#lane-{unit} .lane")) == row.count
-    for letter in 0..row.count {
+  for row, timed in model.rows {
+    expect tab.count(css("#lane-{row} .lane")) == timed.count
+    for letter in 0..timed.count {
       var cells = List<(Size, Int)>()
-      for time, holders in lettered(row, rhythm, length) {
+      for time, holders in lettered(timed, rhythm, length) {
         if holders[letter] is some(batch) { cells.push((batch, time)) }
       }
 
-      expect lane_of(tab, unit, letter: letter)
+      expect lane_of(tab, row, letter: letter)
         == cells.sorted().map(((batch, time)) => "{time + 1}:{batch + 1}")
     }
   }

@@ -112,10 +112,10 @@ view Chart() {
         style.--step="{share(1)}%"
       >
         <Starts/>
-        for unit, row in study.pattern.rows key unit {
-          <div id="lane-{unit}" class="group" style.--count="{row.count}">
-            for letter in 0..row.count {
-              <Lane booked={@drawn.filter(it => it.unit == unit and it.letter == letter)}/>
+        for row, timed in study.pattern.rows key row {
+          <div id="lane-{row}" class="group" style.--count="{timed.count}">
+            for letter in 0..timed.count {
+              <Lane booked={@drawn.filter(it => it.row == row and it.letter == letter)}/>
             }
           </div>
         }
@@ -126,9 +126,9 @@ view Chart() {
     </div>
     <div class="side busy">
       <span class="muted">"Busy"</span>
-      for unit, row in study.pattern.rows key unit {
-        <span style.--count="{row.count}">
-          "{(100.0 * row.load_per_unit() / average_gap(playback.rhythm)).to_fixed(0)}%"
+      for row, timed in study.pattern.rows key row {
+        <span style.--count="{timed.count}">
+          "{(100.0 * timed.load_per_unit() / average_gap(playback.rhythm)).to_fixed(0)}%"
         </span>
       }
     </div>

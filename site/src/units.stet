@@ -38,7 +38,7 @@ fn daily(rhythm: Rhythm) -> Text {
 
 // As in "a second Pump".
 fn describe(addition: Addition) -> Text {
-  "a {if addition.count == 2 { "second" } else { "third" }} {study.row_name(addition.unit)}"
+  "a {if addition.count == 2 { "second" } else { "third" }} {study.row_name(addition.row)}"
 }
 
 fn verdict(additions: [Addition]) -> Text {
@@ -66,10 +66,10 @@ fn verdict(additions: [Addition]) -> Text {
 data AdditionRow is fields.Fields { addition: Size, name: Text, daily: Text, change: Text }
 
 fn row_for(additions: [Addition], at: Size) -> AdditionRow {
-  Addition { unit, rhythm, .. } = additions[at]
+  Addition { row, rhythm, .. } = additions[at]
   AdditionRow {
     addition: at,
-    name: study.row_name(unit),
+    name: study.row_name(row),
     daily: daily(rhythm),
     change: words.change_in_output(rhythm, study.best.rhythm),
   }
@@ -107,7 +107,7 @@ view AdditionCell(addition: Addition, row: AdditionRow, field: Str) {
     else => <button
       class="small"
       aria-label="Add {describe(addition)}"
-      on.click={plant.change(it => it.set_count(addition.unit, addition.count))}
+      on.click={plant.change(it => it.set_count(addition.row, addition.count))}
     >
       "Add"
     </button>

@@ -18,13 +18,13 @@ const fewest_steps = 10
 // far quicker than one for each cell.
 const most_shapes = 800
 
-data Ring { unit: Size, letter: Letter }
+data Ring { row: Size, letter: Letter }
 
 // There's one for each unit, from the outside in.
 fn rings_of(pattern: Pattern) -> List<Ring> {
   var rings = List<Ring>()
-  for unit, row in pattern.rows {
-    for letter in 0..row.count { rings.push(Ring { unit, letter }) }
+  for row, timed in pattern.rows {
+    for letter in 0..timed.count { rings.push(Ring { row, letter }) }
   }
 
   rings
@@ -49,16 +49,13 @@ pub view Wheel(schedule: Schedule) {
   }
 
   fn cell(booking: Booking) -> Text {
-    sector(radius(Ring { unit: booking.unit, letter: booking.letter }), booking.time, @period, 0.6)
+    sector(radius(Ring { row: booking.row, letter: booking.letter }), booking.time, @period, 0.6)
   }
 
   fn name(ring: Ring) -> Text {
-    row = study.row_name(ring.unit)
-    if schedule.pattern.rows[ring.unit].count == 1 {
-      row
-    } else {
-      "{row} {words.letter(ring.letter)}"
-    }
+    named = study.row_name(ring.row)
+    if schedule.pattern.rows[ring.row].count == 1 { return named }
+    "{named} {words.letter(ring.letter)}"
   }
 
   <figure class="wheel">

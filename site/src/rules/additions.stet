@@ -6,29 +6,32 @@ import ./recipe { Recipe, has_paint, max_steps }
 import ./schedule { Rhythm, beats, is_faster }
 
 // A row, how many units it would then have, and the fastest rhythm that this allows.
-pub data Addition { unit: Size, count: Count, rhythm: Rhythm }
+pub data Addition { row: Size, count: Count, rhythm: Rhythm }
 
 // The greatest gain comes first, and ties are in the grid's order.
 pub fn try_units(recipe: Recipe) -> List<Addition> {
   claim every addition in result { is_sound(recipe, addition) }
-  claim every unit in 0..recipe.rows.size {
-    can_grow(recipe, unit) == any addition in result { addition.unit == unit }
+  claim every row in 0..recipe.rows.size {
+    can_grow(recipe, row) == any addition in result { addition.row == row }
   }
 
   claim is_ranked(result)
 
   var searches = Searches(), found = List<Addition>()
-  for unit, row in recipe.rows {
+  for row, present in recipe.rows {
     invariant is_in_grid_order(found)
-      and every it in found { it.unit < unit and is_sound(recipe, it) }
-    invariant every done in 0..unit {
-      can_grow(recipe, done) == any it in found { it.unit == done }
+      and every it in found { it.row < row and is_sound(recipe, it) }
+    invariant every done in 0..row {
+      can_grow(recipe, done) == any it in found { it.row == done }
     }
 
-    if row.count == max_units or not row.steps.any(step => step < recipe.step_count()) { continue }
-    count = Count(row.count + 1)
-    rhythm = searches.best_rhythm(pattern_in_use(with_count(copy recipe, unit, count)))
-    found.push(Addition { unit, count, rhythm })
+    if present.count == max_units or not present.steps.any(step => step < recipe.step_count()) {
+      continue
+    }
+
+    count = Count(present.count + 1)
+    rhythm = searches.best_rhythm(pattern_in_use(with_count(copy recipe, row, count)))
+    found.push(Addition { row, count, rhythm })
   }
 
   ranked(found)
@@ -44,32 +47,32 @@ fn ranked(take additions: List<Addition>) -> List<Addition> {
 
 spec fn is_in_grid_order(additions: [Addition]) -> Bool {
   every later in 0..additions.size {
-    every earlier in 0..later { additions[earlier].unit < additions[later].unit }
+    every earlier in 0..later { additions[earlier].row < additions[later].row }
   }
 }
 
 // This is the edit that "Add" makes.
-fn with_count(take recipe: Recipe, unit: Size, count: Count) -> Recipe {
-  recipe.set_count(unit, count)
+fn with_count(take recipe: Recipe, row: Size, count: Count) -> Recipe {
+  recipe.set_count(row, count)
   recipe
 }
 
-spec fn can_grow(recipe: Recipe, unit: Int) -> Bool {
+spec fn can_grow(recipe: Recipe, row: Int) -> Bool {
   any step in 0..max_steps {
-    has_paint(recipe, unit, step) and recipe.rows[unit].count < max_units
+    has_paint(recipe, row, step) and recipe.rows[row].count < max_units
   }
 }
 
 // It's for just one more unit, and its rhythm is the fastest that's safe once that has been added.
 spec fn is_sound(recipe: Recipe, addition: Addition) -> Bool {
-  Addition { unit, count, rhythm } = addition
-  unit < recipe.rows.size
-    and count == recipe.rows[unit].count + 1
-    and is_fastest(pattern_in_use(with_count(recipe, unit, count)), rhythm)
+  Addition { row, count, rhythm } = addition
+  row < recipe.rows.size
+    and count == recipe.rows[row].count + 1
+    and is_fastest(pattern_in_use(with_count(recipe, row, count)), rhythm)
 }
 
 spec fn outranks(one: Addition, other: Addition) -> Bool {
-  beats(one.rhythm, other.rhythm) or (not beats(other.rhythm, one.rhythm) and one.unit < other.unit)
+  beats(one.rhythm, other.rhythm) or (not beats(other.rhythm, one.rhythm) and one.row < other.row)
 }
 
 spec fn is_ranked(additions: [Addition]) -> Bool {

@@ -6,7 +6,7 @@ test "the greatest gain comes first, and a row that's blank or has 3 units is le
     1, 1, 1, 1, 2, 3,
   ])
   additions = try_units(recipe)
-  expect additions.map(it => (it.unit, it.count)) == [(3, 2), (0, 2), (2, 2), (4, 3)]
+  expect additions.map(it => (it.row, it.count)) == [(3, 2), (0, 2), (2, 2), (4, 3)]
   expect additions.map(it => it.rhythm) == [[2], [4], [4], [4]]
   expect proposal(additions, [4]) == additions[0]
   expect proposal(additions[1..], [4]) is none and proposal([], [4]) is none
@@ -29,7 +29,7 @@ test "each addition has the rhythm that a search of its own finds, with the paus
   now = fastest(pattern_in_use(recipe)).rhythm
   for addition in try_units(recipe) {
     var more = copy counts
-    more[addition.unit] += 1
+    more[addition.row] += 1
     expect addition.rhythm
       == fastest(stretched(rows, [2, 2], in_unit: in_unit, counts: more)).rhythm
     expect not is_faster(now, addition.rhythm)

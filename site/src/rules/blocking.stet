@@ -101,13 +101,13 @@ pub fn Blocking.new(pattern: Pattern) -> Blocking {
     collides(pattern, clearing - 1)
   } by {
     prove memory == 0 and has_bit(blocked[0], clearing - 1)
-    prove every unit in 0..pattern.rows.size {
+    prove every row in 0..pattern.rows.size {
       every step in 0..max_span {
-        present(pattern, unit, 0, max_span, clearing - 1 + step)
-          == Int(needs(pattern, unit, clearing - 1 + step))
+        present(pattern, row, 0, max_span, clearing - 1 + step)
+          == Int(needs(pattern, row, clearing - 1 + step))
       }
     } by {
-      none_is_older(pattern, unit, 0, 0, max_span, clearing - 1 + step)
+      none_is_older(pattern, row, 0, 0, max_span, clearing - 1 + step)
     }
   }
 
@@ -133,7 +133,7 @@ pub fn Blocking.after(self, state: State, gap: Gap) -> State {
 
 // A batch has to be remembered until it leaves the last cell of a row that the next could crowd.
 fn memory_for(pattern: Pattern) -> Memory {
-  claim every unit in 0..pattern.rows.size { is_remembered(pattern, unit, result) }
+  claim every row in 0..pattern.rows.size { is_remembered(pattern, row, result) }
   claim result == 0 or any row in pattern.rows { row.count > 1 }
 
   var memory: Memory = 0
@@ -158,16 +158,16 @@ fn bits_of(row: TimedRow) -> Bits {
 // The gaps that the latest batch and these earlier ones block. `rows` has each row's cells as bits.
 fn blocked_by(pattern: Pattern, rows: [Bits], earlier: Earlier) -> Bits {
   proved require rows.size == pattern.rows.size
-  proved require every unit, cells in rows { are_bits_of(pattern.rows[unit], cells) }
+  proved require every row, cells in rows { are_bits_of(pattern.rows[row], cells) }
   claim result >> max_span == 0 and are_blocked_by(pattern, earlier, result)
 
   var gaps: Bits = 0
-  for unit, cells in rows {
+  for row, cells in rows {
     invariant gaps >> max_span == 0 and every gap in 1..max_span {
-      has_bit(gaps, gap) == any done in 0..unit { crowds(pattern, done, earlier, gap) }
+      has_bit(gaps, gap) == any done in 0..row { crowds(pattern, done, earlier, gap) }
     }
 
-    gaps |= gaps_that_meet(cells, full_steps(pattern, unit, cells, earlier))
+    gaps |= gaps_that_meet(cells, full_steps(pattern, row, cells, earlier))
   }
 
   gaps
@@ -175,19 +175,19 @@ fn blocked_by(pattern: Pattern, rows: [Bits], earlier: Earlier) -> Bits {
 
 // The steps, from the latest start, in which all of a row's units are taken. The batches are
 // counted for every step at once.
-fn full_steps(pattern: Pattern, unit: Size, cells: Bits, earlier: Earlier) -> Bits {
-  proved require unit < pattern.rows.size and are_bits_of(pattern.rows[unit], cells)
+fn full_steps(pattern: Pattern, row: Size, cells: Bits, earlier: Earlier) -> Bits {
+  proved require row < pattern.rows.size and are_bits_of(pattern.rows[row], cells)
   claim every step in 0..2 * max_span {
     has_bit(result, step)
-      == (present(pattern, unit, earlier, max_span, step) >= pattern.rows[unit].count)
+      == (present(pattern, row, earlier, max_span, step) >= pattern.rows[row].count)
   }
 
   var once = cells, twice: Bits = 0, thrice: Bits = 0
   for age in 1..max_span {
     invariant every step in 0..2 * max_span {
-      has_bit(once, step) == (present(pattern, unit, earlier, age, step) >= 1)
-        and has_bit(twice, step) == (present(pattern, unit, earlier, age, step) >= 2)
-        and has_bit(thrice, step) == (present(pattern, unit, earlier, age, step) >= 3)
+      has_bit(once, step) == (present(pattern, row, earlier, age, step) >= 1)
+        and has_bit(twice, step) == (present(pattern, row, earlier, age, step) >= 2)
+        and has_bit(thrice, step) == (present(pattern, row, earlier, age, step) >= 3)
     }
 
     taken: Bits = if (earlier >> (age - 1)) & 1 == 1 { cells >> age } else { 0 }
@@ -196,7 +196,7 @@ fn full_steps(pattern: Pattern, unit: Size, cells: Bits, earlier: Earlier) -> Bi
     once |= taken
   }
 
-  match pattern.rows[unit].count {
+  match pattern.rows[row].count {
     1 => once
     2 => twice
     3 => thrice
@@ -231,39 +231,39 @@ spec fn has_age(earlier: Earlier, age: Int) -> Bool { age == 0 or has_bit(earlie
 
 // How many of the batches that are younger than `ages` need this row, `step` after the latest
 // start.
-spec fn present(pattern: Pattern, unit: Int, earlier: Earlier, ages: Int, step: Int) -> Int {
+spec fn present(pattern: Pattern, row: Int, earlier: Earlier, ages: Int, step: Int) -> Int {
   claim result >= 0
 
   if ages <= 0 { return 0 }
-  is_there = has_age(earlier, ages - 1) and needs(pattern, unit, step + ages - 1)
-  present(pattern, unit, earlier, ages - 1, step) + Int(is_there)
+  is_there = has_age(earlier, ages - 1) and needs(pattern, row, step + ages - 1)
+  present(pattern, row, earlier, ages - 1, step) + Int(is_there)
 }
 
-spec fn crowds(pattern: Pattern, unit: Int, earlier: Earlier, gap: Int) -> Bool {
+spec fn crowds(pattern: Pattern, row: Int, earlier: Earlier, gap: Int) -> Bool {
   any step in 0..max_span {
-    needs(pattern, unit, step)
-      and present(pattern, unit, earlier, max_span, gap + step) >= pattern.rows[unit].count
+    needs(pattern, row, step)
+      and present(pattern, row, earlier, max_span, gap + step) >= pattern.rows[row].count
   }
 }
 
 // If the row can be crowded, a batch that's older than this has left it before the next one comes.
-spec fn is_remembered(pattern: Pattern, unit: Int, memory: Int) -> Bool {
-  row = pattern.rows.get(unit) else return true
-  not row.can_be_crowded() or every early in 0..max_span {
+spec fn is_remembered(pattern: Pattern, row: Int, memory: Int) -> Bool {
+  timed = pattern.rows.get(row) else return true
+  not timed.can_be_crowded() or every early in 0..max_span {
     every late in 0..max_span {
-      if needs(pattern, unit, early) and needs(pattern, unit, late) { late - early <= memory + 1 }
+      if needs(pattern, row, early) and needs(pattern, row, late) { late - early <= memory + 1 }
     }
   }
 }
 
 spec fn are_blocked_by(pattern: Pattern, earlier: Earlier, gaps: Bits) -> Bool {
   every gap in 1..max_span {
-    has_bit(gaps, gap) == any unit in 0..pattern.rows.size { crowds(pattern, unit, earlier, gap) }
+    has_bit(gaps, gap) == any row in 0..pattern.rows.size { crowds(pattern, row, earlier, gap) }
   }
 }
 
 pub spec fn is_blocking_of(blocking: Blocking, pattern: Pattern) -> Bool {
-  (every unit in 0..pattern.rows.size { is_remembered(pattern, unit, blocking.memory) })
+  (every row in 0..pattern.rows.size { is_remembered(pattern, row, blocking.memory) })
     and every earlier, gaps in blocking.blocked { are_blocked_by(pattern, Earlier(earlier), gaps) }
 }
 
@@ -275,11 +275,11 @@ pub spec fn state_at(blocking: Blocking, rhythm: Rhythm, batch: Int) -> State {
 
 // Whether one more batch, this long after the given one, would find all of some row's units taken.
 pub spec fn would_overfill(pattern: Pattern, rhythm: Rhythm, batch: Int, gap: Int) -> Bool {
-  any unit in 0..pattern.rows.size {
+  any row in 0..pattern.rows.size {
     any step in 0..max_span {
-      needs(pattern, unit, step)
-        and demand(pattern, rhythm, unit, batch + 1, start(rhythm, batch) + gap + step)
-          >= pattern.rows[unit].count
+      needs(pattern, row, step)
+        and demand(pattern, rhythm, row, batch + 1, start(rhythm, batch) + gap + step)
+          >= pattern.rows[row].count
     }
   }
 }
@@ -321,14 +321,14 @@ pub proof fn is_never_blocked(pattern: Pattern, blocking: Blocking, rhythm: Rhyt
 
   gap = rhythm[batch % rhythm.size]
   blocks_just_what_overfills(pattern, blocking, rhythm, batch, gap)
-  prove every unit, row in pattern.rows {
+  prove every row, timed in pattern.rows {
     every step in 0..max_span {
-      if needs(pattern, unit, step) {
-        demand(pattern, rhythm, unit, batch + 1, start(rhythm, batch) + gap + step) < row.count
+      if needs(pattern, row, step) {
+        demand(pattern, rhythm, row, batch + 1, start(rhythm, batch) + gap + step) < timed.count
       }
     }
   } by {
-    never_overfills(pattern, rhythm, unit, batch + 2, start(rhythm, batch) + gap + step)
+    never_overfills(pattern, rhythm, row, batch + 2, start(rhythm, batch) + gap + step)
   }
 }
 

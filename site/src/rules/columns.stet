@@ -51,17 +51,18 @@ pub fn is_busy(recipe: Recipe, row: Row, column: Column) -> Bool {
   }
 }
 
-// Whether a batch has this unit, this many steps after its start. Either it's doing a step that's
-// painted there, or it's waiting after one: with no spare tank, or before another that's painted.
-pub spec fn occupies(recipe: Recipe, pauses: Pauses, unit: Int, time: Int) -> Bool {
+// Whether a batch has a unit of this row, this many steps after its start. Either it's doing a step
+// that's painted there, or it's waiting after one: with no spare tank, or before another that's
+// painted.
+pub spec fn occupies(recipe: Recipe, pauses: Pauses, row: Int, time: Int) -> Bool {
   claim if result {
-    0 <= unit < recipe.rows.size and 0 <= time < time_of(pauses, recipe.waits.size + 1)
+    0 <= row < recipe.rows.size and 0 <= time < time_of(pauses, recipe.waits.size + 1)
   }
 
   any step in 0..=recipe.waits.size {
-    stays = not has_tank(recipe, step) or has_paint(recipe, unit, step + 1)
+    stays = not has_tank(recipe, step) or has_paint(recipe, row, step + 1)
     is_held = stays and time_of(pauses, step) < time < time_of(pauses, step + 1)
-    has_paint(recipe, unit, step) and (time == time_of(pauses, step) or is_held)
+    has_paint(recipe, row, step) and (time == time_of(pauses, step) or is_held)
   }
 }
 
@@ -70,10 +71,10 @@ pub fn pattern_of(recipe: Recipe, pauses: Pauses) -> Pattern {
   claim never panics
   claim terminates
   claim result.rows.size == recipe.rows.size
-  claim every unit, row in result.rows { row.count == recipe.rows[unit].count }
-  claim every unit: Int {
+  claim every row, timed in result.rows { timed.count == recipe.rows[row].count }
+  claim every row: Int {
     every time: Int {
-      needs(result, unit, time) == occupies(recipe, pauses, unit, time)
+      needs(result, row, time) == occupies(recipe, pauses, row, time)
     }
   }
 
@@ -93,19 +94,19 @@ pub fn pattern_of(recipe: Recipe, pauses: Pauses) -> Pattern {
   Pattern { rows }
 }
 
-proof fn busy_when_occupied(recipe: Recipe, pauses: Pauses, unit: Int, column: Column, time: Int) {
-  require keeps_limits(pauses, recipe.waits) and 0 <= unit < recipe.rows.size
+proof fn busy_when_occupied(recipe: Recipe, pauses: Pauses, row: Int, column: Column, time: Int) {
+  require keeps_limits(pauses, recipe.waits) and 0 <= row < recipe.rows.size
   require is_due(pauses, column, time) and time < time_of(pauses, recipe.waits.size + 1)
-  claim is_busy(recipe, recipe.rows[unit], column) == occupies(recipe, pauses, unit, time)
+  claim is_busy(recipe, recipe.rows[row], column) == occupies(recipe, pauses, row, time)
 }
 
 // The pattern with the pauses that are in use.
 pub fn pattern_in_use(recipe: Recipe) -> Pattern {
   claim result.rows.size == recipe.rows.size
-  claim every unit, row in result.rows { row.count == recipe.rows[unit].count }
-  claim every unit: Int {
+  claim every row, timed in result.rows { timed.count == recipe.rows[row].count }
+  claim every row: Int {
     every time: Int {
-      needs(result, unit, time) == occupies(recipe, recipe.pauses, unit, time)
+      needs(result, row, time) == occupies(recipe, recipe.pauses, row, time)
     }
   }
 
@@ -113,34 +114,34 @@ pub fn pattern_in_use(recipe: Recipe) -> Pattern {
 }
 
 // Whether a batch is then doing a step that's painted in this row, and not just holding the unit.
-spec fn is_at_paint(recipe: Recipe, unit: Int, time: Int) -> Bool {
+spec fn is_at_paint(recipe: Recipe, row: Int, time: Int) -> Bool {
   any step in 0..=recipe.waits.size {
-    has_paint(recipe, unit, step) and time == time_of(recipe.pauses, step)
+    has_paint(recipe, row, step) and time == time_of(recipe.pauses, step)
   }
 }
 
-spec fn has_one_unit(recipe: Recipe, unit: Int) -> Bool { recipe.rows.get(unit)?.count == 1 }
+spec fn has_one_unit(recipe: Recipe, row: Int) -> Bool { recipe.rows.get(row)?.count == 1 }
 
-spec fn joins_paint(recipe: Recipe, unit: Int, early: Int, gap: Int) -> Bool {
-  has_one_unit(recipe, unit)
-    and is_at_paint(recipe, unit, early)
-    and is_at_paint(recipe, unit, early + gap)
+spec fn joins_paint(recipe: Recipe, row: Int, early: Int, gap: Int) -> Bool {
+  has_one_unit(recipe, row)
+    and is_at_paint(recipe, row, early)
+    and is_at_paint(recipe, row, early + gap)
 }
 
 // The pair of cells that a gap is explained by. It has a held cell only if every pair does.
 pub fn clash_to_show(recipe: Recipe, gap: Size) -> Clash? {
   claim (result is none) == not collides(pattern_in_use(recipe), gap)
   claim if result is some(clash) {
-    occupies(recipe, recipe.pauses, clash.unit, clash.early)
-      and occupies(recipe, recipe.pauses, clash.unit, clash.late)
+    occupies(recipe, recipe.pauses, clash.row, clash.early)
+      and occupies(recipe, recipe.pauses, clash.row, clash.late)
       and clash.late - clash.early == gap
-      and has_one_unit(recipe, clash.unit)
+      and has_one_unit(recipe, clash.row)
   }
 
-  claim every unit: Int {
+  claim every row: Int {
     every early: Int {
-      if joins_paint(recipe, unit, early, gap) {
-        result is some(clash) and joins_paint(recipe, clash.unit, clash.early, gap)
+      if joins_paint(recipe, row, early, gap) {
+        result is some(clash) and joins_paint(recipe, clash.row, clash.early, gap)
       }
     }
   }
@@ -159,22 +160,22 @@ pub fn clash_to_show(recipe: Recipe, gap: Size) -> Clash? {
 pub proof fn paint_is_never_shared(
   recipe: Recipe,
   schedule: Schedule,
-  unit: Int,
+  row: Int,
   one: Int,
   late: Int,
   other: Int,
   early: Int,
 ) {
   require schedule.pattern == pattern_in_use(recipe)
-    and has_one_unit(recipe, unit)
+    and has_one_unit(recipe, row)
     and 0 <= one < other
-  require has_paint(recipe, unit, late) and has_paint(recipe, unit, early)
+  require has_paint(recipe, row, late) and has_paint(recipe, row, early)
   claim start(schedule.rhythm, one) + time_of(recipe.pauses, late)
     != start(schedule.rhythm, other) + time_of(recipe.pauses, early)
 
   never_shares(
     schedule,
-    unit,
+    row,
     start(schedule.rhythm, one) + time_of(recipe.pauses, late),
     one,
     other,
@@ -186,21 +187,21 @@ pub proof fn paint_is_never_shared(
 pub proof fn waiting_batch_is_left_alone(
   recipe: Recipe,
   schedule: Schedule,
-  unit: Int,
+  row: Int,
   step: Int,
   waiting: Int,
   other: Int,
   time: Int,
 ) {
-  require schedule.pattern == pattern_in_use(recipe) and has_one_unit(recipe, unit)
+  require schedule.pattern == pattern_in_use(recipe) and has_one_unit(recipe, row)
   require waiting >= 0 and other >= 0 and waiting != other
-  require has_paint(recipe, unit, step) and not has_tank(recipe, step)
+  require has_paint(recipe, row, step) and not has_tank(recipe, step)
   require time_of(recipe.pauses, step)
     < time - start(schedule.rhythm, waiting)
     < time_of(recipe.pauses, step + 1)
-  claim not occupies(recipe, recipe.pauses, unit, time - start(schedule.rhythm, other))
+  claim not occupies(recipe, recipe.pauses, row, time - start(schedule.rhythm, other))
 
-  never_shares(schedule, unit, time, min(waiting, other), max(waiting, other))
+  never_shares(schedule, row, time, min(waiting, other), max(waiting, other))
 }
 
 // The harm, for a row of any size: more batches are in it at once than it has units, whether
@@ -208,20 +209,20 @@ pub proof fn waiting_batch_is_left_alone(
 pub proof fn row_has_a_unit_for_each(
   recipe: Recipe,
   schedule: Schedule,
-  unit: Int,
+  row: Int,
   time: Int,
   batches: [Size],
 ) {
-  require schedule.pattern == pattern_in_use(recipe) and 0 <= unit < recipe.rows.size
+  require schedule.pattern == pattern_in_use(recipe) and 0 <= row < recipe.rows.size
   require is_in_order(batches)
   require every batch in batches {
-    occupies(recipe, recipe.pauses, unit, time - start(schedule.rhythm, batch))
+    occupies(recipe, recipe.pauses, row, time - start(schedule.rhythm, batch))
   }
 
-  claim batches.size <= recipe.rows[unit].count
+  claim batches.size <= recipe.rows[row].count
 
   if batches.last() is some(last) {
-    all_are_counted(schedule.pattern, schedule.rhythm, unit, time, batches, last + 1)
-    never_overfills(schedule.pattern, schedule.rhythm, unit, last + 1, time)
+    all_are_counted(schedule.pattern, schedule.rhythm, row, time, batches, last + 1)
+    never_overfills(schedule.pattern, schedule.rhythm, row, last + 1, time)
   }
 }

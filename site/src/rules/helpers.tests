@@ -26,11 +26,11 @@ fn pattern_with(rows: [List<Bool>], counts: [Count]) -> Pattern {
 pub fn shares_equipment(pattern: Pattern, rhythm: Rhythm) -> Bool {
   var booked = Map<(Int, Int), Int>(), time = 0
   for batch in 0..2 * rhythm.size + 20 {
-    for unit, row in pattern.rows {
-      for step, is_used in row.cells {
+    for row, timed in pattern.rows {
+      for step, is_used in timed.cells {
         if not is_used { continue }
-        edit batches = booked.get_or_insert((unit, time + step), 0)
-        if batches == row.count { return true }
+        edit batches = booked.get_or_insert((row, time + step), 0)
+        if batches == timed.count { return true }
         batches += 1
       }
     }

@@ -10,21 +10,21 @@ pub type Letter = Int where 0 <= it < max_units
 pub type Holders = List<Size?>
 
 // Who has this row's units in each step before `end`, from an empty plant.
-pub fn roster(schedule: Schedule, unit: Size, end: Size) -> List<Holders> {
-  require unit < schedule.pattern.rows.size
-  claim result.size == end and is_roster(schedule, unit, result)
+pub fn roster(schedule: Schedule, row: Size, end: Size) -> List<Holders> {
+  require row < schedule.pattern.rows.size
+  claim result.size == end and is_roster(schedule, row, result)
 
   var found = List<Holders>()
-  var holders: Holders = List.filled(schedule.pattern.rows[unit].count, none)
-  for time, batches in visitors(schedule.pattern, schedule.rhythm, unit, end) {
-    invariant found.size == time and is_roster(schedule, unit, found)
+  var holders: Holders = List.filled(schedule.pattern.rows[row].count, none)
+  for time, batches in visitors(schedule.pattern, schedule.rhythm, row, end) {
+    invariant found.size == time and is_roster(schedule, row, found)
     invariant if time == 0 {
       holders.all(holder => holder is none)
     } else {
       holders == found[time - 1]
     }
 
-    proof never_overfills(schedule.pattern, schedule.rhythm, unit, time + 1, time)
+    proof never_overfills(schedule.pattern, schedule.rhythm, row, time + 1, time)
     holders = served(holders, batches)
     found.push(holders)
   }
@@ -32,20 +32,20 @@ pub fn roster(schedule: Schedule, unit: Size, end: Size) -> List<Holders> {
   found
 }
 
-pub spec fn is_roster(schedule: Schedule, unit: Int, steps: [Holders]) -> Bool {
-  0 <= unit < schedule.pattern.rows.size
-    and (every time, holders in steps { are_holders(schedule, unit, time, holders) })
+pub spec fn is_roster(schedule: Schedule, row: Int, steps: [Holders]) -> Bool {
+  0 <= row < schedule.pattern.rows.size
+    and (every time, holders in steps { are_holders(schedule, row, time, holders) })
     and every time in 0..steps.size {
       follows(if time == 0 { [] } else { steps[time - 1] }, steps[time])
     }
 }
 
 // Each batch that needs the row then has one of its units, and no other batch has any.
-spec fn are_holders(schedule: Schedule, unit: Int, time: Int, holders: [Size?]) -> Bool {
-  schedule.pattern.rows.get(unit)?.count == holders.size
+spec fn are_holders(schedule: Schedule, row: Int, time: Int, holders: [Size?]) -> Bool {
+  schedule.pattern.rows.get(row)?.count == holders.size
     and has_one_each(holders)
     and every batch: Size {
-      holders.has(batch) == needs(schedule.pattern, unit, time - start(schedule.rhythm, batch))
+      holders.has(batch) == needs(schedule.pattern, row, time - start(schedule.rhythm, batch))
     }
 }
 
@@ -109,14 +109,14 @@ proof fn one_is_free(holders: [Size?], batches: [Size], batch: Size) {
 // A batch that needs a row in two steps running has the same unit in both.
 pub proof fn stays_in_its_unit(
   schedule: Schedule,
-  unit: Int,
+  row: Int,
   steps: [Holders],
   time: Int,
   batch: Size,
   one: Int,
   other: Int,
 ) {
-  require is_roster(schedule, unit, steps) and 0 <= time < steps.size
+  require is_roster(schedule, row, steps) and 0 <= time < steps.size
   require 0 <= one < steps[time].size and steps[time][one] == batch
   claim if 0 <= other < steps[time].size and steps[time][other] == batch { one == other }
   claim if steps.get(time + 1) is some(next) and 0 <= other < next.size and next[other] == batch {

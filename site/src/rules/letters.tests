@@ -16,8 +16,8 @@ test "the letters are those of a plain model that serves whole visits" (seed: u3
   var rng = random.new(seed)
   pattern = draw_pattern(edit rng)
   for rhythm in [fastest(pattern).rhythm, soonest(graph_of(pattern))] {
-    for unit, row in pattern.rows {
-      expect roster(Schedule(pattern, rhythm), unit, 60) == lettered(row, rhythm, 60)
+    for row, timed in pattern.rows {
+      expect roster(Schedule(pattern, rhythm), row, 60) == lettered(timed, rhythm, 60)
     }
   }
 }

@@ -5,8 +5,8 @@ import ./schedule { Rhythm, Schedule, rounds_later, start }
 
 part proofs/overlay
 
-// `unit` is a row of the grid, and `letter` says which of its units the batch has.
-pub data Booking { batch: Size, unit: Size, letter: Letter, time: Int }
+// `letter` says which of the row's units the batch has.
+pub data Booking { batch: Size, row: Size, letter: Letter, time: Int }
 
 // The steps at which the first `count` batches start.
 pub fn starts(rhythm: Rhythm, count: Size) -> List<Int> {
@@ -22,9 +22,9 @@ pub fn starts(rhythm: Rhythm, count: Size) -> List<Int> {
   found
 }
 
-// The painted cells of the first `count` batches, each moved along to its batch's start.
+// The painted and held cells of the first `count` batches, each moved along to its batch's start.
 pub fn bookings(schedule: Schedule, count: Size) -> List<Booking> {
-  claim every booking in result { booking.batch < count and is_painted(schedule, booking) }
+  claim every booking in result { booking.batch < count and is_needed(schedule, booking) }
   claim every batch in 0..count { has_all_cells(result, schedule, batch) }
   claim has_no_clash(result) and keeps_its_unit(result)
   claim has_no_repeats(result)
@@ -34,7 +34,7 @@ pub fn bookings(schedule: Schedule, count: Size) -> List<Booking> {
   var found = List<Booking>()
   for batch, begins in beginnings {
     invariant every it in found {
-      it.batch < batch and is_painted(schedule, it) and is_in(rows, it)
+      it.batch < batch and is_needed(schedule, it) and is_in(rows, it)
     }
 
     invariant has_no_repeats(found)
@@ -52,22 +52,22 @@ fn cells_of(schedule: Schedule, rows: [List<Holders>], batch: Size, begins: Int)
   proved require begins == start(schedule.rhythm, batch)
     and are_rosters(schedule, rows, begins + max_span)
   claim every it in result {
-    it.batch == batch and is_painted(schedule, it) and is_in(rows, it)
+    it.batch == batch and is_needed(schedule, it) and is_in(rows, it)
   }
 
   claim has_all_cells(result, schedule, batch) and has_no_repeats(result)
 
   var found = List<Booking>()
-  for unit in 0..schedule.pattern.rows.size {
-    invariant has_no_repeats(found) and every it in found { it.unit < unit }
+  for row in 0..schedule.pattern.rows.size {
+    invariant has_no_repeats(found) and every it in found { it.row < row }
     invariant every it in found {
-      it.batch == batch and is_painted(schedule, it) and is_in(rows, it)
+      it.batch == batch and is_needed(schedule, it) and is_in(rows, it)
     }
 
     for step in 0..max_span {
-      if schedule.pattern.uses(unit, step) {
+      if schedule.pattern.uses(row, step) {
         time = begins + step
-        found.push(Booking { batch, unit, letter: letter_of(batch, rows[unit][time]), time })
+        found.push(Booking { batch, row, letter: letter_of(batch, rows[row][time]), time })
       }
     }
   }
@@ -78,33 +78,33 @@ fn cells_of(schedule: Schedule, rows: [List<Holders>], batch: Size, begins: Int)
 fn rosters(schedule: Schedule, end: Size) -> List<List<Holders>> {
   claim are_rosters(schedule, result, end)
 
-  List.filled_by(schedule.pattern.rows.size, unit => roster(schedule, unit, end))
+  List.filled_by(schedule.pattern.rows.size, row => roster(schedule, row, end))
 }
 
 // There's one for each row, up to this step at least.
 spec fn are_rosters(schedule: Schedule, rows: [List<Holders>], end: Int) -> Bool {
   rows.size == schedule.pattern.rows.size
-    and every unit, steps in rows { steps.size >= end and is_roster(schedule, unit, steps) }
+    and every row, steps in rows { steps.size >= end and is_roster(schedule, row, steps) }
 }
 
 spec fn is_in(rows: [List<Holders>], booking: Booking) -> Bool {
-  Booking { batch, unit, letter, time } = booking
-  unit < rows.size
-    and 0 <= time < rows[unit].size
-    and letter < rows[unit][time].size
-    and rows[unit][time][letter] == batch
+  Booking { batch, row, letter, time } = booking
+  row < rows.size
+    and 0 <= time < rows[row].size
+    and letter < rows[row][time].size
+    and rows[row][time][letter] == batch
 }
 
 // The batch needs the row then, and the letter is one that the row has.
-spec fn is_painted(schedule: Schedule, booking: Booking) -> Bool {
-  needs(schedule.pattern, booking.unit, booking.time - start(schedule.rhythm, booking.batch))
-    and booking.letter < schedule.pattern.rows[booking.unit].count
+spec fn is_needed(schedule: Schedule, booking: Booking) -> Bool {
+  needs(schedule.pattern, booking.row, booking.time - start(schedule.rhythm, booking.batch))
+    and booking.letter < schedule.pattern.rows[booking.row].count
 }
 
 spec fn has_no_clash(booked: [Booking]) -> Bool {
   every one in booked {
     every other in booked {
-      if one.unit == other.unit and one.letter == other.letter and one.time == other.time {
+      if one.row == other.row and one.letter == other.letter and one.time == other.time {
         one.batch == other.batch
       }
     }
@@ -115,7 +115,7 @@ spec fn has_no_clash(booked: [Booking]) -> Bool {
 spec fn keeps_its_unit(booked: [Booking]) -> Bool {
   every one in booked {
     every other in booked {
-      if one.batch == other.batch and one.unit == other.unit and 0 <= other.time - one.time <= 1 {
+      if one.batch == other.batch and one.row == other.row and 0 <= other.time - one.time <= 1 {
         one.letter == other.letter
       }
     }
@@ -128,18 +128,18 @@ spec fn has_no_repeats(booked: [Booking]) -> Bool {
   }
 }
 
-spec fn is_booked(booked: [Booking], batch: Int, unit: Int, time: Int) -> Bool {
+spec fn is_booked(booked: [Booking], batch: Int, row: Int, time: Int) -> Bool {
   any booking in booked {
-    booking.batch == batch and booking.unit == unit and booking.time == time
+    booking.batch == batch and booking.row == row and booking.time == time
   }
 }
 
 // None of this batch's cells is left out, so none of its clashes could be hidden.
 spec fn has_all_cells(booked: [Booking], schedule: Schedule, batch: Int) -> Bool {
-  every unit in 0..schedule.pattern.rows.size {
+  every row in 0..schedule.pattern.rows.size {
     every step in 0..max_span {
-      if needs(schedule.pattern, unit, step) {
-        is_booked(booked, batch, unit, start(schedule.rhythm, batch) + step)
+      if needs(schedule.pattern, row, step) {
+        is_booked(booked, batch, row, start(schedule.rhythm, batch) + step)
       }
     }
   }
@@ -147,12 +147,12 @@ spec fn has_all_cells(booked: [Booking], schedule: Schedule, batch: Int) -> Bool
 
 // What the overlay draws: all that any batch does before this step, if the rhythm runs for ever.
 pub fn bookings_before(schedule: Schedule, end: Int) -> List<Booking> {
-  claim every booking in result { booking.time < end and is_painted(schedule, booking) }
+  claim every booking in result { booking.time < end and is_needed(schedule, booking) }
   claim every batch: Size {
-    every unit in 0..schedule.pattern.rows.size {
+    every row in 0..schedule.pattern.rows.size {
       every time in 0..end {
-        if needs(schedule.pattern, unit, time - start(schedule.rhythm, batch)) {
-          is_booked(result, batch, unit, time)
+        if needs(schedule.pattern, row, time - start(schedule.rhythm, batch)) {
+          is_booked(result, batch, row, time)
         }
       }
     }
@@ -171,17 +171,17 @@ pub fn wrapped(schedule: Schedule, rounds: Size) -> List<Booking> {
   spec period = rounds * schedule.rhythm.sum()
   claim every booking in result {
     any step in 0..max_span {
-      needs(schedule.pattern, booking.unit, step)
-        and booking.letter < schedule.pattern.rows[booking.unit].count
+      needs(schedule.pattern, booking.row, step)
+        and booking.letter < schedule.pattern.rows[booking.row].count
         and booking.time == (start(schedule.rhythm, booking.batch) + step) % period
     }
   }
 
   claim every batch in 0..rounds * schedule.rhythm.size {
-    every unit in 0..schedule.pattern.rows.size {
+    every row in 0..schedule.pattern.rows.size {
       every step in 0..max_span {
-        if needs(schedule.pattern, unit, step) {
-          is_booked(result, batch, unit, (start(schedule.rhythm, batch) + step) % period)
+        if needs(schedule.pattern, row, step) {
+          is_booked(result, batch, row, (start(schedule.rhythm, batch) + step) % period)
         }
       }
     }
@@ -189,7 +189,7 @@ pub fn wrapped(schedule: Schedule, rounds: Size) -> List<Booking> {
 
   claim every later in 0..result.size {
     every earlier in 0..later {
-      result[earlier].unit != result[later].unit
+      result[earlier].row != result[later].row
         or result[earlier].letter != result[later].letter
         or result[earlier].time != result[later].time
     }
@@ -236,7 +236,7 @@ fn wrap(
   turn: Size,
   booking: Booking,
 ) -> Booking {
-  proved require rounds > 0 and is_painted(schedule, booking)
+  proved require rounds > 0 and is_needed(schedule, booking)
   proved require are_rosters(schedule, rows, (turn + 1) * (rounds * schedule.rhythm.sum()))
   claim is_wrapped(schedule, rows, rounds, turn, booking, result)
 
@@ -247,10 +247,10 @@ fn wrap(
   proof rounds_later(schedule.rhythm, booking.batch, later_rounds)
   prove needs(
     schedule.pattern,
-    booking.unit,
+    booking.row,
     turn * length + time - start(schedule.rhythm, counterpart),
   )
-  letter = letter_of(counterpart, rows[booking.unit][turn * length + time])
+  letter = letter_of(counterpart, rows[booking.row][turn * length + time])
   Booking { ..booking, time, letter }
 }
 

@@ -5,7 +5,7 @@ import ./pattern { Pattern }
 
 test "each batch's cells are moved along to its start" {
   schedule = Schedule(drawn(["#.#", ".#."]), [1, 3])
-  expect bookings(schedule, 3).map(it => (it.batch, it.unit, it.time)) == [
+  expect bookings(schedule, 3).map(it => (it.batch, it.row, it.time)) == [
     (0, 0, 0), (0, 0, 2), (0, 1, 1), (1, 0, 1), (1, 0, 3), (1, 1, 2), (2, 0, 4), (2, 0, 6),
     (2, 1, 5),
   ]
@@ -18,9 +18,9 @@ test "a batch that starts at a step isn't before it" {
 test "no cell is left out, even with a round wrapped onto itself" (pattern: Pattern) {
   schedule = fastest(pattern)
   places =
-    bookings(schedule, schedule.rhythm.size).map(it => (it.unit, it.time % schedule.rhythm.sum()))
-  painted = pattern.rows.sum(row => row.cells.count(is_used => is_used))
-  expect places.size == painted * schedule.rhythm.size
+    bookings(schedule, schedule.rhythm.size).map(it => (it.row, it.time % schedule.rhythm.sum()))
+  taken = pattern.rows.sum(row => row.cells.count(is_used => is_used))
+  expect places.size == taken * schedule.rhythm.size
   for place in places {
     expect places.count(other => other == place) <= pattern.rows[place.0].count
   }
@@ -28,7 +28,7 @@ test "no cell is left out, even with a round wrapped onto itself" (pattern: Patt
 
 test "the overlay keeps the first cells of a batch that runs past its end" {
   schedule = Schedule(drawn(["#.#", ".#."]), [1, 3])
-  expect bookings_before(schedule, 5).map(it => (it.batch, it.unit, it.time))
+  expect bookings_before(schedule, 5).map(it => (it.batch, it.row, it.time))
     == [(0, 0, 0), (0, 0, 2), (0, 1, 1), (1, 0, 1), (1, 0, 3), (1, 1, 2), (2, 0, 4)]
   expect bookings_before(schedule, 0).is_empty()
 }
@@ -49,13 +49,13 @@ test "letters may take several rounds to repeat" {
 fn expect_whole_visits(schedule: Schedule) {
   rounds = rounds_of_letters(schedule)
   wheel = wrapped(schedule, rounds)
-  expect Set.of(wheel.map(it => (it.unit, it.letter, it.time))).size == wheel.size
+  expect Set.of(wheel.map(it => (it.row, it.letter, it.time))).size == wheel.size
 
   // The wheel has its cells in the same order as these.
   straight = bookings(schedule, rounds * schedule.rhythm.size)
   for at in 1..straight.size {
     (one, next) = (straight[at - 1], straight[at])
-    if (one.batch, one.unit, one.time + 1) == (next.batch, next.unit, next.time) {
+    if (one.batch, one.row, one.time + 1) == (next.batch, next.row, next.time) {
       expect wheel[at - 1].letter == wheel[at].letter
     }
   }

@@ -16,56 +16,56 @@ pub data Pattern { rows: List<TimedRow> }
 pub data TimedRow { cells: Cells, count: Count = 1 }
 pub type Cells = List<Bool> where it.size <= max_span
 
-// Whether a batch needs this unit, this many steps after its start.
-pub spec fn needs(pattern: Pattern, unit: Int, step: Int) -> Bool {
-  0 <= unit < pattern.rows.size
-    and 0 <= step < pattern.rows[unit].cells.size
-    and pattern.rows[unit].cells[step]
+// Whether a batch needs this row, this many steps after its start.
+pub spec fn needs(pattern: Pattern, row: Int, step: Int) -> Bool {
+  0 <= row < pattern.rows.size
+    and 0 <= step < pattern.rows[row].cells.size
+    and pattern.rows[row].cells[step]
 }
 
-pub fn Pattern.uses(self, unit: Size, step: Int) -> Bool {
-  claim result == needs(self, unit, step)
+pub fn Pattern.uses(self, row: Size, step: Int) -> Bool {
+  claim result == needs(self, row, step)
 
-  @rows.get(unit) is some(row) and row.cells.get(step) == true
+  @rows.get(row) is some(timed) and timed.cells.get(step) == true
 }
 
 // Whether two batches that start this far apart would ever need a row's only unit in the same step.
 pub spec fn collides(pattern: Pattern, gap: Int) -> Bool {
-  any unit in 0..pattern.rows.size {
-    pattern.rows[unit].count == 1 and any step in 0..max_span {
-      needs(pattern, unit, step) and needs(pattern, unit, step + gap)
+  any row in 0..pattern.rows.size {
+    pattern.rows[row].count == 1 and any step in 0..max_span {
+      needs(pattern, row, step) and needs(pattern, row, step + gap)
     }
   }
 }
 
-// Two painted cells in a row of one unit. The first batch is at the `late` one just as the second
-// reaches the `early` one.
-pub data Clash { unit: Size, early: Size, late: Size }
+// Two cells, each painted or held, in a row of one unit. The first batch is at the `late` one just
+// as the second reaches the `early` one.
+pub data Clash { row: Size, early: Size, late: Size }
 
 // Every pair of cells that rules this gap out, from the top left.
 pub fn Pattern.clashes(self, gap: Size) -> List<Clash> {
   claim result.is_empty() == not collides(self, gap)
   claim every clash in result {
-    needs(self, clash.unit, clash.early)
-      and needs(self, clash.unit, clash.late)
+    needs(self, clash.row, clash.early)
+      and needs(self, clash.row, clash.late)
       and clash.late - clash.early == gap
-      and @rows[clash.unit].count == 1
+      and @rows[clash.row].count == 1
   }
 
-  claim every unit in 0..@rows.size {
+  claim every row in 0..@rows.size {
     every early in 0..max_span {
-      if @rows[unit].count == 1 and needs(self, unit, early) and needs(self, unit, early + gap) {
-        any clash in result { clash.unit == unit and clash.early == early }
+      if @rows[row].count == 1 and needs(self, row, early) and needs(self, row, early + gap) {
+        any clash in result { clash.row == row and clash.early == early }
       }
     }
   }
 
   var found = List<Clash>()
-  for unit in 0..@rows.size {
-    if @rows[unit].count > 1 { continue }
+  for row in 0..@rows.size {
+    if @rows[row].count > 1 { continue }
     for early in 0..max_span {
-      if @uses(unit, early) and @uses(unit, early + gap) {
-        found.push(Clash { unit, early, late: early + gap })
+      if @uses(row, early) and @uses(row, early + gap) {
+        found.push(Clash { row, early, late: early + gap })
       }
     }
   }
@@ -108,7 +108,7 @@ pub fn Pattern.busiest(self) -> Size? {
   if most > 0.0 { loads.find(most) } else { none }
 }
 
-// The steps from the first painted cell to the last, counting both.
+// The steps from the first cell that's painted or held to the last, counting both.
 pub fn Pattern.span(self) -> Int {
   first = @rows.filter_map(row => row.cells.find(true)).min() else return 0
   last = @rows.filter_map(row => row.cells.find_last_where(is_used => is_used)).max() else return 0

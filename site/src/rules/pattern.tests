@@ -13,7 +13,7 @@ test "a gap is forbidden when it's the distance between two cells of one row" {
 
 test "a forbidden gap names every pair of cells behind it" {
   expect drawn(["#..#..", ".#.#.#"]).clashes(2)
-    == [Clash { unit: 1, early: 1, late: 3 }, Clash { unit: 1, early: 3, late: 5 }]
+    == [Clash { row: 1, early: 1, late: 3 }, Clash { row: 1, early: 3, late: 5 }]
 }
 
 test "the span leaves out blank steps at either end" {
@@ -21,7 +21,7 @@ test "the span leaves out blank steps at either end" {
   expect drawn(["...."]).span() == 0
 }
 
-test "the busiest unit is the first with the most cells" {
+test "the busiest row is the first with the most cells" {
   expect drawn(["#...", ".##.", "#..#"]).busiest() == 1
   expect drawn(["....", "...."]).busiest() is none
 }

@@ -140,14 +140,14 @@ pub fn Recipe.new(rows: [Row], waits: [Wait], step_minutes: Minutes = 30) -> Rec
 
 pub fn Recipe.step_count(self) -> Int { @waits.size + 1 }
 
-pub data Cell { unit: Size, step: Step }
+pub data Cell { row: Size, step: Step }
 
 // Whether the grid has paint in this cell. Saved text may name steps beyond the grid, which don't
 // count.
-pub spec fn has_paint(recipe: Recipe, unit: Int, step: Int) -> Bool {
-  0 <= unit < recipe.rows.size
+pub spec fn has_paint(recipe: Recipe, row: Int, step: Int) -> Bool {
+  0 <= row < recipe.rows.size
     and 0 <= step <= recipe.waits.size
-    and any painted in recipe.rows[unit].steps { painted == step }
+    and any painted in recipe.rows[row].steps { painted == step }
 }
 
 // Whether the batch is marked as having a spare tank after this step.
@@ -173,25 +173,25 @@ pub fn Recipe.tanks_for(self, pauses: Pauses) -> List<Step> {
 }
 
 pub fn Recipe.is_painted(self, cell: Cell) -> Bool {
-  @rows.get(cell.unit) is some(row) and row.steps.has(cell.step)
+  @rows.get(cell.row) is some(row) and row.steps.has(cell.step)
 }
 
 // Paints or clears the block of cells that has these two corners.
 pub fn Recipe.paint(edit self, from: Cell, to: Cell, is_painted: Bool) {
   claim @waits == old @waits and @pauses == old @pauses and @tanks == old @tanks
   claim @rows.size == old @rows.size and has_same_counts(@rows, old @rows)
-  claim every unit in 0..@rows.size {
+  claim every row in 0..@rows.size {
     every step in 0..=@waits.size {
-      is_inside = (from.unit <= unit <= to.unit or to.unit <= unit <= from.unit)
+      is_inside = (from.row <= row <= to.row or to.row <= row <= from.row)
         and (from.step <= step <= to.step or to.step <= step <= from.step)
-      has_paint(self, unit, step)
-        == if is_inside { is_painted } else { has_paint(old self, unit, step) }
+      has_paint(self, row, step)
+        == if is_inside { is_painted } else { has_paint(old self, row, step) }
     }
   }
 
   steps = List.filled_by(@step_count(), step => Step(step))
   for at, edit row in @rows {
-    if not is_between(at, from.unit, to.unit) { continue }
+    if not is_between(at, from.row, to.row) { continue }
     row.steps = steps.filter(step => if is_between(step, from.step, to.step) {
       is_painted
     } else {
@@ -213,10 +213,8 @@ pub fn Recipe.add_row(edit self) {
   claim @rows[..old @rows.size] == old @rows
   claim every added in @rows[old @rows.size..] { added.count == 1 }
   claim @waits == old @waits and @pauses == old @pauses and @tanks == old @tanks
-  claim every unit in 0..max_rows {
-    every step in 0..max_steps {
-      has_paint(self, unit, step) == has_paint(old self, unit, step)
-    }
+  claim every row in 0..max_rows {
+    every step in 0..max_steps { has_paint(self, row, step) == has_paint(old self, row, step) }
   }
 
   if @rows.size == max_rows { return }
@@ -225,52 +223,50 @@ pub fn Recipe.add_row(edit self) {
   @rows.push(Row { name: "Unit {number}" })
 }
 
-pub fn Recipe.remove_row(edit self, unit: Size) {
+pub fn Recipe.remove_row(edit self, row: Size) {
   claim @waits == old @waits and @pauses == old @pauses and @tanks == old @tanks
-  claim if old @rows.size > max(unit, 1) {
-    @rows == (old @rows)[..unit] + (old @rows)[unit + 1..]
+  claim if old @rows.size > max(row, 1) {
+    @rows == (old @rows)[..row] + (old @rows)[row + 1..]
   } else {
     @rows == old @rows
   }
 
-  if @rows.size > 1 and unit < @rows.size { @rows.remove(unit) }
+  if @rows.size > 1 and row < @rows.size { @rows.remove(row) }
 }
 
 // Returns false if another row has the name. A row may respell its own.
-pub fn Recipe.rename_row(edit self, unit: Size, name: Name) -> Bool {
-  claim result == every at, other in old @rows { at == unit or not is_same_name(other.name, name) }
+pub fn Recipe.rename_row(edit self, row: Size, name: Name) -> Bool {
+  claim result == every at, other in old @rows { at == row or not is_same_name(other.name, name) }
   claim @waits == old @waits and @pauses == old @pauses and @tanks == old @tanks
   claim @rows.map(it => it.steps) == (old @rows).map(it => it.steps)
   claim has_same_counts(@rows, old @rows)
   claim every at, renamed in @rows {
-    renamed.name == if result and at == unit { name } else { (old @rows)[at].name }
+    renamed.name == if result and at == row { name } else { (old @rows)[at].name }
   }
 
   for at, other in @rows {
-    if at != unit and is_same_name(other.name, name) { return false }
+    if at != row and is_same_name(other.name, name) { return false }
   }
 
-  if unit < @rows.size { @rows[unit].name = name }
+  if row < @rows.size { @rows[row].name = name }
   true
 }
 
-pub fn Recipe.set_count(edit self, unit: Size, count: Count) {
+pub fn Recipe.set_count(edit self, row: Size, count: Count) {
   claim identical(self, Recipe { ..old self, rows: @rows }) and @rows.size == old @rows.size
-  claim every at, row in old @rows {
-    @rows[at] == if at == unit { Row { ..row, count } } else { row }
+  claim every at, was in old @rows {
+    @rows[at] == if at == row { Row { ..was, count } } else { was }
   }
 
-  if unit < @rows.size { @rows[unit].count = count }
+  if row < @rows.size { @rows[row].count = count }
 }
 
 pub fn Recipe.add_step(edit self) {
   // The material can't wait before the new step until the engineer says so.
   claim @waits == if old @waits.size + 1 < max_steps { old @waits + [0] } else { old @waits }
   claim @pauses == old @pauses and @tanks == old @tanks and has_same_counts(@rows, old @rows)
-  claim every unit in 0..max_rows {
-    every step in 0..max_steps {
-      has_paint(self, unit, step) == has_paint(old self, unit, step)
-    }
+  claim every row in 0..max_rows {
+    every step in 0..max_steps { has_paint(self, row, step) == has_paint(old self, row, step) }
   }
 
   if @step_count() == max_steps { return }
@@ -335,9 +331,7 @@ spec fn has_same_rows(rows: [Row], others: [Row]) -> Bool {
 }
 
 spec fn has_same_paint(recipe: Recipe, step: Int, before: Recipe, was: Int) -> Bool {
-  every unit in 0..max_rows {
-    has_paint(recipe, unit, step) == has_paint(before, unit, was)
-  }
+  every row in 0..max_rows { has_paint(recipe, row, step) == has_paint(before, row, was) }
 }
 
 // Whether a step is followed by the same longest wait, tank and pause in use.

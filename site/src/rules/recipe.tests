@@ -3,9 +3,9 @@ import ./helpers { recipe_of, written }
 
 test "a block is painted from any corner, and the rest is left alone" {
   var recipe = recipe_of(["#...", "....", "...#"], [0, 0, 0])
-  recipe.paint(Cell { unit: 1, step: 2 }, Cell { unit: 0, step: 1 }, true)
+  recipe.paint(Cell { row: 1, step: 2 }, Cell { row: 0, step: 1 }, true)
   expect recipe == recipe_of(["###.", ".##.", "...#"], [0, 0, 0])
-  recipe.paint(Cell { unit: 0, step: 2 }, Cell { unit: 2, step: 3 }, false)
+  recipe.paint(Cell { row: 0, step: 2 }, Cell { row: 2, step: 3 }, false)
   expect recipe == recipe_of(["##..", ".#..", "...."], [0, 0, 0])
 }
 
@@ -27,7 +27,7 @@ test "a shorter wait cuts down the pause that's in use" {
   expect recipe.pauses == [0, 1]
 }
 
-test "the grid stays within its limits, and a new unit gets a name of its own" {
+test "the grid stays within its limits, and a new row gets a name of its own" {
   var recipe = recipe_of(["#.", ".#"], [0])
   recipe.remove_step(1)
   recipe.remove_row(0)
@@ -104,7 +104,7 @@ test "a row keeps its number of units through other edits, and a new row has one
   recipe.set_count(2, 2)
   recipe.set_count(3, 2)
   expect recipe.pauses == [1]
-  recipe.paint(Cell { unit: 0, step: 0 }, Cell { unit: 2, step: 2 }, false)
+  recipe.paint(Cell { row: 0, step: 0 }, Cell { row: 2, step: 2 }, false)
   recipe.remove_row(0)
   recipe.add_row()
   expect recipe.rows.map(row => row.count) == [3, 2, 1]

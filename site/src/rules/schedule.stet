@@ -32,7 +32,7 @@ spec fn stays_clear(pattern: Pattern, rhythm: Rhythm, first: Int) -> Bool {
 // No row is needed by more batches than it has units. It's enough to follow the plant until it
 // repeats itself, and `never_overfills` proves that it is.
 pub spec fn is_safe(pattern: Pattern, rhythm: Rhythm) -> Bool {
-  every unit in 0..pattern.rows.size { has_room(pattern, rhythm, unit) }
+  every row in 0..pattern.rows.size { has_room(pattern, rhythm, row) }
 }
 
 // A rhythm that's safe for a pattern. The page runs nothing else.
@@ -74,13 +74,13 @@ pub fn Schedule.new(pattern: Pattern, rhythm: Rhythm) -> Schedule fails Refusal 
     fail Refusal.conflict(conflict)
   }
 
-  prove every unit, row in pattern.rows {
-    if row.count == 1 { has_room(pattern, rhythm, unit) }
+  prove every row, timed in pattern.rows {
+    if timed.count == 1 { has_room(pattern, rhythm, row) }
   } by {
     prove every time in 0..horizon(rhythm) {
-      demand(pattern, rhythm, unit, time + 1, time) <= 1
+      demand(pattern, rhythm, row, time + 1, time) <= 1
     } by {
-      one_at_most(pattern, rhythm, unit, time + 1, time)
+      one_at_most(pattern, rhythm, row, time + 1, time)
     }
   }
 
@@ -115,13 +115,13 @@ pub proof fn never_collides(pattern: Pattern, rhythm: Rhythm, first: Int, second
   claim not collides(pattern, start(rhythm, second) - start(rhythm, first))
 
   gap = start(rhythm, second) - start(rhythm, first)
-  prove every unit, row in pattern.rows {
+  prove every row, timed in pattern.rows {
     every step in 0..max_span {
-      if needs(pattern, unit, step) and needs(pattern, unit, step + gap) { row.count > 1 }
+      if needs(pattern, row, step) and needs(pattern, row, step + gap) { timed.count > 1 }
     }
   } by {
-    never_overfills(pattern, rhythm, unit, second + 1, start(rhythm, second) + step)
-    demand_grows(pattern, rhythm, unit, first + 1, second, start(rhythm, second) + step)
+    never_overfills(pattern, rhythm, row, second + 1, start(rhythm, second) + step)
+    demand_grows(pattern, rhythm, row, first + 1, second, start(rhythm, second) + step)
   }
 }
 
@@ -146,24 +146,24 @@ pub proof fn rounds_later(rhythm: Rhythm, batch: Int, rounds: Int) {
 }
 
 // However long a safe rhythm runs, no row is needed by more batches than it has units.
-pub proof fn never_overfills(pattern: Pattern, rhythm: Rhythm, unit: Int, batches: Int, time: Int) {
-  require is_safe(pattern, rhythm) and 0 <= unit < pattern.rows.size
+pub proof fn never_overfills(pattern: Pattern, rhythm: Rhythm, row: Int, batches: Int, time: Int) {
+  require is_safe(pattern, rhythm) and 0 <= row < pattern.rows.size
   decreases max(time, 0)
-  claim demand(pattern, rhythm, unit, batches, time) <= pattern.rows[unit].count
+  claim demand(pattern, rhythm, row, batches, time) <= pattern.rows[row].count
 
   if time >= horizon(rhythm) {
     enough = max(batches, time + 1)
-    demand_repeats(pattern, rhythm, unit, enough, time - rhythm.sum())
-    never_overfills(pattern, rhythm, unit, enough, time - rhythm.sum())
+    demand_repeats(pattern, rhythm, row, enough, time - rhythm.sum())
+    never_overfills(pattern, rhythm, row, enough, time - rhythm.sum())
   }
 }
 
 // The harm that all this is for, in the plant's own terms: at no time do two batches have a row's
 // only unit.
-pub proof fn never_shares(schedule: Schedule, unit: Int, time: Int, one: Int, other: Int) {
-  require 0 <= one < other and schedule.pattern.rows.get(unit)?.count == 1
-  claim not (needs(schedule.pattern, unit, time - start(schedule.rhythm, one))
-    and needs(schedule.pattern, unit, time - start(schedule.rhythm, other)))
+pub proof fn never_shares(schedule: Schedule, row: Int, time: Int, one: Int, other: Int) {
+  require 0 <= one < other and schedule.pattern.rows.get(row)?.count == 1
+  claim not (needs(schedule.pattern, row, time - start(schedule.rhythm, one))
+    and needs(schedule.pattern, row, time - start(schedule.rhythm, other)))
 
   never_collides(schedule.pattern, schedule.rhythm, one, other)
 }

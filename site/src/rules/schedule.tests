@@ -39,7 +39,7 @@ test "rhythms are compared by their average gap" {
 test "an overfilled row is named before a forbidden gap" {
   pattern = drawn(["#......#", ".#####"], counts: [1, 2])
   expect Schedule(pattern, [1]) fails Refusal.overfill(Overfill {
-    unit: 1,
+    row: 1,
     time: 3,
     batches: [0, 1, 2],
   })

@@ -32,7 +32,7 @@ proof fn clears(blocking: Blocking, state: State, gap: Gap) {
 // Counting ages beyond those that are remembered adds nothing.
 proof fn none_is_older(
   pattern: Pattern,
-  unit: Int,
+  row: Int,
   earlier: Earlier,
   memory: Memory,
   ages: Int,
@@ -40,17 +40,15 @@ proof fn none_is_older(
 ) {
   require earlier < 1 << memory and memory < ages
   decreases ages
-  claim present(pattern, unit, earlier, ages, step)
-    == present(pattern, unit, earlier, memory + 1, step)
+  claim present(pattern, row, earlier, ages, step)
+    == present(pattern, row, earlier, memory + 1, step)
 
-  if ages > memory + 1 {
-    none_is_older(pattern, unit, earlier, memory, ages - 1, step)
-  }
+  if ages > memory + 1 { none_is_older(pattern, row, earlier, memory, ages - 1, step) }
 }
 
 proof fn present_after(
   pattern: Pattern,
-  unit: Int,
+  row: Int,
   blocking: Blocking,
   state: State,
   gap: Gap,
@@ -59,50 +57,49 @@ proof fn present_after(
 ) {
   require 1 <= ages <= blocking.memory + 1
   decreases ages
-  claim present(pattern, unit, earlier_of(blocking.after(state, gap)), ages, step)
-    == Int(needs(pattern, unit, step))
-      + present(pattern, unit, earlier_of(state), ages - gap, step + gap)
+  claim present(pattern, row, earlier_of(blocking.after(state, gap)), ages, step)
+    == Int(needs(pattern, row, step))
+      + present(pattern, row, earlier_of(state), ages - gap, step + gap)
 
   if ages > 1 {
-    present_after(pattern, unit, blocking, state, gap, ages - 1, step)
+    present_after(pattern, row, blocking, state, gap, ages - 1, step)
   }
 }
 
 // The batches that a state remembers are really there, and any others are at later cells.
 proof fn present_is_demand(
   pattern: Pattern,
-  unit: Int,
+  row: Int,
   blocking: Blocking,
   rhythm: Rhythm,
   batch: Int,
   ages: Int,
   step: Int,
 ) {
-  spec remembered =
-    present(pattern, unit, earlier_of(state_at(blocking, rhythm, batch)), ages, step)
-  spec all = demand(pattern, rhythm, unit, batch + 1, start(rhythm, batch) + step)
+  spec remembered = present(pattern, row, earlier_of(state_at(blocking, rhythm, batch)), ages, step)
+  spec all = demand(pattern, rhythm, row, batch + 1, start(rhythm, batch) + step)
 
-  require 0 <= unit < pattern.rows.size and batch >= 0 and ages <= blocking.memory + 1 and step >= 0
+  require 0 <= row < pattern.rows.size and batch >= 0 and ages <= blocking.memory + 1 and step >= 0
   decreases batch
 
-  claim remembered <= all <= remembered + cells_from(pattern, unit, step + ages)
-  claim if ages >= 1 { remembered >= Int(needs(pattern, unit, step)) }
+  claim remembered <= all <= remembered + cells_from(pattern, row, step + ages)
+  claim if ages >= 1 { remembered >= Int(needs(pattern, row, step)) }
 
   if ages <= 0 {
-    demand_is_within_cells(pattern, rhythm, unit, batch, step)
+    demand_is_within_cells(pattern, rhythm, row, batch, step)
   } else if batch > 0 {
     gap = rhythm[(batch - 1) % rhythm.size]
-    present_after(pattern, unit, blocking, state_at(blocking, rhythm, batch - 1), gap, ages, step)
-    present_is_demand(pattern, unit, blocking, rhythm, batch - 1, ages - gap, step + gap)
+    present_after(pattern, row, blocking, state_at(blocking, rhythm, batch - 1), gap, ages, step)
+    present_is_demand(pattern, row, blocking, rhythm, batch - 1, ages - gap, step + gap)
   }
 }
 
-proof fn no_cells_from(pattern: Pattern, unit: Int, step: Int) {
-  require every late in step..max_span { not needs(pattern, unit, late) }
+proof fn no_cells_from(pattern: Pattern, row: Int, step: Int) {
+  require every late in step..max_span { not needs(pattern, row, late) }
   decreases max_span - step
-  claim cells_from(pattern, unit, step) == 0
+  claim cells_from(pattern, row, step) == 0
 
-  if step < max_span { no_cells_from(pattern, unit, step + 1) }
+  if step < max_span { no_cells_from(pattern, row, step + 1) }
 }
 
 // A new batch finds a row full just when the batches that are remembered fill it, or those before
@@ -113,7 +110,7 @@ proof fn full_by_own_or_older(
   rhythm: Rhythm,
   batch: Int,
   gap: Int,
-  unit: Int,
+  row: Int,
   step: Int,
 ) {
   spec time = start(rhythm, batch) + gap + step
@@ -121,24 +118,24 @@ proof fn full_by_own_or_older(
 
   require batch >= 0
     and gap >= 1
-    and needs(pattern, unit, step)
-    and is_remembered(pattern, unit, blocking.memory)
+    and needs(pattern, row, step)
+    and is_remembered(pattern, row, blocking.memory)
 
-  claim (demand(pattern, rhythm, unit, batch + 1, time) >= pattern.rows[unit].count)
-    == (present(pattern, unit, earlier, max_span, gap + step) >= pattern.rows[unit].count
-      or demand(pattern, rhythm, unit, batch, time) >= pattern.rows[unit].count)
+  claim (demand(pattern, rhythm, row, batch + 1, time) >= pattern.rows[row].count)
+    == (present(pattern, row, earlier, max_span, gap + step) >= pattern.rows[row].count
+      or demand(pattern, rhythm, row, batch, time) >= pattern.rows[row].count)
 
-  row = pattern.rows[unit]
-  none_is_older(pattern, unit, earlier, blocking.memory, max_span, gap + step)
-  present_is_demand(pattern, unit, blocking, rhythm, batch, blocking.memory + 1, gap + step)
-  if row.can_be_crowded() {
-    no_cells_from(pattern, unit, gap + step + blocking.memory + 1)
-  } else if row.count > 1 {
+  timed = pattern.rows[row]
+  none_is_older(pattern, row, earlier, blocking.memory, max_span, gap + step)
+  present_is_demand(pattern, row, blocking, rhythm, batch, blocking.memory + 1, gap + step)
+  if timed.can_be_crowded() {
+    no_cells_from(pattern, row, gap + step + blocking.memory + 1)
+  } else if timed.count > 1 {
     // It has a unit for each cell, and no earlier batch is at the new one's.
-    demand_is_within_cells(pattern, rhythm, unit, batch, gap + step)
-    fewer_cells_later(pattern, unit, step + 1, gap + step)
-    fewer_cells_later(pattern, unit, 0, step)
-    cells_are_the_load(pattern, unit, 0)
+    demand_is_within_cells(pattern, rhythm, row, batch, gap + step)
+    fewer_cells_later(pattern, row, step + 1, gap + step)
+    fewer_cells_later(pattern, row, 0, step)
+    cells_are_the_load(pattern, row, 0)
   }
 }
 
@@ -159,16 +156,17 @@ proof fn own_gaps_or_older(
       or (batch > 0
         and would_overfill(pattern, rhythm, batch - 1, rhythm[(batch - 1) % rhythm.size] + gap)))
 
-  prove every unit, row in pattern.rows {
+  prove every row, timed in pattern.rows {
     every step in 0..max_span {
-      if needs(pattern, unit, step) {
-        (demand(pattern, rhythm, unit, batch + 1, start(rhythm, batch) + gap + step) >= row.count)
-          == (present(pattern, unit, earlier, max_span, gap + step) >= row.count
-            or demand(pattern, rhythm, unit, batch, start(rhythm, batch) + gap + step) >= row.count)
+      if needs(pattern, row, step) {
+        (demand(pattern, rhythm, row, batch + 1, start(rhythm, batch) + gap + step) >= timed.count)
+          == (present(pattern, row, earlier, max_span, gap + step) >= timed.count
+            or demand(pattern, rhythm, row, batch, start(rhythm, batch) + gap + step)
+              >= timed.count)
       }
     }
   } by {
-    full_by_own_or_older(pattern, blocking, rhythm, batch, gap, unit, step)
+    full_by_own_or_older(pattern, blocking, rhythm, batch, gap, row, step)
   }
 }
 
@@ -176,10 +174,10 @@ proof fn is_safe_too(blocking: Blocking, one: Pattern, other: Pattern, rhythm: R
   require is_blocking_of(blocking, one) and is_blocking_of(blocking, other) and is_safe(one, rhythm)
   claim is_safe(other, rhythm)
 
-  prove every unit, row in other.rows {
-    every time in 0..horizon(rhythm) { demand(other, rhythm, unit, time + 1, time) <= row.count }
+  prove every row, timed in other.rows {
+    every time in 0..horizon(rhythm) { demand(other, rhythm, row, time + 1, time) <= timed.count }
   } by {
-    has_room_too(blocking, one, other, rhythm, unit, time + 1, time)
+    has_room_too(blocking, one, other, rhythm, row, time + 1, time)
   }
 }
 
@@ -189,17 +187,17 @@ proof fn has_room_too(
   one: Pattern,
   other: Pattern,
   rhythm: Rhythm,
-  unit: Int,
+  row: Int,
   batches: Int,
   time: Int,
 ) {
   require is_blocking_of(blocking, one) and is_blocking_of(blocking, other) and is_safe(one, rhythm)
-  require 0 <= unit < other.rows.size and batches >= 0
+  require 0 <= row < other.rows.size and batches >= 0
   decreases batches
-  claim demand(other, rhythm, unit, batches, time) <= other.rows[unit].count
+  claim demand(other, rhythm, row, batches, time) <= other.rows[row].count
 
   if batches > 1 {
-    has_room_too(blocking, one, other, rhythm, unit, batches - 1, time)
+    has_room_too(blocking, one, other, rhythm, row, batches - 1, time)
     is_never_blocked(one, blocking, rhythm, batches - 2)
     blocks_just_what_overfills(
       other,

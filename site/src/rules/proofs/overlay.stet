@@ -17,17 +17,17 @@ spec fn is_wrapped(
   length = rounds * schedule.rhythm.sum()
   length > 0
     and bent.batch == cell.batch
-    and bent.unit == cell.unit
+    and bent.row == cell.row
     and bent.time == cell.time % length
-    and bent.letter < (schedule.pattern.rows.get(cell.unit)?.count else 0)
-    and rows.get(cell.unit) is some(steps)
+    and bent.letter < (schedule.pattern.rows.get(cell.row)?.count else 0)
+    and rows.get(cell.row) is some(steps)
     and steps.get(turn * length + bent.time) is some(holders)
     and holders.get(bent.letter) is some(some(holder))
     and holder == cell.batch + (turn - cell.time / length) * rounds * schedule.rhythm.size
 }
 
 spec fn is_same_place(one: Booking, other: Booking) -> Bool {
-  one.unit == other.unit and one.letter == other.letter and one.time == other.time
+  one.row == other.row and one.letter == other.letter and one.time == other.time
 }
 
 // Two cells in one place have one counterpart, so they're of one batch, and wrapped as many times.

@@ -30,9 +30,9 @@ proof fn order_is_ignored(recipe: Recipe, one: Pauses, other: Pauses) {
     is_safe(pattern_of(recipe, one), rhythm) == is_safe(pattern_of(recipe, other), rhythm)
   }
 
-  prove every unit in 0..recipe.rows.size {
+  prove every row in 0..recipe.rows.size {
     every time in 0..2 * max_span {
-      occupies(recipe, one, unit, time) == occupies(recipe, other, unit, time)
+      occupies(recipe, one, row, time) == occupies(recipe, other, row, time)
     }
   }
 }
