@@ -1,9 +1,10 @@
 // How the page words its numbers and lists.
 import ./rules/columns { Column }
 import ./rules/letters { Letter }
-import ./rules/recipe { Pauses, pause_after }
+import ./rules/recipe { Pauses }
 import ./rules/schedule { Rhythm, average_gap }
 import ./rules/tanks { Tanks }
+import ./rules/timetable { pause_after }
 
 pub fn steps(count: Int) -> Text { count.with_noun("step", "steps") }
 

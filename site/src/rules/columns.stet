@@ -1,8 +1,9 @@
 // Lays a recipe out in time, with its pauses between its steps.
 import ./demand { all_are_counted, is_in_order }
 import ./pattern { Cells, Clash, Pattern, TimedRow, collides, needs }
-import ./recipe { Pauses, Recipe, Row, Step, has_paint, has_tank, keeps_limits, time_of }
+import ./recipe { Pauses, Recipe, Row, Step, has_paint, has_tank }
 import ./schedule { Schedule, never_overfills, never_shares, start }
+import ./timetable { keeps_limits, time_of }
 
 // One step of time, in which the batch either does a step of its recipe or waits after one.
 pub type Column = work(step: Step) | pause(after: Step)

@@ -2,7 +2,9 @@
 import json { Json }
 import ./names { is_same_name, is_taken, told_apart }
 import ./pattern { Count, max_span }
-import ./saved { Saved }
+import ./timetable { are_permitted, keeps_limits, pause_after, standing_time }
+
+part recipe/saved
 
 pub const max_rows = 8
 pub const min_steps = 2
@@ -53,77 +55,10 @@ pub type Recipe {
   // An edit that renumbers the steps moves their tanks, but it adds none either.
   claim every method except [set_holder] { @tanks.size <= old @tanks.size }
 
-// A link needs the version too, to tell one that has no tanks from one that couldn't say.
-pub Recipe is Json { is_saved = true }
-
-// Rows that share a name are numbered as they're read. Text that breaks any other rule is refused.
-pub Recipe is StandIn {
-  fn stand_in(self) -> Saved {
-    Saved {
-      rows: @rows,
-      waits: @waits,
-      tanks: @tanks,
-      pauses: @pauses,
-      step_minutes: @step_minutes,
-    }
-  }
-
-  fn from_stand_in(take saved: Saved) -> Recipe? { opened(saved) }
-}
-
-fn opened(saved: Saved) -> Recipe? {
-  claim if result is some(recipe) {
-    recipe.rows.map(it => it.steps) == saved.rows.map(it => it.steps)
-      and recipe.rows.map(it => it.count) == saved.rows.map(it => it.count)
-      and recipe.waits == saved.waits
-      and recipe.tanks == saved.tanks
-      and recipe.pauses == saved.pauses
-      and recipe.step_minutes == saved.step_minutes
-  }
-
-  Saved { rows, waits, tanks, pauses, step_minutes } = saved
-  if not (1 <= rows.size <= max_rows and min_steps <= waits.size + 1 <= max_steps) { return none }
-  if not are_permitted(pauses, waits) { return none }
-  if not tanks.all(step => step < waits.size and waits[step] > 0) { return none }
-  Recipe { rows: told_apart(rows), waits, tanks, pauses, step_minutes }
-}
-
 // Puts a spare tank at each place where the material can wait.
 pub fn with_spare_tanks(take recipe: Recipe) -> Recipe {
   for step in 0..recipe.waits.size { recipe.set_holder(step, :tank) }
   recipe
-}
-
-// The step of time in which a batch does this step of its recipe. Each earlier pause puts it off.
-pub spec fn time_of(pauses: [Step], step: Int) -> Int { step + pauses.count(after => after < step) }
-
-pub proof fn steps_keep_their_order(pauses: [Step], early: Int, late: Int) {
-  about time_of(pauses, early), time_of(pauses, late)
-  claim if early < late { time_of(pauses, early) < time_of(pauses, late) }
-}
-
-// How long the material stands between the end of this step and the beginning of the next.
-pub spec fn standing_time(pauses: [Step], step: Int) -> Int {
-  time_of(pauses, step + 1) - (time_of(pauses, step) + 1)
-}
-
-// What the claims mean by permitted. It goes by the batch's timetable, and has nothing in common
-// with the check that runs, so that one slip can't change both.
-pub spec fn keeps_limits(pauses: [Step], waits: [Wait]) -> Bool {
-  every step in 0..max_steps { standing_time(pauses, step) <= (waits.get(step) else 0) }
-}
-
-pub fn pause_after(pauses: [Step], step: Step) -> Int {
-  claim result == standing_time(pauses, step)
-
-  pauses.count(other => other == step)
-}
-
-// The batch pauses only where the material can wait, and for no longer than it can.
-pub fn are_permitted(pauses: [Step], waits: [Wait]) -> Bool {
-  claim result == keeps_limits(pauses, waits)
-
-  pauses.all(step => step < waits.size and pause_after(pauses, step) <= waits[step])
 }
 
 // However a recipe was made, edited or read, its material never stands for longer than it may.

@@ -88,15 +88,6 @@ test "saved text is read just when its grid is within the limits" {
   expect (json.try_decode<Recipe>(saved) is not none) == (1 <= count <= 8 and 2 <= steps <= 12)
 }
 
-test are_permitted {
-  [], [0]           => true
-  [0, 0], [2, 0]    => true
-  [0, 0, 0], [2, 3] => false
-  [1, 0, 1], [1, 2] => true
-  [1, 0, 1], [2, 1] => false
-  [2], [3, 3]       => false
-}
-
 test "a row keeps its number of units through other edits, and a new row has one" {
   var recipe = recipe_of(["#.#", ".#.", "..#"], [1, 1])
   recipe.use_pauses([1])

@@ -1,7 +1,8 @@
 // How many spare tanks a rhythm needs. A tank holds one batch, and each place has its own.
 import ./demand { is_in_order }
-import ./recipe { Pauses, Recipe, Step, has_tank, pause_after, time_of }
+import ./recipe { Pauses, Recipe, Step, has_tank }
 import ./schedule { Rhythm, same_as_first_round, start }
+import ./timetable { pause_after, time_of }
 
 pub data Tanks { after: Step, count: Int }
 

@@ -2,10 +2,9 @@
 import ./columns { occupies, pattern_of }
 import ./fastest { Searches, is_fastest }
 import ./pattern { max_span }
-import ./recipe {
-  Pauses, Recipe, Step, Wait, are_permitted, keeps_limits, max_pause, max_steps, time_of,
-}
+import ./recipe { Pauses, Recipe, Step, Wait, max_pause, max_steps }
 import ./schedule { Rhythm, beats, is_faster, is_safe, pace_is_ordered }
+import ./timetable { are_permitted, keeps_limits, time_of }
 
 part proofs/trials
 

@@ -1,9 +1,43 @@
-// A recipe as it's written in the browser's storage and in links, before it has been checked.
-// Every version keeps its rows under the key "units".
-import json { Json }
-import ./recipe { Minutes, Pauses, Row, Step, Wait, max_steps }
+// A recipe as it's written in the browser's storage and in links, and how that text is read.
+part of recipe
 
-pub data Saved {
+// A link needs the version too, to tell one that has no tanks from one that couldn't say.
+pub Recipe is Json { is_saved = true }
+
+// Rows that share a name are numbered as they're read. Text that breaks any other rule is refused.
+pub Recipe is StandIn {
+  fn stand_in(self) -> Saved {
+    Saved {
+      rows: @rows,
+      waits: @waits,
+      tanks: @tanks,
+      pauses: @pauses,
+      step_minutes: @step_minutes,
+    }
+  }
+
+  fn from_stand_in(take saved: Saved) -> Recipe? { opened(saved) }
+}
+
+fn opened(saved: Saved) -> Recipe? {
+  claim if result is some(recipe) {
+    recipe.rows.map(it => it.steps) == saved.rows.map(it => it.steps)
+      and recipe.rows.map(it => it.count) == saved.rows.map(it => it.count)
+      and recipe.waits == saved.waits
+      and recipe.tanks == saved.tanks
+      and recipe.pauses == saved.pauses
+      and recipe.step_minutes == saved.step_minutes
+  }
+
+  Saved { rows, waits, tanks, pauses, step_minutes } = saved
+  if not (1 <= rows.size <= max_rows and min_steps <= waits.size + 1 <= max_steps) { return none }
+  if not are_permitted(pauses, waits) { return none }
+  if not tanks.all(step => step < waits.size and waits[step] > 0) { return none }
+  Recipe { rows: told_apart(rows), waits, tanks, pauses, step_minutes }
+}
+
+// The text before it has been checked. Every version keeps its rows under the key "units".
+data Saved {
   rows: List<Row>,
   waits: List<Wait>,
   tanks: Set<Step> = Set(),
