@@ -17,8 +17,8 @@ pub fn Recipe.add_step(edit self) {
 
   if @step_count() == max_steps { return }
 
-  // Saved text that was edited by hand may have paint beyond the last step, which mustn't surface.
-  clear_from(edit @rows, @step_count())
+  // The new step has no source, so it's blank.
+  repaint(edit @rows, List.filled_by(@step_count(), at => Step(at)))
   @waits.push(0)
 }
 
@@ -87,12 +87,17 @@ spec fn has_same_wait(recipe: Recipe, step: Int, before: Recipe, was: Int) -> Bo
     and standing_time(recipe.pauses, step) == standing_time(before.pauses, was)
 }
 
-// Gives each step the paint that its source had.
+// Gives each step the paint that its source had, and drops all other paint. Saved text that was
+// edited by hand may have some beyond the last step, so each edit that could uncover it comes here.
 fn repaint(edit rows: [Row], sources: [Step]) {
   require sources.size <= max_steps
   claim has_same_rows(rows, old rows)
   claim every at, row in rows {
     every step, source in sources { row.steps.has(step) == (old rows)[at].steps.has(source) }
+  }
+
+  claim every row in rows {
+    every step in row.steps { step < sources.size }
   }
 
   steps = List.filled_by(sources.size, step => Step(step))
@@ -129,8 +134,4 @@ fn moved_tanks(tanks: Set<Step>, first: Int, distance: Int) -> Set<Step> {
   var found = Set<Step>()
   for after in tanks { found.add(moved(after, first, distance)) }
   found
-}
-
-fn clear_from(edit rows: [Row], first: Int) {
-  for edit row in rows { row.steps.retain(step => step < first) }
 }
