@@ -1,7 +1,6 @@
 // The best rhythm, and what it yields beside the plainer ways of starting batches.
 import ./plant
 import ./rules/schedule { average_gap }
-import ./rules/tanks { tanks_needed }
 import ./study { Method }
 import ./what_if
 import ./wheel { Wheel }
@@ -20,8 +19,6 @@ pub view Answer() {
   </section>
 }
 
-fn daily(gap: F64) -> Text { words.batches_a_day(gap, plant.recipe.step_minutes) }
-
 view Figures() {
   live rhythm = study.best.rhythm
 
@@ -34,7 +31,7 @@ view Figures() {
       </dd>
     </div>
     <div><dt>"Average gap, in steps"</dt><dd id="best-average">{words.average(@rhythm)}</dd></div>
-    <div><dt>"Batches a day"</dt><dd id="best-daily">{daily(average_gap(@rhythm))}</dd></div>
+    <div><dt>"Batches a day"</dt><dd id="best-daily">{study.daily(@rhythm)}</dd></div>
   </dl>
 }
 
@@ -43,6 +40,7 @@ view Figures() {
 view Comparison(busiest: Size) {
   live load = study.pattern.rows[busiest].load_per_unit()
   live least_gap = max(@load, 1.0)
+  live most_daily = words.batches_a_day(@least_gap, plant.recipe.step_minutes)
   live limit = if @load < 1.0 {
     "a batch would start in every step"
   } else {
@@ -56,11 +54,11 @@ view Comparison(busiest: Size) {
       <li class.best={method == :best}>
         <span>{method.label}</span>
         <span class="bar"><i style.width="{100.0 * @least_gap / average_gap(rhythm)}%"></i></span>
-        <b>{daily(average_gap(rhythm))}</b>
+        <b>{study.daily(rhythm)}</b>
       </li>
     }
   </ul>
-  <p id="ceiling" class="muted">"A full bar is {daily(@least_gap)} a day, at which {@limit}."</p>
+  <p id="ceiling" class="muted">"A full bar is {@most_daily} a day, at which {@limit}."</p>
 }
 
 // Says when the figures above depend on a pause, or when one would improve them.
@@ -72,10 +70,9 @@ view PauseNote() {
       <button class="small" on.click={plant.use_pauses([])}>"Stop pausing"</button>
     </p>
   } else if what_if.trials?.proposal is some(proposal) {
-    offer = "A permitted pause would raise the best to {daily(average_gap(proposal.rhythm))} a day."
-    tanks = tanks_needed(plant.recipe, proposal.pauses, proposal.rhythm)
+    offer = "A permitted pause would raise the best to {study.daily(proposal.rhythm)} a day."
     <p class="pause-note">
-      <span>{words.with_tanks(offer, tanks)}</span>
+      <span>{words.with_tanks(offer, what_if.proposed_tanks)}</span>
       <button class="small" on.click={plant.use_pauses(proposal.pauses)}>"Try it"</button>
     </p>
   }

@@ -4,7 +4,6 @@ import extra/data_table
 import ./plant
 import ./rules/recipe { Holder, Step, Wait, max_pause }
 import ./rules/schedule { average_gap }
-import ./rules/tanks { tanks_needed }
 import ./rules/trials { Trials }
 import ./what_if
 import ./words
@@ -69,7 +68,7 @@ fn finding(trials: Trials) -> Text {
     cut = "from {words.average(unpaused)} to {words.average(best.rhythm)}"
     gain = words.change_in_output(best.rhythm, unpaused)
     yes = "Yes. Pausing {words.pauses(best.pauses)} cuts the average gap {cut}. Output: {gain}."
-    return words.with_tanks(yes, tanks_needed(plant.recipe, best.pauses, best.rhythm))
+    return words.with_tanks(yes, what_if.proposed_tanks)
   }
 
   if trials.all.size == 1 {

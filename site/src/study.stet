@@ -7,8 +7,9 @@ import ./rules/columns { clash_to_show, columns, pattern_in_use }
 import ./rules/fastest { solve }
 import ./rules/habits
 import ./rules/pattern { Clash, TimedRow }
-import ./rules/schedule { Gap, Rhythm, Schedule }
+import ./rules/schedule { Gap, Rhythm, Schedule, average_gap }
 import ./rules/tanks { Tanks, tanks_needed }
+import ./words
 
 pub live laid_out = columns(plant.recipe, plant.recipe.pauses)
 pub live pattern = pattern_in_use(plant.recipe)
@@ -20,6 +21,11 @@ pub live clearing = @solution.clearing
 
 pub live graph = @solution.graph
 pub live best = @solution.best
+
+// How many batches a rhythm yields in a day, as the page writes it.
+pub fn daily(rhythm: Rhythm) -> Text {
+  words.batches_a_day(average_gap(rhythm), plant.recipe.step_minutes)
+}
 
 // The spare tanks that a rhythm needs, with the pauses that are in use.
 pub fn tanks_for(rhythm: Rhythm) -> List<Tanks> {

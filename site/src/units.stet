@@ -4,7 +4,7 @@ import extra/data_table
 import ./plant
 import ./rules/additions { Addition, proposal }
 import ./rules/pattern { max_units }
-import ./rules/schedule { Rhythm, average_gap, is_faster, is_never_idle }
+import ./rules/schedule { is_faster, is_never_idle }
 import ./study
 import ./what_if
 import ./words
@@ -32,10 +32,6 @@ pub view UnitTests() {
   </section>
 }
 
-fn daily(rhythm: Rhythm) -> Text {
-  words.batches_a_day(average_gap(rhythm), plant.recipe.step_minutes)
-}
-
 // As in "a second Pump".
 fn describe(addition: Addition) -> Text {
   "a {if addition.count == 2 { "second" } else { "third" }} {study.row_name(addition.row)}"
@@ -50,7 +46,7 @@ fn verdict(additions: [Addition]) -> Text {
   best = study.best.rhythm
   if proposal(additions, best) is some(first) {
     gain = words.change_in_output(first.rhythm, best)
-    yes = "Yes. Adding {describe(first)} raises the best from {daily(best)} to {daily(first.rhythm)} a day. Output: {gain}."
+    yes = "Yes. Adding {describe(first)} raises the best from {study.daily(best)} to {study.daily(first.rhythm)} a day. Output: {gain}."
 
     // The note on the pauses in use has the tanks for the best as it is, and this may need more.
     tanks = study.tanks_for(first.rhythm)
@@ -70,7 +66,7 @@ fn row_for(additions: [Addition], at: Size) -> AdditionRow {
   AdditionRow {
     addition: at,
     name: study.row_name(row),
-    daily: daily(rhythm),
+    daily: study.daily(rhythm),
     change: words.change_in_output(rhythm, study.best.rhythm),
   }
 }

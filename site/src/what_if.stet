@@ -5,6 +5,7 @@ import ./plant
 import ./rules/additions { Addition, try_units }
 import ./rules/effort { are_pauses_quick, are_units_quick }
 import ./rules/recipe { Recipe }
+import ./rules/tanks { Tanks, tanks_needed }
 import ./rules/trials { Trials, try_pauses }
 
 // A worker that's stopped can keep its core for a while, so none is started in the middle of a
@@ -34,6 +35,13 @@ pub live additions: List<Addition>? = if are_units_quick(plant.recipe) {
   late.answer
 } else {
   none
+}
+
+// The spare tanks that the proposed pause would need for its own best rhythm.
+pub live proposed_tanks: List<Tanks> = if @trials?.proposal is some(proposal) {
+  tanks_needed(plant.recipe, proposal.pauses, proposal.rhythm)
+} else {
+  []
 }
 
 fn without_pauses(take recipe: Recipe) -> Recipe {

@@ -86,7 +86,7 @@ pub fn Recipe.holder(self, after: Step) -> Holder {
 }
 
 // The steps after which these pauses count on a spare tank, in order.
-pub fn Recipe.tanks_for(self, pauses: Pauses) -> List<Step> {
+pub fn Recipe.tank_places(self, pauses: Pauses) -> List<Step> {
   claim every step: Step {
     result.has(step) == (pauses.has(step) and has_tank(self, step))
   }

@@ -43,7 +43,7 @@ pub fn tanks_needed(recipe: Recipe, pauses: Pauses, rhythm: Rhythm) -> List<Tank
     are_enough(pauses, rhythm, tanks) and are_all_used(pauses, rhythm, tanks)
   }
 
-  recipe.tanks_for(pauses).map(after => tanks_at(pauses, rhythm, after))
+  recipe.tank_places(pauses).map(after => tanks_at(pauses, rhythm, after))
 }
 
 // Batches reach a pause as far apart as they started, and every round is like the first.
