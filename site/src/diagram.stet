@@ -1,6 +1,8 @@
 // Lays a graph out for drawing. The states go round a ring, so that no arrow passes through one.
 import ./geometry { Point, on_circle }
 import ./rules/graph { Graph, Move }
+import ./rules/schedule { Gap }
+import ./words
 
 // A graph can have thousands of states. Past this many, only those that are asked for are drawn.
 const usual_states = 12
@@ -16,8 +18,8 @@ const label_shares = [0.45, 0.38, 0.52, 0.31, 0.59, 0.24, 0.66, 0.17, 0.73]
 
 pub data Node { key state: Size, center: Point }
 
-// All the moves from one state to another share an arrow. `spots` are the points along it where its
-// label could go.
+// All the moves from one state to another share an arrow, whose label lists their gaps. `spots` are
+// the points along it where the label could go.
 pub data Arrow {
   from: Size,
   to: Size,
@@ -25,18 +27,15 @@ pub data Arrow {
   line: Text,
   head: Text,
   spots: List<Point>,
+  label: Text,
   label_at: Point,
 }
 
-// A label lists the arrow's gaps, with a "+" on the one that clears the plant.
-pub fn Arrow.label_width(self) -> F64 {
-  letters = @moves.map(move => "{move.gap}").join(",").size + Int(@to == 0)
-  12.0 + 8.0 * F64(letters)
-}
+pub fn Arrow.label_width(self) -> F64 { 12.0 + 8.0 * F64(@label.size) }
 
 pub data Diagram { nodes: List<Node>, arrows: List<Arrow>, node_radius: F64 }
 
-pub fn Diagram.new(graph: Graph, wanted: [Size]) -> Diagram {
+pub fn Diagram.new(graph: Graph, clearing: Gap, wanted: [Size]) -> Diagram {
   states = untangled(graph, states_to_draw(graph, wanted))
   nodes =
     List.filled_by(states.size, at => Node { state: states[at], center: place(at, states.size) })
@@ -46,8 +45,13 @@ pub fn Diagram.new(graph: Graph, wanted: [Size]) -> Diagram {
     for to in nodes {
       moves = graph.moves[from.state].filter(move => move.to == to.state)
       if moves.is_empty() { continue }
+      label = moves.map(move => words.gap_label(move.gap, clearing)).join(",")
       diagram.arrows.push(
-        if from == to { diagram.loop_at(from, moves) } else { diagram.link(from, to, moves) }
+        if from == to {
+          diagram.loop_at(from, moves, label)
+        } else {
+          diagram.link(from, to, moves, label)
+        }
       )
     }
   }
@@ -128,7 +132,7 @@ fn tangle(graph: Graph, states: [Size]) -> Int {
 
 // An arrow bends to its left, which keeps it clear of one that goes the other way. If it passes
 // other states, it also bends in toward the middle, away from them.
-fn Diagram.link(self, from: Node, to: Node, moves: [Move]) -> Arrow {
+fn Diagram.link(self, from: Node, to: Node, moves: [Move], label: Str) -> Arrow {
   length = from.center.distance_to(to.center)
   inward = if @are_neighbors(from, to) { 0.0 } else { 0.4 }
   middle = from.center.mix(to.center, 0.5)
@@ -144,6 +148,7 @@ fn Diagram.link(self, from: Node, to: Node, moves: [Move]) -> Arrow {
     line: "M{start.written()}Q{bend.written()} {tip.toward(bend, 7.0).written()}",
     head: arrowhead(tip, bend),
     spots,
+    label,
     label_at: spots[0],
   }
 }
@@ -173,7 +178,7 @@ fn Diagram.crowding(self, spot: Point, own: Size, widths: [F64]) -> Int {
 }
 
 // A move that stays in its state loops round on the outside of the ring.
-fn Diagram.loop_at(self, node: Node, moves: [Move]) -> Arrow {
+fn Diagram.loop_at(self, node: Node, moves: [Move], label: Str) -> Arrow {
   center = node.center
   out = center.plus(center)
   leave = center.beside(out, @node_radius + 50.0, 42.0)
@@ -196,6 +201,7 @@ fn Diagram.loop_at(self, node: Node, moves: [Move]) -> Arrow {
     line: "M{start.written()}C{leave.written()} {come_back.written()} {end.written()}",
     head: arrowhead(tip, come_back),
     spots: [label_at],
+    label,
     label_at,
   }
 }

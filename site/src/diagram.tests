@@ -1,8 +1,15 @@
+import ./rules/blocking { Blocking }
 import ./rules/helpers { forbidding, graph_of }
+
+// Gap g is forbidden just if bit g - 1 of `gaps` is on.
+fn diagram_forbidding(gaps: Int, wanted: [Size] = []) -> Diagram {
+  blocking = Blocking(forbidding(gaps))
+  Diagram(Graph(blocking), blocking.clearing, wanted)
+}
 
 test "every move between two drawn states is on the arrow that joins them" (gaps: u8) {
   graph = graph_of(forbidding(gaps))
-  diagram = Diagram(graph, [])
+  diagram = diagram_forbidding(gaps)
   drawn = diagram.nodes.map(node => node.state)
   expect drawn.sorted() == List.filled_by(min(graph.states.size, 12), state => state)
   expect diagram.arrows.flat_map(arrow => arrow.moves).sorted_by(move => (move.from, move.gap))
@@ -18,7 +25,7 @@ test "every move between two drawn states is on the arrow that joins them" (gaps
 test "states that are asked for are drawn, and none overlaps another" {
   count = each(1..=32)
   wanted = List.filled_by(count, at => Size(100 + at))
-  diagram = Diagram(graph_of(forbidding(1 << 9)), wanted)
+  diagram = diagram_forbidding(1 << 9, wanted: wanted)
   expect wanted.all(state => diagram.nodes.any(node => node.state == state))
   for one in diagram.nodes {
     for other in diagram.nodes {
@@ -28,7 +35,7 @@ test "states that are asked for are drawn, and none overlaps another" {
 }
 
 test "no arrow passes through a state on its way" (gaps: u8) {
-  diagram = Diagram(graph_of(forbidding(gaps)), [])
+  diagram = diagram_forbidding(gaps)
   for arrow in diagram.arrows {
     for node in diagram.nodes.filter(node => node.state != arrow.from and node.state != arrow.to) {
       expect arrow.spots.all(spot => spot.distance_to(node.center) > diagram.node_radius + 5.0)
@@ -43,7 +50,7 @@ fn first_point(path: Str) -> Point {
 }
 
 test "an arrow's head touches the state that it leads to" (gaps: u8) {
-  diagram = Diagram(graph_of(forbidding(gaps)), [])
+  diagram = diagram_forbidding(gaps)
   for arrow in diagram.arrows {
     to = diagram.nodes.first_where(node => node.state == arrow.to) else panic("it isn't drawn")
     expect first_point(arrow.head).distance_to(to.center) < diagram.node_radius + 5.0
@@ -52,7 +59,8 @@ test "an arrow's head touches the state that it leads to" (gaps: u8) {
 
 // Gaps 1, 2, 3 and 11 are forbidden, so each state's arrow back to the first is "8,9,10,12+".
 test "long labels cover no others, and stay in the picture" {
-  diagram = Diagram(graph_of(forbidding(0b100_0000_0111)), [])
+  diagram = diagram_forbidding(0b100_0000_0111)
+  expect diagram.arrows.any(arrow => arrow.label == "8,9,10,12+" and arrow.label_width() == 92.0)
   for one in diagram.arrows {
     expect one.label_at.x.abs() + one.label_width() / 2.0 < 340.0
     for other in diagram.arrows.filter(other => other != one) {
@@ -65,5 +73,5 @@ test "long labels cover no others, and stay in the picture" {
 
 test "a long route's states go round the ring in its order" {
   wanted = List.filled_by(20, at => Size(100 - at))
-  expect Diagram(graph_of(forbidding(1 << 9)), wanted).nodes[1..].map(node => node.state) == wanted
+  expect diagram_forbidding(1 << 9, wanted: wanted).nodes[1..].map(node => node.state) == wanted
 }

@@ -1,4 +1,5 @@
 // The forbidden gaps, and the reason for each.
+import ./colors { color_of }
 import ./rules/pattern { Clash }
 import ./rules/schedule { Gap }
 import ./study
@@ -31,7 +32,7 @@ pub view Gaps() {
 
 view GapButton(gap: Gap) {
   live is_forbidden = study.forbidden.has(gap)
-  live label = if gap == study.clearing { "{gap}+" } else { "{gap}" }
+  live label = words.gap_label(gap, study.clearing)
 
   <button
     class="plain gap"
@@ -84,7 +85,7 @@ view BatchRow(clash: Clash, batch: Size, start: Int) {
   live length = study.laid_out.size
 
   <span>"Batch {batch + 1}"</span>
-  <div class="track batch-{batch % 6}">
+  <div class="track batch-{color_of(batch)}">
     for time in 0..@length + clash.late - clash.early {
       <i
         class.running={0 <= time - start < @length}

@@ -4,7 +4,6 @@ import ./diagram { Arrow, Diagram, Node }
 import ./geometry { sector }
 import ./playback
 import ./rules/blocking { State, blocked_gaps, blocks }
-import ./rules/schedule { Gap }
 import ./study
 import ./words
 
@@ -18,13 +17,14 @@ const most_on_route = 48
 live route_moves = study.route.lead_in + study.route.cycle
 live on_route = @route_moves[..min(@route_moves.size, most_on_route)].map(move => move.to)
 live is_route_cut = @route_moves.any(move => not @diagram.nodes.any(node => node.state == move.to))
-live diagram = Diagram(study.graph, @on_route + if @picked is some(state) { [state] } else { [] })
+
+live diagram = Diagram(
+  study.graph,
+  study.clearing,
+  @on_route + if @picked is some(state) { [state] } else { [] },
+)
 
 fn pick(state: Size) { @picked_state = study.graph.states[state] }
-
-fn gap_label(gap: Gap) -> Text {
-  if gap == study.clearing { "{gap}+" } else { "{gap}" }
-}
 
 pub view Sequences() {
   live total = study.graph.states.size
@@ -85,14 +85,13 @@ view ArrowLine(arrow: Arrow) {
 }
 
 view ArrowLabel(arrow: Arrow) {
-  live label = arrow.moves.map(move => gap_label(move.gap)).join(",")
   live half_width = arrow.label_width() / 2.0
 
   if emphasis(arrow) != :omitted {
     <g
       class="label {emphasis(arrow).name}"
       role="img"
-      aria-label="{words.state_name(arrow.from)} to {words.state_name(arrow.to)} after {@label}"
+      aria-label="{words.state_name(arrow.from)} to {words.state_name(arrow.to)} after {arrow.label}"
     >
       <rect
         x={arrow.label_at.x - @half_width}
@@ -104,7 +103,7 @@ view ArrowLabel(arrow: Arrow) {
       <text x={arrow.label_at.x} y={arrow.label_at.y}>
         for at, move in arrow.moves key move.gap {
           <tspan class.unused={not study.route.cycle.has(move)}>
-            "{if at > 0 { "," } else { "" }}{gap_label(move.gap)}"
+            "{if at > 0 { "," } else { "" }}{words.gap_label(move.gap, study.clearing)}"
           </tspan>
         }
       </text>
@@ -152,7 +151,7 @@ view NextMoves(state: Size) {
     </p>
     for move in study.graph.moves[state] key move.gap {
       <button class="small" on.click={pick(move.to)}>
-        "{gap_label(move.gap)} → {words.state_name(move.to)}"
+        "{words.gap_label(move.gap, study.clearing)} → {words.state_name(move.to)}"
       </button>
     }
   </div>

@@ -1,6 +1,7 @@
 // Successive batches, overlaid on the same equipment.
 import page
 import widgets/tabs
+import ./colors { color_of }
 import ./own_rhythm { OwnRhythm }
 import ./plant
 import ./playback
@@ -158,7 +159,7 @@ view Starts() {
     for batch, time in playback.batch_starts key batch {
       gap = playback.rhythm[batch % playback.rhythm.size]
       <span
-        class="batch-{batch % 6}"
+        class="batch-{color_of(batch)}"
         style.--at="{time}"
         style.width="{share(min(gap, playback.length - time))}%"
       >
@@ -172,7 +173,7 @@ view Booked(booking: Booking) {
   live is_to_come = playback.now is some(now) and booking.time > now
 
   <b
-    class="booked batch-{booking.batch % 6}"
+    class="booked batch-{color_of(booking.batch)}"
     class.faded={@is_to_come or (@followed is some(batch) and batch != booking.batch)}
     style.--at="{booking.time}"
     on.pointerenter={@followed = booking.batch}

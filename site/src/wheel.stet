@@ -1,4 +1,5 @@
 // Whole rounds of a rhythm, bent into a circle so that the end meets the beginning.
+import ./colors { color_count, color_of }
 import ./geometry { full_turn, on_circle, sector }
 import ./rules/letters { Letter }
 import ./rules/overlay { Booking, rounds_of_letters, starts, wrapped }
@@ -66,19 +67,19 @@ pub view Wheel(schedule: Schedule) {
             for time in 0..@period { <path d={sector(radius(ring), time, @period, 0.6)}/> }
           }
           for at, booking in @booked key at {
-            <path class="taken batch-{booking.batch % 6}" d={cell(booking)}/>
+            <path class="taken batch-{color_of(booking.batch)}" d={cell(booking)}/>
           }
         } else {
           for at, ring in @rings key at { <circle class="ring" r={radius(ring)}/> }
-          for color in 0..6 {
-            cells = @booked.filter(it => it.batch % 6 == color).map(it => cell(it))
+          for color in 0..color_count {
+            cells = @booked.filter(it => color_of(it.batch) == color).map(it => cell(it))
             <path class="taken batch-{color}" d={cells.join("")}/>
           }
         }
       </g>
       for batch, time in starts(schedule.rhythm, @batches) key batch {
         at = on_circle(dots_radius, (F64(time) + 0.5) / F64(@period))
-        <g class="start batch-{batch % 6}">
+        <g class="start batch-{color_of(batch)}">
           <circle cx={at.x} cy={at.y} r={@dot}/>
           if @dot > 5.5 { <text x={at.x} y={at.y}>"{batch + 1}"</text> }
         </g>

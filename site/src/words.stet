@@ -2,7 +2,7 @@
 import ./rules/columns { Column }
 import ./rules/letters { Letter }
 import ./rules/recipe { Pauses }
-import ./rules/schedule { Rhythm, average_gap }
+import ./rules/schedule { Gap, Rhythm, average_gap }
 import ./rules/tanks { Tanks }
 import ./rules/timetable { pause_after }
 
@@ -14,6 +14,11 @@ pub fn units(count: Int) -> Text { count.with_noun("unit", "units") }
 pub fn listed(items: [Text]) -> Text {
   last = items.last() else return ""
   if items.size == 1 { last } else { "{items[..items.size - 1].join(", ")} and {last}" }
+}
+
+// The clearing gap stands for all longer ones too, and is marked "+".
+pub fn gap_label(gap: Gap, clearing: Gap) -> Text {
+  if gap == clearing { "{gap}+" } else { "{gap}" }
 }
 
 pub fn gaps(rhythm: Rhythm) -> Text { rhythm.map(gap => "{gap}").join(", ") }
