@@ -40,7 +40,7 @@ view Figures() {
 view Comparison(busiest: Size) {
   live load = study.pattern.rows[busiest].load_per_unit()
   live least_gap = max(@load, 1.0)
-  live most_daily = words.batches_a_day(@least_gap, plant.recipe.step_minutes)
+  live most_daily = words.batches_a_day(@least_gap, study.recipe.step_minutes)
   live limit = if @load < 1.0 {
     "a batch would start in every step"
   } else {
@@ -63,8 +63,8 @@ view Comparison(busiest: Size) {
 
 // Says when the figures above depend on a pause, or when one would improve them.
 view PauseNote() {
-  if not plant.recipe.pauses.is_empty() {
-    note = "These figures include a pause of {words.pauses(plant.recipe.pauses)}."
+  if not study.recipe.pauses.is_empty() {
+    note = "These figures include a pause of {words.pauses(study.recipe.pauses)}."
     <p class="pause-note">
       <span>{words.with_tanks(note, study.tanks_for(study.best.rhythm))}</span>
       <button class="small" on.click={plant.use_pauses([])}>"Stop pausing"</button>

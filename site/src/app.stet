@@ -7,7 +7,7 @@ import ./editor { Editor }
 import ./gaps { Gaps }
 import ./pauses { PauseTests }
 import ./plant
-import ./presses { drop_second_halves }
+import ./pointer { drop_second_halves }
 import ./sequences { Sequences }
 import ./study
 import ./timeline { Timeline }

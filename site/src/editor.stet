@@ -2,8 +2,8 @@
 import icons { Icon }
 import widgets/menus
 import widgets/toasts
-import ./geometry { Point }
 import ./plant
+import ./pointer
 import ./rules/minutes { read_minutes }
 import ./rules/pattern { Clash, max_units }
 import ./rules/recipe { Cell, Name, Row, Step, max_name_size, max_rows, max_steps, min_steps }
@@ -16,8 +16,8 @@ live tab_stop = nearest_cell(@cursor.row, @cursor.step)
 
 fn nearest_cell(row: Int, step: Int) -> Cell {
   Cell {
-    row: row.clamp(0, plant.recipe.rows.size - 1),
-    step: step.clamp(0, plant.recipe.step_count() - 1),
+    row: row.clamp(0, study.recipe.rows.size - 1),
+    step: step.clamp(0, study.recipe.step_count() - 1),
   }
 }
 
@@ -56,7 +56,7 @@ fn set_minutes(typed: Str) {
 // The last step's number goes when it does, so the focus is given to the nearest that's left.
 fn remove_step(step: Step) {
   plant.change(it => it.remove_step(step))
-  Window.focus("step-{min(step, plant.recipe.step_count() - 1)}")
+  Window.focus("step-{min(step, study.recipe.step_count() - 1)}")
 }
 
 pub view Editor() {
@@ -68,7 +68,7 @@ pub view Editor() {
         "or a step's number to repeat or remove that step."
       </p>
     </hgroup>
-    <div class="sheet" style.--rows="{plant.recipe.rows.size}">
+    <div class="sheet" style.--rows="{study.recipe.rows.size}">
       <div class="line heads">
         <span>"Step"</span>
         <div class="cells">
@@ -80,7 +80,7 @@ pub view Editor() {
           }
         </div>
       </div>
-      for index, row in plant.recipe.rows key index { <GridRow index={index} row={row}/> }
+      for index, row in study.recipe.rows key index { <GridRow index={index} row={row}/> }
       <WaitRow/>
     </div>
     <SizeButtons/>
@@ -88,7 +88,7 @@ pub view Editor() {
 }
 
 view StepMenu(step: Step) {
-  live steps = plant.recipe.step_count()
+  live steps = study.recipe.step_count()
 
   <menus.Menu id="step-{step}" class="step" aria-label="Step {step + 1}">
     view label() { "{step + 1}" <Icon name={icons.chevron_down}/> }
@@ -135,15 +135,13 @@ view GridRow(index: Size, row: Row) {
     <button
       class="ghost icon small remove"
       aria-label="Remove {row.name}"
-      disabled={plant.recipe.rows.size == 1}
+      disabled={study.recipe.rows.size == 1}
       on.click={plant.change(it => it.remove_row(index))}
     >
       <Icon name={icons.x}/>
     </button>
   </div>
 }
-
-fn pointer_of(event: PointerEvent) -> Point { Point { x: event.client_x, y: event.client_y } }
 
 view PaintCell(cell: Cell, row: Row) {
   <button
@@ -153,19 +151,19 @@ view PaintCell(cell: Cell, row: Row) {
     aria-pressed={row.steps.has(cell.step)}
     tabindex={if cell == @tab_stop { 0 } else { -1 }}
     on.focus={@cursor = cell}
-    on.pointerdown={if event.button == 0 { plant.begin_stroke(cell, pointer_of(event)) }}
-    on.pointerenter={plant.extend_stroke(cell, pointer_of(event))}
+    on.pointerdown={pointer.begin_drag(cell, event)}
+    on.pointerenter={pointer.extend_drag(cell, event)}
     // An `on.pointermove` here would keep the pointer's events from every other cell.
-    on.mousemove={plant.extend_stroke(cell, pointer_of(event))}
-    on.pointerup={plant.end_stroke()}
-    on.pointercancel={plant.cancel_stroke()}
-    // A pointer's click has already been painted as a stroke. A key's has no count.
+    on.mousemove={pointer.extend_drag(cell, event)}
+    on.pointerup={pointer.end_drag()}
+    on.pointercancel={pointer.cancel_drag()}
+    // A pointer's click has already been painted as a drag. A key's has no count.
     on.click={if event.click_count == 0 { plant.toggle(cell) }}
     on.keydown.left.prevent={move_cursor(cell, 0, -1)}
     on.keydown.right.prevent={move_cursor(cell, 0, 1)}
     on.keydown.up.prevent={move_cursor(cell, -1, 0)}
     on.keydown.down.prevent={move_cursor(cell, 1, 0)}
-    on.keydown.escape={plant.cancel_stroke()}
+    on.keydown.escape={pointer.cancel_drag()}
   ></button>
 }
 
@@ -176,7 +174,7 @@ view WaitRow() {
     <div class="cells">
       for at, column in study.laid_out key at {
         <span>
-          if column is :work(step) and plant.recipe.waits.get(step) is some(wait) {
+          if column is :work(step) and study.recipe.waits.get(step) is some(wait) {
             <Hourglass step={step} can_wait={wait > 0}/>
           }
         </span>
@@ -186,9 +184,9 @@ view WaitRow() {
 }
 
 view Hourglass(step: Step, can_wait: Bool) {
-  live has_tank = plant.recipe.holder(step) == :tank
+  live has_tank = study.recipe.holder(step) == :tank
   live tip = if can_wait {
-    "The material can wait after step {step + 1}, {plant.recipe.holder(step).label.lower_ascii()}"
+    "The material can wait after step {step + 1}, {study.recipe.holder(step).label.lower_ascii()}"
   } else {
     "The material can't wait after step {step + 1}"
   }
@@ -220,12 +218,12 @@ view ClashLink(clash: Clash) {
 }
 
 view SizeButtons() {
-  live steps = plant.recipe.step_count()
+  live steps = study.recipe.step_count()
 
   <div class="row tools">
     <button
       class="small"
-      disabled={plant.recipe.rows.size == max_rows}
+      disabled={study.recipe.rows.size == max_rows}
       on.click={plant.change(it => it.add_row())}
     >
       <Icon name={icons.plus}/>"Add a row"
@@ -254,7 +252,7 @@ view SizeButtons() {
       <input
         id="minutes"
         inputmode="numeric"
-        value="{plant.recipe.step_minutes}"
+        value="{study.recipe.step_minutes}"
         on.change={set_minutes(value)}
       />
     </label>

@@ -47,6 +47,19 @@ test "Escape abandons a drag" {
   expect row_of(tab, 0) == "##........."
 }
 
+test "Undo and Redo abandon a drag too" {
+  tab = open_tab("/")
+  tab.click("Paste mixer, step 11")
+  for (keys, cells) in [("ctrl+z", "##........."), ("ctrl+y", "##........#")] {
+    tab.hover("Paste mixer, step 4")
+    tab.pointer_down()
+    tab.hover("Paste mixer, step 6")
+    tab.press(keys)
+    tab.pointer_up()
+    expect row_of(tab, 0) == cells
+  }
+}
+
 test "the keys move round the grid, stop at its edge, and paint" {
   tab = open_tab("/")
   tab.focus("Paste mixer, step 1")

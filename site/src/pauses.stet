@@ -5,6 +5,7 @@ import ./plant
 import ./rules/recipe { Holder, Step, Wait, max_pause }
 import ./rules/schedule { average_gap }
 import ./rules/trials { Trials }
+import ./study
 import ./what_if
 import ./words
 import ./working { Working }
@@ -19,14 +20,14 @@ pub view PauseTests() {
       </p>
     </hgroup>
     <div class="limits">
-      for step, wait in plant.recipe.waits key step {
+      for step, wait in study.recipe.waits key step {
         if wait > 0 { <Limit step={step} wait={wait}/> }
       }
     </div>
     <p id="pause-verdict" class="pause-note" aria-busy={what_if.trials is none}>
       if what_if.trials is some(trials) { {verdict(trials)} } else { <Working what="pauses"/> }
     </p>
-    if plant.recipe.waits.sum() > 0 { <TrialTable/> }
+    if study.recipe.waits.sum() > 0 { <TrialTable/> }
     <p class="muted assumption">
       "A batch that waits in its unit keeps every unit of the step before. "
       "A spare tank frees each one that isn't also painted in the step after. "
@@ -49,7 +50,7 @@ view Limit(step: Step, wait: Wait) {
     </label>
     <select
       aria-label="Where it waits after step {step + 1}"
-      value={plant.recipe.holder(step)}
+      value={study.recipe.holder(step)}
       on.change={plant.change(it => it.set_holder(step, value))}
     >
       for holder in Holder.all { <option value={holder.name}>{holder.label}</option> }
@@ -121,7 +122,7 @@ view TrialCell(row: TrialRow, field: Str) {
   trial = trials.all.get(row.trial) else return
 
   // A link may have its pauses in any order, and a trial's are sorted.
-  is_in_use = trial.pauses == plant.recipe.pauses.sorted()
+  is_in_use = trial.pauses == study.recipe.pauses.sorted()
 
   match field {
     "pause" => <span class="pause">{row.pause}</span>

@@ -7,6 +7,7 @@ import router
 import widgets/toasts
 import ./plant
 import ./rules/recipe { Recipe }
+import ./study
 
 const prefix = "batch="
 
@@ -37,7 +38,7 @@ action copy_link() {
   skip if running
 
   here = window.location.href
-  if await Clipboard.write("{here.cut('#').0}#{fragment_for(plant.recipe)}") {
+  if await Clipboard.write("{here.cut('#').0}#{fragment_for(study.recipe)}") {
     toasts.show("A link to this batch has been copied.", kind: :success)
   } else {
     toasts.show("This browser wouldn't copy the link.", kind: :error)

@@ -1,6 +1,7 @@
-// What follows from the recipe, and which part of it is being looked at.
+// The recipe that's on the page, what follows from it, and which part of that is being looked at.
 import storage
 import ./plant
+import ./pointer
 import ./rules/attempt { attempt }
 import ./rules/blocking { forbidden_gaps }
 import ./rules/columns { clash_to_show, columns, pattern_in_use }
@@ -11,8 +12,9 @@ import ./rules/schedule { Gap, Rhythm, Schedule, average_gap }
 import ./rules/tanks { Tanks, tanks_needed }
 import ./words
 
-pub live laid_out = columns(plant.recipe, plant.recipe.pauses)
-pub live pattern = pattern_in_use(plant.recipe)
+pub live recipe = pointer.with_drag(plant.saved_recipe)
+pub live laid_out = columns(@recipe, @recipe.pauses)
+pub live pattern = pattern_in_use(@recipe)
 pub live is_blank = @pattern.busiest() is none
 
 live solution = solve(@pattern)
@@ -24,13 +26,11 @@ pub live best = @solution.best
 
 // How many batches a rhythm yields in a day, as the page writes it.
 pub fn daily(rhythm: Rhythm) -> Text {
-  words.batches_a_day(average_gap(rhythm), plant.recipe.step_minutes)
+  words.batches_a_day(average_gap(rhythm), @recipe.step_minutes)
 }
 
 // The spare tanks that a rhythm needs, with the pauses that are in use.
-pub fn tanks_for(rhythm: Rhythm) -> List<Tanks> {
-  tanks_needed(plant.recipe, plant.recipe.pauses, rhythm)
-}
+pub fn tanks_for(rhythm: Rhythm) -> List<Tanks> { tanks_needed(@recipe, @recipe.pauses, rhythm) }
 
 // The ways of choosing when to start that the page compares.
 pub table Method | label: Str {
@@ -77,11 +77,11 @@ var picked_gap: Gap? = none
 pub live shown_gap: Gap = min(@picked_gap else (@forbidden.last() else 1), @clearing)
 pub live clashes = @pattern.clashes(@shown_gap)
 
-pub fn reason_for(gap: Size) -> Clash? { clash_to_show(plant.recipe, gap) }
+pub fn reason_for(gap: Size) -> Clash? { clash_to_show(@recipe, gap) }
 
 pub fn pick_gap(gap: Gap) { @picked_gap = gap }
 
-pub fn row_name(row: Size) -> Text { plant.recipe.rows.get(row)?.name else "" }
+pub fn row_name(row: Size) -> Text { @recipe.rows.get(row)?.name else "" }
 
 // The names of the rows that pass a test, in the grid's order.
 pub fn names_where(passes: fn(TimedRow) -> Bool) -> List<Text> {

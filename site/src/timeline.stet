@@ -3,7 +3,6 @@ import page
 import widgets/tabs
 import ./colors { color_of }
 import ./own_rhythm { OwnRhythm }
-import ./plant
 import ./playback
 import ./player { Player }
 import ./rules/overlay { Booking }
@@ -93,7 +92,7 @@ view Chart() {
   <div class="chart" class.standing-in={study.is_standing_in}>
     <div class="side">
       <span class="muted">"Starts"</span>
-      for index, row in plant.recipe.rows key index { <RowName row={row}/> }
+      for index, row in study.recipe.rows key index { <RowName row={row}/> }
       <span class="muted">"Step"</span>
     </div>
     <div

@@ -4,6 +4,7 @@ import widgets/menus
 import widgets/shortcuts
 import ./examples { Example }
 import ./plant
+import ./pointer
 import ./sharing { ShareButton }
 
 type Command = undo | redo
@@ -17,7 +18,12 @@ const commands = [
 var listener = shortcuts.Listener()
 
 pub fn press_key(key: KeyEvent) {
-  command = @listener.press(key, commands) else return
+  if @listener.press(key, commands) is some(command) { carry_out(command) }
+}
+
+// Either command abandons a drag that's under way.
+fn carry_out(command: Command) {
+  pointer.cancel_drag()
   match command {
     :undo => plant.undo()
     :redo => plant.redo()
@@ -31,7 +37,7 @@ pub view Toolbar() {
       aria-label="Undo"
       data-tip="Undo"
       disabled={not plant.can_undo}
-      on.click={plant.undo()}
+      on.click={carry_out(:undo)}
     >
       <Icon name={icons.undo_2}/>
     </button>
@@ -40,7 +46,7 @@ pub view Toolbar() {
       aria-label="Redo"
       data-tip="Redo"
       disabled={not plant.can_redo}
-      on.click={plant.redo()}
+      on.click={carry_out(:redo)}
     >
       <Icon name={icons.redo_2}/>
     </button>

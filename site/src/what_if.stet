@@ -1,12 +1,12 @@
 // The tests of pauses and of units. Each takes many searches, so on a large grid they run in a
 // worker, and their answer is none until it arrives.
 import worker
-import ./plant
 import ./rules/additions { Addition, try_units }
 import ./rules/effort { are_pauses_quick, are_units_quick }
 import ./rules/recipe { Recipe }
 import ./rules/tanks { Tanks, tanks_needed }
 import ./rules/trials { Trials, try_pauses }
+import ./study
 
 // A worker that's stopped can keep its core for a while, so none is started in the middle of a
 // drag.
@@ -19,7 +19,7 @@ var late_trials: Late<Trials>? = none
 var late_additions: Late<List<Addition>>? = none
 
 // Putting a pause to use changes no trial, so it doesn't start them again.
-live unpaused = without_pauses(plant.recipe)
+live unpaused = without_pauses(study.recipe)
 
 pub live trials: Trials? = if are_pauses_quick(@unpaused) {
   try_pauses(@unpaused)
@@ -29,9 +29,9 @@ pub live trials: Trials? = if are_pauses_quick(@unpaused) {
   none
 }
 
-pub live additions: List<Addition>? = if are_units_quick(plant.recipe) {
-  try_units(plant.recipe)
-} else if @late_additions is some(late) and late.recipe == plant.recipe {
+pub live additions: List<Addition>? = if are_units_quick(study.recipe) {
+  try_units(study.recipe)
+} else if @late_additions is some(late) and late.recipe == study.recipe {
   late.answer
 } else {
   none
@@ -39,7 +39,7 @@ pub live additions: List<Addition>? = if are_units_quick(plant.recipe) {
 
 // The spare tanks that the proposed pause would need for its own best rhythm.
 pub live proposed_tanks: List<Tanks> = if @trials?.proposal is some(proposal) {
-  tanks_needed(plant.recipe, proposal.pauses, proposal.rhythm)
+  tanks_needed(study.recipe, proposal.pauses, proposal.rhythm)
 } else {
   []
 }
@@ -61,11 +61,11 @@ task test_pauses {
 }
 
 task test_units {
-  restart on plant.recipe
+  restart on study.recipe
 
   if @additions is not none { return }
   await sleep(settle_time)
-  recipe = plant.recipe
+  recipe = study.recipe
   answer = (await worker.run(() => try_units(recipe))) else try_units(recipe)
   @late_additions = Late { recipe, answer }
 }

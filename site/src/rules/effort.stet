@@ -1,4 +1,4 @@
-// Whether the tests of pauses or of units are sure to be quick enough to run between two strokes.
+// Whether the tests of pauses or of units are sure to be quick enough to run between two edits.
 import ./columns { pattern_in_use, pattern_of }
 import ./pattern { Pattern }
 import ./recipe { Recipe, max_pause }
