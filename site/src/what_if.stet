@@ -8,34 +8,14 @@ import ./rules/tanks { Tanks, tanks_needed }
 import ./rules/trials { Trials, try_pauses }
 import ./study
 
-// A worker that's stopped can keep its core for a while, so none is started in the middle of a
-// drag.
-const settle_time = 200ms
-
-// An answer is kept with the recipe that it's for, and so can't be shown for another.
-data Late<T> { recipe: Recipe, answer: T }
-
-var late_trials: Late<Trials>? = none
-var late_additions: Late<List<Addition>>? = none
-
 // Putting a pause to use changes no trial, so it doesn't start them again.
 live unpaused = without_pauses(study.recipe)
 
-pub live trials: Trials? = if are_pauses_quick(@unpaused) {
-  try_pauses(@unpaused)
-} else if @late_trials is some(late) and late.recipe == @unpaused {
-  late.answer
-} else {
-  none
-}
+live of_pauses = now_or_later(Tests { are_quick: are_pauses_quick, run: try_pauses }, @unpaused)
+live of_units = now_or_later(Tests { are_quick: are_units_quick, run: try_units }, study.recipe)
 
-pub live additions: List<Addition>? = if are_units_quick(study.recipe) {
-  try_units(study.recipe)
-} else if @late_additions is some(late) and late.recipe == study.recipe {
-  late.answer
-} else {
-  none
-}
+pub live trials: Trials? = @of_pauses.answer
+pub live additions: List<Addition>? = @of_units.answer
 
 // The spare tanks that the proposed pause would need for its own best rhythm.
 pub live proposed_tanks: List<Tanks> = if @trials?.proposal is some(proposal) {
@@ -49,23 +29,35 @@ fn without_pauses(take recipe: Recipe) -> Recipe {
   recipe
 }
 
-// If no worker can be loaded, a slow answer is better than none.
-task test_pauses {
-  restart on @unpaused
+// A worker that's stopped can keep its core for a while, so none is started in the middle of a
+// drag.
+const settle_time = 200ms
 
-  if @trials is not none { return }
-  await sleep(settle_time)
-  recipe = @unpaused
-  answer = (await worker.run(() => try_pauses(recipe))) else try_pauses(recipe)
-  @late_trials = Late { recipe, answer }
-}
+// These are stored functions and not closures, so that `run` can be sent to a worker.
+data Tests<T> { are_quick: fn(Recipe) -> Bool, run: fn(Recipe) -> T }
 
-task test_units {
-  restart on study.recipe
+// An answer is kept with the recipe that it's for, and so can't be shown for another.
+data Late<T> { recipe: Recipe, answer: T }
 
-  if @additions is not none { return }
-  await sleep(settle_time)
-  recipe = study.recipe
-  answer = (await worker.run(() => try_units(recipe))) else try_units(recipe)
-  @late_additions = Late { recipe, answer }
+helper now_or_later<T: Owned + Copy>(tests: Tests<T>, recipe: Recipe) {
+  var late: Late<T>? = none
+
+  pub live answer: T? = if tests.are_quick(recipe) {
+    tests.run(recipe)
+  } else if @late is some(late) and late.recipe == recipe {
+    late.answer
+  } else {
+    none
+  }
+
+  // If no worker can be loaded, a slow answer is better than none.
+  task run_late {
+    restart on recipe
+
+    if @answer is not none { return }
+    await sleep(settle_time)
+    (run, asked) = (tests.run, recipe)
+    found = (await worker.run(() => run(asked))) else run(asked)
+    @late = Late { recipe: asked, answer: found }
+  }
 }
