@@ -130,7 +130,7 @@ pub fn visit(batch: Int, first: Int, last: Int) -> List<Text> {
 
 // The table of units, with a line for each row, as in "Pump 28.8 +20%".
 pub fn additions_shown(tab: BrowserTab) -> List<Text> {
-  cells = tab.texts(css(".units :is(.name, .daily, .change)"))
+  cells = tab.texts(css(".units :is(.name, .figure, .output)"))
   List.filled_by(cells.size / 3, row => cells[3 * row..3 * row + 3].join(" "))
 }
 

@@ -7,8 +7,7 @@
 .limits label { display: contents; font-size: inherit; white-space: nowrap; }
 .limits select { width: auto; min-height: 0; padding-block: 0.25rem; }
 
-.pause { white-space: normal; }
-.better { color: var(--batch-0); font-weight: 700; }
+.pauses :global(.name) { white-space: normal; }
 .use[aria-pressed="true"] { background: var(--wait); color: #2b1d00; }
 .assumption { margin-top: auto; font-size: 0.8rem; }
 

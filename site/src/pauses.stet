@@ -1,14 +1,11 @@
 // Whether a pause would raise the output, with every permitted one that was tested.
-import fields
-import extra/data_table
+import ./findings { Finding, FindingTable, Headings, Working }
 import ./plant
 import ./rules/recipe { Holder, Step, Wait, max_pause }
-import ./rules/schedule { average_gap }
-import ./rules/trials { Trials }
+import ./rules/trials { Trial, Trials }
 import ./study
 import ./what_if
 import ./words
-import ./working { Working }
 
 pub view PauseTests() {
   <section class="panel pauses" aria-labelledby="pauses-title">
@@ -59,11 +56,11 @@ view Limit(step: Step, wait: Wait) {
 }
 
 fn verdict(trials: Trials) -> Text {
-  if trials.is_complete { return finding(trials) }
-  "{finding(trials)} You've also permitted more than {max_pause} steps in all, which wasn't tested."
+  if trials.is_complete { return conclusion(trials) }
+  "{conclusion(trials)} You've also permitted more than {max_pause} steps in all, which wasn't tested."
 }
 
-fn finding(trials: Trials) -> Text {
+fn conclusion(trials: Trials) -> Text {
   unpaused = trials.unpaused.rhythm
   if trials.proposal is some(best) {
     cut = "from {words.average(unpaused)} to {words.average(best.rhythm)}"
@@ -85,58 +82,43 @@ fn finding(trials: Trials) -> Text {
   "{tested} beats the average gap of {words.average(unpaused)} without one."
 }
 
-// `trial` is a position among the trials.
-data TrialRow is fields.Fields { trial: Size, pause: Text, gap: F64, output: F64 }
+fn finding_for(trial: Trial, unpaused: Trial) -> Finding {
+  Finding {
+    name: describe(trial),
+    figure: words.average(trial.rhythm),
+    rhythm: trial.rhythm,
+    before: unpaused.rhythm,
+  }
+}
 
-// It stays, with no rows, while the trials are awaited, so that it keeps its order.
+fn describe(trial: Trial) -> Text {
+  if trial.pauses.is_empty() { "No pause" } else { words.pauses(trial.pauses) }
+}
+
 view TrialTable() {
-  live rows =
-    what_if.trials.map(trials => List.filled_by(trials.all.size, at => row_for(trials, at)))
-  live columns = [
-    data_table.column("pause", "Pause", sortable: false),
-    data_table.column("gap", "Average gap", width: 124, numeric: true),
-    data_table.column("output", "Output", width: 104, numeric: true),
-    data_table.actions_column("Use", width: 84),
-  ]
-
-  live table = data_table.table(@rows, row => row.pause, @columns, is_paged: false)
-
-  <data_table.Table table={@table} label="Pauses that were tested" style.max-height="23rem">
-    view cell(row, field) { <TrialCell row={row} field={field}/> }
-  </data_table.Table>
+  <FindingTable
+    findings={what_if.trials.map(trials => trials.all.map(it => finding_for(it, trials.unpaused)))}
+    label="Pauses that were tested"
+    headings={Headings { name: "Pause", figure: "Average gap", action: "Use" }}
+    is_sortable={true}
+    style.max-height="23rem"
+  >
+    view button(at) {
+      if what_if.trials?.all.get(at) is some(trial) { <UseButton trial={trial}/> }
+    }
+  </FindingTable>
 }
 
-fn row_for(trials: Trials, at: Size) -> TrialRow {
-  trial = trials.all[at]
-  pause = if trial.pauses.is_empty() { "No pause" } else { words.pauses(trial.pauses) }
-  TrialRow {
-    trial: at,
-    pause,
-    gap: average_gap(trial.rhythm),
-    output: 1.0 / average_gap(trial.rhythm),
-  }
-}
-
-view TrialCell(row: TrialRow, field: Str) {
-  trials = what_if.trials else return
-  trial = trials.all.get(row.trial) else return
-
+view UseButton(trial: Trial) {
   // A link may have its pauses in any order, and a trial's are sorted.
-  is_in_use = trial.pauses == study.recipe.pauses.sorted()
+  live is_in_use = trial.pauses == study.recipe.pauses.sorted()
 
-  match field {
-    "pause" => <span class="pause">{row.pause}</span>
-    "gap" => <span class="average">{words.average(trial.rhythm)}</span>
-    "output" => <span class="output" class.better={row.gap < average_gap(trials.unpaused.rhythm)}>
-      {words.change_in_output(trial.rhythm, trials.unpaused.rhythm)}
-    </span>
-    else => <button
-      class="small use"
-      aria-label="Use {row.pause}"
-      aria-pressed={is_in_use}
-      on.click={plant.use_pauses(trial.pauses)}
-    >
-      if is_in_use { "In use" } else { "Use" }
-    </button>
-  }
+  <button
+    class="small use"
+    aria-label="Use {describe(trial)}"
+    aria-pressed={@is_in_use}
+    on.click={plant.use_pauses(trial.pauses)}
+  >
+    if @is_in_use { "In use" } else { "Use" }
+  </button>
 }

@@ -14,7 +14,7 @@ test "the best permitted pause is proposed, and every other is listed" {
     css("#pause-verdict"),
     "Yes. Pausing 1 step after step 2 and 1 step after step 5 cuts the average gap from 3.25 to 2.",
   )
-  expect tab.texts(css(".pauses .pause")) == [
+  expect tab.texts(css(".pauses .name")) == [
     "1 step after step 2 and 1 step after step 5",
     "1 step after step 2",
     "2 steps after step 2",
@@ -24,8 +24,8 @@ test "the best permitted pause is proposed, and every other is listed" {
   ]
 
   // A separate program worked these out, by Karp's formula.
-  expect tab.texts(css(".average")) == ["2", "2.33", "2.5", "2.75", "3", "3.25"]
-  expect tab.texts(css(".output")) == ["+63%", "+39%", "+30%", "+18%", "+8%", "no change"]
+  expect tab.texts(css(".pauses .figure")) == ["2", "2.33", "2.5", "2.75", "3", "3.25"]
+  expect tab.texts(css(".pauses .output")) == ["+63%", "+39%", "+30%", "+18%", "+8%", "no change"]
 }
 
 test "a pause that's put to use changes the grid, the gaps, the rhythm and the overlay" {
@@ -71,7 +71,7 @@ test "the table sorts by output, and marks the pause that's in use" {
   tab = open_tab("/")
   tab.click("Use 2 steps after step 2")
   tab.click(css("th button", text: "Output"))
-  expect tab.texts(css(".average")) == ["3.25", "3", "2.75", "2.5", "2.33", "2"]
+  expect tab.texts(css(".pauses .figure")) == ["3.25", "3", "2.75", "2.5", "2.33", "2"]
   expect tab.texts(css(".use")) == ["Use", "Use", "Use", "In use", "Use", "Use"]
 }
 
@@ -101,7 +101,7 @@ test "an hourglass permits one step at its own place, and the page shows just wh
   expect pressed_hourglasses(tab) == [7]
   expect tab.texts(css(".limits label > span")) == ["After step 7"]
   expect tab.value("Longest wait after step 7") == "1"
-  expect tab.texts(css(".pauses .pause")).sorted() == ["1 step after step 7", "No pause"]
+  expect tab.texts(css(".pauses .name")).sorted() == ["1 step after step 7", "No pause"]
 }
 
 test "the longest wait that's chosen is the longest that's listed" {
@@ -121,8 +121,8 @@ test "pauses are still compared with no pause, while one of them is in use" {
   expect tab.texts(css("#pause-verdict")) == [
     "Yes. Pausing 1 step after step 2 and 1 step after step 5 cuts the average gap from 3.25 to 2. Output: +63%. It counts on a spare tank after steps 2 and 5.",
   ]
-  expect tab.texts(css(".output")) == ["+63%", "+39%", "+30%", "+18%", "+8%", "no change"]
-  expect tab.texts(css(".output.better")) == ["+63%", "+39%", "+30%", "+18%", "+8%"]
+  expect tab.texts(css(".pauses .output")) == ["+63%", "+39%", "+30%", "+18%", "+8%", "no change"]
+  expect tab.texts(css(".pauses .output.gain")) == ["+63%", "+39%", "+30%", "+18%", "+8%"]
 }
 
 // Pausing 2 steps at each place would cut the average gap from 4 to 3, but that's 4 steps in all.
@@ -141,7 +141,7 @@ test "with no spare tanks, the pauses are tested again, and the one in use holds
   expect tab.texts(css("#pause-verdict"))
     == ["Yes. Pausing 1 step after step 5 cuts the average gap from 3.25 to 3. Output: +8%."]
   expect tab.is_visible("A permitted pause would raise the best to 16.0 a day.")
-  expect tab.texts(css(".pauses .pause")) == [
+  expect tab.texts(css(".pauses .name")) == [
     "1 step after step 5",
     "No pause",
     "1 step after step 2",
@@ -149,7 +149,7 @@ test "with no spare tanks, the pauses are tested again, and the one in use holds
     "2 steps after step 2",
     "2 steps after step 2 and 1 step after step 5",
   ]
-  expect tab.texts(css(".average")) == ["3", "3.25", "3.5", "3.67", "4", "4"]
+  expect tab.texts(css(".pauses .figure")) == ["3", "3.25", "3.5", "3.67", "4", "4"]
   tab.click("Try it")
   expect held_rows(tab) == [3] and forbidden(tab) == "1 2 7 8"
 }

@@ -106,7 +106,7 @@ test "the page agrees with the model, once one of its listed pauses is put to us
   tab = tab_with(recipe_of(rows, waits))
   wait_for_worker()
 
-  (labels, averages) = (tab.texts(css(".pauses .pause")), tab.texts(css(".pauses .average")))
+  (labels, averages) = (tab.texts(css(".pauses .name")), tab.texts(css(".pauses .figure")))
   choice = rng.below(labels.size)
   tab.click("Use {labels[choice]}")
   expect tab.texts(css("#best-average")) == [averages[choice]]

@@ -1,14 +1,12 @@
 // Whether one more unit would raise the output, with the test of each row.
-import fields
-import extra/data_table
+import ./findings { Finding, FindingTable, Headings, Working }
 import ./plant
 import ./rules/additions { Addition, proposal }
 import ./rules/pattern { max_units }
-import ./rules/schedule { is_faster, is_never_idle }
+import ./rules/schedule { is_never_idle }
 import ./study
 import ./what_if
 import ./words
-import ./working { Working }
 
 pub view UnitTests() {
   <section class="panel units" aria-labelledby="units-title">
@@ -58,54 +56,35 @@ fn verdict(additions: [Addition]) -> Text {
   "No single unit helps. {words.listed(full)} {if full.size == 1 { "is" } else { "are" }} never idle in the best rhythm."
 }
 
-// `addition` is a position among the additions.
-data AdditionRow is fields.Fields { addition: Size, name: Text, daily: Text, change: Text }
-
-fn row_for(additions: [Addition], at: Size) -> AdditionRow {
-  Addition { row, rhythm, .. } = additions[at]
-  AdditionRow {
-    addition: at,
+fn finding_for(addition: Addition) -> Finding {
+  Addition { row, rhythm, .. } = addition
+  Finding {
     name: study.row_name(row),
-    daily: study.daily(rhythm),
-    change: words.change_in_output(rhythm, study.best.rhythm),
+    figure: study.daily(rhythm),
+    rhythm,
+    before: study.best.rhythm,
   }
 }
 
-// It keeps its place while the tests are awaited, or the page would jump after "Add".
 view AdditionTable() {
-  live rows =
-    what_if.additions.map(additions => List.filled_by(additions.size, at => row_for(additions, at)))
-  live columns = [
-    data_table.column("name", "One more", sortable: false),
-    data_table.column("daily", "Batches a day", sortable: false, width: 124, numeric: true),
-    data_table.column("change", "Output", sortable: false, width: 104, numeric: true),
-    data_table.actions_column("Add", width: 84),
-  ]
-
-  live table = data_table.table(@rows, row => row.name, @columns, is_paged: false)
-
-  <data_table.Table table={@table} label="Units that were tested">
-    view cell(row, field) {
-      if what_if.additions?.get(row.addition) is some(addition) {
-        <AdditionCell addition={addition} row={row} field={field}/>
-      }
+  <FindingTable
+    findings={what_if.additions.map(additions => additions.map(it => finding_for(it)))}
+    label="Units that were tested"
+    headings={Headings { name: "One more", figure: "Batches a day", action: "Add" }}
+    is_sortable={false}
+  >
+    view button(at) {
+      if what_if.additions?.get(at) is some(addition) { <AddButton addition={addition}/> }
     }
-  </data_table.Table>
+  </FindingTable>
 }
 
-view AdditionCell(addition: Addition, row: AdditionRow, field: Str) {
-  match field {
-    "name" => <span class="name">{row.name}</span>
-    "daily" => <span class="daily">{row.daily}</span>
-    "change" => <span class="change" class.gain={is_faster(addition.rhythm, study.best.rhythm)}>
-      {row.change}
-    </span>
-    else => <button
-      class="small"
-      aria-label="Add {describe(addition)}"
-      on.click={plant.change(it => it.set_count(addition.row, addition.count))}
-    >
-      "Add"
-    </button>
-  }
+view AddButton(addition: Addition) {
+  <button
+    class="small"
+    aria-label="Add {describe(addition)}"
+    on.click={plant.change(it => it.set_count(addition.row, addition.count))}
+  >
+    "Add"
+  </button>
 }

@@ -14,7 +14,7 @@ test "a second transfer pump is proposed, and once it's added no single unit hel
   expect additions_shown(tab)
     == ["Transfer pump 24.0 +63%", "Glycol pump 20.6 +39%"]
       + others.map(name => "{name} 14.8 no change")
-  expect tab.texts(css(".gain")) == ["+63%", "+39%"]
+  expect tab.texts(css(".units .gain")) == ["+63%", "+39%"]
   expect verdict_shown(tab)
     == "Yes. Adding a second Transfer pump raises the best from 14.8 to 24.0 a day. Output: +63%."
 
@@ -55,7 +55,7 @@ test "a unit is tested with the pause that's in use, and with the length of a st
 test "each figure in the table is what its Add then gives" {
   tab = open_tab("/")
   open_example(tab, each("Polyester line", "Dye house"))
-  (names, figures) = (tab.texts(css(".units .name")), tab.texts(css(".units .daily")))
+  (names, figures) = (tab.texts(css(".units .name")), tab.texts(css(".units .figure")))
   expect names.size >= 5
   for at, name in names {
     tab.click("Add a second {name}")

@@ -31,7 +31,7 @@ test "slow tests of units arrive later, and the best rhythm doesn't wait for the
 
 fn expect_no_figures(tab: BrowserTab) {
   expect tab.texts(css("#pause-verdict, #unit-verdict")) == [on_pauses, on_units]
-  expect tab.count(css(".average, .use, .daily")) == 0
+  expect tab.count(css(".figure, .use")) == 0
 }
 
 test "no figure outlasts the paint that it was for, even in the middle of a drag" {
@@ -40,7 +40,7 @@ test "no figure outlasts the paint that it was for, even in the middle of a drag
   expect_no_figures(tab)
   wait_for_worker()
   before = additions_shown(tab)
-  expect tab.count(css(".average")) == 4 and before.size == 8
+  expect tab.count(css(".pauses .figure")) == 4 and before.size == 8
 
   tab.hover("Unit 1, step 3")
   tab.pointer_down()
@@ -49,7 +49,7 @@ test "no figure outlasts the paint that it was for, even in the middle of a drag
   tab.pointer_up()
   expect_no_figures(tab)
   wait_for_worker()
-  expect tab.count(css(".average")) == 4 and additions_shown(tab) != before
+  expect tab.count(css(".pauses .figure")) == 4 and additions_shown(tab) != before
 
   tab.click("Undo")
   expect_no_figures(tab)
@@ -64,7 +64,7 @@ test "using a pause keeps the trials, and tests the units again" {
   tab.click("Use 1 step after step 1")
   expect tab.is_focused("Use 1 step after step 1") and tab.is_visible(on_units)
   wait_for_worker()
-  (name, figure) = (tab.texts(css(".units .name"))[0], tab.texts(css(".units .daily"))[0])
+  (name, figure) = (tab.texts(css(".units .name"))[0], tab.texts(css(".units .figure"))[0])
   tab.click("Add a third {name}")
   expect best_daily(tab) == figure
 }
@@ -108,7 +108,7 @@ test "no figure outlasts the steps that it was for" {
     fresh = open_tab("/")
     expect tab.is_visible(on_pauses) and figures(tab) == figures(fresh)
     wait_for_worker()
-    expect tab.count(css(".average")) == 4 and additions_shown(tab) != before
+    expect tab.count(css(".pauses .figure")) == 4 and additions_shown(tab) != before
     expect figures(tab) == figures(fresh)
     fresh.close()
   }

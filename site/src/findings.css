@@ -1,0 +1,1 @@
+.gain { color: var(--batch-0); font-weight: 700; }
