@@ -1,9 +1,32 @@
 import test_tabs { css, open_tab }
-import ./page_helpers { best_rhythm, edit_step, forbidden, store, tab_with, wait_for_worker }
+import ./page_helpers {
+  best, best_rhythm, edit_step, forbidden, held_rows, open_example, store, tab_with,
+  wait_for_worker,
+}
 import ./rules/helpers { recipe_of }
 import ./rules/recipe { Recipe, Step }
 
 with test_tabs
+
+test "the worked example in README.md runs as shown" {
+  tab = open_tab("/")
+  open_example(tab, "Blank grid")
+  for (row, step) in [(1, 1), (1, 5), (2, 2), (2, 4), (3, 3)] {
+    tab.click("Unit {row}, step {step}")
+  }
+
+  expect forbidden(tab) == "2 4" and best(tab) == ["3", "16.0"]
+  tab.click("Gap 2, forbidden")
+  expect tab.has_text(
+    css("#gap-reason"),
+    "Unit 2 would be needed for step 4 of one batch and step 2 of the next",
+  )
+  expect tab.has_text(css("#unit-verdict"), "a second Unit 1 raises the best from 16.0 to 24.0")
+  tab.click("Can wait after step 3")
+  expect tab.has_text(css("#pause-verdict"), "Yes. Pausing 1 step after step 3 ")
+  tab.click("Try it")
+  expect best(tab) == ["2", "24.0"] and held_rows(tab) == [2]
+}
 
 // The most steps, the longest pause and one forbidden gap, which gives the most states.
 fn largest() -> Recipe {
